@@ -1,0 +1,85 @@
+// One volunteer's part in one study: their order, the nights they've slept and their next booking.
+import json { Json }
+import time { Date }
+
+pub type Outcome = completed | spoiled
+
+// `step` is the night's place in the volunteer's order, counted from 0. A spoiled night and its
+// repeat have the same step.
+pub data Night { date: Date, step: Size, outcome: Outcome, note: Text = "" }
+
+// There's only ever one booking, since what the night after it is for depends on how it goes.
+pub type Enrollment {
+  pub readonly order: Size,
+  pub readonly nights: List<Night> = [],
+  pub readonly booking: Date? = none,
+  pub readonly has_dropped_out: Bool = false,
+}
+  claim not @has_dropped_out or @booking is none
+  // An order is fixed once the first night has been slept.
+  claim every method {
+    if old @has_started() { @has_started() and @order == old @order }
+  }
+
+pub Enrollment is Json
+
+pub fn Enrollment.new(order: Size) -> Enrollment { Enrollment { order } }
+
+// A spoiled night starts an order too, since the volunteer has met its first condition.
+pub fn Enrollment.has_started(self) -> Bool { not @nights.is_empty() }
+
+pub fn Enrollment.fills(self, order: Size) -> Bool { not @has_dropped_out and @order == order }
+
+// This is also the step that the next night is for.
+pub fn Enrollment.completed_count(self) -> Size {
+  @nights.count(night => night.outcome == :completed)
+}
+
+pub fn Enrollment.move_to(edit self, order: Size) {
+  proved require not @has_started()
+
+  @order = order
+}
+
+pub fn Enrollment.book(edit self, date: Date) {
+  proved require not @has_dropped_out
+
+  @booking = date
+}
+
+pub fn Enrollment.cancel_booking(edit self) { @booking = none }
+
+pub fn Enrollment.drop_out(edit self) {
+  @booking = none
+  @has_dropped_out = true
+}
+
+pub fn Enrollment.come_back(edit self) { @has_dropped_out = false }
+
+// A booking for a later date stands, and is then for whichever condition comes next.
+pub fn Enrollment.record(edit self, date: Date, outcome: Outcome, note: Str) {
+  claim @nights == old @nights + [Night { date, step: old @completed_count(), outcome, note }]
+  claim if outcome == :spoiled { @completed_count() == old @completed_count() }
+  claim if outcome == :completed { @completed_count() == old @completed_count() + 1 }
+
+  @nights.push(Night { date, step: @completed_count(), outcome, note })
+  if @booking is some(booked) and booked <= date { @booking = none }
+}
+
+// Returns the position in `nights` of the one night that can still be marked as spoiled. Repeating
+// an earlier one would put the completed nights out of order.
+pub fn Enrollment.last_completed(self) -> Size? {
+  @nights.find_last_where(night => night.outcome == :completed)
+}
+
+// A recording may only turn out to be unusable when it's scored, days later.
+pub fn Enrollment.spoil_last_completed(edit self, note: Str) {
+  claim @completed_count() == max(old @completed_count() - 1, 0)
+  claim @nights.size == old @nights.size
+  claim every at, night in old @nights {
+    @nights[at].date == night.date and (night.outcome == :completed or @nights[at] == night)
+  }
+
+  at = @last_completed() else return
+  @nights[at] = Night { ..@nights[at], outcome: :spoiled, note }
+}
