@@ -1,0 +1,152 @@
+// The register of volunteers, studies and enrollments. Other files can read it, but can change it
+// only through the methods here, which have to keep its claims true.
+import json { Json }
+import time { Date }
+import ./enrollment { Enrollment }
+import ./study { Study, StudyId }
+import ./volunteer { Code }
+
+pub data EnrollmentId { study: StudyId, code: Code }
+
+// Why the roster turned a change down.
+pub type Refusal =
+  | not_found
+  | code_taken
+  | already_enrolled
+  | not_enrolled
+  | study_full
+  | order_full
+  | order_fixed
+  | order_not_emptier
+  | booking_unsettled(Date)
+
+pub type Roster {
+  // Each volunteer has a note, such as "Weekends only".
+  pub readonly volunteers: Map<Code, Text> = Map(),
+  pub readonly studies: Map<StudyId, Study> = Map(),
+  pub readonly enrollments: Map<EnrollmentId, Enrollment> = Map(),
+  next_study_id: Int = 1,
+}
+  claim every id, _ in @studies { Int(id) < @next_study_id }
+  claim every id, enrollment in @enrollments {
+    @volunteers.has(id.code)
+      and @studies.get(id.study) is some(study)
+      and enrollment.order < study.order_count()
+  }
+  // A volunteer's order is fixed once their first night is done.
+  claim every method {
+    every id, before in old @enrollments {
+      if before.has_started() {
+        @enrollments.get(id) is some(after) and after.has_started() and after.order == before.order
+      }
+    }
+  }
+
+pub Roster is Json
+
+pub fn Roster.new() -> Roster { Roster {} }
+
+pub fn Roster.study(self, id: StudyId) -> read Study {
+  @studies.get(id) else fail Refusal.not_found
+}
+
+pub fn Roster.add_volunteer(edit self, code: Code, note: Str) {
+  if @volunteers.has(code) { fail Refusal.code_taken }
+  @volunteers[code] = note
+}
+
+pub fn Roster.add_study(edit self, study: Study) -> StudyId {
+  id = StudyId(@next_study_id)
+  @next_study_id += 1
+  @studies[id] = study
+  id
+}
+
+// Returns how many volunteers are in one of a study's orders. Dropouts aren't counted.
+pub fn Roster.filled(self, study: StudyId, order: Size) -> Size {
+  @enrollments.count((id, enrollment) => id.study == study and enrollment.fills(order))
+}
+
+// Returns the orders that have the fewest volunteers.
+pub fn Roster.least_filled(self, study: StudyId) -> List<Size> {
+  spec count = @studies.get(study)?.order_count() else 0
+  claim result.is_empty() == (count == 0)
+  claim every order in result {
+    order < count and every other in 0..count { @filled(study, order) <= @filled(study, other) }
+  }
+
+  order_count = @studies.get(study)?.order_count() else return []
+  counts = List.filled_by(order_count, order => @filled(study, order))
+  fewest = counts.min() else panic("a study has at least two orders")
+  var orders = List<Size>()
+  for order, filled in counts {
+    if filled == fewest { orders.push(order) }
+  }
+
+  orders
+}
+
+// Gives a volunteer a place in a study, and returns its order. `draw` is a random number, which
+// settles a tie between orders. A dropout who has slept a night goes back to the order they had.
+pub fn Roster.enroll(edit self, id: EnrollmentId, draw: Size) -> Size {
+  spec is_newcomer = not (old @enrollments.get(id) is some(before) and before.has_started())
+  claim if succeeds { @enrollments.get(id) is some(now) and now.fills(result) }
+
+  // A newcomer always gets one of the least filled orders.
+  claim if succeeds and is_newcomer {
+    every other in 0..@studies[id.study].order_count() {
+      old @filled(id.study, result) <= old @filled(id.study, other)
+    }
+  }
+
+  study = copy @study(id.study)
+  if not @volunteers.has(id.code) { fail Refusal.not_found }
+  if @enrollments.get(id) is some(before) {
+    if not before.has_dropped_out { fail Refusal.already_enrolled }
+    if before.has_started() { return @come_back(id) }
+  }
+
+  choices = @least_filled(id.study)
+  order = choices[draw % choices.size]
+  if @filled(id.study, order) >= study.places_per_order { fail Refusal.study_full }
+  @enrollments[id] = Enrollment(order)
+  order
+}
+
+fn Roster.come_back(edit self, id: EnrollmentId) -> Size {
+  order = @enrollments[id].order
+  if @filled(id.study, order) >= @study(id.study).places_per_order { fail Refusal.order_full }
+  @enrollments[id].come_back()
+  order
+}
+
+// Returns an enrollment, unless its volunteer has dropped out.
+fn Roster.active(self, id: EnrollmentId) -> read Enrollment {
+  enrollment = @enrollments.get(id) else fail Refusal.not_enrolled
+  if enrollment.has_dropped_out { fail Refusal.not_enrolled }
+  enrollment
+}
+
+// Reopens the volunteer's place. Their nights stay on record, and still need their rest gaps.
+pub fn Roster.drop_out(edit self, id: EnrollmentId, today: Date) {
+  // A booking whose date has passed may have been slept, so it mustn't just disappear.
+  if @active(id).booking is some(booked) and booked < today {
+    fail Refusal.booking_unsettled(booked)
+  }
+
+  @enrollments[id].drop_out()
+}
+
+// Returns the orders that a volunteer could move to without making the study less even.
+pub fn Roster.emptier_orders(self, id: EnrollmentId) -> List<Size> {
+  enrollment = @enrollments.get(id) else return []
+  if enrollment.has_started() or enrollment.has_dropped_out { return [] }
+  own_count = @filled(id.study, enrollment.order)
+  @least_filled(id.study).filter(order => @filled(id.study, order) < own_count)
+}
+
+pub fn Roster.move(edit self, id: EnrollmentId, order: Size) {
+  if @active(id).has_started() { fail Refusal.order_fixed }
+  if not @emptier_orders(id).has(order) { fail Refusal.order_not_emptier }
+  @enrollments[id].move_to(order)
+}
