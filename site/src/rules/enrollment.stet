@@ -16,6 +16,13 @@ pub type Enrollment {
   pub readonly has_dropped_out: Bool = false,
 }
   claim not @has_dropped_out or @booking is none
+  // The completed nights follow the order, with no step skipped and none counted twice.
+  // allow(slow-guard): A volunteer sleeps only a handful of nights in a study.
+  claim every at, night in @nights {
+    if night.outcome == :completed {
+      night.step == @nights[..at].count(it => it.outcome == :completed)
+    }
+  }
   // An order is fixed once the first night has been slept.
   claim every method {
     if old @has_started() { @has_started() and @order == old @order }

@@ -2,7 +2,8 @@
 // only through the methods here, which have to keep its claims true.
 import json { Json }
 import time { Date }
-import ./enrollment { Enrollment }
+import ./enrollment { Enrollment, Outcome }
+import ./rest
 import ./study { Study, StudyId }
 import ./volunteer { Code }
 
@@ -19,6 +20,12 @@ pub type Refusal =
   | order_fixed
   | order_not_emptier
   | booking_unsettled(Date)
+  | finished
+  | in_the_past
+  | in_the_future
+  | before_last_night
+  | too_close(rest.Clash)
+  | slept_elsewhere(StudyId)
 
 pub type Roster {
   // Each volunteer has a note, such as "Weekends only".
@@ -32,6 +39,8 @@ pub type Roster {
     @volunteers.has(id.code)
       and @studies.get(id.study) is some(study)
       and enrollment.order < study.order_count()
+      and enrollment.completed_count() <= study.night_count()
+      and enrollment.nights.all(night => night.step < study.night_count())
   }
   // A volunteer's order is fixed once their first night is done.
   claim every method {
@@ -149,4 +158,78 @@ pub fn Roster.move(edit self, id: EnrollmentId, order: Size) {
   if @active(id).has_started() { fail Refusal.order_fixed }
   if not @emptier_orders(id).has(order) { fail Refusal.order_not_emptier }
   @enrollments[id].move_to(order)
+}
+
+pub fn Roster.is_finished(self, id: EnrollmentId) -> Bool {
+  enrollment = @enrollments.get(id) else return false
+  enrollment.completed_count() == @studies[id.study].night_count()
+}
+
+// Books the volunteer's next night in a study, in place of any booking that they have there.
+pub fn Roster.book(edit self, id: EnrollmentId, date: Date, today: Date) {
+  claim succeeds == rest.is_allowed(old self, id, date, today)
+  claim if fails { identical(self, old self) } else { @enrollments[id].booking == date }
+
+  // Nobody is booked for a night on which they're already at the lab for another study.
+  claim every other, enrollment in @enrollments {
+    if succeeds and other.code == id.code and other != id {
+      enrollment.booking != date and enrollment.nights.all(night => night.date != date)
+    }
+  }
+
+  if rest.obstacle(self, id, date, today) is some(refusal) { fail refusal }
+  @enrollments[id].book(date)
+}
+
+pub fn Roster.cancel_booking(edit self, id: EnrollmentId) {
+  _ = @active(id)
+  @enrollments[id].cancel_booking()
+}
+
+// Records a night that was slept. One that broke a rest gap is taken too: it has happened, and
+// later suggestions are only safe if they know of it.
+pub fn Roster.record(
+  edit self,
+  id: EnrollmentId,
+  date: Date,
+  outcome: Outcome,
+  note: Str,
+  today: Date,
+) {
+  claim if fails { identical(self, old self) }
+  claim if succeeds {
+    @enrollments[id].nights.last() is some(night) and night.date == date
+  }
+
+  // A spoiled night never counts as complete, and so never finishes anyone's study.
+  claim if succeeds {
+    @enrollments[id].completed_count()
+      == old @enrollments[id].completed_count() + if outcome == :completed { 1 } else { 0 }
+  }
+
+  claim if succeeds and outcome == :spoiled { not @is_finished(id) }
+
+  if @active(id).nights.any(night => night.date >= date) { fail Refusal.before_last_night }
+  if @is_finished(id) { fail Refusal.finished }
+  if date > today { fail Refusal.in_the_future }
+  for other, enrollment in @enrollments {
+    if other.code == id.code and enrollment.nights.any(night => night.date == date) {
+      fail Refusal.slept_elsewhere(other.study)
+    }
+  }
+
+  @enrollments[id].record(date, outcome, note)
+  if @is_finished(id) { @enrollments[id].cancel_booking() }
+}
+
+// `date` says which night is meant, so that asking twice doesn't spoil the one before it too.
+pub fn Roster.spoil(edit self, id: EnrollmentId, date: Date, note: Str) {
+  claim if succeeds {
+    @enrollments[id].completed_count() == old @enrollments[id].completed_count() - 1
+  }
+
+  enrollment = @enrollments.get(id) else fail Refusal.not_enrolled
+  at = enrollment.last_completed() else fail Refusal.not_found
+  if enrollment.nights[at].date != date { fail Refusal.not_found }
+  @enrollments[id].spoil_last_completed(note)
 }

@@ -51,3 +51,52 @@ test "someone who hasn't started can move only to an emptier order" {
   roster.move(enrollment_id(study, 1), 1)
   expect fill_counts(roster, study) == [1, 1]
 }
+
+test "a first night fixes the order, even if it's spoiled" {
+  var roster = roster_with(volunteers: 1)
+  id = enrollment_id(roster.add_study(study_of()), 1)
+  _ = roster.enroll(id, 0)
+  roster.record(id, march(1), each(Outcome.completed, Outcome.spoiled), "", march(2))
+  expect roster.move(id, 1) fails :order_fixed
+}
+
+test "dropping out and coming back is no way round a fixed order" {
+  var roster = roster_with(volunteers: 3)
+  study = roster.add_study(study_of(conditions: 2, places: 1))
+  id = enrollment_id(study, 1)
+  _ = roster.enroll(id, 0)
+  roster.record(id, march(1), :completed, "", march(2))
+  roster.drop_out(id, march(2))
+  expect roster.enroll(enrollment_id(study, 2), 0) == 0
+  expect roster.enroll(id, 1) fails :order_full
+  roster.drop_out(enrollment_id(study, 2), march(2))
+  expect roster.enroll(id, 1) == 0 and roster.enrollments[id].completed_count() == 1
+}
+
+test "only completed nights finish a study" {
+  var roster = roster_with(volunteers: 1)
+  id = enrollment_id(roster.add_study(study_of(conditions: 2)), 1)
+  _ = roster.enroll(id, 0)
+  roster.record(id, march(1), :completed, "", march(20))
+  roster.record(id, march(5), :spoiled, "", march(20))
+  expect not roster.is_finished(id)
+  roster.book(id, march(25), march(20))
+  roster.record(id, march(9), :completed, "", march(20))
+  expect roster.is_finished(id) and roster.enrollments[id].booking is none
+  expect roster.record(id, march(13), :completed, "", march(20)) fails :finished
+
+  roster.spoil(id, march(9), "")
+  expect not roster.is_finished(id)
+  expect roster.spoil(id, march(9), "") fails :not_found
+}
+
+test "a night that can't have happened isn't recorded" {
+  var roster = roster_with(volunteers: 1)
+  first = enrollment_id(roster.add_study(study_of()), 1)
+  second = enrollment_id(roster.add_study(study_of()), 1)
+  for id in [first, second] { _ = roster.enroll(id, 0) }
+  roster.record(first, march(5), :completed, "", march(9))
+  expect roster.record(first, march(10), :completed, "", march(9)) fails :in_the_future
+  expect roster.record(first, march(5), :completed, "", march(9)) fails :before_last_night
+  expect roster.record(second, march(5), :completed, "", march(9)) fails :slept_elsewhere(_)
+}

@@ -1,0 +1,128 @@
+// Works out which dates a volunteer may sleep at the lab, given every study that they've joined.
+import time { Date }
+import ./roster { EnrollmentId, Refusal, Roster }
+import ./study { Rest, StudyId }
+
+// A night that's too close to another. `rest` is the gap that the two of them would need.
+pub data Clash { study: StudyId, date: Date, is_booking: Bool, rest: Rest }
+
+// A study's rest gap applies on both sides of each of its nights, whichever study the neighbor is
+// in. So a date keeps the gaps if it's far enough, by both studies' rules, from each night that the
+// volunteer has slept or booked. The booking that the date would replace doesn't count.
+pub spec fn keeps_every_gap(roster: Roster, id: EnrollmentId, date: Date) -> Bool {
+  every other, _ in roster.enrollments {
+    if other.code == id.code { keeps_gaps_to(roster, id, date, other) }
+  }
+}
+
+spec fn keeps_gaps_to(roster: Roster, id: EnrollmentId, date: Date, other: EnrollmentId) -> Bool {
+  enrollment = roster.enrollments.get(other) else return true
+  rests = (roster.studies[id.study].rest, roster.studies[other.study].rest)
+  enrollment.nights.all(night => suits_both(date, night.date, rests))
+    and (if other != id and enrollment.booking is some(booked) { suits_both(date, booked, rests) })
+}
+
+spec fn suits_both(a: Date, b: Date, rests: (Rest, Rest)) -> Bool {
+  nights_at_home = max(a.day_number() - b.day_number(), b.day_number() - a.day_number()) - 1
+  nights_at_home >= rests.0 and nights_at_home >= rests.1
+}
+
+fn is_within(a: Date, b: Date, rest: Rest) -> Bool {
+  (a.day_number() - b.day_number()).abs() <= rest
+}
+
+// Returns a slept or booked night that's too close to `date`, if there's one.
+pub fn clash(roster: Roster, id: EnrollmentId, date: Date) -> Clash? {
+  require roster.studies.has(id.study)
+  claim (result is none) == keeps_every_gap(roster, id, date)
+
+  for study_id, study in roster.studies {
+    invariant every seen, _ in roster.studies {
+      _rest.has(seen) or keeps_gaps_to(roster, id, date, EnrollmentId { ..id, study: seen })
+    }
+
+    enrollment =
+      roster.enrollments.get(EnrollmentId { study: study_id, code: id.code }) else continue
+    rest = max(study.rest, roster.studies[id.study].rest)
+    if enrollment.nights.last_where(night => is_within(date, night.date, rest)) is some(night) {
+      return Clash { study: study_id, date: night.date, is_booking: false, rest }
+    }
+
+    if study_id != id.study
+        and enrollment.booking is some(booked)
+        and is_within(date, booked, rest) {
+      return Clash { study: study_id, date: booked, is_booking: true, rest }
+    }
+  }
+
+  none
+}
+
+// Says whether a volunteer has a night left to book in a study.
+pub spec fn can_book(roster: Roster, id: EnrollmentId, today: Date) -> Bool {
+  roster.enrollments.get(id) is some(enrollment)
+    and not enrollment.has_dropped_out
+    and enrollment.completed_count() < roster.studies[id.study].conditions.size
+    and (if enrollment.booking is some(booked) { booked >= today })
+}
+
+pub spec fn is_allowed(roster: Roster, id: EnrollmentId, date: Date, today: Date) -> Bool {
+  can_book(roster, id, today)
+    and date >= today
+    and roster.enrollments[id].nights.all(night => night.date < date)
+    and keeps_every_gap(roster, id, date)
+}
+
+// Returns why no date at all can be booked, if that's so.
+pub fn booking_bar(roster: Roster, id: EnrollmentId, today: Date) -> Refusal? {
+  claim (result is none) == can_book(roster, id, today)
+
+  enrollment = roster.enrollments.get(id) else return :not_enrolled
+  if enrollment.has_dropped_out { return :not_enrolled }
+  if roster.is_finished(id) { return :finished }
+
+  // That night may have been slept, and moving it would forget its rest gap.
+  if enrollment.booking is some(booked) and booked < today { return :booking_unsettled(booked) }
+  none
+}
+
+// Returns why a date can't be the volunteer's next night in a study, or none if it can.
+pub fn obstacle(roster: Roster, id: EnrollmentId, date: Date, today: Date) -> Refusal? {
+  claim (result is none) == is_allowed(roster, id, date, today)
+
+  if booking_bar(roster, id, today) is some(refusal) { return refusal }
+  if date < today { return :in_the_past }
+  if clash(roster, id, date) is some(found) { return :too_close(found) }
+  if roster.enrollments[id].nights.any(night => night.date >= date) { return :before_last_night }
+  none
+}
+
+// Returns the date to suggest, which is the soonest that's allowed.
+pub fn earliest(roster: Roster, id: EnrollmentId, today: Date) -> Date? {
+  claim if result is some(date) { is_allowed(roster, id, date, today) }
+  claim every other: Date {
+    if is_allowed(roster, id, other, today) { result is some(date) and date <= other }
+  }
+
+  if booking_bar(roster, id, today) is not none { return none }
+  var date = today
+  while obstacle(roster, id, date, today) is not none {
+    invariant every other: Date {
+      if is_allowed(roster, id, other, today) { date <= other }
+    }
+
+    date = try date.plus_days(1)
+  }
+
+  date
+}
+
+// A booking was allowed when it was made. But a study's gap may have been lengthened since, or a
+// night that nobody booked may have been recorded near it.
+pub fn booking_clash(roster: Roster, id: EnrollmentId) -> Clash? {
+  claim if roster.enrollments.get(id)?.booking is some(booked) {
+    (result is none) == keeps_every_gap(roster, id, booked)
+  }
+
+  clash(roster, id, try roster.enrollments.get(id)?.booking)
+}
