@@ -26,6 +26,9 @@ pub type Refusal =
   | before_last_night
   | too_close(rest.Clash)
   | slept_elsewhere(StudyId)
+  | conditions_fixed
+  | too_few_places(needed: Size)
+  | has_nights
 
 pub type Roster {
   // Each volunteer has a note, such as "Weekends only".
@@ -42,11 +45,23 @@ pub type Roster {
       and enrollment.completed_count() <= study.night_count()
       and enrollment.nights.all(night => night.step < study.night_count())
   }
-  // A volunteer's order is fixed once their first night is done.
+  // No order has more volunteers than places.
+  // allow(slow-guard): A sleep center has tens of studies, and some hundreds of enrollments.
+  claim every study_id, study in @studies {
+    every order in 0..study.order_count() {
+      count_filled(@enrollments, study_id, order) <= study.places_per_order
+    }
+  }
+  // A volunteer's order is fixed once their first night is done, and so are the conditions that it
+  // stands for. Nor is a night ever forgotten, since later nights have to keep their distance.
   claim every method {
     every id, before in old @enrollments {
       if before.has_started() {
-        @enrollments.get(id) is some(after) and after.has_started() and after.order == before.order
+        @enrollments.get(id) is some(after)
+          and after.order == before.order
+          and @studies[id.study].conditions == old @studies[id.study].conditions
+          and after.nights.size >= before.nights.size
+          and every at, night in before.nights { after.nights[at].date == night.date }
       }
     }
   }
@@ -64,6 +79,17 @@ pub fn Roster.add_volunteer(edit self, code: Code, note: Str) {
   @volunteers[code] = note
 }
 
+pub fn Roster.set_note(edit self, code: Code, note: Str) {
+  if not @volunteers.has(code) { fail Refusal.not_found }
+  @volunteers[code] = note
+}
+
+pub fn Roster.remove_volunteer(edit self, code: Code) {
+  if @enrollments.any((id, it) => id.code == code and it.has_started()) { fail Refusal.has_nights }
+  @enrollments.retain((id, _) => id.code != code)
+  @volunteers.retain((other, _) => other != code)
+}
+
 pub fn Roster.add_study(edit self, study: Study) -> StudyId {
   id = StudyId(@next_study_id)
   @next_study_id += 1
@@ -71,9 +97,43 @@ pub fn Roster.add_study(edit self, study: Study) -> StudyId {
   id
 }
 
+// Changes a study's settings. Its conditions can only change until someone has joined.
+pub fn Roster.revise_study(edit self, id: StudyId, revised: Study) {
+  if revised.conditions != @study(id).conditions and @has_members(id) {
+    fail Refusal.conditions_fixed
+  }
+
+  needed = @fill_counts(id).max() else 0
+  if revised.places_per_order < needed { fail Refusal.too_few_places(needed) }
+  @studies[id] = revised
+}
+
+pub fn Roster.has_members(self, study: StudyId) -> Bool {
+  @enrollments.any((id, _) => id.study == study)
+}
+
+pub fn Roster.remove_study(edit self, study: StudyId) {
+  if @enrollments.any((id, it) => id.study == study and it.has_started()) {
+    fail Refusal.has_nights
+  }
+
+  @enrollments.retain((id, _) => id.study != study)
+  @studies.retain((id, _) => id != study)
+}
+
+fn count_filled(enrollments: Map<EnrollmentId, Enrollment>, study: StudyId, order: Size) -> Size {
+  enrollments.count((id, enrollment) => id.study == study and enrollment.fills(order))
+}
+
 // Returns how many volunteers are in one of a study's orders. Dropouts aren't counted.
 pub fn Roster.filled(self, study: StudyId, order: Size) -> Size {
-  @enrollments.count((id, enrollment) => id.study == study and enrollment.fills(order))
+  count_filled(@enrollments, study, order)
+}
+
+// Returns the same for each of its orders.
+pub fn Roster.fill_counts(self, study: StudyId) -> List<Size> {
+  order_count = @studies.get(study)?.order_count() else 0
+  List.filled_by(order_count, order => @filled(study, order))
 }
 
 // Returns the orders that have the fewest volunteers.
@@ -84,9 +144,8 @@ pub fn Roster.least_filled(self, study: StudyId) -> List<Size> {
     order < count and every other in 0..count { @filled(study, order) <= @filled(study, other) }
   }
 
-  order_count = @studies.get(study)?.order_count() else return []
-  counts = List.filled_by(order_count, order => @filled(study, order))
-  fewest = counts.min() else panic("a study has at least two orders")
+  counts = @fill_counts(study)
+  fewest = counts.min() else return []
   var orders = List<Size>()
   for order, filled in counts {
     if filled == fewest { orders.push(order) }
@@ -106,6 +165,14 @@ pub fn Roster.enroll(edit self, id: EnrollmentId, draw: Size) -> Size {
     every other in 0..@studies[id.study].order_count() {
       old @filled(id.study, result) <= old @filled(id.study, other)
     }
+  }
+
+  // A newcomer is only turned away if every place is taken.
+  claim if fails
+      and old @volunteers.has(id.code)
+      and not old @enrollments.has(id)
+      and @studies.get(id.study) is some(study) {
+    every order in 0..study.order_count() { @filled(id.study, order) == study.places_per_order }
   }
 
   study = copy @study(id.study)
@@ -138,6 +205,10 @@ fn Roster.active(self, id: EnrollmentId) -> read Enrollment {
 
 // Reopens the volunteer's place. Their nights stay on record, and still need their rest gaps.
 pub fn Roster.drop_out(edit self, id: EnrollmentId, today: Date) {
+  claim if succeeds {
+    @filled(id.study, @enrollments[id].order) == old @filled(id.study, @enrollments[id].order) - 1
+  }
+
   // A booking whose date has passed may have been slept, so it mustn't just disappear.
   if @active(id).booking is some(booked) and booked < today {
     fail Refusal.booking_unsettled(booked)

@@ -1,18 +1,14 @@
 import ./helpers { enrollment_id, march, roster_with, study_of }
 
-fn fill_counts(roster: Roster, study: StudyId) -> List<Size> {
-  List.filled_by(roster.studies[study].order_count(), order => roster.filled(study, order))
-}
-
 test "every order gets a volunteer before any gets a second" (draws: [u8; 8]) {
   var roster = roster_with(volunteers: 9)
   study = roster.add_study(study_of(conditions: 4, places: 2))
   for at, draw in draws {
     _ = roster.enroll(enrollment_id(study, at + 1), draw)
-    if at == 3 { expect fill_counts(roster, study) == [1, 1, 1, 1] }
+    if at == 3 { expect roster.fill_counts(study) == [1, 1, 1, 1] }
   }
 
-  expect fill_counts(roster, study) == [2, 2, 2, 2]
+  expect roster.fill_counts(study) == [2, 2, 2, 2]
   expect roster.enroll(enrollment_id(study, 9), 0) fails :study_full
 }
 
@@ -47,9 +43,9 @@ test "someone who hasn't started can move only to an emptier order" {
   for number in 1..=4 { _ = roster.enroll(enrollment_id(study, number), 0) }
   expect roster.move(enrollment_id(study, 1), 1) fails :order_not_emptier
   for number in [2, 4] { roster.drop_out(enrollment_id(study, number), march(1)) }
-  expect fill_counts(roster, study) == [2, 0]
+  expect roster.fill_counts(study) == [2, 0]
   roster.move(enrollment_id(study, 1), 1)
-  expect fill_counts(roster, study) == [1, 1]
+  expect roster.fill_counts(study) == [1, 1]
 }
 
 test "a first night fixes the order, even if it's spoiled" {
@@ -99,4 +95,30 @@ test "a night that can't have happened isn't recorded" {
   expect roster.record(first, march(10), :completed, "", march(9)) fails :in_the_future
   expect roster.record(first, march(5), :completed, "", march(9)) fails :before_last_night
   expect roster.record(second, march(5), :completed, "", march(9)) fails :slept_elsewhere(_)
+}
+
+test "a study's conditions are fixed once someone has joined, and its places have to hold them" {
+  var roster = roster_with(volunteers: 3)
+  study = roster.add_study(study_of(conditions: 3))
+  roster.revise_study(study, study_of(conditions: 2))
+  for number in 1..=3 { _ = roster.enroll(enrollment_id(study, number), 0) }
+  expect roster.revise_study(study, study_of(conditions: 3)) fails :conditions_fixed
+  expect roster.revise_study(study, study_of(places: 1)) fails :too_few_places(2)
+  roster.revise_study(study, study_of(rest: 9, places: 5))
+  expect roster.studies[study].rest == 9
+}
+
+test "a volunteer or a study can be removed until it has a night on record" {
+  var roster = roster_with(volunteers: 2)
+  (used, unused) = (roster.add_study(study_of()), roster.add_study(study_of()))
+  for study in [used, unused] {
+    for number in 1..=2 { _ = roster.enroll(enrollment_id(study, number), 0) }
+  }
+
+  roster.record(enrollment_id(used, 1), march(1), :spoiled, "", march(1))
+  expect roster.remove_volunteer("V-1") fails :has_nights
+  expect roster.remove_study(used) fails :has_nights
+  roster.remove_volunteer("V-2")
+  roster.remove_study(unused)
+  expect roster.enrollments.keys() == [enrollment_id(used, 1)]
 }
