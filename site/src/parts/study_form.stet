@@ -1,0 +1,127 @@
+// The dialog in which a study is made or edited.
+import router
+import unicode
+import widgets/combobox
+import widgets/dialog
+import ../register
+import ../rules/orders
+import ../rules/study { Places, Rest, Study, StudyId }
+import ../wording
+import ./conditions { Sequence }
+
+// Returns what's wrong with a study's title or conditions, if anything is.
+fn problem_with(title: Str, names: [Text]) -> Text? {
+  if title.is_empty() { return "Give the study a title." }
+  if not orders.min_conditions <= names.size <= orders.max_conditions {
+    return "A study needs from {orders.min_conditions} to {orders.max_conditions} conditions."
+  }
+
+  if Set.of(names.map(name => unicode.name_key(name))).size < names.size {
+    return "Two of the conditions have the same name."
+  }
+
+  none
+}
+
+// With no `id`, it makes a new study.
+pub view StudyForm(id: StudyId? = none, on.close) {
+  live saved = if id is some(known) { register.roster.studies.get(known) } else { none }
+
+  var title: Text = @saved?.title else ""
+  var names: List<Text> = @saved?.conditions else []
+  var rest: Rest? = @saved?.rest else 3
+  var places: Places? = @saved?.places_per_order else 2
+  var problem: Text? = none
+
+  live heading = if id is none { "New study" } else { "Edit study" }
+  live are_conditions_fixed = id is some(known) and register.roster.has_members(known)
+  live draft = drafted()
+
+  fn drafted() -> Study? {
+    if not orders.min_conditions <= @names.size <= orders.max_conditions { return none }
+    Study {
+      title: unicode.trim(@title),
+      conditions: @names,
+      rest: try @rest,
+      places_per_order: try @places,
+    }
+  }
+
+  fn save() {
+    @problem = problem_with(unicode.trim(@title), @names)
+    if @problem is not none { return }
+    study = drafted() else return
+    store(study) catch refusal { @problem = wording.explain(register.roster, refusal) }
+  }
+
+  fn store(study: Study) {
+    if id is some(known) {
+      register.change(it => it.revise_study(known, study))
+    } else {
+      made = register.change(it => it.add_study(study))
+      router.push("/studies/{Int(made)}")
+    }
+
+    on.close()
+  }
+
+  <dialog.AlertDialog aria-label={@heading} on.close={on.close()}>
+    <form on.submit={save()}>
+      <h2>{@heading}</h2>
+      <label>"Title" <input autofocus placeholder="Evening light" value={edit @title}/></label>
+      <ConditionsField names={edit @names} is_fixed={@are_conditions_fixed}/>
+      <div class="pair">
+        <label>
+          "Rest gap"
+          <input aria-label="Rest gap" required inputmode="numeric" value={edit @rest}/>
+          <small>"Nights at home before and after each lab night."</small>
+        </label>
+        <label>
+          "Places per order"
+          <input aria-label="Places per order" required inputmode="numeric" value={edit @places}/>
+          <small>"More can be added later."</small>
+        </label>
+      </div>
+      if @draft is some(study) { <Preview study={study}/> }
+      if @problem is some(message) { <p class="alert danger" role="alert">{message}</p> }
+      <footer>
+        <button type="button" on.click={on.close()}>"Cancel"</button>
+        <button class="primary">
+          if id is none { "Create study" } else { "Save" }
+        </button>
+      </footer>
+    </form>
+  </dialog.AlertDialog>
+}
+
+view ConditionsField(edit names: List<Text>, is_fixed: Bool) {
+  <div class="field">
+    if is_fixed {
+      <b>"Conditions"</b>
+      <span>{@names.join(", ")}</span>
+      <small>"These can't change now that someone has joined."</small>
+    } else {
+      <label for="conditions">"Conditions"</label>
+      <combobox.MultiSelect
+        id="conditions"
+        allows_custom={true}
+        options={[]}
+        no_options=""
+        chosen={@names.map(name => combobox.Option { value: name, label: name })}
+        on.change={@names = value.map(option => option.value)}
+      />
+      <small>"Such as dim light or background noise. Press Enter after each."</small>
+    }
+  </div>
+}
+
+view Preview(study: Study) {
+  <div class="preview stack">
+    <p>
+      "{study.order_count()} orders · {study.place_count()} volunteers · {study.place_count() * study.night_count()} lab nights"
+    </p>
+    <div class="row">
+      for order in 0..study.order_count() { <Sequence study={study} order={order}/> }
+    </div>
+  </div>
+}

@@ -1,0 +1,34 @@
+// The page's state: the roster, which is saved in the browser, and today's date.
+import json { Json }
+import locale
+import storage
+import time { Date }
+import ./rules/roster { Refusal, Roster }
+
+pub data Saved { roster: Roster }
+pub Saved is Json
+
+// The area `:unsent` outlasts a crash of the browser.
+live store = storage.slot("register", Saved { roster: Roster() }, area: :unsent)
+
+pub live roster = @store.value.roster
+
+pub var today = local_date()
+
+fn local_date() -> Date {
+  now = Clock.now()
+  locale.local_date(now) else time.date(now)
+}
+
+// A sleep lab is open at midnight, so the date has to turn while the page is showing.
+task follow_the_date {
+  loop {
+    await sleep(30s)
+    @today = local_date()
+  }
+}
+
+// Makes a change to the newest saved roster, and saves it.
+pub fn change<R: Owned>(make_change: pure fn(edit Roster) -> R fails Refusal) -> R fails Refusal {
+  @store.change(saved => make_change(edit saved.roster))
+}

@@ -1,0 +1,56 @@
+import test_tabs { BrowserTab, css, open_tab, role }
+
+with test_tabs
+
+fn start_study(title: Str, conditions: [Str]) -> BrowserTab {
+  tab = open_tab("/studies")
+  tab.click("New study")
+  tab.type("Title", title)
+  for name in conditions {
+    tab.type("Conditions", name)
+    tab.press("enter")
+  }
+
+  tab
+}
+
+test "a new study shows its orders before it's made, and is kept" {
+  tab = start_study("Noise", ["Quiet", "Traffic", "Rain"])
+  tab.type("Rest gap", "5")
+  expect tab.is_visible("6 orders · 12 volunteers · 36 lab nights")
+  expect tab.texts(css(".sequence")).map(it => it.words().list().join(""))
+    == ["ABC", "BCA", "CAB", "CBA", "ACB", "BAC"]
+  tab.click("Create study")
+  expect tab.address() == "/studies/1"
+  tab.visit("/studies")
+  expect tab.texts(css(".study-card hgroup p")) == ["3 nights each · 5 nights of rest"]
+  expect tab.texts(css(".legend li")) == ["A Quiet", "B Traffic", "C Rain"]
+}
+
+test "a study that's only half described isn't made" {
+  (title, conditions, problem) = each(
+    (" ", "Dim,Bright", "Give the study a title."),
+    ("Light", "Dim", "A study needs from 2 to 8 conditions."),
+    ("Light", "1,2,3,4,5,6,7,8,9", "A study needs from 2 to 8 conditions."),
+    ("Light", "Dim,dim", "Two of the conditions have the same name."),
+  )
+  tab = start_study(title, conditions.split(',').list())
+  tab.click("Create study")
+  expect tab.texts(css("dialog [role=alert]")) == [problem]
+  tab.click("Cancel")
+  expect tab.count(css(".study-card")) == 0
+}
+
+test "a rest gap that isn't a number of nights stops the form" {
+  tab = start_study("Light", ["Dim", "Bright"])
+  tab.type("Rest gap", each("", "-1", "a week"))
+  tab.click("Create study")
+  expect tab.is_visible(role(:dialog)) and tab.address() == "/studies"
+}
+
+test "a condition that's typed but not entered still counts" {
+  tab = start_study("Light", ["Dim"])
+  tab.type("Conditions", "Bright")
+  tab.click("Create study")
+  expect tab.address() == "/studies/1"
+}

@@ -1,0 +1,55 @@
+// The words that several screens share.
+import locale
+import time { Date }
+import ./rules/rest { Clash }
+import ./rules/roster { Refusal, Roster }
+import ./rules/study { Rest, StudyId }
+
+// Returns a date such as "Fri, Jan 8".
+pub fn short_date(date: Date) -> Text {
+  "{locale.date(date, :short_weekday)}, {locale.date(date, :month_and_day)}"
+}
+
+pub fn letter(condition: Size) -> Text { "ABCDEFGH"[condition..condition + 1] }
+
+pub fn rest_gap(rest: Rest) -> Text {
+  if rest == 0 { "no rest gap" } else { "{rest.with_noun("night", "nights")} of rest" }
+}
+
+pub fn title_of(roster: Roster, study: StudyId) -> Text {
+  roster.studies.get(study)?.title else "another study"
+}
+
+pub fn explain_clash(roster: Roster, clash: Clash) -> Text {
+  kind = if clash.is_booking { "booked" } else { "slept" }
+  night = "the night {kind} for {title_of(roster, clash.study)} on {short_date(clash.date)}"
+  if clash.rest == 0 {
+    "Same date as {night}."
+  } else {
+    "Needs {rest_gap(clash.rest)} from {night}."
+  }
+}
+
+pub fn explain(roster: Roster, refusal: Refusal) -> Text {
+  match refusal {
+    :not_found => "That's no longer in the register."
+    :code_taken => "Another volunteer has that code."
+    :already_enrolled => "They're already in this study."
+    :not_enrolled => "They aren't in this study now."
+    :study_full => "Every place in this study is taken. Edit the study to add more."
+    :order_full => "Their order is fixed, and its places are all taken. Edit the study to add more."
+    :order_fixed => "Their order is fixed, since they've slept a night."
+    :order_not_emptier => "That order is no longer one of the least filled."
+    :booking_unsettled(date) => "First say what came of the night booked for {short_date(date)}."
+    :finished => "They've completed every night of this study."
+    :in_the_past => "That date has passed."
+    :in_the_future => "That night hasn't come yet."
+    :before_last_night => "It has to be after their last night in this study."
+    :too_close(clash) => explain_clash(roster, clash)
+    :slept_elsewhere(study) =>
+      "They already have that night on record for {title_of(roster, study)}."
+    :conditions_fixed => "The conditions can't change once someone has joined."
+    :too_few_places(needed) => "One order already has {needed} volunteers."
+    :has_nights => "It has nights on record, so it has to stay in the register."
+  }
+}
