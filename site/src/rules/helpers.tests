@@ -25,3 +25,56 @@ pub fn study_of(conditions: Size = 2, rest: Rest = 2, places: Places = 2) -> Stu
   names = List.filled_by(conditions, at => "Condition {at + 1}")
   Study { title: "A study", conditions: names, rest, places_per_order: places }
 }
+
+pub fn february(day: Int) -> Date { march(day - 28) }
+
+pub const light = StudyId(1)
+pub const noise = StudyId(2)
+
+// Returns a small center, as it stands on Monday, March 1, which is the date in a page test.
+//
+// Light has the orders ABDC, BCAD, CDBA and DACB, with two places each and two nights of rest.
+// - V-1, in the first, completed February 20 and had February 24 spoiled.
+// - V-2, in the second, has finished.
+// - V-3, in the third, dropped out after one night.
+// - V-4, in the fourth, is booked for tonight.
+// - V-5, in the first, has nothing booked yet.
+//
+// Noise has the orders AB and BA, with one place each and five nights of rest.
+// - V-1, in the first, is booked for March 10.
+// - V-6, in the second, was booked for last night.
+//
+// V-7 hasn't joined anything.
+pub fn center() -> Roster {
+  var roster = roster_with(volunteers: 7)
+  _ = roster.add_study(Study {
+    title: "Light",
+    conditions: ["Dark", "Dim", "Warm", "Blue"],
+    rest: 2,
+    places_per_order: 2,
+  })
+
+  _ = roster.add_study(Study {
+    title: "Noise",
+    conditions: ["Quiet", "Traffic"],
+    rest: 5,
+    places_per_order: 1,
+  })
+
+  for number in 1..=5 { _ = roster.enroll(enrollment_id(light, number), 0) }
+  for number in [1, 6] { _ = roster.enroll(enrollment_id(noise, number), 0) }
+
+  today = march(1)
+  roster.record(enrollment_id(light, 1), february(20), :completed, "", today)
+  roster.record(enrollment_id(light, 1), february(24), :spoiled, "Fire alarm", today)
+  for day in [1, 5, 9, 13] {
+    roster.record(enrollment_id(light, 2), february(day), :completed, "", today)
+  }
+
+  roster.record(enrollment_id(light, 3), february(10), :completed, "", today)
+  roster.drop_out(enrollment_id(light, 3), today)
+  roster.book(enrollment_id(light, 4), today, today)
+  roster.book(enrollment_id(noise, 1), march(10), today)
+  roster.book(enrollment_id(noise, 6), february(28), february(20))
+  roster
+}
