@@ -3,5 +3,6 @@
 import calls { CallError }
 import ./parts/layout { Layout, Missing }
 import ./screens/studies
+import ./screens/study
 
 view NoSuchPage(_error: CallError) at else in Layout { <Missing what="page"/> }

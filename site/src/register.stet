@@ -4,6 +4,7 @@ import locale
 import storage
 import time { Date }
 import ./rules/roster { Refusal, Roster }
+import ./rules/volunteer
 
 pub data Saved { roster: Roster }
 pub Saved is Json
@@ -12,6 +13,8 @@ pub Saved is Json
 live store = storage.slot("register", Saved { roster: Roster() }, area: :unsent)
 
 pub live roster = @store.value.roster
+
+pub live next_code = volunteer.next_code(@roster.volunteers.keys())
 
 pub var today = local_date()
 

@@ -4,6 +4,10 @@ import time { Date }
 import ./rules/rest { Clash }
 import ./rules/roster { Refusal, Roster }
 import ./rules/study { Rest, StudyId }
+import ./rules/volunteer
+
+pub const code_rule =
+  "A code has up to {volunteer.max_code_size} letters, digits and hyphens, and no spaces."
 
 // Returns a date such as "Fri, Jan 8".
 pub fn short_date(date: Date) -> Text {

@@ -16,6 +16,7 @@ pub view Layout(children: view()) {
           <Icon name={icons.flask_conical}/>"Studies"
         </a>
       </nav>
+      <small class="muted wide-only">"Saved in this browser only."</small>
     </header>
     <main class="flow">children()</main>
     <dialog.ConfirmDialog/>

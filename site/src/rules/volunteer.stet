@@ -9,16 +9,17 @@ pub type Code = Text
 
 pub fn read_code(typed: Str) -> Code? { Code.of(typed.trim().upper_ascii()) }
 
-// Returns the code to offer for a new volunteer. It counts on from the `latest` one, in the same
-// style, and passes over any that are `taken`.
-pub fn next_code(latest: Str, taken: fn(Str) -> Bool) -> Text {
+// Returns the code to offer for a new volunteer. It counts on from the latest of the codes that are
+// `taken`, in the same style.
+pub fn next_code(taken: [Code]) -> Text {
+  latest: Str = taken.last_where(code => code[code.size - 1].is_digit()) else "V-000"
   digits_start = (latest.bytes.find_last_where(byte => not byte.is_digit()) else -1) + 1
   (prefix, digits) = (latest[..digits_start], latest[digits_start..])
-  var number = digits.to_int() else return next_code("V-000", taken)
+  var number = digits.to_int() else panic("a code is too short to overflow")
   loop {
     number += 1
     code = "{prefix}{number.zero_pad(digits.size)}"
-    if not taken(code) { return code }
+    if not taken.any(other => other == code) { return code }
   }
 }
 
@@ -28,8 +29,7 @@ test "a typed code is tidied, and a name isn't taken for one" {
 }
 
 test "the next code follows the latest one's style" {
-  expect next_code("", _ => false) == "V-001"
-  expect next_code("OWL", code => code == "V-001") == "V-002"
-  expect next_code("SL27-09", code => code == "SL27-10") == "SL27-11"
-  expect next_code("99", _ => false) == "100"
+  expect next_code([]) == "V-001" and next_code(["OWL"]) == "V-001"
+  expect next_code(["SL27-10", "SL27-09", "OWL"]) == "SL27-11"
+  expect next_code(["99"]) == "100"
 }

@@ -1,0 +1,80 @@
+import test_tabs { BrowserTab, css }
+import ../browsing { last_toast, open_center, open_with, texts }
+import ../rules/helpers { roster_with, study_of }
+
+with test_tabs
+
+fn enroll(tab: BrowserTab, code: Str, button: Str) {
+  tab.click("Enroll a volunteer")
+  tab.type("Volunteer's code", code)
+  tab.click(button)
+}
+
+test "a study shows its figures, and who's in each order" {
+  tab = open_center("/studies/1")
+  expect texts(tab, ".stats dd") == ["4 of 8", "5 of 32", "1", "1"]
+  expect texts(tab, ".order .sequence").map(it => it.replace(" ", ""))
+    == ["ABDC", "BCAD", "CDBA", "DACB"]
+  expect texts(tab, ".seat") == ["V-1", "V-5", "V-2", "Open", "Fills next", "Open", "V-4", "Open"]
+  expect tab.is_visible("V-1, 1 of 4 nights completed")
+  expect tab.count(css(".order:first-child .pip.done")) == 1 and tab.count(css(".pip.done")) == 5
+}
+
+test "a newcomer gets the place that a dropout left" {
+  tab = open_center("/studies/1")
+  enroll(tab, "v-7", "Enroll")
+  expect last_toast(tab) == "V-7 has order 3 in Light."
+  expect texts(tab, ".order:nth-child(3) .seat") == ["V-7", "Fills next"]
+}
+
+test "an unknown code says that it adds a volunteer, and a full study takes no more" {
+  tab = open_center("/studies/1")
+  for code in ["A", "B", "C", "D"] { enroll(tab, code, "Add and enroll") }
+  expect texts(tab, ".stats dd")[0] == "8 of 8" and tab.is_disabled("Study is full")
+}
+
+test "the form offers a fresh code, and those who aren't in the study" {
+  tab = open_center("/studies/1")
+  tab.click("Enroll a volunteer")
+  tab.type("Volunteer's code", "v")
+  expect texts(tab, "[role=option]") == ["V-8 New volunteer", "V-3", "V-6", "V-7"]
+}
+
+test "a name, or someone who's already in, is refused" {
+  (code, problem) =
+    each(("Ada Lovelace", wording.code_rule), ("V-1", "They're already in this study."))
+  tab = open_center("/studies/1")
+  enroll(tab, code, "Enroll")
+  expect texts(tab, "dialog [role=alert]") == [problem] and texts(tab, ".stats dd")[0] == "4 of 8"
+}
+
+test "places can be added, but not taken from those who have them" {
+  tab = open_center("/studies/1")
+  tab.click("Edit study")
+  expect tab.is_visible("These can't change now that someone has joined.")
+  tab.type("Places per order", "1")
+  tab.click("Save")
+  expect texts(tab, "dialog [role=alert]") == ["One order already has 2 volunteers."]
+  tab.type("Places per order", "9")
+  tab.click("Save")
+  expect texts(tab, ".order:first-child .seat") == ["V-1", "V-5", "Open", "6 more"]
+}
+
+test "a study with no nights on record can be removed, after a question" {
+  tab = open_center("/studies/2")
+  for answer in ["Cancel", "Remove"] {
+    tab.click("More for this study")
+    tab.click("Remove study")
+    tab.click(answer)
+  }
+
+  expect texts(tab, ".study-card h2") == ["Light"]
+  tab.visit("/studies/2")
+  expect tab.is_visible("There's no such study")
+}
+
+test "a study that nobody has joined has every place open" {
+  var roster = roster_with()
+  _ = roster.add_study(study_of(places: 1))
+  expect texts(open_with(roster, "/studies/1"), ".seat") == ["Fills next", "Fills next"]
+}
