@@ -53,3 +53,14 @@
 .legend li { display: flex; align-items: center; gap: 0.4rem }
 
 h1, h2, h3, td, .legend li { overflow-wrap: anywhere }
+
+/* A main column with a narrower one beside it, or below it when there's no room. */
+.with-aside { display: grid; grid-template-columns: minmax(0, 1fr); gap: 2rem 2.5rem; align-items: start }
+@media (min-width: 1100px) { .with-aside { grid-template-columns: minmax(0, 1.75fr) minmax(0, 1fr) } }
+
+.panel { display: grid; grid-template-columns: minmax(0, 1fr); gap: 0.85rem; margin: 0; padding: 0; border: 0 }
+.panel > * { margin-block: 0 }
+.panels { display: grid; grid-template-columns: minmax(0, 1fr); gap: 2rem }
+
+.night-sky nav [aria-current] svg { color: var(--moon) }
+.stats + .with-aside { margin-top: 2.25rem }

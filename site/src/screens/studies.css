@@ -5,3 +5,6 @@
 .study-card:hover { border-color: var(--ring) }
 .study-card h2 a { color: inherit; text-decoration: none }
 .study-card h2 a::after { content: ""; position: absolute; inset: 0 }
+
+.study-card progress { width: 100%; margin-top: auto }
+.tally { justify-content: space-between }

@@ -1,9 +1,11 @@
 // The list of studies.
 import icons { Icon }
+import ../parts/balance_chart { EvennessBadge }
 import ../parts/conditions { Legend }
 import ../parts/layout { Layout }
 import ../parts/study_form { StudyForm }
 import ../register
+import ../rules/balance
 import ../rules/study { Study, StudyId }
 import ../wording
 
@@ -29,11 +31,25 @@ pub view Studies() at "/studies" in Layout {
 }
 
 view StudyCard(id: StudyId, study: Study) {
+  live progress = balance.progress(register.roster, id)
+  live night_total = study.place_count() * study.night_count()
+
   <article class="card stack study-card">
     <hgroup>
       <h2><a href="/studies/{Int(id)}">{study.title}</a></h2>
       <p>"{study.night_count()} nights each · {wording.rest_gap(study.rest)}"</p>
     </hgroup>
     <Legend study={study}/>
+    <progress
+      aria-label="Nights completed"
+      value={@progress.completed_nights}
+      max={@night_total}
+    ></progress>
+    <div class="row tally">
+      <span class="muted">
+        "{@progress.filled} of {study.place_count()} places · {@progress.completed_nights} of {@night_total} nights"
+      </span>
+      <EvennessBadge id={id}/>
+    </div>
   </article>
 }

@@ -1,4 +1,5 @@
 import test_tabs { BrowserTab, css, open_tab, role }
+import ../browsing { open_center, texts }
 
 with test_tabs
 
@@ -53,4 +54,11 @@ test "a condition that's typed but not entered still counts" {
   tab.type("Conditions", "Bright")
   tab.click("Create study")
   expect tab.address() == "/studies/1"
+}
+
+test "each card says how full and how even its study is" {
+  tab = open_center("/studies")
+  expect texts(tab, ".tally")
+    == ["4 of 8 places · 5 of 32 nights Uneven", "2 of 2 places · 0 of 4 nights Balanced"]
+  expect tab.attribute(css(".study-card:first-child progress"), "max") == "32"
 }

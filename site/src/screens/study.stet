@@ -4,6 +4,7 @@ import router
 import widgets/dialog
 import widgets/menus
 import ../commands
+import ../parts/balance_chart { BalanceChart }
 import ../parts/conditions { Legend }
 import ../parts/enroll_form { EnrollForm }
 import ../parts/layout { Layout, Missing }
@@ -21,11 +22,20 @@ pub view StudyScreen(number: Int) at "/studies/{number}" in Layout {
     <title>"{study.title} · Sleep Roster"</title>
     <Heading id={@id} study={study}/>
     <Figures id={@id} study={study}/>
-    <section>
-      <h2>"Orders"</h2>
-      <Legend study={study}/>
-      <OrderBoard id={@id} study={study}/>
-    </section>
+    <div class="with-aside">
+      <section class="panel">
+        <h2>"Orders"</h2>
+        <Legend study={study}/>
+        <OrderBoard id={@id} study={study}/>
+        <p class="muted">
+          "A padlock means that the volunteer has slept a night, so their order is fixed."
+        </p>
+      </section>
+      <div class="panels">
+        <section class="panel"><h2>"Balance"</h2><BalanceChart id={@id} study={study}/></section>
+        <Dropouts id={@id}/>
+      </div>
+    </div>
   } else {
     <Missing what="study"/>
   }
@@ -90,4 +100,24 @@ view Figures(id: StudyId, study: Study) {
     <div><dt>"Finished"</dt><dd>"{@progress.finished}"</dd></div>
     <div><dt>"Spoiled nights"</dt><dd>"{@progress.spoiled_nights}"</dd></div>
   </dl>
+}
+
+view Dropouts(id: StudyId) {
+  live dropouts = balance.members(register.roster, id).filter(it => it.enrollment.has_dropped_out)
+
+  if not @dropouts.is_empty() {
+    <section class="panel dropouts">
+      <h2>"Dropouts"</h2>
+      <ul class="list">
+        for member in @dropouts {
+          nights =
+            member.enrollment.completed_count().with_noun("completed night", "completed nights")
+          <li>
+            <a href="/volunteers/{member.id.code}">{member.id.code}</a>
+            <span class="muted">"Left order {member.enrollment.order + 1} with {nights}"</span>
+          </li>
+        }
+      </ul>
+    </section>
+  }
 }

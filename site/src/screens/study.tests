@@ -78,3 +78,15 @@ test "a study that nobody has joined has every place open" {
   _ = roster.add_study(study_of(places: 1))
   expect texts(open_with(roster, "/studies/1"), ".seat") == ["Fills next", "Fills next"]
 }
+
+test "the chart counts each night's conditions, and the suggested move levels it" {
+  tab = open_center("/studies/1")
+  expect texts(tab, ".shares") == ["A 2 B 1 D 1", "A 1 B 2 C 1", "A 1 C 1 D 2", "B 1 C 2 D 1"]
+  expect (tab.attribute(css(".night-bar:first-child .condition-0"), "style") else "").contains(
+    "flex-grow: 2"
+  )
+  expect texts(tab, ".dropouts li") == ["V-3 Left order 3 with 1 completed night"]
+  tab.click("Move V-5 to order 3")
+  expect texts(tab, ".shares") == List.filled(4, "A 1 B 1 C 1 D 1")
+  expect texts(tab, ".advice .badge") == ["Balanced"] and tab.count(css(".suggestion")) == 0
+}
