@@ -15,6 +15,9 @@ pub view Layout(children: view()) {
         <a href="/studies" aria-current={if @section == "studies" { "page" }}>
           <Icon name={icons.flask_conical}/>"Studies"
         </a>
+        <a href="/volunteers" aria-current={if @section == "volunteers" { "page" }}>
+          <Icon name={icons.users}/>"Volunteers"
+        </a>
       </nav>
       <small class="muted wide-only">"Saved in this browser only."</small>
     </header>

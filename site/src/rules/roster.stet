@@ -43,6 +43,7 @@ pub type Roster {
       and @studies.get(id.study) is some(study)
       and enrollment.order < study.order_count()
       and enrollment.completed_count() <= study.night_count()
+      and (enrollment.booking is none or enrollment.completed_count() < study.night_count())
       and enrollment.nights.all(night => night.step < study.night_count())
   }
   // No order has more volunteers than places.
@@ -289,8 +290,10 @@ pub fn Roster.record(
     }
   }
 
-  @enrollments[id].record(date, outcome, note)
-  if @is_finished(id) { @enrollments[id].cancel_booking() }
+  night_count = @studies[id.study].night_count()
+  edit enrollment = @enrollments[id]
+  enrollment.record(date, outcome, note)
+  if enrollment.completed_count() == night_count { enrollment.cancel_booking() }
 }
 
 // `date` says which night is meant, so that asking twice doesn't spoil the one before it too.

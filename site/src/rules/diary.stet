@@ -1,0 +1,80 @@
+// Lists lab nights by date, and says where each enrollment stands.
+import time { Date }
+import ./rest { Clash }
+import ./roster { EnrollmentId, Roster }
+import ./study { Study }
+import ./volunteer { Code }
+
+pub table Status | label: Str {
+  booked         | "Booked"
+  completed      | "Completed"
+  spoiled        | "Spoiled"
+}
+
+// A night that has been slept or booked. `condition` is a position in the study's conditions.
+pub data LabNight {
+  id: EnrollmentId,
+  date: Date,
+  step: Size,
+  condition: Size,
+  status: Status,
+  note: Text = "",
+}
+
+// Returns one enrollment's nights, and then its booking.
+pub fn nights_in(roster: Roster, id: EnrollmentId) -> List<LabNight> {
+  enrollment = roster.enrollments.get(id) else return []
+  sequence = roster.studies[id.study].sequence(enrollment.order)
+  var nights = enrollment.nights.map(night => LabNight {
+    id,
+    date: night.date,
+    step: night.step,
+    condition: sequence[night.step],
+    status: if night.outcome == :completed { :completed } else { :spoiled },
+    note: night.note,
+  })
+
+  if enrollment.booking is some(date) {
+    step = enrollment.completed_count()
+    nights.push(LabNight { id, date, step, condition: sequence[step], status: :booked })
+  }
+
+  nights
+}
+
+fn by_date(roster: Roster, ids: [EnrollmentId]) -> List<LabNight> {
+  ids.flat_map(id => nights_in(roster, id)).sorted_by(night => night.date)
+}
+
+pub fn all_nights(roster: Roster) -> List<LabNight> { by_date(roster, roster.enrollments.keys()) }
+
+pub fn nights_of(roster: Roster, code: Code) -> List<LabNight> {
+  by_date(roster, enrollments_of(roster, code))
+}
+
+// Returns the studies that a volunteer has joined, including any that they've left.
+pub fn enrollments_of(roster: Roster, code: Code) -> List<EnrollmentId> {
+  ids = roster.studies.keys().map(study => EnrollmentId { study, code })
+  ids.filter(id => roster.enrollments.has(id))
+}
+
+pub type Standing =
+  // The booked date has passed, and nobody has said how it went.
+  | unrecorded(Date)
+  // The booking no longer keeps a rest gap.
+  | clashing(Date, Clash)
+  | unbooked
+  | booked(Date)
+  | finished
+  | dropped_out
+
+pub fn standing(roster: Roster, id: EnrollmentId, today: Date) -> Standing {
+  enrollment = roster.enrollments.get(id) else return :dropped_out
+  if enrollment.has_dropped_out { return :dropped_out }
+  if roster.is_finished(id) { return :finished }
+  date = enrollment.booking else return :unbooked
+  if date < today { return :unrecorded(date) }
+  if rest.booking_clash(roster, id) is some(clash) { :clashing(date, clash) } else { :booked(date) }
+}
+
+pub fn Standing.is_active(self) -> Bool { self is not :finished | :dropped_out }
