@@ -4,6 +4,7 @@ import calls { CallError }
 import ./parts/layout { Layout, Missing }
 import ./screens/studies
 import ./screens/study
+import ./screens/volunteer
 import ./screens/volunteers
 
 view NoSuchPage(_error: CallError) at else in Layout { <Missing what="page"/> }

@@ -19,3 +19,8 @@ pub fn texts(tab: BrowserTab, selector: Str) -> List<Text> { tab.texts(css(selec
 pub fn last_toast(tab: BrowserTab) -> Text {
   (texts(tab, ".toast").last() else "").replace("×", "").trim()
 }
+
+pub fn choose(tab: BrowserTab, menu: Str, item: Str) {
+  tab.click(menu)
+  tab.click(item)
+}

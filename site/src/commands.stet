@@ -1,4 +1,5 @@
 // The changes that more than one screen offers. Each says what came of it, in a toast.
+import widgets/dialog
 import widgets/toasts
 import ./register
 import ./rules/roster { EnrollmentId, Refusal, Roster }
@@ -35,4 +36,26 @@ pub fn enroll(id: EnrollmentId, is_new: Bool = false) {
 
 pub fn move(id: EnrollmentId, order: Size) {
   attempt("{id.code} moved to order {order + 1}.", it => it.move(id, order))
+}
+
+pub fn join(id: EnrollmentId) {
+  enroll(id) catch refusal { complain(refusal) }
+}
+
+pub action drop_out(id: EnrollmentId) {
+  skip if running
+
+  title = wording.title_of(register.roster, id.study)
+  detail =
+    "Their place reopens and any booking is canceled. Nights that they've slept stay on record."
+  question = "Is {id.code} dropping out of {title}?"
+  if not await dialog.confirm(question, detail: detail, accept: "Drop out", is_destructive: true) {
+    return
+  }
+
+  today = register.today
+  attempt(
+    "{id.code} dropped out of {title}, and their place is open again.",
+    it => it.drop_out(id, today),
+  )
 }

@@ -9,9 +9,11 @@ import ./rules/volunteer
 pub const code_rule =
   "A code has up to {volunteer.max_code_size} letters, digits and hyphens, and no spaces."
 
+pub fn month_and_day(date: Date) -> Text { locale.date(date, :month_and_day) }
+
 // Returns a date such as "Fri, Jan 8".
 pub fn short_date(date: Date) -> Text {
-  "{locale.date(date, :short_weekday)}, {locale.date(date, :month_and_day)}"
+  "{locale.date(date, :short_weekday)}, {month_and_day(date)}"
 }
 
 pub fn letter(condition: Size) -> Text { "ABCDEFGH"[condition..condition + 1] }

@@ -6,8 +6,8 @@ pub view Letter(condition: Size, ...span) {
   <span class="letter condition-{condition}" ...>{wording.letter(condition)}</span>
 }
 
-pub view Sequence(study: Study, order: Size) {
-  <span class="sequence">
+pub view Sequence(study: Study, order: Size, ...span) {
+  <span class="sequence" ...>
     for condition in study.sequence(order) {
       <Letter condition={condition} data-tip={study.conditions[condition]}/>
     }

@@ -1,0 +1,100 @@
+// One volunteer: the studies they've joined, and the dates that their next night may have.
+import icons { Icon }
+import router
+import widgets/dialog
+import widgets/menus
+import ../commands
+import ../parts/enrollment_card { EnrollmentCard }
+import ../parts/layout { Layout, Missing }
+import ../parts/volunteer_form { VolunteerForm }
+import ../register
+import ../rules/diary
+import ../rules/roster { EnrollmentId }
+import ../rules/volunteer { Code }
+
+pub view VolunteerScreen(typed: Text) at "/volunteers/{typed}" in Layout {
+  if volunteer.read_code(typed) is some(code) and register.roster.volunteers.has(code) {
+    ids = diary.enrollments_of(register.roster, code)
+    <title>"{code} · Sleep Roster"</title>
+    <Heading code={code}/>
+    if ids.is_empty() {
+      <p class="empty">
+        "{code} isn't in a study yet. Once they join one, their allowable dates will show here."
+      </p>
+    } else {
+      <section class="panel">
+        <h2>"Studies"</h2>
+        for id in ids key id { <EnrollmentCard id={id}/> }
+      </section>
+    }
+  } else {
+    <Missing what="volunteer"/>
+  }
+}
+
+view Heading(code: Code) {
+  var is_editing = false
+
+  live note = register.roster.volunteers.get(code) else ""
+  live has_nights = diary.nights_of(register.roster, code).any(night => night.status != :booked)
+
+  <header>
+    <hgroup>
+      <h1>{code}</h1>
+      <p>
+        if @note.is_empty() { "Volunteer" } else { {@note} }
+      </p>
+    </hgroup>
+    <menus.Menu class="ghost icon" aria-label="More for this volunteer">
+      view label() { <Icon name={icons.ellipsis}/> }
+      <menus.MenuItem on.click={@is_editing = true}>"Edit note"</menus.MenuItem>
+      <menus.MenuItem disabled={@has_nights} on.click={remove(code)}>
+        if @has_nights { "Can't be removed: has nights on record" } else { "Remove volunteer" }
+      </menus.MenuItem>
+    </menus.Menu>
+    <JoinMenu code={code}/>
+  </header>
+  if @is_editing {
+    <VolunteerForm code={code} on.close={@is_editing = false}/>
+  }
+}
+
+view JoinMenu(code: Code) {
+  live others = register.roster.studies.keys()
+    .filter(study => not register.roster.enrollments.has(EnrollmentId { study, code }))
+
+  <menus.Menu>
+    view label() { <Icon name={icons.plus}/>"Join a study" }
+    for study_id in @others key study_id {
+      study = register.roster.studies.get(study_id) else continue
+      open = study.place_count() - register.roster.fill_counts(study_id).sum()
+      <menus.MenuItem
+        disabled={open == 0}
+        on.click={commands.join(EnrollmentId { study: study_id, code })}
+      >
+        "{study.title} " <small class="muted">{open.with_noun("open place", "open places")}</small>
+      </menus.MenuItem>
+    }
+    if @others.is_empty() {
+      <menus.MenuLink href="/studies">"There's none to join. Go to the studies."</menus.MenuLink>
+    }
+  </menus.Menu>
+}
+
+action remove(code: Code) {
+  skip if running
+
+  detail = "Any places and bookings that they have are given up."
+  if not await dialog.confirm(
+    "Remove {code}?",
+    detail: detail,
+    accept: "Remove",
+    is_destructive: true,
+  ) {
+    return
+  }
+
+  if commands.attempt("{code} was removed.", it => it.remove_volunteer(code)) {
+    router.replace("/volunteers")
+  }
+}

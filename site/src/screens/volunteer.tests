@@ -1,0 +1,65 @@
+import test_tabs { BrowserTab, css }
+import ../browsing { choose, last_toast, open_center, texts }
+
+with test_tabs
+
+test "a volunteer's cards show each order, night by night" {
+  tab = open_center("/volunteers/V-1")
+  expect texts(tab, ".enrollment hgroup")
+    == ["Light Order 1, fixed · 2 nights of rest", "Noise Order 1 · 5 nights of rest"]
+  expect texts(tab, ".steps li") == [
+    "A Dark Done Feb 20", "B Dim 1 spoiled Repeat next", "D Blue", "C Warm",
+    "A Quiet Booked Mar 10", "B Traffic",
+  ]
+}
+
+test "a volunteer joins a study that has room" {
+  tab = open_center("/volunteers/v-7")
+  tab.click("Join a study")
+  expect tab.is_disabled("Noise 0 open places")
+  tab.click("Light 4 open places")
+  expect texts(tab, ".steps li") == ["C Warm Next", "D Blue", "B Dim", "A Dark"]
+}
+
+test "another order is offered only until the first night" {
+  tab = open_center("/volunteers/V-1")
+  tab.click("More for Light")
+  expect not tab.is_visible("Move to order 3")
+  tab.visit("/volunteers/V-5")
+  choose(tab, "More for Light", "Move to order 3")
+  expect texts(tab, ".enrollment hgroup p") == ["Order 3 · 2 nights of rest"]
+}
+
+test "dropping out reopens the place, and rejoining returns to the same order" {
+  tab = open_center("/volunteers/V-1")
+  choose(tab, "More for Light", "Drop out")
+  tab.click(css("dialog button", text: "Drop out"))
+  expect last_toast(tab) == "V-1 dropped out of Light, and their place is open again."
+  tab.visit("/studies/1")
+  expect texts(tab, ".order:first-child .seat") == ["V-5", "Open"]
+
+  // The third order is emptier, but V-1 has started the first.
+  tab.visit("/volunteers/V-1")
+  choose(tab, "More for Light", "Rejoin")
+  expect last_toast(tab) == "V-1 has order 1 in Light."
+}
+
+test "nobody drops out with a night unaccounted for" {
+  tab = open_center("/volunteers/V-6")
+  choose(tab, "More for Noise", "Drop out")
+  tab.click(css("dialog button", text: "Drop out"))
+  expect last_toast(tab) == "First say what came of the night booked for Sun, Feb 28."
+}
+
+test "a note can be edited, and a volunteer with no nights removed" {
+  tab = open_center("/volunteers/V-4")
+  choose(tab, "More for this volunteer", "Edit note")
+  tab.type("Note", "Light sleeper")
+  tab.click("Save")
+  expect texts(tab, "main > header p") == ["Light sleeper"]
+  choose(tab, "More for this volunteer", "Remove volunteer")
+  tab.click("Remove")
+  expect tab.address() == "/volunteers" and tab.count(css("tbody tr")) == 6
+  tab.visit("/volunteers/V-4")
+  expect tab.is_visible("There's no such volunteer")
+}
