@@ -1,4 +1,5 @@
 // The changes that more than one screen offers. Each says what came of it, in a toast.
+import time { Date }
 import widgets/dialog
 import widgets/toasts
 import ./register
@@ -58,4 +59,13 @@ pub action drop_out(id: EnrollmentId) {
     "{id.code} dropped out of {title}, and their place is open again.",
     it => it.drop_out(id, today),
   )
+}
+
+pub fn book(id: EnrollmentId, date: Date) {
+  today = register.today
+  attempt("{id.code} is booked for {wording.short_date(date)}.", it => it.book(id, date, today))
+}
+
+pub fn cancel_booking(id: EnrollmentId) {
+  attempt("{id.code}'s booking was canceled.", it => it.cancel_booking(id))
 }

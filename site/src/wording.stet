@@ -1,6 +1,7 @@
 // The words that several screens share.
 import locale
 import time { Date }
+import ./rules/diary { LabNight, Standing }
 import ./rules/rest { Clash }
 import ./rules/roster { Refusal, Roster }
 import ./rules/study { Rest, StudyId }
@@ -57,5 +58,25 @@ pub fn explain(roster: Roster, refusal: Refusal) -> Text {
     :conditions_fixed => "The conditions can't change once someone has joined."
     :too_few_places(needed) => "One order already has {needed} volunteers."
     :has_nights => "It has nights on record, so it has to stay in the register."
+  }
+}
+
+pub fn condition_name(roster: Roster, night: LabNight) -> Text {
+  roster.studies[night.id.study].conditions[night.condition]
+}
+
+pub fn describe_night(roster: Roster, night: LabNight) -> Text {
+  "{night.status.label} for {title_of(roster, night.id.study)}, under {condition_name(roster, night)}."
+}
+
+pub fn describe_standing(roster: Roster, standing: Standing) -> Text {
+  match standing {
+    :unrecorded(date) => "It was booked for {short_date(date)}. How did it go?"
+    :clashing(date, clash) =>
+      "Booked for {short_date(date)}, which is now too close. {explain_clash(roster, clash)}"
+    :unbooked => "Take the earliest date, or pick any green one."
+    :booked(date) => "Booked for {short_date(date)}. To rebook, pick any green date."
+    :finished => "Every night is complete."
+    :dropped_out => "They've dropped out."
   }
 }

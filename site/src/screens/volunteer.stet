@@ -3,16 +3,20 @@ import icons { Icon }
 import router
 import widgets/dialog
 import widgets/menus
+import widgets/tabs
 import ../commands
+import ../parts/calendar { Calendar }
 import ../parts/enrollment_card { EnrollmentCard }
 import ../parts/layout { Layout, Missing }
+import ../parts/next_night { NextNight }
 import ../parts/volunteer_form { VolunteerForm }
 import ../register
 import ../rules/diary
 import ../rules/roster { EnrollmentId }
 import ../rules/volunteer { Code }
+import ../wording
 
-pub view VolunteerScreen(typed: Text) at "/volunteers/{typed}" in Layout {
+pub view VolunteerScreen(typed: Text, edit study: Int? = none) at "/volunteers/{typed}" in Layout {
   if volunteer.read_code(typed) is some(code) and register.roster.volunteers.has(code) {
     ids = diary.enrollments_of(register.roster, code)
     <title>"{code} · Sleep Roster"</title>
@@ -22,13 +26,44 @@ pub view VolunteerScreen(typed: Text) at "/volunteers/{typed}" in Layout {
         "{code} isn't in a study yet. Once they join one, their allowable dates will show here."
       </p>
     } else {
-      <section class="panel">
-        <h2>"Studies"</h2>
-        for id in ids key id { <EnrollmentCard id={id}/> }
-      </section>
+      <div class="with-aside">
+        <section class="panel">
+          <h2>"Next night"</h2>
+          <Planner code={code} chosen={edit @study}/>
+        </section>
+        <section class="panel">
+          <h2>"Studies"</h2>
+          for id in ids key id { <EnrollmentCard id={id}/> }
+        </section>
+      </div>
     }
   } else {
     <Missing what="volunteer"/>
+  }
+}
+
+// `chosen` is the number of the study whose dates are showing.
+view Planner(code: Code, edit chosen: Int?) {
+  live active = diary.enrollments_of(register.roster, code)
+    .filter(id => diary.standing(register.roster, id, register.today).is_active())
+  live shown = @active.first_where(id => Int(id.study) == @chosen) else @active.first()
+
+  if @shown is some(id) {
+    <tabs.Tabs
+      id="plans"
+      aria-label="Studies"
+      items={@active}
+      selected={id}
+      on.select={@chosen = Int(value.study)}
+    >
+      view label(tab) { {wording.title_of(register.roster, tab.study)} }
+    </tabs.Tabs>
+    <tabs.Panel id="plans" class="panel">
+      <NextNight id={id}/>
+      <Calendar id={id} key={id}/>
+    </tabs.Panel>
+  } else {
+    <p class="empty">"{code} has no nights left to book."</p>
   }
 }
 

@@ -1,0 +1,42 @@
+// Says which night comes next in a study, and offers what can be done about it.
+import ../commands
+import ../register
+import ../rules/diary
+import ../rules/rest
+import ../rules/roster { EnrollmentId }
+import ../wording
+import ./conditions { Letter }
+
+pub view NextNight(id: EnrollmentId) {
+  live standing = diary.standing(register.roster, id, register.today)
+
+  study = register.roster.studies.get(id.study) else return
+  enrollment = register.roster.enrollments.get(id) else return
+  step = enrollment.completed_count()
+  condition = study.sequence(enrollment.order).get(step) else return
+
+  <div class="next-night" class.needs-care={@standing is :unrecorded(_) | :clashing(_, _)}>
+    <Letter condition={condition}/>
+    <div class="words">
+      <b>"Night {step + 1} of {study.night_count()}: {study.conditions[condition]}"</b>
+      <span>{wording.describe_standing(register.roster, @standing)}</span>
+    </div>
+    <div class="row">
+      if @standing is :unbooked | :clashing(_, _) { <BookEarliest id={id} class="primary"/> }
+      if enrollment.booking is not none {
+        <button on.click={commands.cancel_booking(id)}>"Cancel booking"</button>
+      }
+    </div>
+  </div>
+}
+
+pub view BookEarliest(id: EnrollmentId, ...button) {
+  date = rest.earliest(register.roster, id, register.today) else return
+  <button
+    aria-label="Book {wording.short_date(date)}, the earliest for {id.code} in {wording.title_of(register.roster, id.study)}"
+    on.click={commands.book(id, date)}
+    ...
+  >
+    "Book {wording.short_date(date)}"
+  </button>
+}
