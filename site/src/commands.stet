@@ -3,6 +3,7 @@ import time { Date }
 import widgets/dialog
 import widgets/toasts
 import ./register
+import ./rules/enrollment { Outcome }
 import ./rules/roster { EnrollmentId, Refusal, Roster }
 import ./wording
 
@@ -68,4 +69,30 @@ pub fn book(id: EnrollmentId, date: Date) {
 
 pub fn cancel_booking(id: EnrollmentId) {
   attempt("{id.code}'s booking was canceled.", it => it.cancel_booking(id))
+}
+
+// A refusal is left to the caller, which may have a form to show it in.
+pub fn record(id: EnrollmentId, date: Date, outcome: Outcome, note: Text) {
+  today = register.today
+  register.change(it => it.record(id, date, outcome, note, today))
+  if register.roster.is_finished(id) {
+    toasts.show(
+      "{id.code} has finished {wording.title_of(register.roster, id.study)}.",
+      kind: :success,
+    )
+  } else {
+    toasts.show(
+      "{id.code}'s night of {wording.month_and_day(date)} is recorded as {outcome.name}.",
+      kind: :success,
+    )
+  }
+}
+
+pub fn complete(id: EnrollmentId, date: Date) {
+  record(id, date, :completed, "") catch refusal { complain(refusal) }
+}
+
+pub fn spoil(id: EnrollmentId, date: Date, note: Text) {
+  done = "{id.code}'s night of {wording.month_and_day(date)} is now marked as spoiled."
+  attempt(done, it => it.spoil(id, date, note))
 }

@@ -1,5 +1,6 @@
 // A volunteer's part in one study: their order, night by night, and what can be done about it.
 import icons { Icon }
+import time { Date }
 import widgets/menus
 import ../commands
 import ../register
@@ -9,6 +10,7 @@ import ../rules/roster { EnrollmentId }
 import ../rules/study { Study }
 import ../wording
 import ./conditions { Letter, Sequence }
+import ./night_forms { NightForm, SpoilForm }
 
 pub view EnrollmentCard(id: EnrollmentId) {
   live standing = diary.standing(register.roster, id, register.today)
@@ -61,8 +63,22 @@ view StepState(nights: List<LabNight>, is_next: Bool) {
 }
 
 view Choices(id: EnrollmentId, study: Study, enrollment: Enrollment) {
+  var is_recording = false
+  var to_spoil: Date? = none
+
+  live can_record = diary.standing(register.roster, id, register.today).is_active()
+
   <menus.Menu class="ghost icon small" aria-label="More for {study.title}">
     view label() { <Icon name={icons.ellipsis}/> }
+    if @can_record {
+      <menus.MenuItem on.click={@is_recording = true}>"Record a night"</menus.MenuItem>
+    }
+    if enrollment.last_completed() is some(at) {
+      date = enrollment.nights[at].date
+      <menus.MenuItem on.click={@to_spoil = date}>
+        "Mark {wording.month_and_day(date)} as spoiled"
+      </menus.MenuItem>
+    }
     for order in register.roster.emptier_orders(id) {
       <menus.MenuItem on.click={commands.move(id, order)}>
         "Move to order {order + 1} "
@@ -75,4 +91,16 @@ view Choices(id: EnrollmentId, study: Study, enrollment: Enrollment) {
       <menus.MenuItem on.click={commands.drop_out(id)}>"Drop out"</menus.MenuItem>
     }
   </menus.Menu>
+  if @is_recording {
+    <NightForm id={id} first_date={likely_date(enrollment)} on.close={@is_recording = false}/>
+  }
+  if @to_spoil is some(date) {
+    <SpoilForm id={id} date={date} on.close={@to_spoil = none}/>
+  }
+}
+
+// A night is usually recorded on the morning after it.
+fn likely_date(enrollment: Enrollment) -> Date {
+  if enrollment.booking is some(booked) and booked <= register.today { return booked }
+  register.today.plus_days(-1) else register.today
 }

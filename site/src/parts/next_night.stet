@@ -6,6 +6,7 @@ import ../rules/rest
 import ../rules/roster { EnrollmentId }
 import ../wording
 import ./conditions { Letter }
+import ./night_forms { OutcomeButtons }
 
 pub view NextNight(id: EnrollmentId) {
   live standing = diary.standing(register.roster, id, register.today)
@@ -23,7 +24,9 @@ pub view NextNight(id: EnrollmentId) {
     </div>
     <div class="row">
       if @standing is :unbooked | :clashing(_, _) { <BookEarliest id={id} class="primary"/> }
-      if enrollment.booking is not none {
+      if @standing is :unrecorded(date) | :booked(date) and date <= register.today {
+        <OutcomeButtons id={id} date={date} key={id}/>
+      } else if enrollment.booking is not none {
         <button on.click={commands.cancel_booking(id)}>"Cancel booking"</button>
       }
     </div>

@@ -1,0 +1,123 @@
+// The buttons and dialogs that say how a night went.
+import icons { Icon }
+import time { Date }
+import unicode
+import widgets/dialog
+import ../commands
+import ../register
+import ../rules/enrollment { Outcome }
+import ../rules/rest
+import ../rules/roster { EnrollmentId }
+import ../wording
+
+// Settles a booking whose `date` has come.
+pub view OutcomeButtons(id: EnrollmentId, date: Date) {
+  var is_spoiling = false
+
+  live whose = "{id.code} on {wording.month_and_day(date)}"
+
+  <button class="primary" aria-label="Completed: {@whose}" on.click={commands.complete(id, date)}>
+    <Icon name={icons.check}/>"Completed"
+  </button>
+  <button aria-label="Spoiled: {@whose}" on.click={@is_spoiling = true}>"Spoiled"</button>
+  <button aria-label="Didn't come: {@whose}" on.click={commands.cancel_booking(id)}>
+    "Didn't come"
+  </button>
+  if @is_spoiling {
+    <NightForm id={id} first_date={date} first_outcome={:spoiled} on.close={@is_spoiling = false}/>
+  }
+}
+
+// Records a night, whether or not it was booked.
+pub view NightForm(
+  id: EnrollmentId,
+  first_date: Date,
+  first_outcome: Outcome = :completed,
+  on.close,
+) {
+  var date: Date? = first_date
+  var outcome = first_outcome
+  var note = ""
+  var problem: Text? = none
+
+  fn save() {
+    commands.record(id, @date else return, @outcome, unicode.trim(@note)) catch refusal {
+      @problem = wording.explain(register.roster, refusal)
+      return
+    }
+
+    on.close()
+  }
+
+  <dialog.AlertDialog aria-label="Record a night" on.close={on.close()}>
+    <form on.submit={save()} on.input={@problem = none}>
+      <h2>"Record a night for {id.code}"</h2>
+      <p class="muted">{next_night(id)}</p>
+      <label>"Evening of" <input type="date" required value={edit @date}/></label>
+      <label>
+        "Outcome"
+        <select value={edit @outcome}>
+          <option value="completed">"Completed"</option>
+          <option value="spoiled">"Spoiled, and to be repeated"</option>
+        </select>
+      </label>
+      <label>"Note" <input autofocus autocomplete="off" value={edit @note}/></label>
+      if @problem is some(message) {
+        <p class="alert danger" role="alert">{message}</p>
+      } else if @date is some(chosen) and chosen <= register.today {
+        <Cautions id={id} date={chosen}/>
+      }
+      <footer>
+        <button type="button" on.click={on.close()}>"Cancel"</button>
+        <button class="primary">"Record night"</button>
+      </footer>
+    </form>
+  </dialog.AlertDialog>
+}
+
+fn next_night(id: EnrollmentId) -> Text {
+  study = register.roster.studies.get(id.study) else return ""
+  enrollment = register.roster.enrollments.get(id) else return ""
+  step = enrollment.completed_count()
+  condition = study.sequence(enrollment.order).get(step) else return ""
+  "{study.title}, night {step + 1} of {study.night_count()}: {study.conditions[condition]}"
+}
+
+view Cautions(id: EnrollmentId, date: Date) {
+  enrollment = register.roster.enrollments.get(id) else return
+
+  if rest.clash(register.roster, id, date) is some(clash) {
+    <p class="alert warning">
+      "This breaks a rest gap, so record it only if it really happened. {wording.explain_clash(register.roster, clash)}"
+    </p>
+  }
+  if enrollment.booking is some(booked) and booked < date {
+    <p class="alert warning">
+      "This takes the place of the booking for {wording.short_date(booked)}."
+    </p>
+  }
+}
+
+// Marks the completed night of `date` as spoiled after all.
+pub view SpoilForm(id: EnrollmentId, date: Date, on.close) {
+  var note = ""
+
+  <dialog.AlertDialog aria-label="Mark as spoiled" on.close={on.close()}>
+    <form
+      on.submit={
+        commands.spoil(id, date, unicode.trim(@note))
+        on.close()
+      }
+    >
+      <h2>"Was {wording.short_date(date)} spoiled?"</h2>
+      <p class="muted">
+        "It will stop counting as complete, and {id.code} will repeat its condition next."
+      </p>
+      <label>"What went wrong" <input autofocus autocomplete="off" value={edit @note}/></label>
+      <footer>
+        <button type="button" on.click={on.close()}>"Cancel"</button>
+        <button class="danger">"Mark as spoiled"</button>
+      </footer>
+    </form>
+  </dialog.AlertDialog>
+}

@@ -1,0 +1,88 @@
+import test_tabs { BrowserTab, css }
+import ../browsing { choose, last_toast, open_center, texts }
+
+with test_tabs
+
+fn start_recording(code: Str, study: Str, date: Str) -> BrowserTab {
+  tab = open_center("/volunteers/{code}")
+  choose(tab, "More for {study}", "Record a night")
+  tab.type("Evening of", date)
+  tab
+}
+
+test "a completed night fixes the order and moves on, once however often it's pressed" {
+  tab = open_center("/volunteers/V-6")
+  expect tab.count(css(".day.free")) == 0
+  tab.double_click("Completed: V-6 on Feb 28")
+  expect texts(tab, ".steps li") == ["B Traffic Done Feb 28", "A Quiet Next"]
+  expect texts(tab, ".enrollment hgroup p") == ["Order 2, fixed · 5 nights of rest"]
+  expect texts(tab, ".day.free .number")[0] == "6"
+}
+
+test "a spoiled night is repeated, after the same rest" {
+  tab = open_center("/volunteers/V-6")
+  tab.click("Spoiled: V-6 on Feb 28")
+  tab.click("Record night")
+  expect last_toast(tab) == "V-6's night of Feb 28 is recorded as spoiled."
+  expect texts(tab, ".steps li") == ["B Traffic 1 spoiled Repeat next", "A Quiet"]
+  expect texts(tab, ".day.free .number")[0] == "6"
+}
+
+test "a night that didn't happen needs no rest" {
+  tab = open_center("/volunteers/V-6")
+  tab.click("Didn't come: V-6 on Feb 28")
+  expect texts(tab, ".steps li") == ["B Traffic Next", "A Quiet"]
+  expect texts(tab, ".day.free .number")[0] == "Mar 1"
+}
+
+test "a night that's still to come has no outcome to give" {
+  tab = open_center("/volunteers/V-1?study=2")
+  expect texts(tab, ".next-night button") == ["Cancel booking"]
+}
+
+test "a form that's left half filled records nothing" {
+  tab = open_center("/volunteers/V-6")
+  tab.click("Spoiled: V-6 on Feb 28")
+  tab.type("Note", "Fever")
+  tab.press("escape")
+  expect texts(tab, ".steps li") == ["B Traffic Booked Feb 28", "A Quiet"]
+}
+
+test "a night that broke a rest gap is recorded with a warning, and later dates count from it" {
+  tab = start_recording("V-1", "Light", "2027-02-27")
+  expect texts(tab, "dialog .alert").is_empty()
+  tab.type("Evening of", "2027-02-26")
+  expect texts(tab, "dialog .alert")[0].starts_with("This breaks a rest gap")
+  tab.click("Record night")
+  tab.click(css("[role=tab]", text: "Noise"))
+  expect texts(tab, ".day.free .number")[0] == "4"
+}
+
+test "a night that can't have happened is refused" {
+  (date, problem) = each(
+    ("2027-03-02", "That night hasn't come yet."),
+    ("2027-02-22", "It has to be after their last night in this study."),
+  )
+  tab = start_recording("V-1", "Light", date)
+  tab.click("Record night")
+  expect texts(tab, "dialog [role=alert]") == [problem]
+}
+
+test "the form says when it would replace a booking" {
+  tab = start_recording("V-6", "Noise", "2027-03-01")
+  expect texts(tab, "dialog .alert") == ["This takes the place of the booking for Sun, Feb 28."]
+}
+
+test "a night that turns out to be spoiled takes a volunteer back out of the finished" {
+  tab = open_center("/volunteers/V-2")
+  choose(tab, "More for Light", "Mark Feb 13 as spoiled")
+  tab.click(css("dialog button", text: "Mark as spoiled"))
+  expect tab.is_visible("Night 4 of 4: Blue")
+  tab.visit("/studies/1")
+  expect texts(tab, ".stats dd") == ["4 of 8", "4 of 32", "0", "2"]
+
+  tab.visit("/volunteers/V-2")
+  choose(tab, "More for Light", "Record a night")
+  tab.click("Record night")
+  expect last_toast(tab) == "V-2 has finished Light."
+}
