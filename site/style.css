@@ -64,3 +64,21 @@ h1, h2, h3, td, .legend li { overflow-wrap: anywhere }
 
 .night-sky nav [aria-current] svg { color: var(--moon) }
 .stats + .with-aside { margin-top: 2.25rem }
+
+/* A night sky. Each layer of stars repeats at its own size, so that no pattern shows. */
+.starry {
+  --muted-foreground: #c3c0e6;
+  --secondary: #ffffff1f;
+  --accent: #ffffff33;
+  border-radius: 18px;
+  color: #f4f3ff;
+  background:
+    radial-gradient(1px 1px at 37px 23px, #fff9, transparent) 0 0 / 173px 131px,
+    radial-gradient(1px 1px at 112px 88px, #fff7, transparent) 0 0 / 229px 167px,
+    radial-gradient(1.6px 1.6px at 201px 41px, #f6d98acc, transparent) 0 0 / 347px 251px,
+    linear-gradient(160deg, var(--night) 20%, #3b3388);
+}
+
+.starry [class*="condition-"] { --tint: oklch(0.86 0.095 var(--hue)); --ink: oklch(0.3 0.08 var(--hue)) }
+
+.example-notice { display: flex; flex-wrap: wrap; align-items: center; gap: 0.25rem 0.5rem; margin-bottom: 1.25rem; color: var(--muted-foreground) }

@@ -4,6 +4,7 @@ import calls { CallError }
 import ./parts/layout { Layout, Missing }
 import ./screens/studies
 import ./screens/study
+import ./screens/tonight
 import ./screens/volunteer
 import ./screens/volunteers
 

@@ -4,6 +4,7 @@ import router
 import widgets/dialog
 import widgets/toasts
 import widgets/tooltips
+import ../register
 
 pub view Layout(children: view()) {
   live section = router.segments().first() else ""
@@ -12,6 +13,9 @@ pub view Layout(children: view()) {
     <header class="dark night-sky">
       <a class="brand" href="/"><Icon name={icons.moon_star}/>"Sleep Roster"</a>
       <nav>
+        <a href="/" aria-current={if @section == "" { "page" }}>
+          <Icon name={icons.bed}/>"Tonight"
+        </a>
         <a href="/studies" aria-current={if @section == "studies" { "page" }}>
           <Icon name={icons.flask_conical}/>"Studies"
         </a>
@@ -21,11 +25,37 @@ pub view Layout(children: view()) {
       </nav>
       <small class="muted wide-only">"Saved in this browser only."</small>
     </header>
-    <main class="flow">children()</main>
+    <main class="flow">
+      if register.is_example { <ExampleNotice/> }
+      children()
+    </main>
     <dialog.ConfirmDialog/>
     <toasts.ToastList/>
     <tooltips.Tooltips/>
   </div>
+}
+
+view ExampleNotice() {
+  <p class="example-notice">
+    <span class="badge primary">"Example"</span>
+    "These volunteers and studies are made up."
+    <button class="link" on.click={clear_example()}>"Start my own register"</button>
+  </p>
+}
+
+action clear_example() {
+  skip if running
+
+  detail = "Anything that you've added to it goes too."
+  if await dialog.confirm(
+    "Clear the example?",
+    detail: detail,
+    accept: "Clear the example",
+    is_destructive: true,
+  ) {
+    register.erase()
+    router.push("/")
+  }
 }
 
 pub view Missing(what: Str) {

@@ -1,0 +1,26 @@
+import test_tabs { css, open_tab }
+import ../browsing { texts }
+
+with test_tabs
+
+test "a first visit can try the example, and then clear it away" {
+  tab = open_tab("/")
+  tab.click("Explore an example")
+  tab.visit("/studies")
+  expect texts(tab, ".study-card h2") == ["Evening light", "Background noise", "Room warmth"]
+  tab.click("Start my own register")
+  tab.click("Cancel")
+  expect tab.count(css(".study-card")) == 3
+  tab.click("Start my own register")
+  tab.click("Clear the example")
+  expect tab.is_visible("Explore an example") and not tab.is_visible("Start my own register")
+}
+
+test "a first visit can go straight to a study of its own" {
+  tab = open_tab("/")
+  tab.click("Create your first study")
+  tab.type("Title", "Naps")
+  tab.paste("Conditions", "Nap, No nap,")
+  tab.click("Create study")
+  expect texts(tab, "h1") == ["Naps"] and not tab.is_visible("Start my own register")
+}
