@@ -1,7 +1,7 @@
 // The words that several screens share.
 import locale
 import time { Date }
-import ./rules/diary { LabNight, Standing }
+import ./rules/diary { LabNight, NextStep, Standing }
 import ./rules/rest { Clash }
 import ./rules/roster { Refusal, Roster }
 import ./rules/study { Rest, StudyId }
@@ -67,6 +67,10 @@ pub fn condition_name(roster: Roster, night: LabNight) -> Text {
 
 pub fn describe_night(roster: Roster, night: LabNight) -> Text {
   "{night.status.label} for {title_of(roster, night.id.study)}, under {condition_name(roster, night)}."
+}
+
+pub fn describe_step(next: NextStep) -> Text {
+  "Night {next.step + 1} of {next.night_count}: {next.name}"
 }
 
 pub fn describe_standing(roster: Roster, standing: Standing) -> Text {

@@ -11,22 +11,19 @@ import ./night_forms { OutcomeButtons }
 pub view NextNight(id: EnrollmentId) {
   live standing = diary.standing(register.roster, id, register.today)
 
-  study = register.roster.studies.get(id.study) else return
-  enrollment = register.roster.enrollments.get(id) else return
-  step = enrollment.completed_count()
-  condition = study.sequence(enrollment.order).get(step) else return
+  next = diary.next_step(register.roster, id) else return
 
   <div class="next-night" class.needs-care={@standing is :unrecorded(_) | :clashing(_, _)}>
-    <Letter condition={condition}/>
+    <Letter condition={next.condition}/>
     <div class="words">
-      <b>"Night {step + 1} of {study.night_count()}: {study.conditions[condition]}"</b>
+      <b>{wording.describe_step(next)}</b>
       <span>{wording.describe_standing(register.roster, @standing)}</span>
     </div>
     <div class="row">
       if @standing is :unbooked | :clashing(_, _) { <BookEarliest id={id} class="primary"/> }
       if @standing is :unrecorded(date) | :booked(date) and date <= register.today {
         <OutcomeButtons id={id} date={date} key={id}/>
-      } else if enrollment.booking is not none {
+      } else if @standing != :unbooked {
         <button on.click={commands.cancel_booking(id)}>"Cancel booking"</button>
       }
     </div>

@@ -5,6 +5,7 @@ import unicode
 import widgets/dialog
 import ../commands
 import ../register
+import ../rules/diary
 import ../rules/enrollment { Outcome }
 import ../rules/rest
 import ../rules/roster { EnrollmentId }
@@ -52,7 +53,11 @@ pub view NightForm(
   <dialog.AlertDialog aria-label="Record a night" on.close={on.close()}>
     <form on.submit={save()} on.input={@problem = none}>
       <h2>"Record a night for {id.code}"</h2>
-      <p class="muted">{next_night(id)}</p>
+      if diary.next_step(register.roster, id) is some(next) {
+        <p class="muted">
+          "{wording.title_of(register.roster, id.study)} · {wording.describe_step(next)}"
+        </p>
+      }
       <label>"Evening of" <input type="date" required value={edit @date}/></label>
       <label>
         "Outcome"
@@ -73,14 +78,6 @@ pub view NightForm(
       </footer>
     </form>
   </dialog.AlertDialog>
-}
-
-fn next_night(id: EnrollmentId) -> Text {
-  study = register.roster.studies.get(id.study) else return ""
-  enrollment = register.roster.enrollments.get(id) else return ""
-  step = enrollment.completed_count()
-  condition = study.sequence(enrollment.order).get(step) else return ""
-  "{study.title}, night {step + 1} of {study.night_count()}: {study.conditions[condition]}"
 }
 
 view Cautions(id: EnrollmentId, date: Date) {

@@ -58,6 +58,18 @@ pub fn enrollments_of(roster: Roster, code: Code) -> List<EnrollmentId> {
   ids.filter(id => roster.enrollments.has(id))
 }
 
+// The night that a volunteer has to sleep next. `name` is its condition's.
+pub data NextStep { step: Size, night_count: Size, condition: Size, name: Text }
+
+// Returns none once every night is complete.
+pub fn next_step(roster: Roster, id: EnrollmentId) -> NextStep? {
+  enrollment = try roster.enrollments.get(id)
+  study = roster.studies[id.study]
+  step = enrollment.completed_count()
+  condition = try study.sequence(enrollment.order).get(step)
+  NextStep { step, night_count: study.night_count(), condition, name: study.conditions[condition] }
+}
+
 pub type Standing =
   // The booked date has passed, and nobody has said how it went.
   | unrecorded(Date)

@@ -1,0 +1,73 @@
+// What the coordinator has to settle: nights to record, bookings to mend and dates to find.
+import ../register
+import ../rules/diary { Standing }
+import ../rules/roster { EnrollmentId }
+import ../wording
+import ./conditions { Letter }
+import ./next_night { BookEarliest }
+import ./night_forms { OutcomeButtons }
+
+data Job { key id: EnrollmentId, standing: Standing }
+
+pub view ToDo() {
+  live jobs = register.roster.enrollments.keys()
+    .map(id => Job { id, standing: diary.standing(register.roster, id, register.today) })
+  live to_record = @jobs.filter(job => job.standing is :unrecorded(_))
+  live to_rebook = @jobs.filter(job => job.standing is :clashing(_, _))
+  live to_book = @jobs.filter(job => job.standing is :unbooked)
+
+  <Jobs title="Nights to record" jobs={@to_record} class="to-record"/>
+  <Jobs title="Bookings that break a rest gap" jobs={@to_rebook} class="to-rebook"/>
+  <Jobs title="Waiting for a date" jobs={@to_book} class="to-book"/>
+  if @to_record.is_empty() and @to_rebook.is_empty() and @to_book.is_empty() {
+    <p class="empty">
+      if @jobs.is_empty() {
+        <span>
+          "Nobody has joined a study yet. "
+          <a href="/studies">"Open one"</a>
+          " to enroll a volunteer."
+        </span>
+      } else {
+        "There's no night to record, and nobody is waiting for a date."
+      }
+    </p>
+  }
+}
+
+view Jobs(title: Str, jobs: List<Job>, ...section) {
+  if jobs.is_empty() { return }
+  <section class="panel" ...>
+    <h2>"{title} " <span class="badge">"{jobs.size}"</span></h2>
+    <ul class="jobs">
+      for job in jobs { <JobRow id={job.id} standing={job.standing}/> }
+    </ul>
+  </section>
+}
+
+view JobRow(id: EnrollmentId, standing: Standing) {
+  next = diary.next_step(register.roster, id) else return
+
+  <li>
+    <Letter condition={next.condition}/>
+    <div class="words">
+      <span>
+        <a href="/volunteers/{id.code}?study={Int(id.study)}">{id.code}</a>
+        " · {wording.title_of(register.roster, id.study)}"
+      </span>
+      <small>
+        {wording.describe_step(next)}
+        if standing is :unrecorded(date) { " · {wording.short_date(date)}" }
+      </small>
+      if standing is :clashing(_, _) {
+        <small class="danger">{wording.describe_standing(register.roster, standing)}</small>
+      }
+    </div>
+    <div class="row">
+      if standing is :unrecorded(date) {
+        <OutcomeButtons id={id} date={date}/>
+      } else {
+        <BookEarliest id={id}/>
+      }
+    </div>
+  </li>
+}
