@@ -63,7 +63,7 @@ h1, h2, h3, td, .legend li { overflow-wrap: anywhere }
 .panels { display: grid; grid-template-columns: minmax(0, 1fr); gap: 2rem }
 
 .night-sky nav [aria-current] svg { color: var(--moon) }
-.stats + .with-aside { margin-top: 2.25rem }
+.stats + .with-aside, .with-aside + .panel { margin-top: 2.25rem }
 
 /* A night sky. Each layer of stars repeats at its own size, so that no pattern shows. */
 .starry {

@@ -2,6 +2,7 @@
 // state is in register.stet, and each screen has a file in screens/.
 import calls { CallError }
 import ./parts/layout { Layout, Missing }
+import ./screens/nights
 import ./screens/studies
 import ./screens/study
 import ./screens/tonight

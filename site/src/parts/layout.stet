@@ -22,6 +22,9 @@ pub view Layout(children: view()) {
         <a href="/volunteers" aria-current={if @section == "volunteers" { "page" }}>
           <Icon name={icons.users}/>"Volunteers"
         </a>
+        <a href="/nights" aria-current={if @section == "nights" { "page" }}>
+          <Icon name={icons.calendar_days}/>"Nights"
+        </a>
       </nav>
       <small class="muted wide-only">"Saved in this browser only."</small>
     </header>

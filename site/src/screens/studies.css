@@ -7,4 +7,4 @@
 .study-card h2 a::after { content: ""; position: absolute; inset: 0 }
 
 .study-card progress { width: 100%; margin-top: auto }
-.tally { justify-content: space-between }
+.tally { --gap: 0.25rem; justify-content: space-between; font-size: 0.92em }

@@ -1,6 +1,7 @@
 // One volunteer: the studies they've joined, and the dates that their next night may have.
 import icons { Icon }
 import router
+import extra/data_table
 import widgets/dialog
 import widgets/menus
 import widgets/tabs
@@ -9,9 +10,11 @@ import ../parts/calendar { Calendar }
 import ../parts/enrollment_card { EnrollmentCard }
 import ../parts/layout { Layout, Missing }
 import ../parts/next_night { NextNight }
+import ../parts/night_table { NightCell }
 import ../parts/volunteer_form { VolunteerForm }
 import ../register
 import ../rules/diary
+import ../rules/night_log
 import ../rules/roster { EnrollmentId }
 import ../rules/volunteer { Code }
 import ../wording
@@ -36,6 +39,7 @@ pub view VolunteerScreen(typed: Text, edit study: Int? = none) at "/volunteers/{
           for id in ids key id { <EnrollmentCard id={id}/> }
         </section>
       </div>
+      <History code={code}/>
     }
   } else {
     <Missing what="volunteer"/>
@@ -64,6 +68,20 @@ view Planner(code: Code, edit chosen: Int?) {
     </tabs.Panel>
   } else {
     <p class="empty">"{code} has no nights left to book."</p>
+  }
+}
+
+view History(code: Code) {
+  live rows = night_log.rows_of(register.roster, code)
+  live columns = night_table.columns().filter(column => column.field != "code")
+  live table = data_table.table(@rows, row => row.id, @columns, default_sort: "-date")
+
+  if not @rows.is_empty() {
+    <section class="panel">
+      <h2>"Nights"</h2>
+      <data_table.Table table={@table} label="Nights" cell={NightCell}/>
+      if @table.page_count > 1 { <data_table.Footer table={@table}/> }
+    </section>
   }
 }
 

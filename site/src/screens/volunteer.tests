@@ -63,3 +63,11 @@ test "a note can be edited, and a volunteer with no nights removed" {
   tab.visit("/volunteers/V-4")
   expect tab.is_visible("There's no such volunteer")
 }
+
+test "a volunteer's page lists their own nights" {
+  expect texts(open_center("/volunteers/V-1"), "tbody tr") == [
+    "Mar 10, 2027 Noise 1 A Quiet Booked 13 nights",
+    "Feb 24, 2027 Light 2 B Dim Spoiled 3 nights Fire alarm",
+    "Feb 20, 2027 Light 1 A Dark Completed",
+  ]
+}

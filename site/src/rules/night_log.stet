@@ -1,0 +1,72 @@
+// The log of lab nights, with a row for each, as a table or a spreadsheet has it.
+import csv
+import fields
+import time { Date }
+import ./diary { LabNight, Status }
+import ./roster { Roster }
+import ./volunteer { Code }
+
+// `order` and `night` count from 1. `rest_before` is the number of nights since the volunteer's
+// previous lab night, slept or booked, in any study.
+pub data Row {
+  id: Text,
+  date: Date,
+  code: Text,
+  study: Text,
+  order: Int,
+  night: Int,
+  condition: Text,
+  condition_index: Size,
+  status: Status,
+  rest_before: Int?,
+  has_dropped_out: Bool,
+  note: Text,
+}
+
+pub Row is fields.Fields
+
+pub fn all_rows(roster: Roster) -> List<Row> {
+  roster.volunteers.keys().flat_map(code => rows_of(roster, code)).sorted_by(row => row.date)
+}
+
+pub fn rows_of(roster: Roster, code: Code) -> List<Row> {
+  nights = diary.nights_of(roster, code)
+  List.filled_by(nights.size, at => row_for(roster, nights[at], nights[..at].last()?.date))
+}
+
+fn row_for(roster: Roster, night: LabNight, previous: Date?) -> Row {
+  study = roster.studies[night.id.study]
+  enrollment = roster.enrollments[night.id]
+  Row {
+    id: "{night.id.code} {Int(night.id.study)} {night.date}",
+    date: night.date,
+    code: night.id.code,
+    study: study.title,
+    order: enrollment.order + 1,
+    night: night.step + 1,
+    condition: study.conditions[night.condition],
+    condition_index: night.condition,
+    status: night.status,
+    rest_before: previous.map(date => max(time.days_between(date, night.date) - 1, 0)),
+    has_dropped_out: enrollment.has_dropped_out,
+    note: night.note,
+  }
+}
+
+pub fn to_csv(rows: [Row]) -> Text {
+  var sheet = csv.Writer.for_people(',')
+  sheet.write_row([
+    "date", "volunteer", "study", "order", "night", "condition", "status", "rest_before",
+    "dropped_out", "note",
+  ])
+  for row in rows {
+    rest_before = if row.rest_before is some(nights) { "{nights}" } else { "" }
+    sheet.write_row([
+      "{row.date}", row.code, row.study, "{row.order}", "{row.night}", row.condition,
+      row.status.name, rest_before, "{row.has_dropped_out}", row.note,
+    ])
+  }
+
+  // Excel needs this mark to read the file as UTF-8.
+  "\u{feff}{sheet.take_text()}"
+}
