@@ -13,7 +13,7 @@ pub fn complain(refusal: Refusal) {
 
 // Makes a change, and says `done` if that worked or why not if it didn't.
 pub fn attempt(done: Str, make_change: pure fn(edit Roster) fails Refusal) -> ignorable Bool {
-  register.change(make_change) catch refusal {
+  register.change(done, make_change) catch refusal {
     complain(refusal)
     return false
   }
@@ -27,12 +27,12 @@ pub fn attempt(done: Str, make_change: pure fn(edit Roster) fails Refusal) -> ig
 pub fn enroll(id: EnrollmentId, is_new: Bool = false) {
   // Any number of tied orders, up to 16, divides this, so each is as likely as the others.
   draw = Random.below(720_720)
-  order = register.change(it => {
+  title = wording.title_of(register.roster, id.study)
+  order = register.change("{id.code} joined {title}.", it => {
     if is_new { it.add_volunteer(id.code, "") }
     it.enroll(id, draw)
   })
 
-  title = wording.title_of(register.roster, id.study)
   toasts.show("{id.code} has order {order + 1} in {title}.", kind: :success)
 }
 
@@ -74,18 +74,10 @@ pub fn cancel_booking(id: EnrollmentId) {
 // A refusal is left to the caller, which may have a form to show it in.
 pub fn record(id: EnrollmentId, date: Date, outcome: Outcome, note: Text) {
   today = register.today
-  register.change(it => it.record(id, date, outcome, note, today))
-  if register.roster.is_finished(id) {
-    toasts.show(
-      "{id.code} has finished {wording.title_of(register.roster, id.study)}.",
-      kind: :success,
-    )
-  } else {
-    toasts.show(
-      "{id.code}'s night of {wording.month_and_day(date)} is recorded as {outcome.name}.",
-      kind: :success,
-    )
-  }
+  news = "{id.code}'s night of {wording.month_and_day(date)} is recorded as {outcome.name}."
+  register.change(news, it => it.record(id, date, outcome, note, today))
+  finish = "{id.code} has finished {wording.title_of(register.roster, id.study)}."
+  toasts.show(if register.roster.is_finished(id) { finish } else { news }, kind: :success)
 }
 
 pub fn complete(id: EnrollmentId, date: Date) {
@@ -95,4 +87,12 @@ pub fn complete(id: EnrollmentId, date: Date) {
 pub fn spoil(id: EnrollmentId, date: Date, note: Text) {
   done = "{id.code}'s night of {wording.month_and_day(date)} is now marked as spoiled."
   attempt(done, it => it.spoil(id, date, note))
+}
+
+pub fn undo() {
+  if register.step_back() is some(news) { toasts.show("Undone: {news}") }
+}
+
+pub fn redo() {
+  if register.step_forward() is some(news) { toasts.show("Redone: {news}") }
 }

@@ -1,8 +1,9 @@
-// The page's state: the roster, which is saved in the browser, and today's date.
+// The page's state: the roster, which is saved in the browser, its history and today's date.
 import json { Json }
 import locale
 import storage
 import time { Date }
+import extra/undo
 import ./rules/example
 import ./rules/roster { Refusal, Roster }
 import ./rules/volunteer
@@ -10,13 +11,29 @@ import ./rules/volunteer
 pub data Saved { roster: Roster, is_example: Bool = false }
 pub Saved is Json
 
-// The area `:unsent` outlasts a crash of the browser.
-live store = storage.slot("register", Saved { roster: Roster() }, area: :unsent)
+// `news` tells of the change that led to this version.
+data Version { saved: Saved, news: Text }
+
+const undo_steps = 50
+
+var history = undo.History<Version>.new(max_steps: undo_steps)
+var latest_news = ""
+
+// The area `:unsent` outlasts a crash of the browser. Once another tab has saved, an Undo here
+// would erase its work, so the history goes.
+live store = storage.slot(
+  "register",
+  Saved { roster: Roster() },
+  area: :unsent,
+  on.outside_change: @history.clear(),
+)
 
 pub live roster = @store.value.roster
 
 pub live is_example = @store.value.is_example
 pub live is_empty = @roster.studies.is_empty() and @roster.volunteers.is_empty()
+pub live can_undo = @history.can_undo()
+pub live can_redo = @history.can_redo()
 pub live next_code = volunteer.next_code(@roster.volunteers.keys())
 
 pub var today = local_date()
@@ -34,13 +51,54 @@ task follow_the_date {
   }
 }
 
-// Makes a change to the newest saved roster, and saves it.
-pub fn change<R: Owned>(make_change: pure fn(edit Roster) -> R fails Refusal) -> R fails Refusal {
-  @store.change(saved => make_change(edit saved.roster))
+// Makes a change to the newest saved roster, and saves it. `news` is what Undo will call it.
+pub fn change<R: Owned>(news: Str, make_change: pure fn(edit Roster) -> R fails Refusal) -> R
+    fails Refusal {
+  (before, answer) = @store.change(saved => {
+    before = copy saved
+    (before, make_change(edit saved.roster))
+  })
+
+  remember(before, news)
+  answer
+}
+
+pub fn replace_all(news: Str, saved: Saved) {
+  before = copy @store.value
+  @store.set(saved)
+  remember(before, news)
+}
+
+fn remember(before: Saved, news: Str) {
+  @history.record(Version { saved: before, news: @latest_news })
+  @latest_news = news
+}
+
+// Returns the news of the change that was taken back, if there was one.
+pub fn step_back() -> Text? {
+  undone = copy @latest_news
+  var version = Version { saved: @store.value, news: undone }
+  if not @history.undo(edit version) { return none }
+  go_to(version)
+  undone
+}
+
+pub fn step_forward() -> Text? {
+  var version = Version { saved: @store.value, news: @latest_news }
+  if not @history.redo(edit version) { return none }
+  go_to(version)
+  version.news
+}
+
+fn go_to(version: Version) {
+  @store.set(version.saved)
+  @latest_news = version.news
 }
 
 pub fn load_example() {
-  @store.set(Saved { roster: example.center(@today), is_example: true })
+  replace_all("The example was loaded.", Saved { roster: example.center(@today), is_example: true })
 }
 
-pub fn erase() { @store.set(Saved { roster: Roster() }) }
+pub fn erase() {
+  replace_all("The register was cleared.", Saved { roster: Roster() })
+}

@@ -2,14 +2,37 @@
 import icons { Icon }
 import router
 import widgets/dialog
+import widgets/shortcuts
 import widgets/toasts
 import widgets/tooltips
+import ../commands
 import ../register
+import ./tools { Finder, Tools }
+
+type Shortcut = search | undo | redo
+
+const keys = [
+  shortcuts.Command { id: Shortcut.search, label: "Find", keys: "mod+k" },
+  shortcuts.Command { id: Shortcut.undo, label: "Undo", keys: "mod+z" },
+  shortcuts.Command { id: Shortcut.redo, label: "Redo", keys: "mod+shift+z" },
+]
 
 pub view Layout(children: view()) {
+  var listener = shortcuts.Listener()
+  var is_searching = false
+
   live section = router.segments().first() else ""
 
-  <div class="shell side">
+  fn press(event: KeyEvent) {
+    match @listener.press(event, keys) {
+      some(:search) => @is_searching = true
+      some(:undo) => commands.undo()
+      some(:redo) => commands.redo()
+      none => {}
+    }
+  }
+
+  <div class="shell side" on.keydown={press(event)}>
     <header class="dark night-sky">
       <a class="brand" href="/"><Icon name={icons.moon_star}/>"Sleep Roster"</a>
       <nav>
@@ -26,12 +49,13 @@ pub view Layout(children: view()) {
           <Icon name={icons.calendar_days}/>"Nights"
         </a>
       </nav>
-      <small class="muted wide-only">"Saved in this browser only."</small>
+      <Tools on.search={@is_searching = true}/>
     </header>
     <main class="flow">
       if register.is_example { <ExampleNotice/> }
       children()
     </main>
+    if @is_searching { <Finder on.close={@is_searching = false}/> }
     <dialog.ConfirmDialog/>
     <toasts.ToastList/>
     <tooltips.Tooltips/>

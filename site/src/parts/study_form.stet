@@ -56,9 +56,9 @@ pub view StudyForm(id: StudyId? = none, on.close) {
 
   fn store(study: Study) {
     if id is some(known) {
-      register.change(it => it.revise_study(known, study))
+      register.change("{study.title} was edited.", it => it.revise_study(known, study))
     } else {
-      made = register.change(it => it.add_study(study))
+      made = register.change("{study.title} was created.", it => it.add_study(study))
       router.push("/studies/{Int(made)}")
     }
 

@@ -32,10 +32,10 @@ pub view VolunteerForm(code: Code? = none, on.close) {
 
   fn store(chosen: Code, words: Text) {
     if code is none {
-      register.change(it => it.add_volunteer(chosen, words))
+      register.change("{chosen} was added.", it => it.add_volunteer(chosen, words))
       router.push("/volunteers/{chosen}")
     } else {
-      register.change(it => it.set_note(chosen, words))
+      register.change("{chosen}'s note was edited.", it => it.set_note(chosen, words))
     }
 
     on.close()

@@ -1,0 +1,65 @@
+// The buttons that are on every screen.
+import icons { Icon }
+import router
+import widgets/shortcuts
+import ../commands
+import ../register
+import ../rules/study { StudyId }
+import ../rules/volunteer { Code }
+
+pub view Tools(on.search) {
+  <div class="row tools">
+    <button
+      class="ghost icon"
+      aria-label="Find"
+      data-tip="Find a volunteer or a study"
+      data-tip-keys="Ctrl+K"
+      on.click={on.search()}
+    >
+      <Icon name={icons.search}/>
+    </button>
+    <button
+      class="ghost icon"
+      aria-label="Undo"
+      data-tip="Undo"
+      data-tip-keys="Ctrl+Z"
+      disabled={not register.can_undo}
+      on.click={commands.undo()}
+    >
+      <Icon name={icons.undo_2}/>
+    </button>
+    <button
+      class="ghost icon"
+      aria-label="Redo"
+      data-tip="Redo"
+      data-tip-keys="Ctrl+Shift+Z"
+      disabled={not register.can_redo}
+      on.click={commands.redo()}
+    >
+      <Icon name={icons.redo_2}/>
+    </button>
+  </div>
+}
+
+type Target = study(StudyId) | volunteer(Code)
+
+pub view Finder(on.close) {
+  live studies = register.roster.studies.map((id, study) => shortcuts.Command {
+    id: Target.study(id),
+    label: study.title,
+  })
+
+  live volunteers = register.roster.volunteers.map((code, _) => shortcuts.Command {
+    id: Target.volunteer(code),
+    label: code,
+  })
+
+  <shortcuts.Palette commands={@studies + @volunteers} on.run={open(value)} on.close={on.close()}/>
+}
+
+fn open(target: Target) {
+  match target {
+    :study(id) => router.push("/studies/{Int(id)}")
+    :volunteer(code) => router.push("/volunteers/{code}")
+  }
+}

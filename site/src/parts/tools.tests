@@ -1,0 +1,63 @@
+import test_tabs { css, open_tab, wait }
+import ../browsing { last_toast, open_center, texts }
+
+with test_tabs
+
+test "changes are undone and redone in turn, and each says what it was" {
+  tab = open_center("/volunteers/V-6")
+  expect tab.is_disabled("Undo")
+  tab.click("Completed: V-6 on Feb 28")
+  tab.click("Book Sun, Mar 7")
+  tab.click("Undo")
+  expect last_toast(tab) == "Undone: V-6 is booked for Sun, Mar 7."
+  tab.press("ctrl+z")
+  expect last_toast(tab) == "Undone: V-6's night of Feb 28 is recorded as completed."
+  expect texts(tab, ".steps li") == ["B Traffic Booked Feb 28", "A Quiet"]
+    and tab.is_disabled("Undo")
+  tab.click("Redo")
+  expect last_toast(tab) == "Redone: V-6's night of Feb 28 is recorded as completed."
+  tab.reload()
+  expect texts(tab, ".steps li") == ["B Traffic Done Feb 28", "A Quiet Next"]
+}
+
+test "a change that's refused leaves nothing to undo, and no volunteer half added" {
+  tab = open_center("/studies/1")
+  tab.click("Enroll a volunteer")
+  tab.type("Volunteer's code", "NEW")
+
+  // Another tab takes the last places meanwhile.
+  other = open_tab("/studies/1")
+  for code in ["A", "B", "C", "D"] {
+    other.click("Enroll a volunteer")
+    other.type("Volunteer's code", code)
+    other.click("Add and enroll")
+  }
+
+  tab.click("Add and enroll")
+  expect texts(tab, "dialog [role=alert]")[0].starts_with("Every place in this study is taken.")
+  tab.click("Cancel")
+  expect tab.is_disabled("Undo")
+  tab.visit("/volunteers/NEW")
+  expect tab.is_visible("There's no such volunteer")
+}
+
+test "two tabs keep each other's rest gaps, and neither undoes the other's work" {
+  first = open_center("/volunteers/V-1")
+  second = open_tab("/volunteers/V-1?study=2")
+  first.click("Book Sat, Mar 20")
+  second.click(css(".day[data-date='2027-03-22']"))
+  expect texts(second, ".reason")[0].contains("booked for Light on Sat, Mar 20")
+  second.click("Book Fri, Mar 26")
+  wait(1s)
+  expect texts(first, ".steps b") == ["Booked Mar 20", "Booked Mar 26"]
+  expect first.is_disabled("Undo") and second.is_enabled("Undo")
+}
+
+test "a volunteer or a study is found by typing" {
+  (typed, address) = each(("v-6", "/volunteers/V-6"), ("noi", "/studies/2"))
+  tab = open_center("/")
+  tab.press("ctrl+k")
+  tab.type(css("dialog input"), typed)
+  tab.press("enter")
+  expect tab.address() == address
+}
