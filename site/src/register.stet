@@ -14,6 +14,7 @@ pub Saved is Json
 // `news` tells of the change that led to this version.
 data Version { saved: Saved, news: Text }
 
+const storage_key = "register"
 const undo_steps = 50
 
 var history = undo.History<Version>.new(max_steps: undo_steps)
@@ -22,15 +23,16 @@ var latest_news = ""
 // The area `:unsent` outlasts a crash of the browser. Once another tab has saved, an Undo here
 // would erase its work, so the history goes.
 live store = storage.slot(
-  "register",
+  storage_key,
   Saved { roster: Roster() },
   area: :unsent,
   on.outside_change: @history.clear(),
 )
 
-pub live roster = @store.value.roster
-
-pub live is_example = @store.value.is_example
+pub live saved = @store.value
+pub live roster = @saved.roster
+pub live is_example = @saved.is_example
+pub live is_unreadable = @store.is_unreadable
 pub live is_empty = @roster.studies.is_empty() and @roster.volunteers.is_empty()
 pub live can_undo = @history.can_undo()
 pub live can_redo = @history.can_redo()
@@ -54,18 +56,18 @@ task follow_the_date {
 // Makes a change to the newest saved roster, and saves it. `news` is what Undo will call it.
 pub fn change<R: Owned>(news: Str, make_change: pure fn(edit Roster) -> R fails Refusal) -> R
     fails Refusal {
-  (before, answer) = @store.change(saved => {
-    before = copy saved
-    (before, make_change(edit saved.roster))
+  (before, answer) = @store.change(newest => {
+    before = copy newest
+    (before, make_change(edit newest.roster))
   })
 
   remember(before, news)
   answer
 }
 
-pub fn replace_all(news: Str, saved: Saved) {
-  before = copy @store.value
-  @store.set(saved)
+pub fn replace_all(news: Str, replacement: Saved) {
+  before = copy @saved
+  @store.set(replacement)
   remember(before, news)
 }
 
@@ -77,14 +79,14 @@ fn remember(before: Saved, news: Str) {
 // Returns the news of the change that was taken back, if there was one.
 pub fn step_back() -> Text? {
   undone = copy @latest_news
-  var version = Version { saved: @store.value, news: undone }
+  var version = Version { saved: @saved, news: undone }
   if not @history.undo(edit version) { return none }
   go_to(version)
   undone
 }
 
 pub fn step_forward() -> Text? {
-  var version = Version { saved: @store.value, news: @latest_news }
+  var version = Version { saved: @saved, news: @latest_news }
   if not @history.redo(edit version) { return none }
   go_to(version)
   version.news
@@ -102,3 +104,6 @@ pub fn load_example() {
 pub fn erase() {
   replace_all("The register was cleared.", Saved { roster: Roster() })
 }
+
+// Returns what's in the browser's storage, whether or not it can be read.
+pub fn saved_text() -> Text { Storage.get(:unsent, storage_key) else "" }

@@ -7,6 +7,7 @@ import widgets/toasts
 import widgets/tooltips
 import ../commands
 import ../register
+import ./backups { UnreadableNotice }
 import ./tools { Finder, Tools }
 
 type Shortcut = search | undo | redo
@@ -52,6 +53,7 @@ pub view Layout(children: view()) {
       <Tools on.search={@is_searching = true}/>
     </header>
     <main class="flow">
+      if register.is_unreadable { <UnreadableNotice/> }
       if register.is_example { <ExampleNotice/> }
       children()
     </main>

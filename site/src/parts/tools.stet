@@ -6,6 +6,7 @@ import ../commands
 import ../register
 import ../rules/study { StudyId }
 import ../rules/volunteer { Code }
+import ./backups { BackupMenu }
 
 pub view Tools(on.search) {
   <div class="row tools">
@@ -38,6 +39,7 @@ pub view Tools(on.search) {
     >
       <Icon name={icons.redo_2}/>
     </button>
+    <BackupMenu/>
   </div>
 }
 

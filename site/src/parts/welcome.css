@@ -16,3 +16,5 @@ figcaption { max-width: 16rem; color: var(--muted-foreground); text-align: cente
 .promises :global(svg) { width: 1.6rem; height: 1.6rem; color: var(--primary-text) }
 .promises h2 { margin: 0.5rem 0 0.25rem }
 .promises p { margin: 0; color: var(--muted-foreground) }
+
+.small-print { margin-top: 2rem; padding-top: 1rem; border-top: 1px solid var(--border) }

@@ -59,5 +59,8 @@ pub view Welcome() {
       </p>
     </div>
   </div>
+  <p class="muted small-print">
+    "Nothing leaves this browser. The disk button in the menu bar saves a backup, or restores one."
+  </p>
   if @is_adding { <StudyForm on.close={@is_adding = false}/> }
 }

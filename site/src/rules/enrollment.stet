@@ -16,6 +16,9 @@ pub type Enrollment {
   pub readonly has_dropped_out: Bool = false,
 }
   claim not @has_dropped_out or @booking is none
+  // The nights are in date order, and any booking comes after them.
+  claim every at in 1..@nights.size { @nights[at - 1].date < @nights[at].date }
+  claim if @booking is some(booked) { @nights.all(night => night.date < booked) }
   // The completed nights follow the order, with no step skipped and none counted twice.
   // allow(slow-guard): A volunteer sleeps only a handful of nights in a study.
   claim every at, night in @nights {
@@ -49,7 +52,7 @@ pub fn Enrollment.move_to(edit self, order: Size) {
 }
 
 pub fn Enrollment.book(edit self, date: Date) {
-  proved require not @has_dropped_out
+  proved require not @has_dropped_out and @nights.all(night => night.date < date)
 
   @booking = date
 }
@@ -65,6 +68,7 @@ pub fn Enrollment.come_back(edit self) { @has_dropped_out = false }
 
 // A booking for a later date stands, and is then for whichever condition comes next.
 pub fn Enrollment.record(edit self, date: Date, outcome: Outcome, note: Str) {
+  proved require @nights.all(night => night.date < date)
   claim @nights == old @nights + [Night { date, step: old @completed_count(), outcome, note }]
   claim if outcome == :spoiled { @completed_count() == old @completed_count() }
   claim if outcome == :completed { @completed_count() == old @completed_count() + 1 }

@@ -1,0 +1,62 @@
+import json
+import test_tabs { BrowserTab, css, open_tab }
+import ../browsing { choose, open_center, texts }
+import ../rules/helpers { center }
+
+with test_tabs
+
+fn offer(tab: BrowserTab, text: Str) {
+  choose(tab, "Backups", "Restore a backup")
+  tab.add_file("backup.json", "application/json", text.bytes)
+  tab.drop_files(css(".drop-zone"), ["backup.json"])
+}
+
+test "a backup carries the whole register to another browser" {
+  tab = open_center("/nights")
+  choose(tab, "Backups", "Download a backup")
+  other = open_tab("/", browser: "laptop")
+  offer(other, tab.downloads()[0].text())
+  expect texts(other, "dialog .alert") == [
+    "The backup has 2 studies and 7 volunteers. It will replace the 0 studies and 0 volunteers in this browser.",
+  ]
+  other.click("Restore")
+  expect other.stored(:unsent, "register") == tab.stored(:unsent, "register")
+  expect texts(other, ".bed b") == ["V-4"]
+}
+
+test "a file that isn't a backup, or that breaks a rule, isn't restored" {
+  good = json.encode(Saved { roster: center() })
+  bad_files: List<Text> = [
+    "date,volunteer",
+    "\{\}",
+    good.replace(`"places_per_order":2`, `"places_per_order":1`),
+    good.replace(`"order":3`, `"order":4`),
+    good.replace(`"step":2`, `"step":1`),
+    good.replace("2027-02-24", "2027-02-02"),
+  ]
+
+  tab = open_center("/")
+  for bad in bad_files {
+    offer(tab, bad)
+    expect tab.is_disabled("Restore") and tab.count(css("dialog [role=alert]")) == 1
+    tab.click("Cancel")
+  }
+}
+
+test "erasing asks first, and can be undone" {
+  tab = open_center("/studies")
+  choose(tab, "Backups", "Erase everything")
+  tab.click("Erase")
+  expect tab.is_visible("Explore an example")
+  tab.click("Undo")
+  expect texts(tab, ".bed b") == ["V-4"]
+}
+
+test "a saved register that can't be read is owned up to, and can be rescued" {
+  tab = open_tab("/")
+  expect not tab.is_visible("Download what's there")
+  tab.store(:unsent, "register", "half a regis")
+  tab.reload()
+  tab.click("Download what's there")
+  expect tab.downloads()[0].text() == "half a regis"
+}
