@@ -19,6 +19,8 @@
 }
 
 .night-sky .brand svg { color: var(--moon); background: none }
+.night-sky nav [aria-current] svg { color: var(--moon) }
+@media (max-width: 47.99rem) { .night-sky nav { background: var(--night) } }
 
 .condition-0 { --hue: 85 }
 .condition-1 { --hue: 255 }
@@ -50,7 +52,7 @@
 .sequence { display: inline-flex; gap: 3px }
 
 .legend { display: flex; flex-wrap: wrap; gap: 0.4rem 1rem; margin: 0; padding: 0; list-style: none }
-.legend li { display: flex; align-items: center; gap: 0.4rem }
+.legend li, .lettered { display: flex; align-items: center; gap: 0.4rem }
 
 h1, h2, h3, td, .legend li { overflow-wrap: anywhere }
 
@@ -58,12 +60,12 @@ h1, h2, h3, td, .legend li { overflow-wrap: anywhere }
 .with-aside { display: grid; grid-template-columns: minmax(0, 1fr); gap: 2rem 2.5rem; align-items: start }
 @media (min-width: 1100px) { .with-aside { grid-template-columns: minmax(0, 1.75fr) minmax(0, 1fr) } }
 
+.stats + .with-aside, .with-aside + .panel { margin-top: 2.25rem }
+
 .panel { display: grid; grid-template-columns: minmax(0, 1fr); gap: 0.85rem; margin: 0; padding: 0; border: 0 }
 .panel > * { margin-block: 0 }
 .panels { display: grid; grid-template-columns: minmax(0, 1fr); gap: 2rem }
 
-.night-sky nav [aria-current] svg { color: var(--moon) }
-.stats + .with-aside, .with-aside + .panel { margin-top: 2.25rem }
 
 /* A night sky. Each layer of stars repeats at its own size, so that no pattern shows. */
 .starry {
@@ -82,3 +84,8 @@ h1, h2, h3, td, .legend li { overflow-wrap: anywhere }
 .starry [class*="condition-"] { --tint: oklch(0.86 0.095 var(--hue)); --ink: oklch(0.3 0.08 var(--hue)) }
 
 .example-notice { display: flex; flex-wrap: wrap; align-items: center; gap: 0.25rem 0.5rem; margin-bottom: 1.25rem; color: var(--muted-foreground) }
+
+/* These keep a long list of codes, or a study's long title, from taking over the screen. */
+.code-list [role="listbox"], .code-list[role="listbox"] { max-height: 13rem; overflow-y: auto }
+.panel > [role="tablist"] { flex-wrap: wrap }
+.panel [role="tab"] { max-width: 100%; white-space: normal; text-align: start }

@@ -1,8 +1,10 @@
 import json
 import test_tabs { BrowserTab, css, open_blank_tab }
 import ./register { Saved }
-import ./rules/helpers { center }
+import ./rules/helpers { center, enrollment_id, march, roster_with }
+import ./rules/rest
 import ./rules/roster { Roster }
+import ./rules/study { Study }
 
 pub fn open_with(roster: Roster, address: Str, zone: Str = "UTC") -> BrowserTab {
   tab = open_blank_tab()
@@ -26,4 +28,32 @@ pub fn last_toast(tab: BrowserTab) -> Text {
 pub fn choose(tab: BrowserTab, menu: Str, item: Str) {
   tab.click(menu)
   tab.click(item)
+}
+
+// Returns a center with 400 volunteers in 12 studies, some of which are as large and as wordy as a
+// study gets.
+pub fn crowded_center() -> Roster {
+  var roster = roster_with(volunteers: 400)
+  for number in 0..12 {
+    study = roster.add_study(Study {
+      title: "The effect of polychromatic evening illumination on sleep architecture, part {number}",
+      conditions: List.filled_by(
+        8 - number % 7,
+        at => "Blue-enriched light at {at}00 melanopic lux",
+      ),
+      rest: number,
+      places_per_order: 30,
+    })
+
+    for seat in 0..60 {
+      id = enrollment_id(study, (number * 30 + seat) % 400 + 1)
+      _ = roster.enroll(id, seat)
+      if seat % 2 == 0 { roster.record(id, march(-number), :completed, "", march(1)) }
+      if seat % 3 > 0 and rest.earliest(roster, id, march(1 + seat % 40)) is some(date) {
+        roster.book(id, date, march(1))
+      }
+    }
+  }
+
+  roster
 }

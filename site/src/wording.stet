@@ -1,6 +1,7 @@
 // The words that several screens share.
 import locale
 import time { Date }
+import ./register
 import ./rules/diary { LabNight, NextStep, Standing }
 import ./rules/rest { Clash }
 import ./rules/roster { Refusal, Roster }
@@ -10,7 +11,10 @@ import ./rules/volunteer
 pub const code_rule =
   "A code has up to {volunteer.max_code_size} letters, digits and hyphens, and no spaces."
 
-pub fn month_and_day(date: Date) -> Text { locale.date(date, :month_and_day) }
+// Returns a date such as "Jan 8", with its year if that isn't this one.
+pub fn month_and_day(date: Date) -> Text {
+  locale.date(date, if date.year == register.today.year { :month_and_day } else { :medium })
+}
 
 // Returns a date such as "Fri, Jan 8".
 pub fn short_date(date: Date) -> Text {

@@ -12,8 +12,10 @@ import ../register { Saved }
 pub view BackupMenu() {
   var is_restoring = false
 
-  <menus.Menu class="ghost icon" aria-label="Backups" data-tip="Backups">
-    view label() { <Icon name={icons.hard_drive_download}/> }
+  <menus.Menu class="ghost" aria-label="Backups">
+    view label() {
+      <Icon name={icons.hard_drive_download}/><span class="wide-only">"Backups"</span>
+    }
     <menus.MenuItem on.click={download()}>"Download a backup"</menus.MenuItem>
     <menus.MenuItem on.click={@is_restoring = true}>"Restore a backup"</menus.MenuItem>
     <menus.MenuItem disabled={register.is_empty} on.click={ask_to_erase()}>

@@ -50,7 +50,7 @@ pub view Calendar(id: EnrollmentId) {
 
   <div class="calendar">
     <div class="row">
-      <b class="span">"{wording.month_and_day(@first)} – {locale.date(@last)}"</b>
+      <b class="span">"{locale.date(@first, :month_and_day)} – {locale.date(@last)}"</b>
       <button class="ghost small end" on.click={show_from(week_before(register.today))}>
         "Today"
       </button>
@@ -113,7 +113,7 @@ view Day(id: EnrollmentId, date: Date, nights: List<LabNight>, on.pick) {
     on.click={if not @is_booked { on.pick() }}
   >
     <span class="number">
-      if date.day == 1 { {wording.month_and_day(date)} } else { "{date.day}" }
+      if date.day == 1 { {locale.date(date, :month_and_day)} } else { "{date.day}" }
     </span>
     for night in nights key night.id {
       <span class="night" class.spoiled={night.status == :spoiled}>

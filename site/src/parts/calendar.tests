@@ -1,6 +1,6 @@
 import test_tabs { BrowserTab, css, wait }
 import ../browsing { last_toast, open_center, open_with, texts }
-import ../rules/helpers { center, noise }
+import ../rules/helpers { center, enrollment_id, noise }
 import ../rules/study { Study }
 
 with test_tabs
@@ -74,4 +74,13 @@ test "the date turns at midnight, where the lab is" {
 test "someone who has finished has no dates to pick" {
   tab = open_center("/volunteers/V-2")
   expect tab.is_visible("V-2 has no nights left to book.") and tab.count(css(".day")) == 0
+}
+
+test "a date in another year says which" {
+  var roster = center()
+  roster.revise_study(noise, Study { ..roster.studies[noise], rest: 365 })
+  roster.cancel_booking(enrollment_id(noise, 1))
+  tab = open_with(roster, "/volunteers/V-1?study=2")
+  expect texts(tab, ".next-night button") == ["Book Fri, Feb 25, 2028"]
+  expect texts(tab, ".day.free .number")[0] == "25"
 }

@@ -28,6 +28,9 @@ pub view EnrollForm(study: StudyId, on.close) {
     }
 
     codes.retain(code => text_search.contains(code, words.trim()))
+
+    // Enter picks the first one, so that half a code isn't taken for a new volunteer's.
+    codes.sort_by(code => not code.equals_no_case_ascii(words.trim()))
     codes.truncate(max_suggestions)
     codes
   }
@@ -61,6 +64,8 @@ pub view EnrollForm(study: StudyId, on.close) {
           text={@typed}
           options={@suggestions}
           no_options=""
+          mode={:auto_highlight}
+          popup_class="code-list"
           on.input={(@typed, @problem) = (value, none)}
           on.pick={(@typed, @problem) = (value, none)}
         >

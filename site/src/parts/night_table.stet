@@ -16,9 +16,9 @@ pub fn columns() -> List<data_table.Column> {
   [
     data_table.column("date", "Date"),
     data_table.column("code", "Volunteer"),
-    data_table.column("study", "Study", filter: true),
+    data_table.column("study", "Study", filter: true, cell_class: "wrap"),
     data_table.column("night", "Night"),
-    data_table.column("condition", "Condition"),
+    data_table.column("condition", "Condition", cell_class: "wrap"),
     data_table.column("status", "Status", options: statuses),
     data_table.column("rest_before", "Rest before"),
     data_table.column("note", "Note", cell_class: "wrap"),
@@ -31,7 +31,9 @@ pub view NightCell(row: Row, field: Text) {
     "code" => <a href="/volunteers/{row.code}">{row.code}</a>
     "study" => "{row.study}"
     "night" => "{row.night}"
-    "condition" => <span><Letter condition={row.condition_index}/>" {row.condition}"</span>
+    "condition" => <span class="lettered">
+      <Letter condition={row.condition_index}/>" {row.condition}"
+    </span>
     "status" => <span class="status {tone(row.status)}">{row.status.label}</span>
     "rest_before" => if row.rest_before is some(nights) { {nights.with_noun("night", "nights")} }
     else => "{row.note}"

@@ -29,5 +29,5 @@ a.seat:hover { border-color: var(--ring) }
 .seat-code :global(svg) { width: 0.8em; height: 0.8em; color: var(--muted-foreground) }
 
 .pips { display: flex; gap: 2px }
-.pip { flex: 1; height: 5px; border-radius: 3px; background: var(--accent) }
+.pip { flex: 1; height: 5px; border-radius: 3px; background: color-mix(in oklab, var(--input) 30%, transparent) }
 .pip.done { background: oklch(0.68 0.15 var(--hue)) }

@@ -11,33 +11,33 @@ import ./backups { BackupMenu }
 pub view Tools(on.search) {
   <div class="row tools">
     <button
-      class="ghost icon"
-      aria-label="Find"
-      data-tip="Find a volunteer or a study"
-      data-tip-keys="Ctrl+K"
-      on.click={on.search()}
-    >
-      <Icon name={icons.search}/>
-    </button>
-    <button
-      class="ghost icon"
+      class="ghost"
       aria-label="Undo"
       data-tip="Undo"
       data-tip-keys="Ctrl+Z"
       disabled={not register.can_undo}
       on.click={commands.undo()}
     >
-      <Icon name={icons.undo_2}/>
+      <Icon name={icons.undo_2}/><span class="wide-only">"Undo"</span>
     </button>
     <button
-      class="ghost icon"
+      class="ghost"
       aria-label="Redo"
       data-tip="Redo"
       data-tip-keys="Ctrl+Shift+Z"
       disabled={not register.can_redo}
       on.click={commands.redo()}
     >
-      <Icon name={icons.redo_2}/>
+      <Icon name={icons.redo_2}/><span class="wide-only">"Redo"</span>
+    </button>
+    <button
+      class="ghost"
+      aria-label="Find"
+      data-tip="Find a volunteer or a study"
+      data-tip-keys="Ctrl+K"
+      on.click={on.search()}
+    >
+      <Icon name={icons.search}/><span class="wide-only">"Find"</span>
     </button>
     <BackupMenu/>
   </div>

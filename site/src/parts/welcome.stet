@@ -60,7 +60,7 @@ pub view Welcome() {
     </div>
   </div>
   <p class="muted small-print">
-    "Nothing leaves this browser. The disk button in the menu bar saves a backup, or restores one."
+    "Nothing leaves this browser. Use Backups to save the register to a file, or to bring one here."
   </p>
   if @is_adding { <StudyForm on.close={@is_adding = false}/> }
 }

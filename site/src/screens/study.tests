@@ -90,3 +90,13 @@ test "the chart counts each night's conditions, and the suggested move levels it
   expect texts(tab, ".shares") == List.filled(4, "A 1 B 1 C 1 D 1")
   expect texts(tab, ".advice .badge") == ["Balanced"] and tab.count(css(".suggestion")) == 0
 }
+
+test "Enter after half a code completes it, and doesn't add a volunteer" {
+  tab = open_center("/studies/1")
+  tab.click("Enroll a volunteer")
+  tab.type("Volunteer's code", "7")
+  tab.press("enter")
+  expect tab.value("Volunteer's code") == "V-7"
+  tab.press("enter")
+  expect last_toast(tab) == "V-7 has order 3 in Light."
+}
