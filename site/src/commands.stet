@@ -37,7 +37,8 @@ pub fn enroll(id: EnrollmentId, is_new: Bool = false) {
 }
 
 pub fn move(id: EnrollmentId, order: Size) {
-  attempt("{id.code} moved to order {order + 1}.", it => it.move(id, order))
+  today = register.today
+  attempt("{id.code} moved to order {order + 1}.", it => it.move(id, order, today))
 }
 
 pub fn join(id: EnrollmentId) {
@@ -86,7 +87,8 @@ pub fn complete(id: EnrollmentId, date: Date) {
 
 pub fn spoil(id: EnrollmentId, date: Date, note: Text) {
   done = "{id.code}'s night of {wording.month_and_day(date)} is now marked as spoiled."
-  attempt(done, it => it.spoil(id, date, note))
+  today = register.today
+  attempt(done, it => it.spoil(id, date, note, today))
 }
 
 pub fn undo() {

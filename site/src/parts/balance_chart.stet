@@ -32,7 +32,7 @@ pub view BalanceChart(id: StudyId, study: Study) {
   live evenness = balance.evenness(@fill_counts)
 
   <p class="advice"><EvennessBadge id={id}/>" {advice(@evenness)}"</p>
-  if balance.helpful_move(register.roster, id) is some(move) {
+  if balance.helpful_move(register.roster, id, register.today) is some(move) {
     <div class="suggestion">
       <span>"{move.id.code} hasn't started, so could even things out now."</span>
       <button class="small" on.click={commands.move(move.id, move.to)}>

@@ -79,7 +79,7 @@ view Choices(id: EnrollmentId, study: Study, enrollment: Enrollment) {
         "Mark {wording.month_and_day(date)} as spoiled"
       </menus.MenuItem>
     }
-    for order in register.roster.emptier_orders(id) {
+    for order in register.roster.emptier_orders(id, register.today) {
       <menus.MenuItem on.click={commands.move(id, order)}>
         "Move to order {order + 1} "
         <Sequence study={study} order={order} aria-hidden="true"/>

@@ -1,4 +1,5 @@
 // The figures that say how far a study has got, and how even its orders are.
+import time { Date }
 import ./enrollment { Enrollment }
 import ./orders
 import ./roster { EnrollmentId, Roster }
@@ -57,9 +58,9 @@ pub data Move { id: EnrollmentId, to: Size }
 
 // Returns a move that would make a study more even, if someone who hasn't started could make one.
 // It's the latest to join who's asked, from the fullest order that has such a volunteer.
-pub fn helpful_move(roster: Roster, study: StudyId) -> Move? {
+pub fn helpful_move(roster: Roster, study: StudyId, today: Date) -> Move? {
   to = try roster.least_filled(study).first()
-  movers = members(roster, study).filter(member => roster.emptier_orders(member.id).has(to))
+  movers = members(roster, study).filter(member => roster.emptier_orders(member.id, today).has(to))
   crowding = movers.map(member => roster.filled(study, member.enrollment.order))
   most = try crowding.max()
   if most < roster.filled(study, to) + 2 { return none }

@@ -13,10 +13,10 @@ test "orders are nearly even while they differ by one at most" {
 test "a move is suggested only if it helps, and only for someone who hasn't started" {
   var roster = center()
   mover = enrollment_id(light, 5)
-  expect helpful_move(roster, light) == Move { id: mover, to: 2 }
-  expect helpful_move(roster, noise) is none
+  expect helpful_move(roster, light, march(1)) == Move { id: mover, to: 2 }
+  expect helpful_move(roster, noise, march(1)) is none
   roster.record(mover, march(1), :spoiled, "", march(1))
-  expect helpful_move(roster, light) is none
+  expect helpful_move(roster, light, march(1)) is none
 }
 
 test "each night's conditions are counted from the orders that are filled" {

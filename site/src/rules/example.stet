@@ -48,7 +48,7 @@ const story: List<(Int, Int, StudyId)> = [
   (0, 1, light), (0, 2, light), (1, 3, light), (2, 4, light), (4, 5, noise), (5, 6, noise),
   (7, 7, light), (9, 8, light), (11, 9, noise), (13, 10, light), (14, 11, light), (15, 12, noise),
   (16, 13, warmth), (17, 1, warmth), (19, 14, noise), (20, 10, noise), (22, 17, noise),
-  (23, 11, warmth), (25, 5, warmth), (26, 16, noise), (28, 15, light), (29, 8, light),
+  (23, 11, warmth), (25, 5, warmth), (26, 16, noise), (29, 15, light), (29, 8, light),
   (30, 18, noise),
 ]
 

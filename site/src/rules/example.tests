@@ -9,5 +9,5 @@ test "the example has something of everything to try" {
   expect standings.has(:finished) and standings.has(:dropped_out)
   expect standings.any(it => it is :unrecorded(_))
   expect diary.all_nights(roster).any(night => night.status == :spoiled)
-  expect balance.helpful_move(roster, light) is not none
+  expect balance.helpful_move(roster, light, today) is not none
 }

@@ -218,17 +218,33 @@ pub fn Roster.drop_out(edit self, id: EnrollmentId, today: Date) {
   @enrollments[id].drop_out()
 }
 
-// Returns the orders that a volunteer could move to without making the study less even.
-pub fn Roster.emptier_orders(self, id: EnrollmentId) -> List<Size> {
+// Returns the orders that a volunteer could move to without making the study less even. There are
+// none once their first night's date has come, since it may be done and just not recorded yet.
+pub fn Roster.emptier_orders(self, id: EnrollmentId, today: Date) -> List<Size> {
   enrollment = @enrollments.get(id) else return []
   if enrollment.has_started() or enrollment.has_dropped_out { return [] }
+  if enrollment.booking is some(booked) and booked <= today { return [] }
   own_count = @filled(id.study, enrollment.order)
   @least_filled(id.study).filter(order => @filled(id.study, order) < own_count)
 }
 
-pub fn Roster.move(edit self, id: EnrollmentId, order: Size) {
+pub fn Roster.move(edit self, id: EnrollmentId, order: Size, today: Date) {
+  // Nobody is moved who may already have slept under their old order's first condition.
+  claim if succeeds and old @enrollments[id].booking is some(booked) { booked > today }
+
+  // A move is no way round the rule for newcomers.
+  claim if succeeds {
+    every other in 0..@studies[id.study].order_count() {
+      old @filled(id.study, order) <= old @filled(id.study, other)
+    }
+  }
+
   if @active(id).has_started() { fail Refusal.order_fixed }
-  if not @emptier_orders(id).has(order) { fail Refusal.order_not_emptier }
+  if @active(id).booking is some(booked) and booked <= today {
+    fail Refusal.booking_unsettled(booked)
+  }
+
+  if not @emptier_orders(id, today).has(order) { fail Refusal.order_not_emptier }
   @enrollments[id].move_to(order)
 }
 
@@ -297,7 +313,7 @@ pub fn Roster.record(
 }
 
 // `date` says which night is meant, so that asking twice doesn't spoil the one before it too.
-pub fn Roster.spoil(edit self, id: EnrollmentId, date: Date, note: Str) {
+pub fn Roster.spoil(edit self, id: EnrollmentId, date: Date, note: Str, today: Date) {
   claim if succeeds {
     @enrollments[id].completed_count() == old @enrollments[id].completed_count() - 1
   }
@@ -305,5 +321,11 @@ pub fn Roster.spoil(edit self, id: EnrollmentId, date: Date, note: Str) {
   enrollment = @enrollments.get(id) else fail Refusal.not_enrolled
   at = enrollment.last_completed() else fail Refusal.not_found
   if enrollment.nights[at].date != date { fail Refusal.not_found }
+
+  // That night was slept under the next condition, and would be recorded under this one.
+  if enrollment.booking is some(booked) and booked < today {
+    fail Refusal.booking_unsettled(booked)
+  }
+
   @enrollments[id].spoil_last_completed(note)
 }

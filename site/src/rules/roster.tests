@@ -1,4 +1,4 @@
-import ./helpers { enrollment_id, march, roster_with, study_of }
+import ./helpers { center, enrollment_id, february, light, march, roster_with, study_of }
 
 test "every order gets a volunteer before any gets a second" (draws: [u8; 8]) {
   var roster = roster_with(volunteers: 9)
@@ -41,10 +41,10 @@ test "someone who hasn't started can move only to an emptier order" {
   var roster = roster_with(volunteers: 4)
   study = roster.add_study(study_of(conditions: 2))
   for number in 1..=4 { _ = roster.enroll(enrollment_id(study, number), 0) }
-  expect roster.move(enrollment_id(study, 1), 1) fails :order_not_emptier
+  expect roster.move(enrollment_id(study, 1), 1, march(1)) fails :order_not_emptier
   for number in [2, 4] { roster.drop_out(enrollment_id(study, number), march(1)) }
   expect roster.fill_counts(study) == [2, 0]
-  roster.move(enrollment_id(study, 1), 1)
+  roster.move(enrollment_id(study, 1), 1, march(1))
   expect roster.fill_counts(study) == [1, 1]
 }
 
@@ -53,7 +53,7 @@ test "a first night fixes the order, even if it's spoiled" {
   id = enrollment_id(roster.add_study(study_of()), 1)
   _ = roster.enroll(id, 0)
   roster.record(id, march(1), each(Outcome.completed, Outcome.spoiled), "", march(2))
-  expect roster.move(id, 1) fails :order_fixed
+  expect roster.move(id, 1, march(2)) fails :order_fixed
 }
 
 test "dropping out and coming back is no way round a fixed order" {
@@ -81,9 +81,9 @@ test "only completed nights finish a study" {
   expect roster.is_finished(id) and roster.enrollments[id].booking is none
   expect roster.record(id, march(13), :completed, "", march(20)) fails :finished
 
-  roster.spoil(id, march(9), "")
+  roster.spoil(id, march(9), "", march(20))
   expect not roster.is_finished(id)
-  expect roster.spoil(id, march(9), "") fails :not_found
+  expect roster.spoil(id, march(9), "", march(20)) fails :not_found
 }
 
 test "a night that can't have happened isn't recorded" {
@@ -121,4 +121,23 @@ test "a volunteer or a study can be removed until it has a night on record" {
   roster.remove_volunteer("V-2")
   roster.remove_study(unused)
   expect roster.enrollments.keys() == [enrollment_id(used, 1)]
+}
+
+test "nobody is moved once their first night may have been slept" {
+  var roster = center()
+  id = enrollment_id(light, 5)
+  roster.book(id, march(2), march(1))
+  expect roster.emptier_orders(id, march(1)) == [2]
+  for today in [march(2), march(3)] {
+    expect roster.emptier_orders(id, today).is_empty()
+    expect roster.move(id, 2, today) fails :booking_unsettled(_)
+  }
+}
+
+test "an earlier night isn't spoiled while a later one waits to be recorded" {
+  var roster = center()
+  id = enrollment_id(light, 1)
+  roster.book(id, march(2), march(1))
+  expect roster.spoil(id, february(20), "", march(3)) fails :booking_unsettled(_)
+  roster.spoil(id, february(20), "", march(2))
 }
