@@ -1,12 +1,16 @@
 // A register of a sleep center's volunteers, studies and lab nights. The rules are in rules/, the
 // state is in register.stet, and each screen has a file in screens/.
 import calls { CallError }
+import widgets/dialog
 import ./parts/layout { Layout, Missing }
+import ./register
 import ./screens/nights
 import ./screens/studies
 import ./screens/study
 import ./screens/tonight
 import ./screens/volunteer
 import ./screens/volunteers
+
+claim before register.erase() { dialog.confirm returned true }
 
 view NoSuchPage(_error: CallError) at else in Layout { <Missing what="page"/> }

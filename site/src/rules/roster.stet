@@ -67,6 +67,15 @@ pub type Roster {
     }
   }
 
+  // Nothing turns a spoiled night into a completed one.
+  claim every method {
+    every id, before in old @enrollments {
+      every at, night in before.nights {
+        if night.outcome == :spoiled { @enrollments[id].nights.get(at) == night }
+      }
+    }
+  }
+
 pub Roster is Json
 
 pub fn Roster.new() -> Roster { Roster {} }
@@ -128,6 +137,10 @@ fn count_filled(enrollments: Map<EnrollmentId, Enrollment>, study: StudyId, orde
 
 // Returns how many volunteers are in one of a study's orders. Dropouts aren't counted.
 pub fn Roster.filled(self, study: StudyId, order: Size) -> Size {
+  claim result == @enrollments.count(
+    (id, it) => id.study == study and it.order == order and not it.has_dropped_out
+  )
+
   count_filled(@enrollments, study, order)
 }
 
@@ -249,6 +262,11 @@ pub fn Roster.move(edit self, id: EnrollmentId, order: Size, today: Date) {
 }
 
 pub fn Roster.is_finished(self, id: EnrollmentId) -> Bool {
+  // It takes a completed night for each condition, however many were spoiled.
+  claim result
+    == (@enrollments.get(id) is some(it)
+      and it.nights.count(night => night.outcome != :spoiled) == @studies[id.study].conditions.size)
+
   enrollment = @enrollments.get(id) else return false
   enrollment.completed_count() == @studies[id.study].night_count()
 }
@@ -286,7 +304,9 @@ pub fn Roster.record(
 ) {
   claim if fails { identical(self, old self) }
   claim if succeeds {
-    @enrollments[id].nights.last() is some(night) and night.date == date
+    @enrollments[id].nights.last() is some(night)
+      and night.date == date
+      and night.outcome == outcome
   }
 
   // A spoiled night never counts as complete, and so never finishes anyone's study.
