@@ -1,6 +1,6 @@
 import test_tabs { BrowserTab, css, wait }
 import ../browsing { last_toast, open_center, open_with, texts }
-import ../rules/helpers { center, enrollment_id, noise }
+import ../rules/helpers { center, enrollment_id, march, noise }
 import ../rules/study { Study }
 
 with test_tabs
@@ -83,4 +83,14 @@ test "a date in another year says which" {
   tab = open_with(roster, "/volunteers/V-1?study=2")
   expect texts(tab, ".next-night button") == ["Book Fri, Feb 25, 2028"]
   expect texts(tab, ".day.free .number")[0] == "25"
+}
+
+test "each study's calendar opens where its own night is" {
+  var roster = center()
+  roster.book(enrollment_id(noise, 1), march(100), march(1))
+  tab = open_with(roster, "/volunteers/V-1")
+  tab.click(css("[role=tab]", text: "Noise"))
+  expect tab.is_visible("May 30 – Jul 10, 2027") and days(tab, "booked") == "8"
+  tab.click("Today")
+  expect tab.is_visible("Feb 21 – Apr 3, 2027")
 }

@@ -86,3 +86,11 @@ test "a night that turns out to be spoiled takes a volunteer back out of the fin
   tab.click("Record night")
   expect last_toast(tab) == "V-2 has finished Light."
 }
+
+test "a night that wasn't booked is taken to be last night, and keeps its note" {
+  tab = open_center("/volunteers/V-5")
+  choose(tab, "More for Light", "Record a night")
+  tab.type("Note", "Woke at five")
+  tab.click("Record night")
+  expect texts(tab, "tbody tr") == ["Feb 28, 2027 Light 1 A Dark Completed Woke at five"]
+}

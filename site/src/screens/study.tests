@@ -1,5 +1,5 @@
 import test_tabs { BrowserTab, css }
-import ../browsing { last_toast, open_center, open_with, texts }
+import ../browsing { choose, last_toast, open_center, open_with, texts }
 import ../rules/helpers { roster_with, study_of }
 
 with test_tabs
@@ -99,4 +99,29 @@ test "Enter after half a code completes it, and doesn't add a volunteer" {
   expect tab.value("Volunteer's code") == "V-7"
   tab.press("enter")
   expect last_toast(tab) == "V-7 has order 3 in Light."
+}
+
+test "only those who have slept a night have a padlock" {
+  expect texts(open_center("/studies/1"), ".seat:has(svg)") == ["V-1", "V-2"]
+}
+
+test "the form for editing starts from the study's own settings" {
+  tab = open_center("/studies/2")
+  tab.click("Edit study")
+  expect ["Title", "Rest gap", "Places per order"].map(field => tab.value(field))
+    == ["Noise", "5", "1"]
+}
+
+test "a tie between orders isn't always settled the same way" {
+  var roster = roster_with(volunteers: 1)
+  _ = roster.add_study(study_of(conditions: 8))
+  tab = open_with(roster, "/volunteers/V-1")
+  var given = Set<Text>()
+  for _ in 0..6 {
+    choose(tab, "Join a study", "A study 16 open places")
+    given.add(last_toast(tab))
+    tab.click("Undo")
+  }
+
+  expect given.size > 1
 }
