@@ -162,6 +162,8 @@ pub fn Roster.least_filled(self, study: StudyId) -> List<Size> {
   fewest = counts.min() else return []
   var orders = List<Size>()
   for order, filled in counts {
+    invariant orders.is_empty() == not counts[..order].has(fewest)
+
     if filled == fewest { orders.push(order) }
   }
 
@@ -184,7 +186,8 @@ pub fn Roster.enroll(edit self, id: EnrollmentId, draw: Size) -> Size {
   // A newcomer is only turned away if every place is taken.
   claim if fails
       and old @volunteers.has(id.code)
-      and not old @enrollments.has(id)
+      and is_newcomer
+      and (old @enrollments.get(id)?.has_dropped_out else true)
       and @studies.get(id.study) is some(study) {
     every order in 0..study.order_count() { @filled(id.study, order) == study.places_per_order }
   }
