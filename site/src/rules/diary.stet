@@ -2,7 +2,6 @@
 import time { Date }
 import ./rest { Clash }
 import ./roster { EnrollmentId, Roster }
-import ./study { Study }
 import ./volunteer { Code }
 
 pub table Status | label: Str {

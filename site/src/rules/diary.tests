@@ -1,4 +1,5 @@
 import ./helpers { center, enrollment_id, february, light, march, noise }
+import ./study { Study }
 
 test "a volunteer's nights come in date order, each with its condition" {
   var roster = center()
