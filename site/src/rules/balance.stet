@@ -18,13 +18,7 @@ pub fn members(roster: Roster, study: StudyId) -> List<Member> {
 }
 
 // A dropout's place is filled afresh, so their nights aren't among the `completed_nights`.
-pub data Progress {
-  filled: Int,
-  finished: Int,
-  dropouts: Int,
-  completed_nights: Int,
-  spoiled_nights: Int,
-}
+pub data Progress { filled: Int, finished: Int, completed_nights: Int, spoiled_nights: Int }
 
 pub fn progress(roster: Roster, study: StudyId) -> Progress {
   everyone = members(roster, study)
@@ -32,7 +26,6 @@ pub fn progress(roster: Roster, study: StudyId) -> Progress {
   Progress {
     filled: active.size,
     finished: active.count(member => roster.is_finished(member.id)),
-    dropouts: everyone.size - active.size,
     completed_nights: active.sum(member => member.enrollment.completed_count()),
     spoiled_nights: everyone.sum(
       member => member.enrollment.nights.count(night => night.outcome == :spoiled)

@@ -2,7 +2,7 @@ import ./helpers { center, enrollment_id, light, march, noise }
 
 test "progress leaves out spoiled nights, and the nights of dropouts" {
   expect progress(center(), light)
-    == Progress { filled: 4, finished: 1, dropouts: 1, completed_nights: 5, spoiled_nights: 1 }
+    == Progress { filled: 4, finished: 1, completed_nights: 5, spoiled_nights: 1 }
 }
 
 test "orders are nearly even while they differ by one at most" {
