@@ -33,6 +33,11 @@ test "a file that isn't a backup, or that breaks a rule, isn't restored" {
     good.replace(`"order":3`, `"order":4`),
     good.replace(`"step":2`, `"step":1`),
     good.replace("2027-02-24", "2027-02-02"),
+    good.replace(`"step":1,"outcome":"spoiled"`, `"step":3,"outcome":"spoiled"`),
+    good.replace(
+      `"nights":[],"booking":"2027-03-10"`,
+      `"nights":[{"date":"2027-02-20","step":0,"outcome":"completed"}]`,
+    ),
   ]
 
   tab = open_center("/")

@@ -26,6 +26,13 @@ pub type Enrollment {
       night.step == @nights[..at].count(it => it.outcome == :completed)
     }
   }
+  // Spoiled nights follow it too. None repeats a step that's complete, and none gets more than one
+  // step past the night before, which may have counted until it was marked as spoiled later.
+  // allow(slow-guard): As above.
+  claim every at, night in @nights {
+    night.step >= @nights[..at].count(it => it.outcome == :completed)
+      and night.step <= if at == 0 { 0 } else { @nights[at - 1].step + 1 }
+  }
   // An order is fixed once the first night has been slept.
   claim every method {
     if old @has_started() { @has_started() and @order == old @order }

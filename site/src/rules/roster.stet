@@ -53,6 +53,16 @@ pub type Roster {
       count_filled(@enrollments, study_id, order) <= study.places_per_order
     }
   }
+  // Nobody has slept in two studies on one date, or is booked for two.
+  // allow(slow-guard): As above.
+  claim every id, enrollment in @enrollments {
+    every study, _ in @studies {
+      if study != id.study and @enrollments.get(EnrollmentId { ..id, study }) is some(other) {
+        enrollment.nights.all(night => other.nights.all(it => it.date != night.date))
+          and (enrollment.booking is none or enrollment.booking != other.booking)
+      }
+    }
+  }
   // A volunteer's order is fixed once their first night is done, and so are the conditions that it
   // stands for. Nor is a night ever forgotten, since later nights have to keep their distance.
   claim every method {
