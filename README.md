@@ -29,7 +29,7 @@ These were open, and the owner may want them otherwise.
 - **A dropout's nights still need their rest.** A dropout who has slept a night can only rejoin their old order, if it has room. One who hasn't is a newcomer again.
 - **Only the next night of each study is booked,** since the one after depends on how it goes. The lab's beds aren't limited.
 - **A night that broke a gap can be recorded,** with a warning, so that later dates count from it. A booking that this or a lengthened gap has broken is flagged on Tonight, and isn't canceled.
-- **A booking that has passed has to be settled** before that volunteer is rebooked in the study, moved or dropped from it.
+- **A booking that has passed has to be settled** before that volunteer is rebooked in the study, moved or dropped from it, and before they or the study can be removed.
 - **A completed night can be marked as spoiled later,** from the latest one back, so that those that count stay in order.
 - **A study's conditions are fixed once someone joins.** A study or a volunteer with a night on record can't be removed.
 

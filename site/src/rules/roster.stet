@@ -104,8 +104,19 @@ pub fn Roster.set_note(edit self, code: Code, note: Str) {
   @volunteers[code] = note
 }
 
-pub fn Roster.remove_volunteer(edit self, code: Code) {
+// A booking whose date has passed may have been slept, so it mustn't just disappear.
+fn check_settled(enrollment: Enrollment, today: Date) {
+  if enrollment.booking is some(booked) and booked < today {
+    fail Refusal.booking_unsettled(booked)
+  }
+}
+
+pub fn Roster.remove_volunteer(edit self, code: Code, today: Date) {
   if @enrollments.any((id, it) => id.code == code and it.has_started()) { fail Refusal.has_nights }
+  for id, enrollment in @enrollments {
+    if id.code == code { check_settled(enrollment, today) }
+  }
+
   @enrollments.retain((id, _) => id.code != code)
   @volunteers.retain((other, _) => other != code)
 }
@@ -132,9 +143,13 @@ pub fn Roster.has_members(self, study: StudyId) -> Bool {
   @enrollments.any((id, _) => id.study == study)
 }
 
-pub fn Roster.remove_study(edit self, study: StudyId) {
+pub fn Roster.remove_study(edit self, study: StudyId, today: Date) {
   if @enrollments.any((id, it) => id.study == study and it.has_started()) {
     fail Refusal.has_nights
+  }
+
+  for id, enrollment in @enrollments {
+    if id.study == study { check_settled(enrollment, today) }
   }
 
   @enrollments.retain((id, _) => id.study != study)
@@ -236,11 +251,7 @@ pub fn Roster.drop_out(edit self, id: EnrollmentId, today: Date) {
     @filled(id.study, @enrollments[id].order) == old @filled(id.study, @enrollments[id].order) - 1
   }
 
-  // A booking whose date has passed may have been slept, so it mustn't just disappear.
-  if @active(id).booking is some(booked) and booked < today {
-    fail Refusal.booking_unsettled(booked)
-  }
-
+  check_settled(@active(id), today)
   @enrollments[id].drop_out()
 }
 
@@ -356,9 +367,6 @@ pub fn Roster.spoil(edit self, id: EnrollmentId, date: Date, note: Str, today: D
   if enrollment.nights[at].date != date { fail Refusal.not_found }
 
   // That night was slept under the next condition, and would be recorded under this one.
-  if enrollment.booking is some(booked) and booked < today {
-    fail Refusal.booking_unsettled(booked)
-  }
-
+  check_settled(enrollment, today)
   @enrollments[id].spoil_last_completed(note)
 }

@@ -1,4 +1,4 @@
-import ./helpers { center, enrollment_id, february, light, march, roster_with, study_of }
+import ./helpers { center, enrollment_id, february, light, march, noise, roster_with, study_of }
 
 test "every order gets a volunteer before any gets a second" (draws: [u8; 8]) {
   var roster = roster_with(volunteers: 9)
@@ -116,11 +116,25 @@ test "a volunteer or a study can be removed until it has a night on record" {
   }
 
   roster.record(enrollment_id(used, 1), march(1), :spoiled, "", march(1))
-  expect roster.remove_volunteer("V-1") fails :has_nights
-  expect roster.remove_study(used) fails :has_nights
-  roster.remove_volunteer("V-2")
-  roster.remove_study(unused)
+  expect roster.remove_volunteer("V-1", march(1)) fails :has_nights
+  expect roster.remove_study(used, march(1)) fails :has_nights
+  roster.remove_volunteer("V-2", march(1))
+  roster.remove_study(unused, march(1))
   expect roster.enrollments.keys() == [enrollment_id(used, 1)]
+}
+
+test "a removal doesn't take away the rest of a night that may have been slept" {
+  // V-6 was booked for Noise last night, and nobody has said how it went.
+  var roster = center()
+  id = enrollment_id(light, 6)
+  _ = roster.enroll(id, 0)
+  expect roster.remove_study(noise, march(1)) fails :booking_unsettled(_)
+  expect roster.remove_volunteer("V-6", march(1)) fails :booking_unsettled(_)
+  expect rest.earliest(roster, id, march(1)) == march(6)
+
+  // On the day itself, the night is still to come.
+  roster.remove_study(noise, february(28))
+  expect rest.earliest(roster, id, march(1)) == march(1)
 }
 
 test "nobody is moved once their first night may have been slept" {

@@ -83,7 +83,8 @@ action remove(id: StudyId, title: Text) {
     return
   }
 
-  if commands.attempt("{title} was removed.", it => it.remove_study(id)) {
+  today = register.today
+  if commands.attempt("{title} was removed.", it => it.remove_study(id, today)) {
     router.replace("/studies")
   }
 }

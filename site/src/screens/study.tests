@@ -60,8 +60,19 @@ test "places can be added, but not taken from those who have them" {
   expect texts(tab, ".order:first-child .seat") == ["V-1", "V-5", "Open", "6 more"]
 }
 
-test "a study with no nights on record can be removed, after a question" {
+test "a study isn't removed with a night unaccounted for" {
   tab = open_center("/studies/2")
+  tab.click("More for this study")
+  tab.click("Remove study")
+  tab.click("Remove")
+  expect last_toast(tab) == "First say what came of the night booked for Sun, Feb 28."
+  expect tab.address() == "/studies/2" and texts(tab, "h1") == ["Noise"]
+}
+
+test "a study with no nights on record can be removed, after a question" {
+  tab = open_center("/")
+  tab.click("Didn't come: V-6 on Feb 28")
+  tab.visit("/studies/2")
   for answer in ["Cancel", "Remove"] {
     tab.click("More for this study")
     tab.click("Remove study")

@@ -147,7 +147,8 @@ action remove(code: Code) {
     return
   }
 
-  if commands.attempt("{code} was removed.", it => it.remove_volunteer(code)) {
+  today = register.today
+  if commands.attempt("{code} was removed.", it => it.remove_volunteer(code, today)) {
     router.replace("/volunteers")
   }
 }

@@ -51,6 +51,14 @@ test "nobody drops out with a night unaccounted for" {
   expect last_toast(tab) == "First say what came of the night booked for Sun, Feb 28."
 }
 
+test "nobody is removed with a night unaccounted for" {
+  tab = open_center("/volunteers/V-6")
+  choose(tab, "More for this volunteer", "Remove volunteer")
+  tab.click("Remove")
+  expect last_toast(tab) == "First say what came of the night booked for Sun, Feb 28."
+  expect tab.address() == "/volunteers/V-6" and texts(tab, "h1") == ["V-6"]
+}
+
 test "a note can be edited, and a volunteer with no nights removed" {
   tab = open_center("/volunteers/V-4")
   choose(tab, "More for this volunteer", "Edit note")
