@@ -1,58 +1,239 @@
 // Compares the roster with a plain model of the brief, over random histories. The model shares no
-// code with the rules: it counts days as numbers, and keeps everything in two flat lists.
+// code with the rules: it counts days as numbers, and keeps everything in flat lists.
 import json
-import ./helpers { enrollment_id, march, roster_with, study_of }
+import ./helpers { code_of, enrollment_id, march, roster_with, study_of }
 import ./rest
 import ./roster { EnrollmentId, Roster }
-import ./study { StudyId }
+import ./study { Study, StudyId }
 
-// Three volunteers share two studies of two nights, which have two places each.
-type Who = Int where 0 <= it < 6
-type Days = Int where 0 <= it <= 6
+type Nights = Int where 2 <= it <= 4
+type Gap = Int where 0 <= it <= 4
+type PerOrder = Int where 1 <= it <= 3
+type Plan { nights: Nights, gap: Gap, per_order: PerOrder }
 
-type Step = enroll(Who, u8) | drop_out(Who) | book(Who, Days) | record(Who, Days, Bool) | wait(Days)
+// A number of days, of which a negative one goes the wrong way.
+type Days = Int where -2 <= it <= 6
 
-const rests = [1, 3]
+type Change =
+  | enroll(draw: u8)
+  | move(order: u8)
+  | drop_out
+  | book(ahead: Days)
+  | cancel
+  | record(ago: Days, is_good: Bool)
+  | spoil(nights_back: u8)
+  | add_volunteer
+  | set_note
+  | remove_volunteer
+  | add_study(Plan)
+  | revise_study(Plan)
+  | remove_study
 
-type Place { order: Size? = none, is_in: Bool = false, booked: Int? = none }
-type Slept { who: Who, day: Int, is_good: Bool }
-type Model { places: List<Place>, slept: List<Slept> = [], today: Int = 1 }
+// `who` picks a volunteer and a study. A negative wait is a clock that's been put back.
+type Step = change(who: u8, Change) | wait(Days)
 
-fn id_of(who: Who) -> EnrollmentId { enrollment_id(StudyId(who % 2 + 1), who / 2 + 1) }
+// A volunteer has a Place in each study, whether or not they've joined it.
+type Place { order: Int? = none, is_in: Bool = false, booked: Int? = none }
+type Slept { who: Int, day: Int, step: Int, is_good: Bool, note: Text }
 
-fn Model.filled(self, who: Who, order: Size) -> Int {
-  [0, 2, 4].map(first => @places[first + who % 2]).count(it => it.is_in and it.order == order)
+// `number` is the study's id. A study or a volunteer that has been removed has no plan or note.
+type Slot { number: Int, plan: Plan? }
+
+type Model {
+  notes: List<Text?>,
+  slots: List<Slot>,
+  places: List<Place>,
+  slept: List<Slept> = [],
+  today: Int = 1,
 }
 
-fn Model.good_nights(self, who: Who) -> Int { @slept.count(it => it.who == who and it.is_good) }
+fn Model.volunteer(self, who: Int) -> Int { who / @slots.size }
 
-fn Model.is_overdue(self, who: Who) -> Bool { (@places[who].booked else @today) < @today }
+fn Model.slot(self, who: Int) -> Int { who % @slots.size }
 
-fn Model.allows(self, who: Who, day: Int) -> Bool {
-  if not @places[who].is_in or @good_nights(who) == 2 or @is_overdue(who) { return false }
-  sibling = who / 2 * 2 + 1 - who % 2
-  var others = @slept.filter(it => it.who / 2 == who / 2).map(it => (Int(it.who), it.day))
-  if @places[sibling].booked is some(booked) { others.push((sibling, booked)) }
-  day >= @today
-    and others.all(((other, at)) => (day - at).abs() > max(rests[who % 2], rests[other % 2]))
+fn Model.plan(self, who: Int) -> Plan { @slots[@slot(who)].plan else panic("it was removed") }
+
+fn Model.id(self, who: Int) -> EnrollmentId {
+  enrollment_id(StudyId(@slots[@slot(who)].number), @volunteer(who) + 1)
+}
+
+fn Model.everyone(self) -> List<Int> { List.filled_by(@places.size, who => who) }
+
+fn Model.in_same_study(self, who: Int) -> List<Int> {
+  @everyone().filter(it => @slot(it) == @slot(who))
+}
+
+fn Model.same_volunteer(self, who: Int) -> List<Int> {
+  @everyone().filter(it => @volunteer(it) == @volunteer(who))
+}
+
+// Returns how many volunteers are in each order of the study.
+fn Model.counts(self, who: Int) -> List<Int> {
+  plan = @slots[@slot(who)].plan else return []
+  places = @in_same_study(who).map(it => @places[it])
+  List.filled_by([2, 6, 4][plan.nights - 2], at => places.count(it => it.is_in and it.order == at))
+}
+
+fn Model.nights(self, who: Int) -> List<Slept> { @slept.filter(it => it.who == who) }
+
+fn Model.good_nights(self, who: Int) -> Int { @nights(who).count(it => it.is_good) }
+
+fn Model.is_finished(self, who: Int) -> Bool {
+  @places[who].order is not none and @good_nights(who) == @plan(who).nights
+}
+
+fn Model.is_overdue(self, who: Int) -> Bool { (@places[who].booked else @today) < @today }
+
+fn Model.is_rested(self, who: Int, day: Int) -> Bool {
+  @same_volunteer(who).all(other => {
+    var days = @nights(other).map(it => it.day)
+    if other != who and @places[other].booked is some(booked) { days.push(booked) }
+    days.all(at => (day - at).abs() > max(@plan(who).gap, @plan(other).gap))
+  })
+}
+
+fn Model.can_sleep(self, who: Int, day: Int) -> Bool {
+  @places[who].is_in and not @is_finished(who) and @nights(who).all(it => it.day < day)
+}
+
+fn Model.allows(self, who: Int, day: Int) -> Bool {
+  @can_sleep(who, day) and not @is_overdue(who) and day >= @today and @is_rested(who, day)
 }
 
 // Returns the orders that a volunteer who asks to join may be given.
-fn Model.open_orders(self, who: Who) -> List<Size> {
-  if @places[who].is_in { return [] }
-  has_slept = @slept.any(it => it.who == who)
-  orders: List<Size> = [0, 1]
-  orders.filter(
-    order => @filled(who, order) == 0 and (not has_slept or @places[who].order == order)
-  )
+fn Model.open_orders(self, who: Int) -> List<Int> {
+  if @places[who].is_in or @notes[@volunteer(who)] is none { return [] }
+  counts = @counts(who)
+  List.filled_by(counts.size, at => at).filter(order => {
+    counts[order] < @plan(who).per_order
+      and if @nights(who).is_empty() {
+        counts[order] == counts.min()
+      } else {
+        @places[who].order == order
+      }
+  })
 }
 
-fn Model.can_record(self, who: Who, day: Int) -> Bool {
-  @places[who].is_in
-    and @good_nights(who) < 2
-    and not @slept.any(
-      it => it.who == who and it.day > day or it.who / 2 == who / 2 and it.day == day
+// Returns the orders that a volunteer may move to.
+fn Model.better_orders(self, who: Int) -> List<Int> {
+  Place { order: some(own), is_in: true, booked } = @places[who] else return []
+  if not @nights(who).is_empty() or (booked else @today + 1) <= @today { return [] }
+  counts = @counts(who)
+  List
+    .filled_by(counts.size, at => at)
+    .filter(at => counts[at] == counts.min() and counts[at] < counts[own])
+}
+
+fn Model.clear(edit self, leaving: List<Int>) -> Bool {
+  if leaving.any(who => not @nights(who).is_empty() or @is_overdue(who)) { return false }
+  for who in leaving { @places[who] = Place {} }
+  true
+}
+
+fn Model.order_asked(self, who: Int, pick: u8) -> Int { Int(pick) % (@counts(who).size + 1) }
+
+fn Model.day_to_spoil(self, who: Int, nights_back: u8) -> Int {
+  days = @nights(who).map(it => it.day).reversed() + [@today]
+  days[Int(nights_back) % days.size]
+}
+
+// Makes a change, or returns false if the brief doesn't allow it.
+fn Model.apply(edit self, who: Int, change: Change, note: Text) -> Bool {
+  place = copy @places[who]
+  (volunteer, slot) = (@volunteer(who), @slot(who))
+  match change {
+    :enroll(draw) => {
+      open = @open_orders(who)
+      if open.is_empty() { return false }
+      @places[who] = Place { order: open[Int(draw) % open.size], is_in: true }
+    }
+    :move(pick) => {
+      if not @better_orders(who).has(@order_asked(who, pick)) { return false }
+      @places[who].order = @order_asked(who, pick)
+    }
+    :drop_out => {
+      if not place.is_in or @is_overdue(who) { return false }
+      @places[who] = Place { order: place.order }
+    }
+    :book(ahead) => {
+      if not @allows(who, @today + ahead) { return false }
+      @places[who].booked = @today + ahead
+    }
+    :cancel => {
+      if not place.is_in { return false }
+      @places[who].booked = none
+    }
+    :record(ago, is_good) => {
+      day = @today - ago
+      if ago < 0 or not @can_sleep(who, day) { return false }
+      if @slept.any(it => @volunteer(it.who) == volunteer and it.day == day) { return false }
+      @slept.push(Slept { who, day, step: @good_nights(who), is_good, note })
+      if @is_finished(who) or (place.booked else day) <= day { @places[who].booked = none }
+    }
+    :spoil(nights_back) => {
+      at = @slept.find_last_where(it => it.who == who and it.is_good) else return false
+      if @slept[at].day != @day_to_spoil(who, nights_back) or @is_overdue(who) { return false }
+      @slept[at] = Slept { ..@slept[at], is_good: false, note }
+    }
+    :add_volunteer | :set_note => {
+      if (@notes[volunteer] is none) != (change == :add_volunteer) { return false }
+      @notes[volunteer] = note
+    }
+    :remove_volunteer => {
+      if not @clear(@same_volunteer(who)) { return false }
+      @notes[volunteer] = none
+    }
+    :add_study(plan) => @slots[slot] = Slot {
+      number: (@slots.map(it => it.number).max() else 0) + 1,
+      plan,
+    }
+    :revise_study(plan) => {
+      before = @slots[slot].plan else return false
+      has_members = @in_same_study(who).any(it => @places[it].order is not none)
+      if has_members and plan.nights != before.nights { return false }
+      if @counts(who).any(count => count > plan.per_order) { return false }
+      @slots[slot].plan = plan
+    }
+    :remove_study => {
+      if not @clear(@in_same_study(who)) { return false }
+      @slots[slot].plan = none
+    }
+  }
+
+  true
+}
+
+fn study_for(plan: Plan) -> Study {
+  study_of(conditions: plan.nights, rest: plan.gap, places: plan.per_order)
+}
+
+// Asks the same of the roster. The model only says what the change's numbers stand for.
+fn ask(edit roster: Roster, model: Model, who: Int, change: Change, note: Text) {
+  (id, today) = (model.id(who), march(model.today))
+  match change {
+    :enroll(draw) => {
+      order = roster.enroll(id, draw)
+      expect order == roster.enrollments[id].order
+    }
+    :move(pick) => roster.move(id, model.order_asked(who, pick), today)
+    :drop_out => roster.drop_out(id, today)
+    :book(ahead) => roster.book(id, march(model.today + ahead), today)
+    :cancel => roster.cancel_booking(id)
+    :record(ago, is_good) => roster.record(
+      id,
+      march(model.today - ago),
+      if is_good { :completed } else { :spoiled },
+      note,
+      today,
     )
+    :spoil(back) => roster.spoil(id, march(model.day_to_spoil(who, back)), note, today)
+    :add_volunteer => roster.add_volunteer(id.code, note)
+    :set_note => roster.set_note(id.code, note)
+    :remove_volunteer => roster.remove_volunteer(id.code, today)
+    :add_study(plan) => _ = roster.add_study(study_for(plan))
+    :revise_study(plan) => roster.revise_study(id.study, study_for(plan))
+    :remove_study => roster.remove_study(id.study, today)
+  }
 }
 
 fn works<E>(change: fn() fails E) -> Bool {
@@ -60,72 +241,85 @@ fn works<E>(change: fn() fails E) -> Bool {
   true
 }
 
-fn take_step(edit roster: Roster, edit model: Model, step: Step) {
-  today = march(model.today)
+// Takes a step in both, and says whether it was allowed.
+fn take_step(edit roster: Roster, edit model: Model, step: Step) -> Bool {
   match step {
-    :enroll(who, draw) => {
-      open = model.open_orders(who)
-      order = roster.enroll(id_of(who), draw) catch _ {
-        expect open.is_empty()
-        return
-      }
+    :wait(days) => {
+      model.today += days
+      true
+    }
+    :change(pick, change) => {
+      who = Int(pick) % model.places.size
 
-      expect open.has(order)
-      model.places[who] = Place { order, is_in: true }
+      // The model only has room for a new study where one was removed.
+      if change is :add_study(_) and model.slots[model.slot(who)].plan is not none { return false }
+      note = "Day {model.today}, after {model.slept.size} nights"
+      worked = works(() => ask(edit roster, model, who, change, note))
+      expect worked == model.apply(who, change, note)
+      worked
     }
-    :drop_out(who) => {
-      can = model.places[who].is_in and not model.is_overdue(who)
-      expect works(() => roster.drop_out(id_of(who), today)) == can
-      if can { model.places[who] = Place { order: model.places[who].order } }
-    }
-    :book(who, ahead) => {
-      day = model.today + ahead
-      can = model.allows(who, day)
-      expect works(() => roster.book(id_of(who), march(day), today)) == can
-      if can { model.places[who].booked = day }
-    }
-    :record(who, ago, is_good) => {
-      day = model.today - ago
-      can = model.can_record(who, day)
-      expect works(
-        () => roster.record(
-          id_of(who),
-          march(day),
-          if is_good { :completed } else { :spoiled },
-          "",
-          today,
-        )
-      ) == can
-      if not can { return }
-      model.slept.push(Slept { who, day, is_good })
-      if model.good_nights(who) == 2 or (model.places[who].booked else day) <= day {
-        model.places[who].booked = none
-      }
-    }
-    :wait(days) => model.today += days
   }
 }
 
-fn expect_alike(roster: Roster, model: Model, who: Who) {
-  (id, today) = (id_of(who), march(model.today))
-  days = List.filled_by(14, at => model.today - 2 + at)
-  allowed = days.filter(day => model.allows(who, day))
-  expect days.filter(day => rest.obstacle(roster, id, march(day), today) is none) == allowed
-  expect rest.earliest(roster, id, today) == allowed.first().map(day => march(day))
-  expect roster.fill_counts(id.study).map(it => Int(it))
-    == [model.filled(who, 0), model.filled(who, 1)]
-  expect roster.is_finished(id) == (model.good_nights(who) == 2)
+// Compares all that's on record, so that a change which touches anything else is noticed.
+fn expect_same_record(roster: Roster, model: Model) {
+  expect roster.volunteers.size == model.notes.count(it => it is not none)
+  expect roster.studies.size == model.slots.count(it => it.plan is not none)
+  for at, note in model.notes { expect roster.volunteers.get(code_of(at + 1)) == note }
+  for slot in model.slots {
+    expect roster.studies.get(StudyId(slot.number)) == slot.plan.map(plan => study_for(plan))
+  }
+
+  expect roster.enrollments.size == model.places.count(it => it.order is not none)
+  for who, place in model.places {
+    if place.order is none { continue }
+    enrollment = roster.enrollments[model.id(who)]
+    expect enrollment.order == place.order and enrollment.has_dropped_out != place.is_in
+    expect enrollment.booking == place.booked.map(day => march(day))
+    expect enrollment.nights.map(it => (it.date, Int(it.step), it.outcome == :completed, it.note))
+      == model.nights(who).map(it => (march(it.day), it.step, it.is_good, it.note))
+  }
+}
+
+fn expect_same_answers(roster: Roster, model: Model, who: Int) {
+  (id, today) = (model.id(who), march(model.today))
+  days = List.filled_by(18, at => model.today - 2 + at)
+  expect days.filter(day => rest.obstacle(roster, id, march(day), today) is none)
+    == days.filter(day => model.allows(who, day))
+
+  // Nothing that's on record can keep a volunteer away for longer than this.
+  horizon = max(model.slept.map(it => it.day).max() else 0, model.today) + 30
+  soonest = List
+    .filled_by(horizon - model.today, at => model.today + at)
+    .first_where(day => model.allows(who, day))
+  expect rest.earliest(roster, id, today) == soonest.map(day => march(day))
+  expect roster.fill_counts(id.study).map(it => Int(it)) == model.counts(who)
+  expect roster.emptier_orders(id, today).map(it => Int(it)) == model.better_orders(who)
+  expect roster.is_finished(id) == model.is_finished(who)
+}
+
+fn start(volunteers: Int, plans: [Plan]) -> (Roster, Model) {
+  var roster = roster_with(volunteers: volunteers)
+  for plan in plans { _ = roster.add_study(study_for(plan)) }
+  model = Model {
+    notes: List.filled_by(volunteers, _ => some(Text(""))),
+    slots: List.filled_by(plans.size, at => Slot { number: at + 1, plan: plans[at] }),
+    places: List.filled(volunteers * plans.size, Place {}),
+  }
+
+  (roster, model)
 }
 
 test "the roster agrees with a plain model, and reads back as it was saved" (steps: List<Step>) {
-  var roster = roster_with(volunteers: 3)
-  for gap in rests { _ = roster.add_study(study_of(rest: gap, places: 1)) }
-  var model = Model { places: List.filled(6, Place {}) }
+  per_order = each(1, 2)
+  var (roster, model) =
+    start(3, [Plan { nights: 2, gap: 1, per_order }, Plan { nights: 2, gap: 3, per_order }])
 
   // V-1 begins in both studies, since that's where the rules meet.
-  for step in [Step.enroll(0, 0), :enroll(1, 1)] + steps {
-    take_step(edit roster, edit model, step)
-    for who in 0..6 { expect_alike(roster, model, who) }
+  for step in [Step.change(0, :enroll(0)), :change(1, :enroll(1))] + steps {
+    _ = take_step(edit roster, edit model, step)
+    expect_same_record(roster, model)
+    for who in model.everyone() { expect_same_answers(roster, model, who) }
   }
 
   expect json.try_decode<Roster>(json.encode(roster)) == roster
