@@ -1,6 +1,7 @@
 // Compares the roster with a plain model of the brief, over random histories. The model shares no
 // code with the rules: it counts days as numbers, and keeps everything in flat lists.
 import json
+import random
 import ./helpers { code_of, enrollment_id, march, roster_with, study_of }
 import ./rest
 import ./roster { EnrollmentId, Roster }
@@ -323,4 +324,112 @@ test "the roster agrees with a plain model, and reads back as it was saved" (ste
   }
 
   expect json.try_decode<Roster>(json.encode(roster)) == roster
+}
+
+// Generated steps are seldom allowed, and seldom get far. So the histories below are long, and
+// lean toward what a coordinator would do next.
+const long_history = 400
+
+fn any_plan(edit dice: random.Rng) -> Plan {
+  Plan { nights: 2 + dice.below(3), gap: dice.below(5), per_order: 1 + dice.below(3) }
+}
+
+fn likely_change(model: Model, who: Int, edit dice: random.Rng) -> Change {
+  pick = u8(dice.below(256))
+  plan = model.slots[model.slot(who)].plan else return :add_study(any_plan(edit dice))
+  if model.notes[model.volunteer(who)] is none { return :add_volunteer }
+  if not model.places[who].is_in { return :enroll(pick) }
+  if model.better_orders(who).last() is some(order) { return :move(u8(order)) }
+  match dice.below(8) {
+    0 | 1 => :drop_out
+    2 => :spoil(0)
+    3 => :revise_study(Plan { ..any_plan(edit dice), nights: plan.nights })
+    else => {
+      booked = model.places[who].booked else return :book(dice.below(7))
+      :record((model.today - booked).clamp(-2, 6), dice.below(4) > 0)
+    }
+  }
+}
+
+fn any_change(edit dice: random.Rng) -> Change {
+  (pick, days) = (u8(dice.below(256)), dice.below(9) - 2)
+  changes: List<Change> = [
+    :enroll(pick), :move(pick), :drop_out, :book(days), :cancel, :record(days, pick % 3 > 0),
+    :spoil(pick), :add_volunteer, :set_note, :remove_volunteer, :add_study(any_plan(edit dice)),
+    :revise_study(any_plan(edit dice)), :remove_study,
+  ]
+  changes[dice.below(changes.size)]
+}
+
+fn next_step(model: Model, edit dice: random.Rng) -> Step {
+  if dice.below(12) == 0 { return :wait(dice.below(5) - 1) }
+  who = dice.below(model.places.size)
+  :change(
+    u8(who),
+    if dice.below(3) == 0 { any_change(edit dice) } else { likely_change(model, who, edit dice) },
+  )
+}
+
+// Names a change, and the situation that it's made in where that's one that the rules turn on.
+fn describe(model: Model, who: Int, change: Change) -> Str {
+  is_crowded = (model.counts(who).min() else 0) > 0
+  match change {
+    :enroll(_) if not model.nights(who).is_empty() => "rejoin"
+    :enroll(_) => if is_crowded { "enroll with no order empty" } else { "enroll" }
+    :move(_) => if is_crowded { "move with no order empty" } else { "move" }
+    :drop_out => "drop out"
+    :book(_) => "book"
+    :cancel => "cancel"
+    :record(_, _) => "record"
+    :spoil(_) => if model.is_finished(who) { "spoil a last night" } else { "spoil" }
+    :add_volunteer => "add a volunteer"
+    :set_note => "set a note"
+    :remove_volunteer => "remove a volunteer"
+    :add_study(_) => "add a study"
+    :revise_study(_) => "edit a study"
+    :remove_study => "remove a study"
+  }
+}
+
+// Returns each kind of change that was tried, with whether it was allowed.
+fn play_long_history(seed: u32) -> Set<(Text, Bool)> {
+  var dice = random.new(seed), tried = Set<(Text, Bool)>()
+  var (roster, model) =
+    start(8, [Plan { nights: 2, gap: 1, per_order: 3 }, any_plan(edit dice), any_plan(edit dice)])
+  for _ in 0..long_history {
+    step = next_step(model, edit dice)
+    :change(who, change) = step else {
+      _ = take_step(edit roster, edit model, step)
+      continue
+    }
+
+    kind: Text = describe(model, who, change)
+    tried.add((kind, take_step(edit roster, edit model, step)))
+    expect_same_record(roster, model)
+    for other in model.same_volunteer(who) { expect_same_answers(roster, model, other) }
+  }
+
+  expect json.try_decode<Roster>(json.encode(roster)) == roster
+  tried
+}
+
+test "the roster agrees with the model over a long history" (seed: u32) {
+  _ = play_long_history(seed)
+}
+
+test "long histories have each kind of change, both allowed and refused" {
+  var tried = Set<(Text, Bool)>()
+  for seed in 0..12 {
+    for outcome in play_long_history(u32(seed)) { tried.add(outcome) }
+  }
+
+  kinds: List<Text> = [
+    "enroll", "enroll with no order empty", "rejoin", "move", "move with no order empty",
+    "drop out", "book", "cancel", "record", "spoil", "spoil a last night", "add a volunteer",
+    "set a note", "remove a volunteer", "edit a study", "remove a study",
+  ]
+  expect kinds.filter(kind => not tried.has((kind, true)) or not tried.has((kind, false))) == []
+
+  // A new study is never refused.
+  expect tried.has(("add a study", true))
 }
