@@ -2,6 +2,7 @@
 // only through the methods here, which have to keep its claims true.
 import json { Json }
 import time { Date }
+import ./changes
 import ./enrollment { Enrollment, Outcome }
 import ./rest
 import ./study { Study, StudyId }
@@ -84,6 +85,34 @@ pub type Roster {
         if night.outcome == :spoiled { @enrollments[id].nights.get(at) == night }
       }
     }
+  }
+
+  // A change that's refused leaves everything as it was.
+  claim every pub method {
+    if fails { identical(self, old self) }
+  }
+
+  // Each part of the record can only be changed by the methods that are named for it here, and
+  // their own claims say how. A method that's added later has to leave them all alone.
+  claim every pub method except [enroll, move] { changes.gives_no_order(old self, self) }
+  claim every pub method except [enroll, drop_out, remove_volunteer, remove_study] {
+    changes.keeps_members(old self, self)
+  }
+  claim every pub method except [record, spoil] { changes.keeps_nights(old self, self) }
+  claim every pub method except [book] { changes.books_nothing(old self, self) }
+  claim every pub method except [
+    book,
+    cancel_booking,
+    drop_out,
+    record,
+    remove_volunteer,
+    remove_study,
+  ] { changes.keeps_bookings(old self, self) }
+  claim every pub method except [add_study, revise_study, remove_study] {
+    identical(@studies, old @studies)
+  }
+  claim every pub method except [add_volunteer, set_note, remove_volunteer] {
+    identical(@volunteers, old @volunteers)
   }
 
 pub Roster is Json
