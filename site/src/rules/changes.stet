@@ -1,7 +1,10 @@
-// What the roster's claims say about a change, by comparing the roster before and after it. None of
-// this runs. It reads the fields for itself, so that a slip in one of the code's helpers isn't in
-// the claims too.
+// The terms in which the roster's claims say when a change is allowed, and what it leaves alone.
+// None of this runs. It reads the fields for itself, so that a slip in one of the code's helpers
+// isn't in the claims too.
+import time { Date }
+import ./enrollment { Enrollment }
 import ./roster { EnrollmentId, Roster }
+import ./study { StudyId }
 
 // Everyone who has an order had that same one before.
 pub spec fn gives_no_order(before: Roster, after: Roster) -> Bool {
@@ -40,4 +43,40 @@ pub spec fn keeps_bookings(before: Roster, after: Roster) -> Bool {
   every id, was in before.enrollments {
     was.booking is none or after.enrollments.get(id)?.booking == was.booking
   }
+}
+
+// Every enrollment but one is just as it was.
+pub spec fn touches_only(before: Roster, after: Roster, id: EnrollmentId) -> Bool {
+  every other: EnrollmentId {
+    other == id or after.enrollments.get(other) == before.enrollments.get(other)
+  }
+}
+
+// The volunteer has joined the study, and hasn't dropped out.
+pub spec fn is_in(roster: Roster, id: EnrollmentId) -> Bool {
+  roster.enrollments.get(id) is some(it) and not it.has_dropped_out
+}
+
+// No booking's date has passed without anyone saying what came of it.
+pub spec fn is_settled(enrollment: Enrollment, today: Date) -> Bool {
+  if enrollment.booking is some(booked) { booked >= today }
+}
+
+pub spec fn is_least_filled(roster: Roster, study: StudyId, order: Size) -> Bool {
+  roster.studies.get(study) is some(it)
+    and order < it.order_count()
+    and every other in 0..it.order_count() {
+      roster.filled(study, order) <= roster.filled(study, other)
+    }
+}
+
+// A volunteer who can't have slept yet may go to a least filled order that's emptier than their
+// own.
+pub spec fn may_move(roster: Roster, id: EnrollmentId, order: Size, today: Date) -> Bool {
+  roster.enrollments.get(id) is some(it)
+    and not it.has_dropped_out
+    and it.nights.is_empty()
+    and (if it.booking is some(booked) { booked > today })
+    and is_least_filled(roster, id.study, order)
+    and roster.filled(id.study, order) < roster.filled(id.study, it.order)
 }

@@ -200,6 +200,9 @@ pub fn Roster.filled(self, study: StudyId, order: Size) -> Size {
 
 // Returns the same for each of its orders.
 pub fn Roster.fill_counts(self, study: StudyId) -> List<Size> {
+  claim result.size == (@studies.get(study)?.order_count() else 0)
+  claim every order, count in result { count == @filled(study, order) }
+
   order_count = @studies.get(study)?.order_count() else 0
   List.filled_by(order_count, order => @filled(study, order))
 }
@@ -210,6 +213,10 @@ pub fn Roster.least_filled(self, study: StudyId) -> List<Size> {
   claim result.is_empty() == (count == 0)
   claim every order in result {
     order < count and every other in 0..count { @filled(study, order) <= @filled(study, other) }
+  }
+
+  claim every order in 0..count {
+    if changes.is_least_filled(self, study, order) { result.has(order) }
   }
 
   counts = @fill_counts(study)
@@ -227,8 +234,17 @@ pub fn Roster.least_filled(self, study: StudyId) -> List<Size> {
 // Gives a volunteer a place in a study, and returns its order. `draw` is a random number, which
 // settles a tie between orders. A dropout who has slept a night goes back to the order they had.
 pub fn Roster.enroll(edit self, id: EnrollmentId, draw: Size) -> Size {
-  spec is_newcomer = not (old @enrollments.get(id) is some(before) and before.has_started())
-  claim if succeeds { @enrollments.get(id) is some(now) and now.fills(result) }
+  spec is_newcomer = old @enrollments.get(id)?.nights.is_empty() else true
+  claim if succeeds { changes.is_in(self, id) and @enrollments[id].order == result }
+  claim changes.touches_only(old self, self, id)
+
+  // Joining again is no way to draw another order.
+  claim if changes.is_in(old self, id) { fails }
+
+  // A dropout who has slept a night is taken back exactly when their own order has room.
+  claim if old @enrollments.get(id) is some(before) and before.has_dropped_out and not is_newcomer {
+    succeeds == (old @filled(id.study, before.order) < @studies[id.study].places_per_order)
+  }
 
   // A newcomer always gets one of the least filled orders.
   claim if succeeds and is_newcomer {
@@ -276,6 +292,10 @@ fn Roster.active(self, id: EnrollmentId) -> read Enrollment {
 
 // Reopens the volunteer's place. Their nights stay on record, and still need their rest gaps.
 pub fn Roster.drop_out(edit self, id: EnrollmentId, today: Date) {
+  claim succeeds
+    == (changes.is_in(old self, id) and changes.is_settled(old @enrollments[id], today))
+  claim if succeeds { @enrollments.get(id) is some(now) and now.has_dropped_out }
+  claim changes.touches_only(old self, self, id)
   claim if succeeds {
     @filled(id.study, @enrollments[id].order) == old @filled(id.study, @enrollments[id].order) - 1
   }
@@ -287,6 +307,10 @@ pub fn Roster.drop_out(edit self, id: EnrollmentId, today: Date) {
 // Returns the orders that a volunteer could move to without making the study less even. There are
 // none once their first night's date has come, since it may be done and just not recorded yet.
 pub fn Roster.emptier_orders(self, id: EnrollmentId, today: Date) -> List<Size> {
+  claim every order: Size {
+    result.has(order) == changes.may_move(self, id, order, today)
+  }
+
   enrollment = @enrollments.get(id) else return []
   if enrollment.has_started() or enrollment.has_dropped_out { return [] }
   if enrollment.booking is some(booked) and booked <= today { return [] }
@@ -295,6 +319,10 @@ pub fn Roster.emptier_orders(self, id: EnrollmentId, today: Date) -> List<Size> 
 }
 
 pub fn Roster.move(edit self, id: EnrollmentId, order: Size, today: Date) {
+  claim succeeds == changes.may_move(old self, id, order, today)
+  claim if succeeds { @enrollments[id].order == order }
+  claim changes.touches_only(old self, self, id)
+
   // Nobody is moved who may already have slept under their old order's first condition.
   claim if succeeds and old @enrollments[id].booking is some(booked) { booked > today }
 
@@ -303,6 +331,11 @@ pub fn Roster.move(edit self, id: EnrollmentId, order: Size, today: Date) {
     every other in 0..@studies[id.study].order_count() {
       old @filled(id.study, order) <= old @filled(id.study, other)
     }
+  }
+
+  // Nor does it leave a study less even: the new order ends up no fuller than the old one was.
+  claim if succeeds {
+    @filled(id.study, @enrollments[id].order) <= old @filled(id.study, @enrollments[id].order)
   }
 
   if @active(id).has_started() { fail Refusal.order_fixed }
