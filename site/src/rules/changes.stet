@@ -80,3 +80,25 @@ pub spec fn may_move(roster: Roster, id: EnrollmentId, order: Size, today: Date)
     and is_least_filled(roster, id.study, order)
     and roster.filled(id.study, order) < roster.filled(id.study, it.order)
 }
+
+// A night can be recorded once its date has come, if the volunteer has one left to sleep, and has
+// none on record that's later in that study or on that date in another.
+pub spec fn may_record(roster: Roster, id: EnrollmentId, date: Date, today: Date) -> Bool {
+  roster.enrollments.get(id) is some(it)
+    and not it.has_dropped_out
+    and date <= today
+    and it.nights.count(night => night.outcome == :completed)
+      < roster.studies[id.study].conditions.size
+    and it.nights.all(night => night.date < date)
+    and every other, enrollment in roster.enrollments {
+      if other.code == id.code { enrollment.nights.all(night => night.date != date) }
+    }
+}
+
+// Only the latest completed night can be marked as spoiled.
+pub spec fn may_spoil(roster: Roster, id: EnrollmentId, date: Date, today: Date) -> Bool {
+  roster.enrollments.get(id) is some(it)
+    and is_settled(it, today)
+    and it.nights.any(night => night.date == date and night.outcome == :completed)
+    and it.nights.all(night => night.date <= date or night.outcome == :spoiled)
+}

@@ -87,6 +87,20 @@ pub fn Enrollment.record(edit self, date: Date, outcome: Outcome, note: Str) {
 // Returns the position in `nights` of the one night that can still be marked as spoiled. Repeating
 // an earlier one would put the completed nights out of order.
 pub fn Enrollment.last_completed(self) -> Size? {
+  claim (result is none) == @nights.all(night => night.outcome == :spoiled)
+  claim if result is some(last) {
+    last < @nights.size and @nights[last].outcome == :completed and every at, night in @nights {
+      (if at < last { night.date < @nights[last].date })
+        and (if at > last {
+          night.date > @nights[last].date and night.outcome == :spoiled
+        })
+    }
+  }
+
+  prove every later in 0..@nights.size {
+    every at in 0..later { @nights[at].date < @nights[later].date }
+  }
+
   @nights.find_last_where(night => night.outcome == :completed)
 }
 
@@ -96,6 +110,12 @@ pub fn Enrollment.spoil_last_completed(edit self, note: Str) {
   claim @nights.size == old @nights.size
   claim every at, night in old @nights {
     @nights[at].date == night.date and (night.outcome == :completed or @nights[at] == night)
+  }
+
+  claim if old @last_completed() is some(last) {
+    every at, night in old @nights {
+      @nights[at] == if at == last { Night { ..night, outcome: :spoiled, note } } else { night }
+    }
   }
 
   at = @last_completed() else return

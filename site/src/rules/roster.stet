@@ -3,7 +3,7 @@
 import json { Json }
 import time { Date }
 import ./changes
-import ./enrollment { Enrollment, Outcome }
+import ./enrollment { Enrollment, Night, Outcome }
 import ./rest
 import ./study { Study, StudyId }
 import ./volunteer { Code }
@@ -361,6 +361,7 @@ pub fn Roster.is_finished(self, id: EnrollmentId) -> Bool {
 pub fn Roster.book(edit self, id: EnrollmentId, date: Date, today: Date) {
   claim succeeds == rest.is_allowed(old self, id, date, today)
   claim if fails { identical(self, old self) } else { @enrollments[id].booking == date }
+  claim changes.touches_only(old self, self, id)
 
   // Nobody is booked for a night on which they're already at the lab for another study.
   claim every other, enrollment in @enrollments {
@@ -374,6 +375,10 @@ pub fn Roster.book(edit self, id: EnrollmentId, date: Date, today: Date) {
 }
 
 pub fn Roster.cancel_booking(edit self, id: EnrollmentId) {
+  claim succeeds == changes.is_in(old self, id)
+  claim if succeeds { @enrollments[id].booking is none }
+  claim changes.touches_only(old self, self, id)
+
   _ = @active(id)
   @enrollments[id].cancel_booking()
 }
@@ -388,11 +393,19 @@ pub fn Roster.record(
   note: Str,
   today: Date,
 ) {
-  claim if fails { identical(self, old self) }
+  claim succeeds == changes.may_record(old self, id, date, today)
+  claim changes.touches_only(old self, self, id)
+
+  // The night is added under the first condition that isn't complete, and no other is altered.
   claim if succeeds {
-    @enrollments[id].nights.last() is some(night)
-      and night.date == date
-      and night.outcome == outcome
+    @enrollments[id].nights
+      == old @enrollments[id].nights
+        + [Night { date, step: old @enrollments[id].completed_count(), outcome, note }]
+  }
+
+  // It settles a booking for that date or an earlier one. A later one stands, if a night is left.
+  claim if succeeds and old @enrollments[id].booking is some(booked) {
+    (@enrollments[id].booking == booked) == (booked > date and not @is_finished(id))
   }
 
   // A spoiled night never counts as complete, and so never finishes anyone's study.
@@ -420,6 +433,18 @@ pub fn Roster.record(
 
 // `date` says which night is meant, so that asking twice doesn't spoil the one before it too.
 pub fn Roster.spoil(edit self, id: EnrollmentId, date: Date, note: Str, today: Date) {
+  claim succeeds == changes.may_spoil(old self, id, date, today)
+  claim changes.touches_only(old self, self, id)
+
+  // The night of that date is marked, and no other is added or altered.
+  claim if succeeds {
+    @enrollments[id].nights.size == old @enrollments[id].nights.size
+      and every at, night in old @enrollments[id].nights {
+        @enrollments[id].nights[at]
+          == if night.date == date { Night { ..night, outcome: :spoiled, note } } else { night }
+      }
+  }
+
   claim if succeeds {
     @enrollments[id].completed_count() == old @enrollments[id].completed_count() - 1
   }
