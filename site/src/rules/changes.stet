@@ -4,7 +4,7 @@
 import time { Date }
 import ./enrollment { Enrollment }
 import ./roster { EnrollmentId, Roster }
-import ./study { StudyId }
+import ./study { Study, StudyId }
 
 // Everyone who has an order had that same one before.
 pub spec fn gives_no_order(before: Roster, after: Roster) -> Bool {
@@ -101,4 +101,19 @@ pub spec fn may_spoil(roster: Roster, id: EnrollmentId, date: Date, today: Date)
     and is_settled(it, today)
     and it.nights.any(night => night.date == date and night.outcome == :completed)
     and it.nights.all(night => night.date <= date or night.outcome == :spoiled)
+}
+
+// An enrollment can only go if it has no night that was, or may have been, slept.
+pub spec fn may_discard(enrollment: Enrollment, today: Date) -> Bool {
+  enrollment.nights.is_empty() and is_settled(enrollment, today)
+}
+
+// A study keeps its conditions once anyone has joined, and places for those who are in it.
+pub spec fn may_revise(roster: Roster, study: StudyId, revised: Study) -> Bool {
+  roster.studies.get(study) is some(it)
+    and (revised.conditions == it.conditions
+      or every id, _ in roster.enrollments { id.study != study })
+    and every order in 0..it.order_count() {
+      roster.filled(study, order) <= revised.places_per_order
+    }
 }

@@ -124,11 +124,23 @@ pub fn Roster.study(self, id: StudyId) -> read Study {
 }
 
 pub fn Roster.add_volunteer(edit self, code: Code, note: Str) {
+  claim fails == old @volunteers.has(code)
+  claim if succeeds { @volunteers.get(code) == note }
+  claim every other: Code {
+    other == code or @volunteers.get(other) == old @volunteers.get(other)
+  }
+
   if @volunteers.has(code) { fail Refusal.code_taken }
   @volunteers[code] = note
 }
 
 pub fn Roster.set_note(edit self, code: Code, note: Str) {
+  claim succeeds == old @volunteers.has(code)
+  claim if succeeds { @volunteers.get(code) == note }
+  claim every other: Code {
+    other == code or @volunteers.get(other) == old @volunteers.get(other)
+  }
+
   if not @volunteers.has(code) { fail Refusal.not_found }
   @volunteers[code] = note
 }
@@ -141,6 +153,17 @@ fn check_settled(enrollment: Enrollment, today: Date) {
 }
 
 pub fn Roster.remove_volunteer(edit self, code: Code, today: Date) {
+  claim succeeds == every id, it in old @enrollments {
+    if id.code == code { changes.may_discard(it, today) }
+  }
+
+  claim if succeeds { not @volunteers.has(code) }
+  claim every other: Code {
+    other == code or @volunteers.get(other) == old @volunteers.get(other)
+  }
+
+  claim every id, it in old @enrollments { id.code == code or @enrollments.get(id) == it }
+
   if @enrollments.any((id, it) => id.code == code and it.has_started()) { fail Refusal.has_nights }
   for id, enrollment in @enrollments {
     if id.code == code { check_settled(enrollment, today) }
@@ -151,6 +174,11 @@ pub fn Roster.remove_volunteer(edit self, code: Code, today: Date) {
 }
 
 pub fn Roster.add_study(edit self, study: Study) -> StudyId {
+  claim not old @studies.has(result) and @studies.get(result) == study
+  claim every other: StudyId {
+    other == result or @studies.get(other) == old @studies.get(other)
+  }
+
   id = StudyId(@next_study_id)
   @next_study_id += 1
   @studies[id] = study
@@ -159,6 +187,12 @@ pub fn Roster.add_study(edit self, study: Study) -> StudyId {
 
 // Changes a study's settings. Its conditions can only change until someone has joined.
 pub fn Roster.revise_study(edit self, id: StudyId, revised: Study) {
+  claim succeeds == changes.may_revise(old self, id, revised)
+  claim if succeeds { @studies.get(id) == revised }
+  claim every other: StudyId {
+    other == id or @studies.get(other) == old @studies.get(other)
+  }
+
   if revised.conditions != @study(id).conditions and @has_members(id) {
     fail Refusal.conditions_fixed
   }
@@ -173,6 +207,17 @@ pub fn Roster.has_members(self, study: StudyId) -> Bool {
 }
 
 pub fn Roster.remove_study(edit self, study: StudyId, today: Date) {
+  claim succeeds == every id, it in old @enrollments {
+    if id.study == study { changes.may_discard(it, today) }
+  }
+
+  claim if succeeds { not @studies.has(study) }
+  claim every other: StudyId {
+    other == study or @studies.get(other) == old @studies.get(other)
+  }
+
+  claim every id, it in old @enrollments { id.study == study or @enrollments.get(id) == it }
+
   if @enrollments.any((id, it) => id.study == study and it.has_started()) {
     fail Refusal.has_nights
   }
