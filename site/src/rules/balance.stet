@@ -1,5 +1,6 @@
 // The figures that say how far a study has got, and how even its orders are.
 import time { Date }
+import ./changes
 import ./enrollment { Enrollment }
 import ./orders
 import ./roster { EnrollmentId, Roster }
@@ -9,6 +10,10 @@ pub data Member { key id: EnrollmentId, enrollment: Enrollment }
 
 // Returns everyone who has joined a study, dropouts included, in the order that they joined.
 pub fn members(roster: Roster, study: StudyId) -> List<Member> {
+  claim every member in result {
+    member.id.study == study and roster.enrollments.get(member.id) == member.enrollment
+  }
+
   var found = List<Member>()
   for id, enrollment in roster.enrollments {
     if id.study == study { found.push(Member { id, enrollment }) }
@@ -52,6 +57,14 @@ pub data Move { id: EnrollmentId, to: Size }
 // Returns a move that would make a study more even, if someone who hasn't started could make one.
 // It's the latest to join who's asked, from the fullest order that has such a volunteer.
 pub fn helpful_move(roster: Roster, study: StudyId, today: Date) -> Move? {
+  // The roster will take the move, and it narrows the difference between the two orders.
+  claim if result is some(move) {
+    move.id.study == study
+      and changes.may_move(roster, move.id, move.to, today)
+      and roster.filled(study, roster.enrollments[move.id].order)
+        >= roster.filled(study, move.to) + 2
+  }
+
   to = try roster.least_filled(study).first()
   movers = members(roster, study).filter(member => roster.emptier_orders(member.id, today).has(to))
   crowding = movers.map(member => roster.filled(study, member.enrollment.order))

@@ -1,5 +1,7 @@
 // Lists lab nights by date, and says where each enrollment stands.
 import time { Date }
+import ./changes
+import ./orders
 import ./rest { Clash }
 import ./roster { EnrollmentId, Roster }
 import ./volunteer { Code }
@@ -20,8 +22,40 @@ pub data LabNight {
   note: Text = "",
 }
 
+spec fn condition_of(roster: Roster, id: EnrollmentId, step: Size) -> Size {
+  orders.condition_at(roster.studies[id.study].conditions.size, roster.enrollments[id].order, step)
+}
+
 // Returns one enrollment's nights, and then its booking.
 pub fn nights_in(roster: Roster, id: EnrollmentId) -> List<LabNight> {
+  claim if roster.enrollments.get(id) is some(it) {
+    result.size == it.nights.size + (if it.booking is none { 0 } else { 1 })
+  } else {
+    result.is_empty()
+  }
+
+  // A spoiled night is never listed as a completed one.
+  claim if roster.enrollments.get(id) is some(it) {
+    every at, night in it.nights {
+      result[at].date == night.date
+        and result[at].step == night.step
+        and result[at].status
+          == if night.outcome == :spoiled { Status.spoiled } else { Status.completed }
+    }
+  }
+
+  claim if roster.enrollments.get(id) is some(it) and it.booking is some(date) {
+    result.last() is some(last)
+      and last.date == date
+      and last.step == it.completed_count()
+      and last.status == :booked
+  }
+
+  // Each night has the condition that the volunteer's own order gives it.
+  claim every night in result {
+    night.id == id and night.condition == condition_of(roster, id, night.step)
+  }
+
   enrollment = roster.enrollments.get(id) else return []
   sequence = roster.studies[id.study].sequence(enrollment.order)
   var nights = enrollment.nights.map(night => LabNight {
@@ -62,6 +96,15 @@ pub data NextStep { step: Size, night_count: Size, condition: Size, name: Text }
 
 // Returns none once every night is complete.
 pub fn next_step(roster: Roster, id: EnrollmentId) -> NextStep? {
+  claim (result is none) == (not roster.enrollments.has(id) or roster.is_finished(id))
+
+  // Only completed nights move a volunteer on, so a spoiled night's condition comes again.
+  claim if result is some(next) {
+    next.step == roster.enrollments[id].nights.count(night => night.outcome == :completed)
+      and next.condition == condition_of(roster, id, next.step)
+      and next.name == roster.studies[id.study].conditions[next.condition]
+  }
+
   enrollment = try roster.enrollments.get(id)
   study = roster.studies[id.study]
   step = enrollment.completed_count()
@@ -80,6 +123,23 @@ pub type Standing =
   | dropped_out
 
 pub fn standing(roster: Roster, id: EnrollmentId, today: Date) -> Standing {
+  claim (result == :finished) == (changes.is_in(roster, id) and roster.is_finished(id))
+
+  // No booking looks to be in order if its date has passed, or if it breaks a rest gap.
+  claim if roster.enrollments.get(id)?.booking is some(date) {
+    if date < today {
+      result == :unrecorded(date)
+    } else if rest.keeps_every_gap(roster, id, date) {
+      result == :booked(date)
+    } else {
+      result is :clashing(flagged, _) and flagged == date
+    }
+  } else {
+    result is :unbooked | :finished | :dropped_out
+  }
+
+  claim (result == :dropped_out) == not changes.is_in(roster, id)
+
   enrollment = roster.enrollments.get(id) else return :dropped_out
   if enrollment.has_dropped_out { return :dropped_out }
   if roster.is_finished(id) { return :finished }

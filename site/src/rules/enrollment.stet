@@ -43,12 +43,18 @@ pub Enrollment is Json
 pub fn Enrollment.new(order: Size) -> Enrollment { Enrollment { order } }
 
 // A spoiled night starts an order too, since the volunteer has met its first condition.
-pub fn Enrollment.has_started(self) -> Bool { not @nights.is_empty() }
+pub fn Enrollment.has_started(self) -> Bool {
+  claim result == @nights.any(night => night.outcome is :completed | :spoiled)
+
+  not @nights.is_empty()
+}
 
 pub fn Enrollment.fills(self, order: Size) -> Bool { not @has_dropped_out and @order == order }
 
 // This is also the step that the next night is for.
 pub fn Enrollment.completed_count(self) -> Size {
+  claim result == @nights.size - @nights.count(night => night.outcome == :spoiled)
+
   @nights.count(night => night.outcome == :completed)
 }
 
