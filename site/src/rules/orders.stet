@@ -33,3 +33,25 @@ pub fn sequence(conditions: ConditionCount, order: Size) -> List<Size> {
 
   List.filled_by(conditions, night => condition_at(conditions, order, night))
 }
+
+// No order has a condition twice, so it has each one once.
+pub proof fn no_condition_repeats(conditions: ConditionCount, order: Size) {
+  claim every later in 0..conditions {
+    every night in 0..later {
+      condition_at(conditions, order, night) != condition_at(conditions, order, later)
+    }
+  } by {
+    cases conditions
+  }
+}
+
+// Each condition has an equal share of the orders on each night.
+pub proof fn nights_are_balanced(conditions: ConditionCount, night: Size, condition: Size) {
+  require night < conditions and condition < conditions
+  claim range_list(0, count(conditions))
+          .count(order => condition_at(conditions, order, night) == condition)
+        * conditions
+      == count(conditions) by {
+    cases conditions
+  }
+}

@@ -20,7 +20,12 @@ pub Study is Json
 // A volunteer sleeps one night under each condition.
 pub fn Study.night_count(self) -> orders.ConditionCount { @conditions.size }
 
-pub fn Study.order_count(self) -> Size { orders.count(@night_count()) }
+pub fn Study.order_count(self) -> Size {
+  // Only the whole set of orders is balanced.
+  claim result == orders.count(@conditions.size)
+
+  orders.count(@night_count())
+}
 
 pub fn Study.place_count(self) -> Int { @order_count() * @places_per_order }
 
