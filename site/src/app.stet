@@ -2,6 +2,8 @@
 // state is in register.stet, and each screen has a file in screens/.
 import calls { CallError }
 import widgets/dialog
+import ./commands
+import ./parts/backups { RestoreForm }
 import ./parts/layout { Layout, Missing }
 import ./register
 import ./screens/nights
@@ -12,5 +14,16 @@ import ./screens/volunteer
 import ./screens/volunteers
 
 claim before register.erase() { dialog.confirm returned true }
+
+// The rules about change don't cover putting a whole other register in place. So a handler has to
+// save through register.change, unless it's one of these.
+claim never uses Storage.set except [
+  register.change,
+  register.erase,
+  register.load_example,
+  commands.undo,
+  commands.redo,
+  RestoreForm,
+]
 
 view NoSuchPage(_error: CallError) at else in Layout { <Missing what="page"/> }

@@ -50,7 +50,7 @@ action ask_to_erase() {
   }
 }
 
-view RestoreForm(on.close) {
+pub view RestoreForm(on.close) {
   var found: Saved? = none
   var problem: Text? = none
 
