@@ -1,0 +1,83 @@
+// The rules are proved for whatever they're given, so these tests check that the page gives them
+// today's date, and what was typed.
+import test_tabs { css }
+import ./browsing { choose, last_toast, open_center, open_with, texts }
+import ./rules/helpers { center, enrollment_id, february, light, march, noise }
+
+with test_tabs
+
+test "a move is offered if the first night is tomorrow, and not if it's tonight" {
+  (day, is_offered) = each((2, true), (1, false))
+  var roster = center()
+  roster.book(enrollment_id(light, 5), march(day), march(1))
+  tab = open_with(roster, "/studies/1")
+  expect tab.is_visible("Move V-5 to order 3") == is_offered
+  tab.visit("/volunteers/V-5")
+  tab.click("More for Light")
+  expect tab.is_visible("Drop out") and tab.is_visible("Move to order 3") == is_offered
+  if is_offered {
+    tab.click("Move to order 3")
+    expect last_toast(tab) == "V-5 moved to order 3."
+  }
+}
+
+test "someone who's booked for tonight can still drop out" {
+  tab = open_center("/volunteers/V-4")
+  choose(tab, "More for Light", "Drop out")
+  tab.click(css("dialog button", text: "Drop out"))
+  expect last_toast(tab) == "V-4 dropped out of Light, and their place is open again."
+}
+
+test "a study that's booked for tonight can still be removed" {
+  var roster = center()
+  roster.book(enrollment_id(noise, 6), march(1), february(20))
+  tab = open_with(roster, "/studies/2")
+  choose(tab, "More for this study", "Remove study")
+  tab.click("Remove")
+  expect last_toast(tab) == "Noise was removed."
+}
+
+test "a night isn't marked as spoiled while last night is unaccounted for" {
+  var roster = center()
+  roster.book(enrollment_id(light, 1), february(28), february(25))
+  tab = open_with(roster, "/volunteers/V-1")
+  choose(tab, "More for Light", "Mark Feb 20 as spoiled")
+  tab.click(css("dialog button", text: "Mark as spoiled"))
+  expect last_toast(tab) == "First say what came of the night booked for Sun, Feb 28."
+}
+
+test "a night that's marked as spoiled keeps the reason" {
+  tab = open_center("/volunteers/V-3")
+  choose(tab, "More for Light", "Mark Feb 10 as spoiled")
+  tab.type("What went wrong", "Lost file")
+  tab.click(css("dialog button", text: "Mark as spoiled"))
+  expect texts(tab, "tbody tr") == ["Feb 10, 2027 Light 1 C Warm Spoiled Lost file"]
+}
+
+test "a night that's entered as spoiled doesn't count" {
+  tab = open_center("/volunteers/V-5")
+  choose(tab, "More for Light", "Record a night")
+  tab.type("Outcome", "spoiled")
+  tab.click("Record night")
+  expect texts(tab, ".steps li") == ["A Dark 1 spoiled Repeat next", "B Dim", "D Blue", "C Warm"]
+}
+
+test "a dropout's spoiled night isn't counted among their completed ones" {
+  var roster = center()
+  roster.drop_out(enrollment_id(light, 1), march(1))
+  expect texts(open_with(roster, "/studies/1"), ".dropouts li")
+    == ["V-1 Left order 1 with 1 completed night", "V-3 Left order 3 with 1 completed night"]
+}
+
+test "a rest gap that's lengthened in the form holds in the volunteer's other study too" {
+  tab = open_center("/studies/1")
+  tab.click("Edit study")
+  tab.type("Rest gap", "14")
+  tab.click("Save")
+
+  // V-1 slept in Light on February 24, and is booked for Noise on March 10.
+  tab.visit("/")
+  expect texts(tab, ".to-rebook a") == ["V-1"]
+  expect tab.is_visible("Book Thu, Mar 11, the earliest for V-1 in Noise")
+  expect tab.is_visible("Book Thu, Mar 25, the earliest for V-1 in Light")
+}
