@@ -29,7 +29,7 @@ These were open, and the owner may want them otherwise.
 - **A dropout's nights still need their rest.** A dropout who has slept a night can only rejoin their old order, if it has room. One who hasn't is a newcomer again.
 - **Only the next night of each study is booked,** since the one after depends on how it goes. The lab's beds aren't limited.
 - **A night that broke a gap can be recorded,** with a warning, so that later dates count from it. A booking that this or a lengthened gap has broken is flagged on Tonight, and isn't canceled.
-- **A booking that has passed has to be settled** before that volunteer is rebooked in the study, moved or dropped from it, and before they or the study can be removed.
+- **A booking that has passed has to be settled** before that volunteer is rebooked in the study, moved or dropped from it, and before they or the study can be removed. It may have been slept, and their other studies need to know.
 - **A completed night can be marked as spoiled later,** from the latest one back, so that those that count stay in order.
 - **A study's conditions are fixed once someone joins.** A study or a volunteer with a night on record can't be removed.
 
@@ -37,23 +37,49 @@ These were open, and the owner may want them otherwise.
 
 These hold for every input, in site/src/rules.
 
-- **An order is fixed once the first night is recorded.** No change to the roster alters that volunteer's order or its conditions, or loses one of their nights. Before then, they can only move to a least filled order, and only until their first booked date.
-- **A newcomer gets one of the least filled orders,** and is only turned away if every place is taken. No order has more volunteers than places, and a dropout frees one.
+- **An order is fixed once the first night is recorded.** No change to the roster alters that volunteer's order or its conditions, or loses one of their nights.
+- **Before then, an order changes only by a move, or by dropping out and joining again as a newcomer.** A move is taken exactly when it's to a least filled order that's emptier than their own, and they have no booking for today or earlier. They end in the order that was asked for. A suggested move is one that will be taken, from an order that has at least two more volunteers.
+- **A newcomer gets one of the least filled orders,** and is only turned away if every place is taken. No order has more volunteers than places, and a dropout frees one. A dropout who has slept a night gets their old order back exactly when it has room.
+- **Each order has every condition once,** and each condition falls equally often on each night of a study's orders.
 - **A date is allowed exactly when** it's today or later, comes after the volunteer's last night in that study, and keeps the rest gaps to every night that they've slept in any study or booked in another. They also have to be in the study, with a night left to sleep and no booking to settle. The suggested date is the soonest of these, and no other can be booked.
-- **A spoiled night never counts as complete.** It doesn't advance or finish a study, and no change turns it into a completed one. The completed nights follow the order, with none skipped or counted twice.
+- **An edit to a study takes effect as it was given,** its rest gap included. It's refused exactly when the study is gone, or it would change the conditions after someone has joined, or leave too few places. A booking that's still to come is flagged exactly when it breaks a gap.
+- **A booking that has passed goes only when it's canceled, or a night of that study is recorded.** That night has to be on its date or later, or else finish the study. Until then, rebooking, moving, dropping out, marking a night as spoiled and removing the volunteer or the study are all refused.
+- **A night is recorded exactly when** its date has come, the volunteer is in the study with a night left, it's after their last one there, and they didn't sleep that date in another study. Nobody is ever on record as asleep in two studies on one date, or as booked for two.
+- **A spoiled night never counts as complete.** It doesn't advance or finish a study, isn't listed as completed, and no change turns it into a completed one. The completed nights follow the order, with none skipped or counted twice, and the next night has the first condition that isn't complete. Only the latest completed night can be marked as spoiled.
+- **A change leaves the rest alone.** It touches only the volunteer, study or enrollment that it names, and only the parts that it's for. A removal takes its enrollments with it, and is refused if one has a night. A change that's refused alters nothing.
 
-Undo, restoring a backup and erasing put a whole other register in place, so they're outside the rules about change. Undoing a first night frees the order again, as if it had never been entered. A register that's read from a backup or from storage is checked then for overfilled orders and nights out of order.
+It's also proved that erasing follows a yes in a dialog. The compiler checks that the page saves only through `register.change`, apart from Undo, Redo, restoring a backup, loading the example and erasing.
+
+### Where the proofs stop
+
+- Those five put a whole other register in place, so they're outside the rules about change. Undoing a first night frees the order again, as if it had never been entered.
+- The rules about change cover every public method of `Roster`, including any that's added later. They wouldn't cover a plain function in roster.stet that wrote its fields, or a closure for `register.change` that assigned a whole roster. There's neither today.
+- "Today" is whatever date the page passes in.
+- Each enrollment's nights, next condition and flag are proved. Gathering them into lists and totals isn't, and nor is the reason that's given for a refusal.
+- A claim says nothing of a call that panics or never ends.
+
+## What's checked as it runs
+
+A register that's read from a backup or from storage is refused whole if it has any of these:
+
+- an overfilled order, or an enrollment whose volunteer, study or order doesn't exist
+- nights that are out of date order, or one under a condition that the volunteer couldn't have reached or had already completed, whether or not it was spoiled
+- a volunteer who's asleep in two studies on one date, or booked for two
+- a booking for a dropout, for someone who has finished, or that isn't after their last night in its study
+
+It isn't checked for rest gaps, uneven orders or nights after today, since a real register can have those: a gap may have been lengthened, people drop out, and a clock can be wrong.
 
 ## What's only tested
 
-- **That the orders are balanced.** They're a Williams design: each condition falls equally often on each night, and follows each other one equally often. The tests try every size from 2 to 8.
-- **All that the page shows and does.** That includes passing today's date to the rules, drawing the allowed dates, the counts and charts, the suggested move, the random tie-break, the CSV, backups, Undo and two tabs at once. Page tests compare them with answers worked out by hand.
-- The roster is also compared with a plain model over random histories.
+- **That each condition follows each other one equally often,** which makes the orders a Williams design. The tests try every size from 2 to 8.
+- **All that the page shows and does.** That includes passing today's date and what was typed to the rules, drawing the allowed dates, the counts and charts, who's picked for a suggested move, the random tie-break, the CSV, backups, Undo and two tabs at once. Page tests compare them with answers worked out by hand.
+- **That reading takes just the nights that could have come about.** The tests try every list of up to four.
+- The roster is also compared with a plain model over random histories, which have every kind of change, in studies of up to four nights and three places per order.
 
 A browser has no lock on its storage, so if two tabs save within a few milliseconds, one change can be lost.
 
 ## The code
 
-In site/src, rules/ has the rules, with no vars or views: start at roster.stet and rest.stet. register.stet has the state, commands.stet the changes that the page makes, screens/ a file for each address, and parts/ the views that they use.
+In site/src, rules/ has the rules, with no vars or views: start at roster.stet and rest.stet. changes.stet has the terms that the roster's claims use. register.stet has the state, commands.stet the changes that the page makes, screens/ a file for each address, and parts/ the views that they use.
 
 The page uses Stet's look, data_table, undo, uploads, icons, dialog, toasts, tabs, menus, tooltips, shortcuts and combobox. It leaves out sortable, since dragging a volunteer between orders is just what the rules forbid. The calendar and the board of orders are drawn by hand, since neither has rows to sort or filter, and there's no part for a calendar.
