@@ -38,7 +38,7 @@ These were open, and the owner may want them otherwise.
 These hold for every input, in site/src/rules.
 
 - **An order is fixed once the first night is recorded.** No change to the roster alters that volunteer's order or its conditions, or loses one of their nights.
-- **Before then, an order changes only by a move, or by dropping out and joining again as a newcomer.** A move is taken exactly when it's to a least filled order that's emptier than their own, and they have no booking for today or earlier. They end in the order that was asked for. A suggested move is one that will be taken, from an order that has at least two more volunteers.
+- **Before then, an order changes only by a move, or by leaving and joining again as a newcomer.** A move is taken exactly when it's to a least filled order that's emptier than their own, and they have no booking for today or earlier. They end in the order that was asked for. A suggested move is one that will be taken, from an order that has at least two more volunteers.
 - **A newcomer gets one of the least filled orders,** and is only turned away if every place is taken. No order has more volunteers than places, and a dropout frees one. A dropout who has slept a night gets their old order back exactly when it has room.
 - **Each order has every condition once,** and each condition falls equally often on each night of a study's orders.
 - **A date is allowed exactly when** it's today or later, comes after the volunteer's last night in that study, and keeps the rest gaps to every night that they've slept in any study or booked in another. They also have to be in the study, with a night left to sleep and no booking to settle. The suggested date is the soonest of these, and no other can be booked.

@@ -40,8 +40,6 @@ pub proof fn no_condition_repeats(conditions: ConditionCount, order: Size) {
     every night in 0..later {
       condition_at(conditions, order, night) != condition_at(conditions, order, later)
     }
-  } by {
-    cases conditions
   }
 }
 
