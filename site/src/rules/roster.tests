@@ -137,6 +137,20 @@ test "a removal doesn't take away the rest of a night that may have been slept" 
   expect rest.earliest(roster, id, march(1)) == march(1)
 }
 
+test "finishing on an earlier date doesn't take away the rest of a night that may have been slept" {
+  // V-6 was booked for Noise last night, and two nights from before then are entered late.
+  var roster = center()
+  (in_noise, in_light) = (enrollment_id(noise, 6), enrollment_id(light, 6))
+  _ = roster.enroll(in_light, 0)
+  roster.record(in_noise, february(10), :completed, "", march(1))
+  expect roster.record(in_noise, february(18), :completed, "", march(1)) fails :booking_unsettled(_)
+  expect rest.earliest(roster, in_light, march(1)) == march(6)
+
+  roster.cancel_booking(in_noise)
+  roster.record(in_noise, february(18), :completed, "", march(1))
+  expect roster.is_finished(in_noise) and rest.earliest(roster, in_light, march(1)) == march(1)
+}
+
 test "nobody is moved once their first night may have been slept" {
   var roster = center()
   id = enrollment_id(light, 5)
