@@ -45,6 +45,17 @@ pub spec fn keeps_bookings(before: Roster, after: Roster) -> Bool {
   }
 }
 
+// A booking that has passed may have been slept, so later dates still have to keep their distance:
+// it's still there, or a night that's at least as recent is on record in its study.
+pub spec fn keeps_passed_bookings(before: Roster, after: Roster, today: Date) -> Bool {
+  every id, was in before.enrollments {
+    if was.booking is some(booked) and booked < today {
+      after.enrollments.get(id) is some(now)
+        and (now.booking == booked or now.nights.any(night => night.date >= booked))
+    }
+  }
+}
+
 // Every enrollment but one is just as it was.
 pub spec fn touches_only(before: Roster, after: Roster, id: EnrollmentId) -> Bool {
   every other: EnrollmentId {

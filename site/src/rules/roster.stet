@@ -100,6 +100,7 @@ pub type Roster {
   }
   claim every pub method except [record, spoil] { changes.keeps_nights(old self, self) }
   claim every pub method except [book] { changes.books_nothing(old self, self) }
+  // Each of these but cancel_booking claims `keeps_passed_bookings`, as must any that joins them.
   claim every pub method except [
     book,
     cancel_booking,
@@ -153,6 +154,7 @@ fn check_settled(enrollment: Enrollment, today: Date) {
 }
 
 pub fn Roster.remove_volunteer(edit self, code: Code, today: Date) {
+  claim changes.keeps_passed_bookings(old self, self, today)
   claim succeeds == every id, it in old @enrollments {
     if id.code == code { changes.may_discard(it, today) }
   }
@@ -207,6 +209,7 @@ pub fn Roster.has_members(self, study: StudyId) -> Bool {
 }
 
 pub fn Roster.remove_study(edit self, study: StudyId, today: Date) {
+  claim changes.keeps_passed_bookings(old self, self, today)
   claim succeeds == every id, it in old @enrollments {
     if id.study == study { changes.may_discard(it, today) }
   }
@@ -337,6 +340,7 @@ fn Roster.active(self, id: EnrollmentId) -> read Enrollment {
 
 // Reopens the volunteer's place. Their nights stay on record, and still need their rest gaps.
 pub fn Roster.drop_out(edit self, id: EnrollmentId, today: Date) {
+  claim changes.keeps_passed_bookings(old self, self, today)
   claim succeeds
     == (changes.is_in(old self, id) and changes.is_settled(old @enrollments[id], today))
   claim if succeeds { @enrollments.get(id) is some(now) and now.has_dropped_out }
@@ -404,6 +408,7 @@ pub fn Roster.is_finished(self, id: EnrollmentId) -> Bool {
 
 // Books the volunteer's next night in a study, in place of any booking that they have there.
 pub fn Roster.book(edit self, id: EnrollmentId, date: Date, today: Date) {
+  claim changes.keeps_passed_bookings(old self, self, today)
   claim succeeds == rest.is_allowed(old self, id, date, today)
   claim if fails { identical(self, old self) } else { @enrollments[id].booking == date }
   claim changes.touches_only(old self, self, id)
@@ -438,6 +443,7 @@ pub fn Roster.record(
   note: Str,
   today: Date,
 ) {
+  claim changes.keeps_passed_bookings(old self, self, today)
   claim succeeds == changes.may_record(old self, id, date, today)
   claim changes.touches_only(old self, self, id)
 
