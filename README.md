@@ -43,8 +43,8 @@ These hold for every input, in site/src/rules.
 - **Each order has every condition once,** and each condition falls equally often on each night of a study's orders.
 - **A date is allowed exactly when** it's today or later, comes after the volunteer's last night in that study, and keeps the rest gaps to every night that they've slept in any study or booked in another. They also have to be in the study, with a night left to sleep and no booking to settle. The suggested date is the soonest of these, and no other can be booked.
 - **An edit to a study takes effect as it was given,** its rest gap included. It's refused exactly when the study is gone, or it would change the conditions after someone has joined, or leave too few places. A booking that's still to come is flagged exactly when it breaks a gap.
-- **A booking that has passed goes only when it's canceled, or a night of that study is recorded.** That night has to be on its date or later, or else finish the study. Until then, rebooking, moving, dropping out, marking a night as spoiled and removing the volunteer or the study are all refused.
-- **A night is recorded exactly when** its date has come, the volunteer is in the study with a night left, it's after their last one there, and they didn't sleep that date in another study. Nobody is ever on record as asleep in two studies on one date, or as booked for two.
+- **A booking that has passed goes only when it's canceled, or a night of that study is recorded.** That night has to be on its date or later. Until then, rebooking, moving, dropping out, finishing on an earlier date, marking a night as spoiled and removing the volunteer or the study are all refused.
+- **A night is recorded exactly when** its date has come, the volunteer is in the study with a night left, it's after their last one there, they didn't sleep that date in another study, and it doesn't finish the study ahead of a booking that has passed. Nobody is ever on record as asleep in two studies on one date, or as booked for two.
 - **A spoiled night never counts as complete.** It doesn't advance or finish a study, isn't listed as completed, and no change turns it into a completed one. The completed nights follow the order, with none skipped or counted twice, and the next night has the first condition that isn't complete. Only the latest completed night can be marked as spoiled.
 - **A change leaves the rest alone.** It touches only the volunteer, study or enrollment that it names, and only the parts that it's for. A removal takes its enrollments with it, and is refused if one has a night. A change that's refused alters nothing.
 

@@ -2,7 +2,7 @@
 // None of this runs. It reads the fields for itself, so that a slip in one of the code's helpers
 // isn't in the claims too.
 import time { Date }
-import ./enrollment { Enrollment }
+import ./enrollment { Enrollment, Outcome }
 import ./roster { EnrollmentId, Roster }
 import ./study { Study, StudyId }
 
@@ -93,13 +93,24 @@ pub spec fn may_move(roster: Roster, id: EnrollmentId, order: Size, today: Date)
 }
 
 // A night can be recorded once its date has come, if the volunteer has one left to sleep, and has
-// none on record that's later in that study or on that date in another.
-pub spec fn may_record(roster: Roster, id: EnrollmentId, date: Date, today: Date) -> Bool {
-  roster.enrollments.get(id) is some(it)
-    and not it.has_dropped_out
+// none on record that's later in that study or on that date in another. It can't finish the study
+// ahead of a booking that has passed.
+pub spec fn may_record(
+  roster: Roster,
+  id: EnrollmentId,
+  date: Date,
+  outcome: Outcome,
+  today: Date,
+) -> Bool {
+  it = roster.enrollments.get(id) else return false
+  left =
+    roster.studies[id.study].conditions.size - it.nights.count(night => night.outcome == :completed)
+  not it.has_dropped_out
     and date <= today
-    and it.nights.count(night => night.outcome == :completed)
-      < roster.studies[id.study].conditions.size
+    and left > 0
+    and (if left == 1 and outcome == :completed and it.booking is some(booked) {
+      not date < booked < today
+    })
     and it.nights.all(night => night.date < date)
     and every other, enrollment in roster.enrollments {
       if other.code == id.code { enrollment.nights.all(night => night.date != date) }

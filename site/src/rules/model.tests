@@ -168,6 +168,8 @@ fn Model.apply(edit self, who: Int, change: Change, note: Text) -> Bool {
       day = @today - ago
       if ago < 0 or not @can_sleep(who, day) { return false }
       if @slept.any(it => @volunteer(it.who) == volunteer and it.day == day) { return false }
+      is_last = is_good and @good_nights(who) == @plan(who).nights - 1
+      if is_last and @is_overdue(who) and (place.booked else day) > day { return false }
       @slept.push(Slept { who, day, step: @good_nights(who), is_good, note })
       if @is_finished(who) or (place.booked else day) <= day { @places[who].booked = none }
     }

@@ -444,7 +444,7 @@ pub fn Roster.record(
   today: Date,
 ) {
   claim changes.keeps_passed_bookings(old self, self, today)
-  claim succeeds == changes.may_record(old self, id, date, today)
+  claim succeeds == changes.may_record(old self, id, date, outcome, today)
   claim changes.touches_only(old self, self, id)
 
   // The night is added under the first condition that isn't complete, and no other is altered.
@@ -478,6 +478,13 @@ pub fn Roster.record(
 
   night_count = @studies[id.study].night_count()
   edit enrollment = @enrollments[id]
+
+  // Finishing cancels a later booking, which may have been slept if it has passed.
+  is_last = outcome == :completed and enrollment.completed_count() + 1 == night_count
+  if is_last and enrollment.booking is some(booked) and booked > date {
+    check_settled(enrollment, today)
+  }
+
   enrollment.record(date, outcome, note)
   if enrollment.completed_count() == night_count { enrollment.cancel_booking() }
 }
