@@ -1,5 +1,6 @@
 import test_tabs { BrowserTab, css }
-import ../browsing { choose, last_toast, open_center, texts }
+import ../browsing { choose, last_toast, open_center, open_with, texts }
+import ../rules/helpers { center, enrollment_id, february, march, noise }
 
 with test_tabs
 
@@ -71,6 +72,16 @@ test "a night that can't have happened is refused" {
 test "the form says when it would replace a booking" {
   tab = start_recording("V-6", "Noise", "2027-03-01")
   expect texts(tab, "dialog .alert") == ["This takes the place of the booking for Sun, Feb 28."]
+}
+
+test "the form says when finishing would cancel a booking" {
+  var roster = center()
+  roster.record(enrollment_id(noise, 1), february(1), :completed, "", march(1))
+  tab = open_with(roster, "/volunteers/V-1")
+  choose(tab, "More for Noise", "Record a night")
+  tab.type("Evening of", "2027-02-10")
+  expect texts(tab, "dialog .alert")
+    == ["This finishes the study, and cancels the booking for Wed, Mar 10."]
 }
 
 test "a night that turns out to be spoiled takes a volunteer back out of the finished" {
