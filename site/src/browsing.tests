@@ -18,6 +18,10 @@ pub fn open_with(roster: Roster, address: Str, zone: Str = "UTC") -> BrowserTab 
 // rules/helpers.tests says who's at the center.
 pub fn open_center(address: Str) -> BrowserTab { open_with(center(), address) }
 
+pub fn saved_roster(tab: BrowserTab) -> Roster {
+  json.decode<Saved>(tab.stored(:unsent, "register") else panic("nothing is saved")).roster
+}
+
 pub fn texts(tab: BrowserTab, selector: Str) -> List<Text> { tab.texts(css(selector)) }
 
 // The newest toast is drawn first.

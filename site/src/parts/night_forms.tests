@@ -1,5 +1,6 @@
 import test_tabs { BrowserTab, css }
-import ../browsing { choose, last_toast, open_center, open_with, texts }
+import ../browsing { choose, last_toast, open_center, open_with, saved_roster, texts }
+import ../rules/diary
 import ../rules/helpers { center, enrollment_id, february, march, noise }
 
 with test_tabs
@@ -82,6 +83,23 @@ test "the form says when finishing would cancel a booking" {
   tab.type("Evening of", "2027-02-10")
   expect texts(tab, "dialog .alert")
     == ["This finishes the study, and cancels the booking for Wed, Mar 10."]
+}
+
+test "the form warns exactly when it would cancel or alter the booking for another night" {
+  var roster = center()
+  id = enrollment_id(noise, 6)
+  if each(false, true) { roster.record(id, february(1), :completed, "", march(1)) }
+  (booked, date) = (each(february(28), march(1), march(10)), each(february(20), march(1)))
+  roster.book(id, booked, february(20))
+  booking = diary.nights_in(roster, id).last() else panic("it was just booked")
+
+  tab = open_with(roster, "/volunteers/V-6")
+  choose(tab, "More for Noise", "Record a night")
+  tab.type("Evening of", "{date}")
+  tab.type("Outcome", each("completed", "spoiled"))
+  was_warned = texts(tab, "dialog .alert").any(it => it.contains("booking for"))
+  tab.click("Record night")
+  expect was_warned == (date != booked and not diary.nights_in(saved_roster(tab), id).has(booking))
 }
 
 test "a night that turns out to be spoiled takes a volunteer back out of the finished" {
