@@ -70,7 +70,7 @@ pub view NightForm(
       if @problem is some(message) {
         <p class="alert danger" role="alert">{message}</p>
       } else if @date is some(chosen) and chosen <= register.today {
-        <Cautions id={id} date={chosen}/>
+        <Cautions id={id} date={chosen} outcome={@outcome}/>
       }
       <footer>
         <button type="button" on.click={on.close()}>"Cancel"</button>
@@ -80,19 +80,29 @@ pub view NightForm(
   </dialog.AlertDialog>
 }
 
-view Cautions(id: EnrollmentId, date: Date) {
-  enrollment = register.roster.enrollments.get(id) else return
+view Cautions(id: EnrollmentId, date: Date, outcome: Outcome) {
+  if not register.roster.enrollments.has(id) { return }
 
   if rest.clash(register.roster, id, date) is some(clash) {
     <p class="alert warning">
       "This breaks a rest gap, so record it only if it really happened. {wording.explain_clash(register.roster, clash)}"
     </p>
   }
-  if enrollment.booking is some(booked) and booked < date {
-    <p class="alert warning">
-      "This takes the place of the booking for {wording.short_date(booked)}."
-    </p>
-  }
+  if effect_on_booking(id, date, outcome) is some(effect) { <p class="alert warning">{effect}</p> }
+}
+
+// Says what recording a night would do to the booking for another date, by trying it on a copy.
+fn effect_on_booking(id: EnrollmentId, date: Date, outcome: Outcome) -> Text? {
+  booked = try register.roster.enrollments.get(id)?.booking
+  if booked == date { return none }
+  var after = copy register.roster
+  after.record(id, date, outcome, "", register.today) catch _ { return none }
+
+  booking = "the booking for {wording.short_date(booked)}"
+  if booked < date { return "This takes the place of {booking}." }
+  next = diary.next_step(after, id) else return "This finishes the study, and cancels {booking}."
+  if next == diary.next_step(register.roster, id) { return none }
+  "This changes {booking} to night {next.step + 1}: {next.name}."
 }
 
 // Marks the completed night of `date` as spoiled after all.

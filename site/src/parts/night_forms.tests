@@ -85,6 +85,12 @@ test "the form says when finishing would cancel a booking" {
     == ["This finishes the study, and cancels the booking for Wed, Mar 10."]
 }
 
+test "the form says which condition a later booking would be for" {
+  tab = start_recording("V-6", "Noise", "2027-02-20")
+  expect texts(tab, "dialog .alert")
+    == ["This changes the booking for Sun, Feb 28 to night 2: Quiet."]
+}
+
 test "the form warns exactly when it would cancel or alter the booking for another night" {
   var roster = center()
   id = enrollment_id(noise, 6)
