@@ -54,6 +54,17 @@ test "a night that's marked as spoiled keeps the reason" {
   expect texts(tab, "tbody tr") == ["Feb 10, 2027 Light 1 C Warm Spoiled Lost file"]
 }
 
+test "a night that's marked as spoiled keeps the note that it had" {
+  (reason, note) = each(("Lost file", "Woke at five; Lost file"), ("", "Woke at five"))
+  var roster = center()
+  roster.record(enrollment_id(light, 5), february(28), :completed, "Woke at five", march(1))
+  tab = open_with(roster, "/volunteers/V-5")
+  choose(tab, "More for Light", "Mark Feb 28 as spoiled")
+  tab.type("What went wrong", reason)
+  tab.click(css("dialog button", text: "Mark as spoiled"))
+  expect texts(tab, "tbody tr") == ["Feb 28, 2027 Light 1 A Dark Spoiled {note}"]
+}
+
 test "a night that's entered as spoiled doesn't count" {
   tab = open_center("/volunteers/V-5")
   choose(tab, "More for Light", "Record a night")
