@@ -87,6 +87,13 @@ pub type Roster {
     }
   }
 
+  // What's been written about a night can be added to, and is never lost.
+  claim every method {
+    every id, before in old @enrollments {
+      every at, night in before.nights { @enrollments[id].nights[at].note.starts_with(night.note) }
+    }
+  }
+
   // A change that's refused leaves everything as it was.
   claim every pub method {
     if fails { identical(self, old self) }
