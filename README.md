@@ -46,6 +46,7 @@ These hold for every input, in site/src/rules.
 - **A booking that has passed goes only when it's canceled, or a night of that study is recorded.** That night has to be on its date or later. Until then, rebooking, moving, dropping out, finishing on an earlier date, marking a night as spoiled and removing the volunteer or the study are all refused.
 - **A night is recorded exactly when** its date has come, the volunteer is in the study with a night left, it's after their last one there, they didn't sleep that date in another study, and it doesn't finish the study ahead of a booking that has passed. Nobody is ever on record as asleep in two studies on one date, or as booked for two.
 - **A spoiled night never counts as complete.** It doesn't advance or finish a study, isn't listed as completed, and no change turns it into a completed one. The completed nights follow the order, with none skipped or counted twice, and the next night has the first condition that isn't complete. Only the latest completed night can be marked as spoiled.
+- **A night's note is never lost.** If the night is marked as spoiled later, the reason goes after it.
 - **A change leaves the rest alone.** It touches only the volunteer, study or enrollment that it names, and only the parts that it's for. A removal takes its enrollments with it, and is refused if one has a night. A change that's refused alters nothing.
 
 It's also proved that erasing follows a yes in a dialog. The compiler checks that the page saves only through `register.change`, apart from Undo, Redo, restoring a backup, loading the example and erasing.

@@ -8,6 +8,16 @@ pub type Outcome = completed | spoiled
 // repeat have the same step.
 pub data Night { date: Date, step: Size, outcome: Outcome, note: Text = "" }
 
+// Returns the night as it is once it's marked as spoiled, with the reason after any note that it
+// had.
+pub fn Night.spoiled(self, reason: Str) -> Night {
+  claim result.date == @date and result.step == @step and result.outcome == :spoiled
+  claim result.note.starts_with(@note) and result.note.ends_with(reason)
+
+  separator = if @note.is_empty() or reason.is_empty() { "" } else { "; " }
+  Night { ..self, outcome: :spoiled, note: @note + separator + reason }
+}
+
 // There's only ever one booking, since what the night after it is for depends on how it goes.
 pub type Enrollment {
   pub readonly order: Size,
@@ -111,7 +121,7 @@ pub fn Enrollment.last_completed(self) -> Size? {
 }
 
 // A recording may only turn out to be unusable when it's scored, days later.
-pub fn Enrollment.spoil_last_completed(edit self, note: Str) {
+pub fn Enrollment.spoil_last_completed(edit self, reason: Str) {
   claim @completed_count() == max(old @completed_count() - 1, 0)
   claim @nights.size == old @nights.size
   claim every at, night in old @nights {
@@ -120,10 +130,10 @@ pub fn Enrollment.spoil_last_completed(edit self, note: Str) {
 
   claim if old @last_completed() is some(last) {
     every at, night in old @nights {
-      @nights[at] == if at == last { Night { ..night, outcome: :spoiled, note } } else { night }
+      @nights[at] == if at == last { night.spoiled(reason) } else { night }
     }
   }
 
   at = @last_completed() else return
-  @nights[at] = Night { ..@nights[at], outcome: :spoiled, note }
+  @nights[at] = @nights[at].spoiled(reason)
 }

@@ -176,7 +176,7 @@ fn Model.apply(edit self, who: Int, change: Change, note: Text) -> Bool {
     :spoil(nights_back) => {
       at = @slept.find_last_where(it => it.who == who and it.is_good) else return false
       if @slept[at].day != @day_to_spoil(who, nights_back) or @is_overdue(who) { return false }
-      @slept[at] = Slept { ..@slept[at], is_good: false, note }
+      @slept[at] = Slept { ..@slept[at], is_good: false, note: "{@slept[at].note}; {note}" }
     }
     :add_volunteer | :set_note => {
       if (@notes[volunteer] is none) != (change == :add_volunteer) { return false }

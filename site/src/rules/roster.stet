@@ -497,7 +497,7 @@ pub fn Roster.record(
 }
 
 // `date` says which night is meant, so that asking twice doesn't spoil the one before it too.
-pub fn Roster.spoil(edit self, id: EnrollmentId, date: Date, note: Str, today: Date) {
+pub fn Roster.spoil(edit self, id: EnrollmentId, date: Date, reason: Str, today: Date) {
   claim succeeds == changes.may_spoil(old self, id, date, today)
   claim changes.touches_only(old self, self, id)
 
@@ -506,7 +506,7 @@ pub fn Roster.spoil(edit self, id: EnrollmentId, date: Date, note: Str, today: D
     @enrollments[id].nights.size == old @enrollments[id].nights.size
       and every at, night in old @enrollments[id].nights {
         @enrollments[id].nights[at]
-          == if night.date == date { Night { ..night, outcome: :spoiled, note } } else { night }
+          == if night.date == date { night.spoiled(reason) } else { night }
       }
   }
 
@@ -520,5 +520,5 @@ pub fn Roster.spoil(edit self, id: EnrollmentId, date: Date, note: Str, today: D
 
   // That night was slept under the next condition, and would be recorded under this one.
   check_settled(enrollment, today)
-  @enrollments[id].spoil_last_completed(note)
+  @enrollments[id].spoil_last_completed(reason)
 }
