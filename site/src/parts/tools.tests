@@ -53,6 +53,21 @@ test "two tabs keep each other's rest gaps, and neither undoes the other's work"
   expect first.is_disabled("Undo") and second.is_enabled("Undo")
 }
 
+test "saving a study's form doesn't shorten a rest gap that another tab has lengthened" {
+  first = open_center("/studies/1")
+  first.click("Edit study")
+  first.type("Places per order", "3")
+  second = open_tab("/studies/1")
+  second.click("Edit study")
+  second.type("Rest gap", "14")
+  second.click("Save")
+  first.click("Save")
+
+  // V-1 slept in Light on February 24.
+  second.visit("/volunteers/V-1?study=2")
+  expect second.is_visible("Book Thu, Mar 11, the earliest for V-1 in Noise")
+}
+
 test "a volunteer or a study is found by typing" {
   (typed, address) = each(("v-6", "/volunteers/V-6"), ("noi", "/studies/2"))
   tab = open_center("/")
