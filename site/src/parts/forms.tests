@@ -1,0 +1,45 @@
+// What holds for every form.
+import test_tabs { BrowserTab, open_tab }
+import ../browsing { choose, open_with, saved_roster }
+import ../rules/helpers { center, study_of }
+
+with test_tabs
+
+// The fields in which something that's already saved is edited.
+table Field | label: Str         | ours: Str | theirs: Str {
+  title     | "Title"            | "Ours"    | "Theirs"
+  condition | "Conditions"       | "Ours,"   | "Theirs,"
+  rest      | "Rest gap"         | "7"       | "14"
+  places    | "Places per order" | "3"       | "4"
+  note      | "Note"             | "Ours"    | "Theirs"
+}
+
+fn start_editing(tab: BrowserTab, field: Field, text: Str) {
+  if field == :note {
+    tab.visit("/volunteers/V-1")
+    choose(tab, "More for this volunteer", "Edit note")
+  } else {
+    tab.visit("/studies/3")
+    tab.click("Edit study")
+  }
+
+  if field == :condition { tab.paste(field.label, text) } else { tab.type(field.label, text) }
+}
+
+test "a form is saved exactly when another tab hasn't edited the same thing since it was opened" {
+  (ours, theirs) = (Field.all[each(0..5)], Field.all[each(0..5)])
+  var roster = center()
+  _ = roster.add_study(study_of())
+  first = open_with(roster, "/")
+  start_editing(first, ours, ours.ours)
+  second = open_tab("/")
+  start_editing(second, theirs, theirs.theirs)
+  second.click("Save")
+  their_roster = saved_roster(second)
+  expect their_roster != roster
+
+  first.click("Save")
+  is_same_thing = (ours == :note) == (theirs == :note)
+  expect (saved_roster(first) == their_roster) == is_same_thing
+  expect first.is_visible("Save") == is_same_thing
+}
