@@ -31,6 +31,7 @@ These were open, and the owner may want them otherwise.
 - **A night that broke a gap can be recorded,** with a warning, so that later dates count from it. A booking that this or a lengthened gap has broken is flagged on Tonight, and isn't canceled.
 - **A booking that has passed has to be settled** before that volunteer is rebooked in the study, moved or dropped from it, and before they or the study can be removed. It may have been slept, and their other studies need to know.
 - **A completed night can be marked as spoiled later,** from the latest one back, so that those that count stay in order.
+- **A form doesn't overwrite another tab's edit.** If the study or the note has changed since the form was opened, Save is refused.
 - **A study's conditions are fixed once someone joins.** A study or a volunteer with a night on record can't be removed.
 
 ## What's proved
@@ -42,7 +43,7 @@ These hold for every input, in site/src/rules.
 - **A newcomer gets one of the least filled orders,** and is only turned away if every place is taken. No order has more volunteers than places, and a dropout frees one. A dropout who has slept a night gets their old order back exactly when it has room.
 - **Each order has every condition once,** and each condition falls equally often on each night of a study's orders.
 - **A date is allowed exactly when** it's today or later, comes after the volunteer's last night in that study, and keeps the rest gaps to every night that they've slept in any study or booked in another. They also have to be in the study, with a night left to sleep and no booking to settle. The suggested date is the soonest of these, and no other can be booked.
-- **An edit to a study takes effect as it was given,** its rest gap included. It's refused exactly when the study is gone, or it would change the conditions after someone has joined, or leave too few places. A booking that's still to come is flagged exactly when it breaks a gap.
+- **An edit to a study takes effect as it was given,** its rest gap included. It's refused exactly when the study is gone or differs from the one that was edited, or it would change the conditions after someone has joined, or leave too few places. A booking that's still to come is flagged exactly when it breaks a gap.
 - **A booking that has passed goes only when it's canceled, or a night of that study is recorded.** That night has to be on its date or later. Until then, rebooking, moving, dropping out, finishing on an earlier date, marking a night as spoiled and removing the volunteer or the study are all refused.
 - **A night is recorded exactly when** its date has come, the volunteer is in the study with a night left, it's after their last one there, they didn't sleep that date in another study, and it doesn't finish the study ahead of a booking that has passed. Nobody is ever on record as asleep in two studies on one date, or as booked for two.
 - **A spoiled night never counts as complete.** It doesn't advance or finish a study, isn't listed as completed, and no change turns it into a completed one. The completed nights follow the order, with none skipped or counted twice, and the next night has the first condition that isn't complete. Only the latest completed night can be marked as spoiled.

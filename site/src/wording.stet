@@ -62,6 +62,7 @@ pub fn explain(roster: Roster, refusal: Refusal) -> Text {
     :conditions_fixed => "The conditions can't change once someone has joined."
     :too_few_places(needed) => "One order already has {needed} volunteers."
     :has_nights => "It has nights on record, so it has to stay in the register."
+    :edited_meanwhile => "Another tab has edited this. Cancel, and open it again to see that edit."
   }
 }
 

@@ -1,7 +1,6 @@
 import test_tabs { BrowserTab, css, wait }
 import ../browsing { last_toast, open_center, open_with, texts }
-import ../rules/helpers { center, enrollment_id, march, noise }
-import ../rules/study { Study }
+import ../rules/helpers { center, enrollment_id, march, noise, set_rest }
 
 with test_tabs
 
@@ -51,7 +50,7 @@ test "a night is booked, rebooked and canceled, and the other study's dates foll
 
 test "a long gap flags the booking that it breaks, and the calendar reaches the first date after it" {
   var roster = center()
-  roster.revise_study(noise, Study { ..roster.studies[noise], rest: 60 })
+  set_rest(edit roster, noise, 60)
   tab = open_with(roster, "/volunteers/V-1?study=2")
   expect texts(tab, ".next-night .words span")[0]
     .starts_with("Booked for Wed, Mar 10, which is now too close.")
@@ -78,7 +77,7 @@ test "someone who has finished has no dates to pick" {
 
 test "a date in another year says which" {
   var roster = center()
-  roster.revise_study(noise, Study { ..roster.studies[noise], rest: 365 })
+  set_rest(edit roster, noise, 365)
   roster.cancel_booking(enrollment_id(noise, 1))
   tab = open_with(roster, "/volunteers/V-1?study=2")
   expect texts(tab, ".next-night button") == ["Book Fri, Feb 25, 2028"]

@@ -5,6 +5,7 @@ import widgets/combobox
 import widgets/dialog
 import ../register
 import ../rules/orders
+import ../rules/roster { Refusal }
 import ../rules/study { Places, Rest, Study, StudyId }
 import ../wording
 import ./conditions { Sequence }
@@ -25,12 +26,11 @@ fn problem_with(title: Str, names: [Text]) -> Text? {
 
 // With no `id`, it makes a new study.
 pub view StudyForm(id: StudyId? = none, on.close) {
-  live saved = if id is some(known) { register.roster.studies.get(known) } else { none }
-
-  var title: Text = @saved?.title else ""
-  var names: List<Text> = @saved?.conditions else []
-  var rest: Rest? = @saved?.rest else 3
-  var places: Places? = @saved?.places_per_order else 2
+  var seen: Study? = if id is some(known) { register.roster.studies.get(known) } else { none }
+  var title: Text = @seen?.title else ""
+  var names: List<Text> = @seen?.conditions else []
+  var rest: Rest? = @seen?.rest else 3
+  var places: Places? = @seen?.places_per_order else 2
   var problem: Text? = none
 
   live heading = if id is none { "New study" } else { "Edit study" }
@@ -56,7 +56,8 @@ pub view StudyForm(id: StudyId? = none, on.close) {
 
   fn store(study: Study) {
     if id is some(known) {
-      register.change("{study.title} was edited.", it => it.revise_study(known, study))
+      before = @seen else fail Refusal.not_found
+      register.change("{study.title} was edited.", it => it.revise_study(known, before, study))
     } else {
       made = register.change("{study.title} was created.", it => it.add_study(study))
       router.push("/studies/{Int(made)}")

@@ -9,12 +9,13 @@ import ../wording
 // With no `code`, it adds a new volunteer.
 pub view VolunteerForm(code: Code? = none, on.close) {
   var typed: Text = if code is some(known) { known } else { register.next_code }
-  var note: Text = if code is some(known) {
+  var seen: Text = if code is some(known) {
     register.roster.volunteers.get(known) else ""
   } else {
     ""
   }
 
+  var note = @seen
   var problem: Text? = none
 
   live heading = if code is some(known) { "Note on {known}" } else { "New volunteer" }
@@ -35,7 +36,8 @@ pub view VolunteerForm(code: Code? = none, on.close) {
       register.change("{chosen} was added.", it => it.add_volunteer(chosen, words))
       router.push("/volunteers/{chosen}")
     } else {
-      register.change("{chosen}'s note was edited.", it => it.set_note(chosen, words))
+      before = copy @seen
+      register.change("{chosen}'s note was edited.", it => it.set_note(chosen, before, words))
     }
 
     on.close()

@@ -1,5 +1,4 @@
-import ./helpers { center, enrollment_id, february, light, march, noise }
-import ./study { Study }
+import ./helpers { center, enrollment_id, february, light, march, noise, set_rest }
 
 test "a volunteer's nights come in date order, each with its condition" {
   var roster = center()
@@ -24,8 +23,8 @@ test "each enrollment has its standing" {
 test "a booking is flagged when its study's gap is lengthened past it" {
   var roster = center()
   id = enrollment_id(noise, 1)
-  roster.revise_study(noise, Study { ..roster.studies[noise], rest: 13 })
+  set_rest(edit roster, noise, 13)
   expect standing(roster, id, march(1)) is :booked(_)
-  roster.revise_study(noise, Study { ..roster.studies[noise], rest: 14 })
+  set_rest(edit roster, noise, 14)
   expect standing(roster, id, march(1)) is :clashing(_, Clash { rest: 14, is_booking: false, .. })
 }

@@ -73,7 +73,7 @@ fn play(today: Date) -> Roster {
   var roster = Roster(), dice = random.new(20)
   for study in studies { _ = roster.add_study(study) }
   for number in 1..=20 { roster.add_volunteer(code_of(number), "") }
-  for (number, note) in notes { roster.set_note(code_of(number), note) }
+  for (number, note) in notes { roster.set_note(code_of(number), "", note) }
 
   for day in 0..=days_played {
     date = today.plus_days(day - days_played) else continue

@@ -26,6 +26,11 @@ pub fn study_of(conditions: Size = 2, rest: Rest = 2, places: Places = 2) -> Stu
   Study { title: "A study", conditions: names, rest, places_per_order: places }
 }
 
+pub fn set_rest(edit roster: Roster, id: StudyId, rest: Rest) {
+  seen = copy roster.studies[id]
+  roster.revise_study(id, seen, Study { ..seen, rest })
+}
+
 pub fn february(day: Int) -> Date { march(day - 28) }
 
 pub const light = StudyId(1)

@@ -231,10 +231,13 @@ fn ask(edit roster: Roster, model: Model, who: Int, change: Change, note: Text) 
     )
     :spoil(back) => roster.spoil(id, march(model.day_to_spoil(who, back)), note, today)
     :add_volunteer => roster.add_volunteer(id.code, note)
-    :set_note => roster.set_note(id.code, note)
+    :set_note => roster.set_note(id.code, model.notes[model.volunteer(who)] else "", note)
     :remove_volunteer => roster.remove_volunteer(id.code, today)
     :add_study(plan) => _ = roster.add_study(study_for(plan))
-    :revise_study(plan) => roster.revise_study(id.study, study_for(plan))
+    :revise_study(plan) => {
+      seen = model.slots[model.slot(who)].plan else plan
+      roster.revise_study(id.study, study_for(seen), study_for(plan))
+    }
     :remove_study => roster.remove_study(id.study, today)
   }
 }

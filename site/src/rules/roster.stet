@@ -30,6 +30,7 @@ pub type Refusal =
   | conditions_fixed
   | too_few_places(needed: Size)
   | has_nights
+  | edited_meanwhile
 
 pub type Roster {
   // Each volunteer has a note, such as "Weekends only".
@@ -142,14 +143,16 @@ pub fn Roster.add_volunteer(edit self, code: Code, note: Str) {
   @volunteers[code] = note
 }
 
-pub fn Roster.set_note(edit self, code: Code, note: Str) {
-  claim succeeds == old @volunteers.has(code)
+// `seen` is the note that was edited, so that one which has been saved since isn't overwritten.
+pub fn Roster.set_note(edit self, code: Code, seen: Str, note: Str) {
+  claim succeeds == (old @volunteers.get(code) == seen)
   claim if succeeds { @volunteers.get(code) == note }
   claim every other: Code {
     other == code or @volunteers.get(other) == old @volunteers.get(other)
   }
 
   if not @volunteers.has(code) { fail Refusal.not_found }
+  if @volunteers[code] != seen { fail Refusal.edited_meanwhile }
   @volunteers[code] = note
 }
 
@@ -194,17 +197,17 @@ pub fn Roster.add_study(edit self, study: Study) -> StudyId {
   id
 }
 
-// Changes a study's settings. Its conditions can only change until someone has joined.
-pub fn Roster.revise_study(edit self, id: StudyId, revised: Study) {
-  claim succeeds == changes.may_revise(old self, id, revised)
+// Changes a study's settings. Its conditions can only change until someone has joined. `seen` is
+// the study that was edited, so that settings which have been saved since aren't overwritten.
+pub fn Roster.revise_study(edit self, id: StudyId, seen: Study, revised: Study) {
+  claim succeeds == (old @studies.get(id) == seen and changes.may_revise(old self, id, revised))
   claim if succeeds { @studies.get(id) == revised }
   claim every other: StudyId {
     other == id or @studies.get(other) == old @studies.get(other)
   }
 
-  if revised.conditions != @study(id).conditions and @has_members(id) {
-    fail Refusal.conditions_fixed
-  }
+  if @study(id) != seen { fail Refusal.edited_meanwhile }
+  if revised.conditions != seen.conditions and @has_members(id) { fail Refusal.conditions_fixed }
 
   needed = @fill_counts(id).max() else 0
   if revised.places_per_order < needed { fail Refusal.too_few_places(needed) }

@@ -100,11 +100,12 @@ test "a night that can't have happened isn't recorded" {
 test "a study's conditions are fixed once someone has joined, and its places have to hold them" {
   var roster = roster_with(volunteers: 3)
   study = roster.add_study(study_of(conditions: 3))
-  roster.revise_study(study, study_of(conditions: 2))
+  seen = study_of(conditions: 2)
+  roster.revise_study(study, study_of(conditions: 3), seen)
   for number in 1..=3 { _ = roster.enroll(enrollment_id(study, number), 0) }
-  expect roster.revise_study(study, study_of(conditions: 3)) fails :conditions_fixed
-  expect roster.revise_study(study, study_of(places: 1)) fails :too_few_places(2)
-  roster.revise_study(study, study_of(rest: 9, places: 5))
+  expect roster.revise_study(study, seen, study_of(conditions: 3)) fails :conditions_fixed
+  expect roster.revise_study(study, seen, study_of(places: 1)) fails :too_few_places(2)
+  roster.revise_study(study, seen, study_of(rest: 9, places: 5))
   expect roster.studies[study].rest == 9
 }
 

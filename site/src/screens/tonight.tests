@@ -1,7 +1,6 @@
 import test_tabs { css }
 import ../browsing { last_toast, open_center, open_with, texts }
-import ../rules/helpers { center, enrollment_id, light, march, noise, roster_with }
-import ../rules/study { Study }
+import ../rules/helpers { center, enrollment_id, light, march, noise, roster_with, set_rest }
 
 with test_tabs
 
@@ -42,7 +41,7 @@ test "the morning's work can all be done from here" {
 test "a booking that a longer gap has broken is flagged until it's moved" {
   var roster = center()
   roster.book(enrollment_id(light, 1), march(1), march(1))
-  roster.revise_study(light, Study { ..roster.studies[light], rest: 5 })
+  set_rest(edit roster, light, 5)
   tab = open_with(roster, "/")
   expect texts(tab, ".bed .badge") == ["Breaks a rest gap"]
   expect texts(tab, ".to-rebook a") == ["V-1"]
