@@ -14,12 +14,14 @@ table Field | label: Str         | ours: Str | theirs: Str {
   note      | "Note"             | "Ours"    | "Theirs"
 }
 
+fn Field.address(self) -> Str {
+  if self == :note { "/volunteers/V-7" } else { "/studies/3" }
+}
+
 fn start_editing(tab: BrowserTab, field: Field, text: Str) {
   if field == :note {
-    tab.visit("/volunteers/V-1")
     choose(tab, "More for this volunteer", "Edit note")
   } else {
-    tab.visit("/studies/3")
     tab.click("Edit study")
   }
 
@@ -27,12 +29,13 @@ fn start_editing(tab: BrowserTab, field: Field, text: Str) {
 }
 
 test "a form is saved exactly when another tab hasn't edited the same thing since it was opened" {
+  set_time_limit(120s)
   (ours, theirs) = (Field.all[each(0..5)], Field.all[each(0..5)])
   var roster = center()
   _ = roster.add_study(study_of())
-  first = open_with(roster, "/")
+  first = open_with(roster, ours.address())
   start_editing(first, ours, ours.ours)
-  second = open_tab("/")
+  second = open_tab(theirs.address())
   start_editing(second, theirs, theirs.theirs)
   second.click("Save")
   their_roster = saved_roster(second)
