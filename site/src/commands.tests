@@ -42,8 +42,11 @@ test "a night isn't marked as spoiled while last night is unaccounted for" {
   roster.book(enrollment_id(light, 1), february(28), february(25))
   tab = open_with(roster, "/volunteers/V-1")
   choose(tab, "More for Light", "Mark Feb 20 as spoiled")
+  tab.type("What went wrong", "Lost file")
   tab.click(css("dialog button", text: "Mark as spoiled"))
-  expect last_toast(tab) == "First say what came of the night booked for Sun, Feb 28."
+  expect texts(tab, "dialog [role=alert]")
+    == ["First say what came of the night booked for Sun, Feb 28."]
+  expect tab.value("What went wrong") == "Lost file"
 }
 
 test "a night that's marked as spoiled keeps the reason" {
