@@ -1,7 +1,7 @@
 // What holds for every form.
-import test_tabs { BrowserTab, open_tab }
+import test_tabs { BrowserTab, css, open_tab }
 import ../browsing { choose, open_with, saved_roster }
-import ../rules/helpers { center, study_of }
+import ../rules/helpers { center, enrollment_id, february, light, study_of }
 
 with test_tabs
 
@@ -45,4 +45,25 @@ test "a form is saved exactly when another tab hasn't edited the same thing sinc
   is_same_thing = (ours == :note) == (theirs == :note)
   expect (saved_roster(first) == their_roster) == is_same_thing
   expect first.is_visible("Save") == is_same_thing
+}
+
+// A way to open each form, and something to type in it that the roster then refuses.
+table Form  | address: Str      | clicks: Str                             | field: Str         | typed: Str {
+  study     | "/studies/1"      | "Edit study"                            | "Places per order" | "1"
+  enroll    | "/studies/1"      | "Enroll a volunteer"                    | "Volunteer's code" | "V-1"
+  volunteer | "/volunteers"     | "New volunteer"                         | "Code"             | "V-1"
+  night     | "/volunteers/V-1" | "More for Light,Record a night"         | "Evening of"       | "2027-02-01"
+  spoil     | "/volunteers/V-1" | "More for Light,Mark Feb 20 as spoiled" | "What went wrong"  | "Noise"
+}
+
+test "a form that's refused stays open, with what was typed and why" {
+  form = Form.all[each(0..Form.all.size)]
+  var roster = center()
+  roster.book(enrollment_id(light, 1), february(28), february(25))
+  tab = open_with(roster, form.address)
+  for target in form.clicks.split(',') { tab.click(target) }
+  tab.type(form.field, form.typed)
+  tab.click(css("dialog footer button:last-child"))
+  expect tab.count(css("dialog [role=alert]")) == 1 and tab.value(form.field) == form.typed
+  expect saved_roster(tab) == roster
 }
