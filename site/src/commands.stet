@@ -85,10 +85,12 @@ pub fn complete(id: EnrollmentId, date: Date) {
   record(id, date, :completed, "") catch refusal { complain(refusal) }
 }
 
-pub fn spoil(id: EnrollmentId, date: Date, note: Text) {
+// A refusal is left to the caller's form.
+pub fn spoil(id: EnrollmentId, date: Date, reason: Text) {
   done = "{id.code}'s night of {wording.month_and_day(date)} is now marked as spoiled."
   today = register.today
-  attempt(done, it => it.spoil(id, date, note, today))
+  register.change(done, it => it.spoil(id, date, reason, today))
+  toasts.show(done, kind: :success)
 }
 
 pub fn undo() {

@@ -107,20 +107,26 @@ fn effect_on_booking(id: EnrollmentId, date: Date, outcome: Outcome) -> Text? {
 
 // Marks the completed night of `date` as spoiled after all.
 pub view SpoilForm(id: EnrollmentId, date: Date, on.close) {
-  var note = ""
+  var reason = ""
+  var problem: Text? = none
+
+  fn save() {
+    commands.spoil(id, date, unicode.trim(@reason)) catch refusal {
+      @problem = wording.explain(register.roster, refusal)
+      return
+    }
+
+    on.close()
+  }
 
   <dialog.AlertDialog aria-label="Mark as spoiled" on.close={on.close()}>
-    <form
-      on.submit={
-        commands.spoil(id, date, unicode.trim(@note))
-        on.close()
-      }
-    >
+    <form on.submit={save()}>
       <h2>"Was {wording.short_date(date)} spoiled?"</h2>
       <p class="muted">
         "It will stop counting as complete, and {id.code} will repeat its condition next."
       </p>
-      <label>"What went wrong" <input autofocus autocomplete="off" value={edit @note}/></label>
+      <label>"What went wrong" <input autofocus autocomplete="off" value={edit @reason}/></label>
+      if @problem is some(message) { <p class="alert danger" role="alert">{message}</p> }
       <footer>
         <button type="button" on.click={on.close()}>"Cancel"</button>
         <button class="danger">"Mark as spoiled"</button>
