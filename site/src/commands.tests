@@ -1,8 +1,9 @@
 // The rules are proved for whatever they're given, so these tests check that the page gives them
 // today's date, and what was typed.
-import test_tabs { css }
+import test_tabs { BrowserTab, css, wait }
 import ./browsing { choose, last_toast, open_center, open_with, texts }
 import ./rules/helpers { center, enrollment_id, february, light, march, noise }
+import ./rules/roster { Roster }
 
 with test_tabs
 
@@ -94,4 +95,21 @@ test "a rest gap that's lengthened in the form holds in the volunteer's other st
   expect texts(tab, ".to-rebook a") == ["V-1"]
   expect tab.is_visible("Book Thu, Mar 11, the earliest for V-1 in Noise")
   expect tab.is_visible("Book Thu, Mar 25, the earliest for V-1 in Light")
+}
+
+// Opens the page just before midnight, and waits until a few seconds into March 2. A computer that
+// has slept through the night is in the same state for a moment when it wakes.
+fn open_over_midnight(roster: Roster, address: Str) -> BrowserTab {
+  tab = open_with(roster, address, zone: "Asia/Tokyo")
+  wait(5h + 59m + 55s)
+  tab.reload()
+  wait(10s)
+  tab
+}
+
+test "a booking has passed as soon as the date turns" {
+  tab = open_over_midnight(center(), "/volunteers/V-4")
+  choose(tab, "More for Light", "Drop out")
+  tab.click(css("dialog button", text: "Drop out"))
+  expect last_toast(tab) == "First say what came of the night booked for Mon, Mar 1."
 }
