@@ -1,7 +1,7 @@
 // The rules are proved for whatever they're given, so these tests check that the page gives them
 // today's date, and what was typed.
 import test_tabs { BrowserTab, css, wait }
-import ./browsing { choose, last_toast, open_center, open_with, texts }
+import ./browsing { choose, last_toast, open_center, open_with, saved_roster, texts }
 import ./rules/helpers { center, enrollment_id, february, light, march, noise }
 import ./rules/roster { Roster }
 
@@ -112,4 +112,41 @@ test "a booking has passed as soon as the date turns" {
   choose(tab, "More for Light", "Drop out")
   tab.click(css("dialog button", text: "Drop out"))
   expect last_toast(tab) == "First say what came of the night booked for Mon, Mar 1."
+}
+
+// The changes that could be made on March 1, and not on March 2. `accept` answers their dialog.
+table Late         | address: Str      | clicks: Str                                | accept: Str {
+  book             | "/volunteers/V-5" | "Book Mon, Mar 1"                          | ""
+  rebook           | "/volunteers/V-4" | "Book Fri, Mar 5"                          | ""
+  move             | "/studies/1"      | "Move V-5 to order 3"                      | ""
+  drop_out         | "/volunteers/V-1" | "More for Light/Drop out"                  | "Drop out"
+  spoil            | "/volunteers/V-1" | "More for Light/Mark Feb 20 as spoiled"    | "Mark as spoiled"
+  remove_volunteer | "/volunteers/V-4" | "More for this volunteer/Remove volunteer" | "Remove"
+  remove_study     | "/studies/2"      | "More for this study/Remove study"         | "Remove"
+}
+
+test "every change goes by the clock's date, whichever one the screen was drawn for" {
+  set_time_limit(120s)
+  (change, is_late) = (Late.all[each(0..Late.all.size)], each(false, true))
+  var roster = center()
+  roster.book(enrollment_id(light, 1), march(1), february(25))
+  roster.book(enrollment_id(light, 5), march(2), february(25))
+  roster.book(enrollment_id(noise, 6), march(1), february(25))
+  tab = if is_late {
+    open_over_midnight(roster, change.address)
+  } else {
+    open_with(roster, change.address)
+  }
+
+  for target in change.clicks.split('/') { tab.click(target) }
+  if change.accept != "" { tab.click(css("dialog button", text: change.accept)) }
+  expect (saved_roster(tab) == roster) == is_late
+}
+
+test "a night can be recorded as soon as its date has come" {
+  tab = open_over_midnight(center(), "/volunteers/V-5")
+  choose(tab, "More for Light", "Record a night")
+  tab.type("Evening of", "2027-03-02")
+  tab.click("Record night")
+  expect last_toast(tab) == "V-5's night of Mar 2 is recorded as completed."
 }
