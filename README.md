@@ -56,7 +56,7 @@ It's also proved that erasing follows a yes in a dialog. The compiler checks tha
 
 - Those five put a whole other register in place, so they're outside the rules about change. Undoing a first night frees the order again, as if it had never been entered.
 - The rules about change cover every public method of `Roster`, including any that's added later. They wouldn't cover a plain function in roster.stet that wrote its fields, or a closure for `register.change` that assigned a whole roster. There's neither today.
-- "Today" is whatever date the page passes in.
+- "Today" is whatever date the page passes in. It reads the clock for each change, and the screen follows within half a minute.
 - Each enrollment's nights, next condition and flag are proved. Gathering them into lists and totals isn't, and nor is the reason that's given for a refusal.
 - A claim says nothing of a call that panics or never ends.
 

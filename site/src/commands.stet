@@ -12,7 +12,7 @@ pub fn complain(refusal: Refusal) {
 }
 
 // Makes a change, and says `done` if that worked or why not if it didn't.
-pub fn attempt(done: Str, make_change: pure fn(edit Roster) fails Refusal) -> ignorable Bool {
+pub fn attempt(done: Str, make_change: pure fn(edit Roster, Date) fails Refusal) -> ignorable Bool {
   register.change(done, make_change) catch refusal {
     complain(refusal)
     return false
@@ -28,7 +28,7 @@ pub fn enroll(id: EnrollmentId, is_new: Bool = false) {
   // Any number of tied orders, up to 16, divides this, so each is as likely as the others.
   draw = Random.below(720_720)
   title = wording.title_of(register.roster, id.study)
-  order = register.change("{id.code} joined {title}.", it => {
+  order = register.change("{id.code} joined {title}.", (it, _) => {
     if is_new { it.add_volunteer(id.code, "") }
     it.enroll(id, draw)
   })
@@ -37,8 +37,7 @@ pub fn enroll(id: EnrollmentId, is_new: Bool = false) {
 }
 
 pub fn move(id: EnrollmentId, order: Size) {
-  today = register.today
-  attempt("{id.code} moved to order {order + 1}.", it => it.move(id, order, today))
+  attempt("{id.code} moved to order {order + 1}.", (it, today) => it.move(id, order, today))
 }
 
 pub fn join(id: EnrollmentId) {
@@ -56,27 +55,27 @@ pub action drop_out(id: EnrollmentId) {
     return
   }
 
-  today = register.today
   attempt(
     "{id.code} dropped out of {title}, and their place is open again.",
-    it => it.drop_out(id, today),
+    (it, today) => it.drop_out(id, today),
   )
 }
 
 pub fn book(id: EnrollmentId, date: Date) {
-  today = register.today
-  attempt("{id.code} is booked for {wording.short_date(date)}.", it => it.book(id, date, today))
+  attempt(
+    "{id.code} is booked for {wording.short_date(date)}.",
+    (it, today) => it.book(id, date, today),
+  )
 }
 
 pub fn cancel_booking(id: EnrollmentId) {
-  attempt("{id.code}'s booking was canceled.", it => it.cancel_booking(id))
+  attempt("{id.code}'s booking was canceled.", (it, _) => it.cancel_booking(id))
 }
 
 // A refusal is left to the caller, which may have a form to show it in.
 pub fn record(id: EnrollmentId, date: Date, outcome: Outcome, note: Text) {
-  today = register.today
   news = "{id.code}'s night of {wording.month_and_day(date)} is recorded as {outcome.name}."
-  register.change(news, it => it.record(id, date, outcome, note, today))
+  register.change(news, (it, today) => it.record(id, date, outcome, note, today))
   finish = "{id.code} has finished {wording.title_of(register.roster, id.study)}."
   toasts.show(if register.roster.is_finished(id) { finish } else { news }, kind: :success)
 }
@@ -88,8 +87,7 @@ pub fn complete(id: EnrollmentId, date: Date) {
 // A refusal is left to the caller's form.
 pub fn spoil(id: EnrollmentId, date: Date, reason: Text) {
   done = "{id.code}'s night of {wording.month_and_day(date)} is now marked as spoiled."
-  today = register.today
-  register.change(done, it => it.spoil(id, date, reason, today))
+  register.change(done, (it, today) => it.spoil(id, date, reason, today))
   toasts.show(done, kind: :success)
 }
 

@@ -53,12 +53,15 @@ task follow_the_date {
   }
 }
 
-// Makes a change to the newest saved roster, and saves it. `news` is what Undo will call it.
-pub fn change<R: Owned>(news: Str, make_change: pure fn(edit Roster) -> R fails Refusal) -> R
+// Makes a change to the newest saved roster, and saves it. `news` is what Undo will call it. The
+// change is given the clock's date, since the screen's lags after midnight or a computer's sleep.
+pub fn change<R: Owned>(news: Str, make_change: pure fn(edit Roster, Date) -> R fails Refusal) -> R
     fails Refusal {
+  date = local_date()
+  @today = date
   (before, answer) = @store.change(newest => {
     before = copy newest
-    (before, make_change(edit newest.roster))
+    (before, make_change(edit newest.roster, date))
   })
 
   remember(before, news)

@@ -57,9 +57,9 @@ pub view StudyForm(id: StudyId? = none, on.close) {
   fn store(study: Study) {
     if id is some(known) {
       before = @seen else fail Refusal.not_found
-      register.change("{study.title} was edited.", it => it.revise_study(known, before, study))
+      register.change("{study.title} was edited.", (it, _) => it.revise_study(known, before, study))
     } else {
-      made = register.change("{study.title} was created.", it => it.add_study(study))
+      made = register.change("{study.title} was created.", (it, _) => it.add_study(study))
       router.push("/studies/{Int(made)}")
     }
 

@@ -33,11 +33,11 @@ pub view VolunteerForm(code: Code? = none, on.close) {
 
   fn store(chosen: Code, words: Text) {
     if code is none {
-      register.change("{chosen} was added.", it => it.add_volunteer(chosen, words))
+      register.change("{chosen} was added.", (it, _) => it.add_volunteer(chosen, words))
       router.push("/volunteers/{chosen}")
     } else {
       before = copy @seen
-      register.change("{chosen}'s note was edited.", it => it.set_note(chosen, before, words))
+      register.change("{chosen}'s note was edited.", (it, _) => it.set_note(chosen, before, words))
     }
 
     on.close()

@@ -83,8 +83,7 @@ action remove(id: StudyId, title: Text) {
     return
   }
 
-  today = register.today
-  if commands.attempt("{title} was removed.", it => it.remove_study(id, today)) {
+  if commands.attempt("{title} was removed.", (it, today) => it.remove_study(id, today)) {
     router.replace("/studies")
   }
 }

@@ -147,8 +147,7 @@ action remove(code: Code) {
     return
   }
 
-  today = register.today
-  if commands.attempt("{code} was removed.", it => it.remove_volunteer(code, today)) {
+  if commands.attempt("{code} was removed.", (it, today) => it.remove_volunteer(code, today)) {
     router.replace("/volunteers")
   }
 }
