@@ -1,6 +1,6 @@
 import test_tabs { BrowserTab, css }
 import ../browsing { choose, last_toast, open_center, open_with, texts }
-import ../rules/helpers { roster_with, study_of }
+import ../rules/helpers { enrollment_id, roster_with, study_of }
 
 with test_tabs
 
@@ -110,6 +110,17 @@ test "Enter after half a code completes it, and doesn't add a volunteer" {
   expect tab.value("Volunteer's code") == "V-7"
   tab.press("enter")
   expect last_toast(tab) == "V-7 has order 3 in Light."
+}
+
+test "Enter after a member's code doesn't enroll someone whose code has it inside" {
+  var roster = roster_with(volunteers: 12)
+  _ = roster.enroll(enrollment_id(roster.add_study(study_of()), 1), 0)
+  tab = open_with(roster, "/studies/1")
+  tab.click("Enroll a volunteer")
+  tab.type("Volunteer's code", "V-1")
+  for _ in 0..2 { tab.press("enter") }
+  expect texts(tab, ".seat-code") == ["V-1"]
+  expect texts(tab, "dialog [role=alert]") == ["They're already in this study."]
 }
 
 test "only those who have slept a night have a padlock" {
