@@ -1,6 +1,6 @@
 import test_tabs { BrowserTab, css }
 import ../browsing { choose, last_toast, open_center, open_with, texts }
-import ../rules/helpers { enrollment_id, roster_with, study_of }
+import ../rules/helpers { enrollment_id, march, roster_with, study_of }
 
 with test_tabs
 
@@ -121,6 +121,20 @@ test "Enter after a member's code doesn't enroll someone whose code has it insid
   for _ in 0..2 { tab.press("enter") }
   expect texts(tab, ".seat-code") == ["V-1"]
   expect texts(tab, "dialog [role=alert]") == ["They're already in this study."]
+}
+
+test "a volunteer's whole code always stands for that volunteer" {
+  // V-1 has left the study, V-2 is in it and V-3 never joined. Each code begins ten others.
+  var roster = roster_with(volunteers: 39)
+  study = roster.add_study(study_of())
+  for number in 1..=2 { _ = roster.enroll(enrollment_id(study, number), 0) }
+  roster.drop_out(enrollment_id(study, 1), march(1))
+  number = each(1..=3)
+  tab = open_with(roster, "/studies/1")
+  tab.click("Enroll a volunteer")
+  tab.type("Volunteer's code", if each(false, true) { " v-{number} " } else { "V-{number}" })
+  tab.press("enter")
+  expect tab.value("Volunteer's code") == "V-{number}"
 }
 
 test "only those who have slept a night have a padlock" {
