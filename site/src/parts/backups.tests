@@ -65,3 +65,12 @@ test "a saved register that can't be read is owned up to, and can be rescued" {
   tab.click("Download what's there")
   expect tab.downloads()[0].text() == "half a regis"
 }
+
+test "a register that can't be read can still be rescued after a look at the example" {
+  tab = open_tab("/")
+  tab.store(:unsent, "register", "half a regis")
+  tab.reload()
+  tab.click("Explore an example")
+  choose(tab, "Backups", "Download the unreadable register")
+  expect tab.downloads()[0].text() == "half a regis"
+}
