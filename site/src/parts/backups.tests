@@ -74,3 +74,36 @@ test "a register that can't be read can still be rescued after a look at the exa
   choose(tab, "Backups", "Download the unreadable register")
   expect tab.downloads()[0].text() == "half a regis"
 }
+
+test "whatever is saved over an unreadable register, its text stays on offer" {
+  tab = open_tab("/")
+  tab.click("Backups")
+  expect not tab.is_visible("Download the unreadable register")
+  tab.store(:unsent, "register", "half a regis")
+  tab.reload()
+
+  // These are all the ways to save: a change, the example and a backup, and then Undo or erasing.
+  match each("change", "example", "backup") {
+    "change" => {
+      tab.click("Volunteers")
+      choose(tab, "New volunteer", "Add volunteer")
+    }
+    "example" => tab.click("Explore an example")
+    else => {
+      offer(tab, json.encode(Saved { roster: center() }))
+      tab.click("Restore")
+    }
+  }
+
+  match each("undo", "erase", "reload") {
+    "undo" => tab.click("Undo")
+    "erase" => {
+      choose(tab, "Backups", "Erase everything")
+      tab.click("Erase")
+    }
+    else => tab.reload()
+  }
+
+  choose(tab, "Backups", "Download the unreadable register")
+  expect tab.downloads()[0].text() == "half a regis"
+}
