@@ -69,7 +69,9 @@ A register that's read from a backup or from storage is refused whole if it has 
 - a volunteer who's asleep in two studies on one date, or booked for two
 - a booking for a dropout, for someone who has finished, or that isn't after their last night in its study
 
-It isn't checked for rest gaps, uneven orders or nights after today, since a real register can have those: a gap may have been lengthened, people drop out, and a clock can be wrong.
+If the one in storage is refused, the page starts empty. Backups then offers its text to download, even after another register has been saved or erased.
+
+A register isn't checked for rest gaps, uneven orders or nights after today, since a real register can have those: a gap may have been lengthened, people drop out, and a clock can be wrong.
 
 ## What's only tested
 

@@ -29,10 +29,16 @@ live store = storage.slot(
   on.outside_change: @history.clear(),
 )
 
+// The next save moves text that the slot couldn't read to this key.
+live set_aside = storage.slot("{storage_key}.unread", Text(""), from_text: as_is, area: :unsent)
+
+fn as_is(text: Str) -> Text? { text }
+
 pub live saved = @store.value
 pub live roster = @saved.roster
 pub live is_example = @saved.is_example
 pub live is_unreadable = @store.is_unreadable
+pub live has_unreadable_text = @is_unreadable or @set_aside.found is not none
 pub live is_empty = @roster.studies.is_empty() and @roster.volunteers.is_empty()
 pub live can_undo = @history.can_undo()
 pub live can_redo = @history.can_redo()
@@ -108,5 +114,7 @@ pub fn erase() {
   replace_all("The register was cleared.", Saved { roster: Roster() })
 }
 
-// Returns what's in the browser's storage, whether or not it can be read.
-pub fn saved_text() -> Text { Storage.get(:unsent, storage_key) else "" }
+// Returns the latest register that couldn't be read, even if another has been saved since.
+pub fn unreadable_text() -> Text {
+  if @is_unreadable { Storage.get(:unsent, storage_key) else "" } else { @set_aside.value }
+}

@@ -18,6 +18,11 @@ pub view BackupMenu() {
     }
     <menus.MenuItem on.click={download()}>"Download a backup"</menus.MenuItem>
     <menus.MenuItem on.click={@is_restoring = true}>"Restore a backup"</menus.MenuItem>
+    if register.has_unreadable_text {
+      <menus.MenuItem on.click={download_unreadable()}>
+        "Download the unreadable register"
+      </menus.MenuItem>
+    }
     <menus.MenuItem disabled={register.is_empty} on.click={ask_to_erase()}>
       "Erase everything"
     </menus.MenuItem>
@@ -27,6 +32,10 @@ pub view BackupMenu() {
 
 fn download() {
   Files.download(File([json.encode(register.saved)], "sleep-roster-{register.today}.json"))
+}
+
+fn download_unreadable() {
+  Files.download(File([register.unreadable_text()], "unreadable-roster.json"))
 }
 
 fn contents(saved: Saved) -> Text {
@@ -101,12 +110,8 @@ pub view UnreadableNotice() {
   <div class="alert danger" role="alert">
     <span>
       "The register that's saved in this browser can't be read, so the page is starting empty. "
-      <button
-        class="link"
-        on.click={Files.download(File([register.saved_text()], "unreadable-roster.json"))}
-      >
-        "Download what's there"
-      </button>
+      <button class="link" on.click={download_unreadable()}>"Download what's there"</button>
+      ", now or later from Backups."
     </span>
   </div>
 }

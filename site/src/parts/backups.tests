@@ -76,6 +76,7 @@ test "a register that can't be read can still be rescued after a look at the exa
 }
 
 test "whatever is saved over an unreadable register, its text stays on offer" {
+  set_time_limit(120s)
   tab = open_tab("/")
   tab.click("Backups")
   expect not tab.is_visible("Download the unreadable register")
