@@ -100,8 +100,8 @@ test "a rest gap that's lengthened in the form holds in the volunteer's other st
 // Opens the page just before midnight, and waits until a few seconds into March 2. A computer that
 // has slept through the night is in the same state for a moment when it wakes.
 fn open_over_midnight(roster: Roster, address: Str) -> BrowserTab {
-  tab = open_with(roster, address, zone: "Asia/Tokyo")
-  wait(5h + 59m + 55s)
+  tab = open_with(roster, address, zone: "Pacific/Kiritimati")
+  wait(59m + 55s)
   tab.reload()
   wait(10s)
   tab
