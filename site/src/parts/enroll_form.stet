@@ -22,7 +22,8 @@ pub view EnrollForm(study: StudyId, on.close) {
   fn suggest(words: Str) -> List<Text> {
     var codes: List<Text> = [register.next_code]
     for code, _ in register.roster.volunteers {
-      can_join = register.roster.enrollments.get(EnrollmentId { study, code })?.has_dropped_out else true
+      can_join =
+        register.roster.enrollments.get(EnrollmentId { study, code })?.has_dropped_out else true
 
       // A member's whole code is listed too, or Enter would pick a longer one that has it inside.
       if can_join or code == volunteer.read_code(words) { codes.push(code) }
