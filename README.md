@@ -9,6 +9,16 @@ A register of a sleep center's volunteers, studies and lab nights. It keeps the 
 
 A host has to serve the site at its top, and answer unknown paths with index.html.
 
+## Questions for the owner
+
+The brief doesn't settle these, and each can do harm as it's built.
+
+1. **What if an earlier night turns out to be spoiled after a later one is complete?** It can only be marked by marking the good nights after it too, which are then repeated. Otherwise it goes on counting. The alternative is to repeat just that condition, out of order.
+2. **Might tonight's booking already have been slept?** It's taken as still to come until midnight, except for a move. So if someone walks out at 11 pm and is dropped at once, that night needs no rest, and can't be recorded unless they rejoin. Record it as spoiled first. The alternative is to ask how tonight went before any dropout, removal, rebooking or spoiling on the day.
+3. **Should Undo reach back to yesterday?** It does while the page stays open, so it can take back a booking that has since been slept, and its rest gap. The alternative is to forget the history at midnight.
+4. **Should a night be correctable?** Once Undo is gone, one with a mistyped date stays, and so does the order that it fixed. The alternative is to let the latest night be removed, which would free that order.
+5. **May two studies have the same title?** They can, and the log and the CSV then don't tell them apart.
+
 ## Using it
 
 The first screen offers a made-up center to explore. For your own:
@@ -28,8 +38,8 @@ These were open, and the owner may want them otherwise.
 - **A spoiled night was still slept.** It needs its rest, and it fixes the order if it's the first. Its condition is repeated next.
 - **A dropout's nights still need their rest.** A dropout who has slept a night can only rejoin their old order, if it has room. One who hasn't is a newcomer again.
 - **Only the next night of each study is booked,** since the one after depends on how it goes. The lab's beds aren't limited.
-- **A night that broke a gap can be recorded,** with a warning, so that later dates count from it. A booking that this or a lengthened gap has broken is flagged on Tonight, and isn't canceled.
-- **A booking that has passed has to be settled** before that volunteer is rebooked in the study, moved or dropped from it, and before they or the study can be removed. It may have been slept, and their other studies need to know.
+- **A night that broke a gap can be recorded,** so that later dates count from it. The form warns of that, and of any other booking that the night would cancel or give another condition. A booking that this or a lengthened gap has broken is flagged on Tonight, and isn't canceled.
+- **A booking that has passed has to be settled** before that volunteer is rebooked in the study, moved or dropped from it, before an earlier night can finish it, and before they or the study can be removed. It may have been slept, and their other studies need to know.
 - **A completed night can be marked as spoiled later,** from the latest one back, so that those that count stay in order.
 - **A form doesn't overwrite another tab's edit.** If the study or the note has changed since the form was opened, Save is refused.
 - **A study's conditions are fixed once someone joins.** A study or a volunteer with a night on record can't be removed.
@@ -76,7 +86,7 @@ A register isn't checked for rest gaps, uneven orders or nights after today, sin
 ## What's only tested
 
 - **That each condition follows each other one equally often,** which makes the orders a Williams design. The tests try every size from 2 to 8.
-- **All that the page shows and does.** That includes passing today's date and what was typed to the rules, drawing the allowed dates, the counts and charts, who's picked for a suggested move, the random tie-break, the CSV, backups, Undo and two tabs at once. Page tests compare them with answers worked out by hand.
+- **All that the page shows and does.** That includes passing today's date and what was typed to the rules, drawing the allowed dates, the forms' warnings, the counts and charts, who's picked for a suggested move, the random tie-break, the CSV, backups, Undo and two tabs at once. Page tests compare them with answers worked out by hand.
 - **That reading takes just the nights that could have come about.** The tests try every list of up to four.
 - The roster is also compared with a plain model over random histories, which have every kind of change, in studies of up to four nights and three places per order.
 
