@@ -5,7 +5,6 @@ import widgets/combobox
 import widgets/dialog
 import ../register
 import ../rules/orders
-import ../rules/roster { Refusal }
 import ../rules/study { Places, Rest, Study, StudyId }
 import ../wording
 import ./conditions { Sequence }
@@ -26,6 +25,7 @@ fn problem_with(title: Str, names: [Text]) -> Text? {
 
 // With no `id`, it makes a new study.
 pub view StudyForm(id: StudyId? = none, on.close) {
+  // The study as it was when the form opened. Save is refused if another tab has edited it since.
   var seen: Study? = if id is some(known) { register.roster.studies.get(known) } else { none }
   var title: Text = @seen?.title else ""
   var names: List<Text> = @seen?.conditions else []
@@ -56,7 +56,7 @@ pub view StudyForm(id: StudyId? = none, on.close) {
 
   fn store(study: Study) {
     if id is some(known) {
-      before = @seen else fail Refusal.not_found
+      before = @seen else panic("the form is only opened for a study that's there")
       register.change("{study.title} was edited.", (it, _) => it.revise_study(known, before, study))
     } else {
       made = register.change("{study.title} was created.", (it, _) => it.add_study(study))
