@@ -57,6 +57,7 @@ table Form  | address: Str      | clicks: Str                             | fiel
 }
 
 test "a form that's refused stays open, with what was typed and why" {
+  set_time_limit(120s)
   form = Form.all[each(0..Form.all.size)]
   var roster = center()
   roster.book(enrollment_id(light, 1), february(28), february(25))

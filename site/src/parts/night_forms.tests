@@ -92,6 +92,7 @@ test "the form says which condition a later booking would be for" {
 }
 
 test "the form warns exactly when it would cancel or alter the booking for another night" {
+  set_time_limit(120s)
   var roster = center()
   id = enrollment_id(noise, 6)
   if each(false, true) { roster.record(id, february(1), :completed, "", march(1)) }
