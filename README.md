@@ -9,16 +9,6 @@ A register of a sleep center's volunteers, studies and lab nights. It keeps the 
 
 A host has to serve the site at its top, and answer unknown paths with index.html.
 
-## Questions for the owner
-
-The brief doesn't settle these, and each can do harm as it's built.
-
-1. **What if an earlier night turns out to be spoiled after a later one is complete?** It can only be marked by marking the good nights after it too, which are then repeated. Otherwise it goes on counting. The alternative is to repeat just that condition, out of order.
-2. **Might tonight's booking already have been slept?** It's taken as still to come until midnight, except for a move. So if someone walks out at 11 pm and is dropped at once, that night needs no rest, and can't be recorded unless they rejoin. Record it as spoiled first. The alternative is to ask how tonight went before any dropout, removal, rebooking or spoiling on the day.
-3. **Should Undo reach back to yesterday?** It does while the page stays open, so it can take back a booking that has since been slept, and its rest gap. The alternative is to forget the history at midnight.
-4. **Should a night be correctable?** Once Undo is gone, one with a mistyped date stays, and so does the order that it fixed. The alternative is to let the latest night be removed, which would free that order.
-5. **May two studies have the same title?** They can, and the log and the CSV then don't tell them apart.
-
 ## Using it
 
 The first screen offers a made-up center to explore. For your own:
@@ -30,17 +20,24 @@ The first screen offers a made-up center to explore. For your own:
 
 Nights has the whole log, to download as CSV. Ctrl+K finds a volunteer or a study, and Ctrl+Z undoes a change. The register is saved in this browser alone, so download a backup now and then.
 
-## How the brief was read
+## The rules
 
-These were open, and the owner may want them otherwise.
+The brief left these open, and the owner has settled or accepted them.
 
 - **A rest gap counts nights at home,** so a gap of 2 after a Monday allows Thursday. It applies before and after each of a study's nights. Between nights of two studies, the longer gap applies.
-- **A spoiled night was still slept.** It needs its rest, and it fixes the order if it's the first. Its condition is repeated next.
+- **A spoiled night was still slept.** It needs its rest, and it fixes the order if it's the first.
 - **A dropout's nights still need their rest.** A dropout who has slept a night can only rejoin their old order, if it has room. One who hasn't is a newcomer again.
 - **Only the next night of each study is booked,** since the one after depends on how it goes. The lab's beds aren't limited.
 - **A night that broke a gap can be recorded,** so that later dates count from it. The form warns of that, and of any other booking that the night would cancel or give another condition. A booking that this or a lengthened gap has broken is flagged on Tonight, and isn't canceled.
 - **A booking that has passed has to be settled** before that volunteer is rebooked in the study, moved or dropped from it, before an earlier night can finish it, and before they or the study can be removed. It may have been slept, and their other studies need to know.
-- **A completed night can be marked as spoiled later,** from the latest one back, so that those that count stay in order.
+- **Tonight's booking may have begun.** A change that would discard it, or give it another condition, asks first. If it has begun, nothing changes, and it has to be recorded first. Canceling it or recording it asks nothing, and a move is refused.
+- **Any completed night can be marked as spoiled later,** even after the volunteer has finished or dropped out. Their other nights, their order and their place stay as they are. The form says if a booking would get another condition.
+- **The next night is the earliest condition in the order that has no completed night.** A volunteer has finished when every condition has one.
+- **A completed night is out of order** if it was slept after one that still counts as completed, and whose condition comes later in the order. The volunteer's page and the log say so, and the CSV's last column is `out_of_order`.
+- **A night's date can be corrected,** to today or earlier. It has to stay strictly between its neighbors in that study, a booking included, and off any date slept in another. The form warns if it breaks a rest gap. The night keeps its condition, outcome and note, and the note gains the old date.
+- **A night is never removed.** One that was entered for the wrong volunteer is marked as spoiled, with the reason.
+- **Undo and Redo reach only what was done on today's date,** by the clock.
+- **A study can't be given a title that another has,** ignoring case and outer spaces. An older register that has such a pair still opens, and either can be edited under its title.
 - **A form doesn't overwrite another tab's edit.** If the study or the note has changed since the form was opened, Save is refused.
 - **A study's conditions are fixed once someone joins.** A study or a volunteer with a night on record can't be removed.
 
