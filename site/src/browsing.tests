@@ -1,5 +1,5 @@
 import json
-import test_tabs { BrowserTab, css, open_blank_tab }
+import test_tabs { BrowserTab, css, open_blank_tab, wait }
 import ./register { Saved }
 import ./rules/helpers { center, enrollment_id, march, roster_with }
 import ./rules/rest
@@ -17,6 +17,14 @@ pub fn open_with(roster: Roster, address: Str, zone: Str = "UTC") -> BrowserTab 
 
 // rules/helpers.tests says who's at the center.
 pub fn open_center(address: Str) -> BrowserTab { open_with(center(), address) }
+
+// Opens the page five seconds before the end of March 1.
+pub fn open_before_midnight(roster: Roster, address: Str) -> BrowserTab {
+  tab = open_with(roster, address, zone: "Pacific/Kiritimati")
+  wait(59m + 55s)
+  tab.reload()
+  tab
+}
 
 pub fn saved_roster(tab: BrowserTab) -> Roster {
   json.decode<Saved>(tab.stored(:unsent, "register") else panic("nothing is saved")).roster

@@ -1,7 +1,7 @@
 // The rules are proved for whatever they're given, so these tests check that the page gives them
 // today's date, and what was typed.
 import test_tabs { BrowserTab, css, wait }
-import ./browsing { choose, last_toast, open_center, open_with, saved_roster, texts }
+import ./browsing { choose, last_toast, open_before_midnight, open_center, open_with, saved_roster, texts }
 import ./rules/helpers { center, enrollment_id, february, light, march, noise }
 import ./rules/roster { Roster }
 
@@ -100,9 +100,7 @@ test "a rest gap that's lengthened in the form holds in the volunteer's other st
 // Opens the page just before midnight, and waits until a few seconds into March 2. A computer that
 // has slept through the night is in the same state for a moment when it wakes.
 fn open_over_midnight(roster: Roster, address: Str) -> BrowserTab {
-  tab = open_with(roster, address, zone: "Pacific/Kiritimati")
-  wait(59m + 55s)
-  tab.reload()
+  tab = open_before_midnight(roster, address)
   wait(10s)
   tab
 }
