@@ -1,7 +1,9 @@
 // The rules are proved for whatever they're given, so these tests check that the page gives them
 // today's date, and what was typed.
 import test_tabs { BrowserTab, css, wait }
-import ./browsing { choose, last_toast, open_before_midnight, open_center, open_with, saved_roster, texts }
+import ./browsing {
+  choose, last_toast, open_before_midnight, open_center, open_with, saved_roster, texts,
+}
 import ./rules/helpers { center, enrollment_id, february, light, march, noise }
 import ./rules/roster { Roster }
 

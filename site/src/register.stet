@@ -51,20 +51,29 @@ fn local_date() -> Date {
   locale.local_date(now) else time.date(now)
 }
 
+// The screen's date lags after midnight or a computer's sleep, so whatever saves begins here. The
+// history goes with its date, since a booking that it would take back may have been slept by now.
+fn read_clock() {
+  date = local_date()
+  if date == @today { return }
+  @today = date
+  @history.clear()
+}
+
 // A sleep lab is open at midnight, so the date has to turn while the page is showing.
 task follow_the_date {
   loop {
     await sleep(30s)
-    @today = local_date()
+    read_clock()
   }
 }
 
 // Makes a change to the newest saved roster, and saves it. `news` is what Undo will call it. The
-// change is given the clock's date, since the screen's lags after midnight or a computer's sleep.
+// change is given the clock's date.
 pub fn change<R: Owned>(news: Str, make_change: pure fn(edit Roster, Date) -> R fails Refusal) -> R
     fails Refusal {
-  date = local_date()
-  @today = date
+  read_clock()
+  date = copy @today
   (before, answer) = @store.change(newest => {
     before = copy newest
     (before, make_change(edit newest.roster, date))
@@ -75,6 +84,7 @@ pub fn change<R: Owned>(news: Str, make_change: pure fn(edit Roster, Date) -> R 
 }
 
 pub fn replace_all(news: Str, replacement: Saved) {
+  read_clock()
   before = copy @saved
   @store.set(replacement)
   remember(before, news)
@@ -87,6 +97,7 @@ fn remember(before: Saved, news: Str) {
 
 // Returns the news of the change that was taken back, if there was one.
 pub fn step_back() -> Text? {
+  read_clock()
   undone = copy @latest_news
   var version = Version { saved: @saved, news: undone }
   if not @history.undo(edit version) { return none }
@@ -95,6 +106,7 @@ pub fn step_back() -> Text? {
 }
 
 pub fn step_forward() -> Text? {
+  read_clock()
   var version = Version { saved: @saved, news: @latest_news }
   if not @history.redo(edit version) { return none }
   go_to(version)
