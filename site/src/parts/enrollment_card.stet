@@ -35,7 +35,7 @@ pub view EnrollmentCard(id: EnrollmentId) {
     </div>
     <ol class="steps">
       for step, condition in study.sequence(enrollment.order) key step {
-        is_next = @standing.is_active() and step == enrollment.completed_count()
+        is_next = @standing.is_active() and step == enrollment.next_step()
         <li class.next={is_next}>
           <Letter condition={condition}/>
           <span class="name">{study.conditions[condition]}</span>
@@ -73,10 +73,9 @@ view Choices(id: EnrollmentId, study: Study, enrollment: Enrollment) {
     if @can_record {
       <menus.MenuItem on.click={@is_recording = true}>"Record a night"</menus.MenuItem>
     }
-    if enrollment.last_completed() is some(at) {
-      date = enrollment.nights[at].date
-      <menus.MenuItem on.click={@to_spoil = date}>
-        "Mark {wording.month_and_day(date)} as spoiled"
+    for night in enrollment.nights if night.outcome == :completed key night.step {
+      <menus.MenuItem on.click={@to_spoil = night.date}>
+        "Mark {wording.month_and_day(night.date)} as spoiled"
       </menus.MenuItem>
     }
     for order in register.roster.emptier_orders(id, register.today) {

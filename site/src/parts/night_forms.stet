@@ -8,7 +8,7 @@ import ../register
 import ../rules/diary
 import ../rules/enrollment { Outcome }
 import ../rules/rest
-import ../rules/roster { EnrollmentId }
+import ../rules/roster { EnrollmentId, Roster }
 import ../wording
 
 // Settles a booking whose `date` has come.
@@ -88,18 +88,35 @@ view Cautions(id: EnrollmentId, date: Date, outcome: Outcome) {
       "This breaks a rest gap, so record it only if it really happened. {wording.explain_clash(register.roster, clash)}"
     </p>
   }
-  if effect_on_booking(id, date, outcome) is some(effect) { <p class="alert warning">{effect}</p> }
+  if effect_of_recording(id, date, outcome) is some(effect) {
+    <p class="alert warning">{effect}</p>
+  }
 }
 
 // Says what recording a night would do to the booking for another date, by trying it on a copy.
-fn effect_on_booking(id: EnrollmentId, date: Date, outcome: Outcome) -> Text? {
+fn effect_of_recording(id: EnrollmentId, date: Date, outcome: Outcome) -> Text? {
   booked = try register.roster.enrollments.get(id)?.booking
   if booked == date { return none }
   var after = copy register.roster
   after.record(id, date, outcome, "", register.today) catch _ { return none }
 
+  if booked < date {
+    return "This takes the place of the booking for {wording.short_date(booked)}."
+  }
+
+  describe_effect(id, booked, after)
+}
+
+// Says what marking a night as spoiled would do to the booking, in the same way.
+fn effect_of_spoiling(id: EnrollmentId, date: Date) -> Text? {
+  booked = try register.roster.enrollments.get(id)?.booking
+  var after = copy register.roster
+  after.spoil(id, date, "", register.today) catch _ { return none }
+  describe_effect(id, booked, after)
+}
+
+fn describe_effect(id: EnrollmentId, booked: Date, after: Roster) -> Text? {
   booking = "the booking for {wording.short_date(booked)}"
-  if booked < date { return "This takes the place of {booking}." }
   next = diary.next_step(after, id) else return "This finishes the study, and cancels {booking}."
   if next == diary.next_step(register.roster, id) { return none }
   "This changes {booking} to night {next.step + 1}: {next.name}."
@@ -123,10 +140,14 @@ pub view SpoilForm(id: EnrollmentId, date: Date, on.close) {
     <form on.submit={save()}>
       <h2>"Was {wording.short_date(date)} spoiled?"</h2>
       <p class="muted">
-        "It will stop counting as complete, and {id.code} will repeat its condition next."
+        "It will stop counting as complete, so {id.code} needs its condition again to finish."
       </p>
       <label>"What went wrong" <input autofocus autocomplete="off" value={edit @reason}/></label>
-      if @problem is some(message) { <p class="alert danger" role="alert">{message}</p> }
+      if @problem is some(message) {
+        <p class="alert danger" role="alert">{message}</p>
+      } else if effect_of_spoiling(id, date) is some(effect) {
+        <p class="alert warning">{effect}</p>
+      }
       <footer>
         <button type="button" on.click={on.close()}>"Cancel"</button>
         <button class="danger">"Mark as spoiled"</button>

@@ -1,7 +1,7 @@
 import test_tabs { BrowserTab, css }
 import ../browsing { choose, last_toast, open_center, open_with, saved_roster, texts }
 import ../rules/diary
-import ../rules/helpers { center, enrollment_id, february, march, noise }
+import ../rules/helpers { center, completed_on, enrollment_id, february, light, march, noise }
 
 with test_tabs
 
@@ -129,4 +129,89 @@ test "a night that wasn't booked is taken to be last night, and keeps its note" 
   tab.type("Note", "Woke at five")
   tab.click("Record night")
   expect texts(tab, "tbody tr") == ["Feb 28, 2027 Light 1 A Dark Completed Woke at five"]
+}
+
+fn spoil(tab: BrowserTab, day: Str) {
+  choose(tab, "More for Light", "Mark {day} as spoiled")
+  tab.click(css("dialog button", text: "Mark as spoiled"))
+}
+
+fn complete(tab: BrowserTab, date: Str) {
+  choose(tab, "More for Light", "Record a night")
+  tab.type("Evening of", date)
+  tab.click("Record night")
+}
+
+fn light_steps(tab: BrowserTab) -> List<Text> { texts(tab, "[aria-label=Light] .steps li") }
+
+test "only the night that was spoiled is repeated" {
+  tab = open_with(completed_on([10, 15, 20]), "/volunteers/V-1")
+  spoil(tab, "Feb 10")
+  expect light_steps(tab)
+    == ["A Dark 1 spoiled Repeat next", "B Dim Done Feb 15", "D Blue Done Feb 20", "C Warm"]
+  expect tab.is_visible("Night 1 of 4: Dark")
+  complete(tab, "2027-02-24")
+  expect tab.is_visible("Night 4 of 4: Warm")
+  complete(tab, "2027-02-28")
+  expect last_toast(tab) == "V-1 has finished Light."
+  expect texts(tab, "tbody tr") == [
+    "Feb 28, 2027 Light 4 C Warm Completed 3 nights",
+    "Feb 24, 2027 Light 1 A Dark Completed 3 nights",
+    "Feb 20, 2027 Light 3 D Blue Completed 4 nights",
+    "Feb 15, 2027 Light 2 B Dim Completed 4 nights",
+    "Feb 10, 2027 Light 1 A Dark Spoiled",
+  ]
+}
+
+test "someone who had finished keeps their place, and repeats the earliest condition first" {
+  tab = open_with(completed_on([5, 10, 15, 20]), "/volunteers/V-1")
+  for day in ["Feb 15", "Feb 5"] { spoil(tab, day) }
+  tab.visit("/studies/1")
+  expect texts(tab, ".stats dd") == ["1 of 8", "2 of 32", "0", "2"]
+  expect tab.count(css(".order:first-child .pip.done")) == 2
+  expect tab.count(css(".pip.done:nth-child(even)")) == 2
+
+  tab.visit("/volunteers/V-1")
+  expect tab.is_visible("Night 1 of 4: Dark")
+  complete(tab, "2027-02-24")
+  expect tab.is_visible("Night 3 of 4: Blue")
+  complete(tab, "2027-02-28")
+  expect light_steps(tab) == [
+    "A Dark 1 spoiled Done Feb 24",
+    "B Dim Done Feb 10",
+    "D Blue 1 spoiled Done Feb 28",
+    "C Warm Done Feb 20",
+  ]
+}
+
+test "a dropout's earlier night can be marked as spoiled" {
+  var roster = completed_on([10, 15])
+  roster.drop_out(enrollment_id(light, 1), march(1))
+  tab = open_with(roster, "/volunteers/V-1")
+  spoil(tab, "Feb 10")
+  expect light_steps(tab) == ["A Dark 1 spoiled", "B Dim Done Feb 15", "D Blue", "C Warm"]
+  expect tab.is_visible("Dropped out")
+}
+
+test "the form for spoiling says when a booking would get another condition" {
+  var roster = completed_on([10, 15, 20])
+  roster.book(enrollment_id(light, 1), march(5), march(1))
+  tab = open_with(roster, "/volunteers/V-1")
+  choose(tab, "More for Light", "Mark Feb 15 as spoiled")
+  expect texts(tab, "dialog .alert") == ["This changes the booking for Fri, Mar 5 to night 2: Dim."]
+  tab.click(css("dialog button", text: "Mark as spoiled"))
+  expect light_steps(tab)[1] == "B Dim 1 spoiled Booked Mar 5"
+
+  // Dim comes before Blue, so the booking stays as it is.
+  choose(tab, "More for Light", "Mark Feb 20 as spoiled")
+  expect texts(tab, "dialog .alert").is_empty()
+}
+
+test "an earlier night isn't marked as spoiled until a booking that has passed is settled" {
+  var roster = completed_on([10, 15, 20])
+  roster.book(enrollment_id(light, 1), february(28), february(25))
+  tab = open_with(roster, "/volunteers/V-1")
+  spoil(tab, "Feb 15")
+  expect texts(tab, "dialog .alert") == ["First say what came of the night booked for Sun, Feb 28."]
+  expect saved_roster(tab) == roster
 }

@@ -43,7 +43,10 @@ view Seat(member: Member, study: Study) {
     </span>
     <span class="pips">
       for step, condition in study.sequence(member.enrollment.order) key step {
-        <span class="pip condition-{condition}" class.done={step < @completed}></span>
+        <span
+          class="pip condition-{condition}"
+          class.done={member.enrollment.has_completed(step)}
+        ></span>
       }
     </span>
   </a>

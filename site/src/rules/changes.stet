@@ -92,6 +92,18 @@ pub spec fn may_move(roster: Roster, id: EnrollmentId, order: Size, today: Date)
     and roster.filled(id.study, order) < roster.filled(id.study, it.order)
 }
 
+// A step of the order has a night that still counts.
+pub spec fn is_complete(enrollment: Enrollment, step: Int) -> Bool {
+  any night in enrollment.nights { night.step == step and night.outcome == :completed }
+}
+
+// The step is the earliest in the order that isn't complete.
+pub spec fn is_next(enrollment: Enrollment, step: Int) -> Bool {
+  step >= 0
+    and not is_complete(enrollment, step)
+    and every earlier in 0..step { is_complete(enrollment, earlier) }
+}
+
 // A night can be recorded once its date has come, if the volunteer has one left to sleep, and has
 // none on record that's later in that study or on that date in another. It can't finish the study
 // ahead of a booking that has passed.
@@ -103,12 +115,12 @@ pub spec fn may_record(
   today: Date,
 ) -> Bool {
   it = roster.enrollments.get(id) else return false
-  left =
-    roster.studies[id.study].conditions.size - it.nights.count(night => night.outcome == :completed)
+  steps = roster.studies[id.study].conditions.size
+  is_last = every step in 0..steps { is_complete(it, step) or is_next(it, step) }
   not it.has_dropped_out
     and date <= today
-    and left > 0
-    and (if left == 1 and outcome == :completed and it.booking is some(booked) {
+    and (any step in 0..steps { not is_complete(it, step) })
+    and (if is_last and outcome == :completed and it.booking is some(booked) {
       not date < booked < today
     })
     and it.nights.all(night => night.date < date)
@@ -117,12 +129,11 @@ pub spec fn may_record(
     }
 }
 
-// Only the latest completed night can be marked as spoiled.
+// Any completed night can be marked as spoiled.
 pub spec fn may_spoil(roster: Roster, id: EnrollmentId, date: Date, today: Date) -> Bool {
   roster.enrollments.get(id) is some(it)
     and is_settled(it, today)
     and it.nights.any(night => night.date == date and night.outcome == :completed)
-    and it.nights.all(night => night.date <= date or night.outcome == :spoiled)
 }
 
 // An enrollment can only go if it has no night that was, or may have been, slept.

@@ -47,7 +47,7 @@ pub fn nights_in(roster: Roster, id: EnrollmentId) -> List<LabNight> {
   claim if roster.enrollments.get(id) is some(it) and it.booking is some(date) {
     result.last() is some(last)
       and last.date == date
-      and last.step == it.completed_count()
+      and changes.is_next(it, last.step)
       and last.status == :booked
   }
 
@@ -68,7 +68,7 @@ pub fn nights_in(roster: Roster, id: EnrollmentId) -> List<LabNight> {
   })
 
   if enrollment.booking is some(date) {
-    step = enrollment.completed_count()
+    step = enrollment.next_step()
     nights.push(LabNight { id, date, step, condition: sequence[step], status: :booked })
   }
 
@@ -100,14 +100,14 @@ pub fn next_step(roster: Roster, id: EnrollmentId) -> NextStep? {
 
   // Only completed nights move a volunteer on, so a spoiled night's condition comes again.
   claim if result is some(next) {
-    next.step == roster.enrollments[id].nights.count(night => night.outcome == :completed)
+    changes.is_next(roster.enrollments[id], next.step)
       and next.condition == condition_of(roster, id, next.step)
       and next.name == roster.studies[id.study].conditions[next.condition]
   }
 
   enrollment = try roster.enrollments.get(id)
   study = roster.studies[id.study]
-  step = enrollment.completed_count()
+  step = enrollment.next_step()
   condition = try study.sequence(enrollment.order).get(step)
   NextStep { step, night_count: study.night_count(), condition, name: study.conditions[condition] }
 }

@@ -29,19 +29,18 @@ pub type Enrollment {
   // The nights are in date order, and any booking comes after them.
   claim every at in 1..@nights.size { @nights[at - 1].date < @nights[at].date }
   claim if @booking is some(booked) { @nights.all(night => night.date < booked) }
-  // The completed nights follow the order, with no step skipped and none counted twice.
+  // A step isn't slept again while it has a completed night, so it never has two.
   // allow(slow-guard): A volunteer sleeps only a handful of nights in a study.
-  claim every at, night in @nights {
-    if night.outcome == :completed {
-      night.step == @nights[..at].count(it => it.outcome == :completed)
+  claim every later, night in @nights {
+    every at in 0..later {
+      @nights[at].outcome == :spoiled or @nights[at].step != night.step
     }
   }
-  // Spoiled nights follow it too. None repeats a step that's complete, and none gets more than one
-  // step past the night before, which may have counted until it was marked as spoiled later.
+  // Nor is one skipped. The step before it has an earlier night, which may have counted until it
+  // was marked as spoiled later.
   // allow(slow-guard): As above.
-  claim every at, night in @nights {
-    night.step >= @nights[..at].count(it => it.outcome == :completed)
-      and night.step <= if at == 0 { 0 } else { @nights[at - 1].step + 1 }
+  claim every later, night in @nights {
+    night.step == 0 or any at in 0..later { @nights[at].step == night.step - 1 }
   }
   // An order is fixed once the first night has been slept.
   claim every method {
@@ -61,11 +60,31 @@ pub fn Enrollment.has_started(self) -> Bool {
 
 pub fn Enrollment.fills(self, order: Size) -> Bool { not @has_dropped_out and @order == order }
 
-// This is also the step that the next night is for.
 pub fn Enrollment.completed_count(self) -> Size {
   claim result == @nights.size - @nights.count(night => night.outcome == :spoiled)
 
   @nights.count(night => night.outcome == :completed)
+}
+
+pub fn Enrollment.has_completed(self, step: Int) -> Bool {
+  claim result == any night in @nights { night.step == step and night.outcome != :spoiled }
+
+  @nights.any(night => night.step == step and night.outcome == :completed)
+}
+
+// Returns the earliest step that has no completed night. That's past the order's last step once
+// the volunteer has finished.
+pub fn Enrollment.next_step(self) -> Size {
+  claim not @has_completed(result) and every step in 0..result { @has_completed(step) }
+
+  var step: Size = 0
+  while @has_completed(step) {
+    invariant every earlier in 0..step { @has_completed(earlier) }
+
+    step += 1
+  }
+
+  step
 }
 
 pub fn Enrollment.move_to(edit self, order: Size) {
@@ -92,48 +111,23 @@ pub fn Enrollment.come_back(edit self) { @has_dropped_out = false }
 // A booking for a later date stands, and is then for whichever condition comes next.
 pub fn Enrollment.record(edit self, date: Date, outcome: Outcome, note: Str) {
   proved require @nights.all(night => night.date < date)
-  claim @nights == old @nights + [Night { date, step: old @completed_count(), outcome, note }]
+  claim @nights == old @nights + [Night { date, step: old @next_step(), outcome, note }]
   claim if outcome == :spoiled { @completed_count() == old @completed_count() }
   claim if outcome == :completed { @completed_count() == old @completed_count() + 1 }
 
-  @nights.push(Night { date, step: @completed_count(), outcome, note })
+  @nights.push(Night { date, step: @next_step(), outcome, note })
   if @booking is some(booked) and booked <= date { @booking = none }
 }
 
-// Returns the position in `nights` of the one night that can still be marked as spoiled. Repeating
-// an earlier one would put the completed nights out of order.
-pub fn Enrollment.last_completed(self) -> Size? {
-  claim (result is none) == @nights.all(night => night.outcome == :spoiled)
-  claim if result is some(last) {
-    last < @nights.size and @nights[last].outcome == :completed and every at, night in @nights {
-      (if at < last { night.date < @nights[last].date })
-        and (if at > last {
-          night.date > @nights[last].date and night.outcome == :spoiled
-        })
-    }
-  }
-
-  prove every later in 0..@nights.size {
-    every at in 0..later { @nights[at].date < @nights[later].date }
-  }
-
-  @nights.find_last_where(night => night.outcome == :completed)
-}
-
-// A recording may only turn out to be unusable when it's scored, days later.
-pub fn Enrollment.spoil_last_completed(edit self, reason: Str) {
-  claim @completed_count() == max(old @completed_count() - 1, 0)
+// A recording may only turn out to be unusable when it's scored, days later. `at` is a position in
+// `nights`.
+pub fn Enrollment.spoil(edit self, at: Size, reason: Str) {
+  proved require at < @nights.size and @nights[at].outcome == :completed
+  claim @completed_count() == old @completed_count() - 1
   claim @nights.size == old @nights.size
-  claim every at, night in old @nights {
-    @nights[at].date == night.date and (night.outcome == :completed or @nights[at] == night)
+  claim every other, night in old @nights {
+    @nights[other] == if other == at { night.spoiled(reason) } else { night }
   }
 
-  claim if old @last_completed() is some(last) {
-    every at, night in old @nights {
-      @nights[at] == if at == last { night.spoiled(reason) } else { night }
-    }
-  }
-
-  at = @last_completed() else return
   @nights[at] = @nights[at].spoiled(reason)
 }

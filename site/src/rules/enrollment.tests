@@ -24,14 +24,16 @@ test "recording an earlier night leaves a later booking alone" {
   expect enrollment.booking == march(9)
 }
 
-test "completed nights are spoiled from the latest one back" {
+test "any completed night can be spoiled, and the earliest step without one comes next" {
   var enrollment = Enrollment(0)
-  enrollment.record(march(1), :completed, "")
-  enrollment.record(march(5), :completed, "")
-  enrollment.record(march(9), :spoiled, "Fever")
-  enrollment.spoil_last_completed("Lost file")
-  expect enrollment.nights.map(night => night.note) == ["", "Lost file", "Fever"]
-  expect enrollment.completed_count() == 1 and enrollment.last_completed() == 0
+  for day in [1, 5, 9] { enrollment.record(march(day), :completed, "") }
+  enrollment.record(march(13), :spoiled, "Fever")
+  enrollment.spoil(1, "Lost file")
+  expect enrollment.nights.map(night => night.note) == ["", "Lost file", "", "Fever"]
+  expect enrollment.completed_count() == 2 and enrollment.next_step() == 1
+  enrollment.record(march(17), :completed, "")
+  expect enrollment.nights.map(night => night.step) == [0, 1, 2, 3, 1]
+  expect enrollment.next_step() == 3
 }
 
 test "a dropout gives up their place and their booking" {

@@ -36,6 +36,37 @@ pub fn february(day: Int) -> Date { march(day - 28) }
 pub const light = StudyId(1)
 pub const noise = StudyId(2)
 
+fn light_and_noise(volunteers: Int = 1) -> Roster {
+  var roster = roster_with(volunteers: volunteers)
+  _ = roster.add_study(Study {
+    title: "Light",
+    conditions: ["Dark", "Dim", "Warm", "Blue"],
+    rest: 2,
+    places_per_order: 2,
+  })
+
+  _ = roster.add_study(Study {
+    title: "Noise",
+    conditions: ["Quiet", "Traffic"],
+    rest: 5,
+    places_per_order: 1,
+  })
+
+  roster
+}
+
+// Returns a center that has only V-1, who's in the first orders of Light and of Noise, which are
+// described below. They've completed these days of February in Light.
+pub fn completed_on(days: [Int]) -> Roster {
+  var roster = light_and_noise()
+  for study in [light, noise] { _ = roster.enroll(enrollment_id(study, 1), 0) }
+  for day in days {
+    roster.record(enrollment_id(light, 1), february(day), :completed, "", march(1))
+  }
+
+  roster
+}
+
 // Returns a small center, as it stands on Monday, March 1, which is the date in a page test.
 //
 // Light has the orders ABDC, BCAD, CDBA and DACB, with two places each and two nights of rest.
@@ -51,21 +82,7 @@ pub const noise = StudyId(2)
 //
 // V-7 hasn't joined anything.
 pub fn center() -> Roster {
-  var roster = roster_with(volunteers: 7)
-  _ = roster.add_study(Study {
-    title: "Light",
-    conditions: ["Dark", "Dim", "Warm", "Blue"],
-    rest: 2,
-    places_per_order: 2,
-  })
-
-  _ = roster.add_study(Study {
-    title: "Noise",
-    conditions: ["Quiet", "Traffic"],
-    rest: 5,
-    places_per_order: 1,
-  })
-
+  var roster = light_and_noise(volunteers: 7)
   for number in 1..=5 { _ = roster.enroll(enrollment_id(light, number), 0) }
   for number in [1, 6] { _ = roster.enroll(enrollment_id(noise, number), 0) }
 

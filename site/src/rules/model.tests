@@ -2,6 +2,7 @@
 // code with the rules: it counts days as numbers, and keeps everything in flat lists.
 import json
 import random
+import ./diary
 import ./helpers { code_of, enrollment_id, march, roster_with, study_of }
 import ./rest
 import ./roster { EnrollmentId, Roster }
@@ -77,10 +78,14 @@ fn Model.counts(self, who: Int) -> List<Int> {
 
 fn Model.nights(self, who: Int) -> List<Slept> { @slept.filter(it => it.who == who) }
 
-fn Model.good_nights(self, who: Int) -> Int { @nights(who).count(it => it.is_good) }
+// Returns the steps of the order that have no good night.
+fn Model.steps_left(self, who: Int) -> List<Int> {
+  good = @nights(who).filter(it => it.is_good).map(it => it.step)
+  List.filled_by(@plan(who).nights, step => step).filter(step => not good.has(step))
+}
 
 fn Model.is_finished(self, who: Int) -> Bool {
-  @places[who].order is not none and @good_nights(who) == @plan(who).nights
+  @places[who].order is not none and @steps_left(who).is_empty()
 }
 
 fn Model.is_overdue(self, who: Int) -> Bool { (@places[who].booked else @today) < @today }
@@ -168,14 +173,15 @@ fn Model.apply(edit self, who: Int, change: Change, note: Text) -> Bool {
       day = @today - ago
       if ago < 0 or not @can_sleep(who, day) { return false }
       if @slept.any(it => @volunteer(it.who) == volunteer and it.day == day) { return false }
-      is_last = is_good and @good_nights(who) == @plan(who).nights - 1
+      is_last = is_good and @steps_left(who).size == 1
       if is_last and @is_overdue(who) and (place.booked else day) > day { return false }
-      @slept.push(Slept { who, day, step: @good_nights(who), is_good, note })
+      @slept.push(Slept { who, day, step: @steps_left(who)[0], is_good, note })
       if @is_finished(who) or (place.booked else day) <= day { @places[who].booked = none }
     }
     :spoil(nights_back) => {
-      at = @slept.find_last_where(it => it.who == who and it.is_good) else return false
-      if @slept[at].day != @day_to_spoil(who, nights_back) or @is_overdue(who) { return false }
+      day = @day_to_spoil(who, nights_back)
+      at = @slept.find_where(it => it.who == who and it.day == day) else return false
+      if not @slept[at].is_good or @is_overdue(who) { return false }
       @slept[at] = Slept { ..@slept[at], is_good: false, note: "{@slept[at].note}; {note}" }
     }
     :add_volunteer | :set_note => {
@@ -302,6 +308,9 @@ fn expect_same_answers(roster: Roster, model: Model, who: Int) {
   expect roster.fill_counts(id.study).map(it => Int(it)) == model.counts(who)
   expect roster.emptier_orders(id, today).map(it => Int(it)) == model.better_orders(who)
   expect roster.is_finished(id) == model.is_finished(who)
+  if model.places[who].order is not none {
+    expect diary.next_step(roster, id).map(it => Int(it.step)) == model.steps_left(who).first()
+  }
 }
 
 fn start(volunteers: Int, plans: [Plan]) -> (Roster, Model) {
@@ -347,7 +356,7 @@ fn likely_change(model: Model, who: Int, edit dice: random.Rng) -> Change {
   if model.better_orders(who).last() is some(order) { return :move(u8(order)) }
   match dice.below(8) {
     0 | 1 => :drop_out
-    2 => :spoil(0)
+    2 => :spoil(pick % 3)
     3 => :revise_study(Plan { ..any_plan(edit dice), nights: plan.nights })
     else => {
       booked = model.places[who].booked else return :book(dice.below(7))
@@ -386,6 +395,9 @@ fn describe(model: Model, who: Int, change: Change) -> Str {
     :book(_) => "book"
     :cancel => "cancel"
     :record(_, _) => "record"
+    :spoil(back)
+      if model.nights(who).any(it => it.is_good and it.day > model.day_to_spoil(who, back)) =>
+        "spoil an earlier night"
     :spoil(_) => if model.is_finished(who) { "spoil a last night" } else { "spoil" }
     :add_volunteer => "add a volunteer"
     :set_note => "set a note"
@@ -429,9 +441,23 @@ test "long histories have each kind of change, both allowed and refused" {
   }
 
   kinds: List<Text> = [
-    "enroll", "enroll with no order empty", "rejoin", "move", "move with no order empty",
-    "drop out", "book", "cancel", "record", "spoil", "spoil a last night", "add a volunteer",
-    "set a note", "remove a volunteer", "edit a study", "remove a study",
+    "enroll",
+    "enroll with no order empty",
+    "rejoin",
+    "move",
+    "move with no order empty",
+    "drop out",
+    "book",
+    "cancel",
+    "record",
+    "spoil",
+    "spoil a last night",
+    "spoil an earlier night",
+    "add a volunteer",
+    "set a note",
+    "remove a volunteer",
+    "edit a study",
+    "remove a study",
   ]
   expect kinds.filter(kind => not tried.has((kind, true)) or not tried.has((kind, false))) == []
 

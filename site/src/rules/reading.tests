@@ -71,9 +71,10 @@ type Try = (Int, Outcome)
 // Adds every list of nights that recording and spoiling can lead to.
 fn add_histories(edit found: Set<List<Try>>, enrollment: Enrollment) {
   found.add(enrollment.nights.map(night => (Int(night.step), night.outcome)))
-  if enrollment.completed_count() > 0 {
+  for at, night in enrollment.nights {
+    if night.outcome == :spoiled { continue }
     var spoiled = copy enrollment
-    spoiled.spoil_last_completed("")
+    spoiled.spoil(at, "")
     add_histories(edit found, spoiled)
   }
 
@@ -109,4 +110,17 @@ test "a list of nights is read exactly when it could have come about" {
 
   // Two nights were completed, and then both were marked as spoiled.
   expect readable.has([(0, Outcome.spoiled), (1, Outcome.spoiled)])
+}
+
+// This was saved when nights could only be marked as spoiled from the latest one back.
+const earlier_roster: [u8] = embed "golden/first_layout.json"
+
+test "a register that an earlier version saved reads as it did" {
+  var roster = center()
+  id = enrollment_id(light, 2)
+  roster.spoil(id, february(13), "Lost file", march(1))
+  roster.spoil(id, february(9), "", march(1))
+  roster.record(id, february(20), :completed, "", march(1))
+  expect json.try_decode<Roster>(earlier_roster.utf8_lossy()) == roster
+  expect roster.enrollments[id].next_step() == 3
 }

@@ -1,5 +1,6 @@
 // Works out which dates a volunteer may sleep at the lab, given every study that they've joined.
 import time { Date }
+import ./changes
 import ./roster { EnrollmentId, Refusal, Roster }
 import ./study { Rest, StudyId }
 
@@ -62,7 +63,9 @@ pub fn clash(roster: Roster, id: EnrollmentId, date: Date) -> Clash? {
 pub spec fn can_book(roster: Roster, id: EnrollmentId, today: Date) -> Bool {
   roster.enrollments.get(id) is some(enrollment)
     and not enrollment.has_dropped_out
-    and enrollment.completed_count() < roster.studies[id.study].conditions.size
+    and (any step in 0..roster.studies[id.study].conditions.size {
+      not changes.is_complete(enrollment, step)
+    })
     and (if enrollment.booking is some(booked) { booked >= today })
 }
 

@@ -44,8 +44,7 @@ pub type Roster {
     @volunteers.has(id.code)
       and @studies.get(id.study) is some(study)
       and enrollment.order < study.order_count()
-      and enrollment.completed_count() <= study.night_count()
-      and (enrollment.booking is none or enrollment.completed_count() < study.night_count())
+      and (enrollment.booking is none or enrollment.next_step() < study.night_count())
       and enrollment.nights.all(night => night.step < study.night_count())
   }
   // No order has more volunteers than places.
@@ -66,7 +65,8 @@ pub type Roster {
     }
   }
   // A volunteer's order is fixed once their first night is done, and so are the conditions that it
-  // stands for. Nor is a night ever forgotten, since later nights have to keep their distance.
+  // stands for. Nor is a night ever given another condition, or forgotten, since later nights have
+  // to keep their distance.
   claim every method {
     every id, before in old @enrollments {
       if before.has_started() {
@@ -74,7 +74,9 @@ pub type Roster {
           and after.order == before.order
           and @studies[id.study].conditions == old @studies[id.study].conditions
           and after.nights.size >= before.nights.size
-          and every at, night in before.nights { after.nights[at].date == night.date }
+          and every at, night in before.nights {
+            after.nights[at].date == night.date and after.nights[at].step == night.step
+          }
       }
     }
   }
@@ -410,10 +412,10 @@ pub fn Roster.is_finished(self, id: EnrollmentId) -> Bool {
   // It takes a completed night for each condition, however many were spoiled.
   claim result
     == (@enrollments.get(id) is some(it)
-      and it.nights.count(night => night.outcome != :spoiled) == @studies[id.study].conditions.size)
+      and every step in 0..@studies[id.study].conditions.size { changes.is_complete(it, step) })
 
   enrollment = @enrollments.get(id) else return false
-  enrollment.completed_count() == @studies[id.study].night_count()
+  enrollment.next_step() >= @studies[id.study].night_count()
 }
 
 // Books the volunteer's next night in a study, in place of any booking that they have there.
@@ -461,7 +463,7 @@ pub fn Roster.record(
   claim if succeeds {
     @enrollments[id].nights
       == old @enrollments[id].nights
-        + [Night { date, step: old @enrollments[id].completed_count(), outcome, note }]
+        + [Night { date, step: old @enrollments[id].next_step(), outcome, note }]
   }
 
   // It settles a booking for that date or an earlier one. A later one stands, if a night is left.
@@ -490,16 +492,18 @@ pub fn Roster.record(
   edit enrollment = @enrollments[id]
 
   // Finishing cancels a later booking, which may have been slept if it has passed.
-  is_last = outcome == :completed and enrollment.completed_count() + 1 == night_count
+  next = enrollment.next_step()
+  is_last = outcome == :completed
+    and every step in 0..night_count { step == next or enrollment.has_completed(step) }
   if is_last and enrollment.booking is some(booked) and booked > date {
     check_settled(enrollment, today)
   }
 
   enrollment.record(date, outcome, note)
-  if enrollment.completed_count() == night_count { enrollment.cancel_booking() }
+  if is_last { enrollment.cancel_booking() }
 }
 
-// `date` says which night is meant, so that asking twice doesn't spoil the one before it too.
+// Marks the completed night of `date` as spoiled, whatever has been slept since.
 pub fn Roster.spoil(edit self, id: EnrollmentId, date: Date, reason: Str, today: Date) {
   claim succeeds == changes.may_spoil(old self, id, date, today)
   claim changes.touches_only(old self, self, id)
@@ -518,10 +522,10 @@ pub fn Roster.spoil(edit self, id: EnrollmentId, date: Date, reason: Str, today:
   }
 
   enrollment = @enrollments.get(id) else fail Refusal.not_enrolled
-  at = enrollment.last_completed() else fail Refusal.not_found
-  if enrollment.nights[at].date != date { fail Refusal.not_found }
+  at = enrollment.nights.find_where(night => night.date == date) else fail Refusal.not_found
+  if enrollment.nights[at].outcome == :spoiled { fail Refusal.not_found }
 
-  // That night was slept under the next condition, and would be recorded under this one.
+  // That night was slept under the next condition, and could be recorded under this one.
   check_settled(enrollment, today)
-  @enrollments[id].spoil_last_completed(reason)
+  @enrollments[id].spoil(at, reason)
 }
