@@ -1,7 +1,7 @@
 import json
 import test_tabs { BrowserTab, css, open_tab }
-import ../browsing { choose, open_center, texts }
-import ../rules/helpers { center }
+import ../browsing { choose, open_center, open_with, saved_roster, texts }
+import ../rules/helpers { center, with_first_night_repeated }
 
 with test_tabs
 
@@ -22,6 +22,17 @@ test "a backup carries the whole register to another browser" {
   other.click("Restore")
   expect other.stored(:unsent, "register") == tab.stored(:unsent, "register")
   expect texts(other, ".bed b") == ["V-4"]
+}
+
+test "a backup with a night out of order restores to the same" {
+  tab = open_with(with_first_night_repeated(), "/nights")
+  choose(tab, "Backups", "Download a backup")
+  other = open_tab("/", browser: "laptop")
+  offer(other, tab.downloads()[0].text())
+  other.click("Restore")
+  expect saved_roster(other) == with_first_night_repeated()
+  other.visit("/nights")
+  expect texts(other, "tbody tr") == texts(tab, "tbody tr")
 }
 
 test "a file that isn't a backup, or that breaks a rule, isn't restored" {

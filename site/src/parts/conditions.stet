@@ -21,3 +21,9 @@ pub view Legend(study: Study) {
     }
   </ul>
 }
+
+pub view OutOfOrder() {
+  <span class="badge warning" data-tip="Slept after a condition that comes later in the order">
+    "Out of order"
+  </span>
+}

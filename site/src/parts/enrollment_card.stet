@@ -9,7 +9,7 @@ import ../rules/enrollment { Enrollment }
 import ../rules/roster { EnrollmentId }
 import ../rules/study { Study }
 import ../wording
-import ./conditions { Letter, Sequence }
+import ./conditions { Letter, OutOfOrder, Sequence }
 import ./night_forms { NightForm, SpoilForm }
 
 pub view EnrollmentCard(id: EnrollmentId) {
@@ -52,6 +52,7 @@ view StepState(nights: List<LabNight>, is_next: Bool) {
 
   if @spoiled > 0 { <span class="badge danger">"{@spoiled} spoiled"</span> }
   if nights.first_where(night => night.status == :completed) is some(night) {
+    if night.is_out_of_order { <OutOfOrder/> }
     <span class="done"><Icon name={icons.check}/>"Done {wording.month_and_day(night.date)}"</span>
   } else if nights.first_where(night => night.status == :booked) is some(night) {
     <b>"Booked {wording.month_and_day(night.date)}"</b>

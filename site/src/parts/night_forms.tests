@@ -156,7 +156,7 @@ test "only the night that was spoiled is repeated" {
   expect last_toast(tab) == "V-1 has finished Light."
   expect texts(tab, "tbody tr") == [
     "Feb 28, 2027 Light 4 C Warm Completed 3 nights",
-    "Feb 24, 2027 Light 1 A Dark Completed 3 nights",
+    "Feb 24, 2027 Light 1 A Dark Completed Out of order 3 nights",
     "Feb 20, 2027 Light 3 D Blue Completed 4 nights",
     "Feb 15, 2027 Light 2 B Dim Completed 4 nights",
     "Feb 10, 2027 Light 1 A Dark Spoiled",
@@ -177,9 +177,9 @@ test "someone who had finished keeps their place, and repeats the earliest condi
   expect tab.is_visible("Night 3 of 4: Blue")
   complete(tab, "2027-02-28")
   expect light_steps(tab) == [
-    "A Dark 1 spoiled Done Feb 24",
+    "A Dark 1 spoiled Out of order Done Feb 24",
     "B Dim Done Feb 10",
-    "D Blue 1 spoiled Done Feb 28",
+    "D Blue 1 spoiled Out of order Done Feb 28",
     "C Warm Done Feb 20",
   ]
 }

@@ -3,7 +3,7 @@ import locale
 import extra/data_table
 import ../rules/diary { Status }
 import ../rules/night_log { Row }
-import ./conditions { Letter }
+import ./conditions { Letter, OutOfOrder }
 
 table tone(status: Status) -> Literal {
   :booked    => "primary"
@@ -34,7 +34,10 @@ pub view NightCell(row: Row, field: Text) {
     "condition" => <span class="lettered">
       <Letter condition={row.condition_index}/>" {row.condition}"
     </span>
-    "status" => <span class="status {tone(row.status)}">{row.status.label}</span>
+    "status" => <span>
+      <span class="status {tone(row.status)}">{row.status.label}</span>
+      if row.is_out_of_order { " " <OutOfOrder/> }
+    </span>
     "rest_before" => if row.rest_before is some(nights) { {nights.with_noun("night", "nights")} }
     else => "{row.note}"
   }

@@ -20,6 +20,7 @@ pub data LabNight {
   condition: Size,
   status: Status,
   note: Text = "",
+  is_out_of_order: Bool = false,
 }
 
 spec fn condition_of(roster: Roster, id: EnrollmentId, step: Size) -> Size {
@@ -51,6 +52,15 @@ pub fn nights_in(roster: Roster, id: EnrollmentId) -> List<LabNight> {
       and last.status == :booked
   }
 
+  // A night is out of order exactly when it counts, and so does one with an earlier date and a
+  // later place in the order.
+  claim every night in result {
+    night.is_out_of_order
+      == (night.status == :completed and any other in roster.enrollments[id].nights {
+        other.outcome == :completed and other.date < night.date and other.step > night.step
+      })
+  }
+
   // Each night has the condition that the volunteer's own order gives it.
   claim every night in result {
     night.id == id and night.condition == condition_of(roster, id, night.step)
@@ -58,13 +68,17 @@ pub fn nights_in(roster: Roster, id: EnrollmentId) -> List<LabNight> {
 
   enrollment = roster.enrollments.get(id) else return []
   sequence = roster.studies[id.study].sequence(enrollment.order)
-  var nights = enrollment.nights.map(night => LabNight {
-    id,
-    date: night.date,
-    step: night.step,
-    condition: sequence[night.step],
-    status: if night.outcome == :completed { :completed } else { :spoiled },
-    note: night.note,
+  var nights = List.filled_by(enrollment.nights.size, at => {
+    night = enrollment.nights[at]
+    LabNight {
+      id,
+      date: night.date,
+      step: night.step,
+      condition: sequence[night.step],
+      status: if night.outcome == :completed { :completed } else { :spoiled },
+      note: night.note,
+      is_out_of_order: enrollment.is_out_of_order(at),
+    }
   })
 
   if enrollment.booking is some(date) {

@@ -87,6 +87,16 @@ pub fn Enrollment.next_step(self) -> Size {
   step
 }
 
+// Says whether a completed night was slept after one that still counts, and whose condition comes
+// later in the order. `at` is a position in `nights`.
+pub fn Enrollment.is_out_of_order(self, at: Size) -> Bool {
+  require at < @nights.size
+
+  night = @nights[at]
+  night.outcome == :completed
+    and @nights[..at].any(earlier => earlier.outcome == :completed and earlier.step > night.step)
+}
+
 pub fn Enrollment.move_to(edit self, order: Size) {
   proved require not @has_started()
 

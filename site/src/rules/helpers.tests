@@ -67,6 +67,15 @@ pub fn completed_on(days: [Int]) -> Roster {
   roster
 }
 
+// The same V-1 has finished Light, and had to repeat its first condition on February 24.
+pub fn with_first_night_repeated() -> Roster {
+  var roster = completed_on([10, 15, 20])
+  id = enrollment_id(light, 1)
+  roster.spoil(id, february(10), "", march(1))
+  for day in [24, 28] { roster.record(id, february(day), :completed, "", march(1)) }
+  roster
+}
+
 // Returns a small center, as it stands on Monday, March 1, which is the date in a page test.
 //
 // Light has the orders ABDC, BCAD, CDBA and DACB, with two places each and two nights of rest.

@@ -88,6 +88,13 @@ fn Model.is_finished(self, who: Int) -> Bool {
   @places[who].order is not none and @steps_left(who).is_empty()
 }
 
+fn Model.days_out_of_order(self, who: Int) -> List<Int> {
+  good = @nights(who).filter(it => it.is_good)
+  good
+    .filter(night => good.any(it => it.day < night.day and it.step > night.step))
+    .map(it => it.day)
+}
+
 fn Model.is_overdue(self, who: Int) -> Bool { (@places[who].booked else @today) < @today }
 
 fn Model.is_rested(self, who: Int, day: Int) -> Bool {
@@ -308,6 +315,8 @@ fn expect_same_answers(roster: Roster, model: Model, who: Int) {
   expect roster.fill_counts(id.study).map(it => Int(it)) == model.counts(who)
   expect roster.emptier_orders(id, today).map(it => Int(it)) == model.better_orders(who)
   expect roster.is_finished(id) == model.is_finished(who)
+  expect diary.nights_in(roster, id).filter(it => it.is_out_of_order).map(it => it.date)
+    == model.days_out_of_order(who).map(day => march(day))
   if model.places[who].order is not none {
     expect diary.next_step(roster, id).map(it => Int(it.step)) == model.steps_left(who).first()
   }

@@ -21,6 +21,7 @@ pub data Row {
   rest_before: Int?,
   has_dropped_out: Bool,
   note: Text,
+  is_out_of_order: Bool,
 }
 
 pub Row is fields.Fields
@@ -50,6 +51,7 @@ fn row_for(roster: Roster, night: LabNight, previous: Date?) -> Row {
     rest_before: previous.map(date => max(time.days_between(date, night.date) - 1, 0)),
     has_dropped_out: enrollment.has_dropped_out,
     note: night.note,
+    is_out_of_order: night.is_out_of_order,
   }
 }
 
@@ -57,13 +59,13 @@ pub fn to_csv(rows: [Row]) -> Text {
   var sheet = csv.Writer.for_people(',')
   sheet.write_row([
     "date", "volunteer", "study", "order", "night", "condition", "status", "rest_before",
-    "dropped_out", "note",
+    "dropped_out", "note", "out_of_order",
   ])
   for row in rows {
     rest_before = if row.rest_before is some(nights) { "{nights}" } else { "" }
     sheet.write_row([
       "{row.date}", row.code, row.study, "{row.order}", "{row.night}", row.condition,
-      row.status.name, rest_before, "{row.has_dropped_out}", row.note,
+      row.status.name, rest_before, "{row.has_dropped_out}", row.note, "{row.is_out_of_order}",
     ])
   }
 
