@@ -1,10 +1,12 @@
 // The rules are proved for whatever they're given, so these tests check that the page gives them
 // today's date, and what was typed.
 import test_tabs { BrowserTab, css, wait }
+import time { Date }
 import ./browsing {
   choose, last_toast, open_before_midnight, open_center, open_with, saved_roster, texts,
 }
-import ./rules/helpers { center, enrollment_id, february, light, march, noise }
+import ./rules/helpers { center, completed_on, enrollment_id, february, light, march, noise }
+import ./rules/rest
 import ./rules/roster { Roster }
 
 with test_tabs
@@ -149,4 +151,54 @@ test "a night can be recorded as soon as its date has come" {
   tab.type("Evening of", "2027-03-02")
   tab.click("Record night")
   expect last_toast(tab) == "V-5's night of Mar 2 is recorded as completed."
+}
+
+fn open_booked_tonight() -> BrowserTab {
+  var roster = completed_on([])
+  roster.book(enrollment_id(light, 1), march(1), march(1))
+  open_with(roster, "/volunteers/V-1")
+}
+
+fn drop_out_of_light(tab: BrowserTab) {
+  choose(tab, "More for Light", "Drop out")
+  tab.click(css("dialog button", text: "Drop out"))
+}
+
+fn earliest_in_noise(tab: BrowserTab) -> Date? {
+  rest.earliest(saved_roster(tab), enrollment_id(noise, 1), march(1))
+}
+
+test "someone who walks out tonight keeps that night's rest" {
+  tab = open_booked_tonight()
+  drop_out_of_light(tab)
+  expect earliest_in_noise(tab) == march(7)
+  expect tab.is_visible("Has tonight begun for V-1 in Light?")
+  tab.click("It has begun")
+  expect last_toast(tab) == "Nothing was changed. Record tonight for V-1 in Light first."
+  expect earliest_in_noise(tab) == march(7) and tab.is_disabled("Undo")
+
+  tab.click("Spoiled: V-1 on Mar 1")
+  tab.click("Record night")
+  drop_out_of_light(tab)
+  expect last_toast(tab) == "V-1 dropped out of Light, and their place is open again."
+  expect tab.is_visible("Book Sun, Mar 7, the earliest for V-1 in Noise")
+}
+
+test "someone who drops out before tonight has begun needs no rest" {
+  tab = open_booked_tonight()
+  drop_out_of_light(tab)
+  tab.click("It hasn't begun")
+  expect tab.is_visible("Dropped out") and earliest_in_noise(tab) == march(1)
+}
+
+test "tonight's booking is moved only if it hasn't begun" {
+  tab = open_booked_tonight()
+  tab.click("Book Tue, Mar 2")
+  expect earliest_in_noise(tab) == march(7)
+  tab.click("It has begun")
+  expect texts(tab, ".steps b")[0] == "Booked Mar 1"
+  choose(tab, "Book Tue, Mar 2", "It hasn't begun")
+  expect texts(tab, ".steps b")[0] == "Booked Mar 2"
+  tab.click("Book Wed, Mar 3")
+  expect texts(tab, ".steps b")[0] == "Booked Mar 3"
 }
