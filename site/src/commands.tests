@@ -202,3 +202,36 @@ test "tonight's booking is moved only if it hasn't begun" {
   tab.click("Book Wed, Mar 3")
   expect texts(tab, ".steps b")[0] == "Booked Mar 3"
 }
+
+// The changes that would discard V-1's booking in Light, or give it another condition. `accept`
+// answers their dialog. With `done`, V-1 has completed that many nights.
+table Upset        | done: Int | address: Str      | clicks: Str                                | accept: Str {
+  drop_out         | 1         | "/volunteers/V-1" | "More for Light/Drop out"                  | "Drop out"
+  rebook           | 1         | "/volunteers/V-1" | "Book Fri, Mar 5"                          | ""
+  remove_volunteer | 0         | "/volunteers/V-1" | "More for this volunteer/Remove volunteer" | "Remove"
+  remove_study     | 0         | "/studies/1"      | "More for this study/Remove study"         | "Remove"
+  spoil            | 2         | "/volunteers/V-1" | "More for Light/Mark Feb 10 as spoiled"    | "Mark as spoiled"
+  record           | 1         | "/volunteers/V-1" | "More for Light/Record a night"            | "Record night"
+  finish           | 3         | "/volunteers/V-1" | "More for Light/Record a night"            | "Record night"
+}
+
+type Booked = for_tomorrow | not_begun | begun
+
+test "a change upsets tonight's booking only after the answer that it hasn't begun" {
+  set_time_limit(120s)
+  (change, booked) = (Upset.all[each(0..Upset.all.size)], Booked.all[each(0..Booked.all.size)])
+  var roster = completed_on([10, 15, 20][..change.done])
+  roster.book(enrollment_id(light, 1), march(if booked == :for_tomorrow { 2 } else { 1 }), march(1))
+  tab = open_with(roster, change.address)
+  for target in change.clicks.split('/') { tab.click(target) }
+  if change is :record | :finish { tab.type("Evening of", "2027-02-24") }
+  if change.accept != "" { tab.click(css("dialog button", text: change.accept)) }
+
+  if booked != :for_tomorrow {
+    expect saved_roster(tab) == roster
+    tab.click(if booked == :begun { "It has begun" } else { "It hasn't begun" })
+  }
+
+  expect (saved_roster(tab) == roster) == (booked == :begun)
+  expect tab.screen().contains("Record tonight for V-1 in Light first.") == (booked == :begun)
+}

@@ -6,6 +6,7 @@ import time { Date }
 import extra/undo
 import ./rules/example
 import ./rules/roster { Refusal, Roster }
+import ./rules/tonight
 import ./rules/volunteer
 
 pub data Saved { roster: Roster, is_example: Bool = false }
@@ -76,7 +77,7 @@ pub fn change<R: Owned>(news: Str, make_change: pure fn(edit Roster, Date) -> R 
   date = copy @today
   (before, answer) = @store.change(newest => {
     before = copy newest
-    (before, make_change(edit newest.roster, date))
+    (before, tonight.apply(edit newest.roster, date, [], make_change))
   })
 
   remember(before, news)
