@@ -11,9 +11,37 @@ pub fn complain(refusal: Refusal) {
   toasts.show(wording.explain(register.roster, refusal), kind: :error)
 }
 
+// Makes a change, after asking about each booking for tonight that it would upset. It's tried
+// afresh after each answer, since another tab may have saved meanwhile, or the date may have
+// turned.
+fn change_after_asking(news: Str, make_change: pure fn(edit Roster, Date) fails Refusal)
+    fails Refusal {
+  var not_begun = List<EnrollmentId>()
+  loop {
+    register.change(news, make_change, not_begun: not_begun) catch :may_have_begun(id) {
+      if not await is_still_to_come(id) { fail Refusal.may_have_begun(id) }
+      not_begun.push(id)
+      continue
+    }
+
+    return
+  }
+}
+
+// Escape counts as "It has begun", which changes nothing.
+fn is_still_to_come(id: EnrollmentId) -> Bool {
+  await dialog.confirm(
+    "Has tonight begun for {id.code} in {wording.title_of(register.roster, id.study)}?",
+    detail: "This would discard tonight's booking, or give it another condition. A night that has begun has to be recorded first, even if they left early.",
+    accept: "It hasn't begun",
+    decline: "It has begun",
+    is_destructive: true,
+  )
+}
+
 // Makes a change, and says `done` if that worked or why not if it didn't.
 pub fn attempt(done: Str, make_change: pure fn(edit Roster, Date) fails Refusal) -> ignorable Bool {
-  register.change(done, make_change) catch refusal {
+  await change_after_asking(done, make_change) catch refusal {
     complain(refusal)
     return false
   }
@@ -36,8 +64,10 @@ pub fn enroll(id: EnrollmentId, is_new: Bool = false) {
   toasts.show("{id.code} has order {order + 1} in {title}.", kind: :success)
 }
 
-pub fn move(id: EnrollmentId, order: Size) {
-  attempt("{id.code} moved to order {order + 1}.", (it, today) => it.move(id, order, today))
+pub action move(id: EnrollmentId, order: Size) {
+  skip if running
+
+  await attempt("{id.code} moved to order {order + 1}.", (it, today) => it.move(id, order, today))
 }
 
 pub fn join(id: EnrollmentId) {
@@ -55,39 +85,50 @@ pub action drop_out(id: EnrollmentId) {
     return
   }
 
-  attempt(
+  await attempt(
     "{id.code} dropped out of {title}, and their place is open again.",
     (it, today) => it.drop_out(id, today),
   )
 }
 
-pub fn book(id: EnrollmentId, date: Date) {
-  attempt(
+pub action book(id: EnrollmentId, date: Date) {
+  skip if running
+
+  await attempt(
     "{id.code} is booked for {wording.short_date(date)}.",
     (it, today) => it.book(id, date, today),
   )
 }
 
+// Canceling says that the night didn't happen, so there's nothing to ask.
 pub fn cancel_booking(id: EnrollmentId) {
-  attempt("{id.code}'s booking was canceled.", (it, _) => it.cancel_booking(id))
+  done = "{id.code}'s booking was canceled."
+  register.change(done, (it, _) => it.cancel_booking(id), not_begun: [id]) catch refusal {
+    complain(refusal)
+    return
+  }
+
+  toasts.show(done, kind: :success)
 }
 
 // A refusal is left to the caller, which may have a form to show it in.
 pub fn record(id: EnrollmentId, date: Date, outcome: Outcome, note: Text) {
   news = "{id.code}'s night of {wording.month_and_day(date)} is recorded as {outcome.name}."
-  register.change(news, (it, today) => it.record(id, date, outcome, note, today))
+  await change_after_asking(news, (it, today) => it.record(id, date, outcome, note, today))
   finish = "{id.code} has finished {wording.title_of(register.roster, id.study)}."
   toasts.show(if register.roster.is_finished(id) { finish } else { news }, kind: :success)
 }
 
-pub fn complete(id: EnrollmentId, date: Date) {
-  record(id, date, :completed, "") catch refusal { complain(refusal) }
+pub action complete(id: EnrollmentId, date: Date) {
+  skip if running
+
+  await record(id, date, :completed, "") catch refusal { complain(refusal) }
 }
 
 // A refusal is left to the caller's form.
 pub fn spoil(id: EnrollmentId, date: Date, reason: Text) {
   done = "{id.code}'s night of {wording.month_and_day(date)} is now marked as spoiled."
-  register.change(done, (it, today) => it.spoil(id, date, reason, today))
+  await change_after_asking(done, (it, today) => it.spoil(id, date, reason, today))
   toasts.show(done, kind: :success)
 }
 

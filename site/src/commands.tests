@@ -1,11 +1,13 @@
 // The rules are proved for whatever they're given, so these tests check that the page gives them
 // today's date, and what was typed.
-import test_tabs { BrowserTab, css, wait }
+import test_tabs { BrowserTab, css, open_tab, wait }
 import time { Date }
 import ./browsing {
   choose, last_toast, open_before_midnight, open_center, open_with, saved_roster, texts,
 }
-import ./rules/helpers { center, completed_on, enrollment_id, february, light, march, noise }
+import ./rules/helpers {
+  center, completed_on, enrollment_id, february, light, march, noise, set_rest,
+}
 import ./rules/rest
 import ./rules/roster { Roster }
 
@@ -30,6 +32,7 @@ test "someone who's booked for tonight can still drop out" {
   tab = open_center("/volunteers/V-4")
   choose(tab, "More for Light", "Drop out")
   tab.click(css("dialog button", text: "Drop out"))
+  tab.click("It hasn't begun")
   expect last_toast(tab) == "V-4 dropped out of Light, and their place is open again."
 }
 
@@ -39,6 +42,7 @@ test "a study that's booked for tonight can still be removed" {
   tab = open_with(roster, "/studies/2")
   choose(tab, "More for this study", "Remove study")
   tab.click("Remove")
+  tab.click("It hasn't begun")
   expect last_toast(tab) == "Noise was removed."
 }
 
@@ -142,6 +146,7 @@ test "every change goes by the clock's date, whichever one the screen was drawn 
 
   for target in change.clicks.split('/') { tab.click(target) }
   if change.accept != "" { tab.click(css("dialog button", text: change.accept)) }
+  if not is_late and change is not :book | :move { tab.click("It hasn't begun") }
   expect (saved_roster(tab) == roster) == is_late
 }
 
@@ -234,4 +239,65 @@ test "a change upsets tonight's booking only after the answer that it hasn't beg
 
   expect (saved_roster(tab) == roster) == (booked == :begun)
   expect tab.screen().contains("Record tonight for V-1 in Light first.") == (booked == :begun)
+}
+
+test "a change that leaves tonight's booking as it is, or settles it, asks nothing" {
+  set_time_limit(120s)
+  var roster = completed_on([10, 15])
+  id = enrollment_id(light, 1)
+  roster.spoil(id, february(10), "", march(1))
+  roster.book(id, march(1), march(1))
+  tab = open_with(roster, "/volunteers/V-1")
+  match each("cancel", "record it", "spoil a later step", "record a spoiled night") {
+    "cancel" => tab.click("Didn't come: V-1 on Mar 1")
+    "record it" => tab.click("Completed: V-1 on Mar 1")
+    "spoil a later step" => {
+      choose(tab, "More for Light", "Mark Feb 15 as spoiled")
+      tab.click(css("dialog button", text: "Mark as spoiled"))
+    }
+    else => {
+      choose(tab, "More for Light", "Record a night")
+      tab.type("Evening of", "2027-02-24")
+      tab.type("Outcome", "spoiled")
+      tab.click("Record night")
+    }
+  }
+
+  expect saved_roster(tab) != roster and tab.count(css("dialog")) == 0
+}
+
+test "Escape isn't taken to mean that tonight hasn't begun, and the form behind it stays" {
+  var roster = completed_on([10])
+  roster.book(enrollment_id(light, 1), march(1), march(1))
+  tab = open_with(roster, "/volunteers/V-1")
+  choose(tab, "More for Light", "Mark Feb 10 as spoiled")
+  tab.type("What went wrong", "Lost file")
+  tab.click(css("dialog button", text: "Mark as spoiled"))
+  tab.press("escape")
+  expect saved_roster(tab) == roster and tab.value("What went wrong") == "Lost file"
+}
+
+test "an answer covers one volunteer, and not another whom a second tab books meanwhile" {
+  var roster = center()
+  roster.book(enrollment_id(noise, 6), march(1), february(20))
+  set_rest(edit roster, noise, 2)
+  tab = open_with(roster, "/studies/2")
+  choose(tab, "More for this study", "Remove study")
+  tab.click("Remove")
+  open_tab("/volunteers/V-1?study=2").click("Book Mon, Mar 1")
+
+  expect tab.is_visible("Has tonight begun for V-6 in Noise?")
+  tab.click("It hasn't begun")
+  expect tab.is_visible("Has tonight begun for V-1 in Noise?")
+  has_begun = each(false, true)
+  tab.click(if has_begun { "It has begun" } else { "It hasn't begun" })
+  expect saved_roster(tab).studies.has(noise) == has_begun
+}
+
+test "an answer that comes after midnight doesn't discard the booking" {
+  tab = open_before_midnight(center(), "/volunteers/V-4")
+  drop_out_of_light(tab)
+  wait(10s)
+  tab.click("It hasn't begun")
+  expect last_toast(tab) == "First say what came of the night booked for Mon, Mar 1."
 }

@@ -5,7 +5,7 @@ import storage
 import time { Date }
 import extra/undo
 import ./rules/example
-import ./rules/roster { Refusal, Roster }
+import ./rules/roster { EnrollmentId, Refusal, Roster }
 import ./rules/tonight
 import ./rules/volunteer
 
@@ -70,14 +70,17 @@ task follow_the_date {
 }
 
 // Makes a change to the newest saved roster, and saves it. `news` is what Undo will call it. The
-// change is given the clock's date.
-pub fn change<R: Owned>(news: Str, make_change: pure fn(edit Roster, Date) -> R fails Refusal) -> R
-    fails Refusal {
+// change is given the clock's date. It may upset tonight's booking only for those in `not_begun`.
+pub fn change<R: Owned>(
+  news: Str,
+  make_change: pure fn(edit Roster, Date) -> R fails Refusal,
+  not_begun: [EnrollmentId] = [],
+) -> R fails Refusal {
   read_clock()
   date = copy @today
   (before, answer) = @store.change(newest => {
     before = copy newest
-    (before, tonight.apply(edit newest.roster, date, [], make_change))
+    (before, tonight.apply(edit newest.roster, date, not_begun, make_change))
   })
 
   remember(before, news)

@@ -52,6 +52,8 @@ pub fn explain(roster: Roster, refusal: Refusal) -> Text {
     :order_fixed => "Their order is fixed, since they've slept a night."
     :order_not_emptier => "That order is no longer one of the least filled."
     :booking_unsettled(date) => "First say what came of the night booked for {short_date(date)}."
+    :may_have_begun(id) =>
+      "Nothing was changed. Record tonight for {id.code} in {title_of(roster, id.study)} first."
     :finished => "They've completed every night of this study."
     :in_the_past => "That date has passed."
     :in_the_future => "That night hasn't come yet."

@@ -42,16 +42,16 @@ pub view NightForm(
   var problem: Text? = none
 
   fn save() {
-    commands.record(id, @date else return, @outcome, unicode.trim(@note)) catch refusal {
+    await commands.record(id, @date else return, @outcome, unicode.trim(@note)) catch refusal {
       @problem = wording.explain(register.roster, refusal)
       return
     }
 
-    on.close()
+    await on.close()
   }
 
   <dialog.AlertDialog aria-label="Record a night" on.close={on.close()}>
-    <form on.submit={save()} on.input={@problem = none}>
+    <form on.submit={await save()} on.input={@problem = none}>
       <h2>"Record a night for {id.code}"</h2>
       if diary.next_step(register.roster, id) is some(next) {
         <p class="muted">
@@ -128,16 +128,16 @@ pub view SpoilForm(id: EnrollmentId, date: Date, on.close) {
   var problem: Text? = none
 
   fn save() {
-    commands.spoil(id, date, unicode.trim(@reason)) catch refusal {
+    await commands.spoil(id, date, unicode.trim(@reason)) catch refusal {
       @problem = wording.explain(register.roster, refusal)
       return
     }
 
-    on.close()
+    await on.close()
   }
 
   <dialog.AlertDialog aria-label="Mark as spoiled" on.close={on.close()}>
-    <form on.submit={save()}>
+    <form on.submit={await save()}>
       <h2>"Was {wording.short_date(date)} spoiled?"</h2>
       <p class="muted">
         "It will stop counting as complete, so {id.code} needs its condition again to finish."

@@ -103,9 +103,14 @@ test "the form warns exactly when it would cancel or alter the booking for anoth
   tab = open_with(roster, "/volunteers/V-6")
   choose(tab, "More for Noise", "Record a night")
   tab.type("Evening of", "{date}")
-  tab.type("Outcome", each("completed", "spoiled"))
+  outcome = each("completed", "spoiled")
+  tab.type("Outcome", outcome)
   was_warned = texts(tab, "dialog .alert").any(it => it.contains("booking for"))
   tab.click("Record night")
+  if booked == march(1) and date < booked and outcome == "completed" {
+    tab.click("It hasn't begun")
+  }
+
   expect was_warned == (date != booked and not diary.nights_in(saved_roster(tab), id).has(booking))
 }
 

@@ -57,7 +57,12 @@ pub spec fn keeps_passed_bookings(before: Roster, after: Roster, today: Date) ->
 }
 
 // Tonight's booking is still there, or is on record as a night, and is for the same condition.
-pub spec fn keeps_tonight_for(before: Roster, after: Roster, id: EnrollmentId, today: Date) -> Bool {
+pub spec fn keeps_tonight_for(
+  before: Roster,
+  after: Roster,
+  id: EnrollmentId,
+  today: Date,
+) -> Bool {
   if before.enrollments.get(id) is some(was) and was.booking == today {
     after.enrollments.get(id) is some(now)
       and now.order == was.order
@@ -67,8 +72,15 @@ pub spec fn keeps_tonight_for(before: Roster, after: Roster, id: EnrollmentId, t
 }
 
 // That goes for everyone whose night may have begun.
-pub spec fn keeps_tonight(before: Roster, after: Roster, today: Date, not_begun: [EnrollmentId]) -> Bool {
-  every id, _ in before.enrollments { not_begun.has(id) or keeps_tonight_for(before, after, id, today) }
+pub spec fn keeps_tonight(
+  before: Roster,
+  after: Roster,
+  today: Date,
+  not_begun: [EnrollmentId],
+) -> Bool {
+  every id, _ in before.enrollments {
+    not_begun.has(id) or keeps_tonight_for(before, after, id, today)
+  }
 }
 
 // Every enrollment but one is just as it was.

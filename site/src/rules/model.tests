@@ -7,6 +7,7 @@ import ./helpers { code_of, enrollment_id, march, roster_with, study_of }
 import ./rest
 import ./roster { EnrollmentId, Roster }
 import ./study { Study, StudyId }
+import ./tonight
 
 type Nights = Int where 2 <= it <= 4
 type Gap = Int where 0 <= it <= 4
@@ -31,8 +32,9 @@ type Change =
   | revise_study(Plan)
   | remove_study
 
-// `who` picks a volunteer and a study. A negative wait is a clock that's been put back.
-type Step = change(who: u8, Change) | wait(Days)
+// `who` picks a volunteer and a study. A negative wait is a clock that's been put back. `say` is
+// the answer from then on to whether tonight has begun.
+type Step = change(who: u8, Change) | wait(Days) | say(has_begun: Bool)
 
 // A volunteer has a Place in each study, whether or not they've joined it.
 type Place { order: Int? = none, is_in: Bool = false, booked: Int? = none }
@@ -47,6 +49,7 @@ type Model {
   places: List<Place>,
   slept: List<Slept> = [],
   today: Int = 1,
+  has_begun: Bool = true,
 }
 
 fn Model.volunteer(self, who: Int) -> Int { who / @slots.size }
@@ -150,8 +153,29 @@ fn Model.day_to_spoil(self, who: Int, nights_back: u8) -> Int {
   days[Int(nights_back) % days.size]
 }
 
+// Says whether a change would discard a booking for today, or give it another condition.
+fn Model.upsets_tonight(self, who: Int, change: Change) -> Bool {
+  if change == :remove_volunteer {
+    return @same_volunteer(who).any(it => @places[it].booked == @today)
+  }
+
+  if change == :remove_study {
+    return @in_same_study(who).any(it => @places[it].booked == @today)
+  }
+
+  @places[who].booked == @today and match change {
+    :drop_out => true
+    :book(ahead) => ahead != 0
+    :record(ago, is_good) => ago > 0 and is_good
+    :spoil(back) =>
+      @nights(who).any(it => it.day == @day_to_spoil(who, back) and it.step < @steps_left(who)[0])
+    else => false
+  }
+}
+
 // Makes a change, or returns false if the brief doesn't allow it.
 fn Model.apply(edit self, who: Int, change: Change, note: Text) -> Bool {
+  if @has_begun and @upsets_tonight(who, change) { return false }
   place = copy @places[who]
   (volunteer, slot) = (@volunteer(who), @slot(who))
   match change {
@@ -267,13 +291,25 @@ fn take_step(edit roster: Roster, edit model: Model, step: Step) -> Bool {
       model.today += days
       true
     }
+    :say(has_begun) => {
+      model.has_begun = has_begun
+      true
+    }
     :change(pick, change) => {
       who = Int(pick) % model.places.size
 
       // The model only has room for a new study where one was removed.
       if change is :add_study(_) and model.slots[model.slot(who)].plan is not none { return false }
       note = "Day {model.today}, after {model.slept.size} nights"
-      worked = works(() => ask(edit roster, model, who, change, note))
+      not_begun = if model.has_begun and change != :cancel { [] } else { roster.enrollments.keys() }
+      worked = works(
+        () => tonight.apply(
+          edit roster,
+          march(model.today),
+          not_begun,
+          (it, _) => ask(edit it, model, who, change, note),
+        )
+      )
       expect worked == model.apply(who, change, note)
       worked
     }
@@ -363,10 +399,11 @@ fn likely_change(model: Model, who: Int, edit dice: random.Rng) -> Change {
   if model.notes[model.volunteer(who)] is none { return :add_volunteer }
   if not model.places[who].is_in { return :enroll(pick) }
   if model.better_orders(who).last() is some(order) { return :move(u8(order)) }
-  match dice.below(8) {
+  match dice.below(10) {
     0 | 1 => :drop_out
     2 => :spoil(pick % 3)
     3 => :revise_study(Plan { ..any_plan(edit dice), nights: plan.nights })
+    4 | 5 => :record(dice.below(7), true)
     else => {
       booked = model.places[who].booked else return :book(dice.below(7))
       :record((model.today - booked).clamp(-2, 6), dice.below(4) > 0)
@@ -386,6 +423,7 @@ fn any_change(edit dice: random.Rng) -> Change {
 
 fn next_step(model: Model, edit dice: random.Rng) -> Step {
   if dice.below(12) == 0 { return :wait(dice.below(5) - 1) }
+  if dice.below(40) == 0 { return :say(not model.has_begun) }
   who = dice.below(model.places.size)
   :change(
     u8(who),
@@ -395,6 +433,7 @@ fn next_step(model: Model, edit dice: random.Rng) -> Step {
 
 // Names a change, and the situation that it's made in where that's one that the rules turn on.
 fn describe(model: Model, who: Int, change: Change) -> Str {
+  if model.upsets_tonight(who, change) { return "upset tonight" }
   is_crowded = (model.counts(who).min() else 0) > 0
   match change {
     :enroll(_) if not model.nights(who).is_empty() => "rejoin"
@@ -404,10 +443,12 @@ fn describe(model: Model, who: Int, change: Change) -> Str {
     :book(_) => "book"
     :cancel => "cancel"
     :record(_, _) => "record"
-    :spoil(back)
-      if model.nights(who).any(it => it.is_good and it.day > model.day_to_spoil(who, back)) =>
-        "spoil an earlier night"
-    :spoil(_) => if model.is_finished(who) { "spoil a last night" } else { "spoil" }
+    :spoil(_) if model.is_finished(who) => "spoil after finishing"
+    :spoil(back) => {
+      day = model.day_to_spoil(who, back)
+      is_earlier = model.nights(who).any(it => it.is_good and it.day > day)
+      if is_earlier { "spoil an earlier night" } else { "spoil" }
+    }
     :add_volunteer => "add a volunteer"
     :set_note => "set a note"
     :remove_volunteer => "remove a volunteer"
@@ -445,7 +486,7 @@ test "the roster agrees with the model over a long history" (seed: u32) {
 
 test "long histories have each kind of change, both allowed and refused" {
   var tried = Set<(Text, Bool)>()
-  for seed in 0..12 {
+  for seed in 0..24 {
     for outcome in play_long_history(u32(seed)) { tried.add(outcome) }
   }
 
@@ -460,13 +501,14 @@ test "long histories have each kind of change, both allowed and refused" {
     "cancel",
     "record",
     "spoil",
-    "spoil a last night",
+    "spoil after finishing",
     "spoil an earlier night",
     "add a volunteer",
     "set a note",
     "remove a volunteer",
     "edit a study",
     "remove a study",
+    "upset tonight",
   ]
   expect kinds.filter(kind => not tried.has((kind, true)) or not tried.has((kind, false))) == []
 

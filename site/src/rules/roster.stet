@@ -21,6 +21,7 @@ pub type Refusal =
   | order_fixed
   | order_not_emptier
   | booking_unsettled(Date)
+  | may_have_begun(EnrollmentId)
   | finished
   | in_the_past
   | in_the_future

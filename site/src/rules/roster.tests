@@ -133,7 +133,7 @@ test "a removal doesn't take away the rest of a night that may have been slept" 
   expect roster.remove_volunteer("V-6", march(1)) fails :booking_unsettled(_)
   expect rest.earliest(roster, id, march(1)) == march(6)
 
-  // On the day itself, the night is still to come.
+  // On the day itself, it's tonight.apply that asks whether the night has begun.
   roster.remove_study(noise, february(28))
   expect rest.earliest(roster, id, march(1)) == march(1)
 }

@@ -3,7 +3,8 @@ import time { Date }
 import ./changes
 import ./roster { EnrollmentId, Refusal, Roster }
 
-// Makes any change to the roster. `not_begun` has those whose night is known not to have begun.
+// Makes any change to the roster, unless it would upset a night that may have begun. `not_begun`
+// has those whose night is known not to have.
 pub fn apply<R: Owned>(
   edit roster: Roster,
   today: Date,
@@ -11,6 +12,35 @@ pub fn apply<R: Owned>(
   make_change: pure fn(edit Roster, Date) -> R fails Refusal,
 ) -> R fails Refusal {
   claim changes.keeps_tonight(old roster, roster, today, not_begun)
+  claim if fails { identical(roster, old roster) }
 
-  make_change(edit roster, today)
+  var after = copy roster
+  answer = make_change(edit after, today)
+  if first_upset(roster, after, today, not_begun) is some(id) { fail Refusal.may_have_begun(id) }
+  roster = after
+  answer
+}
+
+// Returns someone to ask about, if their booking for tonight is gone or has another condition.
+fn first_upset(
+  before: Roster,
+  after: Roster,
+  today: Date,
+  not_begun: [EnrollmentId],
+) -> EnrollmentId? {
+  claim (result is none) == changes.keeps_tonight(before, after, today, not_begun)
+  claim if result is some(id) {
+    not not_begun.has(id) and not changes.keeps_tonight_for(before, after, id, today)
+  }
+
+  for id, was in before.enrollments {
+    if was.booking != today or not_begun.has(id) { continue }
+    now = after.enrollments.get(id) else return id
+    step = was.next_step()
+    is_booked = now.booking == today and now.next_step() == step
+    is_recorded = now.nights.any(night => night.date == today and night.step == step)
+    if now.order != was.order or not (is_booked or is_recorded) { return id }
+  }
+
+  none
 }

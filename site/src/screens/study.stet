@@ -83,7 +83,7 @@ action remove(id: StudyId, title: Text) {
     return
   }
 
-  if commands.attempt("{title} was removed.", (it, today) => it.remove_study(id, today)) {
+  if await commands.attempt("{title} was removed.", (it, today) => it.remove_study(id, today)) {
     router.replace("/studies")
   }
 }

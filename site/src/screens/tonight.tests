@@ -46,6 +46,7 @@ test "a booking that a longer gap has broken is flagged until it's moved" {
   expect texts(tab, ".bed .badge") == ["Breaks a rest gap"]
   expect texts(tab, ".to-rebook a") == ["V-1"]
   tab.click("Book Tue, Mar 2, the earliest for V-1 in Light")
+  tab.click("It hasn't begun")
   expect tab.count(css(".to-rebook")) == 0 and texts(tab, ".bed b") == ["V-4"]
 }
 

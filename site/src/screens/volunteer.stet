@@ -147,7 +147,10 @@ action remove(code: Code) {
     return
   }
 
-  if commands.attempt("{code} was removed.", (it, today) => it.remove_volunteer(code, today)) {
+  if await commands.attempt(
+    "{code} was removed.",
+    (it, today) => it.remove_volunteer(code, today),
+  ) {
     router.replace("/volunteers")
   }
 }

@@ -67,6 +67,7 @@ test "a note can be edited, and a volunteer with no nights removed" {
   expect texts(tab, "main > header p") == ["Light sleeper"]
   choose(tab, "More for this volunteer", "Remove volunteer")
   tab.click("Remove")
+  tab.click("It hasn't begun")
   expect tab.address() == "/volunteers" and tab.count(css("tbody tr")) == 6
   tab.visit("/volunteers/V-4")
   expect tab.is_visible("There's no such volunteer")
