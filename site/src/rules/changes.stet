@@ -5,6 +5,7 @@ import time { Date }
 import ./enrollment { Enrollment, Outcome }
 import ./roster { EnrollmentId, Roster }
 import ./study { Study, StudyId }
+import ./volunteer { Code }
 
 // Everyone who has an order had that same one before.
 pub spec fn gives_no_order(before: Roster, after: Roster) -> Bool {
@@ -151,9 +152,25 @@ pub spec fn may_record(
       not date < booked < today
     })
     and it.nights.all(night => night.date < date)
-    and every other, enrollment in roster.enrollments {
-      if other.code == id.code { enrollment.nights.all(night => night.date != date) }
-    }
+    and has_no_night_on(roster, id.code, date)
+}
+
+// The volunteer hasn't slept that date in any study.
+pub spec fn has_no_night_on(roster: Roster, code: Code, date: Date) -> Bool {
+  every id, enrollment in roster.enrollments {
+    if id.code == code { enrollment.nights.all(night => night.date != date) }
+  }
+}
+
+// A night can be given another date that has come, and that the volunteer hasn't slept. It has to
+// stay on the same side of each of their other nights in that study, and of its booking.
+pub spec fn may_correct(roster: Roster, id: EnrollmentId, from: Date, to: Date, today: Date) -> Bool {
+  roster.enrollments.get(id) is some(it)
+    and it.nights.any(night => night.date == from)
+    and to <= today
+    and it.nights.all(night => night.date == from or (night.date < from) == (night.date < to))
+    and (if it.booking is some(booked) { to < booked })
+    and has_no_night_on(roster, id.code, to)
 }
 
 // Any completed night can be marked as spoiled.

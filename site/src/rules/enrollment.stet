@@ -14,8 +14,21 @@ pub fn Night.spoiled(self, reason: Str) -> Night {
   claim result.date == @date and result.step == @step and result.outcome == :spoiled
   claim result.note.starts_with(@note) and result.note.ends_with(reason)
 
-  separator = if @note.is_empty() or reason.is_empty() { "" } else { "; " }
-  Night { ..self, outcome: :spoiled, note: @note + separator + reason }
+  Night { ..self, outcome: :spoiled, note: @note_with(reason) }
+}
+
+// Returns the night as it is once its date is corrected, with the remark after any note that it
+// had.
+pub fn Night.redated(self, date: Date, remark: Str) -> Night {
+  claim result.date == date and result.step == @step and result.outcome == @outcome
+  claim result.note.starts_with(@note) and result.note.ends_with(remark)
+
+  Night { ..self, date, note: @note_with(remark) }
+}
+
+fn Night.note_with(self, addition: Str) -> Text {
+  separator = if @note.is_empty() or addition.is_empty() { "" } else { "; " }
+  @note + separator + addition
 }
 
 // There's only ever one booking, since what the night after it is for depends on how it goes.
@@ -140,4 +153,20 @@ pub fn Enrollment.spoil(edit self, at: Size, reason: Str) {
   }
 
   @nights[at] = @nights[at].spoiled(reason)
+}
+
+// Returns the date that follows the night at a position: the next night's, or else the booking's.
+pub fn Enrollment.date_after(self, at: Size) -> Date? {
+  if at + 1 < @nights.size { @nights[at + 1].date } else { @booking }
+}
+
+pub fn Enrollment.correct_date(edit self, at: Size, date: Date, remark: Str) {
+  proved require at < @nights.size and (at == 0 or @nights[at - 1].date < date)
+  proved require if @date_after(at) is some(next) { date < next }
+  claim @nights.size == old @nights.size
+  claim every other, night in old @nights {
+    @nights[other] == if other == at { night.redated(date, remark) } else { night }
+  }
+
+  @nights[at] = @nights[at].redated(date, remark)
 }

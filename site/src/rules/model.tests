@@ -25,6 +25,7 @@ type Change =
   | cancel
   | record(ago: Days, is_good: Bool)
   | spoil(nights_back: u8)
+  | correct(nights_back: u8, earlier: Days)
   | add_volunteer
   | set_note
   | remove_volunteer
@@ -148,7 +149,7 @@ fn Model.clear(edit self, leaving: List<Int>) -> Bool {
 
 fn Model.order_asked(self, who: Int, pick: u8) -> Int { Int(pick) % (@counts(who).size + 1) }
 
-fn Model.day_to_spoil(self, who: Int, nights_back: u8) -> Int {
+fn Model.day_picked(self, who: Int, nights_back: u8) -> Int {
   days = @nights(who).map(it => it.day).reversed() + [@today]
   days[Int(nights_back) % days.size]
 }
@@ -168,7 +169,7 @@ fn Model.upsets_tonight(self, who: Int, change: Change) -> Bool {
     :book(ahead) => ahead != 0
     :record(ago, is_good) => ago > 0 and is_good
     :spoil(back) =>
-      @nights(who).any(it => it.day == @day_to_spoil(who, back) and it.step < @steps_left(who)[0])
+      @nights(who).any(it => it.day == @day_picked(who, back) and it.step < @steps_left(who)[0])
     else => false
   }
 }
@@ -210,10 +211,19 @@ fn Model.apply(edit self, who: Int, change: Change, note: Text) -> Bool {
       if @is_finished(who) or (place.booked else day) <= day { @places[who].booked = none }
     }
     :spoil(nights_back) => {
-      day = @day_to_spoil(who, nights_back)
+      day = @day_picked(who, nights_back)
       at = @slept.find_where(it => it.who == who and it.day == day) else return false
       if not @slept[at].is_good or @is_overdue(who) { return false }
       @slept[at] = Slept { ..@slept[at], is_good: false, note: "{@slept[at].note}; {note}" }
+    }
+    :correct(nights_back, earlier) => {
+      day = @day_picked(who, nights_back)
+      at = @slept.find_where(it => it.who == who and it.day == day) else return false
+      corrected = day - earlier
+      if corrected > @today or (place.booked else corrected + 1) <= corrected { return false }
+      if @slept.any(it => @volunteer(it.who) == volunteer and it.day == corrected) { return false }
+      if @nights(who).any(it => min(day, corrected) < it.day < max(day, corrected)) { return false }
+      @slept[at] = Slept { ..@slept[at], day: corrected, note: "{@slept[at].note}; {note}" }
     }
     :add_volunteer | :set_note => {
       if (@notes[volunteer] is none) != (change == :add_volunteer) { return false }
@@ -266,7 +276,11 @@ fn ask(edit roster: Roster, model: Model, who: Int, change: Change, note: Text) 
       note,
       today,
     )
-    :spoil(back) => roster.spoil(id, march(model.day_to_spoil(who, back)), note, today)
+    :spoil(back) => roster.spoil(id, march(model.day_picked(who, back)), note, today)
+    :correct(back, earlier) => {
+      day = model.day_picked(who, back)
+      roster.correct_date(id, march(day), march(day - earlier), note, today)
+    }
     :add_volunteer => roster.add_volunteer(id.code, note)
     :set_note => roster.set_note(id.code, model.notes[model.volunteer(who)] else "", note)
     :remove_volunteer => roster.remove_volunteer(id.code, today)
@@ -414,9 +428,20 @@ fn likely_change(model: Model, who: Int, edit dice: random.Rng) -> Change {
 fn any_change(edit dice: random.Rng) -> Change {
   (pick, days) = (u8(dice.below(256)), dice.below(9) - 2)
   changes: List<Change> = [
-    :enroll(pick), :move(pick), :drop_out, :book(days), :cancel, :record(days, pick % 3 > 0),
-    :spoil(pick), :add_volunteer, :set_note, :remove_volunteer, :add_study(any_plan(edit dice)),
-    :revise_study(any_plan(edit dice)), :remove_study,
+    :enroll(pick),
+    :move(pick),
+    :drop_out,
+    :book(days),
+    :cancel,
+    :record(days, pick % 3 > 0),
+    :spoil(pick),
+    :correct(pick, days),
+    :add_volunteer,
+    :set_note,
+    :remove_volunteer,
+    :add_study(any_plan(edit dice)),
+    :revise_study(any_plan(edit dice)),
+    :remove_study,
   ]
   changes[dice.below(changes.size)]
 }
@@ -445,10 +470,11 @@ fn describe(model: Model, who: Int, change: Change) -> Str {
     :record(_, _) => "record"
     :spoil(_) if model.is_finished(who) => "spoil after finishing"
     :spoil(back) => {
-      day = model.day_to_spoil(who, back)
+      day = model.day_picked(who, back)
       is_earlier = model.nights(who).any(it => it.is_good and it.day > day)
       if is_earlier { "spoil an earlier night" } else { "spoil" }
     }
+    :correct(_, _) => "correct a date"
     :add_volunteer => "add a volunteer"
     :set_note => "set a note"
     :remove_volunteer => "remove a volunteer"
@@ -503,6 +529,7 @@ test "long histories have each kind of change, both allowed and refused" {
     "spoil",
     "spoil after finishing",
     "spoil an earlier night",
+    "correct a date",
     "add a volunteer",
     "set a note",
     "remove a volunteer",

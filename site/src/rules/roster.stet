@@ -26,6 +26,9 @@ pub type Refusal =
   | in_the_past
   | in_the_future
   | before_last_night
+  | same_date
+  | not_after(Date)
+  | not_before(Date)
   | too_close(rest.Clash)
   | slept_elsewhere(StudyId)
   | conditions_fixed
@@ -75,9 +78,7 @@ pub type Roster {
           and after.order == before.order
           and @studies[id.study].conditions == old @studies[id.study].conditions
           and after.nights.size >= before.nights.size
-          and every at, night in before.nights {
-            after.nights[at].date == night.date and after.nights[at].step == night.step
-          }
+          and every at, night in before.nights { after.nights[at].step == night.step }
       }
     }
   }
@@ -86,7 +87,17 @@ pub type Roster {
   claim every method {
     every id, before in old @enrollments {
       every at, night in before.nights {
-        if night.outcome == :spoiled { @enrollments[id].nights.get(at) == night }
+        if night.outcome == :spoiled { @enrollments[id].nights[at].outcome == :spoiled }
+      }
+    }
+  }
+
+  // Only a correction changes a night's date, or anything about one that's spoiled.
+  claim every method except [correct_date] {
+    every id, before in old @enrollments {
+      every at, night in before.nights {
+        @enrollments[id].nights[at].date == night.date
+          and (if night.outcome == :spoiled { @enrollments[id].nights.get(at) == night })
       }
     }
   }
@@ -109,7 +120,9 @@ pub type Roster {
   claim every pub method except [enroll, drop_out, remove_volunteer, remove_study] {
     changes.keeps_members(old self, self)
   }
-  claim every pub method except [record, spoil] { changes.keeps_nights(old self, self) }
+  claim every pub method except [record, spoil, correct_date] {
+    changes.keeps_nights(old self, self)
+  }
   claim every pub method except [book] { changes.books_nothing(old self, self) }
   // Each of these but cancel_booking claims `keeps_passed_bookings`, as must any that joins them.
   claim every pub method except [
@@ -446,6 +459,16 @@ pub fn Roster.cancel_booking(edit self, id: EnrollmentId) {
   @enrollments[id].cancel_booking()
 }
 
+fn Roster.check_not_slept(self, code: Code, date: Date) {
+  claim succeeds == changes.has_no_night_on(self, code, date)
+
+  for id, enrollment in @enrollments {
+    if id.code == code and enrollment.nights.any(night => night.date == date) {
+      fail Refusal.slept_elsewhere(id.study)
+    }
+  }
+}
+
 // Records a night that was slept. One that broke a rest gap is taken too: it has happened, and
 // later suggestions are only safe if they know of it.
 pub fn Roster.record(
@@ -483,11 +506,7 @@ pub fn Roster.record(
   if @active(id).nights.any(night => night.date >= date) { fail Refusal.before_last_night }
   if @is_finished(id) { fail Refusal.finished }
   if date > today { fail Refusal.in_the_future }
-  for other, enrollment in @enrollments {
-    if other.code == id.code and enrollment.nights.any(night => night.date == date) {
-      fail Refusal.slept_elsewhere(other.study)
-    }
-  }
+  @check_not_slept(id.code, date)
 
   night_count = @studies[id.study].night_count()
   edit enrollment = @enrollments[id]
@@ -529,4 +548,39 @@ pub fn Roster.spoil(edit self, id: EnrollmentId, date: Date, reason: Str, today:
   // That night was slept under the next condition, and could be recorded under this one.
   check_settled(enrollment, today)
   @enrollments[id].spoil(at, reason)
+}
+
+// Gives the night that's on record for `from` the date `to`, and adds `remark` to its note. As in
+// `record`, a date that breaks a rest gap is taken.
+pub fn Roster.correct_date(
+  edit self,
+  id: EnrollmentId,
+  from: Date,
+  to: Date,
+  remark: Str,
+  today: Date,
+) {
+  claim succeeds == changes.may_correct(old self, id, from, to, today)
+  claim changes.touches_only(old self, self, id)
+
+  // That night alone is altered.
+  claim if succeeds {
+    @enrollments[id].nights.size == old @enrollments[id].nights.size
+      and every at, night in old @enrollments[id].nights {
+        @enrollments[id].nights[at]
+          == if night.date == from { night.redated(to, remark) } else { night }
+      }
+  }
+
+  enrollment = @enrollments.get(id) else fail Refusal.not_enrolled
+  at = enrollment.nights.find_where(night => night.date == from) else fail Refusal.not_found
+  if to == from { fail Refusal.same_date }
+  if to > today { fail Refusal.in_the_future }
+  if at > 0 and to <= enrollment.nights[at - 1].date {
+    fail Refusal.not_after(enrollment.nights[at - 1].date)
+  }
+
+  if enrollment.date_after(at) is some(next) and to >= next { fail Refusal.not_before(next) }
+  @check_not_slept(id.code, to)
+  @enrollments[id].correct_date(at, to, remark)
 }

@@ -1,4 +1,6 @@
-import ./helpers { center, enrollment_id, february, light, march, noise, roster_with, study_of }
+import ./helpers {
+  center, completed_on, enrollment_id, february, light, march, noise, roster_with, study_of,
+}
 
 test "every order gets a volunteer before any gets a second" (draws: [u8; 8]) {
   var roster = roster_with(volunteers: 9)
@@ -169,4 +171,30 @@ test "an earlier night isn't spoiled while a later one waits to be recorded" {
   roster.book(id, march(2), march(1))
   expect roster.spoil(id, february(20), "", march(3)) fails :booking_unsettled(_)
   roster.spoil(id, february(20), "", march(2))
+}
+
+test "a corrected date stays between its neighbors, and off the nights of other studies" {
+  var roster = completed_on([10, 15, 20])
+  (id, today) = (enrollment_id(light, 1), march(1))
+  roster.record(enrollment_id(noise, 1), february(12), :spoiled, "", today)
+  roster.book(id, february(26), february(25))
+  for (day, allowed) in [(15, "11 13 14 16 17 18 19"), (20, "16 17 18 19 21 22 23 24 25")] {
+    taken = List.filled_by(35, at => at + 1).filter(to => {
+      var tried = copy roster
+      tried.correct_date(id, february(day), february(to), "", today) catch _ { return false }
+      true
+    })
+
+    expect taken.map(to => "{to}").join(" ") == allowed
+  }
+}
+
+test "a dropout's spoiled night keeps all but its date" {
+  var roster = center()
+  id = enrollment_id(light, 1)
+  roster.drop_out(id, march(1))
+  roster.correct_date(id, february(24), march(1), "Mistyped", march(1))
+  expect roster.enrollments[id].nights[1]
+    == Night { date: march(1), step: 1, outcome: :spoiled, note: "Fire alarm; Mistyped" }
+  expect roster.correct_date(id, february(24), february(25), "", march(1)) fails :not_found
 }
