@@ -1,4 +1,5 @@
 // The changes that more than one screen offers. Each says what came of it, in a toast.
+import locale
 import time { Date }
 import widgets/dialog
 import widgets/toasts
@@ -129,6 +130,15 @@ pub action complete(id: EnrollmentId, date: Date) {
 pub fn spoil(id: EnrollmentId, date: Date, reason: Text) {
   done = "{id.code}'s night of {wording.month_and_day(date)} is now marked as spoiled."
   await change_after_asking(done, (it, today) => it.spoil(id, date, reason, today))
+  toasts.show(done, kind: :success)
+}
+
+// A refusal is left to the caller's form.
+pub fn correct_date(id: EnrollmentId, from: Date, to: Date) {
+  done =
+    "{id.code}'s night of {wording.month_and_day(from)} is now dated {wording.month_and_day(to)}."
+  remark = "Date corrected from {locale.date(from)}"
+  register.change(done, (it, today) => it.correct_date(id, from, to, remark, today))
   toasts.show(done, kind: :success)
 }
 

@@ -158,6 +158,14 @@ test "a night can be recorded as soon as its date has come" {
   expect last_toast(tab) == "V-5's night of Mar 2 is recorded as completed."
 }
 
+test "a night can be corrected to a date as soon as that has come" {
+  tab = open_over_midnight(center(), "/volunteers/V-1")
+  choose(tab, "More for Light", "Correct a night's date")
+  tab.type("Evening of", "2027-03-02")
+  tab.click("Correct date")
+  expect last_toast(tab) == "V-1's night of Feb 24 is now dated Mar 2."
+}
+
 fn open_booked_tonight() -> BrowserTab {
   var roster = completed_on([])
   roster.book(enrollment_id(light, 1), march(1), march(1))

@@ -10,7 +10,7 @@ import ../rules/roster { EnrollmentId }
 import ../rules/study { Study }
 import ../wording
 import ./conditions { Letter, OutOfOrder, Sequence }
-import ./night_forms { NightForm, SpoilForm }
+import ./night_forms { DateForm, NightForm, SpoilForm }
 
 pub view EnrollmentCard(id: EnrollmentId) {
   live standing = diary.standing(register.roster, id, register.today)
@@ -66,6 +66,7 @@ view StepState(nights: List<LabNight>, is_next: Bool) {
 view Choices(id: EnrollmentId, study: Study, enrollment: Enrollment) {
   var is_recording = false
   var to_spoil: Date? = none
+  var to_correct: Date? = none
 
   live can_record = diary.standing(register.roster, id, register.today).is_active()
 
@@ -78,6 +79,9 @@ view Choices(id: EnrollmentId, study: Study, enrollment: Enrollment) {
       <menus.MenuItem on.click={@to_spoil = night.date}>
         "Mark {wording.month_and_day(night.date)} as spoiled"
       </menus.MenuItem>
+    }
+    if enrollment.nights.last() is some(latest) {
+      <menus.MenuItem on.click={@to_correct = latest.date}>"Correct a night's date"</menus.MenuItem>
     }
     for order in register.roster.emptier_orders(id, register.today) {
       <menus.MenuItem on.click={commands.move(id, order)}>
@@ -96,6 +100,9 @@ view Choices(id: EnrollmentId, study: Study, enrollment: Enrollment) {
   }
   if @to_spoil is some(date) {
     <SpoilForm id={id} date={date} on.close={@to_spoil = none}/>
+  }
+  if @to_correct is some(date) {
+    <DateForm id={id} latest={date} on.close={@to_correct = none}/>
   }
 }
 

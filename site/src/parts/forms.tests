@@ -54,6 +54,7 @@ table Form  | address: Str      | clicks: Str                             | fiel
   volunteer | "/volunteers"     | "New volunteer"                         | "Code"             | "V-1"
   night     | "/volunteers/V-1" | "More for Light,Record a night"         | "Evening of"       | "2027-02-01"
   spoil     | "/volunteers/V-1" | "More for Light,Mark Feb 20 as spoiled" | "What went wrong"  | "Noise"
+  date      | "/volunteers/V-1" | "More for Light,Correct a night's date" | "Evening of"       | "2027-02-01"
 }
 
 test "a form that's refused stays open, with what was typed and why" {

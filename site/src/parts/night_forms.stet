@@ -7,7 +7,7 @@ import ../commands
 import ../register
 import ../rules/diary
 import ../rules/enrollment { Outcome }
-import ../rules/rest
+import ../rules/rest { Clash }
 import ../rules/roster { EnrollmentId, Roster }
 import ../wording
 
@@ -83,14 +83,16 @@ pub view NightForm(
 view Cautions(id: EnrollmentId, date: Date, outcome: Outcome) {
   if not register.roster.enrollments.has(id) { return }
 
-  if rest.clash(register.roster, id, date) is some(clash) {
-    <p class="alert warning">
-      "This breaks a rest gap, so record it only if it really happened. {wording.explain_clash(register.roster, clash)}"
-    </p>
-  }
+  if rest.clash(register.roster, id, date) is some(clash) { <GapWarning clash={clash}/> }
   if effect_of_recording(id, date, outcome) is some(effect) {
     <p class="alert warning">{effect}</p>
   }
+}
+
+view GapWarning(clash: Clash) {
+  <p class="alert warning">
+    "This breaks a rest gap, so record it only if it really happened. {wording.explain_clash(register.roster, clash)}"
+  </p>
 }
 
 // Says what recording a night would do to the booking for another date, by trying it on a copy.
@@ -154,4 +156,58 @@ pub view SpoilForm(id: EnrollmentId, date: Date, on.close) {
       </footer>
     </form>
   </dialog.AlertDialog>
+}
+
+// Corrects the date of one of the enrollment's nights. `latest` is the one that's picked at first.
+pub view DateForm(id: EnrollmentId, latest: Date, on.close) {
+  var from = latest
+  var to: Date? = latest
+  var problem: Text? = none
+
+  live nights = diary.nights_in(register.roster, id).filter(night => night.status != :booked)
+
+  fn save() {
+    commands.correct_date(id, @from, @to else return) catch refusal {
+      @problem = wording.explain(register.roster, refusal)
+      return
+    }
+
+    on.close()
+  }
+
+  <dialog.AlertDialog aria-label="Correct a date" on.close={on.close()}>
+    <form on.submit={save()} on.input={@problem = none}>
+      <h2>"Correct a date for {id.code}"</h2>
+      <p class="muted">
+        "The night keeps its condition and outcome, and its note gains the old date."
+      </p>
+      <label>
+        "Night on record"
+        <select value={@from} on.change={(@from, @to) = (value, value)}>
+          for night in @nights key night.date.day_number() {
+            <option value="{night.date}">
+              "{wording.short_date(night.date)} · {wording.condition_name(register.roster, night)}, {night.status.name}"
+            </option>
+          }
+        </select>
+      </label>
+      <label>"Evening of" <input type="date" required value={edit @to}/></label>
+      if @problem is some(message) {
+        <p class="alert danger" role="alert">{message}</p>
+      } else if @to is some(chosen) and clash_of_correcting(id, @from, chosen) is some(clash) {
+        <GapWarning clash={clash}/>
+      }
+      <footer>
+        <button type="button" on.click={on.close()}>"Cancel"</button>
+        <button class="primary">"Correct date"</button>
+      </footer>
+    </form>
+  </dialog.AlertDialog>
+}
+
+// A date that will be refused gets no warning, which would suggest that it can be taken.
+fn clash_of_correcting(id: EnrollmentId, from: Date, to: Date) -> Clash? {
+  var after = copy register.roster
+  after.correct_date(id, from, to, "", register.today) catch _ { return none }
+  rest.clash_in_place_of(register.roster, id, to, from)
 }

@@ -23,6 +23,24 @@ spec fn keeps_gaps_to(roster: Roster, id: EnrollmentId, date: Date, other: Enrol
     and (if other != id and enrollment.booking is some(booked) { suits_both(date, booked, rests) })
 }
 
+// The same, but for whichever night or booking of `id` has the date `replaced`.
+spec fn keeps_gaps_but(
+  roster: Roster,
+  id: EnrollmentId,
+  date: Date,
+  other: EnrollmentId,
+  replaced: Date?,
+) -> Bool {
+  enrollment = roster.enrollments.get(other) else return true
+  rests = (roster.studies[id.study].rest, roster.studies[other.study].rest)
+  enrollment.nights.all(
+    night => (other == id and night.date == replaced) or suits_both(date, night.date, rests)
+  )
+    and (if enrollment.booking is some(booked) {
+      (other == id and booked == replaced) or suits_both(date, booked, rests)
+    })
+}
+
 spec fn suits_both(a: Date, b: Date, rests: (Rest, Rest)) -> Bool {
   nights_at_home = max(a.day_number() - b.day_number(), b.day_number() - a.day_number()) - 1
   nights_at_home >= rests.0 and nights_at_home >= rests.1
@@ -37,21 +55,35 @@ pub fn clash(roster: Roster, id: EnrollmentId, date: Date) -> Clash? {
   require roster.studies.has(id.study)
   claim (result is none) == keeps_every_gap(roster, id, date)
 
+  clash_in_place_of(roster, id, date, roster.enrollments.get(id)?.booking)
+}
+
+// Does the same for a date that takes the place of `replaced`, which is the date of one of the
+// enrollment's nights or of its booking. All the others count.
+pub fn clash_in_place_of(roster: Roster, id: EnrollmentId, date: Date, replaced: Date?) -> Clash? {
+  require roster.studies.has(id.study)
+  claim (result is none) == every other, _ in roster.enrollments {
+    if other.code == id.code { keeps_gaps_but(roster, id, date, other, replaced) }
+  }
+
   for study_id, study in roster.studies {
     invariant every seen, _ in roster.studies {
-      _rest.has(seen) or keeps_gaps_to(roster, id, date, EnrollmentId { ..id, study: seen })
+      _rest.has(seen)
+        or keeps_gaps_but(roster, id, date, EnrollmentId { ..id, study: seen }, replaced)
     }
 
     enrollment =
       roster.enrollments.get(EnrollmentId { study: study_id, code: id.code }) else continue
     rest = max(study.rest, roster.studies[id.study].rest)
-    if enrollment.nights.last_where(night => is_within(date, night.date, rest)) is some(night) {
+    skipped = if study_id == id.study { replaced } else { none }
+    near = enrollment.nights.last_where(
+      night => night.date != skipped and is_within(date, night.date, rest)
+    )
+    if near is some(night) {
       return Clash { study: study_id, date: night.date, is_booking: false, rest }
     }
 
-    if study_id != id.study
-        and enrollment.booking is some(booked)
-        and is_within(date, booked, rest) {
+    if enrollment.booking is some(booked) and booked != skipped and is_within(date, booked, rest) {
       return Clash { study: study_id, date: booked, is_booking: true, rest }
     }
   }
