@@ -45,6 +45,7 @@ pub fn explain(roster: Roster, refusal: Refusal) -> Text {
   match refusal {
     :not_found => "That's no longer in the register."
     :code_taken => "Another volunteer has that code."
+    :title_taken => "Another study has that title."
     :already_enrolled => "They're already in this study."
     :not_enrolled => "They aren't in this study now."
     :study_full => "Every place in this study is taken. Edit the study to add more."
@@ -59,8 +60,10 @@ pub fn explain(roster: Roster, refusal: Refusal) -> Text {
     :in_the_future => "That night hasn't come yet."
     :before_last_night => "It has to be after their last night in this study."
     :same_date => "That's the date that it has now."
-    :not_after(date) => "It has to be after their previous night in this study, on {short_date(date)}."
-    :not_before(date) => "It has to be before their next night in this study, on {short_date(date)}."
+    :not_after(date) =>
+      "It has to be after their previous night in this study, on {short_date(date)}."
+    :not_before(date) =>
+      "It has to be before their next night in this study, on {short_date(date)}."
     :too_close(clash) => explain_clash(roster, clash)
     :slept_elsewhere(study) =>
       "They already have that night on record for {title_of(roster, study)}."

@@ -35,6 +35,21 @@ test "a backup with a night out of order restores to the same" {
   expect texts(other, "tbody tr") == texts(tab, "tbody tr")
 }
 
+test "a backup with two studies of one title is restored, and either can be edited under it" {
+  set_time_limit(120s)
+  tab = open_tab("/")
+  offer(tab, json.encode(Saved { roster: center() }).replace("Noise", each("Light", " light")))
+  tab.click("Restore")
+  for number in 1..=2 {
+    tab.visit("/studies/{number}")
+    tab.click("Edit study")
+    tab.type("Rest gap", "9")
+    tab.click("Save")
+  }
+
+  expect saved_roster(tab).studies.values().map(study => study.rest) == [9, 9]
+}
+
 test "a file that isn't a backup, or that breaks a rule, isn't restored" {
   good = json.encode(Saved { roster: center() })
   bad_files: List<Text> = [

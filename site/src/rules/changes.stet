@@ -2,6 +2,7 @@
 // None of this runs. It reads the fields for itself, so that a slip in one of the code's helpers
 // isn't in the claims too.
 import time { Date }
+import unicode
 import ./enrollment { Enrollment, Outcome }
 import ./roster { EnrollmentId, Roster }
 import ./study { Study, StudyId }
@@ -164,7 +165,13 @@ pub spec fn has_no_night_on(roster: Roster, code: Code, date: Date) -> Bool {
 
 // A night can be given another date that has come, and that the volunteer hasn't slept. It has to
 // stay on the same side of each of their other nights in that study, and of its booking.
-pub spec fn may_correct(roster: Roster, id: EnrollmentId, from: Date, to: Date, today: Date) -> Bool {
+pub spec fn may_correct(
+  roster: Roster,
+  id: EnrollmentId,
+  from: Date,
+  to: Date,
+  today: Date,
+) -> Bool {
   roster.enrollments.get(id) is some(it)
     and it.nights.any(night => night.date == from)
     and to <= today
@@ -185,9 +192,26 @@ pub spec fn may_discard(enrollment: Enrollment, today: Date) -> Bool {
   enrollment.nights.is_empty() and is_settled(enrollment, today)
 }
 
-// A study keeps its conditions once anyone has joined, and places for those who are in it.
+// Two studies have the same title, ignoring case and outer spaces.
+pub spec fn share_title(roster: Roster, a: StudyId, b: StudyId) -> Bool {
+  roster.studies.get(a) is some(first)
+    and roster.studies.get(b) is some(second)
+    and unicode.name_key(first.title) == unicode.name_key(second.title)
+}
+
+// No study but `own` has the title.
+pub spec fn is_title_free(roster: Roster, title: Str, own: StudyId?) -> Bool {
+  every id, it in roster.studies {
+    id == own or unicode.name_key(it.title) != unicode.name_key(title)
+  }
+}
+
+// A study keeps its conditions once anyone has joined, and places for those who are in it. Its
+// title is the one that it had, or one that no other study has.
 pub spec fn may_revise(roster: Roster, study: StudyId, revised: Study) -> Bool {
   roster.studies.get(study) is some(it)
+    and (unicode.trim(revised.title) == unicode.trim(it.title)
+      or is_title_free(roster, revised.title, study))
     and (revised.conditions == it.conditions
       or every id, _ in roster.enrollments { id.study != study })
     and every order in 0..it.order_count() {

@@ -21,9 +21,14 @@ pub fn roster_with(volunteers: Int = 0) -> Roster {
   roster
 }
 
-pub fn study_of(conditions: Size = 2, rest: Rest = 2, places: Places = 2) -> Study {
+pub fn study_of(
+  conditions: Size = 2,
+  rest: Rest = 2,
+  places: Places = 2,
+  title: Str = "A study",
+) -> Study {
   names = List.filled_by(conditions, at => "Condition {at + 1}")
-  Study { title: "A study", conditions: names, rest, places_per_order: places }
+  Study { title, conditions: names, rest, places_per_order: places }
 }
 
 pub fn set_rest(edit roster: Roster, id: StudyId, rest: Rest) {

@@ -12,7 +12,17 @@ import ./tonight
 type Nights = Int where 2 <= it <= 4
 type Gap = Int where 0 <= it <= 4
 type PerOrder = Int where 1 <= it <= 3
-type Plan { nights: Nights, gap: Gap, per_order: PerOrder }
+type Plan { nights: Nights, gap: Gap, per_order: PerOrder, title: Title }
+
+// Titles that have the same `word` differ only by case and outer spaces.
+table Title | typed: Str | word: Int {
+  light     | "Light"    | 1
+  shouted   | "LIGHT"    | 1
+  spaced    | " light "  | 1
+  noise     | "Noise"    | 2
+  heat      | "Heat"     | 3
+  cold      | "Cold"     | 4
+}
 
 // A number of days, of which a negative one goes the wrong way.
 type Days = Int where -2 <= it <= 6
@@ -147,6 +157,10 @@ fn Model.clear(edit self, leaving: List<Int>) -> Bool {
   true
 }
 
+fn Model.is_taken(self, title: Title, slot: Int) -> Bool {
+  @slots.any(it => it.number != @slots[slot].number and it.plan?.title.word == title.word)
+}
+
 fn Model.order_asked(self, who: Int, pick: u8) -> Int { Int(pick) % (@counts(who).size + 1) }
 
 fn Model.day_picked(self, who: Int, nights_back: u8) -> Int {
@@ -233,12 +247,13 @@ fn Model.apply(edit self, who: Int, change: Change, note: Text) -> Bool {
       if not @clear(@same_volunteer(who)) { return false }
       @notes[volunteer] = none
     }
-    :add_study(plan) => @slots[slot] = Slot {
-      number: (@slots.map(it => it.number).max() else 0) + 1,
-      plan,
+    :add_study(plan) => {
+      if @is_taken(plan.title, slot) { return false }
+      @slots[slot] = Slot { number: (@slots.map(it => it.number).max() else 0) + 1, plan }
     }
     :revise_study(plan) => {
       before = @slots[slot].plan else return false
+      if @is_taken(plan.title, slot) { return false }
       has_members = @in_same_study(who).any(it => @places[it].order is not none)
       if has_members and plan.nights != before.nights { return false }
       if @counts(who).any(count => count > plan.per_order) { return false }
@@ -254,7 +269,7 @@ fn Model.apply(edit self, who: Int, change: Change, note: Text) -> Bool {
 }
 
 fn study_for(plan: Plan) -> Study {
-  study_of(conditions: plan.nights, rest: plan.gap, places: plan.per_order)
+  study_of(conditions: plan.nights, rest: plan.gap, places: plan.per_order, title: plan.title.typed)
 }
 
 // Asks the same of the roster. The model only says what the change's numbers stand for.
@@ -386,8 +401,10 @@ fn start(volunteers: Int, plans: [Plan]) -> (Roster, Model) {
 
 test "the roster agrees with a plain model, and reads back as it was saved" (steps: List<Step>) {
   per_order = each(1, 2)
-  var (roster, model) =
-    start(3, [Plan { nights: 2, gap: 1, per_order }, Plan { nights: 2, gap: 3, per_order }])
+  var (roster, model) = start(3, [
+    Plan { nights: 2, gap: 1, per_order, title: :light },
+    Plan { nights: 2, gap: 3, per_order, title: :noise },
+  ])
 
   // V-1 begins in both studies, since that's where the rules meet.
   for step in [Step.change(0, :enroll(0)), :change(1, :enroll(1))] + steps {
@@ -404,7 +421,12 @@ test "the roster agrees with a plain model, and reads back as it was saved" (ste
 const long_history = 400
 
 fn any_plan(edit dice: random.Rng) -> Plan {
-  Plan { nights: 2 + dice.below(3), gap: dice.below(5), per_order: 1 + dice.below(3) }
+  Plan {
+    nights: 2 + dice.below(3),
+    gap: dice.below(5),
+    per_order: 1 + dice.below(3),
+    title: Title.all[dice.below(Title.all.size)],
+  }
 }
 
 fn likely_change(model: Model, who: Int, edit dice: random.Rng) -> Change {
@@ -487,8 +509,11 @@ fn describe(model: Model, who: Int, change: Change) -> Str {
 // Returns each kind of change that was tried, with whether it was allowed.
 fn play_long_history(seed: u32) -> Set<(Text, Bool)> {
   var dice = random.new(seed), tried = Set<(Text, Bool)>()
-  var (roster, model) =
-    start(8, [Plan { nights: 2, gap: 1, per_order: 3 }, any_plan(edit dice), any_plan(edit dice)])
+  var (roster, model) = start(8, [
+    Plan { nights: 2, gap: 1, per_order: 3, title: :light },
+    Plan { ..any_plan(edit dice), title: :noise },
+    Plan { ..any_plan(edit dice), title: :heat },
+  ])
   for _ in 0..long_history {
     step = next_step(model, edit dice)
     :change(who, change) = step else {
@@ -533,12 +558,10 @@ test "long histories have each kind of change, both allowed and refused" {
     "add a volunteer",
     "set a note",
     "remove a volunteer",
+    "add a study",
     "edit a study",
     "remove a study",
     "upset tonight",
   ]
   expect kinds.filter(kind => not tried.has((kind, true)) or not tried.has((kind, false))) == []
-
-  // A new study is never refused.
-  expect tried.has(("add a study", true))
 }

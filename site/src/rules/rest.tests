@@ -5,7 +5,7 @@ import ./helpers { enrollment_id, march, roster_with, study_of }
 fn two_studies() -> (Roster, EnrollmentId, EnrollmentId) {
   var roster = roster_with(volunteers: 1)
   short = enrollment_id(roster.add_study(study_of(rest: 1)), 1)
-  long = enrollment_id(roster.add_study(study_of(rest: 4)), 1)
+  long = enrollment_id(roster.add_study(study_of(rest: 4, title: "Another")), 1)
   for id in [short, long] { _ = roster.enroll(id, 0) }
   (roster, short, long)
 }

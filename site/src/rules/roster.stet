@@ -2,6 +2,7 @@
 // only through the methods here, which have to keep its claims true.
 import json { Json }
 import time { Date }
+import unicode
 import ./changes
 import ./enrollment { Enrollment, Night, Outcome }
 import ./rest
@@ -14,6 +15,7 @@ pub data EnrollmentId { study: StudyId, code: Code }
 pub type Refusal =
   | not_found
   | code_taken
+  | title_taken
   | already_enrolled
   | not_enrolled
   | study_full
@@ -109,6 +111,17 @@ pub type Roster {
     }
   }
 
+  // No two studies come to share a title. An older register may have a pair that already does.
+  claim every method {
+    every id, _ in @studies {
+      every other, _ in @studies {
+        if id != other and changes.share_title(self, id, other) {
+          changes.share_title(old self, id, other)
+        }
+      }
+    }
+  }
+
   // A change that's refused leaves everything as it was.
   claim every pub method {
     if fails { identical(self, old self) }
@@ -201,12 +214,27 @@ pub fn Roster.remove_volunteer(edit self, code: Code, today: Date) {
   @volunteers.retain((other, _) => other != code)
 }
 
+// Refuses a title that any study but `own` has.
+fn Roster.check_title(self, title: Str, own: StudyId?) {
+  key = unicode.name_key(title)
+  if @studies.any((id, study) => id != own and unicode.name_key(study.title) == key) {
+    fail Refusal.title_taken
+  }
+}
+
 pub fn Roster.add_study(edit self, study: Study) -> StudyId {
-  claim not old @studies.has(result) and @studies.get(result) == study
-  claim every other: StudyId {
-    other == result or @studies.get(other) == old @studies.get(other)
+  claim succeeds == changes.is_title_free(old self, study.title, none)
+  claim if succeeds {
+    not old @studies.has(result) and @studies.get(result) == study
   }
 
+  claim if succeeds {
+    every other: StudyId {
+      other == result or @studies.get(other) == old @studies.get(other)
+    }
+  }
+
+  @check_title(study.title, none)
   id = StudyId(@next_study_id)
   @next_study_id += 1
   @studies[id] = study
@@ -224,6 +252,9 @@ pub fn Roster.revise_study(edit self, id: StudyId, seen: Study, revised: Study) 
 
   if @study(id) != seen { fail Refusal.edited_meanwhile }
   if revised.conditions != seen.conditions and @has_members(id) { fail Refusal.conditions_fixed }
+
+  // An older register may have two studies of one title, and each can keep it.
+  if unicode.trim(revised.title) != unicode.trim(seen.title) { @check_title(revised.title, id) }
 
   needed = @fill_counts(id).max() else 0
   if revised.places_per_order < needed { fail Refusal.too_few_places(needed) }

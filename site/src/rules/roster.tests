@@ -91,7 +91,7 @@ test "only completed nights finish a study" {
 test "a night that can't have happened isn't recorded" {
   var roster = roster_with(volunteers: 1)
   first = enrollment_id(roster.add_study(study_of()), 1)
-  second = enrollment_id(roster.add_study(study_of()), 1)
+  second = enrollment_id(roster.add_study(study_of(title: "Another")), 1)
   for id in [first, second] { _ = roster.enroll(id, 0) }
   roster.record(first, march(5), :completed, "", march(9))
   expect roster.record(first, march(10), :completed, "", march(9)) fails :in_the_future
@@ -113,7 +113,7 @@ test "a study's conditions are fixed once someone has joined, and its places hav
 
 test "a volunteer or a study can be removed until it has a night on record" {
   var roster = roster_with(volunteers: 2)
-  (used, unused) = (roster.add_study(study_of()), roster.add_study(study_of()))
+  (used, unused) = (roster.add_study(study_of()), roster.add_study(study_of(title: "Another")))
   for study in [used, unused] {
     for number in 1..=2 { _ = roster.enroll(enrollment_id(study, number), 0) }
   }
@@ -197,4 +197,13 @@ test "a dropout's spoiled night keeps all but its date" {
   expect roster.enrollments[id].nights[1]
     == Night { date: march(1), step: 1, outcome: :spoiled, note: "Fire alarm; Mistyped" }
   expect roster.correct_date(id, february(24), february(25), "", march(1)) fails :not_found
+}
+
+test "a title is taken whatever its case and outer spaces, until its study is removed" {
+  var roster = roster_with()
+  first = roster.add_study(study_of(title: "Éclairage"))
+  title = each("éclairage", "\u{a0}ÉCLAIRAGE\t", "E\u{301}clairage")
+  expect roster.add_study(study_of(title: title)) fails :title_taken
+  roster.remove_study(first, march(1))
+  expect roster.add_study(study_of(title: title)) succeeds
 }

@@ -62,3 +62,11 @@ test "each card says how full and how even its study is" {
     == ["4 of 8 places · 5 of 32 nights Uneven", "2 of 2 places · 0 of 4 nights Balanced"]
   expect tab.attribute(css(".study-card:first-child progress"), "max") == "32"
 }
+
+test "a new study can't take a title, even one that another tab has only just used" {
+  first = start_study(" light ", ["Dim", "Bright"])
+  start_study("Light", ["Dim", "Bright"]).click("Create study")
+  first.click("Create study")
+  expect texts(first, "dialog [role=alert]") == ["Another study has that title."]
+  expect texts(first, ".study-card h2") == ["Light"]
+}

@@ -161,3 +161,13 @@ test "a tie between orders isn't always settled the same way" {
 
   expect given.size > 1
 }
+
+test "a study can be renamed to its own title in another case, but not to another study's" {
+  (address, title, problems) = each(("/studies/1", "LIGHT", 0), ("/studies/2", "Noise", 1))
+  tab = open_center(address)
+  tab.click("Edit study")
+  tab.type("Title", "LIGHT")
+  tab.click("Save")
+  expect texts(tab, "h1") == [title]
+  expect texts(tab, "dialog [role=alert]") == List.filled(problems, "Another study has that title.")
+}
