@@ -52,8 +52,8 @@ view StepState(nights: List<LabNight>, is_next: Bool) {
 
   if @spoiled > 0 { <span class="badge danger">"{@spoiled} spoiled"</span> }
   if nights.first_where(night => night.status == :completed) is some(night) {
-    if night.is_out_of_order { <OutOfOrder/> }
     <span class="done"><Icon name={icons.check}/>"Done {wording.month_and_day(night.date)}"</span>
+    if night.is_out_of_order { <OutOfOrder/> }
   } else if nights.first_where(night => night.status == :booked) is some(night) {
     <b>"Booked {wording.month_and_day(night.date)}"</b>
   } else if is_next {

@@ -183,9 +183,9 @@ test "someone who had finished keeps their place, and repeats the earliest condi
   expect tab.is_visible("Night 3 of 4: Blue")
   complete(tab, "2027-02-28")
   expect light_steps(tab) == [
-    "A Dark 1 spoiled Out of order Done Feb 24",
+    "A Dark 1 spoiled Done Feb 24 Out of order",
     "B Dim Done Feb 10",
-    "D Blue 1 spoiled Out of order Done Feb 28",
+    "D Blue 1 spoiled Done Feb 28 Out of order",
     "C Warm Done Feb 20",
   ]
 }

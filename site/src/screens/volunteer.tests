@@ -1,5 +1,6 @@
 import test_tabs { BrowserTab, css }
-import ../browsing { choose, last_toast, open_center, texts }
+import ../browsing { choose, last_toast, open_center, open_with, texts }
+import ../rules/helpers { with_first_night_repeated }
 
 with test_tabs
 
@@ -79,4 +80,15 @@ test "a volunteer's page lists their own nights" {
     "Feb 24, 2027 Light 2 B Dim Spoiled 3 nights Fire alarm",
     "Feb 20, 2027 Light 1 A Dark Completed",
   ]
+}
+
+test "a repeat that's out of order fits its card, and leaves room for its condition's name" {
+  set_time_limit(120s)
+  tab = open_with(with_first_night_repeated(), "/volunteers/V-1")
+  for width in [1280, 360] {
+    tab.resize(width, 800)
+    name = tab.bounding_box(css(".steps .name", text: "Dark"))
+    expect name.width > name.height
+    expect not tab.overflows_horizontally(css("[aria-label=Light]"))
+  }
 }
