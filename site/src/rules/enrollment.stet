@@ -90,24 +90,58 @@ pub fn Enrollment.has_completed(self, step: Int) -> Bool {
 pub fn Enrollment.next_step(self) -> Size {
   claim not @has_completed(result) and every step in 0..result { @has_completed(step) }
 
-  var step: Size = 0
-  while @has_completed(step) {
+  for step in 0..@nights.size {
     invariant every earlier in 0..step { @has_completed(earlier) }
 
-    step += 1
+    if not @has_completed(step) { return step }
   }
 
-  step
+  proof no_step_runs_ahead(self, @nights.size)
+  @nights.size
+}
+
+// No step is skipped, so the first `count` nights can't have got further than that many steps.
+proof fn no_step_runs_ahead(enrollment: Enrollment, count: Size) {
+  require count <= enrollment.nights.size
+  claim every at in 0..count { enrollment.nights[at].step < count }
+
+  if count > 0 { no_step_runs_ahead(enrollment, count - 1) }
 }
 
 // Says whether a completed night was slept after one that still counts, and whose condition comes
 // later in the order. `at` is a position in `nights`.
 pub fn Enrollment.is_out_of_order(self, at: Size) -> Bool {
   require at < @nights.size
+  claim result
+    == (@nights[at].outcome == :completed and any other in @nights {
+      other.outcome == :completed
+        and other.date < @nights[at].date
+        and other.step > @nights[at].step
+    })
+
+  prove every later in 0..@nights.size {
+    every earlier in 0..later { @nights[earlier].date < @nights[later].date }
+  }
 
   night = @nights[at]
   night.outcome == :completed
     and @nights[..at].any(earlier => earlier.outcome == :completed and earlier.step > night.step)
+}
+
+// Returns where in `nights` the night of a date is.
+pub fn Enrollment.position_of(self, date: Date) -> Size? {
+  claim (result is none) == @nights.all(night => night.date != date)
+  claim if result is some(found) {
+    found < @nights.size and every at, night in @nights {
+      (night.date == date) == (at == found) and (night.date < date) == (at < found)
+    }
+  }
+
+  prove every later in 0..@nights.size {
+    every at in 0..later { @nights[at].date < @nights[later].date }
+  }
+
+  @nights.find_where(night => night.date == date)
 }
 
 pub fn Enrollment.move_to(edit self, order: Size) {
@@ -137,6 +171,10 @@ pub fn Enrollment.record(edit self, date: Date, outcome: Outcome, note: Str) {
   claim @nights == old @nights + [Night { date, step: old @next_step(), outcome, note }]
   claim if outcome == :spoiled { @completed_count() == old @completed_count() }
   claim if outcome == :completed { @completed_count() == old @completed_count() + 1 }
+  claim every step: Int {
+    @has_completed(step)
+      == (old @has_completed(step) or (outcome == :completed and step == old @next_step()))
+  }
 
   @nights.push(Night { date, step: @next_step(), outcome, note })
   if @booking is some(booked) and booked <= date { @booking = none }
@@ -147,6 +185,7 @@ pub fn Enrollment.record(edit self, date: Date, outcome: Outcome, note: Str) {
 pub fn Enrollment.spoil(edit self, at: Size, reason: Str) {
   proved require at < @nights.size and @nights[at].outcome == :completed
   claim @completed_count() == old @completed_count() - 1
+  claim @next_step() <= old @next_step()
   claim @nights.size == old @nights.size
   claim every other, night in old @nights {
     @nights[other] == if other == at { night.spoiled(reason) } else { night }
@@ -163,6 +202,11 @@ pub fn Enrollment.date_after(self, at: Size) -> Date? {
 pub fn Enrollment.correct_date(edit self, at: Size, date: Date, remark: Str) {
   proved require at < @nights.size and (at == 0 or @nights[at - 1].date < date)
   proved require if @date_after(at) is some(next) { date < next }
+  claim @next_step() == old @next_step()
+  claim every other, night in old @nights {
+    other == at or ((other < at) == (night.date < date) and night.date != date)
+  }
+
   claim @nights.size == old @nights.size
   claim every other, night in old @nights {
     @nights[other] == if other == at { night.redated(date, remark) } else { night }

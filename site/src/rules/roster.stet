@@ -460,6 +460,7 @@ pub fn Roster.is_finished(self, id: EnrollmentId) -> Bool {
       and every step in 0..@studies[id.study].conditions.size { changes.is_complete(it, step) })
 
   enrollment = @enrollments.get(id) else return false
+  prove not changes.is_complete(enrollment, enrollment.next_step())
   enrollment.next_step() >= @studies[id.study].night_count()
 }
 
@@ -550,7 +551,14 @@ pub fn Roster.record(
     check_settled(enrollment, today)
   }
 
+  prove every step in 0..night_count { changes.is_next(enrollment, step) == (step == next) }
+  prove every step in 0..night_count {
+    changes.is_complete(enrollment, step) == enrollment.has_completed(step)
+  }
+
   enrollment.record(date, outcome, note)
+  prove if is_last { enrollment.next_step() >= night_count }
+  prove if not is_last { enrollment.next_step() < night_count }
   if is_last { enrollment.cancel_booking() }
 }
 
@@ -573,7 +581,7 @@ pub fn Roster.spoil(edit self, id: EnrollmentId, date: Date, reason: Str, today:
   }
 
   enrollment = @enrollments.get(id) else fail Refusal.not_enrolled
-  at = enrollment.nights.find_where(night => night.date == date) else fail Refusal.not_found
+  at = enrollment.position_of(date) else fail Refusal.not_found
   if enrollment.nights[at].outcome == :spoiled { fail Refusal.not_found }
 
   // That night was slept under the next condition, and could be recorded under this one.
@@ -604,7 +612,7 @@ pub fn Roster.correct_date(
   }
 
   enrollment = @enrollments.get(id) else fail Refusal.not_enrolled
-  at = enrollment.nights.find_where(night => night.date == from) else fail Refusal.not_found
+  at = enrollment.position_of(from) else fail Refusal.not_found
   if to == from { fail Refusal.same_date }
   if to > today { fail Refusal.in_the_future }
   if at > 0 and to <= enrollment.nights[at - 1].date {
