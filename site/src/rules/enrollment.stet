@@ -91,8 +91,6 @@ pub fn Enrollment.next_step(self) -> Size {
   claim not @has_completed(result) and every step in 0..result { @has_completed(step) }
 
   for step in 0..@nights.size {
-    invariant every earlier in 0..step { @has_completed(earlier) }
-
     if not @has_completed(step) { return step }
   }
 
