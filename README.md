@@ -18,7 +18,7 @@ The first screen offers a made-up center to explore. For your own:
 3. **Book the next night** on a volunteer's calendar. Green dates are allowed, and a hatched one says which rest gap it would break.
 4. **Each morning,** open Tonight and mark last night as completed or spoiled.
 
-Nights has the whole log, to download as CSV. Ctrl+K finds a volunteer or a study, and Ctrl+Z undoes a change. The register is saved in this browser alone, so download a backup now and then.
+On a volunteer's page, each study's menu marks an earlier night as spoiled or corrects its date. Nights has the whole log, to download as CSV. Ctrl+K finds a volunteer or a study, and Ctrl+Z undoes a change. The register is saved in this browser alone, so download a backup now and then.
 
 ## The rules
 
@@ -30,14 +30,14 @@ The brief left these open, and the owner has settled or accepted them.
 - **Only the next night of each study is booked,** since the one after depends on how it goes. The lab's beds aren't limited.
 - **A night that broke a gap can be recorded,** so that later dates count from it. The form warns of that, and of any other booking that the night would cancel or give another condition. A booking that this or a lengthened gap has broken is flagged on Tonight, and isn't canceled.
 - **A booking that has passed has to be settled** before that volunteer is rebooked in the study, moved or dropped from it, before an earlier night can finish it, and before they or the study can be removed. It may have been slept, and their other studies need to know.
-- **Tonight's booking may have begun.** A change that would discard it, or give it another condition, asks first. If it has begun, nothing changes, and it has to be recorded first. Canceling it or recording it asks nothing, and a move is refused.
+- **Tonight's booking may have begun.** A change that would discard it, or give it another condition, asks first. If it has begun, nothing changes, and it has to be recorded first. Canceling it or recording it asks nothing, and a move is refused. Removing a study or a volunteer asks about each such booking, and Escape changes nothing. Undo, Redo, restoring and erasing don't ask.
 - **Any completed night can be marked as spoiled later,** even after the volunteer has finished or dropped out. Their other nights, their order and their place stay as they are. The form says if a booking would get another condition.
 - **The next night is the earliest condition in the order that has no completed night.** A volunteer has finished when every condition has one.
 - **A completed night is out of order** if it was slept after one that still counts as completed, and whose condition comes later in the order. The volunteer's page and the log say so, and the CSV's last column is `out_of_order`.
-- **A night's date can be corrected,** to today or earlier. It has to stay strictly between its neighbors in that study, a booking included, and off any date slept in another. The form warns if it breaks a rest gap. The night keeps its condition, outcome and note, and the note gains the old date.
+- **A night's date can be corrected,** to today or earlier. It has to be a new date, and stay strictly between its neighbors in that study, a booking included, and off any date slept in another. The form warns if it breaks a rest gap to any other night or booking. The night keeps its condition, outcome and note, and the note gains the old date.
 - **A night is never removed.** One that was entered for the wrong volunteer is marked as spoiled, with the reason.
 - **Undo and Redo reach only what was done on today's date,** by the clock.
-- **A study can't be given a title that another has,** ignoring case and outer spaces. An older register that has such a pair still opens, and either can be edited under its title.
+- **A study can't be given a title that another has,** ignoring case and outer spaces. An older register that has such a pair still opens, and either can be edited under its title. Changing that title's case counts as a change, so it's refused for one of a pair.
 - **A form doesn't overwrite another tab's edit.** If the study or the note has changed since the form was opened, Save is refused.
 - **A study's conditions are fixed once someone joins.** A study or a volunteer with a night on record can't be removed.
 
@@ -45,29 +45,34 @@ The brief left these open, and the owner has settled or accepted them.
 
 These hold for every input, in site/src/rules.
 
-- **An order is fixed once the first night is recorded.** No change to the roster alters that volunteer's order or its conditions, or loses one of their nights.
+- **An order is fixed once the first night is recorded.** No change to the roster alters that volunteer's order or its conditions, or loses one of their nights or gives it another condition.
 - **Before then, an order changes only by a move, or by leaving and joining again as a newcomer.** A move is taken exactly when it's to a least filled order that's emptier than their own, and they have no booking for today or earlier. They end in the order that was asked for. A suggested move is one that will be taken, from an order that has at least two more volunteers.
 - **A newcomer gets one of the least filled orders,** and is only turned away if every place is taken. No order has more volunteers than places, and a dropout frees one. A dropout who has slept a night gets their old order back exactly when it has room.
 - **Each order has every condition once,** and each condition falls equally often on each night of a study's orders.
 - **A date is allowed exactly when** it's today or later, comes after the volunteer's last night in that study, and keeps the rest gaps to every night that they've slept in any study or booked in another. They also have to be in the study, with a night left to sleep and no booking to settle. The suggested date is the soonest of these, and no other can be booked.
-- **An edit to a study takes effect as it was given,** its rest gap included. It's refused exactly when the study is gone or differs from the one that was edited, or it would change the conditions after someone has joined, or leave too few places. A booking that's still to come is flagged exactly when it breaks a gap.
+- **An edit to a study takes effect as it was given,** its rest gap included. It's refused exactly when the study is gone or differs from the one that was edited, or it would change the conditions after someone has joined, leave too few places, or change the title to another study's. A booking that's still to come is flagged exactly when it breaks a gap.
+- **No two studies come to share a title,** ignoring case and outer spaces. A new study is refused exactly when another has its title.
 - **A booking that has passed goes only when it's canceled, or a night of that study is recorded.** That night has to be on its date or later. Until then, rebooking, moving, dropping out, finishing on an earlier date, marking a night as spoiled and removing the volunteer or the study are all refused.
 - **A night is recorded exactly when** its date has come, the volunteer is in the study with a night left, it's after their last one there, they didn't sleep that date in another study, and it doesn't finish the study ahead of a booking that has passed. Nobody is ever on record as asleep in two studies on one date, or as booked for two.
-- **A spoiled night never counts as complete.** It doesn't advance or finish a study, isn't listed as completed, and no change turns it into a completed one. The completed nights follow the order, with none skipped or counted twice, and the next night has the first condition that isn't complete. Only the latest completed night can be marked as spoiled.
-- **A night's note is never lost.** If the night is marked as spoiled later, the reason goes after it.
+- **A spoiled night never counts as complete.** It doesn't advance or finish a study, isn't listed as completed, and no change turns it into a completed one. Nobody has two completed nights of one condition in a study. The next night has the earliest condition that has none, and a volunteer has finished exactly when every condition has one.
+- **Any completed night can be marked as spoiled,** unless a booking in that study has passed. That night alone changes. A night is listed as out of order exactly when it counts, and so does an earlier one whose condition comes later.
+- **A night's date is corrected exactly when** the new one has come, is strictly between its neighbors in that study, a booking included, and isn't one that the volunteer has slept in any study. That night alone changes, and keeps its condition and outcome. Nothing else changes a night's date. A broken rest gap is found exactly when the new date is too close to another of their nights or bookings.
+- **A night's note is never lost.** If the night is marked as spoiled later or its date is corrected, the reason or the remark goes after it.
 - **A change leaves the rest alone.** It touches only the volunteer, study or enrollment that it names, and only the parts that it's for. A removal takes its enrollments with it, and is refused if one has a night. A change that's refused alters nothing.
 
 It's also proved that erasing follows a yes in a dialog. The compiler checks that the page saves only through `register.change`, apart from Undo, Redo, restoring a backup, loading the example and erasing.
 
 ### Where the proofs stop
 
-- Those five put a whole other register in place, so they're outside the rules about change. Undoing a first night frees the order again, as if it had never been entered.
+- Those five put a whole other register in place, so they're outside the rules about change. Undoing a first night on the day that it was entered frees the order again, as if it had never been entered.
 - The rules about change cover every public method of `Roster`, including any that's added later. They wouldn't cover a plain function in roster.stet that wrote its fields, or a closure for `register.change` that assigned a whole roster. There's neither today.
-- "Today" is whatever date the page passes in. It reads the clock for each change, and the screen follows within half a minute.
-- Each enrollment's nights, next condition and flag are proved. Gathering them into lists and totals isn't, and nor is the reason that's given for a refusal.
+- "Today" is whatever date the page passes in. It reads the clock for each change, Undo and Redo, and the screen follows within half a minute.
+- Each enrollment's nights, next condition and flags are proved. Gathering them into lists and totals isn't, and nor is the reason that's given for a refusal.
 - A claim says nothing of a call that panics or never ends.
 
 ## What's checked as it runs
+
+Every change is tried on a copy first. It's refused if a booking for today would be gone or have another condition, unless that night is now on record or the page has said that it hasn't begun. That check is proved to object to just those changes, and nothing that it objects to is kept.
 
 A register that's read from a backup or from storage is refused whole if it has any of these:
 
@@ -78,19 +83,19 @@ A register that's read from a backup or from storage is refused whole if it has 
 
 If the one in storage is refused, the page starts empty. Backups then offers its text to download, even after another register has been saved or erased.
 
-A register isn't checked for rest gaps, uneven orders or nights after today, since a real register can have those: a gap may have been lengthened, people drop out, and a clock can be wrong.
+A register isn't checked for rest gaps, uneven orders, nights after today or shared titles, since a real register can have those: a gap may have been lengthened, people drop out, a clock can be wrong, and it may be older than the rule on titles.
 
 ## What's only tested
 
 - **That each condition follows each other one equally often,** which makes the orders a Williams design. The tests try every size from 2 to 8.
-- **All that the page shows and does.** That includes passing today's date and what was typed to the rules, drawing the allowed dates, the forms' warnings, the counts and charts, who's picked for a suggested move, the random tie-break, the CSV, backups, Undo and two tabs at once. Page tests compare them with answers worked out by hand.
-- **That reading takes just the nights that could have come about.** The tests try every list of up to four.
+- **All that the page shows and does.** That includes passing today's date and what was typed to the rules, drawing the allowed dates, the forms' warnings, asking whether tonight has begun and acting on the answer, the old date in a corrected night's note, the counts and charts, who's picked for a suggested move, the random tie-break, the CSV, backups, Undo and its stop at midnight, and two tabs at once. Page tests compare them with answers worked out by hand.
+- **That reading takes just the nights that could have come about.** The tests try every list of up to four, and a register that an earlier version saved.
 - The roster is also compared with a plain model over random histories, which have every kind of change, in studies of up to four nights and three places per order.
 
 A browser has no lock on its storage, so if two tabs save within a few milliseconds, one change can be lost.
 
 ## The code
 
-In site/src, rules/ has the rules, with no vars or views: start at roster.stet and rest.stet. changes.stet has the terms that the roster's claims use. register.stet has the state, commands.stet the changes that the page makes, screens/ a file for each address, and parts/ the views that they use.
+In site/src, rules/ has the rules, with no vars or views: start at roster.stet and rest.stet. changes.stet has the terms that the roster's claims use, and tonight.stet the check on tonight's bookings. register.stet has the state, commands.stet the changes that the page makes, screens/ a file for each address, and parts/ the views that they use.
 
 The page uses Stet's look, data_table, undo, uploads, icons, dialog, toasts, tabs, menus, tooltips, shortcuts and combobox. It leaves out sortable, since dragging a volunteer between orders is just what the rules forbid. The calendar and the board of orders are drawn by hand, since neither has rows to sort or filter, and there's no part for a calendar.

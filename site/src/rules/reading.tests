@@ -113,7 +113,7 @@ test "a list of nights is read exactly when it could have come about" {
 }
 
 // This was saved when nights could only be marked as spoiled from the latest one back.
-const earlier_roster: [u8] = embed "golden/first_layout.json"
+const earlier_roster: [u8] = embed "golden/earlier_roster.json"
 
 test "a register that an earlier version saved reads as it did" {
   var roster = center()
