@@ -27,8 +27,16 @@ The brief left these open, and the owner has settled or accepted them.
 - **A rest gap counts nights at home,** so a gap of 2 after a Monday allows Thursday. It applies before and after each of a study's nights. Between nights of two studies, the longer gap applies.
 - **A spoiled night was still slept.** It needs its rest, and it fixes the order if it's the first.
 - **A dropout's nights still need their rest.** A dropout who has slept a night can only rejoin their old order, if it has room. One who hasn't is a newcomer again.
-- **Only the next night of each study is booked,** since the one after depends on how it goes. The lab's beds aren't limited.
-- **A night that broke a gap can be recorded,** so that later dates count from it. The form warns of that, and of any other booking that the night would cancel or give another condition. A booking that this or a lengthened gap has broken is flagged on Tonight, and isn't canceled.
+- **Only the next night of each study is booked,** since the one after depends on how it goes.
+- **The lab has 0 to 50 beds on each weekday, or no limit,** which is the default. A night with 0 is closed, and a night goes by its evening's date. A date range replaces the weekday's number, and where ranges overlap, the fewest beds apply.
+- **Each volunteer who's booked for a date, or has a night on record for it, takes one bed,** whatever the study or outcome. A booking never counts against itself.
+- **A volunteer can't come on the weekdays that are marked for them, or while they're away.** That covers all their studies, and goes when they're removed.
+- **A range includes both ends, may be past, and covers 1 to 366 nights.** That goes for the lab's and for a volunteer's.
+- **A date is allowed only if it has a free bed and the volunteer can come,** as well as keeping every rest gap. The suggestion is the soonest such date, up to and including the 730th day after today. If there's none, the page says so.
+- **A booking for today or later is flagged exactly when its date wouldn't now be allowed,** with the reason and the soonest date that would. On an overfull night, all of them are, until enough have gone. A flag never cancels or moves a booking. A change to beds or availability that would flag any says how many first.
+- **A night that broke a gap can be recorded,** so that later dates count from it. The form warns of that, even if the gap is to the same study's later booking, so long as that booking will stand. It also warns of any other booking that the night would cancel or give another condition.
+- **A night can be recorded on, or corrected to, a date that's closed, full or one that the volunteer can't come.** The form warns first, unless it's settling a booking on its own date.
+- **A forgotten night must be entered before any later one in that study.** It can't be added once a later one is on record.
 - **A booking that has passed has to be settled** before that volunteer is rebooked in the study, moved or dropped from it, before an earlier night can finish it, and before they or the study can be removed. It may have been slept, and their other studies need to know.
 - **Tonight's booking may have begun.** A change that would discard it, or give it another condition, asks first. If it has begun, nothing changes, and it has to be recorded first. Canceling it or recording it asks nothing, and a move is refused. Removing a study or a volunteer asks about each such booking, and Escape changes nothing. Undo, Redo, restoring and erasing don't ask.
 - **Any completed night can be marked as spoiled later,** even after the volunteer has finished or dropped out. Their other nights, their order and their place stay as they are. The form says if a booking would get another condition.
@@ -38,7 +46,7 @@ The brief left these open, and the owner has settled or accepted them.
 - **A night is never removed.** One that was entered for the wrong volunteer is marked as spoiled, with the reason.
 - **Undo and Redo reach only what was done on today's date,** by the clock.
 - **A study can't be given a title that another has,** ignoring case and outer spaces. An older register that has such a pair still opens, and either can be edited under its title. Changing that title's case counts as a change, so it's refused for one of a pair.
-- **A form doesn't overwrite another tab's edit.** If the study or the note has changed since the form was opened, Save is refused.
+- **A form doesn't overwrite another tab's edit.** If the study, the note, the weekdays' beds or a volunteer's weekdays have changed since the form was opened, Save is refused.
 - **A study's conditions are fixed once someone joins.** A study or a volunteer with a night on record can't be removed.
 
 ## What's proved
