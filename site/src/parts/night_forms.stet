@@ -84,9 +84,12 @@ view Cautions(id: EnrollmentId, date: Date, outcome: Outcome) {
   if not register.roster.enrollments.has(id) { return }
 
   if rest.clash(register.roster, id, date) is some(clash) { <GapWarning clash={clash}/> }
-  if effect_of_recording(id, date, outcome) is some(effect) {
-    <p class="alert warning">{effect}</p>
-  }
+
+  // A booking that the night would replace or cancel needs no rest from it.
+  after = after_recording(id, date, outcome) else return
+
+  if rest.clash_with_booking(after, id, date) is some(clash) { <GapWarning clash={clash}/> }
+  if effect_of_recording(id, date, after) is some(effect) { <p class="alert warning">{effect}</p> }
 }
 
 view GapWarning(clash: Clash) {
@@ -95,13 +98,17 @@ view GapWarning(clash: Clash) {
   </p>
 }
 
-// Says what recording a night would do to the booking for another date, by trying it on a copy.
-fn effect_of_recording(id: EnrollmentId, date: Date, outcome: Outcome) -> Text? {
-  booked = try register.roster.enrollments.get(id)?.booking
-  if booked == date { return none }
+// Tries recording a night on a copy of the roster. Returns none if it would be refused.
+fn after_recording(id: EnrollmentId, date: Date, outcome: Outcome) -> Roster? {
   var after = copy register.roster
   after.record(id, date, outcome, "", register.today) catch _ { return none }
+  after
+}
 
+// Says what recording a night would do to the booking for another date.
+fn effect_of_recording(id: EnrollmentId, date: Date, after: Roster) -> Text? {
+  booked = try register.roster.enrollments.get(id)?.booking
+  if booked == date { return none }
   if booked < date {
     return "This takes the place of the booking for {wording.short_date(booked)}."
   }
@@ -109,7 +116,7 @@ fn effect_of_recording(id: EnrollmentId, date: Date, outcome: Outcome) -> Text? 
   describe_effect(id, booked, after)
 }
 
-// Says what marking a night as spoiled would do to the booking, in the same way.
+// Says what marking a night as spoiled would do to the booking, by trying it on a copy.
 fn effect_of_spoiling(id: EnrollmentId, date: Date) -> Text? {
   booked = try register.roster.enrollments.get(id)?.booking
   var after = copy register.roster

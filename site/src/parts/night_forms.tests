@@ -115,6 +115,38 @@ test "the form warns exactly when it would cancel or alter the booking for anoth
   expect was_warned == (date != booked and not diary.nights_in(saved_roster(tab), id).has(booking))
 }
 
+fn gap_warnings(tab: BrowserTab) -> List<Text> {
+  opening = "This breaks a rest gap, so record it only if it really happened. "
+  texts(tab, "dialog .alert").filter_map(it => it.strip_prefix(opening).map(why => Text(why)))
+}
+
+test "the form warns of a night that's too close to the study's later booking" {
+  (booked, is_too_close) = each((3, true), (4, false))
+  var roster = completed_on([])
+  roster.book(enrollment_id(light, 1), march(booked), march(1))
+  tab = open_with(roster, "/volunteers/V-1")
+  choose(tab, "More for Light", "Record a night")
+  tab.type("Evening of", "2027-03-01")
+  warning = "Needs 2 nights of rest from the night booked for Light on Wed, Mar 3."
+  expect gap_warnings(tab) == if is_too_close { [warning] } else { [] }
+  tab.click("Record night")
+  tab.visit("/")
+  expect tab.count(css(".to-rebook li")) == Int(is_too_close)
+}
+
+test "a night that's too close on both sides is warned of twice, unless it cancels the booking" {
+  var roster = completed_on([10, 15, 27])
+  roster.book(enrollment_id(light, 1), march(3), march(1))
+  tab = open_with(roster, "/volunteers/V-1")
+  choose(tab, "More for Light", "Record a night")
+  tab.type("Evening of", "2027-03-01")
+  before = "Needs 2 nights of rest from the night slept for Light on Sat, Feb 27."
+  expect gap_warnings(tab) == [before]
+  tab.type("Outcome", "spoiled")
+  expect gap_warnings(tab)
+    == [before, "Needs 2 nights of rest from the night booked for Light on Wed, Mar 3."]
+}
+
 test "a night that turns out to be spoiled takes a volunteer back out of the finished" {
   tab = open_center("/volunteers/V-2")
   choose(tab, "More for Light", "Mark Feb 13 as spoiled")

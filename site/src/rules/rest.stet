@@ -91,6 +91,18 @@ pub fn clash_in_place_of(roster: Roster, id: EnrollmentId, date: Date, replaced:
   none
 }
 
+// Returns the enrollment's own booking if it's too close to `date`, which `clash` leaves out.
+pub fn clash_with_booking(roster: Roster, id: EnrollmentId, date: Date) -> Clash? {
+  claim (result is none) == if roster.enrollments.get(id)?.booking is some(booked) {
+    suits_both(date, booked, (roster.studies[id.study].rest, 0))
+  }
+
+  booked = try roster.enrollments.get(id)?.booking
+  rest = roster.studies[id.study].rest
+  if not is_within(date, booked, rest) { return none }
+  Clash { study: id.study, date: booked, is_booking: true, rest }
+}
+
 // Says whether a volunteer has a night left to book in a study.
 pub spec fn can_book(roster: Roster, id: EnrollmentId, today: Date) -> Bool {
   roster.enrollments.get(id) is some(enrollment)
