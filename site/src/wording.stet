@@ -5,6 +5,7 @@ import ./register
 import ./rules/diary { LabNight, NextStep, Standing }
 import ./rules/rest { Clash }
 import ./rules/roster { Refusal, Roster }
+import ./rules/span
 import ./rules/study { Rest, StudyId }
 import ./rules/volunteer
 
@@ -71,6 +72,8 @@ pub fn explain(roster: Roster, refusal: Refusal) -> Text {
     :too_few_places(needed) => "One order already has {needed} volunteers."
     :has_nights => "It has nights on record, so it has to stay in the register."
     :edited_meanwhile => "Another tab has edited this. Cancel, and open it again to see that edit."
+    :ends_before_start => "The last night can't be before the first."
+    :range_too_long => "A range can cover up to {span.max_nights} nights."
   }
 }
 

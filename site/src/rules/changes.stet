@@ -218,3 +218,8 @@ pub spec fn may_revise(roster: Roster, study: StudyId, revised: Study) -> Bool {
       roster.filled(study, order) <= revised.places_per_order
     }
 }
+
+// The list has lost one copy of `item`, and nothing else.
+pub spec fn removes_one<T: Equal>(before: [T], after: [T], item: T) -> Bool {
+  any at, it in before { it == item and after == before[..at] + before[at + 1..] }
+}

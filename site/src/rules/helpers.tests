@@ -1,5 +1,7 @@
 import time { Date }
+import ./lab { BedRange, Beds, WeekBeds }
 import ./roster { EnrollmentId, Roster }
+import ./span { Span }
 import ./study { Places, Rest, Study, StudyId }
 import ./volunteer { Code }
 
@@ -37,6 +39,13 @@ pub fn set_rest(edit roster: Roster, id: StudyId, rest: Rest) {
 }
 
 pub fn february(day: Int) -> Date { march(day - 28) }
+
+pub const two_beds_on_weekdays: WeekBeds = [2, 2, 2, 2, 2, 0, 0]
+
+// `first` and `last` are days of March.
+pub fn lab_range(first: Int, last: Int, beds: Beds, reason: Str = "") -> BedRange {
+  BedRange { span: Span { first: march(first), last: march(last) }, beds, reason }
+}
 
 pub const light = StudyId(1)
 pub const noise = StudyId(2)

@@ -1,7 +1,7 @@
 // A saved register may have been edited by hand, so reading it tests the claims on its types.
 import json
 import ./enrollment { Enrollment, Outcome }
-import ./helpers { center, enrollment_id, february, light, march, noise }
+import ./helpers { center, enrollment_id, february, lab_range, light, march, noise }
 import ./roster { Roster }
 
 // Says whether a roster can still be read once a piece of its saved text has been replaced.
@@ -61,6 +61,21 @@ test "a register isn't read if it breaks another of the roster's rules" {
     (`"order":0,"nights":[{`, `"order":0,"booking":"2027-02-24","nights":[{`),
   )
   expect not reads_with(center(), piece, replacement)
+}
+
+test "a register isn't read if it has beds or a range that the page would refuse" {
+  var roster = center()
+  roster.set_weekday_beds(roster.lab.weekdays, [17; 7])
+  roster.add_bed_range(lab_range(5, 7, 23))
+  (piece, replacement) = each(
+    ("[17,", "[51,"),
+    ("[17,", "["),
+    (`"beds":23`, `"beds":-1`),
+    ("2027-03-07", "2027-03-04"),
+    ("2027-03-07", "2028-03-05"),
+  )
+  expect not reads_with(roster, piece, replacement)
+  expect reads_with(roster, "2027-03-07", "2028-03-04")
 }
 
 const max_nights = 4

@@ -1,10 +1,11 @@
-// The register of volunteers, studies and enrollments. Other files can read it, but can change it
-// only through the methods here, which have to keep its claims true.
+// The register of volunteers, studies, enrollments and beds. Other files can read it, but can change
+// it only through the methods here, which have to keep its claims true.
 import json { Json }
 import time { Date }
 import unicode
 import ./changes
 import ./enrollment { Enrollment, Night, Outcome }
+import ./lab { BedRange, Lab, WeekBeds }
 import ./rest
 import ./study { Study, StudyId }
 import ./volunteer { Code }
@@ -37,12 +38,15 @@ pub type Refusal =
   | too_few_places(needed: Size)
   | has_nights
   | edited_meanwhile
+  | ends_before_start
+  | range_too_long
 
 pub type Roster {
   // Each volunteer has a note, such as "Weekends only".
   pub readonly volunteers: Map<Code, Text> = Map(),
   pub readonly studies: Map<StudyId, Study> = Map(),
   pub readonly enrollments: Map<EnrollmentId, Enrollment> = Map(),
+  pub readonly lab: Lab = Lab {},
   next_study_id: Int = 1,
 }
   claim every id, _ in @studies { Int(id) < @next_study_id }
@@ -151,6 +155,9 @@ pub type Roster {
   }
   claim every pub method except [add_volunteer, set_note, remove_volunteer] {
     identical(@volunteers, old @volunteers)
+  }
+  claim every pub method except [set_weekday_beds, add_bed_range, remove_bed_range] {
+    identical(@lab, old @lab)
   }
 
 pub Roster is Json
@@ -622,4 +629,31 @@ pub fn Roster.correct_date(
   if enrollment.date_after(at) is some(next) and to >= next { fail Refusal.not_before(next) }
   @check_not_slept(id.code, to)
   @enrollments[id].correct_date(at, to, remark)
+}
+
+// `seen` has the beds that were edited, so that any which have been saved since aren't overwritten.
+pub fn Roster.set_weekday_beds(edit self, seen: WeekBeds, beds: WeekBeds) {
+  claim succeeds == (old @lab.weekdays == seen)
+  claim if succeeds { @lab.weekdays == beds }
+  claim @lab.ranges == old @lab.ranges and identical(@enrollments, old @enrollments)
+
+  if @lab.weekdays != seen { fail Refusal.edited_meanwhile }
+  @lab.weekdays = beds
+}
+
+pub fn Roster.add_bed_range(edit self, range: BedRange) {
+  claim @lab.ranges == old @lab.ranges + [range]
+  claim @lab.weekdays == old @lab.weekdays and identical(@enrollments, old @enrollments)
+
+  @lab.ranges.push(range)
+}
+
+// A range is named by what it says, since another tab may have changed its place in the list.
+pub fn Roster.remove_bed_range(edit self, range: BedRange) {
+  claim succeeds == old @lab.ranges.has(range)
+  claim if succeeds { changes.removes_one(old @lab.ranges, @lab.ranges, range) }
+  claim @lab.weekdays == old @lab.weekdays and identical(@enrollments, old @enrollments)
+
+  at = @lab.ranges.find(range) else fail Refusal.not_found
+  _ = @lab.ranges.remove(at)
 }
