@@ -223,3 +223,10 @@ pub spec fn may_revise(roster: Roster, study: StudyId, revised: Study) -> Bool {
 pub spec fn removes_one<T: Equal>(before: [T], after: [T], item: T) -> Bool {
   any at, it in before { it == item and after == before[..at] + before[at + 1..] }
 }
+
+// Everyone but one volunteer can come just when they could before.
+pub spec fn keeps_others_availability(before: Roster, after: Roster, code: Code) -> Bool {
+  every other: Code {
+    other == code or after.availability.get(other) == before.availability.get(other)
+  }
+}

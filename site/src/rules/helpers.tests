@@ -1,4 +1,5 @@
 import time { Date }
+import ./availability { Absence }
 import ./lab { BedRange, Beds, WeekBeds }
 import ./roster { EnrollmentId, Roster }
 import ./span { Span }
@@ -45,6 +46,10 @@ pub const two_beds_on_weekdays: WeekBeds = [2, 2, 2, 2, 2, 0, 0]
 // `first` and `last` are days of March.
 pub fn lab_range(first: Int, last: Int, beds: Beds, reason: Str = "") -> BedRange {
   BedRange { span: Span { first: march(first), last: march(last) }, beds, reason }
+}
+
+pub fn absence(first: Int, last: Int, reason: Str = "") -> Absence {
+  Absence { span: Span { first: march(first), last: march(last) }, reason }
 }
 
 pub const light = StudyId(1)

@@ -1,7 +1,7 @@
 // A saved register may have been edited by hand, so reading it tests the claims on its types.
 import json
 import ./enrollment { Enrollment, Outcome }
-import ./helpers { center, enrollment_id, february, lab_range, light, march, noise }
+import ./helpers { absence, center, enrollment_id, february, lab_range, light, march, noise }
 import ./roster { Roster }
 
 // Says whether a roster can still be read once a piece of its saved text has been replaced.
@@ -76,6 +76,12 @@ test "a register isn't read if it has beds or a range that the page would refuse
   )
   expect not reads_with(roster, piece, replacement)
   expect reads_with(roster, "2027-03-07", "2028-03-04")
+}
+
+test "a register isn't read if it says when someone can come who isn't in it" {
+  var roster = center()
+  roster.add_absence("V-7", absence(5, 7))
+  expect not reads_with(roster, `,"V-7":""`, "")
 }
 
 const max_nights = 4

@@ -3,6 +3,7 @@
 import json { Json }
 import time { Date }
 import unicode
+import ./availability { Absence, Availability, DaysOff }
 import ./changes
 import ./enrollment { Enrollment, Night, Outcome }
 import ./lab { BedRange, Lab, WeekBeds }
@@ -47,8 +48,11 @@ pub type Roster {
   pub readonly studies: Map<StudyId, Study> = Map(),
   pub readonly enrollments: Map<EnrollmentId, Enrollment> = Map(),
   pub readonly lab: Lab = Lab {},
+  // A volunteer who isn't here can always come.
+  pub readonly availability: Map<Code, Availability> = Map(),
   next_study_id: Int = 1,
 }
+  claim every code, _ in @availability { @volunteers.has(code) }
   claim every id, _ in @studies { Int(id) < @next_study_id }
   claim every id, enrollment in @enrollments {
     @volunteers.has(id.code)
@@ -159,6 +163,9 @@ pub type Roster {
   claim every pub method except [set_weekday_beds, add_bed_range, remove_bed_range] {
     identical(@lab, old @lab)
   }
+  claim every pub method except [set_days_off, add_absence, remove_absence, remove_volunteer] {
+    identical(@availability, old @availability)
+  }
 
 pub Roster is Json
 
@@ -206,6 +213,7 @@ pub fn Roster.remove_volunteer(edit self, code: Code, today: Date) {
   }
 
   claim if succeeds { not @volunteers.has(code) }
+  claim changes.keeps_others_availability(old self, self, code)
   claim every other: Code {
     other == code or @volunteers.get(other) == old @volunteers.get(other)
   }
@@ -218,6 +226,7 @@ pub fn Roster.remove_volunteer(edit self, code: Code, today: Date) {
   }
 
   @enrollments.retain((id, _) => id.code != code)
+  @availability.retain((other, _) => other != code)
   @volunteers.retain((other, _) => other != code)
 }
 
@@ -656,4 +665,50 @@ pub fn Roster.remove_bed_range(edit self, range: BedRange) {
 
   at = @lab.ranges.find(range) else fail Refusal.not_found
   _ = @lab.ranges.remove(at)
+}
+
+pub fn Roster.availability_of(self, code: Code) -> Availability {
+  @availability.get(code) else Availability {}
+}
+
+// `seen` has the days that were edited, so that any which have been saved since aren't overwritten.
+pub fn Roster.set_days_off(edit self, code: Code, seen: DaysOff, days_off: DaysOff) {
+  claim succeeds == (@volunteers.has(code) and old @availability_of(code).days_off == seen)
+  claim if succeeds { @availability_of(code).days_off == days_off }
+  claim @availability_of(code).absences == old @availability_of(code).absences
+  claim changes.keeps_others_availability(old self, self, code)
+  claim identical(@enrollments, old @enrollments)
+
+  if not @volunteers.has(code) { fail Refusal.not_found }
+  if @availability_of(code).days_off != seen { fail Refusal.edited_meanwhile }
+  @availability.get_or_insert(code, Availability {}).days_off = days_off
+}
+
+pub fn Roster.add_absence(edit self, code: Code, absence: Absence) {
+  claim succeeds == @volunteers.has(code)
+  claim if succeeds {
+    @availability_of(code).absences == old @availability_of(code).absences + [absence]
+  }
+
+  claim @availability_of(code).days_off == old @availability_of(code).days_off
+  claim changes.keeps_others_availability(old self, self, code)
+  claim identical(@enrollments, old @enrollments)
+
+  if not @volunteers.has(code) { fail Refusal.not_found }
+  @availability.get_or_insert(code, Availability {}).absences.push(absence)
+}
+
+pub fn Roster.remove_absence(edit self, code: Code, absence: Absence) {
+  spec before = old @availability_of(code)
+  claim succeeds == before.absences.has(absence)
+  claim if succeeds {
+    changes.removes_one(before.absences, @availability_of(code).absences, absence)
+  }
+
+  claim @availability_of(code).days_off == before.days_off
+  claim changes.keeps_others_availability(old self, self, code)
+  claim identical(@enrollments, old @enrollments)
+
+  at = @availability_of(code).absences.find(absence) else fail Refusal.not_found
+  _ = @availability[code].absences.remove(at)
 }
