@@ -2,12 +2,13 @@
 import locale
 import time { Date }
 import ./register
+import ./rules/beds
 import ./rules/diary { LabNight, NextStep, Standing }
 import ./rules/rest { Clash }
 import ./rules/roster { Refusal, Roster }
 import ./rules/span
 import ./rules/study { Rest, StudyId }
-import ./rules/volunteer
+import ./rules/volunteer { Code }
 
 pub const code_rule =
   "A code has up to {volunteer.max_code_size} letters, digits and hyphens, and no spaces."
@@ -42,6 +43,32 @@ pub fn explain_clash(roster: Roster, clash: Clash) -> Text {
   }
 }
 
+// Returns the reasons that the coordinator gave, in brackets, to go after a few words.
+fn given(reasons: [Text]) -> Text {
+  words = reasons.filter(reason => not reason.is_empty())
+  if words.is_empty() { "" } else { " ({words.join("; ")})" }
+}
+
+// Returns a count such as "3 of 4", or none if the night has no limit.
+pub fn beds_taken(roster: Roster, date: Date) -> Text? {
+  limit = try roster.lab.beds_on(date)
+  "{beds.taken(roster, date)} of {limit}"
+}
+
+fn explain_full(roster: Roster, date: Date) -> Text {
+  count = beds_taken(roster, date) else return "The lab is full."
+  "The lab is full, with {count} beds taken{given(roster.lab.reasons_on(date))}."
+}
+
+fn explain_absence(roster: Roster, code: Code, date: Date) -> Text {
+  availability = roster.availability_of(code)
+  absences = availability.absences_on(date)
+  away = "away{given(absences.map(absence => absence.reason))}"
+  if not availability.is_day_off(date) { return "They can't come, since they're {away}." }
+  day_off = "They can't come on a {locale.date(date, :weekday)}"
+  if absences.is_empty() { "{day_off}." } else { "{day_off}, and they're {away}." }
+}
+
 pub fn explain(roster: Roster, refusal: Refusal) -> Text {
   match refusal {
     :not_found => "That's no longer in the register."
@@ -66,6 +93,9 @@ pub fn explain(roster: Roster, refusal: Refusal) -> Text {
     :not_before(date) =>
       "It has to be before their next night in this study, on {short_date(date)}."
     :too_close(clash) => explain_clash(roster, clash)
+    :closed(date) => "The lab is closed{given(roster.lab.reasons_on(date))}."
+    :full(date) => explain_full(roster, date)
+    :cannot_come(code, date) => explain_absence(roster, code, date)
     :slept_elsewhere(study) =>
       "They already have that night on record for {title_of(roster, study)}."
     :conditions_fixed => "The conditions can't change once someone has joined."
@@ -75,6 +105,15 @@ pub fn explain(roster: Roster, refusal: Refusal) -> Text {
     :ends_before_start => "The last night can't be before the first."
     :range_too_long => "A range can cover up to {span.max_nights} nights."
   }
+}
+
+// Says in a few words why a booking is flagged.
+pub table flag(why: Refusal) -> Str {
+  :too_close(_) => "Breaks a rest gap"
+  :closed(_) => "Lab is closed"
+  :full(_) => "Too few beds"
+  :cannot_come(_, _) => "Can't come"
+  else => "No longer fits"
 }
 
 pub fn condition_name(roster: Roster, night: LabNight) -> Text {
@@ -92,8 +131,9 @@ pub fn describe_step(next: NextStep) -> Text {
 pub fn describe_standing(roster: Roster, standing: Standing) -> Text {
   match standing {
     :unrecorded(date) => "It was booked for {short_date(date)}. How did it go?"
-    :clashing(date, clash) =>
+    :flagged(date, :too_close(clash)) =>
       "Booked for {short_date(date)}, which is now too close. {explain_clash(roster, clash)}"
+    :flagged(date, why) => "Booked for {short_date(date)}, which no longer fits. {explain(roster, why)}"
     :unbooked => "Take the earliest date, or pick any green one."
     :booked(date) => "Booked for {short_date(date)}. To rebook, pick any green date."
     :finished => "Every night is complete."

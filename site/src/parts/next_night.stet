@@ -13,14 +13,14 @@ pub view NextNight(id: EnrollmentId) {
 
   next = diary.next_step(register.roster, id) else return
 
-  <div class="next-night" class.needs-care={@standing is :unrecorded(_) | :clashing(_, _)}>
+  <div class="next-night" class.needs-care={@standing is :unrecorded(_) | :flagged(_, _)}>
     <Letter condition={next.condition}/>
     <div class="words">
       <b>{wording.describe_step(next)}</b>
       <span>{wording.describe_standing(register.roster, @standing)}</span>
     </div>
     <div class="row">
-      if @standing is :unbooked | :clashing(_, _) { <BookEarliest id={id} class="primary"/> }
+      if @standing is :unbooked | :flagged(_, _) { <BookEarliest id={id} class="primary"/> }
       if @standing is :unrecorded(date) | :booked(date) and date <= register.today {
         <OutcomeButtons id={id} date={date} key={id}/>
       } else if @standing != :unbooked {

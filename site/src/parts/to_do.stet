@@ -13,11 +13,11 @@ pub view ToDo() {
   live jobs = register.roster.enrollments.keys()
     .map(id => Job { id, standing: diary.standing(register.roster, id, register.today) })
   live to_record = @jobs.filter(job => job.standing is :unrecorded(_))
-  live to_rebook = @jobs.filter(job => job.standing is :clashing(_, _))
+  live to_rebook = @jobs.filter(job => job.standing is :flagged(_, _))
   live to_book = @jobs.filter(job => job.standing is :unbooked)
 
   <Jobs title="Nights to record" jobs={@to_record} class="to-record"/>
-  <Jobs title="Bookings that break a rest gap" jobs={@to_rebook} class="to-rebook"/>
+  <Jobs title="Bookings that no longer fit" jobs={@to_rebook} class="to-rebook"/>
   <Jobs title="Waiting for a date" jobs={@to_book} class="to-book"/>
   if @to_record.is_empty() and @to_rebook.is_empty() and @to_book.is_empty() {
     <p class="empty">
@@ -58,7 +58,7 @@ view JobRow(id: EnrollmentId, standing: Standing) {
         {wording.describe_step(next)}
         if standing is :unrecorded(date) { " · {wording.short_date(date)}" }
       </small>
-      if standing is :clashing(_, _) {
+      if standing is :flagged(_, _) {
         <small class="danger">{wording.describe_standing(register.roster, standing)}</small>
       }
     </div>

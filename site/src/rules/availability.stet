@@ -14,6 +14,11 @@ pub Availability is Json
 
 pub fn Availability.is_day_off(self, date: Date) -> Bool { @days_off[date.weekday() - 1] }
 
+// Returns the absences that cover a date.
+pub fn Availability.absences_on(self, date: Date) -> List<Absence> {
+  @absences.filter(absence => absence.span.has(date))
+}
+
 pub fn Availability.allows(self, date: Date) -> Bool {
   not @is_day_off(date) and not @absences.any(absence => absence.span.has(date))
 }

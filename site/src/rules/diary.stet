@@ -2,8 +2,8 @@
 import time { Date }
 import ./changes
 import ./orders
-import ./rest { Clash }
-import ./roster { EnrollmentId, Roster }
+import ./rest
+import ./roster { EnrollmentId, Refusal, Roster }
 import ./volunteer { Code }
 
 pub table Status | label: Str {
@@ -129,8 +129,8 @@ pub fn next_step(roster: Roster, id: EnrollmentId) -> NextStep? {
 pub type Standing =
   // The booked date has passed, and nobody has said how it went.
   | unrecorded(Date)
-  // The booking no longer keeps a rest gap.
-  | clashing(Date, Clash)
+  // The booked date was allowed then, and wouldn't be now.
+  | flagged(Date, Refusal)
   | unbooked
   | booked(Date)
   | finished
@@ -139,14 +139,14 @@ pub type Standing =
 pub fn standing(roster: Roster, id: EnrollmentId, today: Date) -> Standing {
   claim (result == :finished) == (changes.is_in(roster, id) and roster.is_finished(id))
 
-  // No booking looks to be in order if its date has passed, or if it breaks a rest gap.
+  // No booking looks to be in order if its date has passed, or wouldn't now be allowed.
   claim if roster.enrollments.get(id)?.booking is some(date) {
     if date < today {
       result == :unrecorded(date)
-    } else if rest.keeps_every_gap(roster, id, date) {
+    } else if rest.is_allowed(roster, id, date, today) {
       result == :booked(date)
     } else {
-      result is :clashing(flagged, _) and flagged == date
+      result is :flagged(flagged, _) and flagged == date
     }
   } else {
     result is :unbooked | :finished | :dropped_out
@@ -159,7 +159,11 @@ pub fn standing(roster: Roster, id: EnrollmentId, today: Date) -> Standing {
   if roster.is_finished(id) { return :finished }
   date = enrollment.booking else return :unbooked
   if date < today { return :unrecorded(date) }
-  if rest.booking_clash(roster, id) is some(clash) { :clashing(date, clash) } else { :booked(date) }
+  if rest.obstacle(roster, id, date, today) is some(why) {
+    :flagged(date, why)
+  } else {
+    :booked(date)
+  }
 }
 
 pub fn Standing.is_active(self) -> Bool { self is not :finished | :dropped_out }

@@ -1,4 +1,5 @@
 import ./helpers { center, enrollment_id, february, light, march, noise, set_rest }
+import ./rest { Clash }
 
 test "a volunteer's nights come in date order, each with its condition" {
   var roster = center()
@@ -26,5 +27,6 @@ test "a booking is flagged when its study's gap is lengthened past it" {
   set_rest(edit roster, noise, 13)
   expect standing(roster, id, march(1)) is :booked(_)
   set_rest(edit roster, noise, 14)
-  expect standing(roster, id, march(1)) is :clashing(_, Clash { rest: 14, is_booking: false, .. })
+  expect standing(roster, id, march(1))
+    is :flagged(_, :too_close(Clash { rest: 14, is_booking: false, .. }))
 }

@@ -1,8 +1,13 @@
-// Works out which dates a volunteer may sleep at the lab, given every study that they've joined.
+// Works out which dates a volunteer may sleep at the lab, given every study that they've joined,
+// the lab's beds and when they can come.
 import time { Date }
+import ./beds
 import ./changes
 import ./roster { EnrollmentId, Refusal, Roster }
 import ./study { Rest, StudyId }
+
+// How far past today a date to suggest is looked for.
+pub const days_searched = 730
 
 // A night that's too close to another. `rest` is the gap that the two of them would need.
 pub data Clash { study: StudyId, date: Date, is_booking: Bool, rest: Rest }
@@ -93,9 +98,10 @@ pub fn clash_in_place_of(roster: Roster, id: EnrollmentId, date: Date, replaced:
 
 // Returns the enrollment's own booking if it's too close to `date`, which `clash` leaves out.
 pub fn clash_with_booking(roster: Roster, id: EnrollmentId, date: Date) -> Clash? {
-  claim (result is none) == if roster.enrollments.get(id)?.booking is some(booked) {
-    suits_both(date, booked, (roster.studies[id.study].rest, 0))
-  }
+  claim (result is none)
+    == if roster.enrollments.get(id)?.booking is some(booked) {
+      suits_both(date, booked, (roster.studies[id.study].rest, 0))
+    }
 
   booked = try roster.enrollments.get(id)?.booking
   rest = roster.studies[id.study].rest
@@ -118,6 +124,8 @@ pub spec fn is_allowed(roster: Roster, id: EnrollmentId, date: Date, today: Date
     and date >= today
     and roster.enrollments[id].nights.all(night => night.date < date)
     and keeps_every_gap(roster, id, date)
+    and beds.has_bed(roster, id.code, date)
+    and beds.can_come(roster, id.code, date)
 }
 
 // Returns why no date at all can be booked, if that's so.
@@ -141,35 +149,30 @@ pub fn obstacle(roster: Roster, id: EnrollmentId, date: Date, today: Date) -> Re
   if date < today { return :in_the_past }
   if clash(roster, id, date) is some(found) { return :too_close(found) }
   if roster.enrollments[id].nights.any(night => night.date >= date) { return :before_last_night }
-  none
+  beds.hindrances(roster, id.code, date).first()
 }
 
-// Returns the date to suggest, which is the soonest that's allowed.
+// Returns the date to suggest, which is the soonest that's allowed, unless that's too far off.
 pub fn earliest(roster: Roster, id: EnrollmentId, today: Date) -> Date? {
-  claim if result is some(date) { is_allowed(roster, id, date, today) }
+  claim if result is some(date) {
+    is_allowed(roster, id, date, today) and time.days_between(today, date) <= 730
+  }
+
   claim every other: Date {
-    if is_allowed(roster, id, other, today) { result is some(date) and date <= other }
+    if is_allowed(roster, id, other, today) and time.days_between(today, other) <= 730 {
+      result is some(date) and date <= other
+    }
   }
 
   if booking_bar(roster, id, today) is not none { return none }
-  var date = today
-  while obstacle(roster, id, date, today) is not none {
+  for ahead in 0..=days_searched {
     invariant every other: Date {
-      if is_allowed(roster, id, other, today) { date <= other }
+      if is_allowed(roster, id, other, today) { time.days_between(today, other) >= ahead }
     }
 
-    date = try date.plus_days(1)
+    date = try today.plus_days(ahead)
+    if obstacle(roster, id, date, today) is none { return date }
   }
 
-  date
-}
-
-// A booking was allowed when it was made. But a study's gap may have been lengthened since, or a
-// night that nobody booked may have been recorded near it.
-pub fn booking_clash(roster: Roster, id: EnrollmentId) -> Clash? {
-  claim if roster.enrollments.get(id)?.booking is some(booked) {
-    (result is none) == keeps_every_gap(roster, id, booked)
-  }
-
-  clash(roster, id, try roster.enrollments.get(id)?.booking)
+  none
 }

@@ -1,3 +1,4 @@
+import ./diary
 import ./enrollment { Outcome }
 import ./helpers { enrollment_id, march, roster_with, study_of }
 
@@ -67,9 +68,10 @@ test "a booking that has passed has to be settled before it's moved or dropped" 
 test "a night that nobody booked puts a nearby booking in doubt" {
   var (roster, short, long) = two_studies()
   roster.book(short, march(6), march(3))
-  expect booking_clash(roster, short) is none
+  expect diary.standing(roster, short, march(3)) == :booked(march(6))
   roster.record(long, march(2), :completed, "", march(3))
-  expect booking_clash(roster, short)?.date == march(2)
+  expect diary.standing(roster, short, march(3)) is :flagged(_, :too_close(found))
+    and found.date == march(2)
 }
 
 test "a clock that's been put back doesn't offer a date before the last night" {

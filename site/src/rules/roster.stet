@@ -4,6 +4,7 @@ import json { Json }
 import time { Date }
 import unicode
 import ./availability { Absence, Availability, DaysOff }
+import ./beds
 import ./changes
 import ./enrollment { Enrollment, Night, Outcome }
 import ./lab { BedRange, Lab, WeekBeds }
@@ -34,6 +35,9 @@ pub type Refusal =
   | not_after(Date)
   | not_before(Date)
   | too_close(rest.Clash)
+  | closed(Date)
+  | full(Date)
+  | cannot_come(Code, Date)
   | slept_elsewhere(StudyId)
   | conditions_fixed
   | too_few_places(needed: Size)
@@ -494,6 +498,11 @@ pub fn Roster.book(edit self, id: EnrollmentId, date: Date, today: Date) {
     }
   }
 
+  // Nor does a booking leave more volunteers in the lab than it has beds.
+  claim if succeeds and @lab.beds_on(date) is some(limit) {
+    @volunteers.count((code, _) => beds.takes_bed(self, code, date)) <= limit
+  }
+
   if rest.obstacle(self, id, date, today) is some(refusal) { fail refusal }
   @enrollments[id].book(date)
 }
@@ -641,13 +650,13 @@ pub fn Roster.correct_date(
 }
 
 // `seen` has the beds that were edited, so that any which have been saved since aren't overwritten.
-pub fn Roster.set_weekday_beds(edit self, seen: WeekBeds, beds: WeekBeds) {
+pub fn Roster.set_weekday_beds(edit self, seen: WeekBeds, weekdays: WeekBeds) {
   claim succeeds == (old @lab.weekdays == seen)
-  claim if succeeds { @lab.weekdays == beds }
+  claim if succeeds { @lab.weekdays == weekdays }
   claim @lab.ranges == old @lab.ranges and identical(@enrollments, old @enrollments)
 
   if @lab.weekdays != seen { fail Refusal.edited_meanwhile }
-  @lab.weekdays = beds
+  @lab.weekdays = weekdays
 }
 
 pub fn Roster.add_bed_range(edit self, range: BedRange) {

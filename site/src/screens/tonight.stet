@@ -47,7 +47,7 @@ view Tonight(nights: List<LabNight>) {
 }
 
 view Bed(night: LabNight) {
-  live is_clashing = diary.standing(register.roster, night.id, register.today) is :clashing(_, _)
+  live standing = diary.standing(register.roster, night.id, register.today)
 
   <a class="bed" href="/volunteers/{night.id.code}?study={Int(night.id.study)}">
     <span class="sleeper"><b>{night.id.code}</b><Icon name={icons.bed}/></span>
@@ -57,8 +57,8 @@ view Bed(night: LabNight) {
     <small>"{wording.title_of(register.roster, night.id.study)}, night {night.step + 1}"</small>
     if night.status != :booked {
       <span class="badge">{night.status.label}</span>
-    } else if @is_clashing {
-      <span class="badge danger">"Breaks a rest gap"</span>
+    } else if @standing is :flagged(_, why) {
+      <span class="badge danger">{wording.flag(why)}</span>
     }
   </a>
 }
