@@ -2,10 +2,14 @@
 // code with the rules: it counts days as numbers, and keeps everything in flat lists.
 import json
 import random
+import ./availability { Absence }
+import ./beds
 import ./diary
-import ./helpers { code_of, enrollment_id, march, roster_with, study_of }
+import ./helpers { absence, code_of, enrollment_id, lab_range, march, roster_with, study_of }
+import ./lab { BedRange, Beds }
 import ./rest
 import ./roster { EnrollmentId, Roster }
+import ./span { Span }
 import ./study { Study, StudyId }
 import ./tonight
 
@@ -27,6 +31,11 @@ table Title | typed: Str | word: Int {
 // A number of days, of which a negative one goes the wrong way.
 type Days = Int where -2 <= it <= 6
 
+// Weekdays count from 0 for Monday.
+type Weekday = Int where 0 <= it <= 6
+type FewBeds = Int where 0 <= it <= 2
+
+// `is_stale` is for a form that was opened before someone else's edit.
 type Change =
   | enroll(draw: u8)
   | move(order: u8)
@@ -42,6 +51,12 @@ type Change =
   | add_study(Plan)
   | revise_study(Plan)
   | remove_study
+  | set_beds(Weekday, FewBeds?, is_stale: Bool)
+  | add_range(ahead: Days, more: Days, FewBeds)
+  | remove_range(pick: u8)
+  | set_day_off(Weekday, is_off: Bool, is_stale: Bool)
+  | add_absence(ahead: Days, more: Days)
+  | remove_absence(pick: u8)
 
 // `who` picks a volunteer and a study. A negative wait is a clock that's been put back. `say` is
 // the answer from then on to whether tonight has begun.
@@ -54,11 +69,19 @@ type Slept { who: Int, day: Int, step: Int, is_good: Bool, note: Text }
 // `number` is the study's id. A study or a volunteer that has been removed has no plan or note.
 type Slot { number: Int, plan: Plan? }
 
+type Stretch { first: Int, last: Int, beds: FewBeds }
+type Away { volunteer: Int, first: Int, last: Int }
+
+// Each of `days_off` is a volunteer and a weekday.
 type Model {
   notes: List<Text?>,
   slots: List<Slot>,
   places: List<Place>,
   slept: List<Slept> = [],
+  week: List<FewBeds?> = List.filled(7, none),
+  stretches: List<Stretch> = [],
+  days_off: List<(Int, Int)> = [],
+  away: List<Away> = [],
   today: Int = 1,
   has_begun: Bool = true,
 }
@@ -123,9 +146,48 @@ fn Model.can_sleep(self, who: Int, day: Int) -> Bool {
   @places[who].is_in and not @is_finished(who) and @nights(who).all(it => it.day < day)
 }
 
-fn Model.allows(self, who: Int, day: Int) -> Bool {
-  @can_sleep(who, day) and not @is_overdue(who) and day >= @today and @is_rested(who, day)
+// Day 1 is a Monday.
+fn weekday_of(day: Int) -> Int { (day - 1).floor_mod(7) }
+
+// Returns the volunteers who are in the lab, each once.
+fn Model.in_lab(self, day: Int) -> Set<Int> {
+  booked = @everyone().filter(who => @places[who].booked == day)
+  slept = @slept.filter(it => it.day == day).map(it => it.who)
+  Set.of((booked + slept).map(who => @volunteer(who)))
 }
+
+fn Model.has_bed(self, who: Int, day: Int) -> Bool {
+  ranged = @stretches.filter(it => it.first <= day <= it.last).map(it => it.beds)
+  limit = ranged.min() else @week[weekday_of(day)] else return true
+  var sleepers = @in_lab(day)
+  sleepers.add(@volunteer(who))
+  sleepers.size <= limit
+}
+
+fn Model.away_of(self, who: Int) -> List<Away> {
+  @away.filter(it => it.volunteer == @volunteer(who))
+}
+
+fn Model.can_come(self, who: Int, day: Int) -> Bool {
+  not @days_off.has((@volunteer(who), weekday_of(day)))
+    and not @away_of(who).any(it => it.first <= day <= it.last)
+}
+
+fn Model.allows(self, who: Int, day: Int) -> Bool {
+  @can_sleep(who, day)
+    and not @is_overdue(who)
+    and day >= @today
+    and @is_rested(who, day)
+    and @can_come(who, day)
+    and @has_bed(who, day)
+}
+
+fn Model.is_flagged(self, who: Int) -> Bool {
+  @places[who].booked is some(day) and day >= @today and not @allows(who, day)
+}
+
+// Picks one of the items, or sometimes none.
+fn picked<T: Copy>(items: [T], pick: u8) -> T? { items.get(Int(pick) % (items.size + 1)) }
 
 // Returns the orders that a volunteer who asks to join may be given.
 fn Model.open_orders(self, who: Int) -> List<Int> {
@@ -246,6 +308,8 @@ fn Model.apply(edit self, who: Int, change: Change, note: Text) -> Bool {
     :remove_volunteer => {
       if not @clear(@same_volunteer(who)) { return false }
       @notes[volunteer] = none
+      @days_off.retain(it => it.0 != volunteer)
+      @away.retain(it => it.volunteer != volunteer)
     }
     :add_study(plan) => {
       if @is_taken(plan.title, slot) { return false }
@@ -263,6 +327,31 @@ fn Model.apply(edit self, who: Int, change: Change, note: Text) -> Bool {
       if not @clear(@in_same_study(who)) { return false }
       @slots[slot].plan = none
     }
+    :set_beds(weekday, limit, is_stale) => {
+      if is_stale { return false }
+      @week[weekday] = limit
+    }
+    :add_range(ahead, more, limit) => {
+      if more < 0 { return false }
+      @stretches.push(Stretch { first: @today + ahead, last: @today + ahead + more, beds: limit })
+    }
+    :remove_range(pick) => {
+      gone = picked(@stretches, pick) else return false
+      _ = @stretches.remove(@stretches.find(gone) else panic("it was just picked"))
+    }
+    :set_day_off(weekday, is_off, is_stale) => {
+      if is_stale or @notes[volunteer] is none { return false }
+      @days_off.retain(it => it != (volunteer, weekday))
+      if is_off { @days_off.push((volunteer, weekday)) }
+    }
+    :add_absence(ahead, more) => {
+      if more < 0 or @notes[volunteer] is none { return false }
+      @away.push(Away { volunteer, first: @today + ahead, last: @today + ahead + more })
+    }
+    :remove_absence(pick) => {
+      gone = picked(@away_of(who), pick) else return false
+      _ = @away.remove(@away.find(gone) else panic("it was just picked"))
+    }
   }
 
   true
@@ -270,6 +359,10 @@ fn Model.apply(edit self, who: Int, change: Change, note: Text) -> Bool {
 
 fn study_for(plan: Plan) -> Study {
   study_of(conditions: plan.nights, rest: plan.gap, places: plan.per_order, title: plan.title.typed)
+}
+
+fn Model.span(self, ahead: Days, more: Days) -> Span {
+  Span(march(@today + ahead), march(@today + ahead + more))
 }
 
 // Asks the same of the roster. The model only says what the change's numbers stand for.
@@ -305,6 +398,31 @@ fn ask(edit roster: Roster, model: Model, who: Int, change: Change, note: Text) 
       roster.revise_study(id.study, study_for(seen), study_for(plan))
     }
     :remove_study => roster.remove_study(id.study, today)
+    :set_beds(weekday, limit, is_stale) => {
+      var seen = copy roster.lab.weekdays, weekdays = copy roster.lab.weekdays
+      if is_stale { seen[6 - weekday] = 50 }
+      weekdays[weekday] = limit.map(it => Beds(it))
+      roster.set_weekday_beds(seen, weekdays)
+    }
+    :add_range(ahead, more, limit) =>
+      roster.add_bed_range(BedRange { span: model.span(ahead, more), beds: limit })
+    :remove_range(pick) => {
+      gone = picked(model.stretches, pick).map(it => lab_range(it.first, it.last, it.beds))
+      roster.remove_bed_range(gone else lab_range(1, 1, 50))
+    }
+    :set_day_off(weekday, is_off, is_stale) => {
+      var seen = roster.availability_of(id.code).days_off
+      var days_off = copy seen
+      if is_stale { seen[6 - weekday] = not seen[6 - weekday] }
+      days_off[weekday] = is_off
+      roster.set_days_off(id.code, seen, days_off)
+    }
+    :add_absence(ahead, more) =>
+      roster.add_absence(id.code, Absence { span: model.span(ahead, more) })
+    :remove_absence(pick) => {
+      gone = picked(model.away_of(who), pick).map(it => absence(it.first, it.last))
+      roster.remove_absence(id.code, gone else absence(1, 300))
+    }
   }
 }
 
@@ -354,9 +472,23 @@ fn expect_same_record(roster: Roster, model: Model) {
     expect roster.studies.get(StudyId(slot.number)) == slot.plan.map(plan => study_for(plan))
   }
 
+  expect roster.lab.weekdays.map(limit => limit else -1) == model.week.map(limit => limit else -1)
+  expect roster.lab.ranges == model.stretches.map(it => lab_range(it.first, it.last, it.beds))
+  for volunteer in 0..model.notes.size {
+    availability = roster.availability_of(code_of(volunteer + 1))
+    for day, is_off in availability.days_off {
+      expect is_off == model.days_off.has((volunteer, day))
+    }
+
+    expect availability.absences
+      == model.away.filter(it => it.volunteer == volunteer).map(it => absence(it.first, it.last))
+  }
+
   expect roster.enrollments.size == model.places.count(it => it.order is not none)
   for who, place in model.places {
     if place.order is none { continue }
+    standing = diary.standing(roster, model.id(who), march(model.today))
+    expect (standing is :flagged(_, _)) == model.is_flagged(who)
     enrollment = roster.enrollments[model.id(who)]
     expect enrollment.order == place.order and enrollment.has_dropped_out != place.is_in
     expect enrollment.booking == place.booked.map(day => march(day))
@@ -365,18 +497,24 @@ fn expect_same_record(roster: Roster, model: Model) {
   }
 }
 
+fn Model.soonest(self, who: Int) -> Int? {
+  // This only saves trying every day for someone who can have none.
+  if not @places[who].is_in or @is_finished(who) or @is_overdue(who) { return none }
+  for day in @today..=@today + 730 {
+    if @allows(who, day) { return day }
+  }
+
+  none
+}
+
 fn expect_same_answers(roster: Roster, model: Model, who: Int) {
   (id, today) = (model.id(who), march(model.today))
   days = List.filled_by(18, at => model.today - 2 + at)
   expect days.filter(day => rest.obstacle(roster, id, march(day), today) is none)
     == days.filter(day => model.allows(who, day))
 
-  // Nothing that's on record can keep a volunteer away for longer than this.
-  horizon = max(model.slept.map(it => it.day).max() else 0, model.today) + 30
-  soonest = List
-    .filled_by(horizon - model.today, at => model.today + at)
-    .first_where(day => model.allows(who, day))
-  expect rest.earliest(roster, id, today) == soonest.map(day => march(day))
+  expect rest.earliest(roster, id, today) == model.soonest(who).map(day => march(day))
+  expect beds.taken(roster, today) == model.in_lab(model.today).size
   expect roster.fill_counts(id.study).map(it => Int(it)) == model.counts(who)
   expect roster.emptier_orders(id, today).map(it => Int(it)) == model.better_orders(who)
   expect roster.is_finished(id) == model.is_finished(who)
@@ -418,7 +556,7 @@ test "the roster agrees with a plain model, and reads back as it was saved" (ste
 
 // Generated steps are seldom allowed, and seldom get far. So the histories below are long, and
 // lean toward what a coordinator would do next.
-const long_history = 400
+const long_history = 440
 
 fn any_plan(edit dice: random.Rng) -> Plan {
   Plan {
@@ -468,10 +606,25 @@ fn any_change(edit dice: random.Rng) -> Change {
   changes[dice.below(changes.size)]
 }
 
+fn any_setting(edit dice: random.Rng) -> Change {
+  (pick, weekday, limit) = (u8(dice.below(256)), dice.below(7), dice.below(3))
+  (ahead, more, is_stale) = (dice.below(9) - 2, dice.below(9) - 2, dice.below(5) == 0)
+  changes: List<Change> = [
+    :set_beds(weekday, if pick % 4 == 0 { none } else { limit }, is_stale),
+    :add_range(ahead, more, limit),
+    :remove_range(pick),
+    :set_day_off(weekday, pick % 3 > 0, is_stale),
+    :add_absence(ahead, more),
+    :remove_absence(pick),
+  ]
+  changes[dice.below(changes.size)]
+}
+
 fn next_step(model: Model, edit dice: random.Rng) -> Step {
   if dice.below(12) == 0 { return :wait(dice.below(5) - 1) }
   if dice.below(40) == 0 { return :say(not model.has_begun) }
   who = dice.below(model.places.size)
+  if dice.below(12) == 0 { return :change(u8(who), any_setting(edit dice)) }
   :change(
     u8(who),
     if dice.below(3) == 0 { any_change(edit dice) } else { likely_change(model, who, edit dice) },
@@ -487,6 +640,7 @@ fn describe(model: Model, who: Int, change: Change) -> Str {
     :enroll(_) => if is_crowded { "enroll with no order empty" } else { "enroll" }
     :move(_) => if is_crowded { "move with no order empty" } else { "move" }
     :drop_out => "drop out"
+    :book(ahead) if model.week[weekday_of(model.today + ahead)] == 1 => "book a scarce bed"
     :book(_) => "book"
     :cancel => "cancel"
     :record(_, _) => "record"
@@ -503,6 +657,12 @@ fn describe(model: Model, who: Int, change: Change) -> Str {
     :add_study(_) => "add a study"
     :revise_study(_) => "edit a study"
     :remove_study => "remove a study"
+    :set_beds(_, _, _) => "set beds"
+    :add_range(_, _, _) => "add a range"
+    :remove_range(_) => "remove a range"
+    :set_day_off(_, _, _) => "set a day off"
+    :add_absence(_, _) => "add an absence"
+    :remove_absence(_) => "remove an absence"
   }
 }
 
@@ -562,6 +722,13 @@ test "long histories have each kind of change, both allowed and refused" {
     "edit a study",
     "remove a study",
     "upset tonight",
+    "book a scarce bed",
+    "set beds",
+    "add a range",
+    "remove a range",
+    "set a day off",
+    "add an absence",
+    "remove an absence",
   ]
   expect kinds.filter(kind => not tried.has((kind, true)) or not tried.has((kind, false))) == []
 }
