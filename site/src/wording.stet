@@ -13,6 +13,8 @@ import ./rules/volunteer { Code }
 pub const code_rule =
   "A code has up to {volunteer.max_code_size} letters, digits and hyphens, and no spaces."
 
+pub const no_date = "There's no allowed date in the next {rest.days_searched} days."
+
 // Returns a date such as "Jan 8", with its year if that isn't this one.
 pub fn month_and_day(date: Date) -> Text {
   locale.date(date, if date.year == register.today.year { :month_and_day } else { :medium })

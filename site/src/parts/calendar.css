@@ -32,6 +32,8 @@
 .day .number { align-self: start; white-space: nowrap }
 .day[aria-current] .number { margin-inline-start: -0.1rem; padding-inline: 0.4rem; border-radius: 1rem; background: var(--foreground); color: var(--background) }
 
+.mark { font-size: 0.82em; font-weight: 500; line-height: 1.1 }
+
 .night { display: flex; align-items: center; gap: 0.25rem; color: var(--foreground); font-size: 0.82em; font-weight: 500 }
 .booked .night { color: inherit }
 .night .title { overflow: hidden; text-overflow: ellipsis; white-space: nowrap }
@@ -47,4 +49,5 @@
   .day { min-height: 3.2rem; padding: 0.2rem 0.25rem; font-size: 0.85em }
   .weekday { padding-inline: 0.25rem }
   .night .title { display: none }
+  .mark { margin-inline: -0.15rem; font-size: 0.68rem; text-align: center }
 }

@@ -4,6 +4,7 @@ import locale
 import time { Date }
 import ../commands
 import ../register
+import ../rules/beds
 import ../rules/diary { LabNight }
 import ../rules/rest
 import ../rules/roster { EnrollmentId, Refusal }
@@ -40,12 +41,14 @@ pub view Calendar(id: EnrollmentId) {
   fn show_from(date: Date?) { (@first, @reason) = (date else @first, "") }
 
   fn pick(date: Date) {
-    @reason = ""
-    match rest.obstacle(register.roster, id, date, register.today) {
-      some(refusal) =>
-        @reason = "{wording.short_date(date)}: {wording.explain(register.roster, refusal)}"
-      none => commands.book(id, date)
+    refusals = refusals_of(id, date)
+    @reason = if refusals.is_empty() {
+      ""
+    } else {
+      "{wording.short_date(date)}: {explain(refusals)}"
     }
+
+    if refusals.is_empty() { commands.book(id, date) }
   }
 
   <div class="calendar">
@@ -87,21 +90,49 @@ pub view Calendar(id: EnrollmentId) {
   </div>
 }
 
+// Returns why a date can't be booked. It may be in a rest gap and closed too, and both are worth
+// knowing.
+fn refusals_of(id: EnrollmentId, date: Date) -> List<Refusal> {
+  first = rest.obstacle(register.roster, id, date, register.today) else return []
+  if date < register.today { return [first] }
+  [first] + beds.hindrances(register.roster, id.code, date).filter(it => it != first)
+}
+
+fn explain(refusals: [Refusal]) -> Text {
+  refusals.map(refusal => wording.explain(register.roster, refusal)).join(" ")
+}
+
+// These are told apart by a word, and not by color.
+table mark_of(refusal: Refusal) -> Str? {
+  :closed(_)         => "Closed"
+  :full(_)           => "Full"
+  :cannot_come(_, _) => "Can't come"
+  else               => none
+}
+
 view Day(id: EnrollmentId, date: Date, nights: List<LabNight>, on.pick) {
-  live obstacle = rest.obstacle(register.roster, id, date, register.today)
+  live refusals = refusals_of(id, date)
   live is_booked = nights.any(night => night.id == id and night.status == :booked)
-  live is_free = @obstacle is none and not @is_booked
-  live description = describe(nights, @obstacle)
+  live is_free = @refusals.is_empty() and not @is_booked
+  live free_beds = if @is_free { beds.free_for(register.roster, id.code, date) } else { none }
+  live hindrances = @refusals.filter(refusal => mark_of(refusal) is not none)
+  live description = if nights.is_empty() {
+    explain(@refusals)
+  } else {
+    describe(nights, @hindrances)
+  }
 
   <button
     class="day plain"
     class.free={@is_free}
-    class.resting={@obstacle is some(:too_close(_)) and nights.is_empty()}
+    class.resting={@refusals.first() is some(:too_close(_)) and nights.is_empty()}
     class.booked={@is_booked}
     class.past={date < register.today}
     aria-current={if date == register.today { "date" }}
     aria-label={
-      if @is_free {
+      if @free_beds is some(count) {
+        "Book {wording.short_date(date)}, which has {count.with_noun("free bed", "free beds")}"
+      } else if @is_free {
         "Book {wording.short_date(date)}"
       } else {
         "{wording.short_date(date)}: {@description}"
@@ -115,6 +146,10 @@ view Day(id: EnrollmentId, date: Date, nights: List<LabNight>, on.pick) {
     <span class="number">
       if date.day == 1 { {locale.date(date, :month_and_day)} } else { "{date.day}" }
     </span>
+    if @free_beds is some(count) { <span class="mark">"{count} free"</span> }
+    if @hindrances.first() is some(first) and mark_of(first) is some(word) {
+      <span class="mark">{word}</span>
+    }
     for night in nights key night.id {
       <span class="night" class.spoiled={night.status == :spoiled}>
         <Letter condition={night.condition}/>
@@ -124,12 +159,9 @@ view Day(id: EnrollmentId, date: Date, nights: List<LabNight>, on.pick) {
   </button>
 }
 
-fn describe(nights: [LabNight], obstacle: Refusal?) -> Text {
-  if nights.is_empty() {
-    return wording.explain(register.roster, obstacle else return "")
-  }
-
-  nights.map(night => wording.describe_night(register.roster, night)).join(" ")
+fn describe(nights: [LabNight], hindrances: [Refusal]) -> Text {
+  words = nights.map(night => wording.describe_night(register.roster, night)).join(" ")
+  if hindrances.is_empty() { words } else { "{words} {explain(hindrances)}" }
 }
 
 view Key() {

@@ -1,6 +1,7 @@
 // What the coordinator has to settle: nights to record, bookings to mend and dates to find.
 import ../register
 import ../rules/diary { Standing }
+import ../rules/rest
 import ../rules/roster { EnrollmentId }
 import ../wording
 import ./conditions { Letter }
@@ -45,6 +46,8 @@ view Jobs(title: Str, jobs: List<Job>, ...section) {
 }
 
 view JobRow(id: EnrollmentId, standing: Standing) {
+  live earliest = rest.earliest(register.roster, id, register.today)
+
   next = diary.next_step(register.roster, id) else return
 
   <li>
@@ -65,8 +68,10 @@ view JobRow(id: EnrollmentId, standing: Standing) {
     <div class="row">
       if standing is :unrecorded(date) {
         <OutcomeButtons id={id} date={date}/>
+      } else if @earliest is some(date) {
+        <BookEarliest id={id} date={date}/>
       } else {
-        <BookEarliest id={id}/>
+        <small class="muted">{wording.no_date}</small>
       }
     </div>
   </li>
