@@ -6,6 +6,7 @@ import ./commands
 import ./parts/backups { RestoreForm }
 import ./parts/layout { Layout, Missing }
 import ./register
+import ./screens/lab
 import ./screens/nights
 import ./screens/studies
 import ./screens/study

@@ -4,7 +4,7 @@ import ./browsing { crowded_center, open_center, open_with }
 with test_tabs
 
 const addresses: List<Text> = [
-  "/", "/studies", "/studies/1", "/volunteers", "/volunteers/V-1", "/nights",
+  "/", "/studies", "/studies/1", "/volunteers", "/volunteers/V-1", "/nights", "/lab",
 ]
 
 test "an address that leads nowhere says so" {

@@ -1,5 +1,6 @@
 import json
 import test_tabs { BrowserTab, css, open_blank_tab, wait }
+import time { Date }
 import ./register { Saved }
 import ./rules/helpers { center, enrollment_id, march, roster_with }
 import ./rules/rest
@@ -35,6 +36,11 @@ pub fn texts(tab: BrowserTab, selector: Str) -> List<Text> { tab.texts(css(selec
 // The newest toast is drawn first.
 pub fn last_toast(tab: BrowserTab) -> Text {
   (texts(tab, ".toast").first() else "").replace("×", "").trim()
+}
+
+// Returns what the Lab screen says of a night: its count, and then who's in.
+pub fn lab_night(tab: BrowserTab, date: Date) -> List<Text> {
+  texts(tab, "li[data-date='{date}'] > :not(.date)")
 }
 
 pub fn choose(tab: BrowserTab, menu: Str, item: Str) {

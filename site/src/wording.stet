@@ -51,14 +51,9 @@ fn given(reasons: [Text]) -> Text {
   if words.is_empty() { "" } else { " ({words.join("; ")})" }
 }
 
-// Returns a count such as "3 of 4", or none if the night has no limit.
-pub fn beds_taken(roster: Roster, date: Date) -> Text? {
-  limit = try roster.lab.beds_on(date)
-  "{beds.taken(roster, date)} of {limit}"
-}
-
 fn explain_full(roster: Roster, date: Date) -> Text {
-  count = beds_taken(roster, date) else return "The lab is full."
+  limit = roster.lab.beds_on(date) else return "The lab is full."
+  count = "{beds.taken(roster, date)} of {limit}"
   "The lab is full, with {count} beds taken{given(roster.lab.reasons_on(date))}."
 }
 

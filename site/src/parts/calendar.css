@@ -1,6 +1,4 @@
 .calendar { display: grid; grid-template-columns: minmax(0, 1fr); gap: 0.6rem }
-.calendar .row { --gap: 0.25rem }
-.span { font-weight: 600 }
 
 .days { display: grid; grid-template-columns: repeat(7, minmax(0, 1fr)); gap: 4px }
 .weekday { padding-inline: 0.45rem; color: var(--muted-foreground); font-size: 0.85em }

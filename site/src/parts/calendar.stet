@@ -1,5 +1,4 @@
 // Six weeks of a volunteer's calendar. The dates that their next night may have can be booked.
-import icons { Icon }
 import locale
 import time { Date }
 import ../commands
@@ -10,16 +9,13 @@ import ../rules/rest
 import ../rules/roster { EnrollmentId, Refusal }
 import ../wording
 import ./conditions { Letter }
+import ./weeks { Pager, days_shown }
 
-const days_shown = 42
 const days_per_turn = 28
 
 // Returns the start of the week before the one that has `date`, so that the nights which explain a
 // rest gap are in sight too.
-fn week_before(date: Date) -> Date {
-  into_week = (date.weekday() - locale.first_weekday()).floor_mod(7)
-  date.plus_days(-7 - into_week) else date
-}
+fn week_before(date: Date) -> Date { weeks.start_of(date).plus_days(-7) else date }
 
 // Returns where the calendar opens. That's around today, unless the date that matters is later.
 fn opening_date(id: EnrollmentId) -> Date {
@@ -34,11 +30,8 @@ pub view Calendar(id: EnrollmentId) {
   var first = opening_date(id)
   var reason = ""
 
-  live last = @first.plus_days(days_shown - 1) else @first
-  live dates = @first.through(@last)
+  live dates = @first.through(weeks.last_shown(@first))
   live nights = diary.nights_of(register.roster, id.code)
-
-  fn show_from(date: Date?) { (@first, @reason) = (date else @first, "") }
 
   fn pick(date: Date) {
     refusals = refusals_of(id, date)
@@ -52,26 +45,12 @@ pub view Calendar(id: EnrollmentId) {
   }
 
   <div class="calendar">
-    <div class="row">
-      <b class="span">"{locale.date(@first, :month_and_day)} – {locale.date(@last)}"</b>
-      <button class="ghost small end" on.click={show_from(week_before(register.today))}>
-        "Today"
-      </button>
-      <button
-        class="ghost icon small"
-        aria-label="Earlier weeks"
-        on.click={show_from(@first.plus_days(-days_per_turn))}
-      >
-        <Icon name={icons.chevron_left}/>
-      </button>
-      <button
-        class="ghost icon small"
-        aria-label="Later weeks"
-        on.click={show_from(@first.plus_days(days_per_turn))}
-      >
-        <Icon name={icons.chevron_right}/>
-      </button>
-    </div>
+    <Pager
+      first={@first}
+      home={week_before(register.today)}
+      turn={days_per_turn}
+      on.show={(@first, @reason) = (value, "")}
+    />
     <div class="days" role="group" aria-label="Dates">
       for at, date in @dates if at < 7 key at {
         <span class="weekday" aria-hidden="true">{locale.date(date, :short_weekday)}</span>

@@ -49,6 +49,9 @@ pub view Layout(children: view()) {
         <a href="/nights" aria-current={if @section == "nights" { "page" }}>
           <Icon name={icons.calendar_days}/>"Nights"
         </a>
+        <a href="/lab" aria-current={if @section == "lab" { "page" }}>
+          <Icon name={icons.door_open}/>"Lab"
+        </a>
       </nav>
       <Tools on.search={@is_searching = true}/>
     </header>

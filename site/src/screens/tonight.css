@@ -14,8 +14,5 @@
 .under { display: flex; align-items: center; gap: 0.45rem }
 
 .week { padding: 0; list-style: none }
-.week li { display: grid; grid-template-columns: 5.4rem minmax(0, 1fr); align-items: center; min-height: 2.75rem; margin: 0; padding-block: 0.4rem; border-top: 1px solid var(--border) }
-
-.guests { display: flex; flex-wrap: wrap; gap: 0.35rem 0.7rem }
-.guests a { display: flex; align-items: center; gap: 0.3rem; color: inherit; font-size: 0.92em; text-decoration: none }
-.guests a:hover { color: var(--primary-text) }
+.week li { display: grid; grid-template-columns: 5.4rem minmax(0, 1fr) auto; align-items: center; min-height: 2.75rem; margin: 0; padding-block: 0.4rem; border-top: 1px solid var(--border) }
+.week :global(.bed-count) { max-width: 9rem; justify-content: end; text-align: end }

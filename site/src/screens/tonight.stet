@@ -4,9 +4,11 @@ import locale
 import time { Date }
 import ../parts/conditions { Letter }
 import ../parts/layout { Layout }
+import ../parts/occupancy { BedCount, Guests }
 import ../parts/to_do { ToDo }
 import ../parts/welcome { Welcome }
 import ../register
+import ../rules/beds
 import ../rules/diary { LabNight }
 import ../wording
 
@@ -28,6 +30,8 @@ pub view Home() at "/" in Layout {
 }
 
 view Tonight(nights: List<LabNight>) {
+  live sleepers = beds.taken(register.roster, register.today)
+
   <div class="tonight dark starry">
     <hgroup>
       <h1>"Tonight"</h1>
@@ -36,9 +40,10 @@ view Tonight(nights: List<LabNight>) {
         if nights.is_empty() {
           "The lab is empty"
         } else {
-          "{nights.size.with_noun("sleeper", "sleepers")} in the lab"
+          "{@sleepers.with_noun("sleeper", "sleepers")} in the lab"
         }
       </p>
+      <BedCount date={register.today}/>
     </hgroup>
     <div class="beds">
       for night in nights key night.id { <Bed night={night}/> }
@@ -85,16 +90,7 @@ view WeekAhead(nights: List<LabNight>) {
 view WeekDay(date: Date, nights: List<LabNight>) {
   <li>
     <span class="muted">{wording.short_date(date)}</span>
-    <span class="guests">
-      for night in nights key night.id {
-        <a
-          href="/volunteers/{night.id.code}?study={Int(night.id.study)}"
-          data-tip={wording.describe_night(register.roster, night)}
-        >
-          <Letter condition={night.condition}/>" {night.id.code}"
-        </a>
-      }
-      if nights.is_empty() { <span class="muted">"Nobody"</span> }
-    </span>
+    <Guests nights={nights}/>
+    <BedCount date={date}/>
   </li>
 }

@@ -1,6 +1,9 @@
 import test_tabs { css }
 import ../browsing { last_toast, open_center, open_with, texts }
-import ../rules/helpers { center, enrollment_id, light, march, noise, roster_with, set_rest }
+import ../rules/helpers {
+  absence, center, enrollment_id, lab_range, light, march, noise, roster_with, set_rest,
+  with_pair_booked,
+}
 
 with test_tabs
 
@@ -53,4 +56,29 @@ test "a booking that a longer gap has broken is flagged until it's moved" {
 test "a register with no enrollments says what to do next" {
   tab = open_with(roster_with(volunteers: 1), "/")
   expect tab.is_visible("The lab is empty") and tab.is_visible("Open one")
+}
+
+test "tonight and the week ahead show the beds taken" {
+  var roster = with_pair_booked(1)
+  roster.book(enrollment_id(light, 3), march(2), march(1))
+  roster.add_bed_range(lab_range(4, 4, 0, "Repairs"))
+
+  // V-1 is still booked in Light, and takes only one bed.
+  roster.record(enrollment_id(noise, 1), march(1), :completed, "", march(1))
+  tab = open_with(roster, "/")
+  expect texts(tab, ".head-count") == ["2 sleepers in the lab"]
+  expect texts(tab, ".tonight .bed-count") == ["2 of 2"]
+  expect texts(tab, ".week .bed-count")
+    == ["1 of 2", "0 of 2", "Closed Repairs", "0 of 2", "Closed", "Closed", "0 of 2"]
+}
+
+test "a sleeper whose booking no longer fits is flagged, with the reason" {
+  (beds, flag) = each((0, "Lab is closed"), (1, "Too few beds"))
+  var roster = with_pair_booked(1)
+  roster.add_bed_range(lab_range(1, 1, beds))
+  roster.add_absence("V-2", absence(1, 1))
+  tab = open_with(roster, "/")
+  expect texts(tab, ".bed .badge") == [flag, if beds == 0 { flag } else { "Can't come" }]
+  tab.click("Volunteers")
+  expect texts(tab, "tbody .status")[..3] == ["Needs rebooking", "Needs rebooking", "Needs a date"]
 }

@@ -1,0 +1,2 @@
+.row { --gap: 0.25rem }
+.span { font-weight: 600 }
