@@ -5,6 +5,7 @@ import widgets/dialog
 import widgets/toasts
 import ./register
 import ./rules/enrollment { Outcome }
+import ./rules/flags
 import ./rules/roster { EnrollmentId, Refusal, Roster }
 import ./wording
 
@@ -49,6 +50,31 @@ pub fn attempt(done: Str, make_change: pure fn(edit Roster, Date) fails Refusal)
 
   toasts.show(done, kind: :success)
   true
+}
+
+// Changes beds or availability, after saying how many bookings that would flag. It's tried afresh
+// after the answer, and asks again if another tab's work means that it would flag others. Returns
+// false if the coordinator thought better of it. A refusal is left to the caller's form.
+pub fn replan(done: Str, make_change: pure fn(edit Roster) fails Refusal) -> Bool fails Refusal {
+  var told = List<EnrollmentId>()
+  loop {
+    register.change(done, (it, today) => flags.apply(edit it, today, told, make_change)) catch :would_flag(ids) {
+      if not await dialog.confirm(
+        wording.explain(register.roster, :would_flag(ids)),
+        detail: "Nothing is canceled or moved. Tonight lists each booking that no longer fits, with the soonest date that would.",
+        accept: "Make the change",
+        decline: "Go back",
+      ) {
+        return false
+      }
+
+      told = ids
+      continue
+    }
+
+    toasts.show(done, kind: :success)
+    return true
+  }
 }
 
 // With `is_new`, the volunteer is added to the register first. A refusal is left to the caller,

@@ -6,7 +6,7 @@ import ./rules/beds
 import ./rules/diary { LabNight, NextStep, Standing }
 import ./rules/rest { Clash }
 import ./rules/roster { Refusal, Roster }
-import ./rules/span
+import ./rules/span { Span }
 import ./rules/study { Rest, StudyId }
 import ./rules/volunteer { Code }
 
@@ -23,6 +23,12 @@ pub fn month_and_day(date: Date) -> Text {
 // Returns a date such as "Fri, Jan 8".
 pub fn short_date(date: Date) -> Text {
   "{locale.date(date, :short_weekday)}, {month_and_day(date)}"
+}
+
+// Returns a range such as "Jan 8 to Jan 12", or a single date.
+pub fn dates(range: Span) -> Text {
+  first = month_and_day(range.first)
+  if range.first == range.last { first } else { "{first} to {month_and_day(range.last)}" }
 }
 
 pub fn letter(condition: Size) -> Text { "ABCDEFGH"[condition..condition + 1] }
@@ -80,6 +86,7 @@ pub fn explain(roster: Roster, refusal: Refusal) -> Text {
     :booking_unsettled(date) => "First say what came of the night booked for {short_date(date)}."
     :may_have_begun(id) =>
       "Nothing was changed. Record tonight for {id.code} in {title_of(roster, id.study)} first."
+    :would_flag(ids) => "This will flag {ids.size.with_noun("booking", "bookings")}."
     :finished => "They've completed every night of this study."
     :in_the_past => "That date has passed."
     :in_the_future => "That night hasn't come yet."

@@ -8,6 +8,7 @@ import widgets/dialog
 import widgets/menus
 import widgets/toasts
 import ../register { Saved }
+import ../rules/lab { Lab }
 
 pub view BackupMenu() {
   var is_restoring = false
@@ -40,7 +41,9 @@ fn download_unreadable() {
 
 fn contents(saved: Saved) -> Text {
   studies = saved.roster.studies.size.with_noun("study", "studies")
-  "{studies} and {saved.roster.volunteers.size.with_noun("volunteer", "volunteers")}"
+  volunteers = saved.roster.volunteers.size.with_noun("volunteer", "volunteers")
+  if saved.roster.lab == Lab {} { return "{studies} and {volunteers}" }
+  "{studies}, {volunteers} and the lab's beds"
 }
 
 action ask_to_erase() {

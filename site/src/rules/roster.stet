@@ -27,6 +27,7 @@ pub type Refusal =
   | order_not_emptier
   | booking_unsettled(Date)
   | may_have_begun(EnrollmentId)
+  | would_flag(List<EnrollmentId>)
   | finished
   | in_the_past
   | in_the_future

@@ -1,3 +1,5 @@
+.settings { display: grid; grid-template-columns: repeat(auto-fit, minmax(min(22rem, 100%), 1fr)); gap: 2rem 2.5rem; align-items: start }
+
 .lab-weeks { padding: 0; list-style: none }
 .lab-weeks li { margin: 0 }
 .lab-weeks li.closed { background: repeating-linear-gradient(135deg, var(--muted) 0 6px, transparent 6px 12px) }

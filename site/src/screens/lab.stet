@@ -1,6 +1,7 @@
 // The lab: its beds, and who's in them night by night.
 import locale
 import time { Date }
+import ../parts/lab_settings { BedRanges, WeekdayBeds }
 import ../parts/layout { Layout }
 import ../parts/occupancy { BedCount, Guests }
 import ../parts/weeks { Pager, days_shown }
@@ -15,7 +16,10 @@ pub view LabScreen() at "/lab" in Layout {
       <h1>"Lab"</h1><p>"Its beds, and who's in them. A night goes by its evening's date."</p>
     </hgroup>
   </header>
-  <LabCalendar/>
+  <div class="panels">
+    <div class="settings"><WeekdayBeds/><BedRanges/></div>
+    <LabCalendar/>
+  </div>
 }
 
 view LabCalendar() {

@@ -1,0 +1,163 @@
+// The lab's beds on each weekday, and the ranges that have their own.
+import icons { Icon }
+import locale
+import time { Date }
+import unicode
+import widgets/dialog
+import ../commands
+import ../register
+import ../rules/lab { BedRange, Beds }
+import ../rules/span { Span }
+import ../wording
+import ./ranges { RangeList, RangeRow, SpanFields }
+
+pub view WeekdayBeds() {
+  var is_editing = false
+
+  <section class="panel">
+    <div class="row">
+      <h2>"Beds each week"</h2>
+      <button class="small end" on.click={@is_editing = true}>"Edit beds"</button>
+    </div>
+    <dl class="week-beds">
+      for at, limit in register.roster.lab.weekdays key at {
+        <div>
+          <dt>{locale.weekday_name(at + 1, short: true)}</dt>
+          <dd>
+            match limit {
+              none => <small>"No limit"</small>
+              some(0) => <small>"Closed"</small>
+              some(count) => "{count}"
+            }
+          </dd>
+        </div>
+      }
+    </dl>
+  </section>
+  if @is_editing { <WeekdayForm on.close={@is_editing = false}/> }
+}
+
+view WeekdayForm(on.close) {
+  // The beds as they were when the form opened. Save is refused if another tab has edited them
+  // since.
+  var seen = register.roster.lab.weekdays
+  var weekdays = @seen
+  var problem: Text? = none
+
+  fn save() {
+    (before, after) = (copy @seen, copy @weekdays)
+    is_saved = await commands.replan(
+      "The weekly beds were changed.",
+      it => it.set_weekday_beds(before, after),
+    ) catch refusal {
+      @problem = wording.explain(register.roster, refusal)
+      return
+    }
+
+    if is_saved { await on.close() }
+  }
+
+  <dialog.AlertDialog aria-label="Beds each week" on.close={on.close()}>
+    <form on.submit={await save()}>
+      <h2>"Beds each week"</h2>
+      <p class="muted">
+        "Give 0 to {lab.max_beds}, or leave a day blank for no limit. A night with 0 is closed."
+      </p>
+      <div class="days">
+        for at in 0..7 {
+          <label>
+            {locale.weekday_name(at + 1)}
+            <input inputmode="numeric" placeholder="No limit" value={edit @weekdays[at]}/>
+          </label>
+        }
+      </div>
+      if @problem is some(message) { <p class="alert danger" role="alert">{message}</p> }
+      <footer>
+        <button type="button" on.click={on.close()}>"Cancel"</button>
+        <button class="primary">"Save"</button>
+      </footer>
+    </form>
+  </dialog.AlertDialog>
+}
+
+pub view BedRanges() {
+  var is_adding = false
+
+  live sorted = register.roster.lab.ranges.sorted_by(it => ranges.sort_key(it.span, register.today))
+
+  <section class="panel">
+    <div class="row">
+      <h2>"Dates with their own beds"</h2>
+      <button class="small end" on.click={@is_adding = true}>
+        <Icon name={icons.plus}/>"Add dates"
+      </button>
+    </div>
+    if @sorted.is_empty() {
+      <p class="muted">"There are none. Add some to close for a holiday, or to open a weekend."</p>
+    } else {
+      <RangeList>
+        // Two ranges may be alike, and a double press mustn't reach the one that moves up.
+        for at, range in @sorted key (at, range) {
+          <RangeRow span={range.span} detail={describe(range)} on.remove={await remove(range)}/>
+        }
+      </RangeList>
+    }
+  </section>
+  if @is_adding { <RangeForm on.close={@is_adding = false}/> }
+}
+
+fn describe(range: BedRange) -> Text {
+  count = if range.beds == 0 { "Closed" } else { range.beds.with_noun("bed", "beds") }
+  if range.reason.is_empty() { count } else { "{count} · {range.reason}" }
+}
+
+fn remove(range: BedRange) {
+  done = "The beds for {wording.dates(range.span)} were removed."
+  _ = await commands.replan(done, it => it.remove_bed_range(range)) catch refusal {
+    commands.complain(refusal)
+  }
+}
+
+view RangeForm(on.close) {
+  var first: Date? = none
+  var last: Date? = none
+  var beds: Beds? = 0
+  var reason = ""
+  var problem: Text? = none
+
+  fn save() {
+    is_saved = await store(@first else return, @last else return, @beds else return) catch refusal {
+      @problem = wording.explain(register.roster, refusal)
+      return
+    }
+
+    if is_saved { await on.close() }
+  }
+
+  fn store(from: Date, to: Date, count: Beds) -> Bool {
+    span = Span(from, to)
+    range = BedRange { span, beds: count, reason: unicode.trim(@reason) }
+    done = "The beds for {wording.dates(span)} were set."
+    await commands.replan(done, it => it.add_bed_range(range))
+  }
+
+  <dialog.AlertDialog aria-label="Dates with their own beds" on.close={on.close()}>
+    <form on.submit={await save()} on.input={@problem = none}>
+      <h2>"Dates with their own beds"</h2>
+      <SpanFields first={edit @first} last={edit @last}/>
+      <label>
+        "Beds"
+        <input aria-label="Beds" required inputmode="numeric" value={edit @beds}/>
+        <small>"0 closes the lab. Where dates overlap, the fewest beds apply."</small>
+      </label>
+      <label>
+        "Reason" <input autocomplete="off" placeholder="Optional" value={edit @reason}/>
+      </label>
+      if @problem is some(message) { <p class="alert danger" role="alert">{message}</p> }
+      <footer>
+        <button type="button" on.click={on.close()}>"Cancel"</button>
+        <button class="primary">"Add"</button>
+      </footer>
+    </form>
+  </dialog.AlertDialog>
+}

@@ -1,0 +1,47 @@
+// A change to beds or availability can leave bookings that no longer fit, and the coordinator is
+// told how many first.
+import time { Date }
+import ./diary
+import ./rest
+import ./roster { EnrollmentId, Refusal, Roster }
+
+spec fn is_flagged(roster: Roster, id: EnrollmentId, today: Date) -> Bool {
+  roster.enrollments.get(id)?.booking is some(date)
+    and date >= today
+    and not rest.is_allowed(roster, id, date, today)
+}
+
+// Makes a change to the roster, unless it would flag a booking that isn't among those in `told`.
+pub fn apply(
+  edit roster: Roster,
+  today: Date,
+  told: [EnrollmentId],
+  make_change: pure fn(edit Roster) fails Refusal,
+) fails Refusal {
+  claim every id, _ in roster.enrollments {
+    if is_flagged(roster, id, today) { told.has(id) or is_flagged(old roster, id, today) }
+  }
+
+  claim if fails { identical(roster, old roster) }
+
+  var after = copy roster
+  make_change(edit after)
+  ids = newly_flagged(roster, after, today)
+  if ids.any(id => not told.has(id)) { fail Refusal.would_flag(ids) }
+  roster = after
+}
+
+fn newly_flagged(before: Roster, after: Roster, today: Date) -> List<EnrollmentId> {
+  claim every id: EnrollmentId {
+    result.has(id) == (is_flagged(after, id, today) and not is_flagged(before, id, today))
+  }
+
+  after.enrollments.keys()
+    .filter(id => has_flag(after, id, today) and not has_flag(before, id, today))
+}
+
+fn has_flag(roster: Roster, id: EnrollmentId, today: Date) -> Bool {
+  claim result == is_flagged(roster, id, today)
+
+  diary.standing(roster, id, today) is :flagged(_, _)
+}
