@@ -43,6 +43,8 @@ pub fn lab_night(tab: BrowserTab, date: Date) -> List<Text> {
   texts(tab, "li[data-date='{date}'] > :not(.date)")
 }
 
+pub fn question(tab: BrowserTab) -> Text { texts(tab, "dialog.confirm h2").join("") }
+
 pub fn choose(tab: BrowserTab, menu: Str, item: Str) {
   tab.click(menu)
   tab.click(item)

@@ -69,3 +69,19 @@ test "a form that's refused stays open, with what was typed and why" {
   expect tab.count(css("dialog [role=alert]")) == 1 and tab.value(form.field) == form.typed
   expect saved_roster(tab) == roster
 }
+
+test "weekdays aren't saved over another tab's edit of them" {
+  is_lab = each(false, true)
+  address = if is_lab { "/lab" } else { "/volunteers/V-7" }
+  (first, second) = (open_with(center(), address), open_tab(address))
+  for (tab, day) in [(first, "Monday"), (second, "Tuesday")] {
+    tab.click(if is_lab { "Edit beds" } else { "Edit weekdays" })
+    if is_lab { tab.type(day, "3") } else { tab.click(day) }
+  }
+
+  second.click("Save")
+  their_roster = saved_roster(second)
+  first.click("Save")
+  expect their_roster != center() and saved_roster(first) == their_roster
+  expect first.texts(css("dialog [role=alert]"))[0].starts_with("Another tab has edited this.")
+}

@@ -1,5 +1,5 @@
 import test_tabs { BrowserTab, css, open_tab }
-import ../browsing { choose, lab_night, last_toast, open_with, saved_roster, texts }
+import ../browsing { choose, lab_night, last_toast, open_with, question, saved_roster, texts }
 import ../rules/helpers {
   enrollment_id, february, lab_range, light, march, small_lab, with_pair_booked,
 }
@@ -19,8 +19,6 @@ fn add_range(tab: BrowserTab, first: Str, last: Str, beds: Str, reason: Str = ""
 
   tab.click("Add")
 }
-
-fn question(tab: BrowserTab) -> Text { texts(tab, "dialog.confirm h2").join("") }
 
 test "each weekday's beds are set, or left with no limit" {
   tab = open_tab("/lab")

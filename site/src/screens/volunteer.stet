@@ -6,6 +6,7 @@ import widgets/dialog
 import widgets/menus
 import widgets/tabs
 import ../commands
+import ../parts/availability_panel { AvailabilityPanel }
 import ../parts/calendar { Calendar }
 import ../parts/enrollment_card { EnrollmentCard }
 import ../parts/layout { Layout, Missing }
@@ -28,16 +29,20 @@ pub view VolunteerScreen(typed: Text, edit study: Int? = none) at "/volunteers/{
       <p class="empty">
         "{code} isn't in a study yet. Once they join one, their allowable dates will show here."
       </p>
+      <AvailabilityPanel code={code} key={code}/>
     } else {
       <div class="with-aside">
         <section class="panel">
           <h2>"Next night"</h2>
           <Planner code={code} chosen={edit @study}/>
         </section>
-        <section class="panel">
-          <h2>"Studies"</h2>
-          for id in ids key id { <EnrollmentCard id={id}/> }
-        </section>
+        <div class="panels">
+          <section class="panel">
+            <h2>"Studies"</h2>
+            for id in ids key id { <EnrollmentCard id={id}/> }
+          </section>
+          <AvailabilityPanel code={code} key={code}/>
+        </div>
       </div>
       <History code={code}/>
     }
