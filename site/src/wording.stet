@@ -111,6 +111,10 @@ pub fn explain(roster: Roster, refusal: Refusal) -> Text {
   }
 }
 
+pub fn explain_all(roster: Roster, refusals: [Refusal]) -> Text {
+  refusals.map(refusal => explain(roster, refusal)).join(" ")
+}
+
 // Says in a few words why a booking is flagged.
 pub table flag(why: Refusal) -> Str {
   :too_close(_) => "Breaks a rest gap"

@@ -77,9 +77,7 @@ fn refusals_of(id: EnrollmentId, date: Date) -> List<Refusal> {
   [first] + beds.hindrances(register.roster, id.code, date).filter(it => it != first)
 }
 
-fn explain(refusals: [Refusal]) -> Text {
-  refusals.map(refusal => wording.explain(register.roster, refusal)).join(" ")
-}
+fn explain(refusals: [Refusal]) -> Text { wording.explain_all(register.roster, refusals) }
 
 // These are told apart by a word, and not by color.
 table mark_of(refusal: Refusal) -> Str? {

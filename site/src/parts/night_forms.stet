@@ -5,6 +5,7 @@ import unicode
 import widgets/dialog
 import ../commands
 import ../register
+import ../rules/beds
 import ../rules/diary
 import ../rules/enrollment { Outcome }
 import ../rules/rest { Clash }
@@ -89,6 +90,7 @@ view Cautions(id: EnrollmentId, date: Date, outcome: Outcome) {
   after = after_recording(id, date, outcome) else return
 
   if rest.clash_with_booking(after, id, date) is some(clash) { <GapWarning clash={clash}/> }
+  if register.roster.enrollments[id].booking != date { <BedWarning id={id} date={date}/> }
   if effect_of_recording(id, date, after) is some(effect) { <p class="alert warning">{effect}</p> }
 }
 
@@ -96,6 +98,17 @@ view GapWarning(clash: Clash) {
   <p class="alert warning">
     "This breaks a rest gap, so record it only if it really happened. {wording.explain_clash(register.roster, clash)}"
   </p>
+}
+
+// Warns of a date that's closed or full, or that the volunteer can't come.
+view BedWarning(id: EnrollmentId, date: Date) {
+  live hindrances = beds.hindrances(register.roster, id.code, date)
+
+  if not @hindrances.is_empty() {
+    <p class="alert warning">
+      "{wording.explain_all(register.roster, @hindrances)} Record it only if it really happened."
+    </p>
+  }
 }
 
 // Tries recording a night on a copy of the roster. Returns none if it would be refused.
@@ -201,8 +214,11 @@ pub view DateForm(id: EnrollmentId, latest: Date, on.close) {
       <label>"Evening of" <input type="date" required value={edit @to}/></label>
       if @problem is some(message) {
         <p class="alert danger" role="alert">{message}</p>
-      } else if @to is some(chosen) and clash_of_correcting(id, @from, chosen) is some(clash) {
-        <GapWarning clash={clash}/>
+      } else if @to is some(chosen) and can_correct(id, @from, chosen) {
+        if rest.clash_in_place_of(register.roster, id, chosen, @from) is some(clash) {
+          <GapWarning clash={clash}/>
+        }
+        <BedWarning id={id} date={chosen}/>
       }
       <footer>
         <button type="button" on.click={on.close()}>"Cancel"</button>
@@ -213,8 +229,8 @@ pub view DateForm(id: EnrollmentId, latest: Date, on.close) {
 }
 
 // A date that will be refused gets no warning, which would suggest that it can be taken.
-fn clash_of_correcting(id: EnrollmentId, from: Date, to: Date) -> Clash? {
+fn can_correct(id: EnrollmentId, from: Date, to: Date) -> Bool {
   var after = copy register.roster
-  after.correct_date(id, from, to, "", register.today) catch _ { return none }
-  rest.clash_in_place_of(register.roster, id, to, from)
+  after.correct_date(id, from, to, "", register.today) catch _ { return false }
+  true
 }
