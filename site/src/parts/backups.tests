@@ -1,7 +1,9 @@
 import json
 import test_tabs { BrowserTab, css, open_tab }
 import ../browsing { choose, open_center, open_with, saved_roster, texts }
-import ../rules/helpers { center, with_first_night_repeated }
+import ../rules/helpers {
+  absence, center, lab_range, march, with_first_night_repeated, with_pair_booked,
+}
 
 with test_tabs
 
@@ -33,6 +35,42 @@ test "a backup with a night out of order restores to the same" {
   expect saved_roster(other) == with_first_night_repeated()
   other.visit("/nights")
   expect texts(other, "tbody tr") == texts(tab, "tbody tr")
+}
+
+test "a backup with beds, availability and flagged bookings restores to the same" {
+  var roster = with_pair_booked(3)
+  roster.add_bed_range(lab_range(3, 3, 1, "One nurse"))
+  roster.set_days_off("V-3", [false; 7], [true, false, false, false, false, false, false])
+  roster.add_absence("V-4", absence(1, 9, "Exams"))
+  tab = open_with(roster, "/")
+  choose(tab, "Backups", "Download a backup")
+  other = open_tab("/", browser: "laptop")
+  offer(other, tab.downloads()[0].text())
+  expect texts(other, "dialog .alert")[0]
+    .starts_with("The backup has 2 studies, 5 volunteers and the lab's beds.")
+  other.click("Restore")
+  expect saved_roster(other) == roster and texts(other, ".to-rebook a") == ["V-1", "V-2"]
+}
+
+// This was saved before the lab had beds.
+const earlier_roster: [u8] = embed "../rules/golden/earlier_roster.json"
+
+test "an older backup has no limits, so five newcomers can share a Saturday" {
+  set_time_limit(120s)
+  tab = open_with(with_pair_booked(3), "/")
+  roomier = earlier_roster.utf8_lossy().replace(`"places_per_order":2`, `"places_per_order":3`)
+  offer(tab, "\{\"roster\":{roomier}\}")
+  tab.click("Restore")
+  for code in ["A", "B", "C", "D", "E"] {
+    tab.visit("/studies/1")
+    tab.click("Enroll a volunteer")
+    tab.type("Volunteer's code", code)
+    tab.click("Add and enroll")
+    tab.visit("/volunteers/{code}")
+    tab.click("Book Sat, Mar 6")
+  }
+
+  expect saved_roster(tab).enrollments.count((_, it) => it.booking == march(6)) == 5
 }
 
 test "a backup with two studies of one title is restored, and either can be edited under it" {

@@ -2,14 +2,17 @@
 // rules as a real one's, and always end on the day that it's asked for.
 import random
 import time { Date }
+import ./availability { Absence }
 import ./diary
+import ./lab { BedRange, WeekBeds }
 import ./rest
 import ./roster { EnrollmentId, Roster }
+import ./span { Span }
 import ./study { Study, StudyId }
 import ./volunteer { Code }
 
 const days_played = 30
-const beds = 3
+const weekday_beds: WeekBeds = [3, 3, 3, 3, 3, 0, 0]
 
 const spoilers: List<Text> = [
   "An electrode came loose",
@@ -53,7 +56,7 @@ const story: List<(Int, Int, StudyId)> = [
 ]
 
 const notes: List<(Int, Text)> = [
-  (2, "Prefers weekends"),
+  (2, "Prefers Fridays"),
   (8, "Moving away in the spring"),
   (10, "Needs the step-free room"),
   (11, "Can come at short notice"),
@@ -70,10 +73,11 @@ pub fn center(today: Date) -> Roster {
 }
 
 fn play(today: Date) -> Roster {
-  var roster = Roster(), dice = random.new(20)
+  var roster = Roster(), dice = random.new(1)
   for study in studies { _ = roster.add_study(study) }
   for number in 1..=20 { roster.add_volunteer(code_of(number), "") }
   for (number, note) in notes { roster.set_note(code_of(number), "", note) }
+  plan_ahead(edit roster, today)
 
   for day in 0..=days_played {
     date = today.plus_days(day - days_played) else continue
@@ -88,7 +92,37 @@ fn play(today: Date) -> Roster {
     if day < days_played - 1 { book_everyone(edit roster, date, edit dice) }
   }
 
+  upset_a_booking(edit roster)
   roster
+}
+
+// Returns a range of nights, which are counted from today.
+fn span_of(today: Date, first: Int, last: Int) -> Span {
+  Span(today.plus_days(first) else today, today.plus_days(last) else today)
+}
+
+fn plan_ahead(edit roster: Roster, today: Date) {
+  roster.set_weekday_beds([none; 7], weekday_beds)
+
+  // The latest weekend is open, so that tonight and last night have sleepers on any day.
+  saturday = -((today.weekday() + 1) % 7)
+  weekend = span_of(today, saturday, saturday + 1)
+  roster.add_bed_range(BedRange { span: weekend, beds: 2, reason: "Extra weekend" })
+
+  monday = 15 - today.weekday()
+  repairs = span_of(today, monday, monday + 1)
+  roster.add_bed_range(BedRange { span: repairs, beds: 0, reason: "Repairs" })
+  roster.set_days_off(code_of(18), [false; 7], [false, true, false, true, false, false, false])
+  roster.add_absence(code_of(18), Absence { span: span_of(today, 16, 22), reason: "Exams" })
+}
+
+// Whoever is booked furthest ahead turns out to be away, which leaves a flag to deal with.
+fn upset_a_booking(edit roster: Roster) {
+  night = diary.all_nights(roster).last() else return
+  roster.add_absence(night.id.code, Absence {
+    span: Span(night.date, night.date),
+    reason: "A wedding",
+  })
 }
 
 fn record_last_night(edit roster: Roster, today: Date, edit dice: random.Rng) {
@@ -108,8 +142,6 @@ fn book_everyone(edit roster: Roster, today: Date, edit dice: random.Rng) {
     if diary.standing(roster, id, today) != :unbooked { continue }
     from = rest.earliest(roster, id, today)?.plus_days(1 + dice.below(5)) else continue
     date = rest.earliest(roster, id, from) else continue
-    if roster.enrollments.count((_, other) => other.booking == date) < beds {
-      roster.book(id, date, today)
-    }
+    roster.book(id, date, today)
   }
 }
