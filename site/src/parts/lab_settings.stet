@@ -6,10 +6,15 @@ import unicode
 import widgets/dialog
 import ../commands
 import ../register
-import ../rules/lab { BedRange, Beds }
+import ../rules/lab { BedRange, Beds, WeekBeds }
 import ../rules/span { Span }
 import ../wording
 import ./ranges { RangeList, RangeRow, SpanFields }
+
+const beds_rule = "Beds have to be a whole number from 0 to {lab.max_beds}."
+
+// A field that's tied to a number would only say of 1.5 that it isn't valid, so these hold text.
+fn read_beds(typed: Str) -> Beds? { Beds.of(try typed.trim().to_int()) }
 
 pub view WeekdayBeds() {
   var is_editing = false
@@ -41,11 +46,20 @@ view WeekdayForm(on.close) {
   // The beds as they were when the form opened. Save is refused if another tab has edited them
   // since.
   var seen = register.roster.lab.weekdays
-  var weekdays = @seen
+  var typed: List<Text> = @seen.map(limit => if limit is some(count) { "{count}" } else { "" })
   var problem: Text? = none
 
   fn save() {
-    (before, after) = (copy @seen, copy @weekdays)
+    before = copy @seen
+    var after: WeekBeds = [none; 7]
+    for at, text in @typed {
+      after[at] = read_beds(text)
+      if after[at] is none and not text.is_blank() {
+        @problem = "{locale.weekday_name(at + 1)}: {beds_rule}"
+        return
+      }
+    }
+
     is_saved = await commands.replan(
       "The weekly beds were changed.",
       it => it.set_weekday_beds(before, after),
@@ -58,7 +72,7 @@ view WeekdayForm(on.close) {
   }
 
   <dialog.AlertDialog aria-label="Beds each week" on.close={on.close()}>
-    <form on.submit={await save()}>
+    <form on.submit={await save()} on.input={@problem = none}>
       <h2>"Beds each week"</h2>
       <p class="muted">
         "Give 0 to {lab.max_beds}, or leave a day blank for no limit. A night with 0 is closed."
@@ -67,7 +81,7 @@ view WeekdayForm(on.close) {
         for at in 0..7 {
           <label>
             {locale.weekday_name(at + 1)}
-            <input inputmode="numeric" placeholder="No limit" value={edit @weekdays[at]}/>
+            <input inputmode="numeric" placeholder="No limit" value={edit @typed[at]}/>
           </label>
         }
       </div>
@@ -121,12 +135,17 @@ fn remove(range: BedRange) {
 view RangeForm(on.close) {
   var first: Date? = none
   var last: Date? = none
-  var beds: Beds? = 0
+  var beds = "0"
   var reason = ""
   var problem: Text? = none
 
   fn save() {
-    is_saved = await store(@first else return, @last else return, @beds else return) catch refusal {
+    count = read_beds(@beds) else {
+      @problem = beds_rule
+      return
+    }
+
+    is_saved = await store(@first else return, @last else return, count) catch refusal {
       @problem = wording.explain(register.roster, refusal)
       return
     }

@@ -40,14 +40,17 @@ test "each weekday's beds are set, or left with no limit" {
   expect tab.is_visible("Explore an example")
 }
 
-test "beds that aren't a whole number from 0 to 50 are refused" {
+test "beds that aren't a whole number from 0 to 50 are refused, with the reason" {
   typed = each("51", "-1", "1.5")
   tab = open_with(small_lab(), "/lab")
   tab.click("Edit beds")
   tab.type("Monday", typed)
   tab.click("Save")
+  rule = "Beds have to be a whole number from 0 to 50."
+  expect texts(tab, "dialog [role=alert]") == ["Monday: {rule}"]
   tab.click("Cancel")
   add_range(tab, "2027-03-05", "2027-03-05", typed)
+  expect texts(tab, "dialog [role=alert]") == [rule]
   expect tab.value("Beds") == typed and saved_roster(tab) == small_lab()
 }
 

@@ -6,7 +6,7 @@ import ./span { Span }
 pub const max_beds = 50
 
 // A night with 0 is closed.
-pub type Beds = Int where 0 <= it <= max_beds, "Give a whole number from 0 to 50."
+pub type Beds = Int where 0 <= it <= max_beds
 
 // The beds on each weekday, from Monday. A day with none has no limit.
 pub type WeekBeds = [Beds?; 7]
