@@ -1,5 +1,6 @@
 import test_tabs { css, open_tab }
 import ./browsing { crowded_center, open_center, open_with }
+import ./rules/helpers { absence, lab_range }
 
 with test_tabs
 
@@ -13,7 +14,15 @@ test "an address that leads nowhere says so" {
 
 test "every screen of a crowded center fits a phone" {
   set_time_limit(120s)
-  tab = open_with(crowded_center(), "/")
+  var roster = crowded_center()
+  if each(false, true) {
+    reason = "Recalibration of the polysomnography amplifiers, and of the ventilation"
+    roster.set_weekday_beds([none; 7], [50, 50, 50, 50, 50, 0, none])
+    roster.add_bed_range(lab_range(1, 3, 0, reason))
+    roster.add_absence("V-1", absence(4, 366, reason))
+  }
+
+  tab = open_with(roster, "/")
   tab.resize(360, 740)
   for address in addresses {
     tab.visit(address)

@@ -20,14 +20,14 @@ pub view Guests(nights: List<LabNight>) {
   </span>
 }
 
-// Draws nothing for a night that has no limit.
-pub view BedCount(date: Date) {
+// Draws nothing for a night that has no limit. `unit` goes after the count.
+pub view BedCount(date: Date, unit: Str = "") {
   limit = register.roster.lab.beds_on(date) else return
   taken = beds.taken(register.roster, date)
 
   <span class="bed-count">
     if limit > 0 or taken > 0 {
-      <b class.full={taken == limit} class.over={taken > limit}>"{taken} of {limit}"</b>
+      <b class.full={taken == limit} class.over={taken > limit}>"{taken} of {limit}{unit}"</b>
     }
     if limit == 0 { <b>"Closed"</b> }
     for at, reason in register.roster.lab.reasons_on(date) key at { <small>{reason}</small> }

@@ -2,7 +2,7 @@
 
 .lab-weeks { padding: 0; list-style: none }
 .lab-weeks li { margin: 0 }
-.lab-weeks li.closed { background: repeating-linear-gradient(135deg, var(--muted) 0 6px, transparent 6px 12px) }
+.lab-weeks li.closed { background: var(--muted) }
 
 .date { font-weight: 500; white-space: nowrap }
 .past .date, .weekday, .no-limit { color: var(--muted-foreground) }

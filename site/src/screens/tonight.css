@@ -15,4 +15,4 @@
 
 .week { padding: 0; list-style: none }
 .week li { display: grid; grid-template-columns: 5.4rem minmax(0, 1fr) auto; align-items: center; min-height: 2.75rem; margin: 0; padding-block: 0.4rem; border-top: 1px solid var(--border) }
-.week :global(.bed-count) { max-width: 9rem; justify-content: end; text-align: end }
+.week :global(.bed-count) { max-width: 8rem; margin-inline-start: 0.6rem; justify-content: end; text-align: end }

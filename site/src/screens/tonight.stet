@@ -43,7 +43,7 @@ view Tonight(nights: List<LabNight>) {
           "{@sleepers.with_noun("sleeper", "sleepers")} in the lab"
         }
       </p>
-      <BedCount date={register.today}/>
+      <BedCount date={register.today} unit=" beds taken"/>
     </hgroup>
     <div class="beds">
       for night in nights key night.id { <Bed night={night}/> }

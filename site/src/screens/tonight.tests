@@ -67,7 +67,7 @@ test "tonight and the week ahead show the beds taken" {
   roster.record(enrollment_id(noise, 1), march(1), :completed, "", march(1))
   tab = open_with(roster, "/")
   expect texts(tab, ".head-count") == ["2 sleepers in the lab"]
-  expect texts(tab, ".tonight .bed-count") == ["2 of 2"]
+  expect texts(tab, ".tonight .bed-count") == ["2 of 2 beds taken"]
   expect texts(tab, ".week .bed-count")
     == ["1 of 2", "0 of 2", "Closed Repairs", "0 of 2", "Closed", "Closed", "0 of 2"]
 }
