@@ -1,18 +1,24 @@
 // What the coordinator has to settle: nights to record, bookings to mend and dates to find.
+import time { Date }
 import ../register
 import ../rules/diary { Standing }
 import ../rules/rest
-import ../rules/roster { EnrollmentId }
+import ../rules/roster { EnrollmentId, Roster }
 import ../wording
 import ./conditions { Letter }
 import ./next_night { BookEarliest }
 import ./night_forms { OutcomeButtons }
 
-data Job { key id: EnrollmentId, standing: Standing }
+data Job { key id: EnrollmentId, standing: Standing, earliest: Date? }
+
+fn list_jobs(roster: Roster, today: Date) -> List<Job> {
+  ids = roster.enrollments.keys()
+  dates = rest.earliest_for_each(roster, ids, today)
+  List.filled_by(ids.size, at => Job { id: ids[at], standing: diary.standing(roster, ids[at], today), earliest: dates[at] })
+}
 
 pub view ToDo() {
-  live jobs = register.roster.enrollments.keys()
-    .map(id => Job { id, standing: diary.standing(register.roster, id, register.today) })
+  live jobs = list_jobs(register.roster, register.today)
   live to_record = @jobs.filter(job => job.standing is :unrecorded(_))
   live to_rebook = @jobs.filter(job => job.standing is :flagged(_, _))
   live to_book = @jobs.filter(job => job.standing is :unbooked)
@@ -40,14 +46,12 @@ view Jobs(title: Str, jobs: List<Job>, ...section) {
   <section class="panel" ...>
     <h2>"{title} " <span class="badge">"{jobs.size}"</span></h2>
     <ul class="jobs">
-      for job in jobs { <JobRow id={job.id} standing={job.standing}/> }
+      for job in jobs { <JobRow id={job.id} standing={job.standing} earliest={job.earliest}/> }
     </ul>
   </section>
 }
 
-view JobRow(id: EnrollmentId, standing: Standing) {
-  live earliest = rest.earliest(register.roster, id, register.today)
-
+view JobRow(id: EnrollmentId, standing: Standing, earliest: Date?) {
   next = diary.next_step(register.roster, id) else return
 
   <li>
@@ -68,7 +72,7 @@ view JobRow(id: EnrollmentId, standing: Standing) {
     <div class="row">
       if standing is :unrecorded(date) {
         <OutcomeButtons id={id} date={date}/>
-      } else if @earliest is some(date) {
+      } else if earliest is some(date) {
         <BookEarliest id={id} date={date}/>
       } else {
         <small class="muted">{wording.no_date}</small>

@@ -45,6 +45,11 @@ pub fn taken(roster: Roster, date: Date) -> Size {
   sleepers(roster, date).size
 }
 
+// Says whether a night is closed, or has all its beds taken.
+pub fn is_packed(roster: Roster, date: Date) -> Bool {
+  roster.lab.beds_on(date) is some(beds) and taken(roster, date) >= beds
+}
+
 // Returns how many beds the other volunteers leave on a night, or none if it has no limit.
 pub fn free_for(roster: Roster, code: Code, date: Date) -> Int? {
   claim (result is none) == (roster.lab.beds_on(date) is none)

@@ -6,7 +6,10 @@ import ./rest
 import ./study { StudyId }
 
 fn suggestion(roster: Roster, study: StudyId, volunteer: Int) -> Date? {
-  rest.earliest(roster, enrollment_id(study, volunteer), march(1))
+  id = enrollment_id(study, volunteer)
+  date = rest.earliest(roster, id, march(1))
+  expect rest.earliest_for_each(roster, [id], march(1)) == [date]
+  date
 }
 
 fn standing_of(roster: Roster, volunteer: Int) -> diary.Standing {
@@ -21,6 +24,7 @@ test "a night that's on record keeps its bed, even once it's spoiled and they've
   roster.drop_out(first, march(1))
   expect suggestion(roster, light, 3) == march(2)
   expect roster.book(enrollment_id(light, 3), march(1), march(1)) fails :full(_)
+  expect suggestion(roster, light, 2) == march(1)
   roster.cancel_booking(second)
   expect suggestion(roster, light, 3) == march(1)
 }

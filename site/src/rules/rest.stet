@@ -152,26 +152,55 @@ pub fn obstacle(roster: Roster, id: EnrollmentId, date: Date, today: Date) -> Re
   beds.hindrances(roster, id.code, date).first()
 }
 
-// Returns the date to suggest, which is the soonest that's allowed, unless that's too far off.
-pub fn earliest(roster: Roster, id: EnrollmentId, today: Date) -> Date? {
-  claim if result is some(date) {
+// The date to suggest is the soonest that's allowed, unless that's more than 730 days off.
+spec fn is_suggestion(roster: Roster, id: EnrollmentId, today: Date, answer: Date?) -> Bool {
+  (if answer is some(date) {
     is_allowed(roster, id, date, today) and time.days_between(today, date) <= 730
+  })
+    and every other: Date {
+      if is_allowed(roster, id, other, today) and time.days_between(today, other) <= 730 {
+        answer is some(date) and date <= other
+      }
+    }
+}
+
+pub fn earliest(roster: Roster, id: EnrollmentId, today: Date) -> Date? {
+  claim is_suggestion(roster, id, today, result)
+
+  search(roster, id, today, [])
+}
+
+// Does the same for many enrollments, and counts each night's beds just once.
+pub fn earliest_for_each(roster: Roster, ids: [EnrollmentId], today: Date) -> List<Date?> {
+  claim result.size == ids.size
+  claim every at, id in ids { is_suggestion(roster, id, today, result[at]) }
+
+  is_packed = List.filled_by(days_searched + 1, ahead => {
+    today.plus_days(ahead) is some(date) and beds.is_packed(roster, date)
+  })
+
+  ids.map(id => search(roster, id, today, is_packed))
+}
+
+// `is_packed` marks nights, counted from today, that are known to have no bed left.
+fn search(roster: Roster, id: EnrollmentId, today: Date, is_packed: [Bool]) -> Date? {
+  proved require every ahead, is_known in is_packed {
+    if is_known and today.plus_days(ahead) is some(date) { beds.is_packed(roster, date) }
   }
 
-  claim every other: Date {
-    if is_allowed(roster, id, other, today) and time.days_between(today, other) <= 730 {
-      result is some(date) and date <= other
-    }
-  }
+  claim is_suggestion(roster, id, today, result)
 
   if booking_bar(roster, id, today) is not none { return none }
+  own = roster.enrollments[id].booking.map(booked => time.days_between(today, booked))
+  availability = roster.availability_of(id.code)
   for ahead in 0..=days_searched {
     invariant every other: Date {
       if is_allowed(roster, id, other, today) { time.days_between(today, other) >= ahead }
     }
 
+    if is_packed.get(ahead) == true and ahead != own { continue }
     date = try today.plus_days(ahead)
-    if obstacle(roster, id, date, today) is none { return date }
+    if availability.allows(date) and obstacle(roster, id, date, today) is none { return date }
   }
 
   none
