@@ -58,7 +58,10 @@ pub fn attempt(done: Str, make_change: pure fn(edit Roster, Date) fails Refusal)
 pub fn replan(done: Str, make_change: pure fn(edit Roster) fails Refusal) -> Bool fails Refusal {
   var told = List<EnrollmentId>()
   loop {
-    register.change(done, (it, today) => flags.apply(edit it, today, told, make_change)) catch :would_flag(ids) {
+    register.change(
+      done,
+      (it, today) => flags.apply(edit it, today, told, make_change),
+    ) catch :would_flag(ids) {
       if not await dialog.confirm(
         wording.explain(register.roster, :would_flag(ids)),
         detail: "Nothing is canceled or moved. Tonight lists each booking that no longer fits, with the soonest date that would.",

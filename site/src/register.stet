@@ -41,7 +41,11 @@ pub live roster = @saved.roster
 pub live is_example = @saved.is_example
 pub live is_unreadable = @store.is_unreadable
 pub live has_unreadable_text = @is_unreadable or @set_aside.found is not none
-pub live is_empty = @roster.studies.is_empty() and @roster.volunteers.is_empty() and @roster.lab == Lab {}
+
+pub live is_empty = @roster.studies.is_empty()
+  and @roster.volunteers.is_empty()
+  and @roster.lab == Lab {}
+
 pub live can_undo = @history.can_undo()
 pub live can_redo = @history.can_redo()
 pub live next_code = volunteer.next_code(@roster.volunteers.keys())

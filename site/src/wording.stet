@@ -117,11 +117,11 @@ pub fn explain_all(roster: Roster, refusals: [Refusal]) -> Text {
 
 // Says in a few words why a booking is flagged.
 pub table flag(why: Refusal) -> Str {
-  :too_close(_) => "Breaks a rest gap"
-  :closed(_) => "Lab is closed"
-  :full(_) => "Too few beds"
+  :too_close(_)      => "Breaks a rest gap"
+  :closed(_)         => "Lab is closed"
+  :full(_)           => "Too few beds"
   :cannot_come(_, _) => "Can't come"
-  else => "No longer fits"
+  else               => "No longer fits"
 }
 
 pub fn condition_name(roster: Roster, night: LabNight) -> Text {
@@ -141,7 +141,8 @@ pub fn describe_standing(roster: Roster, standing: Standing) -> Text {
     :unrecorded(date) => "It was booked for {short_date(date)}. How did it go?"
     :flagged(date, :too_close(clash)) =>
       "Booked for {short_date(date)}, which is now too close. {explain_clash(roster, clash)}"
-    :flagged(date, why) => "Booked for {short_date(date)}, which no longer fits. {explain(roster, why)}"
+    :flagged(date, why) =>
+      "Booked for {short_date(date)}, which no longer fits. {explain(roster, why)}"
     :unbooked => "Take the earliest date, or pick any green one."
     :booked(date) => "Booked for {short_date(date)}. To rebook, pick any green date."
     :finished => "Every night is complete."

@@ -17,7 +17,10 @@ pub view NextNight(id: EnrollmentId) {
 
   next = diary.next_step(register.roster, id) else return
 
-  <div class="next-night" class.needs-care={@standing is :unrecorded(_) | :flagged(_, _) or @has_no_date}>
+  <div
+    class="next-night"
+    class.needs-care={@standing is :unrecorded(_) | :flagged(_, _) or @has_no_date}
+  >
     <Letter condition={next.condition}/>
     <div class="words">
       <b>{wording.describe_step(next)}</b>
@@ -27,7 +30,9 @@ pub view NextNight(id: EnrollmentId) {
       if @has_no_date { <span>{wording.no_date}</span> }
     </div>
     <div class="row">
-      if @needs_date and @earliest is some(date) { <BookEarliest id={id} date={date} class="primary"/> }
+      if @needs_date and @earliest is some(date) {
+        <BookEarliest id={id} date={date} class="primary"/>
+      }
       if date_to_settle(@standing) is some(date) and date <= register.today {
         <OutcomeButtons id={id} date={date} key={id}/>
       } else if @standing != :unbooked {
@@ -41,7 +46,7 @@ pub view NextNight(id: EnrollmentId) {
 table date_to_settle(standing: Standing) -> Date? {
   :flagged(_, :too_close(_)) => none
   :unrecorded(date) or :booked(date) or :flagged(date, _) => date
-  else => none
+  else                       => none
 }
 
 pub view BookEarliest(id: EnrollmentId, date: Date, ...button) {

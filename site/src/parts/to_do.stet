@@ -14,7 +14,11 @@ data Job { key id: EnrollmentId, standing: Standing, earliest: Date? }
 fn list_jobs(roster: Roster, today: Date) -> List<Job> {
   ids = roster.enrollments.keys()
   dates = rest.earliest_for_each(roster, ids, today)
-  List.filled_by(ids.size, at => Job { id: ids[at], standing: diary.standing(roster, ids[at], today), earliest: dates[at] })
+  List.filled_by(ids.size, at => Job {
+    id: ids[at],
+    standing: diary.standing(roster, ids[at], today),
+    earliest: dates[at],
+  })
 }
 
 pub view ToDo() {
@@ -46,7 +50,9 @@ view Jobs(title: Str, jobs: List<Job>, ...section) {
   <section class="panel" ...>
     <h2>"{title} " <span class="badge">"{jobs.size}"</span></h2>
     <ul class="jobs">
-      for job in jobs { <JobRow id={job.id} standing={job.standing} earliest={job.earliest}/> }
+      for job in jobs {
+        <JobRow id={job.id} standing={job.standing} earliest={job.earliest}/>
+      }
     </ul>
   </section>
 }

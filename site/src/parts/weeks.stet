@@ -17,10 +17,18 @@ pub view Pager(first: Date, home: Date, turn: Int, on.show: Date) {
   <div class="row">
     <b class="span">"{locale.date(first, :month_and_day)} – {locale.date(last_shown(first))}"</b>
     <button class="ghost small end" on.click={on.show(home)}>"Today"</button>
-    <button class="ghost icon small" aria-label="Earlier weeks" on.click={on.show(first.plus_days(-turn) else first)}>
+    <button
+      class="ghost icon small"
+      aria-label="Earlier weeks"
+      on.click={on.show(first.plus_days(-turn) else first)}
+    >
       <Icon name={icons.chevron_left}/>
     </button>
-    <button class="ghost icon small" aria-label="Later weeks" on.click={on.show(first.plus_days(turn) else first)}>
+    <button
+      class="ghost icon small"
+      aria-label="Later weeks"
+      on.click={on.show(first.plus_days(turn) else first)}
+    >
       <Icon name={icons.chevron_right}/>
     </button>
   </div>

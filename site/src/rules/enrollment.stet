@@ -174,6 +174,12 @@ pub fn Enrollment.record(edit self, date: Date, outcome: Outcome, note: Str) {
       == (old @has_completed(step) or (outcome == :completed and step == old @next_step()))
   }
 
+  claim if old @booking is some(booked) and booked > date {
+    identical(@booking, old @booking)
+  } else {
+    @booking is none
+  }
+
   @nights.push(Night { date, step: @next_step(), outcome, note })
   if @booking is some(booked) and booked <= date { @booking = none }
 }

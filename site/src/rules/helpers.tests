@@ -74,8 +74,8 @@ fn light_and_noise(volunteers: Int = 1) -> Roster {
   roster
 }
 
-// Returns a center whose lab has 2 beds from Monday to Friday, and is closed at weekends. V-1 to V-5
-// are in Light, V-1 is also in Noise, and nobody has a night or a booking.
+// Returns a center whose lab has 2 beds from Monday to Friday, and is closed at weekends. V-1 to
+// V-5 are in Light, V-1 is also in Noise, and nobody has a night or a booking.
 pub fn small_lab() -> Roster {
   var roster = light_and_noise(volunteers: 5)
   roster.set_weekday_beds([none; 7], two_beds_on_weekdays)
@@ -87,7 +87,10 @@ pub fn small_lab() -> Roster {
 // The same, with V-1 and V-2 booked in Light for a day of March.
 pub fn with_pair_booked(day: Int) -> Roster {
   var roster = small_lab()
-  for number in 1..=2 { roster.book(enrollment_id(light, number), march(day), march(1)) }
+  for number in 1..=2 {
+    roster.book(enrollment_id(light, number), march(day), march(1))
+  }
+
   roster
 }
 

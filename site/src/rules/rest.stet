@@ -198,10 +198,35 @@ fn search(roster: Roster, id: EnrollmentId, today: Date, is_packed: [Bool]) -> D
       if is_allowed(roster, id, other, today) { time.days_between(today, other) >= ahead }
     }
 
-    if is_packed.get(ahead) == true and ahead != own { continue }
+    if is_packed.get(ahead) == true and ahead != own {
+      proof packed_night_is_refused(roster, id, today, ahead)
+      continue
+    }
+
     date = try today.plus_days(ahead)
     if availability.allows(date) and obstacle(roster, id, date, today) is none { return date }
   }
 
   none
+}
+
+// A night with no bed left is allowed only to a booking that already has one of them.
+proof fn packed_night_is_refused(roster: Roster, id: EnrollmentId, today: Date, ahead: Int) {
+  require roster.enrollments.has(id)
+  require if today.plus_days(ahead) is some(date) {
+    beds.is_packed(roster, date) and roster.enrollments[id].booking != date
+  }
+
+  claim every other: Date {
+    if time.days_between(today, other) == ahead { not is_allowed(roster, id, other, today) }
+  }
+
+  if today.plus_days(ahead) is some(date) {
+    beds.counts_own_bed_once(roster, id.code, date)
+    prove if beds.takes_bed(roster, id.code, date) { not keeps_every_gap(roster, id, date) }
+    prove not is_allowed(roster, id, date, today)
+    prove every other: Date {
+      if time.days_between(today, other) == ahead { other == date }
+    }
+  }
 }

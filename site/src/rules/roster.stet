@@ -1,5 +1,5 @@
-// The register of volunteers, studies, enrollments and beds. Other files can read it, but can change
-// it only through the methods here, which have to keep its claims true.
+// The register of volunteers, studies, enrollments and beds. Other files can read it, but can
+// change it only through the methods here, which have to keep its claims true.
 import json { Json }
 import time { Date }
 import unicode
@@ -582,10 +582,18 @@ pub fn Roster.record(
     changes.is_complete(enrollment, step) == enrollment.has_completed(step)
   }
 
+  spec was_booked = enrollment.booking
   enrollment.record(date, outcome, note)
+  prove enrollment.nights[enrollment.nights.size - 1].date == date
+  prove if was_booked is some(it) and it <= date {
+    enrollment.nights.any(night => night.date >= it)
+  }
+
   prove if is_last { enrollment.next_step() >= night_count }
   prove if not is_last { enrollment.next_step() < night_count }
   if is_last { enrollment.cancel_booking() }
+  prove enrollment.booking is none or (not is_last and identical(enrollment.booking, was_booked))
+  prove (enrollment.next_step() >= night_count) == is_last
 }
 
 // Marks the completed night of `date` as spoiled, whatever has been slept since.

@@ -22,7 +22,7 @@ table Summary | label: Str        | tone: Literal {
 
 table summary_of(standing: Standing) -> Summary {
   :unrecorded(_)            => :to_record
-  :flagged(_, _)           => :to_rebook
+  :flagged(_, _)            => :to_rebook
   :unbooked                 => :to_book
   :booked(_)                => :booked
   :finished or :dropped_out => :free
