@@ -25,13 +25,6 @@ pub spec fn can_come(roster: Roster, code: Code, date: Date) -> Bool {
   }
 }
 
-// The beds that are taken are the others', and the volunteer's own if they have one.
-pub proof fn counts_own_bed_once(roster: Roster, code: Code, date: Date) {
-  claim roster.volunteers.count((other, _) => takes_bed(roster, other, date))
-    == roster.volunteers.count((other, _) => other != code and takes_bed(roster, other, date))
-      + Int(takes_bed(roster, code, date))
-}
-
 fn sleepers(roster: Roster, date: Date) -> Set<Code> {
   claim every code: Code { result.has(code) == takes_bed(roster, code, date) }
   claim result.size == roster.volunteers.count((code, _) => takes_bed(roster, code, date))
@@ -71,7 +64,6 @@ pub fn free_for(roster: Roster, code: Code, date: Date) -> Int? {
 
   beds = try roster.lab.beds_on(date)
   codes = sleepers(roster, date)
-  proof counts_own_bed_once(roster, code, date)
   beds - (codes.size - Int(codes.has(code)))
 }
 

@@ -222,7 +222,6 @@ proof fn packed_night_is_refused(roster: Roster, id: EnrollmentId, today: Date, 
   }
 
   if today.plus_days(ahead) is some(date) {
-    beds.counts_own_bed_once(roster, id.code, date)
     prove if beds.takes_bed(roster, id.code, date) { not keeps_every_gap(roster, id, date) }
     prove not is_allowed(roster, id, date, today)
     prove every other: Date {
