@@ -15,8 +15,9 @@ The first screen offers a made-up center to explore. For your own:
 
 1. **Create a study** with 2 to 8 conditions, a rest gap and a number of places per order. Its orders are built for you.
 2. **Enroll volunteers** by code. The study's page shows who fills each order, how even it is and which places are open.
-3. **Book the next night** on a volunteer's calendar. Green dates are allowed, and a hatched one says which rest gap it would break.
-4. **Each morning,** open Tonight and mark last night as completed or spoiled.
+3. **Set the beds** on Lab, which also shows who's in on each night. Mark when a volunteer can't come on their own page.
+4. **Book the next night** on a volunteer's calendar. Green dates are allowed, and show their free beds. A hatched one would break a rest gap, and the others say Closed, Full or Can't come. Point at one, or press it, for the reason.
+5. **Each morning,** open Tonight and mark last night as completed or spoiled.
 
 On a volunteer's page, each study's menu marks an earlier night as spoiled or corrects its date. Nights has the whole log, to download as CSV. Ctrl+K finds a volunteer or a study, and Ctrl+Z undoes a change. The register is saved in this browser alone, so download a backup now and then.
 
@@ -32,8 +33,9 @@ The brief left these open, and the owner has settled or accepted them.
 - **Each volunteer who's booked for a date, or has a night on record for it, takes one bed,** whatever the study or outcome. A booking never counts against itself.
 - **A volunteer can't come on the weekdays that are marked for them, or while they're away.** That covers all their studies, and goes when they're removed.
 - **A range includes both ends, may be past, and covers 1 to 366 nights.** That goes for the lab's and for a volunteer's.
-- **A date is allowed only if it has a free bed and the volunteer can come,** as well as keeping every rest gap. The suggestion is the soonest such date, up to and including the 730th day after today. If there's none, the page says so.
-- **A booking for today or later is flagged exactly when its date wouldn't now be allowed,** with the reason and the soonest date that would. On an overfull night, all of them are, until enough have gone. A flag never cancels or moves a booking. A change to beds or availability that would flag any says how many first.
+- **A date is allowed only if it has a free bed and the volunteer can come,** as well as keeping every rest gap. The suggestion is the soonest such date, up to and including the 730th day after today. If there's none, the page says so, even in an older register whose gaps reach that far. A later date can still be picked on the calendar.
+- **A booking for today or later is flagged exactly when its date wouldn't now be allowed,** with the reason and the soonest date that would. On an overfull night, all of them are, until enough have gone. A flag never cancels or moves a booking. A change to beds or availability that would flag any says how many first, and can be called off. That count leaves out bookings that are flagged already. Undo, Redo and restoring don't ask.
+- **A date gives every reason why it can't be had,** and a flag gives the first of these: a rest gap, closed, can't come, full. Where the lab's ranges overlap, the reasons shown are those of the ones with the fewest beds.
 - **A night that broke a gap can be recorded,** so that later dates count from it. The form warns of that, even if the gap is to the same study's later booking, so long as that booking will stand. It also warns of any other booking that the night would cancel or give another condition.
 - **A night can be recorded on, or corrected to, a date that's closed, full or one that the volunteer can't come.** The form warns first, unless it's settling a booking on its own date.
 - **A forgotten night must be entered before any later one in that study.** It can't be added once a later one is on record.
@@ -57,8 +59,11 @@ These hold for every input, in site/src/rules.
 - **Before then, an order changes only by a move, or by leaving and joining again as a newcomer.** A move is taken exactly when it's to a least filled order that's emptier than their own, and they have no booking for today or earlier. They end in the order that was asked for. A suggested move is one that will be taken, from an order that has at least two more volunteers.
 - **A newcomer gets one of the least filled orders,** and is only turned away if every place is taken. No order has more volunteers than places, and a dropout frees one. A dropout who has slept a night gets their old order back exactly when it has room.
 - **Each order has every condition once,** and each condition falls equally often on each night of a study's orders.
-- **A date is allowed exactly when** it's today or later, comes after the volunteer's last night in that study, and keeps the rest gaps to every night that they've slept in any study or booked in another. They also have to be in the study, with a night left to sleep and no booking to settle. The suggested date is the soonest of these, and no other can be booked.
-- **An edit to a study takes effect as it was given,** its rest gap included. It's refused exactly when the study is gone or differs from the one that was edited, or it would change the conditions after someone has joined, leave too few places, or change the title to another study's. A booking that's still to come is flagged exactly when it breaks a gap.
+- **A date is allowed exactly when** it's today or later, comes after the volunteer's last night in that study, and keeps the rest gaps to every night that they've slept in any study or booked in another. The other volunteers have to leave a bed free, and it can't be one of their days off or a night when they're away. They also have to be in the study, with a night left to sleep and no booking to settle. No other date can be booked. The suggestion is the soonest of these, and there's none exactly when none lies within 730 days.
+- **No booking leaves its night with more volunteers than beds.** A night's beds are the fewest of any range that covers it, or else its weekday's. The beds taken are the volunteers who are booked or on record for it, each counted once.
+- **A booking for today or later is flagged exactly when its date wouldn't now be allowed.**
+- **Changing beds or availability never alters a booking, a night or an order.** It takes effect as it was given. Weekdays aren't saved over ones that differ from those that were edited. A volunteer's availability goes with them, and nothing else changes it or the beds. A range is taken exactly when it covers 1 to 366 nights.
+- **An edit to a study takes effect as it was given,** its rest gap included. It's refused exactly when the study is gone or differs from the one that was edited, or it would change the conditions after someone has joined, leave too few places, or change the title to another study's.
 - **No two studies come to share a title,** ignoring case and outer spaces. A new study is refused exactly when another has its title.
 - **A booking that has passed goes only when it's canceled, or a night of that study is recorded.** That night has to be on its date or later. Until then, rebooking, moving, dropping out, finishing on an earlier date, marking a night as spoiled and removing the volunteer or the study are all refused.
 - **A night is recorded exactly when** its date has come, the volunteer is in the study with a night left, it's after their last one there, they didn't sleep that date in another study, and it doesn't finish the study ahead of a booking that has passed. Nobody is ever on record as asleep in two studies on one date, or as booked for two.
@@ -75,12 +80,14 @@ It's also proved that erasing follows a yes in a dialog. The compiler checks tha
 - Those five put a whole other register in place, so they're outside the rules about change. Undoing a first night on the day that it was entered frees the order again, as if it had never been entered.
 - The rules about change cover every public method of `Roster`, including any that's added later. They wouldn't cover a plain function in roster.stet that wrote its fields, or a closure for `register.change` that assigned a whole roster. There's neither today.
 - "Today" is whatever date the page passes in. It reads the clock for each change, Undo and Redo, and the screen follows within half a minute.
-- Each enrollment's nights, next condition and flags are proved. Gathering them into lists and totals isn't, and nor is the reason that's given for a refusal.
+- Each enrollment's nights, next condition and flags are proved. Gathering them into lists and totals isn't, and nor is the reason that's given for a refusal or a flag.
 - A claim says nothing of a call that panics or never ends.
 
 ## What's checked as it runs
 
 Every change is tried on a copy first. It's refused if a booking for today would be gone or have another condition, unless that night is now on record or the page has said that it hasn't begun. That check is proved to object to just those changes, and nothing that it objects to is kept.
+
+A change to beds or availability is tried on a copy too, and is refused if it would flag a booking that the page hasn't asked about. It's proved that the check finds just the newly flagged bookings, and that no such change is kept. That each form goes through it is only tested.
 
 A register that's read from a backup or from storage is refused whole if it has any of these:
 
@@ -88,22 +95,23 @@ A register that's read from a backup or from storage is refused whole if it has 
 - nights that are out of date order, or one under a condition that the volunteer couldn't have reached or had already completed, whether or not it was spoiled
 - a volunteer who's asleep in two studies on one date, or booked for two
 - a booking for a dropout, for someone who has finished, or that isn't after their last night in its study
+- beds outside 0 to 50, a range that doesn't cover 1 to 366 nights, or availability for a volunteer who doesn't exist
 
 If the one in storage is refused, the page starts empty. Backups then offers its text to download, even after another register has been saved or erased.
 
-A register isn't checked for rest gaps, uneven orders, nights after today or shared titles, since a real register can have those: a gap may have been lengthened, people drop out, a clock can be wrong, and it may be older than the rule on titles.
+A register isn't checked for rest gaps, overfull nights, uneven orders, nights after today or shared titles, since a real register can have those: a gap may have been lengthened, beds may have been taken away, people drop out, a clock can be wrong, and it may be older than the rule on titles. One from before the lab had beds opens with no limits.
 
 ## What's only tested
 
 - **That each condition follows each other one equally often,** which makes the orders a Williams design. The tests try every size from 2 to 8.
-- **All that the page shows and does.** That includes passing today's date and what was typed to the rules, drawing the allowed dates, the forms' warnings, asking whether tonight has begun and acting on the answer, the old date in a corrected night's note, the counts and charts, who's picked for a suggested move, the random tie-break, the CSV, backups, Undo and its stop at midnight, and two tabs at once. Page tests compare them with answers worked out by hand.
+- **All that the page shows and does.** That includes passing today's date and what was typed to the rules, drawing the allowed dates and the beds, telling closed, full and can't come apart, the forms' warnings, saying how many bookings a change flags, asking whether tonight has begun and acting on the answer, the old date in a corrected night's note, the counts and charts, who's picked for a suggested move, the random tie-break, the CSV, backups, Undo and its stop at midnight, and two tabs at once. Page tests compare them with answers worked out by hand.
 - **That reading takes just the nights that could have come about.** The tests try every list of up to four, and a register that an earlier version saved.
-- The roster is also compared with a plain model over random histories, which have every kind of change, in studies of up to four nights and three places per order.
+- The roster is also compared with a plain model over random histories, which have every kind of change, in studies of up to four nights and three places per order, with up to two beds or no limit.
 
 A browser has no lock on its storage, so if two tabs save within a few milliseconds, one change can be lost.
 
 ## The code
 
-In site/src, rules/ has the rules, with no vars or views: start at roster.stet and rest.stet. changes.stet has the terms that the roster's claims use, and tonight.stet the check on tonight's bookings. register.stet has the state, commands.stet the changes that the page makes, screens/ a file for each address, and parts/ the views that they use.
+In site/src, rules/ has the rules, with no vars or views: start at roster.stet and rest.stet. beds.stet says whether a night has a bed and the volunteer can come. changes.stet has the terms that the roster's claims use, tonight.stet the check on tonight's bookings, and flags.stet the one on bookings that a change would flag. register.stet has the state, commands.stet the changes that the page makes, screens/ a file for each address, and parts/ the views that they use.
 
-The page uses Stet's look, data_table, undo, uploads, icons, dialog, toasts, tabs, menus, tooltips, shortcuts and combobox. It leaves out sortable, since dragging a volunteer between orders is just what the rules forbid. The calendar and the board of orders are drawn by hand, since neither has rows to sort or filter, and there's no part for a calendar.
+The page uses Stet's look, data_table, undo, uploads, icons, dialog, toasts, tabs, menus, tooltips, shortcuts and combobox. It leaves out sortable, since dragging a volunteer between orders is just what the rules forbid. The two calendars, the board of orders and the lists of ranges are drawn by hand, and not by data_table, since none has columns to sort or filter, and there's no part for a calendar.
