@@ -35,9 +35,9 @@ The brief left these open, and the owner has settled or accepted them.
 - **A range includes both ends, may be past, and covers 1 to 366 nights.** That goes for the lab's and for a volunteer's.
 - **A date is allowed only if it has a free bed and the volunteer can come,** as well as keeping every rest gap. The suggestion is the soonest such date, up to and including the 730th day after today. If there's none, the page says so, even in an older register whose gaps reach that far. A later date can still be picked on the calendar.
 - **A booking for today or later is flagged exactly when its date wouldn't now be allowed,** with the reason and the soonest date that would. On an overfull night, all of them are, until enough have gone. A flag never cancels or moves a booking. A change to beds or availability that would flag any says how many first, and can be called off. That count leaves out bookings that are flagged already. Undo, Redo and restoring don't ask.
-- **A date gives every reason why it can't be had,** and a flag gives the first of these: a rest gap, closed, can't come, full. Where the lab's ranges overlap, the reasons shown are those of the ones with the fewest beds.
+- **A date that can't be had gives each of these reasons that applies:** a rest gap, closed, can't come, full. A flag gives the first. Where the lab's ranges overlap, the reasons shown are those of the ones with the fewest beds.
 - **A night that broke a gap can be recorded,** so that later dates count from it. The form warns of that, even if the gap is to the same study's later booking, so long as that booking will stand. It also warns of any other booking that the night would cancel or give another condition.
-- **A night can be recorded on, or corrected to, a date that's closed, full or one that the volunteer can't come.** The form warns first, unless it's settling a booking on its own date.
+- **A night can be recorded on, or corrected to, a date that's closed, full or one that the volunteer can't come.** The form warns first, unless it's settling a booking on its own date. Tonight's booking keeps its Completed button when it's flagged for one of those reasons.
 - **A forgotten night must be entered before any later one in that study.** It can't be added once a later one is on record.
 - **A booking that has passed has to be settled** before that volunteer is rebooked in the study, moved or dropped from it, before an earlier night can finish it, and before they or the study can be removed. It may have been slept, and their other studies need to know.
 - **Tonight's booking may have begun.** A change that would discard it, or give it another condition, asks first. If it has begun, nothing changes, and it has to be recorded first. Canceling it or recording it asks nothing, and a move is refused. Removing a study or a volunteer asks about each such booking, and Escape changes nothing. Undo, Redo, restoring and erasing don't ask.
