@@ -29,7 +29,7 @@ The brief left these open, and the owner has settled or accepted them.
 - **A spoiled night was still slept.** It needs its rest, and it fixes the order if it's the first.
 - **A dropout's nights still need their rest.** A dropout who has slept a night can only rejoin their old order, if it has room. One who hasn't is a newcomer again.
 - **Only the next night of each study is booked,** since the one after depends on how it goes.
-- **The lab has 0 to 50 beds on each weekday, or no limit,** which is the default. A night with 0 is closed, and a night goes by its evening's date. A date range replaces the weekday's number, and where ranges overlap, the fewest beds apply.
+- **The lab has 0 to 50 beds on each weekday, or no limit,** which is the default. A night with 0 is closed, and a night goes by its evening's date. A date range replaces the weekday's number, and where ranges overlap, the fewest beds apply. The weekdays' numbers have no history, so a past night that no range covers is shown against its weekday's present number of beds.
 - **Each volunteer who's booked for a date, or has a night on record for it, takes one bed,** whatever the study or outcome. A booking never counts against itself.
 - **A volunteer can't come on the weekdays that are marked for them, or while they're away.** That covers all their studies, and goes when they're removed.
 - **A range includes both ends, may be past, and covers 1 to 366 nights.** That goes for the lab's and for a volunteer's.
@@ -50,6 +50,16 @@ The brief left these open, and the owner has settled or accepted them.
 - **A study can't be given a title that another has,** ignoring case and outer spaces. An older register that has such a pair still opens, and either can be edited under its title. Changing that title's case counts as a change, so it's refused for one of a pair.
 - **A form doesn't overwrite another tab's edit.** If the study, the note, the weekdays' beds or a volunteer's weekdays have changed since the form was opened, Save is refused.
 - **A study's conditions are fixed once someone joins.** A study or a volunteer with a night on record can't be removed.
+- **A volunteer who's in a study and hasn't finished it can be replaced by a reserve,** who's added if their code is new. The leaver becomes a dropout, and keeps their nights. The reserve takes over their place and order, and their booking if it's for today or later, or else waits for a date. As with dropping out, a booking that has passed has to be settled first, and one for tonight is asked about.
+- **A replacement does what its form said, or changes nothing.** It changes nothing for anyone else, and one Undo takes all of it back.
+
+### For the owner to settle
+
+In these cases, handing over the leaver's order or date would break an older rule. The rule is kept, and the replacement is refused with the reason.
+
+- **The leaver's order wouldn't be one of the least filled, even without them.** A newcomer always gets one that is. Drop out and enroll separately, which evens the study. This never arises in a study that's full, or whose orders differ by at most one volunteer.
+- **The reserve once dropped out of this study, after sleeping a night in another order.** Their order is fixed. If it's the leaver's order, they're taken back and go on from their own nights, unless they have none left to sleep.
+- **The leaver's date isn't allowed for the reserve.** It may break one of their rest gaps, they may be unable to come, or the lab may be closed, or full even without the leaver. Choose another reserve, or first move or cancel that booking.
 
 ## What's proved
 
