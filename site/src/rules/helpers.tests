@@ -94,6 +94,24 @@ pub fn with_pair_booked(day: Int) -> Roster {
   roster
 }
 
+// Returns a center with the same lab, in which V-1 to V-8 fill Light: V-1 and V-5 have its first
+// order, V-2 and V-6 its second, and so on. V-9 is in no study, and nobody has a night or a booking.
+// With fewer `members`, the last of them never joined.
+pub fn full_light(members: Int = 8) -> Roster {
+  var roster = light_and_noise(volunteers: 9)
+  roster.set_weekday_beds([none; 7], two_beds_on_weekdays)
+  for number in 1..=members { _ = roster.enroll(enrollment_id(light, number), 0) }
+  roster
+}
+
+// The same, once V-2 has completed February 22, and V-2 and V-3 are booked for March 3.
+pub fn full_light_booked() -> Roster {
+  var roster = full_light()
+  roster.record(enrollment_id(light, 2), february(22), :completed, "", march(1))
+  for number in [2, 3] { roster.book(enrollment_id(light, number), march(3), march(1)) }
+  roster
+}
+
 // Returns a center that has only V-1, who's in the first orders of Light and of Noise, which are
 // described below. They've completed these days of February in Light.
 pub fn completed_on(days: [Int]) -> Roster {

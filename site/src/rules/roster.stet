@@ -46,6 +46,10 @@ pub type Refusal =
   | edited_meanwhile
   | ends_before_start
   | range_too_long
+  | plan_outdated
+  | not_least_filled(order: Size)
+  | reserve_finished
+  | date_not_allowed(Date, why: Refusal)
 
 pub type Roster {
   // Each volunteer has a note, such as "Weekends only".
