@@ -7,6 +7,7 @@ import ./beds
 import ./diary
 import ./helpers { absence, code_of, enrollment_id, lab_range, march, roster_with, study_of }
 import ./lab { BedRange, Beds }
+import ./replacement
 import ./rest
 import ./roster { EnrollmentId, Roster }
 import ./span { Span }
@@ -40,6 +41,7 @@ type Change =
   | enroll(draw: u8)
   | move(order: u8)
   | drop_out
+  | replace(reserve: u8, is_stale: Bool)
   | book(ahead: Days)
   | cancel
   | record(ago: Days, is_good: Bool)
@@ -230,6 +232,26 @@ fn Model.day_picked(self, who: Int, nights_back: u8) -> Int {
   days[Int(nights_back) % days.size]
 }
 
+fn Model.reserve_picked(self, who: Int, pick: u8) -> Int {
+  @in_same_study(who)[Int(pick) % @notes.size]
+}
+
+// Returns the model as it is after a replacement, or none if that can't be made.
+fn Model.replaced(self, who: Int, reserve: Int) -> Model? {
+  place = @places[who]
+  if not place.is_in or @is_finished(who) or @is_overdue(who) { return none }
+  if @places[reserve].is_in or @is_finished(reserve) { return none }
+
+  var after = copy self
+  after.places[who] = Place { order: place.order }
+  after.notes[@volunteer(reserve)] = @notes[@volunteer(reserve)] else ""
+  if not after.open_orders(reserve).has(try place.order) { return none }
+  after.places[reserve] = Place { order: place.order, is_in: true }
+  if place.booked is some(day) and not after.allows(reserve, day) { return none }
+  after.places[reserve].booked = place.booked
+  after
+}
+
 // Says whether a change would discard a booking for today, or give it another condition.
 fn Model.upsets_tonight(self, who: Int, change: Change) -> Bool {
   if change == :remove_volunteer {
@@ -241,7 +263,7 @@ fn Model.upsets_tonight(self, who: Int, change: Change) -> Bool {
   }
 
   @places[who].booked == @today and match change {
-    :drop_out => true
+    :drop_out | :replace(_, _) => true
     :book(ahead) => ahead != 0
     :record(ago, is_good) => ago > 0 and is_good
     :spoil(back) =>
@@ -268,6 +290,10 @@ fn Model.apply(edit self, who: Int, change: Change, note: Text) -> Bool {
     :drop_out => {
       if not place.is_in or @is_overdue(who) { return false }
       @places[who] = Place { order: place.order }
+    }
+    :replace(pick, is_stale) => {
+      if is_stale { return false }
+      self = @replaced(who, @reserve_picked(who, pick)) else return false
     }
     :book(ahead) => {
       if not @allows(who, @today + ahead) { return false }
@@ -375,6 +401,16 @@ fn ask(edit roster: Roster, model: Model, who: Int, change: Change, note: Text) 
     }
     :move(pick) => roster.move(id, model.order_asked(who, pick), today)
     :drop_out => roster.drop_out(id, today)
+    :replace(pick, is_stale) => {
+      reserve = model.id(model.reserve_picked(who, pick)).code
+      var place = replacement.place_of(roster, id, today)
+      if is_stale {
+        place.date = march(model.places[who].booked.map(day => day + 1) else 1)
+      }
+
+      is_new = not roster.volunteers.has(reserve)
+      replacement.apply(edit roster, replacement.Plan { leaver: id, reserve, is_new, place }, today)
+    }
     :book(ahead) => roster.book(id, march(model.today + ahead), today)
     :cancel => roster.cancel_booking(id)
     :record(ago, is_good) => roster.record(
@@ -573,8 +609,12 @@ fn likely_change(model: Model, who: Int, edit dice: random.Rng) -> Change {
   if model.notes[model.volunteer(who)] is none { return :add_volunteer }
   if not model.places[who].is_in { return :enroll(pick) }
   if model.better_orders(who).last() is some(order) { return :move(u8(order)) }
-  match dice.below(10) {
+
+  // A volunteer is seldom missing for long, so a reserve who's new is tried while there is one.
+  if model.notes.find_where(it => it is none) is some(absent) { return :replace(u8(absent), false) }
+  match dice.below(12) {
     0 | 1 => :drop_out
+    10 | 11 => :replace(pick, false)
     2 => :spoil(pick % 3)
     3 => :revise_study(Plan { ..any_plan(edit dice), nights: plan.nights })
     4 | 5 => :record(dice.below(7), true)
@@ -591,6 +631,7 @@ fn any_change(edit dice: random.Rng) -> Change {
     :enroll(pick),
     :move(pick),
     :drop_out,
+    :replace(pick, days < 0),
     :book(days),
     :cancel,
     :record(days, pick % 3 > 0),
@@ -640,6 +681,12 @@ fn describe(model: Model, who: Int, change: Change) -> Str {
     :enroll(_) => if is_crowded { "enroll with no order empty" } else { "enroll" }
     :move(_) => if is_crowded { "move with no order empty" } else { "move" }
     :drop_out => "drop out"
+    :replace(pick, _) => {
+      reserve = model.reserve_picked(who, pick)
+      if model.notes[model.volunteer(reserve)] is none { return "replace with a new volunteer" }
+      if not model.nights(reserve).is_empty() { return "replace with someone who has slept" }
+      if model.places[who].booked is none { "replace" } else { "replace on a date" }
+    }
     :book(ahead) if model.week[weekday_of(model.today + ahead)] == 1 => "book a scarce bed"
     :book(_) => "book"
     :cancel => "cancel"
@@ -708,6 +755,10 @@ test "long histories have each kind of change, both allowed and refused" {
     "move",
     "move with no order empty",
     "drop out",
+    "replace",
+    "replace on a date",
+    "replace with a new volunteer",
+    "replace with someone who has slept",
     "book",
     "cancel",
     "record",
