@@ -6,6 +6,7 @@ import widgets/toasts
 import ./register
 import ./rules/enrollment { Outcome }
 import ./rules/flags
+import ./rules/replacement { Plan }
 import ./rules/roster { EnrollmentId, Refusal, Roster }
 import ./wording
 
@@ -119,6 +120,20 @@ pub action drop_out(id: EnrollmentId) {
     "{id.code} dropped out of {title}, and their place is open again.",
     (it, today) => it.drop_out(id, today),
   )
+}
+
+// A refusal is left to the caller's form.
+pub fn replace(plan: Plan) {
+  title = wording.title_of(register.roster, plan.leaver.study)
+  news = "{plan.reserve} replaced {plan.leaver.code} in {title}."
+  await change_after_asking(news, (it, today) => replacement.apply(edit it, plan, today))
+  next = if plan.place.date is some(date) {
+    "are booked for {wording.short_date(date)}"
+  } else {
+    "are waiting for a date"
+  }
+
+  toasts.show("{news} They have order {plan.place.order + 1}, and {next}.", kind: :success)
 }
 
 pub action book(id: EnrollmentId, date: Date) {

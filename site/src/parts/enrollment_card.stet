@@ -11,6 +11,7 @@ import ../rules/study { Study }
 import ../wording
 import ./conditions { Letter, OutOfOrder, Sequence }
 import ./night_forms { DateForm, NightForm, SpoilForm }
+import ./replace_form { ReplaceForm }
 
 pub view EnrollmentCard(id: EnrollmentId) {
   live standing = diary.standing(register.roster, id, register.today)
@@ -65,14 +66,15 @@ view StepState(nights: List<LabNight>, is_next: Bool) {
 
 view Choices(id: EnrollmentId, study: Study, enrollment: Enrollment) {
   var is_recording = false
+  var is_replacing = false
   var to_spoil: Date? = none
   var to_correct: Date? = none
 
-  live can_record = diary.standing(register.roster, id, register.today).is_active()
+  live is_active = diary.standing(register.roster, id, register.today).is_active()
 
   <menus.Menu class="ghost icon small" aria-label="More for {study.title}">
     view label() { <Icon name={icons.ellipsis}/> }
-    if @can_record {
+    if @is_active {
       <menus.MenuItem on.click={@is_recording = true}>"Record a night"</menus.MenuItem>
     }
     for night in enrollment.nights if night.outcome == :completed key night.step {
@@ -89,6 +91,7 @@ view Choices(id: EnrollmentId, study: Study, enrollment: Enrollment) {
         <Sequence study={study} order={order} aria-hidden="true"/>
       </menus.MenuItem>
     }
+    if @is_active { <menus.MenuItem on.click={@is_replacing = true}>"Replace"</menus.MenuItem> }
     if enrollment.has_dropped_out {
       <menus.MenuItem on.click={commands.join(id)}>"Rejoin"</menus.MenuItem>
     } else {
@@ -98,6 +101,7 @@ view Choices(id: EnrollmentId, study: Study, enrollment: Enrollment) {
   if @is_recording {
     <NightForm id={id} first_date={likely_date(enrollment)} on.close={@is_recording = false}/>
   }
+  if @is_replacing { <ReplaceForm leaver={id} on.close={@is_replacing = false}/> }
   if @to_spoil is some(date) {
     <SpoilForm id={id} date={date} on.close={@to_spoil = none}/>
   }

@@ -51,6 +51,7 @@ test "a form is saved exactly when another tab hasn't edited the same thing sinc
 table Form  | address: Str      | clicks: Str                             | field: Str         | typed: Str {
   study     | "/studies/1"      | "Edit study"                            | "Places per order" | "1"
   enroll    | "/studies/1"      | "Enroll a volunteer"                    | "Volunteer's code" | "V-1"
+  replace   | "/volunteers/V-5" | "More for Light,Replace"                | "Reserve's code"   | "V-1"
   volunteer | "/volunteers"     | "New volunteer"                         | "Code"             | "V-1"
   night     | "/volunteers/V-1" | "More for Light,Record a night"         | "Evening of"       | "2027-02-01"
   spoil     | "/volunteers/V-1" | "More for Light,Mark Feb 20 as spoiled" | "What went wrong"  | "Noise"

@@ -1,0 +1,112 @@
+// The dialog in which a volunteer who leaves a study is replaced by a reserve.
+import widgets/dialog
+import ../commands
+import ../register
+import ../rules/replacement { Place, Plan }
+import ../rules/roster { EnrollmentId, Refusal }
+import ../rules/volunteer { Code }
+import ../wording
+import ./code_field { CodeField, is_new_code }
+import ./conditions { Sequence }
+
+pub view ReplaceForm(leaver: EnrollmentId, on.close) {
+  var typed = ""
+  var problem: Text? = none
+
+  live is_new = is_new_code(@typed)
+  live place = place_of(leaver)
+
+  fn submit() {
+    reserve = volunteer.read_code(@typed) else {
+      @problem = wording.code_rule
+      return
+    }
+
+    await commands.replace(plan_for(leaver, reserve)) catch refusal {
+      @problem = explain(leaver, refusal)
+      return
+    }
+
+    await on.close()
+  }
+
+  <dialog.Dialog aria-label="Replace a volunteer" on.close={on.close()}>
+    <form on.submit={await submit()}>
+      <h2>"Replace {leaver.code} in {wording.title_of(register.roster, leaver.study)}"</h2>
+      <p class="muted">
+        "{leaver.code} becomes a dropout. Nights that they've slept stay on record as theirs."
+      </p>
+      // This is above the field, whose list of codes would cover it.
+      if @place is some(place) { <Handover leaver={leaver} place={place}/> }
+      <CodeField
+        label="Reserve's code"
+        study={leaver.study}
+        typed={@typed}
+        on.input={(@typed, @problem) = (value, none)}
+      />
+      if @problem is some(message) {
+        <p class="alert danger" role="alert">{message}</p>
+      } else if obstacle(leaver, @typed) is some(refusal) {
+        <p class="alert warning">{explain(leaver, refusal)}</p>
+      }
+      <footer>
+        <button type="button" on.click={on.close()}>"Cancel"</button>
+        <button class="primary">
+          if @is_new { "Add and replace" } else { "Replace" }
+        </button>
+      </footer>
+    </form>
+  </dialog.Dialog>
+}
+
+view Handover(leaver: EnrollmentId, place: Place) {
+  study = register.roster.studies.get(leaver.study) else return
+
+  <dl class="handover">
+    <div>
+      <dt>"Reserve's order"</dt>
+      <dd>"Order {place.order + 1} " <Sequence study={study} order={place.order}/></dd>
+    </div>
+    <div>
+      <dt>"Reserve's date"</dt>
+      <dd>
+        if place.date is some(date) { {wording.short_date(date)} } else { "No date yet" }
+      </dd>
+    </div>
+  </dl>
+}
+
+fn place_of(leaver: EnrollmentId) -> Place? {
+  replacement.place_of(register.roster, leaver, register.today) catch _ { return none }
+}
+
+// The plan comes from the register that's on the screen, so it's what the form says.
+fn plan_for(leaver: EnrollmentId, reserve: Code) -> Plan fails Refusal {
+  place = replacement.place_of(register.roster, leaver, register.today)
+  Plan { leaver, reserve, is_new: is_new_code(reserve), place }
+}
+
+// Returns why the replacement would be refused, by trying it on a copy.
+fn obstacle(leaver: EnrollmentId, typed: Str) -> Refusal? {
+  {
+    _ = replacement.place_of(register.roster, leaver, register.today)
+    plan = plan_for(leaver, try volunteer.read_code(typed))
+    var after = copy register.roster
+    replacement.apply(edit after, plan, register.today)
+  } catch refusal {
+    return refusal
+  }
+
+  none
+}
+
+// The usual "they" could be either volunteer here.
+fn explain(leaver: EnrollmentId, refusal: Refusal) -> Text {
+  match refusal {
+    :not_enrolled => "{leaver.code} isn't in this study now."
+    :finished => "{leaver.code} has completed every night of this study."
+    :already_enrolled => "That volunteer is already in this study."
+    :order_fixed => "The reserve has slept a night in another order, so that one is fixed for them."
+    else => wording.explain(register.roster, refusal)
+  }
+}
