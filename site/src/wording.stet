@@ -110,11 +110,9 @@ pub fn explain(roster: Roster, refusal: Refusal) -> Text {
     :range_too_long => "A range can cover up to {span.max_nights} nights."
     :plan_outdated =>
       "The register has changed, so nobody was replaced. Check what this form says now."
-    :not_least_filled(order) =>
-      "A newcomer has to get one of the least filled orders, and order {order + 1} wouldn't be one. Drop out and enroll separately."
+    :not_least_filled(order) => "A newcomer has to get one of the least filled orders, and order {order + 1} wouldn't be one. Drop out and enroll separately."
     :reserve_finished => "The reserve has already completed every night of this study."
-    :date_not_allowed(date, why) =>
-      "The reserve can't take over {short_date(date)}. {explain(roster, why)} Choose another reserve, or first move or cancel that booking."
+    :date_not_allowed(date, why) => "The reserve can't take over {short_date(date)}. {explain(roster, why)} Choose another reserve, or first move or cancel that booking."
   }
 }
 

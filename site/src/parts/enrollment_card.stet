@@ -91,7 +91,9 @@ view Choices(id: EnrollmentId, study: Study, enrollment: Enrollment) {
         <Sequence study={study} order={order} aria-hidden="true"/>
       </menus.MenuItem>
     }
-    if @is_active { <menus.MenuItem on.click={@is_replacing = true}>"Replace"</menus.MenuItem> }
+    if @is_active {
+      <menus.MenuItem on.click={@is_replacing = true}>"Replace"</menus.MenuItem>
+    }
     if enrollment.has_dropped_out {
       <menus.MenuItem on.click={commands.join(id)}>"Rejoin"</menus.MenuItem>
     } else {
@@ -101,7 +103,9 @@ view Choices(id: EnrollmentId, study: Study, enrollment: Enrollment) {
   if @is_recording {
     <NightForm id={id} first_date={likely_date(enrollment)} on.close={@is_recording = false}/>
   }
-  if @is_replacing { <ReplaceForm leaver={id} on.close={@is_replacing = false}/> }
+  if @is_replacing {
+    <ReplaceForm leaver={id} on.close={@is_replacing = false}/>
+  }
   if @to_spoil is some(date) {
     <SpoilForm id={id} date={date} on.close={@to_spoil = none}/>
   }

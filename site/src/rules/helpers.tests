@@ -95,8 +95,8 @@ pub fn with_pair_booked(day: Int) -> Roster {
 }
 
 // Returns a center with the same lab, in which V-1 to V-8 fill Light: V-1 and V-5 have its first
-// order, V-2 and V-6 its second, and so on. V-9 is in no study, and nobody has a night or a booking.
-// With fewer `members`, the last of them never joined.
+// order, V-2 and V-6 its second, and so on. V-9 is in no study, and nobody has a night or a
+// booking. With fewer `members`, the last of them never joined.
 pub fn full_light(members: Int = 8) -> Roster {
   var roster = light_and_noise(volunteers: 9)
   roster.set_weekday_beds([none; 7], two_beds_on_weekdays)
@@ -108,7 +108,10 @@ pub fn full_light(members: Int = 8) -> Roster {
 pub fn full_light_booked() -> Roster {
   var roster = full_light()
   roster.record(enrollment_id(light, 2), february(22), :completed, "", march(1))
-  for number in [2, 3] { roster.book(enrollment_id(light, number), march(3), march(1)) }
+  for number in [2, 3] {
+    roster.book(enrollment_id(light, number), march(3), march(1))
+  }
+
   roster
 }
 
