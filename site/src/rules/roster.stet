@@ -367,6 +367,17 @@ pub fn Roster.enroll(edit self, id: EnrollmentId, draw: Size) -> Size {
   spec is_newcomer = old @enrollments.get(id)?.nights.is_empty() else true
   claim if succeeds { changes.is_in(self, id) and @enrollments[id].order == result }
   claim changes.touches_only(old self, self, id)
+  claim if succeeds { @enrollments[id].booking is none }
+  claim if succeeds {
+    every order: Size {
+      @filled(id.study, order) == old @filled(id.study, order) + if order == result { 1 } else { 0 }
+    }
+  }
+
+  // A draw that's a position among the least filled orders picks that one.
+  claim if succeeds and is_newcomer and old @least_filled(id.study).get(draw) is some(drawn) {
+    result == drawn
+  }
 
   // Joining again is no way to draw another order.
   claim if changes.is_in(old self, id) { fails }
@@ -429,6 +440,12 @@ pub fn Roster.drop_out(edit self, id: EnrollmentId, today: Date) {
   claim changes.touches_only(old self, self, id)
   claim if succeeds {
     @filled(id.study, @enrollments[id].order) == old @filled(id.study, @enrollments[id].order) - 1
+  }
+
+  claim every order: Size {
+    if succeeds and order != @enrollments[id].order {
+      @filled(id.study, order) == old @filled(id.study, order)
+    }
   }
 
   check_settled(@active(id), today)
