@@ -19,7 +19,7 @@ The first screen offers a made-up center to explore. For your own:
 4. **Book the next night** on a volunteer's calendar. Green dates are allowed, and show their free beds. A hatched one would break a rest gap, and the others say Closed, Full or Can't come. Point at one, or press it, for the reason.
 5. **Each morning,** open Tonight and mark last night as completed or spoiled.
 
-On a volunteer's page, each study's menu marks an earlier night as spoiled or corrects its date. Nights has the whole log, to download as CSV. Ctrl+K finds a volunteer or a study, and Ctrl+Z undoes a change. The register is saved in this browser alone, so download a backup now and then.
+On a volunteer's page, each study's menu marks an earlier night as spoiled or corrects its date, and drops them out or replaces them with a reserve. Nights has the whole log, to download as CSV. Ctrl+K finds a volunteer or a study, and Ctrl+Z undoes a change. The register is saved in this browser alone, so download a backup now and then.
 
 ## The rules
 
@@ -81,14 +81,16 @@ These hold for every input, in site/src/rules.
 - **Any completed night can be marked as spoiled,** unless a booking in that study has passed. That night alone changes. A night is listed as out of order exactly when it counts, and so does an earlier one whose condition comes later.
 - **A night's date is corrected exactly when** the new one has come, is strictly between its neighbors in that study, a booking included, and isn't one that the volunteer has slept in any study. That night alone changes, and keeps its condition and outcome. Nothing else changes a night's date. A broken rest gap is found exactly when the new date is too close to another of their nights or bookings.
 - **A night's note is never lost.** If the night is marked as spoiled later or its date is corrected, the reason or the remark goes after it.
-- **A change leaves the rest alone.** It touches only the volunteer, study or enrollment that it names, and only the parts that it's for. A removal takes its enrollments with it, and is refused if one has a night. A change that's refused alters nothing.
+- **A replacement carries out the plan that it's given, or changes nothing at all.** The leaver becomes a dropout with no booking, and the reserve has the plan's order and date. Each order is as full as before, and nothing changes for anyone else or in another study. The leaver keeps their nights, and the reserve has none but their own.
+- **A replacement is made exactly when** its plan still matches the leaver's order and booking and whether the reserve is new, the leaver has a night left and no booking to settle, and the reserve isn't in the study and may have that order and date. A newcomer may have an order that's among the least filled without the leaver. A dropout who has slept may have only their own, with a night left. The date has to be allowed for the reserve once the leaver's booking is gone.
+- **A change leaves the rest alone.** It touches only the volunteers, study or enrollments that it names, and only the parts that it's for. A removal takes its enrollments with it, and is refused if one has a night. A change that's refused alters nothing.
 
 It's also proved that erasing follows a yes in a dialog. The compiler checks that the page saves only through `register.change`, apart from Undo, Redo, restoring a backup, loading the example and erasing.
 
 ### Where the proofs stop
 
 - Those five put a whole other register in place, so they're outside the rules about change. Undoing a first night on the day that it was entered frees the order again, as if it had never been entered.
-- The rules about change cover every public method of `Roster`, including any that's added later. They wouldn't cover a plain function in roster.stet that wrote its fields, or a closure for `register.change` that assigned a whole roster. There's neither today.
+- The rules about change cover every public method of `Roster`, including any that's added later. They wouldn't cover a plain function in roster.stet that wrote its fields, or a closure for `register.change` that assigned a whole roster. There's neither today: a replacement calls those methods on a copy, which it then keeps, and has claims of its own.
 - "Today" is whatever date the page passes in. It reads the clock for each change, Undo and Redo, and the screen follows within half a minute.
 - Each enrollment's nights, next condition and flags are proved. Gathering them into lists and totals isn't, and nor is the reason that's given for a refusal or a flag.
 - A claim says nothing of a call that panics or never ends.
@@ -114,7 +116,7 @@ A register isn't checked for rest gaps, overfull nights, uneven orders, nights a
 ## What's only tested
 
 - **That each condition follows each other one equally often,** which makes the orders a Williams design. The tests try every size from 2 to 8.
-- **All that the page shows and does.** That includes passing today's date and what was typed to the rules, drawing the allowed dates and the beds, telling closed, full and can't come apart, the forms' warnings, saying how many bookings a change flags, asking whether tonight has begun and acting on the answer, the old date in a corrected night's note, the counts and charts, who's picked for a suggested move, the random tie-break, the CSV, backups, Undo and its stop at midnight, and two tabs at once. Page tests compare them with answers worked out by hand.
+- **All that the page shows and does.** That includes passing today's date and what was typed to the rules, drawing the allowed dates and the beds, telling closed, full and can't come apart, the forms' warnings, saying how many bookings a change flags, asking whether tonight has begun and acting on the answer, that a replacement's plan is the one that its form shows, the old date in a corrected night's note, the counts and charts, who's picked for a suggested move, the random tie-break, the CSV, backups, Undo and its stop at midnight, and two tabs at once. Page tests compare them with answers worked out by hand.
 - **That reading takes just the nights that could have come about.** The tests try every list of up to four, and a register that an earlier version saved.
 - The roster is also compared with a plain model over random histories, which have every kind of change, in studies of up to four nights and three places per order, with up to two beds or no limit.
 
@@ -122,6 +124,6 @@ A browser has no lock on its storage, so if two tabs save within a few milliseco
 
 ## The code
 
-In site/src, rules/ has the rules, with no vars or views: start at roster.stet and rest.stet. beds.stet says whether a night has a bed and the volunteer can come. changes.stet has the terms that the roster's claims use, tonight.stet the check on tonight's bookings, and flags.stet the one on bookings that a change would flag. register.stet has the state, commands.stet the changes that the page makes, screens/ a file for each address, and parts/ the views that they use.
+In site/src, rules/ has the rules, with no vars or views: start at roster.stet and rest.stet. beds.stet says whether a night has a bed and the volunteer can come. changes.stet has the terms that the roster's claims use, tonight.stet the check on tonight's bookings, and flags.stet the one on bookings that a change would flag. replacement.stet joins a dropout, an enrollment and a booking into one change. register.stet has the state, commands.stet the changes that the page makes, screens/ a file for each address, and parts/ the views that they use.
 
 The page uses Stet's look, data_table, undo, uploads, icons, dialog, toasts, tabs, menus, tooltips, shortcuts and combobox. It leaves out sortable, since dragging a volunteer between orders is just what the rules forbid. The two calendars, the board of orders and the lists of ranges are drawn by hand, and not by data_table, since none has columns to sort or filter, and there's no part for a calendar.
