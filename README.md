@@ -63,43 +63,79 @@ In these cases, handing over the leaver's order or date would break an older rul
 
 ## What's proved
 
-These hold for every input, in site/src/rules.
+These hold for every input to the rules in site/src/rules. That the page hands your change to those rules, saves it and shows the result is only tested.
 
-- **An order is fixed once the first night is recorded.** No change to the roster alters that volunteer's order or its conditions, or loses one of their nights or gives it another condition.
-- **Before then, an order changes only by a move, or by leaving and joining again as a newcomer.** A move is taken exactly when it's to a least filled order that's emptier than their own, and they have no booking for today or earlier. They end in the order that was asked for. A suggested move is one that will be taken, from an order that has at least two more volunteers.
+### Orders
+
+- **An order is fixed once the first night is recorded.** No change alters that volunteer's order or its conditions, or loses one of their nights or gives it another condition.
+- **Before then, an order changes only by a move, or by leaving and joining again.** A move is taken exactly when it's to a least filled order that's emptier than their own, and they have no booking for today or earlier. They end in the order that was asked for. A suggested move is one that will be taken, from an order that has at least two more volunteers.
 - **A newcomer gets one of the least filled orders,** and is only turned away if every place is taken. No order has more volunteers than places, and a dropout frees one. A dropout who has slept a night gets their old order back exactly when it has room.
 - **Each order has every condition once,** and each condition falls equally often on each night of a study's orders.
-- **A date is allowed exactly when** it's today or later, comes after the volunteer's last night in that study, and keeps the rest gaps to every night that they've slept in any study or booked in another. The other volunteers have to leave a bed free, and it can't be one of their days off or a night when they're away. They also have to be in the study, with a night left to sleep and no booking to settle. No other date can be booked. The suggestion is the soonest of these, and there's none exactly when none lies within 730 days.
-- **No booking leaves its night with more volunteers than beds.** A night's beds are the fewest of any range that covers it, or else its weekday's. The beds taken are the volunteers who are booked or on record for it, each counted once.
-- **A booking for today or later is flagged exactly when its date wouldn't now be allowed.**
-- **Changing beds or availability never alters a booking, a night or an order.** It takes effect as it was given. Weekdays aren't saved over ones that differ from those that were edited. A volunteer's availability goes with them, and nothing else changes it or the beds. A range is taken exactly when it covers 1 to 366 nights.
-- **An edit to a study takes effect as it was given,** its rest gap included. It's refused exactly when the study is gone or differs from the one that was edited, or it would change the conditions after someone has joined, leave too few places, or change the title to another study's.
-- **No two studies come to share a title,** ignoring case and outer spaces. A new study is refused exactly when another has its title.
-- **A booking that has passed goes only when it's canceled, or a night of that study is recorded.** That night has to be on its date or later. Until then, rebooking, moving, dropping out, finishing on an earlier date, marking a night as spoiled and removing the volunteer or the study are all refused.
-- **A night is recorded exactly when** its date has come, the volunteer is in the study with a night left, it's after their last one there, they didn't sleep that date in another study, and it doesn't finish the study ahead of a booking that has passed. Nobody is ever on record as asleep in two studies on one date, or as booked for two.
-- **A spoiled night never counts as complete.** It doesn't advance or finish a study, isn't listed as completed, and no change turns it into a completed one. Nobody has two completed nights of one condition in a study. The next night has the earliest condition that has none, and a volunteer has finished exactly when every condition has one.
-- **Any completed night can be marked as spoiled,** unless a booking in that study has passed. That night alone changes. A night is listed as out of order exactly when it counts, and so does an earlier one whose condition comes later.
-- **A night's date is corrected exactly when** the new one has come, is strictly between its neighbors in that study, a booking included, and isn't one that the volunteer has slept in any study. That night alone changes, and keeps its condition and outcome. Nothing else changes a night's date. A broken rest gap is found exactly when the new date is too close to another of their nights or bookings.
-- **A night's note is never lost.** If the night is marked as spoiled later or its date is corrected, the reason or the remark goes after it.
-- **A replacement carries out the plan that it's given, or changes nothing at all.** The leaver becomes a dropout with no booking, and the reserve has the plan's order and date. Each order is as full as before, and nothing changes for anyone else or in another study. The leaver keeps their nights, and the reserve has none but their own.
-- **A replacement is made exactly when** its plan still matches the leaver's order and booking and whether the reserve is new, the leaver has a night left and no booking to settle, and the reserve isn't in the study and may have that order and date. A newcomer may have an order that's among the least filled without the leaver. A dropout who has slept may have only their own, with a night left. The date has to be allowed for the reserve once the leaver's booking is gone.
-- **A change leaves the rest alone.** It touches only the volunteers, study or enrollments that it names, and only the parts that it's for. A removal takes its enrollments with it, and is refused if one has a night. A change that's refused alters nothing.
 
-It's also proved that erasing follows a yes in a dialog. The compiler checks that the page saves only through `register.change`, apart from Undo, Redo, restoring a backup, loading the example and erasing.
+### Dates and beds
+
+- **A date can be booked exactly when all of these hold:**
+  - The volunteer is in the study, with a night left and no passed booking to settle there.
+  - It's today or later, and after their last night in that study.
+  - It keeps the rest gaps to every night that they've slept in any study, or booked in another.
+  - The other volunteers leave a bed free.
+  - It isn't a weekday that they can't come, or a night when they're away.
+- **The suggestion is the soonest such date.** There's none exactly when none lies within 730 days.
+- **Making a booking never overfills a night.** A night's beds are the fewest of any range that covers it, or else its weekday's. Each volunteer who's booked or on record for it takes one.
+- **A booking for today or later is flagged exactly when its date couldn't now be booked.** A longer gap, fewer beds, time away or a recorded night can each bring that about.
+- **A change to beds or availability takes effect as it was given,** and never alters a booking, a night or an order. Nothing else changes them, except that removing a volunteer removes their availability. A range is taken exactly when it covers 1 to 366 nights.
+- **A booking that has passed stays until it's canceled,** or a night on its date or later is recorded in that study. Until then, the volunteer can't be rebooked, moved, dropped or replaced there, or finish on an earlier date, or have a night there marked as spoiled. Nor can they or the study be removed.
+
+### Nights
+
+- **A night can be recorded exactly when all of these hold,** whatever the rest gaps and beds:
+  - The volunteer is in the study, with a night left.
+  - Its date has come, is after their last night there, and wasn't slept in another study.
+  - It doesn't finish the study on a date before a booking that has passed.
+- **Nobody is on record as asleep in two studies on one date,** or as booked for two.
+- **A spoiled night never counts as complete.** It doesn't advance or finish a study, and no change turns it into a completed one.
+- **The next night has the earliest condition with no completed night,** and a volunteer has finished exactly when every condition has one. Nobody completes a study's condition twice.
+- **Any completed night can be marked as spoiled,** unless the volunteer has a passed booking to settle in that study. That night alone changes.
+- **A completed night is out of order exactly when** it was slept after another completed night whose condition comes later in the order.
+- **A night's date can be corrected exactly when** the new one has come, isn't one that the volunteer has slept in any study, and is strictly between the night's neighbors in that study, a booking included. That night alone changes, and keeps its condition and outcome. Nothing else changes a night's date. The check behind the form's warning finds a broken rest gap exactly when there is one.
+- **A night's note is never lost.** A reason for spoiling it, or a remark on its corrected date, goes after what was there.
+
+### Replacing a volunteer
+
+The form passes on an order, a date if there is one, and whether the reserve is new. That these are the ones that it showed is only tested.
+
+- **A replacement gives the reserve that order and date, or changes nothing at all.** The leaver becomes a dropout with no booking, and keeps their nights. The reserve has no nights but their own. Each order is as full as before, and nothing changes for anyone else or in another study.
+- **A replacement is made exactly when all of these hold:**
+  - What the form passed on still matches the register.
+  - The leaver is in the study, with a night left and no passed booking to settle there.
+  - The reserve isn't in the study.
+  - The order is among the least filled without the leaver. For a reserve who has slept in this study before, it has to be their old order instead, and they need a night left.
+  - The date, if there is one, could be booked for the reserve once the leaver's booking is gone.
+
+### Studies, and every change
+
+- **An edit to a study takes effect as it was given,** its rest gap included. It's refused exactly when the study is gone, or it would change the conditions after someone has joined, leave too few places, take another study's title or overwrite a newer edit.
+- **A newer edit isn't overwritten** in a volunteer's note or weekdays, or in the weekdays' beds, either.
+- **No two studies come to share a title,** ignoring case and outer spaces. A new study is refused exactly when another has its title.
+- **A change leaves the rest alone,** and one that's refused alters nothing. Removing a volunteer or a study removes their places and bookings too, and is refused if they have a night on record.
+- **Erasing the register follows a yes in a dialog.**
 
 ### Where the proofs stop
 
-- Those five put a whole other register in place, so they're outside the rules about change. Undoing a first night on the day that it was entered frees the order again, as if it had never been entered.
-- The rules about change cover every public method of `Roster`, including any that's added later. They wouldn't cover a plain function in roster.stet that wrote its fields, or a closure for `register.change` that assigned a whole roster. There's neither today: a replacement calls those methods on a copy, which it then keeps, and has claims of its own.
-- "Today" is whatever date the page passes in. It reads the clock for each change, Undo and Redo, and the screen follows within half a minute.
-- Each enrollment's nights, next condition and flags are proved. Gathering them into lists and totals isn't, and nor is the reason that's given for a refusal or a flag.
+- **Undo, Redo, restoring a backup, loading the example and erasing are outside the rules about change,** since each puts a whole other register in place. So undoing a first night on the day that it was entered frees the order again. The compiler checks that everything else saves through one function, `register.change`.
+- **"Exactly when" leaves out the two questions that the page may ask first:** whether tonight has begun, and whether to flag bookings. Your answer can stop a change that the rules would take. The next section has those checks.
+- **"Today" is whatever date the page passes in.** It reads the clock for each change, Undo and Redo, and the screen follows within half a minute.
+- **Lists, totals and reasons aren't proved.** One volunteer's nights, next condition and flag in one study are. Gathering them for Tonight, the log or the CSV is only tested, and so is the reason that's given for a refusal or a flag.
 - A claim says nothing of a call that panics or never ends.
+- For programmers: the rules about change cover every public method of `Roster`, including any that's added later. They don't cover code that writes its fields from a plain function in roster.stet, or assigns a whole roster. Today only a replacement and the two checks below assign one, each after changing a copy through those methods.
 
 ## What's checked as it runs
 
 Every change is tried on a copy first. It's refused if a booking for today would be gone or have another condition, unless that night is now on record or the page has said that it hasn't begun. That check is proved to object to just those changes, and nothing that it objects to is kept.
 
-A change to beds or availability is tried on a copy too, and is refused if it would flag a booking that the page hasn't asked about. It's proved that the check finds just the newly flagged bookings, and that no such change is kept. That each form goes through it is only tested.
+A change to beds or availability is tried on a copy too, and is refused if it would flag a booking that the page hasn't asked about. It's proved that the check finds just the newly flagged bookings, and that no such change is kept.
+
+For both checks, it's only tested that the page's changes go through them, and that a change which passes is kept.
 
 A register that's read from a backup or from storage is refused whole if it has any of these:
 
@@ -116,7 +152,7 @@ A register isn't checked for rest gaps, overfull nights, uneven orders, nights a
 ## What's only tested
 
 - **That each condition follows each other one equally often,** which makes the orders a Williams design. The tests try every size from 2 to 8.
-- **All that the page shows and does.** That includes passing today's date and what was typed to the rules, drawing the allowed dates and the beds, telling closed, full and can't come apart, the forms' warnings, saying how many bookings a change flags, asking whether tonight has begun and acting on the answer, that a replacement's plan is the one that its form shows, the old date in a corrected night's note, the counts and charts, who's picked for a suggested move, the random tie-break, the CSV, backups, Undo and its stop at midnight, and two tabs at once. Page tests compare them with answers worked out by hand.
+- **All that the page shows and does.** That includes passing today's date and what was typed to the rules, drawing the allowed dates and the beds, telling closed, full and can't come apart, the forms' warnings, saying how many bookings a change flags, asking whether tonight has begun and acting on the answer, the old date in a corrected night's note, the counts and charts, whether a move is suggested and for whom, the random tie-break, the CSV, backups, Undo and its stop at midnight, and two tabs at once. Page tests compare them with answers worked out by hand.
 - **That reading takes just the nights that could have come about.** The tests try every list of up to four, and a register that an earlier version saved.
 - The roster is also compared with a plain model over random histories, which have every kind of change, in studies of up to four nights and three places per order, with up to two beds or no limit.
 
