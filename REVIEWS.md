@@ -40,3 +40,39 @@ All of it was in Chromium, on the page that `stet run` serves.
 - **Saved work:** restoring a backup, and then Undo and Redo; a backup that's empty, cut short or doubled; a damaged register in storage; full storage, which the page reports; and Undo in a tab that was frozen, or had left the site, while another saved.
 - **Odd text:** quotes, commas, line breaks and formulas in the CSV and the log's filter.
 - **The largest study,** of 1,400 volunteers and 8,400 nights, also with a gap of 365 and with the lab closed. Each screen, a booking and a replacement took under two seconds.
+
+## January 9, 2027, a second review, at d889c9b
+
+This one looked where the first didn't, and found one small bug. The code is unchanged, so the two above are still open.
+
+### Bugs
+
+1. **A double click on one of two like ranges removes both.**
+   - Input: today is March 1, 2027, and V-1 is in Light and waiting for a date. Add time away from Mar 1 to Mar 5, and add it again, as by mistake. Their suggestion is Mar 6. Double-click the × on the first of the two rows.
+   - Right answer: one row goes, V-1 is still away and the suggestion stays Mar 6. A double click on Completed or Book acts once, and a comment in availability_panel.stet says that this one has to as well.
+   - What it did: removed both, and suggested Mar 1, when V-1 is away. One Undo brought one back. Both went with 80, 150 and 300 ms between the clicks. At a phone's size, a double tap likewise removed both of two like closures on Lab.
+
+### For the owner to decide
+
+Each of these was seen. They may be deliberate, and README.md names some, but they could hurt.
+
+- **A volunteer's place on one study's page opens another study's calendar.** V-1 is booked in Light for Mar 10. Enroll them in Noise, click V-1 among Noise's orders, and pick Mar 17. That moves Light's booking to Mar 17, and Noise still has none. The Light tab was the one showing, but nothing asks, and the toast, "V-1 is booked for Wed, Mar 17", names no study. "Join a study" leaves the earlier study's calendar showing too.
+- **Restoring doesn't show what would be lost.** With three nights on record and a backup from before them, the form said "The backup has 2 studies and 1 volunteer. It will replace the 2 studies and 1 volunteer in this browser." It gives no count of nights, and no date. The nights went, the volunteer was offered tonight after sleeping last night, and after a reload there was no Undo.
+- **A backup with a damaged field name is taken, without that field.** With `"nights"` changed to `"nigts"`, it restored with no warning and without that volunteer's night.
+- **The page's advice can shut out a forgotten night.** V-1 is booked for tonight, and Feb 22 is being entered late. Answer "It has begun", and it says "Record tonight for V-1 in Light first". Once that's done, Feb 22 is refused, since it's before their last night.
+- **A night that was entered for the wrong volunteer blocks their real one.** It's marked as spoiled, as README.md advises, but Completed on their booking for that date in another study is still refused.
+- **"Balanced" and the night-by-night bars count planned orders, and not what was slept.** In a study of two conditions, one volunteer's first night was later spoiled and repeated, so both volunteers completed B and then A. The study's page said Balanced, with one A and one B on each night, and didn't mention the night that was out of order.
+- **A passed booking that broke a rest gap is completed without a warning.** With a gap of 2 and a night on Feb 27 in another study, Tonight's row for Feb 28 showed no flag, and Completed took it.
+- **A move changes a booked night's condition without saying so.** Tomorrow's went from Dark to Dim, and the toast said only "V-1 moved to order 2". Recording and spoiling both warn of that.
+- **A removed volunteer's code is offered to the next person.** Remove V-002, and New volunteer fills in V-002, which the key from codes to people may still have.
+
+### What else was tried, and held
+
+All of it was in Chromium, on the site that `stet release` builds.
+
+- **Lists and totals.** Two random walks through the example made about 450 changes, with no panic. At 31 stops, Lab's guests, Tonight's counts, each study's figures and the CSV's rows matched a model written for this review.
+- **Time:** seven time zones and languages, with both sides of the date line and changes to summer time, and a Replace form that was open over midnight. A year that's typed as 27 is refused.
+- **Saved work:** killing the browser 0.3 and 3 seconds after a change lost nothing. With storage full, a backup had the unsaved changes. The built site refused backups that break its rules, and took one with a byte order mark.
+- **Keys and phones:** Enter twice or a double tap on Completed, Didn't come and Book, Ctrl+Z in a search field, and dates typed by key. No screen was too wide at 320 to 390 pixels, nor at 360 with a long title, a long code and eight conditions.
+- **Odd input:** codes of 16 digits or a lone hyphen, a condition that's repeated or typed without Enter, titles that begin alike in the log's filter, and malformed addresses.
+- **Ten years of use,** with 60 studies, 1,200 volunteers, 13,200 nights and 300 closures. Each screen and a booking took under two seconds.
