@@ -52,14 +52,9 @@ The brief left these open, and the owner has settled or accepted them.
 - **A study's conditions are fixed once someone joins.** A study or a volunteer with a night on record can't be removed.
 - **A volunteer who's in a study and hasn't finished it can be replaced by a reserve,** who's added if their code is new. The leaver becomes a dropout, and keeps their nights. The reserve takes over their place and order, and their booking if it's for today or later, or else waits for a date. As with dropping out, a booking that has passed has to be settled first, and one for tonight is asked about.
 - **A replacement does what its form said, or changes nothing.** It changes nothing for anyone else, and one Undo takes all of it back.
-
-### For the owner to settle
-
-In these cases, handing over the leaver's order or date would break an older rule. The rule is kept, and the replacement is refused with the reason.
-
-- **The leaver's order wouldn't be one of the least filled, even without them.** A newcomer always gets one that is. Drop out and enroll separately, which evens the study. This never arises in a study that's full, or whose orders differ by at most one volunteer.
-- **The reserve once dropped out of this study, after sleeping a night in another order.** Their order is fixed. If it's the leaver's order, they're taken back and go on from their own nights, unless they have none left to sleep.
-- **The leaver's date isn't allowed for the reserve.** It may break one of their rest gaps, they may be unable to come, or the lab may be closed, or full even without the leaver. Choose another reserve, or first move or cancel that booking.
+- **A replacement is refused if the leaver's order wouldn't be one of the least filled, even without them.** A newcomer always gets one that is. Drop out and enroll separately, which evens the study. This never arises in a study that's full, or whose orders differ by at most one volunteer.
+- **It's refused if the reserve once dropped out of this study, after sleeping a night in another order.** Their order is fixed. If it's the leaver's order, they're taken back and go on from their own nights, unless they have none left to sleep.
+- **It's refused if the leaver's date isn't allowed for the reserve.** It may break one of their rest gaps, they may be unable to come, or the lab may be closed, or full even without the leaver. Choose another reserve, or first move or cancel that booking.
 
 ## What's proved
 
