@@ -74,6 +74,25 @@ fn light_and_noise(volunteers: Int = 1) -> Roster {
   roster
 }
 
+// Returns a center whose beds have no limit, and whose volunteers are added in the order given.
+// Light has four places per order and two nights of rest, and Noise has two places and five nights.
+// Each has two conditions, and nobody has joined either.
+pub fn two_studies(codes: [Code]) -> Roster {
+  var roster = Roster()
+  for code in codes { roster.add_volunteer(code, "") }
+  _ = roster.add_study(Study { title: "Light", conditions: ["Dark", "Dim"], rest: 2, places_per_order: 4 })
+  _ = roster.add_study(Study { title: "Noise", conditions: ["Quiet", "Traffic"], rest: 5, places_per_order: 2 })
+  roster
+}
+
+// The same, with V-1 in Light's first order and booked for `date`.
+pub fn booked_in_light(date: Date, codes: [Code] = ["V-1"]) -> Roster {
+  var roster = two_studies(codes)
+  _ = roster.enroll(enrollment_id(light, 1), 0)
+  roster.book(enrollment_id(light, 1), date, february(1))
+  roster
+}
+
 // Returns a center whose lab has 2 beds from Monday to Friday, and is closed at weekends. V-1 to
 // V-5 are in Light, V-1 is also in Noise, and nobody has a night or a booking.
 pub fn small_lab() -> Roster {

@@ -1,6 +1,8 @@
-import test_tabs { BrowserTab, css }
-import ../browsing { choose, last_toast, open_center, open_with, texts }
-import ../rules/helpers { with_first_night_repeated }
+import test_tabs { BrowserTab, css, in_row }
+import ../browsing { choose, last_toast, open_center, open_with, saved_roster, texts }
+import ../rules/helpers {
+  booked_in_light, enrollment_id, light, march, noise, with_first_night_repeated,
+}
 
 with test_tabs
 
@@ -90,5 +92,31 @@ test "a repeat that's out of order fits its card, and leaves room for its condit
     name = tab.bounding_box(css(".steps .name", text: "Dark"))
     expect name.width > name.height
     expect not tab.overflows_horizontally(css("[aria-label=Light]"))
+  }
+}
+
+fn study_shown(tab: BrowserTab) -> Text { texts(tab, "[role=tab][aria-selected=true]").join("") }
+
+test "a date that's picked after joining a second study is booked in that one" {
+  tab = open_with(booked_in_light(march(10)), "/studies/2")
+  if each(true, false) {
+    tab.click("Enroll a volunteer")
+    tab.type("Volunteer's code", "V-1")
+    tab.click("Enroll")
+    tab.click("V-1, 0 of 2 nights completed")
+  } else {
+    tab.visit("/volunteers/V-1")
+    choose(tab, "Join a study", "Noise 4 open places")
+  }
+
+  tab.click("Book Wed, Mar 17")
+  expect [light, noise].map(study => saved_roster(tab).enrollments[enrollment_id(study, 1)].booking)
+    == [march(10), march(17)]
+  expect last_toast(tab) == "V-1 is booked for Wed, Mar 17 in Noise."
+
+  for (date, title) in [("Mar 17, 2027", "Noise"), ("Mar 10, 2027", "Light")] {
+    tab.visit("/nights")
+    tab.click(in_row(date, "V-1"))
+    expect study_shown(tab) == title
   }
 }
