@@ -1,7 +1,8 @@
 import test_tabs { BrowserTab, css, in_row }
 import ../browsing { choose, last_toast, open_center, open_with, saved_roster, texts }
 import ../rules/helpers {
-  booked_in_light, enrollment_id, light, march, noise, with_first_night_repeated,
+  booked_in_light, enrollment_id, february, light, march, noise, two_studies,
+  with_first_night_repeated,
 }
 
 with test_tabs
@@ -119,4 +120,54 @@ test "a date that's picked after joining a second study is booked in that one" {
     tab.click(in_row(date, "V-1"))
     expect study_shown(tab) == title
   }
+}
+
+test "wherever a volunteer is shown in a study, they open on that study's calendar" {
+  set_time_limit(120s)
+  (study, other) = each((light, noise), (noise, light))
+  var roster = two_studies(["V-1"])
+  for joined in [other, study] { _ = roster.enroll(enrollment_id(joined, 1), 0) }
+  id = enrollment_id(study, 1)
+  match each("slept", "last night", "tonight", "later") {
+    "slept" => roster.record(id, february(28), :completed, "", march(1))
+    "last night" => roster.book(id, february(28), february(1))
+    "tonight" => roster.book(id, march(1), march(1))
+    else => roster.book(id, march(3), march(1))
+  }
+
+  // This is too far off to show anywhere but in the log's first row.
+  roster.book(enrollment_id(other, 1), march(60), march(1))
+  tab = open_with(roster, "/")
+  for (address, part) in [
+    ("/", "main"),
+    ("/lab", "main"),
+    ("/nights", "tr + tr"),
+    ("/studies/{Int(study)}", "main"),
+  ] {
+    tab.visit(address)
+    tab.click(css("{part} a[href^='/volunteers/']"))
+    expect study_shown(tab) == roster.studies[study].title
+  }
+}
+
+test "joining or rejoining shows that study's calendar, whichever was showing" {
+  set_time_limit(120s)
+  (study, other) = each((light, noise), (noise, light))
+  var roster = two_studies(["V-1"])
+  _ = roster.enroll(enrollment_id(other, 1), 0)
+  is_dropout = each(false, true)
+  if is_dropout {
+    _ = roster.enroll(enrollment_id(study, 1), 0)
+    roster.drop_out(enrollment_id(study, 1), march(1))
+  }
+
+  title = roster.studies[study].title
+  tab = open_with(roster, each("/volunteers/V-1", "/volunteers/V-1?study={Int(other)}"))
+  if is_dropout {
+    choose(tab, "More for {title}", "Rejoin")
+  } else {
+    choose(tab, "Join a study", css("[role=menuitem]", showing: title))
+  }
+
+  expect study_shown(tab) == title
 }
