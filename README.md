@@ -29,6 +29,7 @@ The brief left these open, and the owner has settled or accepted them.
 - **A spoiled night was still slept.** It needs its rest, and it fixes the order if it's the first.
 - **A dropout's nights still need their rest.** A dropout who has slept a night can only rejoin their old order, if it has room. One who hasn't is a newcomer again.
 - **Only the next night of each study is booked,** since the one after depends on how it goes.
+- **A volunteer who's opened from a study, or from one of its nights, shows that study's calendar,** if they still have a night to sleep there. So does joining or rejoining a study on their own page. The message after a booking names the study.
 - **The lab has 0 to 50 beds on each weekday, or no limit,** which is the default. A night with 0 is closed, and a night goes by its evening's date. A date range replaces the weekday's number, and where ranges overlap, the fewest beds apply. The weekdays' numbers have no history, so a past night that no range covers is shown against its weekday's present number of beds.
 - **Each volunteer who's booked for a date, or has a night on record for it, takes one bed,** whatever the study or outcome. A booking never counts against itself.
 - **A volunteer can't come on the weekdays that are marked for them, or while they're away.** That covers all their studies, and goes when they're removed.

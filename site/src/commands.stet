@@ -1,8 +1,10 @@
 // The changes that more than one screen offers. Each says what came of it, in a toast.
 import locale
+import router
 import time { Date }
 import widgets/dialog
 import widgets/toasts
+import ./addresses
 import ./register
 import ./rules/enrollment { Outcome }
 import ./rules/flags
@@ -101,8 +103,14 @@ pub action move(id: EnrollmentId, order: Size) {
   await attempt("{id.code} moved to order {order + 1}.", (it, today) => it.move(id, order, today))
 }
 
+// Enrolls a volunteer from their own page, and turns it to that study's calendar.
 pub fn join(id: EnrollmentId) {
-  enroll(id) catch refusal { complain(refusal) }
+  enroll(id) catch refusal {
+    complain(refusal)
+    return
+  }
+
+  if not register.roster.is_finished(id) { router.replace(addresses.calendar_of(id)) }
 }
 
 pub action drop_out(id: EnrollmentId) {
@@ -139,8 +147,9 @@ pub fn replace(plan: Plan) {
 pub action book(id: EnrollmentId, date: Date) {
   skip if running
 
+  title = wording.title_of(register.roster, id.study)
   await attempt(
-    "{id.code} is booked for {wording.short_date(date)}.",
+    "{id.code} is booked for {wording.short_date(date)} in {title}.",
     (it, today) => it.book(id, date, today),
   )
 }

@@ -45,7 +45,8 @@ test "a night is booked, rebooked and canceled, and the other study's dates foll
   expect days(tab, "booked") == "Mar 1"
   tab.double_click(day("2027-03-20"))
   tab.click("It hasn't begun")
-  expect days(tab, "booked") == "20" and last_toast(tab) == "V-1 is booked for Sat, Mar 20."
+  expect days(tab, "booked") == "20"
+    and last_toast(tab) == "V-1 is booked for Sat, Mar 20 in Light."
   tab.click(css("[role=tab]", text: "Noise"))
   expect days(tab, "resting") == "Mar 1 15 16 17 18 19 21 22 23 24 25"
   tab.click("Cancel booking")

@@ -1,6 +1,7 @@
 // The cells of a table of lab nights.
 import locale
 import extra/data_table
+import ../addresses
 import ../rules/diary { Status }
 import ../rules/night_log { Row }
 import ./conditions { Letter, OutOfOrder }
@@ -28,7 +29,7 @@ pub fn columns() -> List<data_table.Column> {
 pub view NightCell(row: Row, field: Text) {
   match field {
     "date" => "{locale.date(row.date)}"
-    "code" => <a href="/volunteers/{row.code}">{row.code}</a>
+    "code" => <a href={addresses.calendar_of(row.enrollment())}>{row.code}</a>
     "study" => "{row.study}"
     "night" => "{row.night}"
     "condition" => <span class="lettered">

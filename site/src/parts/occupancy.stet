@@ -1,5 +1,6 @@
 // Who's in the lab on a night, and how many of its beds they take.
 import time { Date }
+import ../addresses
 import ../register
 import ../rules/beds
 import ../rules/diary { LabNight }
@@ -10,7 +11,7 @@ pub view Guests(nights: List<LabNight>) {
   <span class="guests">
     for night in nights key night.id {
       <a
-        href="/volunteers/{night.id.code}?study={Int(night.id.study)}"
+        href={addresses.calendar_of(night.id)}
         data-tip={wording.describe_night(register.roster, night)}
       >
         <Letter condition={night.condition}/>" {night.id.code}"

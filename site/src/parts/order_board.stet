@@ -1,5 +1,6 @@
 // A study's orders, each with the volunteers who fill it and the places that are open.
 import icons { Icon }
+import ../addresses
 import ../register
 import ../rules/balance { Member }
 import ../rules/study { Study, StudyId }
@@ -33,7 +34,7 @@ view Seat(member: Member, study: Study) {
 
   <a
     class="seat"
-    href="/volunteers/{member.id.code}"
+    href={addresses.calendar_of(member.id)}
     aria-label="{member.id.code}, {@summary}"
     data-tip={@summary}
   >

@@ -1,5 +1,6 @@
 // What the coordinator has to settle: nights to record, bookings to mend and dates to find.
 import time { Date }
+import ../addresses
 import ../register
 import ../rules/diary { Standing }
 import ../rules/rest
@@ -64,7 +65,7 @@ view JobRow(id: EnrollmentId, standing: Standing, earliest: Date?) {
     <Letter condition={next.condition}/>
     <div class="words">
       <span>
-        <a href="/volunteers/{id.code}?study={Int(id.study)}">{id.code}</a>
+        <a href={addresses.calendar_of(id)}>{id.code}</a>
         " · {wording.title_of(register.roster, id.study)}"
       </span>
       <small>

@@ -9,7 +9,7 @@ test "changes are undone and redone in turn, and each says what it was" {
   tab.click("Completed: V-6 on Feb 28")
   tab.click("Book Sun, Mar 7")
   tab.click("Undo")
-  expect last_toast(tab) == "Undone: V-6 is booked for Sun, Mar 7."
+  expect last_toast(tab) == "Undone: V-6 is booked for Sun, Mar 7 in Noise."
   tab.press("ctrl+z")
   expect last_toast(tab) == "Undone: V-6's night of Feb 28 is recorded as completed."
   expect texts(tab, ".steps li") == ["B Traffic Booked Feb 28", "A Quiet"]

@@ -80,8 +80,20 @@ fn light_and_noise(volunteers: Int = 1) -> Roster {
 pub fn two_studies(codes: [Code]) -> Roster {
   var roster = Roster()
   for code in codes { roster.add_volunteer(code, "") }
-  _ = roster.add_study(Study { title: "Light", conditions: ["Dark", "Dim"], rest: 2, places_per_order: 4 })
-  _ = roster.add_study(Study { title: "Noise", conditions: ["Quiet", "Traffic"], rest: 5, places_per_order: 2 })
+  _ = roster.add_study(Study {
+    title: "Light",
+    conditions: ["Dark", "Dim"],
+    rest: 2,
+    places_per_order: 4,
+  })
+
+  _ = roster.add_study(Study {
+    title: "Noise",
+    conditions: ["Quiet", "Traffic"],
+    rest: 5,
+    places_per_order: 2,
+  })
+
   roster
 }
 

@@ -3,7 +3,8 @@ import csv
 import fields
 import time { Date }
 import ./diary { LabNight, Status }
-import ./roster { Roster }
+import ./roster { EnrollmentId, Roster }
+import ./study { StudyId }
 import ./volunteer { Code }
 
 // `order` and `night` count from 1. `rest_before` is the number of nights since the volunteer's
@@ -11,8 +12,9 @@ import ./volunteer { Code }
 pub data Row {
   id: Text,
   date: Date,
-  code: Text,
+  code: Code,
   study: Text,
+  study_id: StudyId,
   order: Int,
   night: Int,
   condition: Text,
@@ -25,6 +27,8 @@ pub data Row {
 }
 
 pub Row is fields.Fields
+
+pub fn Row.enrollment(self) -> EnrollmentId { EnrollmentId { study: @study_id, code: @code } }
 
 pub fn all_rows(roster: Roster) -> List<Row> {
   roster.volunteers.keys().flat_map(code => rows_of(roster, code)).sorted_by(row => row.date)
@@ -43,6 +47,7 @@ fn row_for(roster: Roster, night: LabNight, previous: Date?) -> Row {
     date: night.date,
     code: night.id.code,
     study: study.title,
+    study_id: night.id.study,
     order: enrollment.order + 1,
     night: night.step + 1,
     condition: study.conditions[night.condition],

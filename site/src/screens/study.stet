@@ -3,6 +3,7 @@ import icons { Icon }
 import router
 import widgets/dialog
 import widgets/menus
+import ../addresses
 import ../commands
 import ../parts/balance_chart { BalanceChart }
 import ../parts/conditions { Legend }
@@ -113,7 +114,7 @@ view Dropouts(id: StudyId) {
           nights =
             member.enrollment.completed_count().with_noun("completed night", "completed nights")
           <li>
-            <a href="/volunteers/{member.id.code}">{member.id.code}</a>
+            <a href={addresses.calendar_of(member.id)}>{member.id.code}</a>
             <span class="muted">"Left order {member.enrollment.order + 1} with {nights}"</span>
           </li>
         }

@@ -2,6 +2,7 @@
 import icons { Icon }
 import locale
 import time { Date }
+import ../addresses
 import ../parts/conditions { Letter }
 import ../parts/layout { Layout }
 import ../parts/occupancy { BedCount, Guests }
@@ -54,7 +55,7 @@ view Tonight(nights: List<LabNight>) {
 view Bed(night: LabNight) {
   live standing = diary.standing(register.roster, night.id, register.today)
 
-  <a class="bed" href="/volunteers/{night.id.code}?study={Int(night.id.study)}">
+  <a class="bed" href={addresses.calendar_of(night.id)}>
     <span class="sleeper"><b>{night.id.code}</b><Icon name={icons.bed}/></span>
     <span class="under">
       <Letter condition={night.condition}/>" {wording.condition_name(register.roster, night)}"
