@@ -1,5 +1,6 @@
-import test_tabs { css, open_tab, wait }
-import ../browsing { last_toast, open_center, texts }
+import test_tabs { BrowserTab, css, open_tab, wait }
+import ../browsing { last_toast, open_center, open_with, texts }
+import ../rules/helpers { code_of, roster_with, study_of }
 
 with test_tabs
 
@@ -68,11 +69,25 @@ test "saving a study's form doesn't shorten a rest gap that another tab has leng
   expect second.is_visible("Book Thu, Mar 11, the earliest for V-1 in Noise")
 }
 
-test "a volunteer or a study is found by typing" {
-  (typed, address) = each(("v-6", "/volunteers/V-6"), ("noi", "/studies/2"))
-  tab = open_center("/")
+fn find(tab: BrowserTab, typed: Str) {
   tab.press("ctrl+k")
   tab.type(css("dialog input"), typed)
   tab.press("enter")
+}
+
+test "a volunteer or a study is found by typing" {
+  (typed, address) = each(("v-6", "/volunteers/V-6"), ("noi", "/studies/2"))
+  tab = open_center("/")
+  find(tab, typed)
   expect tab.address() == address
+}
+
+test "Find opens the code or title that was typed, though a longer one was added first" {
+  var roster = roster_with()
+  for code in [code_of(10), code_of(1), "R-101", "101"] { roster.add_volunteer(code, "") }
+  for title in ["Heat II", "Heat"] { _ = roster.add_study(study_of(title: title)) }
+  (typed, heading) = each(("v-1", "V-1"), ("101", "101"), ("heat", "Heat"), ("R-1", "R-101"))
+  tab = open_with(roster, "/")
+  find(tab, typed)
+  expect texts(tab, "h1") == [heading]
 }

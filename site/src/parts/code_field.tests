@@ -1,0 +1,69 @@
+import test_tabs { BrowserTab, css }
+import ../browsing { choose, open_with, saved_roster, texts }
+import ../rules/helpers { booked_in_light, enrollment_id, light, march }
+import ../rules/roster { Roster }
+
+with test_tabs
+
+// The forms that have the field. `adds` is the button that adds a new volunteer.
+table Form | address: Str      | clicks: Str              | field: Str         | adds: Str {
+  enroll   | "/studies/1"      | "Enroll a volunteer"     | "Volunteer's code" | "Add and enroll"
+  replace  | "/volunteers/V-1" | "More for Light,Replace" | "Reserve's code"   | "Add and replace"
+}
+
+fn each_form() -> Form { each(Form.enroll, Form.replace) }
+
+fn open_form(form: Form, roster: Roster, typed: Str) -> BrowserTab {
+  tab = open_with(roster, form.address)
+  for target in form.clicks.split(',') { tab.click(target) }
+  tab.type(form.field, typed)
+  tab
+}
+
+fn with_twenties() -> Roster { booked_in_light(march(3), codes: ["V-1", "V-20", "V-21"]) }
+
+// Returns who has come into Light beside V-1, or in their place.
+fn newcomers(tab: BrowserTab) -> List<Text> {
+  saved_roster(tab).enrollments.keys().filter(id => id.code != "V-1").map(id => Text(id.code))
+}
+
+// A second Enter would press whatever has the focus once the form has closed.
+fn enter_twice_at_most(tab: BrowserTab) {
+  tab.press("enter")
+  if tab.count(css("dialog")) > 0 { tab.press("enter") }
+}
+
+test "a new code that's part of a listed one is added by the button, and not by Enter" {
+  set_time_limit(120s)
+  form = each_form()
+  tab = open_form(form, with_twenties(), "V-2")
+  if each(true, false) {
+    for _ in 0..2 { tab.press("enter") }
+    expect saved_roster(tab) == with_twenties() and tab.value(form.field) == "V-2"
+  } else {
+    tab.resize(390, 800)
+  }
+
+  expect texts(tab, "dialog label small") == [
+    "Nobody has this code yet, so this adds a new volunteer.",
+    "It's part of a longer code in the list, so Enter won't add it. Press “{form.adds}”.",
+  ]
+  tab.click(form.adds)
+  roster = saved_roster(tab)
+  expect newcomers(tab) == ["V-2"] and roster.volunteers.keys() == ["V-1", "V-20", "V-21", "V-2"]
+  expect (roster.enrollments[enrollment_id(light, 2)].booking == march(3)) == (form == :replace)
+}
+
+test "a whole code, a listed one and a new one are each taken by keys alone" {
+  set_time_limit(120s)
+  (typed, code) = each(("v-20", "V-20"), ("V-2", "V-21"), ("R-7", "R-7"))
+  tab = open_form(each_form(), with_twenties(), typed)
+  for _ in 0..3 {
+    if typed == "V-2" and texts(tab, "[aria-selected=true][role=option]") != [code] {
+      tab.press("down")
+    }
+  }
+
+  if code == "R-7" { tab.press("enter") } else { enter_twice_at_most(tab) }
+  expect newcomers(tab) == [code]
+}
