@@ -1,6 +1,6 @@
 import test_tabs { BrowserTab, css }
 import ../browsing { choose, open_with, saved_roster, texts }
-import ../rules/helpers { booked_in_light, enrollment_id, light, march }
+import ../rules/helpers { booked_in_light, code_of, enrollment_id, light, march }
 import ../rules/roster { Roster }
 
 with test_tabs
@@ -66,4 +66,57 @@ test "a whole code, a listed one and a new one are each taken by keys alone" {
 
   if code == "R-7" { tab.press("enter") } else { enter_twice_at_most(tab) }
   expect newcomers(tab) == [code]
+}
+
+test "Enter takes just the code that was typed, unless it's new and part of a listed one" {
+  set_time_limit(120s)
+
+  // V-1 is in the study, so it isn't listed. The fresh code that's offered is V-201.
+  roster = booked_in_light(march(3), codes: ["V-1", "AV-20", "V-20", "V-200"])
+  (typed, taken) = each(
+    ("V-20", "V-20"),
+    (" v-200 ", "V-200"),
+    ("av-20", "AV-20"),
+    ("V-201", "V-201"),
+    ("V-2000", "V-2000"),
+    ("-1", "-1"),
+    ("V-1", ""),
+    ("v-2", ""),
+    ("20", ""),
+    ("A", ""),
+    ("201", ""),
+    ("", ""),
+  )
+  form = each_form()
+  tab = open_form(form, roster, typed)
+
+  // A pointer that's resting on the list hasn't chosen anything.
+  if tab.count(css("[role=option]")) > 0 { tab.hover(css("[role=option]:last-child")) }
+  if taken.is_empty() {
+    for key in ["enter", "enter", "shift+enter", "escape", "enter"] {
+      if key != "escape" or tab.count(css("[role=option]")) > 0 { tab.press(key) }
+    }
+
+    expect saved_roster(tab) == roster and tab.value(form.field) == typed
+  } else {
+    enter_twice_at_most(tab)
+    expect newcomers(tab) == [taken]
+  }
+}
+
+test "the list is clear of the form's buttons and of what it says, in any window" {
+  set_time_limit(120s)
+  var roster = booked_in_light(march(3))
+  for number in 20..80 { roster.add_volunteer(code_of(number), "Prefers weekends") }
+  form = each_form()
+  tab = open_form(form, roster, "")
+  for (width, height) in [(1280, 800), (390, 800), (320, 480), (740, 360)] {
+    tab.resize(width, height)
+    for typed in ["V", "V-2", "79"] {
+      tab.type(form.field, typed)
+      list = tab.bounding_box(css("[role=listbox]"))
+      expect not tab.bounding_boxes(css("dialog footer button, dialog label small"))
+        .any(box => box.overlaps(list))
+    }
+  }
 }

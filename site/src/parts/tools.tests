@@ -1,6 +1,8 @@
 import test_tabs { BrowserTab, css, open_tab, wait }
+import unicode
 import ../browsing { last_toast, open_center, open_with, texts }
 import ../rules/helpers { code_of, roster_with, study_of }
+import ../rules/volunteer { Code }
 
 with test_tabs
 
@@ -90,4 +92,19 @@ test "Find opens the code or title that was typed, though a longer one was added
   tab = open_with(roster, "/")
   find(tab, typed)
   expect texts(tab, "h1") == [heading]
+}
+
+test "every code and title is found by typing it, whichever others have it inside" {
+  set_time_limit(120s)
+  var codes: List<Code> = ["A", "A-1", "A-10", "BA-1", "1"]
+  var titles: List<Text> = ["Café", "Cafe", "Cafe 1", "A-1 again", "Ünder a café"]
+  if each(false, true) { (codes, titles) = (codes.reversed(), titles.reversed()) }
+  var roster = roster_with()
+  for code in codes { roster.add_volunteer(code, "") }
+  for title in titles { _ = roster.add_study(study_of(title: title)) }
+  tab = open_with(roster, "/")
+  for name in titles + codes.map(code => Text(code)) {
+    find(tab, unicode.lower(name))
+    expect texts(tab, "h1") == [name]
+  }
 }
