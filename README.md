@@ -51,6 +51,8 @@ The brief left these open, and the owner has settled or accepted them.
 - **A study can't be given a title that another has,** ignoring case and outer spaces. An older register that has such a pair still opens, and either can be edited under its title. Changing that title's case counts as a change, so it's refused for one of a pair.
 - **A form doesn't overwrite another tab's edit.** If the study, the note, the weekdays' beds or a volunteer's weekdays have changed since the form was opened, Save is refused.
 - **A study's conditions are fixed once someone joins.** A study or a volunteer with a night on record can't be removed.
+- **Enroll and Replace take the code that was typed or chosen.** Enter never completes one, and a listed code is chosen by a click or the arrow keys. A new code that's part of a longer listed one is added only by the form's button, and the form says so. The list never covers the buttons.
+- **Find puts first a code or title that's just what was typed,** ignoring case.
 - **A volunteer who's in a study and hasn't finished it can be replaced by a reserve,** who's added if their code is new. The leaver becomes a dropout, and keeps their nights. The reserve takes over their place and order, and their booking if it's for today or later, or else waits for a date. As with dropping out, a booking that has passed has to be settled first, and one for tonight is asked about.
 - **A replacement does what its form said, or changes nothing.** It changes nothing for anyone else, and one Undo takes all of it back.
 - **A replacement is refused if the leaver's order wouldn't be one of the least filled, even without them.** A newcomer always gets one that is. Drop out and enroll separately, which evens the study. This never arises in a study that's full, or whose orders differ by at most one volunteer.

@@ -85,7 +85,6 @@ h1, h2, h3, td, .legend li { overflow-wrap: anywhere }
 
 .example-notice { display: flex; flex-wrap: wrap; align-items: center; gap: 0.25rem 0.5rem; margin-bottom: 1.25rem; color: var(--muted-foreground) }
 
-/* These keep a long list of codes, or a study's long title, from taking over the screen. */
-.code-list [role="listbox"], .code-list[role="listbox"] { max-height: 13rem; overflow-y: auto }
+/* These keep a study's long title from taking over the screen. */
 .panel > [role="tablist"] { flex-wrap: wrap }
 .panel [role="tab"] { max-width: 100%; white-space: normal; text-align: start }

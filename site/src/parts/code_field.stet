@@ -13,30 +13,98 @@ pub fn is_new_code(typed: Str) -> Bool {
   volunteer.read_code(typed) is some(code) and not register.roster.volunteers.has(code)
 }
 
-pub view CodeField(label: Str, study: StudyId, typed: Str, on.input: Text) {
-  live suggestions = suggest(study, typed)
+// `add_button` is the label of the form's button, when that adds a new volunteer.
+pub view CodeField(label: Str, study: StudyId, typed: Str, add_button: Str, on.input: Text) {
+  // The widget's own list would float over the form's buttons. This one pushes them down, so it has
+  // to outlast a press outside it, which closes `list`, or they'd move from under the click.
+  var is_listing = false
 
-  <label>
-    {label}
-    <combobox.Combobox
-      aria-label={label}
-      autofocus
-      placeholder="Pick one, or type a new one"
-      text={typed}
-      options={@suggestions}
-      no_options=""
-      mode={:auto_highlight}
-      popup_class="code-list"
-      on.input={on.input(value)}
-      on.pick={on.input(value)}
-    >
-      view row(code) { {code} " " <small class="muted">{describe(code)}</small> }
-    </combobox.Combobox>
-    // A mistyped code would make a second record of one person, whose rest gaps nobody keeps.
-    if is_new_code(typed) {
-      <small>"Nobody has this code yet, so this adds a new volunteer."</small>
+  live suggestions = suggest(study, typed)
+  live list = combobox.choices(@suggestions, on.pick: pick(value))
+  live is_showing = @is_listing and not @suggestions.is_empty()
+
+  // Every suggestion has what was typed inside it, so any other is a longer code.
+  live may_be_half =
+    is_new_code(typed) and @suggestions.any(code => code != volunteer.read_code(typed))
+
+  fn offer() {
+    @list.start_over()
+    @is_listing = true
+  }
+
+  fn put_away() {
+    @list.close()
+    @is_listing = false
+  }
+
+  fn pick(code: Text) {
+    on.input(code)
+    put_away()
+  }
+
+  fn press(key: KeyEvent) {
+    if key.key == "Escape" and @is_showing {
+      key.prevent_default()
+      put_away()
+    } else if @list.press(key) {
+      @is_listing = @list.is_open
+    } else if key.key == "Enter" and @may_be_half {
+      key.prevent_default()
     }
-  </label>
+  }
+
+  <div class="code-field" on.keydown={press(event)}>
+    <label>
+      {label}
+      <input
+        role="combobox"
+        aria-label={label}
+        aria-autocomplete="list"
+        aria-expanded={@is_showing}
+        aria-controls={@list.id}
+        aria-activedescendant={@list.active_id}
+        autofocus
+        autocomplete="off"
+        placeholder="Pick one, or type a new one"
+        value={typed}
+        on.input={
+          on.input(value)
+          offer()
+        }
+        on.click={offer()}
+        on.blur={@list.close()}
+      />
+      // A mistyped code would make a second record of one person, whose rest gaps nobody keeps.
+      if is_new_code(typed) {
+        <small>"Nobody has this code yet, so this adds a new volunteer."</small>
+      }
+      if @may_be_half {
+        <small role="status">
+          "It's part of a longer code in the list, so Enter won't add it. Press “{add_button}”."
+        </small>
+      }
+    </label>
+    if @is_showing {
+      <ul
+        id={@list.id}
+        role="listbox"
+        aria-label="Suggestions"
+        tabindex="-1"
+        on.mousedown.prevent={}
+      >
+        for at, code in @suggestions key code {
+          <li
+            id={@list.option_id(at)}
+            role="option"
+            aria-selected={at == @list.active}
+            on.click={pick(code)}
+          >
+            {code} " " <small class="muted">{describe(code)}</small>
+          </li>
+        }
+      </ul>
+    }
+  </div>
 }
 
 fn suggest(study: StudyId, words: Str) -> List<Text> {
@@ -45,13 +113,11 @@ fn suggest(study: StudyId, words: Str) -> List<Text> {
     can_join =
       register.roster.enrollments.get(EnrollmentId { study, code })?.has_dropped_out else true
 
-    // A member's whole code is listed too, or Enter would pick a longer one that has it inside.
+    // A member is listed too once their whole code is typed, so that it isn't taken to be unknown.
     if can_join or code == volunteer.read_code(words) { codes.push(code) }
   }
 
   codes.retain(code => text_search.contains(code, words.trim()))
-
-  // Enter picks the first one, so that half a code isn't taken for a new volunteer's.
   codes.sort_by(code => not code.equals_no_case_ascii(words.trim()))
   codes.truncate(max_suggestions)
   codes

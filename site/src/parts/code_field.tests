@@ -120,3 +120,21 @@ test "the list is clear of the form's buttons and of what it says, in any window
     }
   }
 }
+
+test "the button adds such a code from the keyboard too, whatever the arrows had reached" {
+  form = each_form()
+  tab = open_form(form, with_twenties(), "V-2")
+  for key in ["down", "down", "tab"] { tab.press(key) }
+  expect texts(tab, "[aria-selected=true][role=option]") == []
+  for key in ["tab", "enter"] { tab.press(key) }
+  expect newcomers(tab) == ["V-2"]
+}
+
+test "Escape closes the list first, and then the form" {
+  tab = open_form(each_form(), with_twenties(), "V-2")
+  expect texts(tab, "[role=option]") == ["V-22 New volunteer", "V-20", "V-21"]
+  tab.press("escape")
+  expect texts(tab, "[role=option]") == [] and tab.count(css("dialog")) == 1
+  tab.press("escape")
+  expect tab.count(css("dialog")) == 0
+}

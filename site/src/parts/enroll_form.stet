@@ -8,6 +8,8 @@ import ../rules/volunteer
 import ../wording
 import ./code_field { CodeField, is_new_code }
 
+const add_button = "Add and enroll"
+
 pub view EnrollForm(study: StudyId, on.close) {
   var typed = ""
   var problem: Text? = none
@@ -39,13 +41,14 @@ pub view EnrollForm(study: StudyId, on.close) {
         label="Volunteer's code"
         study={study}
         typed={@typed}
+        add_button={add_button}
         on.input={(@typed, @problem) = (value, none)}
       />
       if @problem is some(message) { <p class="alert danger" role="alert">{message}</p> }
       <footer>
         <button type="button" on.click={on.close()}>"Cancel"</button>
         <button class="primary">
-          if @is_new { "Add and enroll" } else { "Enroll" }
+          if @is_new { {add_button} } else { "Enroll" }
         </button>
       </footer>
     </form>

@@ -9,6 +9,8 @@ import ../wording
 import ./code_field { CodeField, is_new_code }
 import ./conditions { Sequence }
 
+const add_button = "Add and replace"
+
 pub view ReplaceForm(leaver: EnrollmentId, on.close) {
   var typed = ""
   var problem: Text? = none
@@ -36,12 +38,12 @@ pub view ReplaceForm(leaver: EnrollmentId, on.close) {
       <p class="muted">
         "{leaver.code} becomes a dropout. Nights that they've slept stay on record as theirs."
       </p>
-      // This is above the field, whose list of codes would cover it.
       if @place is some(place) { <Handover leaver={leaver} place={place}/> }
       <CodeField
         label="Reserve's code"
         study={leaver.study}
         typed={@typed}
+        add_button={add_button}
         on.input={(@typed, @problem) = (value, none)}
       />
       if @problem is some(message) {
@@ -52,7 +54,7 @@ pub view ReplaceForm(leaver: EnrollmentId, on.close) {
       <footer>
         <button type="button" on.click={on.close()}>"Cancel"</button>
         <button class="primary">
-          if @is_new { "Add and replace" } else { "Replace" }
+          if @is_new { {add_button} } else { "Replace" }
         </button>
       </footer>
     </form>

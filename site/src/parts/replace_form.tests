@@ -90,7 +90,6 @@ test "a member, the leaver or a blank code is refused, and Cancel changes nothin
   member = "That volunteer is already in this study."
   for (code, why) in [("V-6", member), ("V-2", member), ("", wording.code_rule)] {
     tab.type("Reserve's code", code)
-    tab.press("tab")  // This closes the list of codes, which can cover the buttons.
     confirm(tab)
     expect refusal(tab) == why
   }

@@ -6,3 +6,5 @@
   .tools { display: grid; grid-template-columns: 1fr 1fr; padding-inline: 0 }
   .tools > :global(button) { justify-content: start; margin: 0 }
 }
+
+.finder { display: contents }

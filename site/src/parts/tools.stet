@@ -1,6 +1,7 @@
 // The buttons that are on every screen.
 import icons { Icon }
 import router
+import text_search
 import widgets/shortcuts
 import ../commands
 import ../register
@@ -46,6 +47,8 @@ pub view Tools(on.search) {
 type Target = study(StudyId) | volunteer(Code)
 
 pub view Finder(on.close) {
+  var typed = ""
+
   live studies = register.roster.studies.map((id, study) => shortcuts.Command {
     id: Target.study(id),
     label: study.title,
@@ -56,7 +59,15 @@ pub view Finder(on.close) {
     label: code,
   })
 
-  <shortcuts.Palette commands={@studies + @volunteers} on.run={open(value)} on.close={on.close()}/>
+  // Enter opens the first match, so one that's just what was typed has to come before the rest.
+  live commands = (@studies + @volunteers).sorted_by(
+    it => not text_search.equals_no_case(it.label, @typed.trim())
+  )
+
+  // The palette keeps its text to itself, but its field's events pass through here.
+  <div class="finder" on.input={@typed = value}>
+    <shortcuts.Palette commands={@commands} on.run={open(value)} on.close={on.close()}/>
+  </div>
 }
 
 fn open(target: Target) {

@@ -1,6 +1,6 @@
 import test_tabs { BrowserTab, css }
-import ../browsing { choose, last_toast, open_center, open_with, texts }
-import ../rules/helpers { enrollment_id, march, roster_with, study_of }
+import ../browsing { choose, last_toast, open_center, open_with, saved_roster, texts }
+import ../rules/helpers { center, enrollment_id, march, roster_with, study_of }
 
 with test_tabs
 
@@ -102,11 +102,13 @@ test "the chart counts each night's conditions, and the suggested move levels it
   expect texts(tab, ".advice .badge") == ["Balanced"] and tab.count(css(".suggestion")) == 0
 }
 
-test "Enter after half a code completes it, and doesn't add a volunteer" {
+test "half a code is completed by a click in the list, and Enter doesn't add a volunteer" {
   tab = open_center("/studies/1")
   tab.click("Enroll a volunteer")
   tab.type("Volunteer's code", "7")
   tab.press("enter")
+  expect tab.value("Volunteer's code") == "7" and saved_roster(tab) == center()
+  tab.click(css("[role=option]", text: "V-7"))
   expect tab.value("Volunteer's code") == "V-7"
   tab.press("enter")
   expect last_toast(tab) == "V-7 has order 3 in Light."
@@ -134,7 +136,11 @@ test "a volunteer's whole code always stands for that volunteer" {
   tab.click("Enroll a volunteer")
   tab.type("Volunteer's code", if each(false, true) { " v-{number} " } else { "V-{number}" })
   tab.press("enter")
-  expect tab.value("Volunteer's code") == "V-{number}"
+  if number == 2 {
+    expect texts(tab, "dialog [role=alert]") == ["They're already in this study."]
+  } else {
+    expect last_toast(tab) == "V-{number} has order 1 in A study."
+  }
 }
 
 test "only those who have slept a night have a padlock" {
