@@ -1,13 +1,15 @@
 import test_tabs { BrowserTab, css, wait }
-import ./browsing { open_with, saved_roster, texts }
-import ./rules/helpers { absence, code_of, enrollment_id, lab_range, light, march, two_studies }
+import ./browsing { open_with, question, saved_roster, texts }
+import ./rules/helpers {
+  absence, code_of, enrollment_id, february, lab_range, light, march, noise, two_studies,
+}
 import ./rules/roster { Roster }
 
 with test_tabs
 
-// Clicks a control, and then whatever is in its place after `pause`.
-fn click_twice(tab: BrowserTab, target: Str, pause: Duration) {
-  tab.hover(target)
+// Clicks whatever is under the pointer, and then whatever is there after `pause`. The browser isn't
+// told that they're a pair, as it isn't when the hand slips a little between them.
+fn click_twice(tab: BrowserTab, pause: Duration) {
   for time in [0ms, pause] {
     wait(time)
     tab.pointer_down()
@@ -30,7 +32,8 @@ fn lopsided() -> Roster {
 test "a double click on a suggested move moves one volunteer, and a later click another" {
   set_time_limit(120s)
   tab = open_with(lopsided(), "/studies/1")
-  click_twice(tab, "Move V-4 to order 2", each(0ms, 80ms, 300ms))
+  tab.hover("Move V-4 to order 2")
+  click_twice(tab, each(0ms, 80ms, 300ms))
   expect texts(tab, ".order:last-child .seat-code") == ["V-4"]
   if each(false, true) {
     tab.click("Undo")
@@ -67,4 +70,102 @@ test "a double tap on one of two like closures removes one" {
   wait(each(0ms, 80ms, 300ms))
   tab.tap(css(first_cross))
   expect texts(tab, ".ranges li") == ["Mar 1 to Mar 5 Closed"]
+}
+
+// A center in which most buttons have another like them to follow. V-5 and V-6 were booked in Noise
+// for last night, V-7 and V-8 are waiting for a date there, and V-9 is in no study. V-1 and V-2 are
+// booked in Light for tonight.
+fn in_pairs() -> Roster {
+  var roster = lopsided()
+  for number in 5..=9 { roster.add_volunteer(code_of(number), "") }
+  for number in 5..=8 { _ = roster.enroll(enrollment_id(noise, number), 0) }
+  for number in 1..=2 {
+    roster.book(enrollment_id(light, number), march(1), march(1))
+    roster.book(enrollment_id(noise, number + 4), february(28), february(1))
+    roster.add_absence("V-7", absence(20, 21))
+    roster.add_bed_range(lab_range(25, 26, 0))
+  }
+
+  roster
+}
+
+// The last of `clicks` is the one that's doubled. `acts` says whether one click changes the
+// register.
+table Press    | address: Str      | clicks: Str                               | acts: Bool {
+  complete     | "/"               | "Completed: V-5 on Feb 28"                | true
+  cancel       | "/"               | "Didn't come: V-5 on Feb 28"              | true
+  book         | "/"               | "Book Mon, Mar 1, the earliest for V-7 in Noise" | true
+  record       | "/"               | "Spoiled: V-5 on Feb 28/Record night"     | true
+  own_complete | "/volunteers/V-5" | "Completed: V-5 on Feb 28"                | true
+  own_cancel   | "/volunteers/V-3" | "Cancel booking"                          | true
+  own_book     | "/volunteers/V-7" | "Book Mon, Mar 1, the earliest for V-7 in Noise" | true
+  pick_date    | "/volunteers/V-3" | "Book Wed, Mar 17"                        | true
+  own_move     | "/volunteers/V-3" | "More for Light/Move to order 2"          | true
+  join         | "/volunteers/V-7" | "Join a study/Light 4 open places"        | true
+  drop_out     | "/volunteers/V-3" | "More for Light/Drop out"                 | false
+  answer       | "/volunteers/V-1" | "Book Wed, Mar 17/It hasn't begun"        | true
+  first_answer | "/studies/1"      | "More for this study/Remove study/Remove/It hasn't begun" | false
+  remove       | "/studies/1"      | "More for this study/Remove study/Remove" | false
+  move         | "/studies/1"      | "Move V-4 to order 2"                     | true
+  time_away    | "/volunteers/V-7" | ""                                        | true
+  closure      | "/lab"            | ""                                        | true
+  weekdays     | "/volunteers/V-7" | "Edit weekdays/Monday/Save"               | true
+  add          | "/volunteers"     | "New volunteer/Add volunteer"             | true
+}
+
+test "a double click on a button changes no more than one click would" {
+  set_time_limit(120s)
+  press = Press.all[each(0..Press.all.size)]
+  tab = open_with(in_pairs(), press.address)
+  clicks = press.clicks.split('/').list()
+  for target in clicks[..clicks.size - 1] { tab.click(target) }
+  wait(1s)
+  target = if press.clicks.is_empty() { css(first_cross) } else { Text(clicks[clicks.size - 1]) }
+  if press.acts and each(false, true) {
+    tab.hover(target)
+    click_twice(tab, 300ms)
+  } else {
+    tab.double_click(target)
+  }
+
+  expect (saved_roster(tab) != in_pairs()) == press.acts
+  if press == :first_answer {
+    expect question(tab) == "Has tonight begun for V-2 in Light?"
+  }
+
+  if press.acts { tab.click("Undo") }
+  expect saved_roster(tab) == in_pairs()
+}
+
+test "a double click on a match in Find doesn't book the date that comes up under it" {
+  set_time_limit(120s)
+  tab = open_with(in_pairs(), "/volunteers/V-3")
+  tab.press("ctrl+k")
+  code = each("V-4", "V-7")
+  tab.double_click(css("[role=option]", text: code))
+  expect saved_roster(tab) == in_pairs() and texts(tab, "h1") == [code]
+}
+
+test "a double click on a listed code doesn't press the button that comes up under it" {
+  set_time_limit(120s)
+  tab = open_with(two_studies(["V-1", "V-2", "V-3", "V-4"]), "/studies/1")
+  tab.resize(390, 800)
+  tab.click("Enroll a volunteer")
+  tab.type("Volunteer's code", "V")
+  option = css("[role=option]:nth-child({each(1..=5)})")
+  tab.point_at(option, 250.0, 15.0)
+  tab.double_click(option)
+  expect saved_roster(tab).enrollments.is_empty() and tab.is_visible("Cancel")
+}
+
+test "both clicks count on Undo, Redo and a button that changes nothing" {
+  tab = open_with(in_pairs(), "/volunteers/V-3")
+  for target in ["Book Wed, Mar 17", "Book Thu, Mar 18"] { tab.click(target) }
+  rebooked = saved_roster(tab)
+  tab.double_click("Undo")
+  expect saved_roster(tab) == in_pairs()
+  tab.double_click("Redo")
+  expect saved_roster(tab) == rebooked
+  tab.double_click("Later weeks")
+  expect texts(tab, ".span") == ["Apr 18 – May 29, 2027"]
 }
