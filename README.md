@@ -47,6 +47,7 @@ The brief left these open, and the owner has settled or accepted them.
 - **A completed night is out of order** if it was slept after one that still counts as completed, and whose condition comes later in the order. The volunteer's page and the log say so, and the CSV's last column is `out_of_order`.
 - **A night's date can be corrected,** to today or earlier. It has to be a new date, and stay strictly between its neighbors in that study, a booking included, and off any date slept in another. The form warns if it breaks a rest gap to any other night or booking. The night keeps its condition, outcome and note, and the note gains the old date.
 - **A night is never removed.** One that was entered for the wrong volunteer is marked as spoiled, with the reason.
+- **A double click or tap changes the register once,** apart from on Undo and Redo. Two clicks on one button are a double click if they're within half a second, or within a second if the browser counts them as one. Each press of a key counts.
 - **Undo and Redo reach only what was done on today's date,** by the clock.
 - **A study can't be given a title that another has,** ignoring case and outer spaces. An older register that has such a pair still opens, and either can be edited under its title. Changing that title's case counts as a change, so it's refused for one of a pair.
 - **A form doesn't overwrite another tab's edit.** If the study, the note, the weekdays' beds or a volunteer's weekdays have changed since the form was opened, Save is refused.

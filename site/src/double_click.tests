@@ -8,7 +8,7 @@ import ./rules/roster { Roster }
 with test_tabs
 
 // Clicks whatever is under the pointer, and then whatever is there after `pause`. The browser isn't
-// told that they're a pair, as it isn't when the hand slips a little between them.
+// told that they're a pair, as it isn't when the hand slips a little on the button.
 fn click_twice(tab: BrowserTab, pause: Duration) {
   for time in [0ms, pause] {
     wait(time)
@@ -121,13 +121,7 @@ test "a double click on a button changes no more than one click would" {
   for target in clicks[..clicks.size - 1] { tab.click(target) }
   wait(1s)
   target = if press.clicks.is_empty() { css(first_cross) } else { Text(clicks[clicks.size - 1]) }
-  if press.acts and each(false, true) {
-    tab.hover(target)
-    click_twice(tab, 300ms)
-  } else {
-    tab.double_click(target)
-  }
-
+  tab.double_click(target)
   expect (saved_roster(tab) != in_pairs()) == press.acts
   if press == :first_answer {
     expect question(tab) == "Has tonight begun for V-2 in Light?"
@@ -168,4 +162,25 @@ test "both clicks count on Undo, Redo and a button that changes nothing" {
   expect saved_roster(tab) == rebooked
   tab.double_click("Later weeks")
   expect texts(tab, ".span") == ["Apr 18 – May 29, 2027"]
+}
+
+test "quick clicks on two buttons both count, and so do quick keys on one" {
+  tab = open_with(in_pairs(), "/")
+  for code in ["V-5", "V-6"] { tab.click("Completed: {code} on Feb 28") }
+  expect texts(tab, ".to-record a") == []
+  tab.visit("/lab")
+  tab.click(css(first_cross))
+  tab.press("enter")
+  expect texts(tab, ".ranges li") == []
+}
+
+test "a button that opens a form can be clicked again as soon as Enter has sent that" {
+  tab = open_with(two_studies([]), "/studies/1")
+  for code in ["A", "B"] {
+    tab.click("Enroll a volunteer")
+    tab.type("Volunteer's code", code)
+    tab.press("enter")
+  }
+
+  expect texts(tab, ".seat-code").sorted() == ["A", "B"]
 }

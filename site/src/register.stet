@@ -22,6 +22,9 @@ const undo_steps = 50
 var history = undo.History<Version>.new(max_steps: undo_steps)
 var latest_news = ""
 
+// How many changes this tab has made, apart from Undo and Redo.
+pub var change_count = 0
+
 // The area `:unsent` outlasts a crash of the browser. Once another tab has saved, an Undo here
 // would erase its work, so the history goes.
 live store = storage.slot(
@@ -102,6 +105,7 @@ pub fn replace_all(news: Str, replacement: Saved) {
 fn remember(before: Saved, news: Str) {
   @history.record(Version { saved: before, news: @latest_news })
   @latest_news = news
+  @change_count += 1
 }
 
 // Returns the news of the change that was taken back, if there was one.

@@ -24,7 +24,7 @@ pub view AvailabilityPanel(code: Code) {
     <p>{describe(@availability.days_off)}</p>
     if not @sorted.is_empty() {
       <RangeList>
-        // Two ranges may be alike, and a double press mustn't reach the one that moves up.
+        // Two ranges may be alike.
         for at, absence in @sorted key (at, absence) {
           <RangeRow
             span={absence.span}

@@ -110,7 +110,7 @@ pub view BedRanges() {
       <p class="muted">"There are none. Add some to close for a holiday, or to open a weekend."</p>
     } else {
       <RangeList>
-        // Two ranges may be alike, and a double press mustn't reach the one that moves up.
+        // Two ranges may be alike.
         for at, range in @sorted key (at, range) {
           <RangeRow span={range.span} detail={describe(range)} on.remove={await remove(range)}/>
         }

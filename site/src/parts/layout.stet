@@ -6,6 +6,7 @@ import widgets/shortcuts
 import widgets/toasts
 import widgets/tooltips
 import ../commands
+import ../double_click
 import ../register
 import ./backups { UnreadableNotice }
 import ./tools { Finder, Tools }
@@ -33,7 +34,12 @@ pub view Layout(children: view()) {
     }
   }
 
-  <div class="shell side" on.keydown={press(event)}>
+  <div
+    class="shell side"
+    on.mount={double_click.listen()}
+    on.mousedown={double_click.press(event)}
+    on.keydown={press(event)}
+  >
     <header class="dark night-sky">
       <a class="brand" href="/"><Icon name={icons.moon_star}/>"Sleep Roster"</a>
       <nav>
