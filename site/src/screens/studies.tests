@@ -1,5 +1,5 @@
 import test_tabs { BrowserTab, css, open_tab, role }
-import ../browsing { open_center, texts }
+import ../browsing { open_center, saved_roster, texts }
 
 with test_tabs
 
@@ -69,4 +69,19 @@ test "a new study can't take a title, even one that another tab has only just us
   first.click("Create study")
   expect texts(first, "dialog [role=alert]") == ["Another study has that title."]
   expect texts(first, ".study-card h2") == ["Light"]
+}
+
+fn created_conditions(tab: BrowserTab) -> List<Text> {
+  tab.click("Create study")
+  saved_roster(tab).studies.values()[0].conditions
+}
+
+test "a comma or a semicolon is part of a condition's name, typed or pasted" {
+  typed = start_study("Warmth", ["Cool, 17 °C", "Warm; 26 °C"])
+  expect created_conditions(typed) == ["Cool, 17 °C", "Warm; 26 °C"]
+  typed.click("Undo")
+
+  pasted = start_study("Light", [])
+  pasted.paste("Conditions", "10 lux\n1,000 lux")
+  expect created_conditions(pasted) == ["10 lux", "1,000 lux"]
 }
