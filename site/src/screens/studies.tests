@@ -85,3 +85,33 @@ test "a comma or a semicolon is part of a condition's name, typed or pasted" {
   pasted.paste("Conditions", "10 lux\n1,000 lux")
   expect created_conditions(pasted) == ["10 lux", "1,000 lux"]
 }
+
+test "a name is kept as it was given, whichever marks it has and however it's entered" {
+  set_time_limit(120s)
+  marks = `!"#$%&'()*+,-./:;<=>?@[\]^_{|}~、，；“”`
+  names: List<Text> = [marks, ",{marks};", `"a, b"`, `5" gap`, ","]
+  tab = start_study("Marks", [])
+  match each("typed", "pasted singly", "pasted as lines", "left in the field", "corrected") {
+    "pasted singly" => for name in names {
+      tab.paste("Conditions", name)
+      tab.press_in("Conditions", "enter")
+    }
+    "pasted as lines" => tab.paste("Conditions", " {names.join(each("\n", " \r\n\r\n", "\t"))}\n")
+    way => for name in names {
+      tab.type("Conditions", name)
+      if way == "left in the field" and name == names.last() { break }
+      tab.press("enter")
+      if way == "corrected" {
+        for key in ["backspace", "enter"] { tab.press(key) }
+      }
+    }
+  }
+
+  expect created_conditions(tab) == names
+
+  // Nor does a later edit split them.
+  tab.click("Edit study")
+  tab.type("Rest gap", "9")
+  tab.click("Save")
+  expect saved_roster(tab).studies.values().map(it => (it.conditions, it.rest)) == [(names, 9)]
+}
