@@ -51,6 +51,7 @@ The brief left these open, and the owner has settled or accepted them.
 - **Undo and Redo reach only what was done on today's date,** by the clock.
 - **A study can't be given a title that another has,** ignoring case and outer spaces. An older register that has such a pair still opens, and either can be edited under its title. Changing that title's case counts as a change, so it's refused for one of a pair.
 - **A form doesn't overwrite another tab's edit.** If the study, the note, the weekdays' beds or a volunteer's weekdays have changed since the form was opened, Save is refused.
+- **Commas, semicolons and quotes are part of a condition's name.** Enter ends a name, and so does going to another field. Each pasted line, or cell of a row, is one condition, and text that's left in the field counts.
 - **A study's conditions are fixed once someone joins.** A study or a volunteer with a night on record can't be removed.
 - **Enroll and Replace take the code that was typed or chosen.** Enter never completes one, and a listed code is chosen by a click or the arrow keys. A new code that's part of a longer listed one is added only by the form's button, and the form says so. The list never covers the buttons.
 - **Find puts first a code or title that's just what was typed,** ignoring case.

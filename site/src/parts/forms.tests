@@ -8,7 +8,7 @@ with test_tabs
 // The fields in which something that's already saved is edited.
 table Field | label: Str         | ours: Str | theirs: Str {
   title     | "Title"            | "Ours"    | "Theirs"
-  condition | "Conditions"       | "Ours,"   | "Theirs,"
+  condition | "Conditions"       | "Ours"    | "Theirs"
   rest      | "Rest gap"         | "7"       | "14"
   places    | "Places per order" | "3"       | "4"
   note      | "Note"             | "Ours"    | "Theirs"
@@ -25,7 +25,7 @@ fn start_editing(tab: BrowserTab, field: Field, text: Str) {
     tab.click("Edit study")
   }
 
-  if field == :condition { tab.paste(field.label, text) } else { tab.type(field.label, text) }
+  tab.type(field.label, text)
 }
 
 test "a form is saved exactly when another tab hasn't edited the same thing since it was opened" {

@@ -1,6 +1,6 @@
 .pair { display: grid; grid-template-columns: 1fr 1fr; gap: 1rem; align-items: start }
 
-.field { display: grid; gap: 0.35rem }
+.field { display: grid; grid-template-columns: minmax(0, 1fr); gap: 0.35rem }
 .field b { font-weight: 500 }
 .field small { color: var(--muted-foreground) }
 

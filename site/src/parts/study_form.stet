@@ -1,13 +1,13 @@
 // The dialog in which a study is made or edited.
 import router
 import unicode
-import widgets/combobox
 import widgets/dialog
 import ../register
 import ../rules/orders
 import ../rules/study { Places, Rest, Study, StudyId }
 import ../wording
-import ./conditions { Sequence }
+import ./conditions { Legend, Sequence }
+import ./conditions_field { ConditionsField, Naming }
 
 // Returns what's wrong with a study's title or conditions, if anything is.
 fn problem_with(title: Str, names: [Text]) -> Text? {
@@ -28,13 +28,14 @@ pub view StudyForm(id: StudyId? = none, on.close) {
   // The study as it was when the form opened. Save is refused if another tab has edited it since.
   var seen: Study? = if id is some(known) { register.roster.studies.get(known) } else { none }
   var title: Text = @seen?.title else ""
-  var names: List<Text> = @seen?.conditions else []
+  var naming = Naming(@seen?.conditions else [])
   var rest: Rest? = @seen?.rest else 3
   var places: Places? = @seen?.places_per_order else 2
   var problem: Text? = none
 
   live heading = if id is none { "New study" } else { "Edit study" }
   live are_conditions_fixed = id is some(known) and register.roster.has_members(known)
+  live names = @naming.names()
   live draft = drafted()
 
   fn drafted() -> Study? {
@@ -70,7 +71,17 @@ pub view StudyForm(id: StudyId? = none, on.close) {
     <form on.submit={save()}>
       <h2>{@heading}</h2>
       <label>"Title" <input autofocus placeholder="Evening light" value={edit @title}/></label>
-      <ConditionsField names={edit @names} is_fixed={@are_conditions_fixed}/>
+      <div class="field">
+        if @are_conditions_fixed and @seen is some(study) {
+          <b>"Conditions"</b>
+          <Legend study={study}/>
+          <small>"These can't change now that someone has joined."</small>
+        } else {
+          <label for="conditions">"Conditions"</label>
+          <ConditionsField naming={edit @naming}/>
+          <small>"Such as dim light or background noise. Press Enter after each."</small>
+        }
+      </div>
       <div class="pair">
         <label>
           "Rest gap"
@@ -93,27 +104,6 @@ pub view StudyForm(id: StudyId? = none, on.close) {
       </footer>
     </form>
   </dialog.AlertDialog>
-}
-
-view ConditionsField(edit names: List<Text>, is_fixed: Bool) {
-  <div class="field">
-    if is_fixed {
-      <b>"Conditions"</b>
-      <span>{@names.join(", ")}</span>
-      <small>"These can't change now that someone has joined."</small>
-    } else {
-      <label for="conditions">"Conditions"</label>
-      <combobox.MultiSelect
-        id="conditions"
-        allows_custom={true}
-        options={[]}
-        no_options=""
-        chosen={@names.map(name => combobox.Option { value: name, label: name })}
-        on.change={@names = value.map(option => option.value)}
-      />
-      <small>"Such as dim light or background noise. Press Enter after each."</small>
-    }
-  </div>
 }
 
 view Preview(study: Study) {

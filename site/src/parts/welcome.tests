@@ -20,7 +20,7 @@ test "a first visit can go straight to a study of its own" {
   tab = open_tab("/")
   tab.click("Create your first study")
   tab.type("Title", "Naps")
-  tab.paste("Conditions", "Nap, No nap,")
+  tab.paste("Conditions", "Nap\nNo nap")
   tab.click("Create study")
   expect texts(tab, "h1") == ["Naps"] and not tab.is_visible("Start my own register")
 }

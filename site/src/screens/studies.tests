@@ -115,3 +115,29 @@ test "a name is kept as it was given, whichever marks it has and however it's en
   tab.click("Save")
   expect saved_roster(tab).studies.values().map(it => (it.conditions, it.rest)) == [(names, 9)]
 }
+
+test "a name can be corrected in its place, left as it was or removed" {
+  tab = start_study("Light", ["Dim", "Dark", "Dim", "Blue"])
+  tab.click("Dim")
+  expect tab.value("Conditions") == "Dim"
+  tab.type("Conditions", "Dim, red")
+  tab.press("enter")
+  tab.press("backspace")
+  tab.type("Conditions", "Green")
+  tab.press("escape")
+  tab.type("Conditions", "Warm")
+  tab.press("tab")
+  expect texts(tab, ".chip > :first-child") == ["Dim, red", "Dark", "Blue", "Warm"]
+  tab.click("Remove: Dark")
+  expect created_conditions(tab) == ["Dim, red", "Blue", "Warm"]
+}
+
+test "a long name that's left in the field doesn't move the button, or widen the form" {
+  set_time_limit(120s)
+  long = "Blue-enriched light at 1,000 melanopic lux, from dusk until the first sleep"
+  tab = start_study("Light", [long])
+  tab.resize(360, 740)
+  expect not tab.overflows_horizontally(css("dialog"))
+  tab.type("Conditions", "{long}; then dark")
+  expect created_conditions(tab) == [long, "{long}; then dark"]
+}

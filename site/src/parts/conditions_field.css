@@ -1,0 +1,2 @@
+.chip { max-width: 100%; height: auto }
+.chip > button:first-child { flex: 0 1 auto; min-width: 0; white-space: normal; overflow-wrap: anywhere; text-align: start }
