@@ -1,9 +1,11 @@
 import test_tabs { BrowserTab, css }
-import ../browsing { choose, last_toast, open_center, open_with, saved_roster, texts }
+import time { Date }
+import ../browsing { choose, last_toast, open_center, open_with, question, saved_roster, texts }
 import ../rules/diary
+import ../rules/enrollment { Outcome }
 import ../rules/helpers {
-  absence, center, completed_on, enrollment_id, february, lab_range, light, march, noise,
-  with_pair_booked,
+  absence, booked_in_light, center, completed_on, enrollment_id, february, lab_range, light, march,
+  noise, with_pair_booked,
 }
 import ../rules/roster { Roster }
 
@@ -382,4 +384,41 @@ test "settling a booking on a closed night warns of nothing, and recording anoth
     == ["The lab is closed (Repairs). Record it only if it really happened."]
   tab.click("Record night")
   expect last_toast(tab) == "V-3's night of Mar 1 is recorded as completed."
+}
+
+// V-1 was booked in Light for February 28, and slept in Noise on `day` of February.
+fn after_noise(day: Int) -> Roster {
+  var roster = booked_in_light(february(28))
+  _ = roster.enroll(enrollment_id(noise, 1), 0)
+  roster.record(enrollment_id(noise, 1), february(day), :completed, "", march(1))
+  roster
+}
+
+fn light_nights(tab: BrowserTab) -> List<(Date, Outcome)> {
+  saved_roster(tab).enrollments[enrollment_id(light, 1)].nights.map(it => (it.date, it.outcome))
+}
+
+fn gap_question(tab: BrowserTab) -> Text { texts(tab, "dialog.confirm p").join("") }
+
+test "Completed warns of a broken rest gap, and records the night only if that's confirmed" {
+  set_time_limit(120s)
+  tab = open_with(after_noise(23), each("/", "/volunteers/V-1"))
+  for is_escape in [false, true] {
+    tab.click("Completed: V-1 on Feb 28")
+    expect question(tab) == "Record V-1's night of Feb 28 in Light?"
+    expect gap_question(tab)
+      == "This breaks a rest gap, so record it only if it really happened. Needs 5 nights of rest from the night slept for Noise on Tue, Feb 23."
+    if is_escape { tab.press("escape") } else { tab.click("Go back") }
+    expect saved_roster(tab) == after_noise(23) and tab.is_disabled("Undo")
+    expect texts(tab, ".toast") == []
+  }
+
+  choose(tab, "Completed: V-1 on Feb 28", "Record night")
+  expect light_nights(tab) == [(february(28), :completed)]
+}
+
+test "Completed takes one click if the rest gap was just kept" {
+  tab = open_with(after_noise(22), each("/", "/volunteers/V-1"))
+  tab.click("Completed: V-1 on Feb 28")
+  expect light_nights(tab) == [(february(28), :completed)] and tab.count(css("dialog")) == 0
 }
