@@ -1,11 +1,13 @@
-import test_tabs { BrowserTab, css }
+import test_tabs { BrowserTab, css, open_tab, wait }
 import time { Date }
-import ../browsing { choose, last_toast, open_center, open_with, question, saved_roster, texts }
+import ../browsing {
+  choose, last_toast, open_before_midnight, open_center, open_with, question, saved_roster, texts,
+}
 import ../rules/diary
 import ../rules/enrollment { Outcome }
 import ../rules/helpers {
   absence, booked_in_light, center, completed_on, enrollment_id, february, lab_range, light, march,
-  noise, with_pair_booked,
+  noise, set_rest, with_pair_booked,
 }
 import ../rules/roster { Roster }
 
@@ -421,4 +423,80 @@ test "Completed takes one click if the rest gap was just kept" {
   tab = open_with(after_noise(22), each("/", "/volunteers/V-1"))
   tab.click("Completed: V-1 on Feb 28")
   expect light_nights(tab) == [(february(28), :completed)] and tab.count(css("dialog")) == 0
+}
+
+test "Completed warns exactly when the form would of a rest gap, and in the same words" {
+  set_time_limit(120s)
+  var roster = booked_in_light(february(28))
+  other = enrollment_id(noise, 1)
+  _ = roster.enroll(other, 0)
+  (neighbor, day, is_too_close) = each(
+    ("slept", february(22), false),
+    ("slept", february(27), true),
+    ("slept", march(1), true),
+    ("spoiled", february(23), true),
+    ("dropout", february(23), true),
+    ("own", february(25), false),
+    ("own", february(26), true),
+    ("booked", february(27), true),
+    ("booked", march(5), true),
+    ("booked", march(6), false),
+  )
+  match neighbor {
+    "own" => roster.record(enrollment_id(light, 1), day, :completed, "", march(1))
+    "booked" => {
+      for study in [light, noise] { set_rest(edit roster, study, 0) }
+      roster.book(other, day, february(1))
+      set_rest(edit roster, noise, 5)
+    }
+    else => roster.record(
+      other,
+      day,
+      if neighbor == "spoiled" { :spoiled } else { :completed },
+      "",
+      march(1),
+    )
+  }
+
+  if neighbor == "dropout" { roster.drop_out(other, march(1)) }
+  tab = open_with(roster, "/volunteers/V-1")
+  choose(tab, "More for Light", "Record a night")
+  warnings = texts(tab, "dialog .alert")
+  expect warnings.size == Int(is_too_close)
+
+  tab.visit(each("/", "/volunteers/V-1"))
+  tab.click("Completed: V-1 on Feb 28")
+  expect gap_question(tab) == warnings.join("") and (saved_roster(tab) == roster) == is_too_close
+}
+
+test "a night that's entered just after midnight is warned of too" {
+  tab = open_before_midnight(completed_on([28]), "/volunteers/V-1")
+  wait(10s)
+  choose(tab, "More for Light", "Record a night")
+  tab.type("Evening of", "2027-03-02")
+  tab.click("Record night")
+  expect light_nights(tab).size == 1
+  expect gap_question(tab).ends_with("from the night slept for Light on Sun, Feb 28.")
+  tab.click("Go back")
+  expect tab.value("Evening of") == "2027-03-02" and texts(tab, "dialog [role=alert]") == []
+  choose(tab, "Record night", css("dialog.confirm button", text: "Record night"))
+  expect light_nights(tab).size == 2 and tab.count(css("dialog")) == 0
+}
+
+test "a gap that another tab brings about while a question is open is warned of too" {
+  set_time_limit(120s)
+  var roster = completed_on([10])
+  roster.book(enrollment_id(light, 1), march(1), march(1))
+  tab = open_with(roster, "/volunteers/V-1")
+  choose(tab, "More for Light", "Record a night")
+  tab.type("Evening of", "2027-02-20")
+  tab.click("Record night")
+
+  other = open_tab("/studies/1")
+  other.click("Edit study")
+  other.type("Rest gap", "10")
+  other.click("Save")
+  tab.click("It hasn't begun")
+  expect light_nights(tab).size == 1
+  expect gap_question(tab).ends_with("from the night booked for Light on Mon, Mar 1.")
 }
