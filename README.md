@@ -38,6 +38,7 @@ The brief left these open, and the owner has settled or accepted them.
 - **A booking for today or later is flagged exactly when its date wouldn't now be allowed,** with the reason and the soonest date that would. On an overfull night, all of them are, until enough have gone. A flag never cancels or moves a booking. A change to beds or availability that would flag any says how many first, and can be called off. That count leaves out bookings that are flagged already. Undo, Redo and restoring don't ask.
 - **A date that can't be had gives each of these reasons that applies:** a rest gap, closed, can't come, full. A flag gives the first. Where the lab's ranges overlap, the reasons shown are those of the ones with the fewest beds.
 - **A night that broke a gap can be recorded,** so that later dates count from it. The form warns of that, even if the gap is to the same study's later booking, so long as that booking will stand. It also warns of any other booking that the night would cancel or give another condition.
+- **Completed warns of a broken rest gap too,** wherever it's offered, whenever that form would and with the same reason. You can then record the night, or go back with nothing changed. Otherwise it takes one click. The form asks in the same way about a gap that it hadn't shown, as after another tab's change.
 - **A night can be recorded on, or corrected to, a date that's closed, full or one that the volunteer can't come.** The form warns first, unless it's settling a booking on its own date. Tonight's booking keeps its Completed button when it's flagged for one of those reasons.
 - **A forgotten night must be entered before any later one in that study.** It can't be added once a later one is on record.
 - **A booking that has passed has to be settled** before that volunteer is rebooked in the study, moved or dropped from it, before an earlier night can finish it, and before they or the study can be removed. It may have been slept, and their other studies need to know.

@@ -8,7 +8,9 @@ import ./addresses
 import ./register
 import ./rules/enrollment { Outcome }
 import ./rules/flags
+import ./rules/recording
 import ./rules/replacement { Plan }
+import ./rules/rest { Clash }
 import ./rules/roster { EnrollmentId, Refusal, Roster }
 import ./wording
 
@@ -165,18 +167,50 @@ pub fn cancel_booking(id: EnrollmentId) {
   toasts.show(done, kind: :success)
 }
 
-// A refusal is left to the caller, which may have a form to show it in.
-pub fn record(id: EnrollmentId, date: Date, outcome: Outcome, note: Text) {
-  news = "{id.code}'s night of {wording.month_and_day(date)} is recorded as {outcome.name}."
-  await change_after_asking(news, (it, today) => it.record(id, date, outcome, note, today))
-  finish = "{id.code} has finished {wording.title_of(register.roster, id.study)}."
-  toasts.show(if register.roster.is_finished(id) { finish } else { news }, kind: :success)
+// Records a night, after asking about any rest gap that it breaks and that the caller hasn't
+// `shown`. It's tried afresh after the answer, and asks again if another tab's work means that it
+// breaks others. Returns false if the coordinator went back. A refusal is left to the caller, which
+// may have a form to show it in.
+pub fn record(
+  id: EnrollmentId,
+  date: Date,
+  outcome: Outcome,
+  note: Text,
+  shown: List<Clash> = [],
+) -> Bool fails Refusal {
+  night = "{id.code}'s night of {wording.month_and_day(date)}"
+  title = wording.title_of(register.roster, id.study)
+  news = "{night} is recorded as {outcome.name}."
+  var warned = shown
+  loop {
+    await change_after_asking(
+      news,
+      (it, today) => recording.apply(edit it, id, date, outcome, note, today, warned),
+    ) catch :breaks_gaps(gaps) {
+      if not await dialog.confirm(
+        "Record {night} in {title}?",
+        detail: wording.warn_of_gaps(register.roster, gaps),
+        accept: "Record night",
+        decline: "Go back",
+        is_destructive: true,
+      ) {
+        return false
+      }
+
+      warned = gaps
+      continue
+    }
+
+    finish = "{id.code} has finished {title}."
+    toasts.show(if register.roster.is_finished(id) { finish } else { news }, kind: :success)
+    return true
+  }
 }
 
 pub action complete(id: EnrollmentId, date: Date) {
   skip if running
 
-  await record(id, date, :completed, "") catch refusal { complain(refusal) }
+  _ = await record(id, date, :completed, "") catch refusal { complain(refusal) }
 }
 
 // A refusal is left to the caller's form.

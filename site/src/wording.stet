@@ -51,6 +51,11 @@ pub fn explain_clash(roster: Roster, clash: Clash) -> Text {
   }
 }
 
+pub fn warn_of_gaps(roster: Roster, gaps: [Clash]) -> Text {
+  reasons = gaps.map(gap => explain_clash(roster, gap)).join(" ")
+  "This breaks a rest gap, so record it only if it really happened. {reasons}"
+}
+
 // Returns the reasons that the coordinator gave, in brackets, to go after a few words.
 fn given(reasons: [Text]) -> Text {
   words = reasons.filter(reason => not reason.is_empty())
@@ -87,6 +92,7 @@ pub fn explain(roster: Roster, refusal: Refusal) -> Text {
     :may_have_begun(id) =>
       "Nothing was changed. Record tonight for {id.code} in {title_of(roster, id.study)} first."
     :would_flag(ids) => "This will flag {ids.size.with_noun("booking", "bookings")}."
+    :breaks_gaps(gaps) => warn_of_gaps(roster, gaps)
     :finished => "They've completed every night of this study."
     :in_the_past => "That date has passed."
     :in_the_future => "That night hasn't come yet."

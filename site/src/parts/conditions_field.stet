@@ -1,5 +1,5 @@
-// The field in which a study's conditions are named. It looks like combobox.MultiSelect, which can't
-// be used, since it ends a name at a comma or a semicolon.
+// The field in which a study's conditions are named. It looks like combobox.MultiSelect, which
+// can't be used, since it ends a name at a comma or a semicolon.
 import browser
 import unicode
 
@@ -41,7 +41,8 @@ pub view ConditionsField(edit naming: Naming) {
     is_idle = @naming.typed.is_empty() and @naming.correction is none
     match key.key {
       "Enter" if not is_idle => @naming.enter()
-      "Backspace" if is_idle and not key.repeat => @naming.correct(copy @naming.entered.last() else return)
+      "Backspace" if is_idle and not key.repeat =>
+        @naming.correct(copy @naming.entered.last() else return)
       "Escape" => {
         @naming.typed = copy @naming.correction?.name else return
         @naming.enter()
@@ -67,11 +68,31 @@ pub view ConditionsField(edit naming: Naming) {
     if next?.as<HTMLInputElement>() is not none { @naming.enter() }
   }
 
+  <label for="conditions">"Conditions"</label>
   <div class="multi-select" aria-live="polite">
     for name in @naming.entered {
       <span class="chip">
-        <button type="button" class="plain" on.click={@naming.correct(name); Window.focus("conditions")}>{name}</button>
-        <button type="button" class="plain chip-remove" aria-label="Remove: {name}" on.click={@naming.remove(name); Window.focus("conditions")}>"×"</button>
+        <button
+          type="button"
+          class="plain"
+          on.click={
+            @naming.correct(name)
+            Window.focus("conditions")
+          }
+        >
+          {name}
+        </button>
+        <button
+          type="button"
+          class="plain chip-remove"
+          aria-label="Remove: {name}"
+          on.click={
+            @naming.remove(name)
+            Window.focus("conditions")
+          }
+        >
+          "×"
+        </button>
       </span>
     }
     <input

@@ -8,6 +8,7 @@ import ../register
 import ../rules/beds
 import ../rules/diary
 import ../rules/enrollment { Outcome }
+import ../rules/recording
 import ../rules/rest { Clash }
 import ../rules/roster { EnrollmentId, Roster }
 import ../wording
@@ -42,13 +43,30 @@ pub view NightForm(
   var note = ""
   var problem: Text? = none
 
+  // The gaps that were on the screen when the button was pressed, before a problem took their
+  // place.
+  var shown: List<Clash> = []
+
+  live gaps = if @date is some(chosen) {
+    recording.broken_gaps(register.roster, id, chosen, @outcome, register.today)
+  } else {
+    []
+  }
+
   fn save() {
-    await commands.record(id, @date else return, @outcome, unicode.trim(@note)) catch refusal {
+    if @problem is none { @shown = @gaps }
+    is_saved = await commands.record(
+      id,
+      @date else return,
+      @outcome,
+      unicode.trim(@note),
+      shown: @shown,
+    ) catch refusal {
       @problem = wording.explain(register.roster, refusal)
       return
     }
 
-    await on.close()
+    if is_saved { await on.close() }
   }
 
   <dialog.AlertDialog aria-label="Record a night" on.close={on.close()}>
@@ -71,6 +89,7 @@ pub view NightForm(
       if @problem is some(message) {
         <p class="alert danger" role="alert">{message}</p>
       } else if @date is some(chosen) and chosen <= register.today {
+        for at, gap in @gaps key at { <GapWarning clash={gap}/> }
         <Cautions id={id} date={chosen} outcome={@outcome}/>
       }
       <footer>
@@ -82,22 +101,14 @@ pub view NightForm(
 }
 
 view Cautions(id: EnrollmentId, date: Date, outcome: Outcome) {
-  if not register.roster.enrollments.has(id) { return }
+  after = recording.preview(register.roster, id, date, outcome, register.today) else return
 
-  if rest.clash(register.roster, id, date) is some(clash) { <GapWarning clash={clash}/> }
-
-  // A booking that the night would replace or cancel needs no rest from it.
-  after = after_recording(id, date, outcome) else return
-
-  if rest.clash_with_booking(after, id, date) is some(clash) { <GapWarning clash={clash}/> }
   if register.roster.enrollments[id].booking != date { <BedWarning id={id} date={date}/> }
   if effect_of_recording(id, date, after) is some(effect) { <p class="alert warning">{effect}</p> }
 }
 
 view GapWarning(clash: Clash) {
-  <p class="alert warning">
-    "This breaks a rest gap, so record it only if it really happened. {wording.explain_clash(register.roster, clash)}"
-  </p>
+  <p class="alert warning">{wording.warn_of_gaps(register.roster, [clash])}</p>
 }
 
 // Warns of a date that's closed or full, or that the volunteer can't come.
@@ -109,13 +120,6 @@ view BedWarning(id: EnrollmentId, date: Date) {
       "{wording.explain_all(register.roster, @hindrances)} Record it only if it really happened."
     </p>
   }
-}
-
-// Tries recording a night on a copy of the roster. Returns none if it would be refused.
-fn after_recording(id: EnrollmentId, date: Date, outcome: Outcome) -> Roster? {
-  var after = copy register.roster
-  after.record(id, date, outcome, "", register.today) catch _ { return none }
-  after
 }
 
 // Says what recording a night would do to the booking for another date.

@@ -479,7 +479,10 @@ test "a night that's entered just after midnight is warned of too" {
   expect gap_question(tab).ends_with("from the night slept for Light on Sun, Feb 28.")
   tab.click("Go back")
   expect tab.value("Evening of") == "2027-03-02" and texts(tab, "dialog [role=alert]") == []
-  choose(tab, "Record night", css("dialog.confirm button", text: "Record night"))
+
+  // The screen's date has caught up, so now the form gives the warning itself.
+  expect gap_warnings(tab).size == 1
+  tab.click("Record night")
   expect light_nights(tab).size == 2 and tab.count(css("dialog")) == 0
 }
 

@@ -77,7 +77,6 @@ pub view StudyForm(id: StudyId? = none, on.close) {
           <Legend study={study}/>
           <small>"These can't change now that someone has joined."</small>
         } else {
-          <label for="conditions">"Conditions"</label>
           <ConditionsField naming={edit @naming}/>
           <small>"Such as dim light or background noise. Press Enter after each."</small>
         }

@@ -156,6 +156,21 @@ pub spec fn may_record(
     and has_no_night_on(roster, id.code, date)
 }
 
+// A booking outlasts a night that's recorded if it's later, and that night doesn't finish the
+// study.
+pub spec fn booking_after_night(
+  roster: Roster,
+  id: EnrollmentId,
+  date: Date,
+  outcome: Outcome,
+) -> Date? {
+  it = try roster.enrollments.get(id)
+  booked = try it.booking
+  steps = roster.studies[id.study].conditions.size
+  is_last = every step in 0..steps { is_complete(it, step) or is_next(it, step) }
+  if booked > date and not (is_last and outcome == :completed) { booked } else { none }
+}
+
 // The volunteer hasn't slept that date in any study.
 pub spec fn has_no_night_on(roster: Roster, code: Code, date: Date) -> Bool {
   every id, enrollment in roster.enrollments {

@@ -28,6 +28,7 @@ pub type Refusal =
   | booking_unsettled(Date)
   | may_have_begun(EnrollmentId)
   | would_flag(List<EnrollmentId>)
+  | breaks_gaps(List<rest.Clash>)
   | finished
   | in_the_past
   | in_the_future
@@ -572,6 +573,10 @@ pub fn Roster.record(
   // It settles a booking for that date or an earlier one. A later one stands, if a night is left.
   claim if succeeds and old @enrollments[id].booking is some(booked) {
     (@enrollments[id].booking == booked) == (booked > date and not @is_finished(id))
+  }
+
+  claim if succeeds {
+    @enrollments[id].booking == changes.booking_after_night(old self, id, date, outcome)
   }
 
   // A spoiled night never counts as complete, and so never finishes anyone's study.
