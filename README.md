@@ -93,6 +93,7 @@ These hold for every input to the rules in site/src/rules. That the page hands y
   - The volunteer is in the study, with a night left.
   - Its date has come, is after their last night there, and wasn't slept in another study.
   - It doesn't finish the study on a date before a booking that has passed.
+- **A night that breaks a rest gap isn't recorded unless the page passes on that it has warned of it.** That's a gap to any night that the volunteer has slept, or to any booking of theirs that will stand. The check finds something to warn of exactly when a night that could be recorded breaks one. The compiler checks that only the example records nights in any other way. That the page has shown the warning that it passes on is only tested.
 - **Nobody is on record as asleep in two studies on one date,** or as booked for two.
 - **A spoiled night never counts as complete.** It doesn't advance or finish a study, and no change turns it into a completed one.
 - **The next night has the earliest condition with no completed night,** and a volunteer has finished exactly when every condition has one. Nobody completes a study's condition twice.
@@ -124,7 +125,7 @@ The form passes on an order, a date if there is one, and whether the reserve is 
 ### Where the proofs stop
 
 - **Undo, Redo, restoring a backup, loading the example and erasing are outside the rules about change,** since each puts a whole other register in place. So undoing a first night on the day that it was entered frees the order again. The compiler checks that everything else saves through one function, `register.change`.
-- **"Exactly when" leaves out the two questions that the page may ask first:** whether tonight has begun, and whether to flag bookings. Your answer can stop a change that the rules would take. The next section has those checks.
+- **"Exactly when" leaves out the three questions that the page may ask first:** whether tonight has begun, whether to flag bookings, and whether to record a night that breaks a rest gap. Your answer can stop a change that the rules would take. The next section has the checks behind the first two.
 - **"Today" is whatever date the page passes in.** It reads the clock for each change, Undo and Redo, and the screen follows within half a minute.
 - **Lists, totals and reasons aren't proved.** One volunteer's nights, next condition and flag in one study are. Gathering them for Tonight, the log or the CSV is only tested, and so is the reason that's given for a refusal or a flag.
 - A claim says nothing of a call that panics or never ends.
@@ -153,7 +154,7 @@ A register isn't checked for rest gaps, overfull nights, uneven orders, nights a
 ## What's only tested
 
 - **That each condition follows each other one equally often,** which makes the orders a Williams design. The tests try every size from 2 to 8.
-- **All that the page shows and does.** That includes passing today's date and what was typed to the rules, drawing the allowed dates and the beds, telling closed, full and can't come apart, the forms' warnings, saying how many bookings a change flags, asking whether tonight has begun and acting on the answer, the old date in a corrected night's note, the counts and charts, whether a move is suggested and for whom, the random tie-break, the CSV, backups, Undo and its stop at midnight, and two tabs at once. Page tests compare them with answers worked out by hand.
+- **All that the page shows and does.** That includes passing today's date and what was typed to the rules, drawing the allowed dates and the beds, telling closed, full and can't come apart, the forms' warnings, which study's calendar opens, which code is taken, Find, double clicks, conditions' names, saying how many bookings a change flags, asking whether tonight has begun and acting on the answer, the old date in a corrected night's note, the counts and charts, whether a move is suggested and for whom, the random tie-break, the CSV, backups, Undo and its stop at midnight, and two tabs at once. Page tests compare them with answers worked out by hand.
 - **That reading takes just the nights that could have come about.** The tests try every list of up to four, and a register that an earlier version saved.
 - The roster is also compared with a plain model over random histories, which have every kind of change, in studies of up to four nights and three places per order, with up to two beds or no limit.
 
@@ -161,6 +162,6 @@ A browser has no lock on its storage, so if two tabs save within a few milliseco
 
 ## The code
 
-In site/src, rules/ has the rules, with no vars or views: start at roster.stet and rest.stet. beds.stet says whether a night has a bed and the volunteer can come. changes.stet has the terms that the roster's claims use, tonight.stet the check on tonight's bookings, and flags.stet the one on bookings that a change would flag. replacement.stet joins a dropout, an enrollment and a booking into one change. register.stet has the state, commands.stet the changes that the page makes, screens/ a file for each address, and parts/ the views that they use.
+In site/src, rules/ has the rules, with no vars or views: start at roster.stet and rest.stet. beds.stet says whether a night has a bed and the volunteer can come. changes.stet has the terms that the roster's claims use, tonight.stet the check on tonight's bookings, and flags.stet the one on bookings that a change would flag. recording.stet holds back a night until its broken gaps have been warned of, and replacement.stet joins a dropout, an enrollment and a booking into one change. register.stet has the state, commands.stet the changes that the page makes, double_click.stet the guard against a second click, screens/ a file for each address, and parts/ the views that they use.
 
-The page uses Stet's look, data_table, undo, uploads, icons, dialog, toasts, tabs, menus, tooltips, shortcuts and combobox. It leaves out sortable, since dragging a volunteer between orders is just what the rules forbid. The two calendars, the board of orders and the lists of ranges are drawn by hand, and not by data_table, since none has columns to sort or filter, and there's no part for a calendar.
+The page uses Stet's look, data_table, undo, uploads, icons, dialog, toasts, tabs, menus, tooltips, shortcuts and combobox. It leaves out sortable, since dragging a volunteer between orders is just what the rules forbid. The two calendars, the board of orders and the lists of ranges are drawn by hand, and not by data_table, since none has columns to sort or filter, and there's no part for a calendar. The field for a code uses combobox's keys but draws its own list, since the widget's floats over the form's buttons. The field for conditions leaves out MultiSelect, which ends a name at each comma or semicolon.
