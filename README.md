@@ -93,7 +93,7 @@ These hold for every input to the rules in site/src/rules. That the page hands y
   - The volunteer is in the study, with a night left.
   - Its date has come, is after their last night there, and wasn't slept in another study.
   - It doesn't finish the study on a date before a booking that has passed.
-- **A night that breaks a rest gap isn't recorded unless the page passes on that it has warned of it.** That's a gap to any night that the volunteer has slept, or to any booking of theirs that will stand. The check finds something to warn of exactly when a night that could be recorded breaks one. The compiler checks that only the example records nights in any other way. That the page has shown the warning that it passes on is only tested.
+- **A night that breaks a rest gap isn't recorded unless the page passes on that it has given the warning.** That's a gap to any night that the volunteer has slept, or to any booking of theirs that will stand. There's a warning exactly when a night that could be recorded breaks one, though if it breaks several, the warning may not name them all. The compiler checks that only the example records nights in any other way. That the page has shown the warning that it passes on is only tested.
 - **Nobody is on record as asleep in two studies on one date,** or as booked for two.
 - **A spoiled night never counts as complete.** It doesn't advance or finish a study, and no change turns it into a completed one.
 - **The next night has the earliest condition with no completed night,** and a volunteer has finished exactly when every condition has one. Nobody completes a study's condition twice.
