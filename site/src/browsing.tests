@@ -1,8 +1,9 @@
+// What the page tests share: ways to open the page, to read it and to work it.
 import json
 import test_tabs { BrowserTab, css, open_blank_tab, wait }
 import time { Date }
 import ./register { Saved }
-import ./rules/helpers { center, enrollment_id, march, roster_with }
+import ./rules/helpers { center, enrollment_id, light, march, roster_with }
 import ./rules/rest
 import ./rules/roster { Roster }
 import ./rules/study { Study }
@@ -45,9 +46,59 @@ pub fn lab_night(tab: BrowserTab, date: Date) -> List<Text> {
 
 pub fn question(tab: BrowserTab) -> Text { texts(tab, "dialog.confirm h2").join("") }
 
+// Returns why the open form was refused. That's one reason at most.
+pub fn refusals(tab: BrowserTab) -> List<Text> { texts(tab, "dialog [role=alert]") }
+
+// Returns all that the open form objects to, whether it's a refusal or only a warning.
+pub fn alerts(tab: BrowserTab) -> List<Text> { texts(tab, "dialog .alert") }
+
 pub fn choose(tab: BrowserTab, menu: Str, item: Str) {
   tab.click(menu)
   tab.click(item)
+}
+
+// Presses the open form's main button, whatever it says.
+pub fn submit(tab: BrowserTab) { tab.click(css("dialog footer button:last-child")) }
+
+pub fn start_enrolling(tab: BrowserTab, code: Str) {
+  tab.click("Enroll a volunteer")
+  tab.type("Volunteer's code", code)
+}
+
+// The form's button says whether the code is new, so a test names the one that it expects.
+pub fn enroll(tab: BrowserTab, code: Str, button: Str) {
+  start_enrolling(tab, code)
+  tab.click(button)
+}
+
+pub fn confirm_dropout(tab: BrowserTab, study: Str) {
+  choose(tab, "More for {study}", "Drop out")
+  tab.click(css("dialog button", text: "Drop out"))
+}
+
+pub fn start_recording(tab: BrowserTab, study: Str, date: Str) {
+  choose(tab, "More for {study}", "Record a night")
+  tab.type("Evening of", date)
+}
+
+// Records a completed night in Light.
+pub fn record_night(tab: BrowserTab, date: Str) {
+  start_recording(tab, "Light", date)
+  tab.click("Record night")
+}
+
+// Marks a night in Light as spoiled. `day` is written as in "Feb 10".
+pub fn mark_spoiled(tab: BrowserTab, day: Str, reason: Str = "") {
+  choose(tab, "More for Light", "Mark {day} as spoiled")
+  tab.type("What went wrong", reason)
+  tab.click(css("dialog button", text: "Mark as spoiled"))
+}
+
+// Gives the form for restoring a file to read.
+pub fn offer_backup(tab: BrowserTab, text: Str) {
+  choose(tab, "Backups", "Restore a backup")
+  tab.add_file("backup.json", "application/json", text.bytes)
+  tab.drop_files(css(".drop-zone"), ["backup.json"])
 }
 
 // Returns a center with 400 volunteers in 12 studies, some of which are as large and as wordy as a

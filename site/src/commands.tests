@@ -3,7 +3,8 @@
 import test_tabs { BrowserTab, css, open_tab, wait }
 import time { Date }
 import ./browsing {
-  choose, last_toast, open_before_midnight, open_center, open_with, saved_roster, texts,
+  choose, confirm_dropout, last_toast, mark_spoiled, open_before_midnight, open_center, open_with,
+  record_night, refusals, saved_roster, start_recording, texts,
 }
 import ./rules/helpers {
   center, completed_on, enrollment_id, february, light, march, noise, set_rest,
@@ -30,8 +31,7 @@ test "a move is offered if the first night is tomorrow, and not if it's tonight"
 
 test "someone who's booked for tonight can still drop out" {
   tab = open_center("/volunteers/V-4")
-  choose(tab, "More for Light", "Drop out")
-  tab.click(css("dialog button", text: "Drop out"))
+  confirm_dropout(tab, "Light")
   tab.click("It hasn't begun")
   expect last_toast(tab) == "V-4 dropped out of Light, and their place is open again."
 }
@@ -50,19 +50,14 @@ test "a night isn't marked as spoiled while last night is unaccounted for" {
   var roster = center()
   roster.book(enrollment_id(light, 1), february(28), february(25))
   tab = open_with(roster, "/volunteers/V-1")
-  choose(tab, "More for Light", "Mark Feb 20 as spoiled")
-  tab.type("What went wrong", "Lost file")
-  tab.click(css("dialog button", text: "Mark as spoiled"))
-  expect texts(tab, "dialog [role=alert]")
-    == ["First say what came of the night booked for Sun, Feb 28."]
+  mark_spoiled(tab, "Feb 20", reason: "Lost file")
+  expect refusals(tab) == ["First say what came of the night booked for Sun, Feb 28."]
   expect tab.value("What went wrong") == "Lost file"
 }
 
 test "a night that's marked as spoiled keeps the reason" {
   tab = open_center("/volunteers/V-3")
-  choose(tab, "More for Light", "Mark Feb 10 as spoiled")
-  tab.type("What went wrong", "Lost file")
-  tab.click(css("dialog button", text: "Mark as spoiled"))
+  mark_spoiled(tab, "Feb 10", reason: "Lost file")
   expect texts(tab, "tbody tr") == ["Feb 10, 2027 Light 1 C Warm Spoiled Lost file"]
 }
 
@@ -71,9 +66,7 @@ test "a night that's marked as spoiled keeps the note that it had" {
   var roster = center()
   roster.record(enrollment_id(light, 5), february(28), :completed, "Woke at five", march(1))
   tab = open_with(roster, "/volunteers/V-5")
-  choose(tab, "More for Light", "Mark Feb 28 as spoiled")
-  tab.type("What went wrong", reason)
-  tab.click(css("dialog button", text: "Mark as spoiled"))
+  mark_spoiled(tab, "Feb 28", reason: reason)
   expect texts(tab, "tbody tr") == ["Feb 28, 2027 Light 1 A Dark Spoiled {note}"]
 }
 
@@ -115,8 +108,7 @@ fn open_over_midnight(roster: Roster, address: Str) -> BrowserTab {
 
 test "a booking has passed as soon as the date turns" {
   tab = open_over_midnight(center(), "/volunteers/V-4")
-  choose(tab, "More for Light", "Drop out")
-  tab.click(css("dialog button", text: "Drop out"))
+  confirm_dropout(tab, "Light")
   expect last_toast(tab) == "First say what came of the night booked for Mon, Mar 1."
 }
 
@@ -152,9 +144,7 @@ test "every change goes by the clock's date, whichever one the screen was drawn 
 
 test "a night can be recorded as soon as its date has come" {
   tab = open_over_midnight(center(), "/volunteers/V-5")
-  choose(tab, "More for Light", "Record a night")
-  tab.type("Evening of", "2027-03-02")
-  tab.click("Record night")
+  record_night(tab, "2027-03-02")
   expect last_toast(tab) == "V-5's night of Mar 2 is recorded as completed."
 }
 
@@ -172,18 +162,13 @@ fn open_booked_tonight() -> BrowserTab {
   open_with(roster, "/volunteers/V-1")
 }
 
-fn drop_out_of_light(tab: BrowserTab) {
-  choose(tab, "More for Light", "Drop out")
-  tab.click(css("dialog button", text: "Drop out"))
-}
-
 fn earliest_in_noise(tab: BrowserTab) -> Date? {
   rest.earliest(saved_roster(tab), enrollment_id(noise, 1), march(1))
 }
 
 test "someone who walks out tonight keeps that night's rest" {
   tab = open_booked_tonight()
-  drop_out_of_light(tab)
+  confirm_dropout(tab, "Light")
   expect earliest_in_noise(tab) == march(7)
   expect tab.is_visible("Has tonight begun for V-1 in Light?")
   tab.click("It has begun")
@@ -192,14 +177,14 @@ test "someone who walks out tonight keeps that night's rest" {
 
   tab.click("Spoiled: V-1 on Mar 1")
   tab.click("Record night")
-  drop_out_of_light(tab)
+  confirm_dropout(tab, "Light")
   expect last_toast(tab) == "V-1 dropped out of Light, and their place is open again."
   expect tab.is_visible("Book Sun, Mar 7, the earliest for V-1 in Noise")
 }
 
 test "someone who drops out before tonight has begun needs no rest" {
   tab = open_booked_tonight()
-  drop_out_of_light(tab)
+  confirm_dropout(tab, "Light")
   tab.click("It hasn't begun")
   expect tab.is_visible("Dropped out") and earliest_in_noise(tab) == march(1)
 }
@@ -259,13 +244,9 @@ test "a change that leaves tonight's booking as it is, or settles it, asks nothi
   match each("cancel", "record it", "spoil a later step", "record a spoiled night") {
     "cancel" => tab.click("Didn't come: V-1 on Mar 1")
     "record it" => tab.click("Completed: V-1 on Mar 1")
-    "spoil a later step" => {
-      choose(tab, "More for Light", "Mark Feb 15 as spoiled")
-      tab.click(css("dialog button", text: "Mark as spoiled"))
-    }
+    "spoil a later step" => mark_spoiled(tab, "Feb 15")
     else => {
-      choose(tab, "More for Light", "Record a night")
-      tab.type("Evening of", "2027-02-24")
+      start_recording(tab, "Light", "2027-02-24")
       tab.type("Outcome", "spoiled")
       tab.click("Record night")
     }
@@ -278,9 +259,7 @@ test "Escape isn't taken to mean that tonight hasn't begun, and the form behind 
   var roster = completed_on([10])
   roster.book(enrollment_id(light, 1), march(1), march(1))
   tab = open_with(roster, "/volunteers/V-1")
-  choose(tab, "More for Light", "Mark Feb 10 as spoiled")
-  tab.type("What went wrong", "Lost file")
-  tab.click(css("dialog button", text: "Mark as spoiled"))
+  mark_spoiled(tab, "Feb 10", reason: "Lost file")
   tab.press("escape")
   expect saved_roster(tab) == roster and tab.value("What went wrong") == "Lost file"
 }
@@ -304,7 +283,7 @@ test "an answer covers one volunteer, and not another whom a second tab books me
 
 test "an answer that comes after midnight doesn't discard the booking" {
   tab = open_before_midnight(center(), "/volunteers/V-4")
-  drop_out_of_light(tab)
+  confirm_dropout(tab, "Light")
   wait(10s)
   tab.click("It hasn't begun")
   expect last_toast(tab) == "First say what came of the night booked for Mon, Mar 1."

@@ -1,5 +1,5 @@
 import test_tabs { BrowserTab, css, wait }
-import ./browsing { open_with, question, saved_roster, texts }
+import ./browsing { open_with, question, saved_roster, start_enrolling, texts }
 import ./rules/helpers {
   absence, code_of, enrollment_id, february, lab_range, light, march, noise, two_studies,
 }
@@ -144,8 +144,7 @@ test "a double click on a listed code doesn't press the button that comes up und
   set_time_limit(120s)
   tab = open_with(two_studies(["V-1", "V-2", "V-3", "V-4"]), "/studies/1")
   tab.resize(390, 800)
-  tab.click("Enroll a volunteer")
-  tab.type("Volunteer's code", "V")
+  start_enrolling(tab, "V")
   option = css("[role=option]:nth-child({each(1..=5)})")
   tab.point_at(option, 250.0, 15.0)
   tab.double_click(option)
@@ -177,8 +176,7 @@ test "quick clicks on two buttons both count, and so do quick keys on one" {
 test "a button that opens a form can be clicked again as soon as Enter has sent that" {
   tab = open_with(two_studies([]), "/studies/1")
   for code in ["A", "B"] {
-    tab.click("Enroll a volunteer")
-    tab.type("Volunteer's code", code)
+    start_enrolling(tab, code)
     tab.press("enter")
   }
 

@@ -1,6 +1,6 @@
 import json
-import test_tabs { BrowserTab, css, wait }
-import ./browsing { choose, last_toast, open_before_midnight, saved_roster, texts }
+import test_tabs { BrowserTab, wait }
+import ./browsing { choose, last_toast, offer_backup, open_before_midnight, saved_roster, texts }
 import ./rules/helpers { center }
 import ./rules/roster { Roster }
 
@@ -31,9 +31,7 @@ fn save(tab: BrowserTab, kind: Save) {
       choose(tab, "New volunteer", "Add volunteer")
     }
     :restore => {
-      choose(tab, "Backups", "Restore a backup")
-      tab.add_file("backup.json", "application/json", json.encode(Saved { roster: Roster() }).bytes)
-      tab.drop_files(css(".drop-zone"), ["backup.json"])
+      offer_backup(tab, json.encode(Saved { roster: Roster() }))
       tab.click("Restore")
     }
     :erase => {

@@ -1,5 +1,5 @@
 import test_tabs { BrowserTab }
-import ../browsing { choose, open_center, open_with, question, saved_roster, texts }
+import ../browsing { choose, open_center, open_with, question, refusals, saved_roster, texts }
 import ../rules/helpers { absence, enrollment_id, light, march, noise, small_lab }
 
 with test_tabs
@@ -70,7 +70,7 @@ test "a new volunteer doesn't get the availability of one who had their code" {
 test "someone who isn't in a study can be away too, for 1 to 366 nights" {
   tab = open_center("/volunteers/V-7")
   add_absence(tab, "2027-03-01", "2028-03-01")
-  expect texts(tab, "dialog [role=alert]") == ["A range can cover up to 366 nights."]
+  expect refusals(tab) == ["A range can cover up to 366 nights."]
   tab.type("Last night", "2027-03-01")
   tab.click("Add")
   expect texts(tab, ".ranges li") == ["Mar 1 Away"]

@@ -1,24 +1,20 @@
 import json
-import test_tabs { BrowserTab, css, open_tab }
-import ../browsing { choose, open_center, open_with, saved_roster, texts }
+import test_tabs { open_tab }
+import ../browsing {
+  alerts, choose, enroll, offer_backup, open_center, open_with, refusals, saved_roster, texts,
+}
 import ../rules/helpers {
   absence, center, lab_range, march, with_first_night_repeated, with_pair_booked,
 }
 
 with test_tabs
 
-fn offer(tab: BrowserTab, text: Str) {
-  choose(tab, "Backups", "Restore a backup")
-  tab.add_file("backup.json", "application/json", text.bytes)
-  tab.drop_files(css(".drop-zone"), ["backup.json"])
-}
-
 test "a backup carries the whole register to another browser" {
   tab = open_center("/nights")
   choose(tab, "Backups", "Download a backup")
   other = open_tab("/", browser: "laptop")
-  offer(other, tab.downloads()[0].text())
-  expect texts(other, "dialog .alert") == [
+  offer_backup(other, tab.downloads()[0].text())
+  expect alerts(other) == [
     "The backup has 2 studies and 7 volunteers. It will replace the 0 studies and 0 volunteers in this browser.",
   ]
   other.click("Restore")
@@ -30,7 +26,7 @@ test "a backup with a night out of order restores to the same" {
   tab = open_with(with_first_night_repeated(), "/nights")
   choose(tab, "Backups", "Download a backup")
   other = open_tab("/", browser: "laptop")
-  offer(other, tab.downloads()[0].text())
+  offer_backup(other, tab.downloads()[0].text())
   other.click("Restore")
   expect saved_roster(other) == with_first_night_repeated()
   other.visit("/nights")
@@ -45,9 +41,8 @@ test "a backup with beds, availability and flagged bookings restores to the same
   tab = open_with(roster, "/")
   choose(tab, "Backups", "Download a backup")
   other = open_tab("/", browser: "laptop")
-  offer(other, tab.downloads()[0].text())
-  expect texts(other, "dialog .alert")[0]
-    .starts_with("The backup has 2 studies, 5 volunteers and the lab's beds.")
+  offer_backup(other, tab.downloads()[0].text())
+  expect alerts(other)[0].starts_with("The backup has 2 studies, 5 volunteers and the lab's beds.")
   other.click("Restore")
   expect saved_roster(other) == roster and texts(other, ".to-rebook a") == ["V-1", "V-2"]
 }
@@ -59,13 +54,11 @@ test "an older backup has no limits, so five newcomers can share a Saturday" {
   set_time_limit(120s)
   tab = open_with(with_pair_booked(3), "/")
   roomier = earlier_roster.utf8_lossy().replace(`"places_per_order":2`, `"places_per_order":3`)
-  offer(tab, "\{\"roster\":{roomier}\}")
+  offer_backup(tab, "\{\"roster\":{roomier}\}")
   tab.click("Restore")
   for code in ["A", "B", "C", "D", "E"] {
     tab.visit("/studies/1")
-    tab.click("Enroll a volunteer")
-    tab.type("Volunteer's code", code)
-    tab.click("Add and enroll")
+    enroll(tab, code, "Add and enroll")
     tab.visit("/volunteers/{code}")
     tab.click("Book Sat, Mar 6")
   }
@@ -76,7 +69,10 @@ test "an older backup has no limits, so five newcomers can share a Saturday" {
 test "a backup with two studies of one title is restored, and either can be edited under it" {
   set_time_limit(120s)
   tab = open_tab("/")
-  offer(tab, json.encode(Saved { roster: center() }).replace("Noise", each("Light", " light")))
+  offer_backup(
+    tab,
+    json.encode(Saved { roster: center() }).replace("Noise", each("Light", " light")),
+  )
   tab.click("Restore")
   for number in 1..=2 {
     tab.visit("/studies/{number}")
@@ -106,8 +102,8 @@ test "a file that isn't a backup, or that breaks a rule, isn't restored" {
 
   tab = open_center("/")
   for bad in bad_files {
-    offer(tab, bad)
-    expect tab.is_disabled("Restore") and tab.count(css("dialog [role=alert]")) == 1
+    offer_backup(tab, bad)
+    expect tab.is_disabled("Restore") and refusals(tab).size == 1
     tab.click("Cancel")
   }
 }
@@ -155,7 +151,7 @@ test "whatever is saved over an unreadable register, its text stays on offer" {
     }
     "example" => tab.click("Explore an example")
     else => {
-      offer(tab, json.encode(Saved { roster: center() }))
+      offer_backup(tab, json.encode(Saved { roster: center() }))
       tab.click("Restore")
     }
   }

@@ -1,5 +1,5 @@
 import test_tabs { BrowserTab, css, wait }
-import ../browsing { choose, last_toast, open_center, open_with, texts }
+import ../browsing { confirm_dropout, last_toast, open_center, open_with, texts }
 import ../rules/helpers {
   absence, center, code_of, enrollment_id, february, lab_range, light, march, noise, set_rest,
   small_lab, with_pair_booked,
@@ -117,8 +117,7 @@ test "newcomers are offered a night until it's full, and a dropout frees a bed" 
   expect texts(tab, ".reason") == ["Tue, Mar 2: The lab is full, with 2 of 2 beds taken."]
 
   tab.visit("/volunteers/V-3")
-  choose(tab, "More for Light", "Drop out")
-  tab.click(css("dialog button", text: "Drop out"))
+  confirm_dropout(tab, "Light")
   tab.visit("/volunteers/V-5")
   expect marks(tab, 2, 2) == ["1 free"]
   tab.click("Book Tue, Mar 2, which has 1 free bed")

@@ -1,5 +1,5 @@
 import test_tabs { BrowserTab, css }
-import ../browsing { choose, open_with, saved_roster, texts }
+import ../browsing { open_with, saved_roster, texts }
 import ../rules/helpers { booked_in_light, code_of, enrollment_id, light, march }
 import ../rules/roster { Roster }
 

@@ -1,6 +1,6 @@
 // What holds for every form.
-import test_tabs { BrowserTab, css, open_tab }
-import ../browsing { choose, open_with, saved_roster }
+import test_tabs { BrowserTab, open_tab }
+import ../browsing { choose, open_with, refusals, saved_roster, submit }
 import ../rules/helpers { center, enrollment_id, february, light, study_of }
 
 with test_tabs
@@ -66,8 +66,8 @@ test "a form that's refused stays open, with what was typed and why" {
   tab = open_with(roster, form.address)
   for target in form.clicks.split(',') { tab.click(target) }
   tab.type(form.field, form.typed)
-  tab.click(css("dialog footer button:last-child"))
-  expect tab.count(css("dialog [role=alert]")) == 1 and tab.value(form.field) == form.typed
+  submit(tab)
+  expect refusals(tab).size == 1 and tab.value(form.field) == form.typed
   expect saved_roster(tab) == roster
 }
 
@@ -84,5 +84,5 @@ test "weekdays aren't saved over another tab's edit of them" {
   their_roster = saved_roster(second)
   first.click("Save")
   expect their_roster != center() and saved_roster(first) == their_roster
-  expect first.texts(css("dialog [role=alert]"))[0].starts_with("Another tab has edited this.")
+  expect refusals(first)[0].starts_with("Another tab has edited this.")
 }

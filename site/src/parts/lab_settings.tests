@@ -1,5 +1,7 @@
 import test_tabs { BrowserTab, css, open_tab }
-import ../browsing { choose, lab_night, last_toast, open_with, question, saved_roster, texts }
+import ../browsing {
+  choose, lab_night, last_toast, open_with, question, refusals, saved_roster, texts,
+}
 import ../rules/helpers {
   enrollment_id, february, lab_range, light, march, small_lab, with_pair_booked,
 }
@@ -47,10 +49,10 @@ test "beds that aren't a whole number from 0 to 50 are refused, with the reason"
   tab.type("Monday", typed)
   tab.click("Save")
   rule = "Beds have to be a whole number from 0 to 50."
-  expect texts(tab, "dialog [role=alert]") == ["Monday: {rule}"]
+  expect refusals(tab) == ["Monday: {rule}"]
   tab.click("Cancel")
   add_range(tab, "2027-03-05", "2027-03-05", typed)
-  expect texts(tab, "dialog [role=alert]") == [rule]
+  expect refusals(tab) == [rule]
   expect tab.value("Beds") == typed and saved_roster(tab) == small_lab()
 }
 
@@ -61,7 +63,7 @@ test "a range is refused with the reason, unless it covers 1 to 366 nights" {
   )
   tab = open_with(small_lab(), "/lab")
   add_range(tab, first, last, "1")
-  expect texts(tab, "dialog [role=alert]") == [problem] and saved_roster(tab) == small_lab()
+  expect refusals(tab) == [problem] and saved_roster(tab) == small_lab()
   tab.click("Cancel")
   add_range(tab, "2027-03-01", "2028-02-29", "1", reason: " One nurse ")
   expect texts(tab, ".ranges li") == ["Mar 1 to Feb 29, 2028 1 bed · One nurse"]

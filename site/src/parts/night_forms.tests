@@ -1,7 +1,8 @@
 import test_tabs { BrowserTab, css, open_tab, wait }
 import time { Date }
 import ../browsing {
-  choose, last_toast, open_before_midnight, open_center, open_with, question, saved_roster, texts,
+  alerts, choose, last_toast, mark_spoiled, open_before_midnight, open_center, open_with, question,
+  record_night, refusals, saved_roster, start_recording, texts,
 }
 import ../rules/diary
 import ../rules/enrollment { Outcome }
@@ -12,13 +13,6 @@ import ../rules/helpers {
 import ../rules/roster { Roster }
 
 with test_tabs
-
-fn start_recording(code: Str, study: Str, date: Str) -> BrowserTab {
-  tab = open_center("/volunteers/{code}")
-  choose(tab, "More for {study}", "Record a night")
-  tab.type("Evening of", date)
-  tab
-}
 
 test "a completed night fixes the order and moves on, once however often it's pressed" {
   tab = open_center("/volunteers/V-6")
@@ -59,10 +53,11 @@ test "a form that's left half filled records nothing" {
 }
 
 test "a night that broke a rest gap is recorded with a warning, and later dates count from it" {
-  tab = start_recording("V-1", "Light", "2027-02-27")
-  expect texts(tab, "dialog .alert").is_empty()
+  tab = open_center("/volunteers/V-1")
+  start_recording(tab, "Light", "2027-02-27")
+  expect alerts(tab).is_empty()
   tab.type("Evening of", "2027-02-26")
-  expect texts(tab, "dialog .alert")[0].starts_with("This breaks a rest gap")
+  expect alerts(tab)[0].starts_with("This breaks a rest gap")
   tab.click("Record night")
   tab.click(css("[role=tab]", text: "Noise"))
   expect texts(tab, ".day.free .number")[0] == "4"
@@ -73,30 +68,29 @@ test "a night that can't have happened is refused" {
     ("2027-03-02", "That night hasn't come yet."),
     ("2027-02-22", "It has to be after their last night in this study."),
   )
-  tab = start_recording("V-1", "Light", date)
-  tab.click("Record night")
-  expect texts(tab, "dialog [role=alert]") == [problem]
+  tab = open_center("/volunteers/V-1")
+  record_night(tab, date)
+  expect refusals(tab) == [problem]
 }
 
 test "the form says when it would replace a booking" {
-  tab = start_recording("V-6", "Noise", "2027-03-01")
-  expect texts(tab, "dialog .alert") == ["This takes the place of the booking for Sun, Feb 28."]
+  tab = open_center("/volunteers/V-6")
+  start_recording(tab, "Noise", "2027-03-01")
+  expect alerts(tab) == ["This takes the place of the booking for Sun, Feb 28."]
 }
 
 test "the form says when finishing would cancel a booking" {
   var roster = center()
   roster.record(enrollment_id(noise, 1), february(1), :completed, "", march(1))
   tab = open_with(roster, "/volunteers/V-1")
-  choose(tab, "More for Noise", "Record a night")
-  tab.type("Evening of", "2027-02-10")
-  expect texts(tab, "dialog .alert")
-    == ["This finishes the study, and cancels the booking for Wed, Mar 10."]
+  start_recording(tab, "Noise", "2027-02-10")
+  expect alerts(tab) == ["This finishes the study, and cancels the booking for Wed, Mar 10."]
 }
 
 test "the form says which condition a later booking would be for" {
-  tab = start_recording("V-6", "Noise", "2027-02-20")
-  expect texts(tab, "dialog .alert")
-    == ["This changes the booking for Sun, Feb 28 to night 2: Quiet."]
+  tab = open_center("/volunteers/V-6")
+  start_recording(tab, "Noise", "2027-02-20")
+  expect alerts(tab) == ["This changes the booking for Sun, Feb 28 to night 2: Quiet."]
 }
 
 test "the form warns exactly when it would cancel or alter the booking for another night" {
@@ -109,11 +103,10 @@ test "the form warns exactly when it would cancel or alter the booking for anoth
   booking = diary.nights_in(roster, id).last() else panic("it was just booked")
 
   tab = open_with(roster, "/volunteers/V-6")
-  choose(tab, "More for Noise", "Record a night")
-  tab.type("Evening of", "{date}")
+  start_recording(tab, "Noise", "{date}")
   outcome = each("completed", "spoiled")
   tab.type("Outcome", outcome)
-  was_warned = texts(tab, "dialog .alert").any(it => it.contains("booking for"))
+  was_warned = alerts(tab).any(it => it.contains("booking for"))
   tab.click("Record night")
   if booked == march(1) and date < booked and outcome == "completed" {
     tab.click("It hasn't begun")
@@ -124,7 +117,7 @@ test "the form warns exactly when it would cancel or alter the booking for anoth
 
 fn gap_warnings(tab: BrowserTab) -> List<Text> {
   opening = "This breaks a rest gap, so record it only if it really happened. "
-  texts(tab, "dialog .alert").filter_map(it => it.strip_prefix(opening).map(why => Text(why)))
+  alerts(tab).filter_map(it => it.strip_prefix(opening).map(why => Text(why)))
 }
 
 test "the form warns of a night that's too close to the study's later booking" {
@@ -132,8 +125,7 @@ test "the form warns of a night that's too close to the study's later booking" {
   var roster = completed_on([])
   roster.book(enrollment_id(light, 1), march(booked), march(1))
   tab = open_with(roster, "/volunteers/V-1")
-  choose(tab, "More for Light", "Record a night")
-  tab.type("Evening of", "2027-03-01")
+  start_recording(tab, "Light", "2027-03-01")
   warning = "Needs 2 nights of rest from the night booked for Light on Wed, Mar 3."
   expect gap_warnings(tab) == if is_too_close { [warning] } else { [] }
   tab.click("Record night")
@@ -145,8 +137,7 @@ test "a night that's too close on both sides is warned of twice, unless it cance
   var roster = completed_on([10, 15, 27])
   roster.book(enrollment_id(light, 1), march(3), march(1))
   tab = open_with(roster, "/volunteers/V-1")
-  choose(tab, "More for Light", "Record a night")
-  tab.type("Evening of", "2027-03-01")
+  start_recording(tab, "Light", "2027-03-01")
   before = "Needs 2 nights of rest from the night slept for Light on Sat, Feb 27."
   expect gap_warnings(tab) == [before]
   tab.type("Outcome", "spoiled")
@@ -156,8 +147,7 @@ test "a night that's too close on both sides is warned of twice, unless it cance
 
 test "a night that turns out to be spoiled takes a volunteer back out of the finished" {
   tab = open_center("/volunteers/V-2")
-  choose(tab, "More for Light", "Mark Feb 13 as spoiled")
-  tab.click(css("dialog button", text: "Mark as spoiled"))
+  mark_spoiled(tab, "Feb 13")
   expect tab.is_visible("Night 4 of 4: Blue")
   tab.visit("/studies/1")
   expect texts(tab, ".stats dd") == ["4 of 8", "4 of 32", "0", "2"]
@@ -176,28 +166,17 @@ test "a night that wasn't booked is taken to be last night, and keeps its note" 
   expect texts(tab, "tbody tr") == ["Feb 28, 2027 Light 1 A Dark Completed Woke at five"]
 }
 
-fn spoil(tab: BrowserTab, day: Str) {
-  choose(tab, "More for Light", "Mark {day} as spoiled")
-  tab.click(css("dialog button", text: "Mark as spoiled"))
-}
-
-fn complete(tab: BrowserTab, date: Str) {
-  choose(tab, "More for Light", "Record a night")
-  tab.type("Evening of", date)
-  tab.click("Record night")
-}
-
 fn light_steps(tab: BrowserTab) -> List<Text> { texts(tab, "[aria-label=Light] .steps li") }
 
 test "only the night that was spoiled is repeated" {
   tab = open_with(completed_on([10, 15, 20]), "/volunteers/V-1")
-  spoil(tab, "Feb 10")
+  mark_spoiled(tab, "Feb 10")
   expect light_steps(tab)
     == ["A Dark 1 spoiled Repeat next", "B Dim Done Feb 15", "D Blue Done Feb 20", "C Warm"]
   expect tab.is_visible("Night 1 of 4: Dark")
-  complete(tab, "2027-02-24")
+  record_night(tab, "2027-02-24")
   expect tab.is_visible("Night 4 of 4: Warm")
-  complete(tab, "2027-02-28")
+  record_night(tab, "2027-02-28")
   expect last_toast(tab) == "V-1 has finished Light."
   expect texts(tab, "tbody tr") == [
     "Feb 28, 2027 Light 4 C Warm Completed 3 nights",
@@ -210,7 +189,7 @@ test "only the night that was spoiled is repeated" {
 
 test "someone who had finished keeps their place, and repeats the earliest condition first" {
   tab = open_with(completed_on([5, 10, 15, 20]), "/volunteers/V-1")
-  for day in ["Feb 15", "Feb 5"] { spoil(tab, day) }
+  for day in ["Feb 15", "Feb 5"] { mark_spoiled(tab, day) }
   tab.visit("/studies/1")
   expect texts(tab, ".stats dd") == ["1 of 8", "2 of 32", "0", "2"]
   expect tab.count(css(".order:first-child .pip.done")) == 2
@@ -218,9 +197,9 @@ test "someone who had finished keeps their place, and repeats the earliest condi
 
   tab.visit("/volunteers/V-1")
   expect tab.is_visible("Night 1 of 4: Dark")
-  complete(tab, "2027-02-24")
+  record_night(tab, "2027-02-24")
   expect tab.is_visible("Night 3 of 4: Blue")
-  complete(tab, "2027-02-28")
+  record_night(tab, "2027-02-28")
   expect light_steps(tab) == [
     "A Dark 1 spoiled Done Feb 24 Out of order",
     "B Dim Done Feb 10",
@@ -233,7 +212,7 @@ test "a dropout's earlier night can be marked as spoiled" {
   var roster = completed_on([10, 15])
   roster.drop_out(enrollment_id(light, 1), march(1))
   tab = open_with(roster, "/volunteers/V-1")
-  spoil(tab, "Feb 10")
+  mark_spoiled(tab, "Feb 10")
   expect light_steps(tab) == ["A Dark 1 spoiled", "B Dim Done Feb 15", "D Blue", "C Warm"]
   expect tab.is_visible("Dropped out")
 }
@@ -243,21 +222,21 @@ test "the form for spoiling says when a booking would get another condition" {
   roster.book(enrollment_id(light, 1), march(5), march(1))
   tab = open_with(roster, "/volunteers/V-1")
   choose(tab, "More for Light", "Mark Feb 15 as spoiled")
-  expect texts(tab, "dialog .alert") == ["This changes the booking for Fri, Mar 5 to night 2: Dim."]
+  expect alerts(tab) == ["This changes the booking for Fri, Mar 5 to night 2: Dim."]
   tab.click(css("dialog button", text: "Mark as spoiled"))
   expect light_steps(tab)[1] == "B Dim 1 spoiled Booked Mar 5"
 
   // Dim comes before Blue, so the booking stays as it is.
   choose(tab, "More for Light", "Mark Feb 20 as spoiled")
-  expect texts(tab, "dialog .alert").is_empty()
+  expect alerts(tab).is_empty()
 }
 
 test "an earlier night isn't marked as spoiled until a booking that has passed is settled" {
   var roster = completed_on([10, 15, 20])
   roster.book(enrollment_id(light, 1), february(28), february(25))
   tab = open_with(roster, "/volunteers/V-1")
-  spoil(tab, "Feb 15")
-  expect texts(tab, "dialog .alert") == ["First say what came of the night booked for Sun, Feb 28."]
+  mark_spoiled(tab, "Feb 15")
+  expect alerts(tab) == ["First say what came of the night booked for Sun, Feb 28."]
   expect saved_roster(tab) == roster
 }
 
@@ -270,7 +249,7 @@ fn start_correcting(roster: Roster, date: Str) -> BrowserTab {
 
 test "a night's date is corrected, and the allowed dates follow" {
   tab = start_correcting(completed_on([10, 18]), "2027-02-28")
-  expect texts(tab, "dialog .alert").is_empty()
+  expect alerts(tab).is_empty()
   tab.click("Correct date")
   expect last_toast(tab) == "V-1's night of Feb 18 is now dated Feb 28."
   expect texts(tab, "tbody tr") == [
@@ -298,16 +277,16 @@ test "a correction that can't be right is refused, with the reason" {
   roster.book(enrollment_id(light, 1), march(1), march(1))
   roster.record(enrollment_id(noise, 1), february(24), :completed, "", march(1))
   tab = start_correcting(roster, date)
-  expect texts(tab, "dialog .alert").is_empty()
+  expect alerts(tab).is_empty()
   tab.click("Correct date")
-  expect texts(tab, "dialog .alert") == [problem] and saved_roster(tab) == roster
+  expect alerts(tab) == [problem] and saved_roster(tab) == roster
 }
 
 test "a correction is warned of exactly when it breaks a gap, and is then taken" {
   var roster = completed_on([10, 18])
   roster.book(enrollment_id(light, 1), march(2), march(1))
   tab = start_correcting(roster, "2027-02-11")
-  expect texts(tab, "dialog .alert") == [
+  expect alerts(tab) == [
     "This breaks a rest gap, so record it only if it really happened. Needs 2 nights of rest from the night slept for Light on Wed, Feb 10.",
   ]
 
@@ -365,7 +344,7 @@ test "a night is recorded on or corrected to a date that's closed, full or misse
   )
   tab.type("Evening of", "{date}")
   warning = "{why} Record it only if it really happened."
-  expect texts(tab, "dialog .alert") == if why.is_empty() { [] } else { [warning] }
+  expect alerts(tab) == if why.is_empty() { [] } else { [warning] }
   tab.click(if is_correction { "Correct date" } else { "Record night" })
   expect saved_roster(tab).enrollments[id].nights.map(night => night.date) == [date]
 }
@@ -375,15 +354,13 @@ test "settling a booking on a closed night warns of nothing, and recording anoth
   roster.add_bed_range(lab_range(-2, 2, 0, "Repairs"))
   tab = open_with(roster, "/volunteers/V-1")
   tab.click("Spoiled: V-1 on Mar 1")
-  expect texts(tab, "dialog .alert").is_empty()
+  expect alerts(tab).is_empty()
   tab.click("Record night")
   expect last_toast(tab) == "V-1's night of Mar 1 is recorded as spoiled."
 
   tab.visit("/volunteers/V-3")
-  choose(tab, "More for Light", "Record a night")
-  tab.type("Evening of", "2027-03-01")
-  expect texts(tab, "dialog .alert")
-    == ["The lab is closed (Repairs). Record it only if it really happened."]
+  start_recording(tab, "Light", "2027-03-01")
+  expect alerts(tab) == ["The lab is closed (Repairs). Record it only if it really happened."]
   tab.click("Record night")
   expect last_toast(tab) == "V-3's night of Mar 1 is recorded as completed."
 }
@@ -461,7 +438,7 @@ test "Completed warns exactly when the form would of a rest gap, and in the same
   if neighbor == "dropout" { roster.drop_out(other, march(1)) }
   tab = open_with(roster, "/volunteers/V-1")
   choose(tab, "More for Light", "Record a night")
-  warnings = texts(tab, "dialog .alert")
+  warnings = alerts(tab)
   expect warnings.size == Int(is_too_close)
 
   tab.visit(each("/", "/volunteers/V-1"))
@@ -472,13 +449,11 @@ test "Completed warns exactly when the form would of a rest gap, and in the same
 test "a night that's entered just after midnight is warned of too" {
   tab = open_before_midnight(completed_on([28]), "/volunteers/V-1")
   wait(10s)
-  choose(tab, "More for Light", "Record a night")
-  tab.type("Evening of", "2027-03-02")
-  tab.click("Record night")
+  record_night(tab, "2027-03-02")
   expect light_nights(tab).size == 1
   expect gap_question(tab).ends_with("from the night slept for Light on Sun, Feb 28.")
   tab.click("Go back")
-  expect tab.value("Evening of") == "2027-03-02" and texts(tab, "dialog [role=alert]") == []
+  expect tab.value("Evening of") == "2027-03-02" and refusals(tab) == []
 
   // The screen's date has caught up, so now the form gives the warning itself.
   expect gap_warnings(tab).size == 1
@@ -491,9 +466,7 @@ test "a gap that another tab brings about while a question is open is warned of 
   var roster = completed_on([10])
   roster.book(enrollment_id(light, 1), march(1), march(1))
   tab = open_with(roster, "/volunteers/V-1")
-  choose(tab, "More for Light", "Record a night")
-  tab.type("Evening of", "2027-02-20")
-  tab.click("Record night")
+  record_night(tab, "2027-02-20")
 
   other = open_tab("/studies/1")
   other.click("Edit study")

@@ -1,7 +1,7 @@
 import test_tabs { BrowserTab, css, open_tab, wait }
 import ../browsing {
-  choose, crowded_center, lab_night, last_toast, open_before_midnight, open_with, question,
-  saved_roster, texts,
+  alerts, choose, crowded_center, lab_night, last_toast, open_before_midnight, open_with, question,
+  refusals, saved_roster, submit, texts,
 }
 import ../rules/helpers {
   absence, enrollment_id, february, full_light, full_light_booked, light, march,
@@ -21,11 +21,7 @@ fn open_form(roster: Roster, leaver: Str, reserve: Str) -> BrowserTab {
   tab
 }
 
-fn confirm(tab: BrowserTab) { tab.click(css("dialog footer button:last-child")) }
-
 fn handover(tab: BrowserTab) -> List<Text> { texts(tab, ".handover dd") }
-
-fn refusal(tab: BrowserTab) -> Text { texts(tab, "dialog [role=alert]").join("") }
 
 fn booked_tonight() -> Roster {
   var roster = full_light()
@@ -35,9 +31,9 @@ fn booked_tonight() -> Roster {
 
 test "the reserve gets the order and the date that the form says, in a full study" {
   tab = open_form(full_light_booked(), "V-2", "V-9")
-  expect handover(tab) == ["Order 2 B C A D", "Wed, Mar 3"] and texts(tab, "dialog .alert") == []
+  expect handover(tab) == ["Order 2 B C A D", "Wed, Mar 3"] and alerts(tab) == []
   expect not tab.screen().contains("adds a new volunteer")
-  confirm(tab)
+  submit(tab)
   expect last_toast(tab)
     == "V-9 replaced V-2 in Light. They have order 2, and are booked for Wed, Mar 3."
   expect tab.count(css("dialog")) == 0 and tab.is_visible("Dropped out")
@@ -78,7 +74,7 @@ test "no draw decides the reserve's order" {
   tab = open_with(full_light(members: 5), "/volunteers/V-5")
   for _ in 0..6 {
     fill_in(tab, "V-9")
-    confirm(tab)
+    submit(tab)
     expect saved_roster(tab).enrollments[enrollment_id(light, 9)].order == 0
     tab.click("Undo")
   }
@@ -90,25 +86,25 @@ test "a member, the leaver or a blank code is refused, and Cancel changes nothin
   member = "That volunteer is already in this study."
   for (code, why) in [("V-6", member), ("V-2", member), ("", wording.code_rule)] {
     tab.type("Reserve's code", code)
-    confirm(tab)
-    expect refusal(tab) == why
+    submit(tab)
+    expect refusals(tab) == [why]
   }
 
   tab.type("Reserve's code", "V-9")
-  expect refusal(tab) == ""
+  expect refusals(tab) == []
   tab.click("Cancel")
   expect tab.count(css("dialog")) == 0 and saved_roster(tab) == full_light_booked()
 }
 
 test "tonight's bed is handed over only if the night hasn't begun" {
   tab = open_form(booked_tonight(), "V-1", "V-10")
-  confirm(tab)
+  submit(tab)
   expect question(tab) == "Has tonight begun for V-1 in Light?"
   tab.click("It has begun")
-  expect refusal(tab) == "Nothing was changed. Record tonight for V-1 in Light first."
+  expect refusals(tab) == ["Nothing was changed. Record tonight for V-1 in Light first."]
   expect saved_roster(tab) == booked_tonight()
 
-  confirm(tab)
+  submit(tab)
   tab.click("It hasn't begun")
   tab.visit("/")
   expect texts(tab, ".bed b") == ["V-10"] and tab.is_visible("1 of 2 beds taken")
@@ -118,13 +114,13 @@ test "a booking that has passed is settled first" {
   var roster = full_light()
   roster.book(enrollment_id(light, 3), february(26), february(20))
   tab = open_form(roster, "V-3", "V-10")
-  confirm(tab)
-  expect refusal(tab) == "First say what came of the night booked for Fri, Feb 26."
+  submit(tab)
+  expect refusals(tab) == ["First say what came of the night booked for Fri, Feb 26."]
   expect handover(tab) == [] and saved_roster(tab) == roster
 
   choose(tab, "Cancel", "Didn't come: V-3 on Feb 26")
   fill_in(tab, "V-10")
-  confirm(tab)
+  submit(tab)
   expect last_toast(tab)
     == "V-10 replaced V-3 in Light. They have order 3, and are waiting for a date."
 }
@@ -163,22 +159,22 @@ test "a replacement that would break an older rule says why, before it's confirm
   if is_even { _ = roster.enroll(enrollment_id(light, 4), 0) }
   tab = open_form(roster, "V-3", reserve)
   expect texts(tab, "dialog .alert.warning") == [why]
-  confirm(tab)
-  expect refusal(tab) == why and saved_roster(tab) == roster
+  submit(tab)
+  expect refusals(tab) == [why] and saved_roster(tab) == roster
 }
 
 test "the form follows another tab's change" {
   tab = open_form(full_light_booked(), "V-2", "V-9")
   open_tab("/volunteers/V-2").click("Book Thu, Mar 4, which has 2 free beds")
   expect handover(tab)[1] == "Thu, Mar 4"
-  confirm(tab)
+  submit(tab)
   expect saved_roster(tab).enrollments[enrollment_id(light, 9)].booking == march(4)
 }
 
 test "nothing is replaced if another tab changes the plan after it's confirmed" {
   set_time_limit(120s)
   tab = open_form(booked_tonight(), "V-1", "V-10")
-  confirm(tab)
+  submit(tab)
   other = open_tab("/volunteers/V-1")
   if each(false, true) {
     choose(other, "Book Tue, Mar 2, which has 2 free beds", "It hasn't begun")
@@ -189,17 +185,17 @@ test "nothing is replaced if another tab changes the plan after it's confirmed" 
 
   theirs = saved_roster(other)
   tab.click("It hasn't begun")
-  expect refusal(tab).starts_with("The register has changed") and saved_roster(tab) == theirs
+  expect refusals(tab)[0].starts_with("The register has changed") and saved_roster(tab) == theirs
 }
 
 test "tonight's booking isn't handed over once the date has turned" {
   tab = open_before_midnight(booked_tonight(), "/volunteers/V-1")
   fill_in(tab, "V-10")
   is_asked = each(false, true)
-  if is_asked { confirm(tab) }
+  if is_asked { submit(tab) }
   wait(10s)
-  if is_asked { tab.click("It hasn't begun") } else { confirm(tab) }
-  expect refusal(tab) == "First say what came of the night booked for Mon, Mar 1."
+  if is_asked { tab.click("It hasn't begun") } else { submit(tab) }
+  expect refusals(tab) == ["First say what came of the night booked for Mon, Mar 1."]
   expect saved_roster(tab) == booked_tonight()
 }
 

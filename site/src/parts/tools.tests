@@ -1,6 +1,6 @@
 import test_tabs { BrowserTab, css, open_tab, wait }
 import unicode
-import ../browsing { last_toast, open_center, open_with, texts }
+import ../browsing { enroll, last_toast, open_center, open_with, refusals, start_enrolling, texts }
 import ../rules/helpers { code_of, roster_with, study_of }
 import ../rules/volunteer { Code }
 
@@ -25,19 +25,14 @@ test "changes are undone and redone in turn, and each says what it was" {
 
 test "a change that's refused leaves nothing to undo, and no volunteer half added" {
   tab = open_center("/studies/1")
-  tab.click("Enroll a volunteer")
-  tab.type("Volunteer's code", "NEW")
+  start_enrolling(tab, "NEW")
 
   // Another tab takes the last places meanwhile.
   other = open_tab("/studies/1")
-  for code in ["A", "B", "C", "D"] {
-    other.click("Enroll a volunteer")
-    other.type("Volunteer's code", code)
-    other.click("Add and enroll")
-  }
+  for code in ["A", "B", "C", "D"] { enroll(other, code, "Add and enroll") }
 
   tab.click("Add and enroll")
-  expect texts(tab, "dialog [role=alert]")[0].starts_with("Every place in this study is taken.")
+  expect refusals(tab)[0].starts_with("Every place in this study is taken.")
   tab.click("Cancel")
   expect tab.is_disabled("Undo")
   tab.visit("/volunteers/NEW")

@@ -1,5 +1,5 @@
 import test_tabs { BrowserTab, css, open_tab, role }
-import ../browsing { open_center, saved_roster, texts }
+import ../browsing { open_center, refusals, saved_roster, texts }
 
 with test_tabs
 
@@ -37,7 +37,7 @@ test "a study that's only half described isn't made" {
   )
   tab = start_study(title, conditions.split(',').list())
   tab.click("Create study")
-  expect tab.texts(css("dialog [role=alert]")) == [problem]
+  expect refusals(tab) == [problem]
   tab.click("Cancel")
   expect tab.count(css(".study-card")) == 0
 }
@@ -67,7 +67,7 @@ test "a new study can't take a title, even one that another tab has only just us
   first = start_study(" light ", ["Dim", "Bright"])
   start_study("Light", ["Dim", "Bright"]).click("Create study")
   first.click("Create study")
-  expect texts(first, "dialog [role=alert]") == ["Another study has that title."]
+  expect refusals(first) == ["Another study has that title."]
   expect texts(first, ".study-card h2") == ["Light"]
 }
 

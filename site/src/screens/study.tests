@@ -1,14 +1,11 @@
-import test_tabs { BrowserTab, css }
-import ../browsing { choose, last_toast, open_center, open_with, saved_roster, texts }
+import test_tabs { css }
+import ../browsing {
+  choose, enroll, last_toast, open_center, open_with, refusals, saved_roster, start_enrolling,
+  texts,
+}
 import ../rules/helpers { center, enrollment_id, march, roster_with, study_of }
 
 with test_tabs
-
-fn enroll(tab: BrowserTab, code: Str, button: Str) {
-  tab.click("Enroll a volunteer")
-  tab.type("Volunteer's code", code)
-  tab.click(button)
-}
 
 test "a study shows its figures, and who's in each order" {
   tab = open_center("/studies/1")
@@ -35,8 +32,7 @@ test "an unknown code says that it adds a volunteer, and a full study takes no m
 
 test "the form offers a fresh code, and those who aren't in the study" {
   tab = open_center("/studies/1")
-  tab.click("Enroll a volunteer")
-  tab.type("Volunteer's code", "v")
+  start_enrolling(tab, "v")
   expect texts(tab, "[role=option]") == ["V-8 New volunteer", "V-3", "V-6", "V-7"]
 }
 
@@ -45,7 +41,7 @@ test "a name, or someone who's already in, is refused" {
     each(("Ada Lovelace", wording.code_rule), ("V-1", "They're already in this study."))
   tab = open_center("/studies/1")
   enroll(tab, code, "Enroll")
-  expect texts(tab, "dialog [role=alert]") == [problem] and texts(tab, ".stats dd")[0] == "4 of 8"
+  expect refusals(tab) == [problem] and texts(tab, ".stats dd")[0] == "4 of 8"
 }
 
 test "places can be added, but not taken from those who have them" {
@@ -54,7 +50,7 @@ test "places can be added, but not taken from those who have them" {
   expect tab.is_visible("These can't change now that someone has joined.")
   tab.type("Places per order", "1")
   tab.click("Save")
-  expect texts(tab, "dialog [role=alert]") == ["One order already has 2 volunteers."]
+  expect refusals(tab) == ["One order already has 2 volunteers."]
   tab.type("Places per order", "9")
   tab.click("Save")
   expect texts(tab, ".order:first-child .seat") == ["V-1", "V-5", "Open", "6 more"]
@@ -104,8 +100,7 @@ test "the chart counts each night's conditions, and the suggested move levels it
 
 test "half a code is completed by a click in the list, and Enter doesn't add a volunteer" {
   tab = open_center("/studies/1")
-  tab.click("Enroll a volunteer")
-  tab.type("Volunteer's code", "7")
+  start_enrolling(tab, "7")
   tab.press("enter")
   expect tab.value("Volunteer's code") == "7" and saved_roster(tab) == center()
   tab.click(css("[role=option]", text: "V-7"))
@@ -118,11 +113,10 @@ test "Enter after a member's code doesn't enroll someone whose code has it insid
   var roster = roster_with(volunteers: 12)
   _ = roster.enroll(enrollment_id(roster.add_study(study_of()), 1), 0)
   tab = open_with(roster, "/studies/1")
-  tab.click("Enroll a volunteer")
-  tab.type("Volunteer's code", "V-1")
+  start_enrolling(tab, "V-1")
   for _ in 0..2 { tab.press("enter") }
   expect texts(tab, ".seat-code") == ["V-1"]
-  expect texts(tab, "dialog [role=alert]") == ["They're already in this study."]
+  expect refusals(tab) == ["They're already in this study."]
 }
 
 test "a volunteer's whole code always stands for that volunteer" {
@@ -133,11 +127,10 @@ test "a volunteer's whole code always stands for that volunteer" {
   roster.drop_out(enrollment_id(study, 1), march(1))
   number = each(1..=3)
   tab = open_with(roster, "/studies/1")
-  tab.click("Enroll a volunteer")
-  tab.type("Volunteer's code", if each(false, true) { " v-{number} " } else { "V-{number}" })
+  start_enrolling(tab, if each(false, true) { " v-{number} " } else { "V-{number}" })
   tab.press("enter")
   if number == 2 {
-    expect texts(tab, "dialog [role=alert]") == ["They're already in this study."]
+    expect refusals(tab) == ["They're already in this study."]
   } else {
     expect last_toast(tab) == "V-{number} has order 1 in A study."
   }
@@ -175,5 +168,5 @@ test "a study can be renamed to its own title in another case, but not to anothe
   tab.type("Title", "LIGHT")
   tab.click("Save")
   expect texts(tab, "h1") == [title]
-  expect texts(tab, "dialog [role=alert]") == List.filled(problems, "Another study has that title.")
+  expect refusals(tab) == List.filled(problems, "Another study has that title.")
 }

@@ -1,5 +1,5 @@
 import test_tabs { css }
-import ../browsing { last_toast, open_center, open_with, texts }
+import ../browsing { open_center, open_with, texts }
 import ../rules/helpers {
   absence, center, enrollment_id, lab_range, light, march, noise, roster_with, set_rest,
   with_pair_booked,

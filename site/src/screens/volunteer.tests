@@ -1,5 +1,7 @@
 import test_tabs { BrowserTab, css, in_row }
-import ../browsing { choose, last_toast, open_center, open_with, saved_roster, texts }
+import ../browsing {
+  choose, confirm_dropout, enroll, last_toast, open_center, open_with, saved_roster, texts,
+}
 import ../rules/helpers {
   booked_in_light, enrollment_id, february, light, march, noise, two_studies,
   with_first_night_repeated,
@@ -36,8 +38,7 @@ test "another order is offered only until the first night" {
 
 test "dropping out reopens the place, and rejoining returns to the same order" {
   tab = open_center("/volunteers/V-1")
-  choose(tab, "More for Light", "Drop out")
-  tab.click(css("dialog button", text: "Drop out"))
+  confirm_dropout(tab, "Light")
   expect last_toast(tab) == "V-1 dropped out of Light, and their place is open again."
   tab.visit("/studies/1")
   expect texts(tab, ".order:first-child .seat") == ["V-5", "Open"]
@@ -50,8 +51,7 @@ test "dropping out reopens the place, and rejoining returns to the same order" {
 
 test "nobody drops out with a night unaccounted for" {
   tab = open_center("/volunteers/V-6")
-  choose(tab, "More for Noise", "Drop out")
-  tab.click(css("dialog button", text: "Drop out"))
+  confirm_dropout(tab, "Noise")
   expect last_toast(tab) == "First say what came of the night booked for Sun, Feb 28."
 }
 
@@ -101,9 +101,7 @@ fn study_shown(tab: BrowserTab) -> Text { texts(tab, "[role=tab][aria-selected=t
 test "a date that's picked after joining a second study is booked in that one" {
   tab = open_with(booked_in_light(march(10)), "/studies/2")
   if each(true, false) {
-    tab.click("Enroll a volunteer")
-    tab.type("Volunteer's code", "V-1")
-    tab.click("Enroll")
+    enroll(tab, "V-1", "Enroll")
     tab.click("V-1, 0 of 2 nights completed")
   } else {
     tab.visit("/volunteers/V-1")

@@ -1,5 +1,5 @@
 import test_tabs { open_tab }
-import ../browsing { open_center, texts }
+import ../browsing { open_center, refusals, texts }
 
 with test_tabs
 
@@ -34,7 +34,7 @@ test "a new volunteer is offered the next code, and can't take one that's in use
   expect tab.value("Code") == "V-002"
   tab.type("Code", "v-001")
   tab.click("Add volunteer")
-  expect texts(tab, "dialog [role=alert]") == ["Another volunteer has that code."]
+  expect refusals(tab) == ["Another volunteer has that code."]
   tab.click("Cancel")
   expect texts(tab, "tbody tr") == ["V-001 Free 0 Weekends"]
 }
