@@ -57,6 +57,32 @@ pub fn choose(tab: BrowserTab, menu: Str, item: Str) {
   tab.click(item)
 }
 
+pub fn click_each(tab: BrowserTab, targets: [Text]) {
+  for target in targets { tab.click(target) }
+}
+
+// The page's twelve forms, and a way to open each for Light or for V-1.
+pub table FormKind | address: Str      | clicks: List<Text> {
+  study            | "/studies/1"      | ["Edit study"]
+  enroll           | "/studies/1"      | ["Enroll a volunteer"]
+  volunteer        | "/volunteers"     | ["New volunteer"]
+  replace          | "/volunteers/V-1" | ["More for Light", "Replace"]
+  night            | "/volunteers/V-1" | ["More for Light", "Record a night"]
+  spoil            | "/volunteers/V-1" | ["More for Light", "Mark Feb 20 as spoiled"]
+  date             | "/volunteers/V-1" | ["More for Light", "Correct a night's date"]
+  days_off         | "/volunteers/V-1" | ["Edit weekdays"]
+  time_away        | "/volunteers/V-1" | ["Add time away"]
+  weekly_beds      | "/lab"            | ["Edit beds"]
+  bed_range        | "/lab"            | ["Add dates"]
+  restore          | "/"               | ["Backups", "Restore a backup"]
+}
+
+pub fn open_form(roster: Roster, form: FormKind) -> BrowserTab {
+  tab = open_with(roster, form.address)
+  click_each(tab, form.clicks)
+  tab
+}
+
 // Presses the open form's main button, whatever it says.
 pub fn submit(tab: BrowserTab) { tab.click(css("dialog footer button:last-child")) }
 

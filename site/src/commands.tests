@@ -3,8 +3,8 @@
 import test_tabs { BrowserTab, css, open_tab, wait }
 import time { Date }
 import ./browsing {
-  choose, confirm_dropout, last_toast, mark_spoiled, open_before_midnight, open_center, open_with,
-  record_night, refusals, saved_roster, start_recording, texts,
+  choose, click_each, confirm_dropout, last_toast, mark_spoiled, open_before_midnight, open_center,
+  open_with, record_night, refusals, saved_roster, start_recording, texts,
 }
 import ./rules/helpers {
   center, completed_on, enrollment_id, february, light, march, noise, set_rest,
@@ -113,14 +113,14 @@ test "a booking has passed as soon as the date turns" {
 }
 
 // The changes that could be made on March 1, and not on March 2. `accept` answers their dialog.
-table Late         | address: Str      | clicks: Str                                | accept: Str {
-  book             | "/volunteers/V-5" | "Book Mon, Mar 1"                          | ""
-  rebook           | "/volunteers/V-4" | "Book Fri, Mar 5"                          | ""
-  move             | "/studies/1"      | "Move V-5 to order 3"                      | ""
-  drop_out         | "/volunteers/V-1" | "More for Light/Drop out"                  | "Drop out"
-  spoil            | "/volunteers/V-1" | "More for Light/Mark Feb 20 as spoiled"    | "Mark as spoiled"
-  remove_volunteer | "/volunteers/V-4" | "More for this volunteer/Remove volunteer" | "Remove"
-  remove_study     | "/studies/2"      | "More for this study/Remove study"         | "Remove"
+table Late         | address: Str      | clicks: List<Text>                              | accept: Str {
+  book             | "/volunteers/V-5" | ["Book Mon, Mar 1"]                             | ""
+  rebook           | "/volunteers/V-4" | ["Book Fri, Mar 5"]                             | ""
+  move             | "/studies/1"      | ["Move V-5 to order 3"]                         | ""
+  drop_out         | "/volunteers/V-1" | ["More for Light", "Drop out"]                  | "Drop out"
+  spoil            | "/volunteers/V-1" | ["More for Light", "Mark Feb 20 as spoiled"]    | "Mark as spoiled"
+  remove_volunteer | "/volunteers/V-4" | ["More for this volunteer", "Remove volunteer"] | "Remove"
+  remove_study     | "/studies/2"      | ["More for this study", "Remove study"]         | "Remove"
 }
 
 test "every change goes by the clock's date, whichever one the screen was drawn for" {
@@ -136,7 +136,7 @@ test "every change goes by the clock's date, whichever one the screen was drawn 
     open_with(roster, change.address)
   }
 
-  for target in change.clicks.split('/') { tab.click(target) }
+  click_each(tab, change.clicks)
   if change.accept != "" { tab.click(css("dialog button", text: change.accept)) }
   if not is_late and change is not :book | :move { tab.click("It hasn't begun") }
   expect (saved_roster(tab) == roster) == is_late
@@ -203,14 +203,14 @@ test "tonight's booking is moved only if it hasn't begun" {
 
 // The changes that would discard V-1's booking in Light, or give it another condition. `accept`
 // answers their dialog. With `done`, V-1 has completed that many nights.
-table Upset        | done: Int | address: Str      | clicks: Str                                | accept: Str {
-  drop_out         | 1         | "/volunteers/V-1" | "More for Light/Drop out"                  | "Drop out"
-  rebook           | 1         | "/volunteers/V-1" | "Book Fri, Mar 5"                          | ""
-  remove_volunteer | 0         | "/volunteers/V-1" | "More for this volunteer/Remove volunteer" | "Remove"
-  remove_study     | 0         | "/studies/1"      | "More for this study/Remove study"         | "Remove"
-  spoil            | 2         | "/volunteers/V-1" | "More for Light/Mark Feb 10 as spoiled"    | "Mark as spoiled"
-  record           | 1         | "/volunteers/V-1" | "More for Light/Record a night"            | "Record night"
-  finish           | 3         | "/volunteers/V-1" | "More for Light/Record a night"            | "Record night"
+table Upset        | done: Int | address: Str      | clicks: List<Text>                              | accept: Str {
+  drop_out         | 1         | "/volunteers/V-1" | ["More for Light", "Drop out"]                  | "Drop out"
+  rebook           | 1         | "/volunteers/V-1" | ["Book Fri, Mar 5"]                             | ""
+  remove_volunteer | 0         | "/volunteers/V-1" | ["More for this volunteer", "Remove volunteer"] | "Remove"
+  remove_study     | 0         | "/studies/1"      | ["More for this study", "Remove study"]         | "Remove"
+  spoil            | 2         | "/volunteers/V-1" | ["More for Light", "Mark Feb 10 as spoiled"]    | "Mark as spoiled"
+  record           | 1         | "/volunteers/V-1" | ["More for Light", "Record a night"]            | "Record night"
+  finish           | 3         | "/volunteers/V-1" | ["More for Light", "Record a night"]            | "Record night"
 }
 
 type Booked = for_tomorrow | not_begun | begun
@@ -221,7 +221,7 @@ test "a change upsets tonight's booking only after the answer that it hasn't beg
   var roster = completed_on([10, 15, 20][..change.done])
   roster.book(enrollment_id(light, 1), march(if booked == :for_tomorrow { 2 } else { 1 }), march(1))
   tab = open_with(roster, change.address)
-  for target in change.clicks.split('/') { tab.click(target) }
+  click_each(tab, change.clicks)
   if change is :record | :finish { tab.type("Evening of", "2027-02-24") }
   if change.accept != "" { tab.click(css("dialog button", text: change.accept)) }
 

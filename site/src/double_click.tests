@@ -1,5 +1,5 @@
 import test_tabs { BrowserTab, css, wait }
-import ./browsing { open_with, question, saved_roster, start_enrolling, texts }
+import ./browsing { click_each, open_with, question, saved_roster, start_enrolling, texts }
 import ./rules/helpers {
   absence, code_of, enrollment_id, february, lab_range, light, march, noise, two_studies,
 }
@@ -45,18 +45,18 @@ test "a double click on a suggested move moves one volunteer, and a later click 
   }
 }
 
-const first_cross = ".ranges li:first-child button"
+const first_cross = css(".ranges li:first-child button")
 
 test "a double click on one of two like times away removes one, and a later click the other" {
   var roster = two_studies(["V-1"])
   _ = roster.enroll(enrollment_id(light, 1), 0)
   for _ in 0..2 { roster.add_absence("V-1", absence(1, 5)) }
   tab = open_with(roster, "/volunteers/V-1")
-  tab.double_click(css(first_cross))
+  tab.double_click(first_cross)
   expect texts(tab, ".ranges li") == ["Mar 1 to Mar 5 Away"]
   expect texts(tab, ".next-night button") == ["Book Sat, Mar 6"]
   wait(1s)
-  tab.click(css(first_cross))
+  tab.click(first_cross)
   expect texts(tab, ".next-night button") == ["Book Mon, Mar 1"]
 }
 
@@ -66,9 +66,9 @@ test "a double tap on one of two like closures removes one" {
   for _ in 0..2 { roster.add_bed_range(lab_range(1, 5, 0)) }
   tab = open_with(roster, "/lab")
   tab.resize(390, 800)
-  tab.tap(css(first_cross))
+  tab.tap(first_cross)
   wait(each(0ms, 80ms, 300ms))
-  tab.tap(css(first_cross))
+  tab.tap(first_cross)
   expect texts(tab, ".ranges li") == ["Mar 1 to Mar 5 Closed"]
 }
 
@@ -89,39 +89,37 @@ fn in_pairs() -> Roster {
   roster
 }
 
-// The last of `clicks` is the one that's doubled. `acts` says whether one click changes the
+// `clicks` lead to the button that's doubled. `acts` says whether one click on that changes the
 // register.
-table Press    | address: Str      | clicks: Str                               | acts: Bool {
-  complete     | "/"               | "Completed: V-5 on Feb 28"                | true
-  cancel       | "/"               | "Didn't come: V-5 on Feb 28"              | true
-  book         | "/"               | "Book Mon, Mar 1, the earliest for V-7 in Noise" | true
-  record       | "/"               | "Spoiled: V-5 on Feb 28/Record night"     | true
-  own_complete | "/volunteers/V-5" | "Completed: V-5 on Feb 28"                | true
-  own_cancel   | "/volunteers/V-3" | "Cancel booking"                          | true
-  own_book     | "/volunteers/V-7" | "Book Mon, Mar 1, the earliest for V-7 in Noise" | true
-  pick_date    | "/volunteers/V-3" | "Book Wed, Mar 17"                        | true
-  own_move     | "/volunteers/V-3" | "More for Light/Move to order 2"          | true
-  join         | "/volunteers/V-7" | "Join a study/Light 4 open places"        | true
-  drop_out     | "/volunteers/V-3" | "More for Light/Drop out"                 | false
-  answer       | "/volunteers/V-1" | "Book Wed, Mar 17/It hasn't begun"        | true
-  first_answer | "/studies/1"      | "More for this study/Remove study/Remove/It hasn't begun" | false
-  remove       | "/studies/1"      | "More for this study/Remove study/Remove" | false
-  move         | "/studies/1"      | "Move V-4 to order 2"                     | true
-  time_away    | "/volunteers/V-7" | ""                                        | true
-  closure      | "/lab"            | ""                                        | true
-  weekdays     | "/volunteers/V-7" | "Edit weekdays/Monday/Save"               | true
-  add          | "/volunteers"     | "New volunteer/Add volunteer"             | true
+table Press    | address: Str      | clicks: List<Text>                      | doubled: Text               | acts: Bool = true {
+  complete     | "/"               | []                                      | "Completed: V-5 on Feb 28"
+  cancel       | "/"               | []                                      | "Didn't come: V-5 on Feb 28"
+  book         | "/"               | []                                      | "Book Mon, Mar 1, the earliest for V-7 in Noise"
+  record       | "/"               | ["Spoiled: V-5 on Feb 28"]              | "Record night"
+  own_complete | "/volunteers/V-5" | []                                      | "Completed: V-5 on Feb 28"
+  own_cancel   | "/volunteers/V-3" | []                                      | "Cancel booking"
+  own_book     | "/volunteers/V-7" | []                                      | "Book Mon, Mar 1, the earliest for V-7 in Noise"
+  pick_date    | "/volunteers/V-3" | []                                      | "Book Wed, Mar 17"
+  own_move     | "/volunteers/V-3" | ["More for Light"]                      | "Move to order 2"
+  join         | "/volunteers/V-7" | ["Join a study"]                        | "Light 4 open places"
+  drop_out     | "/volunteers/V-3" | ["More for Light"]                      | "Drop out"                  | false
+  answer       | "/volunteers/V-1" | ["Book Wed, Mar 17"]                    | "It hasn't begun"
+  first_answer | "/studies/1"      | ["More for this study", "Remove study", "Remove"] | "It hasn't begun" | false
+  remove       | "/studies/1"      | ["More for this study", "Remove study"] | "Remove"                    | false
+  move         | "/studies/1"      | []                                      | "Move V-4 to order 2"
+  time_away    | "/volunteers/V-7" | []                                      | first_cross
+  closure      | "/lab"            | []                                      | first_cross
+  weekdays     | "/volunteers/V-7" | ["Edit weekdays", "Monday"]             | "Save"
+  add          | "/volunteers"     | ["New volunteer"]                       | "Add volunteer"
 }
 
 test "a double click on a button changes no more than one click would" {
   set_time_limit(120s)
   press = Press.all[each(0..Press.all.size)]
   tab = open_with(in_pairs(), press.address)
-  clicks = press.clicks.split('/').list()
-  for target in clicks[..clicks.size - 1] { tab.click(target) }
+  click_each(tab, press.clicks)
   wait(1s)
-  target = if press.clicks.is_empty() { css(first_cross) } else { Text(clicks[clicks.size - 1]) }
-  tab.double_click(target)
+  tab.double_click(press.doubled)
   expect (saved_roster(tab) != in_pairs()) == press.acts
   if press == :first_answer {
     expect question(tab) == "Has tonight begun for V-2 in Light?"
@@ -168,7 +166,7 @@ test "quick clicks on two buttons both count, and so do quick keys on one" {
   for code in ["V-5", "V-6"] { tab.click("Completed: {code} on Feb 28") }
   expect texts(tab, ".to-record a") == []
   tab.visit("/lab")
-  tab.click(css(first_cross))
+  tab.click(first_cross)
   tab.press("enter")
   expect texts(tab, ".ranges li") == []
 }

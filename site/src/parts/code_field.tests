@@ -1,21 +1,20 @@
 import test_tabs { BrowserTab, css }
-import ../browsing { open_with, saved_roster, texts }
+import ../browsing { FormKind, open_form, saved_roster, texts }
 import ../rules/helpers { booked_in_light, code_of, enrollment_id, light, march }
 import ../rules/roster { Roster }
 
 with test_tabs
 
 // The forms that have the field. `adds` is the button that adds a new volunteer.
-table Form | address: Str      | clicks: Str              | field: Str         | adds: Str {
-  enroll   | "/studies/1"      | "Enroll a volunteer"     | "Volunteer's code" | "Add and enroll"
-  replace  | "/volunteers/V-1" | "More for Light,Replace" | "Reserve's code"   | "Add and replace"
+table Host | kind: FormKind | field: Str         | adds: Str {
+  enroll   | :enroll        | "Volunteer's code" | "Add and enroll"
+  replace  | :replace       | "Reserve's code"   | "Add and replace"
 }
 
-fn each_form() -> Form { each(Form.enroll, Form.replace) }
+fn each_form() -> Host { each(Host.enroll, Host.replace) }
 
-fn open_form(form: Form, roster: Roster, typed: Str) -> BrowserTab {
-  tab = open_with(roster, form.address)
-  for target in form.clicks.split(',') { tab.click(target) }
+fn type_code(form: Host, roster: Roster, typed: Str) -> BrowserTab {
+  tab = open_form(roster, form.kind)
   tab.type(form.field, typed)
   tab
 }
@@ -36,7 +35,7 @@ fn enter_twice_at_most(tab: BrowserTab) {
 test "a new code that's part of a listed one is added by the button, and not by Enter" {
   set_time_limit(120s)
   form = each_form()
-  tab = open_form(form, with_twenties(), "V-2")
+  tab = type_code(form, with_twenties(), "V-2")
   if each(true, false) {
     for _ in 0..2 { tab.press("enter") }
     expect saved_roster(tab) == with_twenties() and tab.value(form.field) == "V-2"
@@ -57,7 +56,7 @@ test "a new code that's part of a listed one is added by the button, and not by 
 test "a whole code, a listed one and a new one are each taken by keys alone" {
   set_time_limit(120s)
   (typed, code) = each(("v-20", "V-20"), ("V-2", "V-21"), ("R-7", "R-7"))
-  tab = open_form(each_form(), with_twenties(), typed)
+  tab = type_code(each_form(), with_twenties(), typed)
   for _ in 0..3 {
     if typed == "V-2" and texts(tab, "[aria-selected=true][role=option]") != [code] {
       tab.press("down")
@@ -88,7 +87,7 @@ test "Enter takes just the code that was typed, unless it's new and part of a li
     ("", ""),
   )
   form = each_form()
-  tab = open_form(form, roster, typed)
+  tab = type_code(form, roster, typed)
 
   // A pointer that's resting on the list hasn't chosen anything.
   if tab.count(css("[role=option]")) > 0 { tab.hover(css("[role=option]:last-child")) }
@@ -109,7 +108,7 @@ test "the list is clear of the form's buttons and of what it says, in any window
   var roster = booked_in_light(march(3))
   for number in 20..80 { roster.add_volunteer(code_of(number), "Prefers weekends") }
   form = each_form()
-  tab = open_form(form, roster, "")
+  tab = type_code(form, roster, "")
   for (width, height) in [(1280, 800), (390, 800), (320, 480), (740, 360)] {
     tab.resize(width, height)
     for typed in ["V", "V-2", "79"] {
@@ -123,7 +122,7 @@ test "the list is clear of the form's buttons and of what it says, in any window
 
 test "the button adds such a code from the keyboard too, whatever the arrows had reached" {
   form = each_form()
-  tab = open_form(form, with_twenties(), "V-2")
+  tab = type_code(form, with_twenties(), "V-2")
   for key in ["down", "down", "tab"] { tab.press(key) }
   expect texts(tab, "[aria-selected=true][role=option]") == []
   for key in ["tab", "enter"] { tab.press(key) }
@@ -131,7 +130,7 @@ test "the button adds such a code from the keyboard too, whatever the arrows had
 }
 
 test "Escape closes the list first, and then the form" {
-  tab = open_form(each_form(), with_twenties(), "V-2")
+  tab = type_code(each_form(), with_twenties(), "V-2")
   expect texts(tab, "[role=option]") == ["V-22 New volunteer", "V-20", "V-21"]
   tab.press("escape")
   expect texts(tab, "[role=option]") == [] and tab.count(css("dialog")) == 1

@@ -1,6 +1,6 @@
 // What holds for every form.
 import test_tabs { BrowserTab, open_tab }
-import ../browsing { choose, open_with, refusals, saved_roster, submit }
+import ../browsing { FormKind, choose, open_form, open_with, refusals, saved_roster, submit }
 import ../rules/helpers { center, enrollment_id, february, light, study_of }
 
 with test_tabs
@@ -47,27 +47,31 @@ test "a form is saved exactly when another tab hasn't edited the same thing sinc
   expect first.is_visible("Save") == is_same_thing
 }
 
-// A way to open each form, and something to type in it that the roster then refuses.
-table Form  | address: Str      | clicks: Str                             | field: Str         | typed: Str {
-  study     | "/studies/1"      | "Edit study"                            | "Places per order" | "1"
-  enroll    | "/studies/1"      | "Enroll a volunteer"                    | "Volunteer's code" | "V-1"
-  replace   | "/volunteers/V-5" | "More for Light,Replace"                | "Reserve's code"   | "V-1"
-  volunteer | "/volunteers"     | "New volunteer"                         | "Code"             | "V-1"
-  night     | "/volunteers/V-1" | "More for Light,Record a night"         | "Evening of"       | "2027-02-01"
-  spoil     | "/volunteers/V-1" | "More for Light,Mark Feb 20 as spoiled" | "What went wrong"  | "Noise"
-  date      | "/volunteers/V-1" | "More for Light,Correct a night's date" | "Evening of"       | "2027-02-01"
+// Something to type in a form that's then refused.
+table Slip  | form: FormKind | field: Str         | typed: Str {
+  study     | :study         | "Places per order" | "1"
+  enroll    | :enroll        | "Volunteer's code" | "V-1"
+  replace   | :replace       | "Reserve's code"   | "V-5"
+  volunteer | :volunteer     | "Code"             | "V-1"
+  night     | :night         | "Evening of"       | "2027-02-01"
+  spoil     | :spoil         | "What went wrong"  | "Noise"
+  date      | :date          | "Evening of"       | "2027-02-01"
 }
 
 test "a form that's refused stays open, with what was typed and why" {
   set_time_limit(120s)
-  form = Form.all[each(0..Form.all.size)]
+  slip = Slip.all[each(0..Slip.all.size)]
+
+  // Any night can be marked as spoiled, unless there's a booking to settle first.
   var roster = center()
-  roster.book(enrollment_id(light, 1), february(28), february(25))
-  tab = open_with(roster, form.address)
-  for target in form.clicks.split(',') { tab.click(target) }
-  tab.type(form.field, form.typed)
+  if slip == :spoil {
+    roster.book(enrollment_id(light, 1), february(28), february(25))
+  }
+
+  tab = open_form(roster, slip.form)
+  tab.type(slip.field, slip.typed)
   submit(tab)
-  expect refusals(tab).size == 1 and tab.value(form.field) == form.typed
+  expect refusals(tab).size == 1 and tab.value(slip.field) == slip.typed
   expect saved_roster(tab) == roster
 }
 

@@ -15,7 +15,7 @@ fn fill_in(tab: BrowserTab, reserve: Str) {
   tab.type("Reserve's code", reserve)
 }
 
-fn open_form(roster: Roster, leaver: Str, reserve: Str) -> BrowserTab {
+fn start_replacing(roster: Roster, leaver: Str, reserve: Str) -> BrowserTab {
   tab = open_with(roster, "/volunteers/{leaver}")
   fill_in(tab, reserve)
   tab
@@ -30,7 +30,7 @@ fn booked_tonight() -> Roster {
 }
 
 test "the reserve gets the order and the date that the form says, in a full study" {
-  tab = open_form(full_light_booked(), "V-2", "V-9")
+  tab = start_replacing(full_light_booked(), "V-2", "V-9")
   expect handover(tab) == ["Order 2 B C A D", "Wed, Mar 3"] and alerts(tab) == []
   expect not tab.screen().contains("adds a new volunteer")
   submit(tab)
@@ -51,7 +51,7 @@ test "the reserve gets the order and the date that the form says, in a full stud
 }
 
 test "a new reserve is added and waits for a date, and one Undo takes it all back" {
-  tab = open_form(full_light(), "V-4", " v-10 ")
+  tab = start_replacing(full_light(), "V-4", " v-10 ")
   expect handover(tab) == ["Order 4 D A C B", "No date yet"]
   expect tab.is_visible("Nobody has this code yet, so this adds a new volunteer.")
   tab.click("Add and replace")
@@ -82,7 +82,7 @@ test "no draw decides the reserve's order" {
 
 test "a member, the leaver or a blank code is refused, and Cancel changes nothing" {
   set_time_limit(120s)
-  tab = open_form(full_light_booked(), "V-2", "")
+  tab = start_replacing(full_light_booked(), "V-2", "")
   member = "That volunteer is already in this study."
   for (code, why) in [("V-6", member), ("V-2", member), ("", wording.code_rule)] {
     tab.type("Reserve's code", code)
@@ -97,7 +97,7 @@ test "a member, the leaver or a blank code is refused, and Cancel changes nothin
 }
 
 test "tonight's bed is handed over only if the night hasn't begun" {
-  tab = open_form(booked_tonight(), "V-1", "V-10")
+  tab = start_replacing(booked_tonight(), "V-1", "V-10")
   submit(tab)
   expect question(tab) == "Has tonight begun for V-1 in Light?"
   tab.click("It has begun")
@@ -113,7 +113,7 @@ test "tonight's bed is handed over only if the night hasn't begun" {
 test "a booking that has passed is settled first" {
   var roster = full_light()
   roster.book(enrollment_id(light, 3), february(26), february(20))
-  tab = open_form(roster, "V-3", "V-10")
+  tab = start_replacing(roster, "V-3", "V-10")
   submit(tab)
   expect refusals(tab) == ["First say what came of the night booked for Fri, Feb 26."]
   expect handover(tab) == [] and saved_roster(tab) == roster
@@ -157,14 +157,14 @@ test "a replacement that would break an older rule says why, before it's confirm
     (true, "V-8", "The reserve has slept a night in another order, so that one is fixed for them."),
   )
   if is_even { _ = roster.enroll(enrollment_id(light, 4), 0) }
-  tab = open_form(roster, "V-3", reserve)
+  tab = start_replacing(roster, "V-3", reserve)
   expect texts(tab, "dialog .alert.warning") == [why]
   submit(tab)
   expect refusals(tab) == [why] and saved_roster(tab) == roster
 }
 
 test "the form follows another tab's change" {
-  tab = open_form(full_light_booked(), "V-2", "V-9")
+  tab = start_replacing(full_light_booked(), "V-2", "V-9")
   open_tab("/volunteers/V-2").click("Book Thu, Mar 4, which has 2 free beds")
   expect handover(tab)[1] == "Thu, Mar 4"
   submit(tab)
@@ -173,7 +173,7 @@ test "the form follows another tab's change" {
 
 test "nothing is replaced if another tab changes the plan after it's confirmed" {
   set_time_limit(120s)
-  tab = open_form(booked_tonight(), "V-1", "V-10")
+  tab = start_replacing(booked_tonight(), "V-1", "V-10")
   submit(tab)
   other = open_tab("/volunteers/V-1")
   if each(false, true) {
