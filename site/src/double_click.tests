@@ -1,7 +1,8 @@
 import test_tabs { BrowserTab, css, wait }
 import ./browsing { click_each, open_with, question, saved_roster, start_enrolling, texts }
 import ./rules/helpers {
-  absence, code_of, enrollment_id, february, lab_range, light, march, noise, two_studies,
+  absence, code_of, enrollment_id, february, first_codes, lab_range, light, light_and_noise, march,
+  noise,
 }
 import ./rules/roster { Roster }
 
@@ -19,7 +20,7 @@ fn click_twice(tab: BrowserTab, pause: Duration) {
 
 // V-1 to V-4 all have Light's first order, and are booked for March 10.
 fn lopsided() -> Roster {
-  var roster = two_studies(List.filled_by(8, at => code_of(at + 1)))
+  var roster = light_and_noise(:two_nights, first_codes(8))
   for number in 1..=4 {
     for joiner in [number, number + 4] { _ = roster.enroll(enrollment_id(light, joiner), 0) }
     roster.book(enrollment_id(light, number), march(10), march(1))
@@ -48,7 +49,7 @@ test "a double click on a suggested move moves one volunteer, and a later click 
 const first_cross = css(".ranges li:first-child button")
 
 test "a double click on one of two like times away removes one, and a later click the other" {
-  var roster = two_studies(["V-1"])
+  var roster = light_and_noise(:two_nights, ["V-1"])
   _ = roster.enroll(enrollment_id(light, 1), 0)
   for _ in 0..2 { roster.add_absence("V-1", absence(1, 5)) }
   tab = open_with(roster, "/volunteers/V-1")
@@ -62,7 +63,7 @@ test "a double click on one of two like times away removes one, and a later clic
 
 test "a double tap on one of two like closures removes one" {
   set_time_limit(120s)
-  var roster = two_studies([])
+  var roster = light_and_noise(:two_nights, [])
   for _ in 0..2 { roster.add_bed_range(lab_range(1, 5, 0)) }
   tab = open_with(roster, "/lab")
   tab.resize(390, 800)
@@ -140,7 +141,7 @@ test "a double click on a match in Find doesn't book the date that comes up unde
 
 test "a double click on a listed code doesn't press the button that comes up under it" {
   set_time_limit(120s)
-  tab = open_with(two_studies(["V-1", "V-2", "V-3", "V-4"]), "/studies/1")
+  tab = open_with(light_and_noise(:two_nights, ["V-1", "V-2", "V-3", "V-4"]), "/studies/1")
   tab.resize(390, 800)
   start_enrolling(tab, "V")
   option = css("[role=option]:nth-child({each(1..=5)})")
@@ -172,7 +173,7 @@ test "quick clicks on two buttons both count, and so do quick keys on one" {
 }
 
 test "a button that opens a form can be clicked again as soon as Enter has sent that" {
-  tab = open_with(two_studies([]), "/studies/1")
+  tab = open_with(light_and_noise(:two_nights, []), "/studies/1")
   for code in ["A", "B"] {
     start_enrolling(tab, code)
     tab.press("enter")

@@ -1,3 +1,4 @@
+// What the tests share: dates, ids and rosters to start from.
 import time { Date }
 import ./availability { Absence }
 import ./lab { BedRange, Beds, WeekBeds }
@@ -11,7 +12,12 @@ pub fn march(day: Int) -> Date {
   Date { year: 2027, month: 3, day: 1 }.plus_days(day - 1) else panic("that's no date")
 }
 
+pub fn february(day: Int) -> Date { march(day - 28) }
+
 pub fn code_of(number: Int) -> Code { Code.of("V-{number}") else panic("that's no code") }
+
+// Returns V-1, V-2 and so on.
+pub fn first_codes(count: Size) -> List<Code> { List.filled_by(count, at => code_of(at + 1)) }
 
 pub fn enrollment_id(study: StudyId, volunteer: Int) -> EnrollmentId {
   EnrollmentId { study, code: code_of(volunteer) }
@@ -39,8 +45,6 @@ pub fn set_rest(edit roster: Roster, id: StudyId, rest: Rest) {
   roster.revise_study(id, seen, Study { ..seen, rest })
 }
 
-pub fn february(day: Int) -> Date { march(day - 28) }
-
 pub const two_beds_on_weekdays: WeekBeds = [2, 2, 2, 2, 2, 0, 0]
 
 // `first` and `last` are days of March.
@@ -55,67 +59,55 @@ pub fn absence(first: Int, last: Int, reason: Str = "") -> Absence {
 pub const light = StudyId(1)
 pub const noise = StudyId(2)
 
-fn light_and_noise(volunteers: Int = 1) -> Roster {
-  var roster = roster_with(volunteers: volunteers)
-  _ = roster.add_study(Study {
-    title: "Light",
-    conditions: ["Dark", "Dim", "Warm", "Blue"],
-    rest: 2,
-    places_per_order: 2,
-  })
-
-  _ = roster.add_study(Study {
-    title: "Noise",
-    conditions: ["Quiet", "Traffic"],
-    rest: 5,
-    places_per_order: 1,
-  })
-
-  roster
+// Light always has two nights of rest, and Noise has five, under Quiet and Traffic. A test picks
+// the design by whether it needs many nights, or many volunteers in one order. Places are per
+// order.
+pub table Design | light_conditions: List<Text>    | light_places: Places | noise_places: Places {
+  four_nights    | ["Dark", "Dim", "Warm", "Blue"] | 2                    | 1
+  two_nights     | ["Dark", "Dim"]                 | 4                    | 2
 }
 
-// Returns a center whose beds have no limit, and whose volunteers are added in the order given.
-// Light has four places per order and two nights of rest, and Noise has two places and five nights.
-// Each has two conditions, and nobody has joined either.
-pub fn two_studies(codes: [Code]) -> Roster {
+// Returns a center that has Light and Noise, which nobody has joined. Its beds have no limit, and
+// its volunteers are added in the order given.
+pub fn light_and_noise(design: Design, codes: [Code]) -> Roster {
   var roster = Roster()
   for code in codes { roster.add_volunteer(code, "") }
   _ = roster.add_study(Study {
     title: "Light",
-    conditions: ["Dark", "Dim"],
+    conditions: design.light_conditions,
     rest: 2,
-    places_per_order: 4,
+    places_per_order: design.light_places,
   })
 
   _ = roster.add_study(Study {
     title: "Noise",
     conditions: ["Quiet", "Traffic"],
     rest: 5,
-    places_per_order: 2,
+    places_per_order: design.noise_places,
   })
 
   roster
 }
 
-// The same, with V-1 in Light's first order and booked for `date`.
+// Returns a center in which V-1 has the first order of a two-night Light, and is booked for `date`.
 pub fn booked_in_light(date: Date, codes: [Code] = ["V-1"]) -> Roster {
-  var roster = two_studies(codes)
+  var roster = light_and_noise(:two_nights, codes)
   _ = roster.enroll(enrollment_id(light, 1), 0)
   roster.book(enrollment_id(light, 1), date, february(1))
   roster
 }
 
 // Returns a center whose lab has 2 beds from Monday to Friday, and is closed at weekends. V-1 to
-// V-5 are in Light, V-1 is also in Noise, and nobody has a night or a booking.
+// V-5 are in a four-night Light, V-1 is also in Noise, and nobody has a night or a booking.
 pub fn small_lab() -> Roster {
-  var roster = light_and_noise(volunteers: 5)
+  var roster = light_and_noise(:four_nights, first_codes(5))
   roster.set_weekday_beds([none; 7], two_beds_on_weekdays)
   for number in 1..=5 { _ = roster.enroll(enrollment_id(light, number), 0) }
   _ = roster.enroll(enrollment_id(noise, 1), 0)
   roster
 }
 
-// The same, with V-1 and V-2 booked in Light for a day of March.
+// Returns `small_lab`, with V-1 and V-2 booked in Light for a day of March.
 pub fn with_pair_booked(day: Int) -> Roster {
   var roster = small_lab()
   for number in 1..=2 {
@@ -125,17 +117,18 @@ pub fn with_pair_booked(day: Int) -> Roster {
   roster
 }
 
-// Returns a center with the same lab, in which V-1 to V-8 fill Light: V-1 and V-5 have its first
-// order, V-2 and V-6 its second, and so on. V-9 is in no study, and nobody has a night or a
-// booking. With fewer `members`, the last of them never joined.
+// Returns a center whose lab has 2 beds from Monday to Friday, and is closed at weekends. V-1 to
+// V-8 fill a four-night Light: V-1 and V-5 have its first order, V-2 and V-6 its second, and so on.
+// V-9 is in no study, and nobody has a night or a booking. With fewer `members`, the last of them
+// never joined.
 pub fn full_light(members: Int = 8) -> Roster {
-  var roster = light_and_noise(volunteers: 9)
+  var roster = light_and_noise(:four_nights, first_codes(9))
   roster.set_weekday_beds([none; 7], two_beds_on_weekdays)
   for number in 1..=members { _ = roster.enroll(enrollment_id(light, number), 0) }
   roster
 }
 
-// The same, once V-2 has completed February 22, and V-2 and V-3 are booked for March 3.
+// Returns `full_light`, once V-2 has completed February 22, and V-2 and V-3 are booked for March 3.
 pub fn full_light_booked() -> Roster {
   var roster = full_light()
   roster.record(enrollment_id(light, 2), february(22), :completed, "", march(1))
@@ -146,10 +139,10 @@ pub fn full_light_booked() -> Roster {
   roster
 }
 
-// Returns a center that has only V-1, who's in the first orders of Light and of Noise, which are
-// described below. They've completed these days of February in Light.
+// Returns a center that has only V-1, who's in the first orders of a four-night Light and of
+// Noise. They've completed these days of February in Light.
 pub fn completed_on(days: [Int]) -> Roster {
-  var roster = light_and_noise()
+  var roster = light_and_noise(:four_nights, ["V-1"])
   for study in [light, noise] { _ = roster.enroll(enrollment_id(study, 1), 0) }
   for day in days {
     roster.record(enrollment_id(light, 1), february(day), :completed, "", march(1))
@@ -158,7 +151,8 @@ pub fn completed_on(days: [Int]) -> Roster {
   roster
 }
 
-// The same V-1 has finished Light, and had to repeat its first condition on February 24.
+// Returns a center that has only V-1, who has finished a four-night Light. They had to repeat its
+// first condition on February 24. They're in Noise too, and have no night there.
 pub fn with_first_night_repeated() -> Roster {
   var roster = completed_on([10, 15, 20])
   id = enrollment_id(light, 1)
@@ -182,7 +176,7 @@ pub fn with_first_night_repeated() -> Roster {
 //
 // V-7 hasn't joined anything.
 pub fn center() -> Roster {
-  var roster = light_and_noise(volunteers: 7)
+  var roster = light_and_noise(:four_nights, first_codes(7))
   for number in 1..=5 { _ = roster.enroll(enrollment_id(light, number), 0) }
   for number in [1, 6] { _ = roster.enroll(enrollment_id(noise, number), 0) }
 

@@ -3,7 +3,7 @@ import ./enrollment { Outcome }
 import ./helpers { enrollment_id, march, roster_with, study_of }
 
 // V-1 is in a study with a short gap, and in one with a long gap.
-fn two_studies() -> (Roster, EnrollmentId, EnrollmentId) {
+fn with_short_and_long_gaps() -> (Roster, EnrollmentId, EnrollmentId) {
   var roster = roster_with(volunteers: 1)
   short = enrollment_id(roster.add_study(study_of(rest: 1)), 1)
   long = enrollment_id(roster.add_study(study_of(rest: 4, title: "Another")), 1)
@@ -17,21 +17,21 @@ fn allowed_days(roster: Roster, id: EnrollmentId) -> List<Int> {
 }
 
 test "a gap counts the nights at home" {
-  var (roster, short, _) = two_studies()
+  var (roster, short, _) = with_short_and_long_gaps()
   expect earliest(roster, short, march(3)) == march(3)
   roster.record(short, march(3), each(Outcome.completed, Outcome.spoiled), "", march(3))
   expect earliest(roster, short, march(3)) == march(5)
 }
 
 test "the longer of two studies' gaps applies, whichever night comes first" {
-  var (roster, short, long) = two_studies()
+  var (roster, short, long) = with_short_and_long_gaps()
   (first, second) = each((short, long), (long, short))
   roster.record(first, march(2), :completed, "", march(3))
   expect earliest(roster, second, march(3)) == march(7)
 }
 
 test "a booking in another study is kept clear on both sides" {
-  var (roster, short, long) = two_studies()
+  var (roster, short, long) = with_short_and_long_gaps()
   roster.book(long, march(10), march(3))
   expect allowed_days(roster, short) == [3, 4, 5, 15, 16, 17, 18, 19, 20]
   expect roster.book(short, march(6), march(3)) fails :too_close(Clash {
@@ -42,21 +42,21 @@ test "a booking in another study is kept clear on both sides" {
 }
 
 test "a booking doesn't stand in the way of its own rebooking" {
-  var (roster, _, long) = two_studies()
+  var (roster, _, long) = with_short_and_long_gaps()
   roster.book(long, march(10), march(3))
   roster.book(long, march(11), march(3))
   expect allowed_days(roster, long).size == 18
 }
 
 test "a study that was left still needs its rest" {
-  var (roster, short, long) = two_studies()
+  var (roster, short, long) = with_short_and_long_gaps()
   roster.record(long, march(2), :completed, "", march(3))
   roster.drop_out(long, march(3))
   expect earliest(roster, short, march(3)) == march(7) and earliest(roster, long, march(3)) is none
 }
 
 test "a booking that has passed has to be settled before it's moved or dropped" {
-  var (roster, short, long) = two_studies()
+  var (roster, short, long) = with_short_and_long_gaps()
   roster.book(long, march(2), march(1))
   expect roster.book(long, march(3), march(3)) fails :booking_unsettled(_)
   expect roster.drop_out(long, march(3)) fails :booking_unsettled(_)
@@ -66,7 +66,7 @@ test "a booking that has passed has to be settled before it's moved or dropped" 
 }
 
 test "a night that nobody booked puts a nearby booking in doubt" {
-  var (roster, short, long) = two_studies()
+  var (roster, short, long) = with_short_and_long_gaps()
   roster.book(short, march(6), march(3))
   expect diary.standing(roster, short, march(3)) == :booked(march(6))
   roster.record(long, march(2), :completed, "", march(3))
@@ -75,13 +75,13 @@ test "a night that nobody booked puts a nearby booking in doubt" {
 }
 
 test "a clock that's been put back doesn't offer a date before the last night" {
-  var (roster, short, _) = two_studies()
+  var (roster, short, _) = with_short_and_long_gaps()
   roster.record(short, march(15), :completed, "", march(15))
   expect earliest(roster, short, march(3)) == march(17)
 }
 
 test "nothing is suggested past the end of the calendar" {
-  var (roster, short, _) = two_studies()
+  var (roster, short, _) = with_short_and_long_gaps()
   last_day = Date { year: 9999, month: 12, day: 31 }
   roster.record(short, last_day, :completed, "", last_day)
   expect earliest(roster, short, last_day) is none

@@ -3,7 +3,7 @@ import ../browsing {
   choose, confirm_dropout, enroll, last_toast, open_center, open_with, saved_roster, texts,
 }
 import ../rules/helpers {
-  booked_in_light, enrollment_id, february, light, march, noise, two_studies,
+  booked_in_light, enrollment_id, february, light, light_and_noise, march, noise,
   with_first_night_repeated,
 }
 
@@ -123,7 +123,7 @@ test "a date that's picked after joining a second study is booked in that one" {
 test "wherever a volunteer is shown in a study, they open on that study's calendar" {
   set_time_limit(120s)
   (study, other) = each((light, noise), (noise, light))
-  var roster = two_studies(["V-1"])
+  var roster = light_and_noise(:two_nights, ["V-1"])
   for joined in [other, study] { _ = roster.enroll(enrollment_id(joined, 1), 0) }
   id = enrollment_id(study, 1)
   match each("slept", "last night", "tonight", "later") {
@@ -151,7 +151,7 @@ test "wherever a volunteer is shown in a study, they open on that study's calend
 test "joining or rejoining shows that study's calendar, whichever was showing" {
   set_time_limit(120s)
   (study, other) = each((light, noise), (noise, light))
-  var roster = two_studies(["V-1"])
+  var roster = light_and_noise(:two_nights, ["V-1"])
   _ = roster.enroll(enrollment_id(other, 1), 0)
   is_dropout = each(false, true)
   if is_dropout {
