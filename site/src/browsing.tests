@@ -1,6 +1,6 @@
 // What the page tests share: ways to open the page, to read it and to work it.
 import json
-import test_tabs { BrowserTab, css, open_blank_tab, wait }
+import test_tabs { BrowserTab, css, open_blank_tab, open_tab, wait }
 import time { Date }
 import ./register { Saved }
 import ./rules/helpers { center, enrollment_id, light, march, roster_with }
@@ -85,6 +85,19 @@ pub fn open_form(roster: Roster, form: FormKind) -> BrowserTab {
 
 // Presses the open form's main button, whatever it says.
 pub fn submit(tab: BrowserTab) { tab.click(css("dialog footer button:last-child")) }
+
+// Opens a new tab, and fills in the form for a new study.
+pub fn start_study(title: Str, conditions: [Str]) -> BrowserTab {
+  tab = open_tab("/studies")
+  tab.click("New study")
+  tab.type("Title", title)
+  for name in conditions {
+    tab.type("Conditions", name)
+    tab.press("enter")
+  }
+
+  tab
+}
 
 pub fn start_enrolling(tab: BrowserTab, code: Str) {
   tab.click("Enroll a volunteer")

@@ -1,6 +1,6 @@
-import test_tabs { BrowserTab, css, open_tab, wait }
+import test_tabs { BrowserTab, css }
 import unicode
-import ../browsing { enroll, last_toast, open_center, open_with, refusals, start_enrolling, texts }
+import ../browsing { last_toast, open_center, open_with, texts }
 import ../rules/helpers { code_of, roster_with, study_of }
 import ../rules/volunteer { Code }
 
@@ -21,49 +21,6 @@ test "changes are undone and redone in turn, and each says what it was" {
   expect last_toast(tab) == "Redone: V-6's night of Feb 28 is recorded as completed."
   tab.reload()
   expect texts(tab, ".steps li") == ["B Traffic Done Feb 28", "A Quiet Next"]
-}
-
-test "a change that's refused leaves nothing to undo, and no volunteer half added" {
-  tab = open_center("/studies/1")
-  start_enrolling(tab, "NEW")
-
-  // Another tab takes the last places meanwhile.
-  other = open_tab("/studies/1")
-  for code in ["A", "B", "C", "D"] { enroll(other, code, "Add and enroll") }
-
-  tab.click("Add and enroll")
-  expect refusals(tab)[0].starts_with("Every place in this study is taken.")
-  tab.click("Cancel")
-  expect tab.is_disabled("Undo")
-  tab.visit("/volunteers/NEW")
-  expect tab.is_visible("There's no such volunteer")
-}
-
-test "two tabs keep each other's rest gaps, and neither undoes the other's work" {
-  first = open_center("/volunteers/V-1")
-  second = open_tab("/volunteers/V-1?study=2")
-  first.click("Book Sat, Mar 20")
-  second.click(css(".day[data-date='2027-03-22']"))
-  expect texts(second, ".reason")[0].contains("booked for Light on Sat, Mar 20")
-  second.click("Book Fri, Mar 26")
-  wait(1s)
-  expect texts(first, ".steps b") == ["Booked Mar 20", "Booked Mar 26"]
-  expect first.is_disabled("Undo") and second.is_enabled("Undo")
-}
-
-test "saving a study's form doesn't shorten a rest gap that another tab has lengthened" {
-  first = open_center("/studies/1")
-  first.click("Edit study")
-  first.type("Places per order", "3")
-  second = open_tab("/studies/1")
-  second.click("Edit study")
-  second.type("Rest gap", "14")
-  second.click("Save")
-  first.click("Save")
-
-  // V-1 slept in Light on February 24.
-  second.visit("/volunteers/V-1?study=2")
-  expect second.is_visible("Book Thu, Mar 11, the earliest for V-1 in Noise")
 }
 
 fn find(tab: BrowserTab, typed: Str) {

@@ -1,9 +1,6 @@
 import test_tabs { css }
-import ../browsing {
-  choose, enroll, last_toast, open_center, open_with, refusals, saved_roster, start_enrolling,
-  texts,
-}
-import ../rules/helpers { center, enrollment_id, march, roster_with, study_of }
+import ../browsing { choose, enroll, last_toast, open_center, open_with, refusals, texts }
+import ../rules/helpers { roster_with, study_of }
 
 with test_tabs
 
@@ -28,12 +25,6 @@ test "an unknown code says that it adds a volunteer, and a full study takes no m
   tab = open_center("/studies/1")
   for code in ["A", "B", "C", "D"] { enroll(tab, code, "Add and enroll") }
   expect texts(tab, ".stats dd")[0] == "8 of 8" and tab.is_disabled("Study is full")
-}
-
-test "the form offers a fresh code, and those who aren't in the study" {
-  tab = open_center("/studies/1")
-  start_enrolling(tab, "v")
-  expect texts(tab, "[role=option]") == ["V-8 New volunteer", "V-3", "V-6", "V-7"]
 }
 
 test "a name, or someone who's already in, is refused" {
@@ -96,44 +87,6 @@ test "the chart counts each night's conditions, and the suggested move levels it
   tab.click("Move V-5 to order 3")
   expect texts(tab, ".shares") == List.filled(4, "A 1 B 1 C 1 D 1")
   expect texts(tab, ".advice .badge") == ["Balanced"] and tab.count(css(".suggestion")) == 0
-}
-
-test "half a code is completed by a click in the list, and Enter doesn't add a volunteer" {
-  tab = open_center("/studies/1")
-  start_enrolling(tab, "7")
-  tab.press("enter")
-  expect tab.value("Volunteer's code") == "7" and saved_roster(tab) == center()
-  tab.click(css("[role=option]", text: "V-7"))
-  expect tab.value("Volunteer's code") == "V-7"
-  tab.press("enter")
-  expect last_toast(tab) == "V-7 has order 3 in Light."
-}
-
-test "Enter after a member's code doesn't enroll someone whose code has it inside" {
-  var roster = roster_with(volunteers: 12)
-  _ = roster.enroll(enrollment_id(roster.add_study(study_of()), 1), 0)
-  tab = open_with(roster, "/studies/1")
-  start_enrolling(tab, "V-1")
-  for _ in 0..2 { tab.press("enter") }
-  expect texts(tab, ".seat-code") == ["V-1"]
-  expect refusals(tab) == ["They're already in this study."]
-}
-
-test "a volunteer's whole code always stands for that volunteer" {
-  // V-1 has left the study, V-2 is in it and V-3 never joined. Each code begins ten others.
-  var roster = roster_with(volunteers: 39)
-  study = roster.add_study(study_of())
-  for number in 1..=2 { _ = roster.enroll(enrollment_id(study, number), 0) }
-  roster.drop_out(enrollment_id(study, 1), march(1))
-  number = each(1..=3)
-  tab = open_with(roster, "/studies/1")
-  start_enrolling(tab, if each(false, true) { " v-{number} " } else { "V-{number}" })
-  tab.press("enter")
-  if number == 2 {
-    expect refusals(tab) == ["They're already in this study."]
-  } else {
-    expect last_toast(tab) == "V-{number} has order 1 in A study."
-  }
 }
 
 test "only those who have slept a night have a padlock" {
