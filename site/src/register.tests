@@ -1,7 +1,9 @@
 import json
 import test_tabs { BrowserTab, wait }
-import ./browsing { choose, last_toast, offer_backup, open_before_midnight, saved_roster, texts }
-import ./rules/helpers { center }
+import ./browsing {
+  choose, last_toast, offer_backup, open_before_midnight, open_with, saved_roster, texts,
+}
+import ./rules/helpers { center, enrollment_id, light, light_and_noise }
 import ./rules/roster { Roster }
 
 with test_tabs
@@ -19,6 +21,22 @@ test "Undo doesn't take back last night's booking" {
   for _ in 0..2 { tab.press("ctrl+z") }
   expect last_toast(tab) == "Undone: V-5's night of Mar 1 is recorded as completed."
   expect saved_roster(tab) == booked
+}
+
+test "Undo goes back 50 changes, and no further" {
+  set_time_limit(120s)
+  var enrolled = light_and_noise(:two_nights, ["V-1"])
+  _ = enrolled.enroll(enrollment_id(light, 1), 0)
+  tab = open_with(enrolled, "/volunteers/V-1")
+  tab.click("Book Tue, Mar 2")
+  for count in 0..50 {
+    tab.click(if count % 2 == 0 { "Book Wed, Mar 3" } else { "Book Thu, Mar 4" })
+  }
+
+  for _ in 0..49 { tab.click("Undo") }
+  expect tab.is_enabled("Undo")
+  tab.click("Undo")
+  expect tab.is_disabled("Undo") and texts(tab, ".steps b") == ["Booked Mar 2"]
 }
 
 // The ways in which a step gets into the history. The example is only offered in an empty register.

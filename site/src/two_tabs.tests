@@ -106,4 +106,8 @@ test "weekdays aren't saved over another tab's edit of them" {
   first.click("Save")
   expect their_roster != center() and saved_roster(first) == their_roster
   expect refusals(first)[0].starts_with("Another tab has edited this.")
+
+  // Typing takes the reason away, and ticking a day doesn't.
+  if is_lab { first.type("Friday", "3") } else { first.click("Friday") }
+  expect refusals(first).is_empty() == is_lab
 }

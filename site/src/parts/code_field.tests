@@ -1,12 +1,13 @@
 import test_tabs { BrowserTab, css }
 import ../browsing {
   FormKind, last_toast, open_center, open_form, open_with, refusals, saved_roster, start_enrolling,
-  texts,
+  submit, texts,
 }
 import ../rules/helpers {
   booked_in_light, center, code_of, enrollment_id, light, march, roster_with, study_of,
 }
 import ../rules/roster { Roster }
+import ../wording
 
 with test_tabs
 
@@ -132,6 +133,15 @@ test "the button adds such a code from the keyboard too, whatever the arrows had
   expect texts(tab, "[aria-selected=true][role=option]") == []
   for key in ["tab", "enter"] { tab.press(key) }
   expect newcomers(tab) == ["V-2"]
+}
+
+test "choosing a listed code takes a refusal away, as typing does" {
+  tab = type_code(each_form(), with_twenties(), "")
+  submit(tab)
+  expect refusals(tab) == [wording.code_rule]
+  tab.click(css("dialog input"))
+  tab.click(css("[role=option]", text: "V-20"))
+  expect refusals(tab) == []
 }
 
 test "Escape closes the list first, and then the form" {

@@ -51,7 +51,7 @@ test "beds that aren't a whole number from 0 to 50 are refused, with the reason"
   rule = "Beds have to be a whole number from 0 to 50."
   expect refusals(tab) == ["Monday: {rule}"]
   tab.click("Cancel")
-  add_range(tab, "2027-03-05", "2027-03-05", typed)
+  add_range(tab, "2027-03-05", each("2027-03-05", "2027-03-04"), typed)
   expect refusals(tab) == [rule]
   expect tab.value("Beds") == typed and saved_roster(tab) == small_lab()
 }

@@ -402,6 +402,26 @@ test "Completed takes one click if the rest gap was just kept" {
   expect light_nights(tab) == [(february(28), :completed)] and tab.count(css("dialog")) == 0
 }
 
+test "Completed warns and then refuses, if the date is on record in another study" {
+  var roster = booked_in_light(february(28))
+  _ = roster.enroll(enrollment_id(noise, 1), 0)
+  roster.record(enrollment_id(noise, 1), february(28), :spoiled, "", march(1))
+  tab = open_with(roster, "/")
+  tab.click("Completed: V-1 on Feb 28")
+  expect question(tab) == "Record V-1's night of Feb 28 in Light?"
+  tab.click("Record night")
+  expect last_toast(tab) == "They already have that night on record for Noise."
+  expect saved_roster(tab) == roster
+}
+
+test "tonight's booking has no Completed while it breaks a rest gap" {
+  var roster = booked_in_light(march(1))
+  _ = roster.enroll(enrollment_id(noise, 1), 0)
+  roster.record(enrollment_id(noise, 1), february(27), :completed, "", march(1))
+  tab = open_with(roster, "/volunteers/V-1?study=1")
+  expect texts(tab, ".next-night button") == ["Book Fri, Mar 5", "Cancel booking"]
+}
+
 test "Completed warns exactly when the form would of a rest gap, and in the same words" {
   set_time_limit(120s)
   var roster = booked_in_light(february(28))
@@ -475,4 +495,10 @@ test "a gap that another tab brings about while a question is open is warned of 
   tab.click("It hasn't begun")
   expect light_nights(tab).size == 1
   expect gap_question(tab).ends_with("from the night booked for Light on Mon, Mar 1.")
+
+  // The night may have begun while that question was open.
+  tab.click(css("dialog.confirm button", text: "Record night"))
+  expect question(tab) == "Has tonight begun for V-1 in Light?"
+  tab.click("It hasn't begun")
+  expect light_nights(tab).size == 2 and tab.count(css("dialog")) == 0
 }

@@ -1,10 +1,11 @@
 import test_tabs { BrowserTab, css, open_tab, wait }
 import ../browsing {
-  alerts, choose, crowded_center, lab_night, last_toast, open_before_midnight, open_with, question,
-  refusals, saved_roster, submit, texts,
+  alerts, choose, confirm_dropout, crowded_center, lab_night, last_toast, open_before_midnight,
+  open_with, question, refusals, saved_roster, submit, texts,
 }
 import ../rules/helpers {
-  absence, enrollment_id, february, full_light, full_light_booked, light, march,
+  absence, enrollment_id, february, first_codes, full_light, full_light_booked, light,
+  light_and_noise, march,
 }
 import ../rules/roster { Roster }
 
@@ -113,9 +114,12 @@ test "tonight's bed is handed over only if the night hasn't begun" {
 test "a booking that has passed is settled first" {
   var roster = full_light()
   roster.book(enrollment_id(light, 3), february(26), february(20))
-  tab = start_replacing(roster, "V-3", "V-10")
+  why = "First say what came of the night booked for Fri, Feb 26."
+  tab = start_replacing(roster, "V-3", "")
+  expect alerts(tab) == [why]
+  tab.type("Reserve's code", "V-10")
   submit(tab)
-  expect refusals(tab) == ["First say what came of the night booked for Fri, Feb 26."]
+  expect refusals(tab) == [why]
   expect handover(tab) == [] and saved_roster(tab) == roster
 
   choose(tab, "Cancel", "Didn't come: V-3 on Feb 26")
@@ -161,6 +165,31 @@ test "a replacement that would break an older rule says why, before it's confirm
   expect texts(tab, "dialog .alert.warning") == [why]
   submit(tab)
   expect refusals(tab) == [why] and saved_roster(tab) == roster
+}
+
+test "someone who had finished counts for nothing as a dropout, and can rejoin but not be a reserve" {
+  // V-3 joins for a moment, so that V-2 gets V-1's order.
+  var roster = light_and_noise(:two_nights, first_codes(3))
+  for number in [1, 3, 2] { _ = roster.enroll(enrollment_id(light, number), 0) }
+  roster.remove_volunteer("V-3", march(1))
+  for day in [10, 20] {
+    roster.record(enrollment_id(light, 1), february(day), :completed, "", march(1))
+  }
+
+  tab = open_with(roster, "/volunteers/V-1")
+  confirm_dropout(tab, "Light")
+  tab.visit("/studies/1")
+  expect texts(tab, ".stats dd")[..3] == ["1 of 8", "0 of 16", "0"]
+
+  tab.visit("/volunteers/V-2")
+  fill_in(tab, "V-1")
+  expect alerts(tab) == ["The reserve has already completed every night of this study."]
+  tab.click("Cancel")
+
+  tab.visit("/volunteers/V-1")
+  choose(tab, "More for Light", "Rejoin")
+  tab.visit("/studies/1")
+  expect texts(tab, ".stats dd")[..3] == ["2 of 8", "2 of 16", "1"]
 }
 
 test "the form follows another tab's change" {

@@ -3,7 +3,7 @@ import ../browsing {
   choose, confirm_dropout, enroll, last_toast, open_center, open_with, saved_roster, texts,
 }
 import ../rules/helpers {
-  booked_in_light, enrollment_id, february, light, light_and_noise, march, noise,
+  booked_in_light, enrollment_id, february, first_codes, light, light_and_noise, march, noise,
   with_first_night_repeated,
 }
 
@@ -47,6 +47,21 @@ test "dropping out reopens the place, and rejoining returns to the same order" {
   tab.visit("/volunteers/V-1")
   choose(tab, "More for Light", "Rejoin")
   expect last_toast(tab) == "V-1 has order 1 in Light."
+}
+
+test "a dropout can't rejoin once their fixed order is full" {
+  var roster = light_and_noise(:two_nights, first_codes(4))
+  id = enrollment_id(noise, 1)
+  _ = roster.enroll(id, 0)
+  roster.record(id, february(20), :completed, "", march(1))
+  roster.drop_out(id, march(1))
+  expect [2, 3, 4].map(number => roster.enroll(enrollment_id(noise, number), 0)) == [0, 1, 0]
+
+  tab = open_with(roster, "/volunteers/V-1")
+  choose(tab, "More for Noise", "Rejoin")
+  expect last_toast(tab)
+    == "Their order is fixed, and its places are all taken. Edit the study to add more."
+  expect saved_roster(tab) == roster
 }
 
 test "nobody drops out with a night unaccounted for" {
