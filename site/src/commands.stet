@@ -14,6 +14,9 @@ import ./rules/rest { Clash }
 import ./rules/roster { EnrollmentId, Refusal, Roster }
 import ./wording
 
+// The coordinator was asked about a change, and chose not to make it.
+pub data WentBack {}
+
 pub fn complain(refusal: Refusal) {
   toasts.show(wording.explain(register.roster, refusal), kind: :error)
 }
@@ -58,9 +61,9 @@ pub fn attempt(done: Str, make_change: pure fn(edit Roster, Date) fails Refusal)
 }
 
 // Changes beds or availability, after saying how many bookings that would flag. It's tried afresh
-// after the answer, and asks again if another tab's work means that it would flag others. Returns
-// false if the coordinator thought better of it. A refusal is left to the caller's form.
-pub fn replan(done: Str, make_change: pure fn(edit Roster) fails Refusal) -> Bool fails Refusal {
+// after the answer, and asks again if another tab's work means that it would flag others. A
+// refusal is left to the caller's form.
+pub fn replan(done: Str, make_change: pure fn(edit Roster) fails Refusal) fails Refusal | WentBack {
   var told = List<EnrollmentId>()
   loop {
     register.change(
@@ -73,7 +76,7 @@ pub fn replan(done: Str, make_change: pure fn(edit Roster) fails Refusal) -> Boo
         accept: "Make the change",
         decline: "Go back",
       ) {
-        return false
+        fail WentBack {}
       }
 
       told = ids
@@ -81,7 +84,7 @@ pub fn replan(done: Str, make_change: pure fn(edit Roster) fails Refusal) -> Boo
     }
 
     toasts.show(done, kind: :success)
-    return true
+    return
   }
 }
 
@@ -169,15 +172,9 @@ pub fn cancel_booking(id: EnrollmentId) {
 
 // Records a night, after asking about any rest gap that it breaks and that the caller hasn't
 // `shown`. It's tried afresh after the answer, and asks again if another tab's work means that it
-// breaks others. Returns false if the coordinator went back. A refusal is left to the caller, which
-// may have a form to show it in.
-pub fn record(
-  id: EnrollmentId,
-  date: Date,
-  outcome: Outcome,
-  note: Text,
-  shown: List<Clash> = [],
-) -> Bool fails Refusal {
+// breaks others. A refusal is left to the caller, which may have a form to show it in.
+pub fn record(id: EnrollmentId, date: Date, outcome: Outcome, note: Text, shown: List<Clash> = [])
+    fails Refusal | WentBack {
   night = "{id.code}'s night of {wording.month_and_day(date)}"
   title = wording.title_of(register.roster, id.study)
   news = "{night} is recorded as {outcome.name}."
@@ -194,7 +191,7 @@ pub fn record(
         decline: "Go back",
         is_destructive: true,
       ) {
-        return false
+        fail WentBack {}
       }
 
       warned = gaps
@@ -203,14 +200,16 @@ pub fn record(
 
     finish = "{id.code} has finished {title}."
     toasts.show(if register.roster.is_finished(id) { finish } else { news }, kind: :success)
-    return true
+    return
   }
 }
 
 pub action complete(id: EnrollmentId, date: Date) {
   skip if running
 
-  _ = await record(id, date, :completed, "") catch refusal { complain(refusal) }
+  await record(id, date, :completed, "") catch failure {
+    if failure is Refusal(refusal) { complain(refusal) }
+  }
 }
 
 // A refusal is left to the caller's form.

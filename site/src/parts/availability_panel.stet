@@ -3,13 +3,14 @@ import icons { Icon }
 import locale
 import time { Date }
 import unicode
-import widgets/dialog
 import ../commands
 import ../register
 import ../rules/availability { Absence, DaysOff }
+import ../rules/roster { Refusal }
 import ../rules/span { Span }
 import ../rules/volunteer { Code }
 import ../wording
+import ./form { Form, Mistake }
 import ./ranges { RangeList, RangeRow, SpanFields }
 
 pub view AvailabilityPanel(code: Code) {
@@ -58,8 +59,8 @@ fn describe(days_off: DaysOff) -> Text {
 
 fn remove(code: Code, absence: Absence) {
   done = "{code}'s time away for {wording.dates(absence.span)} was removed."
-  _ = await commands.replan(done, it => it.remove_absence(code, absence)) catch refusal {
-    commands.complain(refusal)
+  await commands.replan(done, it => it.remove_absence(code, absence)) catch failure {
+    if failure is Refusal(refusal) { commands.complain(refusal) }
   }
 }
 
@@ -68,77 +69,58 @@ view DaysOffForm(code: Code, on.close) {
   // since.
   var seen = register.roster.availability_of(code).days_off
   var days_off = @seen
-  var problem: Text? = none
 
   fn save() {
     (who, before, after) = (copy code, copy @seen, copy @days_off)
-    done = "{code}'s weekdays were changed."
-    is_saved = await commands.replan(
-      done,
+    await commands.replan(
+      "{code}'s weekdays were changed.",
       it => it.set_days_off(who, before, after),
-    ) catch refusal {
-      @problem = wording.explain(register.roster, refusal)
-      return
-    }
-
-    if is_saved { await on.close() }
+    )
   }
 
-  <dialog.AlertDialog aria-label="Weekdays" on.close={on.close()}>
-    <form on.submit={await save()}>
-      <h2>"Weekdays that {code} can't come"</h2>
-      <p class="muted">"A night goes by its evening's date. This covers all their studies."</p>
-      <fieldset aria-label="Can't come on">
-        for at in 0..7 {
-          <label>
-            <input type="checkbox" checked={edit @days_off[at]}/>{locale.weekday_name(at + 1)}
-          </label>
-        }
-      </fieldset>
-      if @problem is some(message) { <p class="alert danger" role="alert">{message}</p> }
-      <footer>
-        <button type="button" on.click={on.close()}>"Cancel"</button>
-        <button class="primary">"Save"</button>
-      </footer>
-    </form>
-  </dialog.AlertDialog>
+  <Form
+    name="Weekdays"
+    heading="Weekdays that {code} can't come"
+    button="Save"
+    save={() => await save()}
+    on.close={on.close()}
+  >
+    <p class="muted">"A night goes by its evening's date. This covers all their studies."</p>
+    <fieldset aria-label="Can't come on">
+      for at in 0..7 {
+        <label>
+          <input type="checkbox" checked={edit @days_off[at]}/>{locale.weekday_name(at + 1)}
+        </label>
+      }
+    </fieldset>
+  </Form>
 }
 
 view AbsenceForm(code: Code, on.close) {
   var first: Date? = none
   var last: Date? = none
   var reason = ""
-  var problem: Text? = none
 
   fn save() {
-    is_saved = await store(code, @first else return, @last else return) catch refusal {
-      @problem = wording.explain(register.roster, refusal)
-      return
-    }
-
-    if is_saved { await on.close() }
-  }
-
-  fn store(who: Code, from: Date, to: Date) -> Bool {
-    absence = Absence { span: Span(from, to), reason: unicode.trim(@reason) }
+    span = Span(@first else fail Mistake.blank, @last else fail Mistake.blank)
+    (who, absence) = (copy code, Absence { span, reason: unicode.trim(@reason) })
     done = "{who} is away for {wording.dates(absence.span)}."
     await commands.replan(done, it => it.add_absence(who, absence))
   }
 
-  <dialog.AlertDialog aria-label="Time away" on.close={on.close()}>
-    <form on.submit={await save()} on.input={@problem = none}>
-      <h2>"When is {code} away?"</h2>
-      <SpanFields first={edit @first} last={edit @last}/>
-      <label>
-        "Reason"
-        <input aria-label="Reason" autocomplete="off" placeholder="Optional" value={edit @reason}/>
-        <small>"Leave out anything that would identify them."</small>
-      </label>
-      if @problem is some(message) { <p class="alert danger" role="alert">{message}</p> }
-      <footer>
-        <button type="button" on.click={on.close()}>"Cancel"</button>
-        <button class="primary">"Add"</button>
-      </footer>
-    </form>
-  </dialog.AlertDialog>
+  <Form
+    name="Time away"
+    heading="When is {code} away?"
+    button="Add"
+    clears_problem_on_typing={true}
+    save={() => await save()}
+    on.close={on.close()}
+  >
+    <SpanFields first={edit @first} last={edit @last}/>
+    <label>
+      "Reason"
+      <input aria-label="Reason" autocomplete="off" placeholder="Optional" value={edit @reason}/>
+      <small>"Leave out anything that would identify them."</small>
+    </label>
+  </Form>
 }

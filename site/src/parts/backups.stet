@@ -9,6 +9,7 @@ import widgets/menus
 import widgets/toasts
 import ../register { Saved }
 import ../rules/lab { Lab }
+import ./form { Form, Mistake }
 
 pub view BackupMenu() {
   var is_restoring = false
@@ -79,34 +80,33 @@ pub view RestoreForm(on.close) {
     }
   }
 
-  fn restore() {
-    register.replace_all("The backup was restored.", @found else return)
+  fn save() {
+    register.replace_all("The backup was restored.", @found else fail Mistake.blank)
     toasts.show("The backup was restored.", kind: :success)
     router.push("/")
-    on.close()
   }
 
-  <dialog.Dialog aria-label="Restore a backup" on.close={on.close()}>
-    <form on.submit={restore()}>
-      <h2>"Restore a backup"</h2>
-      <uploads.DropZone class="empty" on.files={read(value)}>
-        <p>"Drop a backup here, or"</p>
-        <uploads.FileButton accept=".json" multiple={false} on.files={read(value)}>
-          "Choose a file"
-        </uploads.FileButton>
-      </uploads.DropZone>
-      if @found is some(saved) {
-        <p class="alert warning" role="status">
-          "The backup has {contents(saved)}. It will replace the {contents(register.saved)} in this browser."
-        </p>
-      }
-      if @problem is some(message) { <p class="alert danger" role="alert">{message}</p> }
-      <footer>
-        <button type="button" on.click={on.close()}>"Cancel"</button>
-        <button class="primary" disabled={@found is none}>"Restore"</button>
-      </footer>
-    </form>
-  </dialog.Dialog>
+  <Form
+    name="Restore a backup"
+    button="Restore"
+    closes_on_outside_click={true}
+    is_ready={@found is not none}
+    problem={edit @problem}
+    save={() => save()}
+    on.close={on.close()}
+  >
+    <uploads.DropZone class="empty" on.files={read(value)}>
+      <p>"Drop a backup here, or"</p>
+      <uploads.FileButton accept=".json" multiple={false} on.files={read(value)}>
+        "Choose a file"
+      </uploads.FileButton>
+    </uploads.DropZone>
+    if @found is some(saved) {
+      <p class="alert warning" role="status">
+        "The backup has {contents(saved)}. It will replace the {contents(register.saved)} in this browser."
+      </p>
+    }
+  </Form>
 }
 
 pub view UnreadableNotice() {

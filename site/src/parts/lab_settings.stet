@@ -3,12 +3,13 @@ import icons { Icon }
 import locale
 import time { Date }
 import unicode
-import widgets/dialog
 import ../commands
 import ../register
 import ../rules/lab { BedRange, Beds, WeekBeds }
+import ../rules/roster { Refusal }
 import ../rules/span { Span }
 import ../wording
+import ./form { Form, Mistake }
 import ./ranges { RangeList, RangeRow, SpanFields }
 
 const beds_rule = "Beds have to be a whole number from 0 to {lab.max_beds}."
@@ -47,7 +48,6 @@ view WeekdayForm(on.close) {
   // since.
   var seen = register.roster.lab.weekdays
   var typed: List<Text> = @seen.map(limit => if limit is some(count) { "{count}" } else { "" })
-  var problem: Text? = none
 
   fn save() {
     before = copy @seen
@@ -55,43 +55,32 @@ view WeekdayForm(on.close) {
     for at, text in @typed {
       after[at] = read_beds(text)
       if after[at] is none and not text.is_blank() {
-        @problem = "{locale.weekday_name(at + 1)}: {beds_rule}"
-        return
+        fail Mistake.wrong("{locale.weekday_name(at + 1)}: {beds_rule}")
       }
     }
 
-    is_saved = await commands.replan(
-      "The weekly beds were changed.",
-      it => it.set_weekday_beds(before, after),
-    ) catch refusal {
-      @problem = wording.explain(register.roster, refusal)
-      return
-    }
-
-    if is_saved { await on.close() }
+    await commands.replan("The weekly beds were changed.", it => it.set_weekday_beds(before, after))
   }
 
-  <dialog.AlertDialog aria-label="Beds each week" on.close={on.close()}>
-    <form on.submit={await save()} on.input={@problem = none}>
-      <h2>"Beds each week"</h2>
-      <p class="muted">
-        "Give 0 to {lab.max_beds}, or leave a day blank for no limit. A night with 0 is closed."
-      </p>
-      <div class="days">
-        for at in 0..7 {
-          <label>
-            {locale.weekday_name(at + 1)}
-            <input inputmode="numeric" placeholder="No limit" value={edit @typed[at]}/>
-          </label>
-        }
-      </div>
-      if @problem is some(message) { <p class="alert danger" role="alert">{message}</p> }
-      <footer>
-        <button type="button" on.click={on.close()}>"Cancel"</button>
-        <button class="primary">"Save"</button>
-      </footer>
-    </form>
-  </dialog.AlertDialog>
+  <Form
+    name="Beds each week"
+    button="Save"
+    clears_problem_on_typing={true}
+    save={() => await save()}
+    on.close={on.close()}
+  >
+    <p class="muted">
+      "Give 0 to {lab.max_beds}, or leave a day blank for no limit. A night with 0 is closed."
+    </p>
+    <div class="days">
+      for at in 0..7 {
+        <label>
+          {locale.weekday_name(at + 1)}
+          <input inputmode="numeric" placeholder="No limit" value={edit @typed[at]}/>
+        </label>
+      }
+    </div>
+  </Form>
 }
 
 pub view BedRanges() {
@@ -127,8 +116,8 @@ fn describe(range: BedRange) -> Text {
 
 fn remove(range: BedRange) {
   done = "The beds for {wording.dates(range.span)} were removed."
-  _ = await commands.replan(done, it => it.remove_bed_range(range)) catch refusal {
-    commands.complain(refusal)
+  await commands.replan(done, it => it.remove_bed_range(range)) catch failure {
+    if failure is Refusal(refusal) { commands.complain(refusal) }
   }
 }
 
@@ -137,46 +126,30 @@ view RangeForm(on.close) {
   var last: Date? = none
   var beds = "0"
   var reason = ""
-  var problem: Text? = none
 
   fn save() {
-    count = read_beds(@beds) else {
-      @problem = beds_rule
-      return
-    }
-
-    is_saved = await store(@first else return, @last else return, count) catch refusal {
-      @problem = wording.explain(register.roster, refusal)
-      return
-    }
-
-    if is_saved { await on.close() }
-  }
-
-  fn store(from: Date, to: Date, count: Beds) -> Bool {
-    span = Span(from, to)
+    count = read_beds(@beds) else fail Mistake.wrong(beds_rule)
+    span = Span(@first else fail Mistake.blank, @last else fail Mistake.blank)
     range = BedRange { span, beds: count, reason: unicode.trim(@reason) }
     done = "The beds for {wording.dates(span)} were set."
     await commands.replan(done, it => it.add_bed_range(range))
   }
 
-  <dialog.AlertDialog aria-label="Dates with their own beds" on.close={on.close()}>
-    <form on.submit={await save()} on.input={@problem = none}>
-      <h2>"Dates with their own beds"</h2>
-      <SpanFields first={edit @first} last={edit @last}/>
-      <label>
-        "Beds"
-        <input aria-label="Beds" required inputmode="numeric" value={edit @beds}/>
-        <small>"0 closes the lab. Where dates overlap, the fewest beds apply."</small>
-      </label>
-      <label>
-        "Reason" <input autocomplete="off" placeholder="Optional" value={edit @reason}/>
-      </label>
-      if @problem is some(message) { <p class="alert danger" role="alert">{message}</p> }
-      <footer>
-        <button type="button" on.click={on.close()}>"Cancel"</button>
-        <button class="primary">"Add"</button>
-      </footer>
-    </form>
-  </dialog.AlertDialog>
+  <Form
+    name="Dates with their own beds"
+    button="Add"
+    clears_problem_on_typing={true}
+    save={() => await save()}
+    on.close={on.close()}
+  >
+    <SpanFields first={edit @first} last={edit @last}/>
+    <label>
+      "Beds"
+      <input aria-label="Beds" required inputmode="numeric" value={edit @beds}/>
+      <small>"0 closes the lab. Where dates overlap, the fewest beds apply."</small>
+    </label>
+    <label>
+      "Reason" <input autocomplete="off" placeholder="Optional" value={edit @reason}/>
+    </label>
+  </Form>
 }

@@ -2,7 +2,6 @@
 import icons { Icon }
 import time { Date }
 import unicode
-import widgets/dialog
 import ../commands
 import ../register
 import ../rules/beds
@@ -12,6 +11,7 @@ import ../rules/recording
 import ../rules/rest { Clash }
 import ../rules/roster { EnrollmentId, Roster }
 import ../wording
+import ./form { Form, Mistake }
 
 // Settles a booking whose `date` has come.
 pub view OutcomeButtons(id: EnrollmentId, date: Date) {
@@ -55,49 +55,40 @@ pub view NightForm(
 
   fn save() {
     if @problem is none { @shown = @gaps }
-    is_saved = await commands.record(
-      id,
-      @date else return,
-      @outcome,
-      unicode.trim(@note),
-      shown: @shown,
-    ) catch refusal {
-      @problem = wording.explain(register.roster, refusal)
-      return
-    }
-
-    if is_saved { await on.close() }
+    chosen = @date else fail Mistake.blank
+    await commands.record(id, chosen, @outcome, unicode.trim(@note), shown: @shown)
   }
 
-  <dialog.AlertDialog aria-label="Record a night" on.close={on.close()}>
-    <form on.submit={await save()} on.input={@problem = none}>
-      <h2>"Record a night for {id.code}"</h2>
-      if diary.next_step(register.roster, id) is some(next) {
-        <p class="muted">
-          "{wording.title_of(register.roster, id.study)} · {wording.describe_step(next)}"
-        </p>
-      }
-      <label>"Evening of" <input type="date" required value={edit @date}/></label>
-      <label>
-        "Outcome"
-        <select value={edit @outcome}>
-          <option value="completed">"Completed"</option>
-          <option value="spoiled">"Spoiled, and to be repeated"</option>
-        </select>
-      </label>
-      <label>"Note" <input autofocus autocomplete="off" value={edit @note}/></label>
-      if @problem is some(message) {
-        <p class="alert danger" role="alert">{message}</p>
-      } else if @date is some(chosen) and chosen <= register.today {
+  <Form
+    name="Record a night"
+    heading="Record a night for {id.code}"
+    button="Record night"
+    clears_problem_on_typing={true}
+    problem={edit @problem}
+    save={() => await save()}
+    on.close={on.close()}
+  >
+    if diary.next_step(register.roster, id) is some(next) {
+      <p class="muted">
+        "{wording.title_of(register.roster, id.study)} · {wording.describe_step(next)}"
+      </p>
+    }
+    <label>"Evening of" <input type="date" required value={edit @date}/></label>
+    <label>
+      "Outcome"
+      <select value={edit @outcome}>
+        <option value="completed">"Completed"</option>
+        <option value="spoiled">"Spoiled, and to be repeated"</option>
+      </select>
+    </label>
+    <label>"Note" <input autofocus autocomplete="off" value={edit @note}/></label>
+    view warnings() {
+      if @date is some(chosen) and chosen <= register.today {
         for at, gap in @gaps key at { <GapWarning clash={gap}/> }
         <Cautions id={id} date={chosen} outcome={@outcome}/>
       }
-      <footer>
-        <button type="button" on.click={on.close()}>"Cancel"</button>
-        <button class="primary">"Record night"</button>
-      </footer>
-    </form>
-  </dialog.AlertDialog>
+    }
+  </Form>
 }
 
 view Cautions(id: EnrollmentId, date: Date, outcome: Outcome) {
@@ -151,85 +142,69 @@ fn describe_effect(id: EnrollmentId, booked: Date, after: Roster) -> Text? {
 // Marks the completed night of `date` as spoiled after all.
 pub view SpoilForm(id: EnrollmentId, date: Date, on.close) {
   var reason = ""
-  var problem: Text? = none
 
-  fn save() {
-    await commands.spoil(id, date, unicode.trim(@reason)) catch refusal {
-      @problem = wording.explain(register.roster, refusal)
-      return
+  fn save() { await commands.spoil(id, date, unicode.trim(@reason)) }
+
+  <Form
+    name="Mark as spoiled"
+    heading="Was {wording.short_date(date)} spoiled?"
+    button="Mark as spoiled"
+    is_destructive={true}
+    save={() => await save()}
+    on.close={on.close()}
+  >
+    <p class="muted">
+      "It will stop counting as complete, so {id.code} needs its condition again to finish."
+    </p>
+    <label>"What went wrong" <input autofocus autocomplete="off" value={edit @reason}/></label>
+    view warnings() {
+      if effect_of_spoiling(id, date) is some(effect) { <p class="alert warning">{effect}</p> }
     }
-
-    await on.close()
-  }
-
-  <dialog.AlertDialog aria-label="Mark as spoiled" on.close={on.close()}>
-    <form on.submit={await save()}>
-      <h2>"Was {wording.short_date(date)} spoiled?"</h2>
-      <p class="muted">
-        "It will stop counting as complete, so {id.code} needs its condition again to finish."
-      </p>
-      <label>"What went wrong" <input autofocus autocomplete="off" value={edit @reason}/></label>
-      if @problem is some(message) {
-        <p class="alert danger" role="alert">{message}</p>
-      } else if effect_of_spoiling(id, date) is some(effect) {
-        <p class="alert warning">{effect}</p>
-      }
-      <footer>
-        <button type="button" on.click={on.close()}>"Cancel"</button>
-        <button class="danger">"Mark as spoiled"</button>
-      </footer>
-    </form>
-  </dialog.AlertDialog>
+  </Form>
 }
 
 // Corrects the date of one of the enrollment's nights. `latest` is the one that's picked at first.
 pub view DateForm(id: EnrollmentId, latest: Date, on.close) {
   var from = latest
   var to: Date? = latest
-  var problem: Text? = none
 
   live nights = diary.nights_in(register.roster, id).filter(night => night.status != :booked)
 
   fn save() {
-    commands.correct_date(id, @from, @to else return) catch refusal {
-      @problem = wording.explain(register.roster, refusal)
-      return
-    }
-
-    on.close()
+    commands.correct_date(id, @from, @to else fail Mistake.blank)
   }
 
-  <dialog.AlertDialog aria-label="Correct a date" on.close={on.close()}>
-    <form on.submit={save()} on.input={@problem = none}>
-      <h2>"Correct a date for {id.code}"</h2>
-      <p class="muted">
-        "The night keeps its condition and outcome, and its note gains the old date."
-      </p>
-      <label>
-        "Night on record"
-        <select value={@from} on.change={(@from, @to) = (value, value)}>
-          for night in @nights key night.date.day_number() {
-            <option value="{night.date}">
-              "{wording.short_date(night.date)} · {wording.condition_name(register.roster, night)}, {night.status.name}"
-            </option>
-          }
-        </select>
-      </label>
-      <label>"Evening of" <input type="date" required value={edit @to}/></label>
-      if @problem is some(message) {
-        <p class="alert danger" role="alert">{message}</p>
-      } else if @to is some(chosen) and can_correct(id, @from, chosen) {
+  <Form
+    name="Correct a date"
+    heading="Correct a date for {id.code}"
+    button="Correct date"
+    clears_problem_on_typing={true}
+    save={() => save()}
+    on.close={on.close()}
+  >
+    <p class="muted">
+      "The night keeps its condition and outcome, and its note gains the old date."
+    </p>
+    <label>
+      "Night on record"
+      <select value={@from} on.change={(@from, @to) = (value, value)}>
+        for night in @nights key night.date.day_number() {
+          <option value="{night.date}">
+            "{wording.short_date(night.date)} · {wording.condition_name(register.roster, night)}, {night.status.name}"
+          </option>
+        }
+      </select>
+    </label>
+    <label>"Evening of" <input type="date" required value={edit @to}/></label>
+    view warnings() {
+      if @to is some(chosen) and can_correct(id, @from, chosen) {
         if rest.clash_in_place_of(register.roster, id, chosen, @from) is some(clash) {
           <GapWarning clash={clash}/>
         }
         <BedWarning id={id} date={chosen}/>
       }
-      <footer>
-        <button type="button" on.click={on.close()}>"Cancel"</button>
-        <button class="primary">"Correct date"</button>
-      </footer>
-    </form>
-  </dialog.AlertDialog>
+    }
+  </Form>
 }
 
 // A date that will be refused gets no warning, which would suggest that it can be taken.

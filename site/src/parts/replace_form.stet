@@ -1,5 +1,4 @@
 // The dialog in which a volunteer who leaves a study is replaced by a reserve.
-import widgets/dialog
 import ../commands
 import ../register
 import ../rules/replacement { Place, Plan }
@@ -8,6 +7,7 @@ import ../rules/volunteer { Code }
 import ../wording
 import ./code_field { CodeField, is_new_code }
 import ./conditions { Sequence }
+import ./form { Form, Mistake }
 
 const add_button = "Add and replace"
 
@@ -18,47 +18,39 @@ pub view ReplaceForm(leaver: EnrollmentId, on.close) {
   live is_new = is_new_code(@typed)
   live place = place_of(leaver)
 
-  fn submit() {
-    reserve = volunteer.read_code(@typed) else {
-      @problem = wording.code_rule
-      return
-    }
-
+  fn save() {
+    reserve = volunteer.read_code(@typed) else fail Mistake.wrong(wording.code_rule)
     await commands.replace(plan_for(leaver, reserve)) catch refusal {
-      @problem = explain(leaver, refusal)
-      return
+      fail Mistake.wrong(explain(leaver, refusal))
     }
-
-    await on.close()
   }
 
-  <dialog.Dialog aria-label="Replace a volunteer" on.close={on.close()}>
-    <form on.submit={await submit()}>
-      <h2>"Replace {leaver.code} in {wording.title_of(register.roster, leaver.study)}"</h2>
-      <p class="muted">
-        "{leaver.code} becomes a dropout. Nights that they've slept stay on record as theirs."
-      </p>
-      if @place is some(place) { <Handover leaver={leaver} place={place}/> }
-      <CodeField
-        label="Reserve's code"
-        study={leaver.study}
-        typed={@typed}
-        add_button={add_button}
-        on.input={(@typed, @problem) = (value, none)}
-      />
-      if @problem is some(message) {
-        <p class="alert danger" role="alert">{message}</p>
-      } else if obstacle(leaver, @typed) is some(refusal) {
+  <Form
+    name="Replace a volunteer"
+    heading="Replace {leaver.code} in {wording.title_of(register.roster, leaver.study)}"
+    button={if @is_new { add_button } else { "Replace" }}
+    closes_on_outside_click={true}
+    problem={edit @problem}
+    save={() => await save()}
+    on.close={on.close()}
+  >
+    <p class="muted">
+      "{leaver.code} becomes a dropout. Nights that they've slept stay on record as theirs."
+    </p>
+    if @place is some(place) { <Handover leaver={leaver} place={place}/> }
+    <CodeField
+      label="Reserve's code"
+      study={leaver.study}
+      typed={@typed}
+      add_button={add_button}
+      on.input={(@typed, @problem) = (value, none)}
+    />
+    view warnings() {
+      if obstacle(leaver, @typed) is some(refusal) {
         <p class="alert warning">{explain(leaver, refusal)}</p>
       }
-      <footer>
-        <button type="button" on.click={on.close()}>"Cancel"</button>
-        <button class="primary">
-          if @is_new { {add_button} } else { "Replace" }
-        </button>
-      </footer>
-    </form>
-  </dialog.Dialog>
+    }
+  </Form>
 }
 
 view Handover(leaver: EnrollmentId, place: Place) {

@@ -1,13 +1,12 @@
 // The dialog in which a study is made or edited.
 import router
 import unicode
-import widgets/dialog
 import ../register
 import ../rules/orders
 import ../rules/study { Places, Rest, Study, StudyId }
-import ../wording
 import ./conditions { Legend, Sequence }
 import ./conditions_field { ConditionsField, Naming }
+import ./form { Form, Mistake }
 
 // Returns what's wrong with a study's title or conditions, if anything is.
 fn problem_with(title: Str, names: [Text]) -> Text? {
@@ -31,7 +30,6 @@ pub view StudyForm(id: StudyId? = none, on.close) {
   var naming = Naming(@seen?.conditions else [])
   var rest: Rest? = @seen?.rest else 3
   var places: Places? = @seen?.places_per_order else 2
-  var problem: Text? = none
 
   live heading = if id is none { "New study" } else { "Edit study" }
   live are_conditions_fixed = id is some(known) and register.roster.has_members(known)
@@ -49,13 +47,8 @@ pub view StudyForm(id: StudyId? = none, on.close) {
   }
 
   fn save() {
-    @problem = problem_with(unicode.trim(@title), @names)
-    if @problem is not none { return }
-    study = drafted() else return
-    store(study) catch refusal { @problem = wording.explain(register.roster, refusal) }
-  }
-
-  fn store(study: Study) {
+    if problem_with(unicode.trim(@title), @names) is some(why) { fail Mistake.wrong(why) }
+    study = drafted() else fail Mistake.blank
     if id is some(known) {
       before = @seen else panic("the form is only opened for a study that's there")
       register.change("{study.title} was edited.", (it, _) => it.revise_study(known, before, study))
@@ -63,46 +56,39 @@ pub view StudyForm(id: StudyId? = none, on.close) {
       made = register.change("{study.title} was created.", (it, _) => it.add_study(study))
       router.push("/studies/{Int(made)}")
     }
-
-    on.close()
   }
 
-  <dialog.AlertDialog aria-label={@heading} on.close={on.close()}>
-    <form on.submit={save()}>
-      <h2>{@heading}</h2>
-      <label>"Title" <input autofocus placeholder="Evening light" value={edit @title}/></label>
-      <div class="field">
-        if @are_conditions_fixed and @seen is some(study) {
-          <b>"Conditions"</b>
-          <Legend study={study}/>
-          <small>"These can't change now that someone has joined."</small>
-        } else {
-          <ConditionsField naming={edit @naming}/>
-          <small>"Such as dim light or background noise. Press Enter after each."</small>
-        }
-      </div>
-      <div class="pair">
-        <label>
-          "Rest gap"
-          <input aria-label="Rest gap" required inputmode="numeric" value={edit @rest}/>
-          <small>"Nights at home before and after each lab night."</small>
-        </label>
-        <label>
-          "Places per order"
-          <input aria-label="Places per order" required inputmode="numeric" value={edit @places}/>
-          <small>"More can be added later."</small>
-        </label>
-      </div>
-      if @draft is some(study) { <Preview study={study}/> }
-      if @problem is some(message) { <p class="alert danger" role="alert">{message}</p> }
-      <footer>
-        <button type="button" on.click={on.close()}>"Cancel"</button>
-        <button class="primary">
-          if id is none { "Create study" } else { "Save" }
-        </button>
-      </footer>
-    </form>
-  </dialog.AlertDialog>
+  <Form
+    name={@heading}
+    button={if id is none { "Create study" } else { "Save" }}
+    save={() => save()}
+    on.close={on.close()}
+  >
+    <label>"Title" <input autofocus placeholder="Evening light" value={edit @title}/></label>
+    <div class="field">
+      if @are_conditions_fixed and @seen is some(study) {
+        <b>"Conditions"</b>
+        <Legend study={study}/>
+        <small>"These can't change now that someone has joined."</small>
+      } else {
+        <ConditionsField naming={edit @naming}/>
+        <small>"Such as dim light or background noise. Press Enter after each."</small>
+      }
+    </div>
+    <div class="pair">
+      <label>
+        "Rest gap"
+        <input aria-label="Rest gap" required inputmode="numeric" value={edit @rest}/>
+        <small>"Nights at home before and after each lab night."</small>
+      </label>
+      <label>
+        "Places per order"
+        <input aria-label="Places per order" required inputmode="numeric" value={edit @places}/>
+        <small>"More can be added later."</small>
+      </label>
+    </div>
+    if @draft is some(study) { <Preview study={study}/> }
+  </Form>
 }
 
 view Preview(study: Study) {
