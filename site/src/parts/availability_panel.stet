@@ -2,7 +2,6 @@
 import icons { Icon }
 import locale
 import time { Date }
-import unicode
 import ../commands
 import ../register
 import ../rules/availability { Absence, DaysOff }
@@ -10,30 +9,25 @@ import ../rules/roster { Refusal }
 import ../rules/span { Span }
 import ../rules/volunteer { Code }
 import ../wording
-import ./form { Form, Mistake }
-import ./ranges { RangeList, RangeRow, SpanFields }
+import ./form { Form }
+import ./ranges { RangeForm, RangeList }
 
 pub view AvailabilityPanel(code: Code) {
   var is_editing = false
   var is_adding = false
 
   live availability = register.roster.availability_of(code)
-  live sorted = @availability.absences.sorted_by(it => ranges.sort_key(it.span, register.today))
 
   <section class="panel availability">
     <h2>"When they can come"</h2>
-    <p>{describe(@availability.days_off)}</p>
-    if not @sorted.is_empty() {
-      <RangeList>
-        // Two ranges may be alike.
-        for at, absence in @sorted key (at, absence) {
-          <RangeRow
-            span={absence.span}
-            detail={if absence.reason.is_empty() { "Away" } else { "Away · {absence.reason}" }}
-            on.remove={await remove(code, absence)}
-          />
-        }
-      </RangeList>
+    <p>{describe_days_off(@availability.days_off)}</p>
+    if not @availability.absences.is_empty() {
+      <RangeList
+        ranges={@availability.absences}
+        span_of={absence => absence.span}
+        describe={describe_absence}
+        on.remove={await remove(code, value)}
+      />
     }
     <div class="row">
       <button class="small" on.click={@is_editing = true}>"Edit weekdays"</button>
@@ -48,13 +42,17 @@ pub view AvailabilityPanel(code: Code) {
   if @is_adding { <AbsenceForm code={code} on.close={@is_adding = false}/> }
 }
 
-fn describe(days_off: DaysOff) -> Text {
+fn describe_days_off(days_off: DaysOff) -> Text {
   var names = List<Text>()
   for at, is_off in days_off {
     if is_off { names.push(locale.weekday_name(at + 1, short: true)) }
   }
 
   if names.is_empty() { "Any day of the week." } else { "Can't come on {names.join(", ")}." }
+}
+
+fn describe_absence(absence: Absence) -> Text {
+  if absence.reason.is_empty() { "Away" } else { "Away · {absence.reason}" }
 }
 
 fn remove(code: Code, absence: Absence) {
@@ -82,7 +80,7 @@ view DaysOffForm(code: Code, on.close) {
     name="Weekdays"
     heading="Weekdays that {code} can't come"
     button="Save"
-    save={() => await save()}
+    save={save}
     on.close={on.close()}
   >
     <p class="muted">"A night goes by its evening's date. This covers all their studies."</p>
@@ -97,30 +95,17 @@ view DaysOffForm(code: Code, on.close) {
 }
 
 view AbsenceForm(code: Code, on.close) {
-  var first: Date? = none
-  var last: Date? = none
-  var reason = ""
-
-  fn save() {
-    span = Span(@first else fail Mistake.blank, @last else fail Mistake.blank)
-    (who, absence) = (copy code, Absence { span, reason: unicode.trim(@reason) })
+  fn save(first: Date, last: Date, reason: Text) {
+    (who, absence) = (copy code, Absence { span: Span(first, last), reason })
     done = "{who} is away for {wording.dates(absence.span)}."
     await commands.replan(done, it => it.add_absence(who, absence))
   }
 
-  <Form
+  <RangeForm
     name="Time away"
     heading="When is {code} away?"
-    button="Add"
-    clears_problem_on_typing={true}
-    save={() => await save()}
+    reason_hint="Leave out anything that would identify them."
+    save={save}
     on.close={on.close()}
-  >
-    <SpanFields first={edit @first} last={edit @last}/>
-    <label>
-      "Reason"
-      <input aria-label="Reason" autocomplete="off" placeholder="Optional" value={edit @reason}/>
-      <small>"Leave out anything that would identify them."</small>
-    </label>
-  </Form>
+  />
 }

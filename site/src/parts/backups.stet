@@ -92,7 +92,7 @@ pub view RestoreForm(on.close) {
     closes_on_outside_click={true}
     is_ready={@found is not none}
     problem={edit @problem}
-    save={() => save()}
+    save={save}
     on.close={on.close()}
   >
     <uploads.DropZone class="empty" on.files={read(value)}>

@@ -28,7 +28,7 @@ pub view EnrollForm(study: StudyId, on.close) {
     button={if @is_new { add_button } else { "Enroll" }}
     closes_on_outside_click={true}
     problem={edit @problem}
-    save={() => save()}
+    save={save}
     on.close={on.close()}
   >
     <p class="muted">"A newcomer gets one of the least filled orders. A tie is drawn at random."</p>

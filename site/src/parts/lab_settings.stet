@@ -2,7 +2,6 @@
 import icons { Icon }
 import locale
 import time { Date }
-import unicode
 import ../commands
 import ../register
 import ../rules/lab { BedRange, Beds, WeekBeds }
@@ -10,7 +9,7 @@ import ../rules/roster { Refusal }
 import ../rules/span { Span }
 import ../wording
 import ./form { Form, Mistake }
-import ./ranges { RangeList, RangeRow, SpanFields }
+import ./ranges { RangeForm, RangeList }
 
 const beds_rule = "Beds have to be a whole number from 0 to {lab.max_beds}."
 
@@ -66,7 +65,7 @@ view WeekdayForm(on.close) {
     name="Beds each week"
     button="Save"
     clears_problem_on_typing={true}
-    save={() => await save()}
+    save={save}
     on.close={on.close()}
   >
     <p class="muted">
@@ -86,8 +85,6 @@ view WeekdayForm(on.close) {
 pub view BedRanges() {
   var is_adding = false
 
-  live sorted = register.roster.lab.ranges.sorted_by(it => ranges.sort_key(it.span, register.today))
-
   <section class="panel">
     <div class="row">
       <h2>"Dates with their own beds"</h2>
@@ -95,18 +92,18 @@ pub view BedRanges() {
         <Icon name={icons.plus}/>"Add dates"
       </button>
     </div>
-    if @sorted.is_empty() {
+    if register.roster.lab.ranges.is_empty() {
       <p class="muted">"There are none. Add some to close for a holiday, or to open a weekend."</p>
     } else {
-      <RangeList>
-        // Two ranges may be alike.
-        for at, range in @sorted key (at, range) {
-          <RangeRow span={range.span} detail={describe(range)} on.remove={await remove(range)}/>
-        }
-      </RangeList>
+      <RangeList
+        ranges={register.roster.lab.ranges}
+        span_of={range => range.span}
+        describe={describe}
+        on.remove={await remove(value)}
+      />
     }
   </section>
-  if @is_adding { <RangeForm on.close={@is_adding = false}/> }
+  if @is_adding { <BedRangeForm on.close={@is_adding = false}/> }
 }
 
 fn describe(range: BedRange) -> Text {
@@ -121,35 +118,21 @@ fn remove(range: BedRange) {
   }
 }
 
-view RangeForm(on.close) {
-  var first: Date? = none
-  var last: Date? = none
+view BedRangeForm(on.close) {
   var beds = "0"
-  var reason = ""
 
-  fn save() {
+  fn save(first: Date, last: Date, reason: Text) {
     count = read_beds(@beds) else fail Mistake.wrong(beds_rule)
-    span = Span(@first else fail Mistake.blank, @last else fail Mistake.blank)
-    range = BedRange { span, beds: count, reason: unicode.trim(@reason) }
-    done = "The beds for {wording.dates(span)} were set."
+    range = BedRange { span: Span(first, last), beds: count, reason }
+    done = "The beds for {wording.dates(range.span)} were set."
     await commands.replan(done, it => it.add_bed_range(range))
   }
 
-  <Form
-    name="Dates with their own beds"
-    button="Add"
-    clears_problem_on_typing={true}
-    save={() => await save()}
-    on.close={on.close()}
-  >
-    <SpanFields first={edit @first} last={edit @last}/>
+  <RangeForm name="Dates with their own beds" save={save} on.close={on.close()}>
     <label>
       "Beds"
       <input aria-label="Beds" required inputmode="numeric" value={edit @beds}/>
       <small>"0 closes the lab. Where dates overlap, the fewest beds apply."</small>
     </label>
-    <label>
-      "Reason" <input autocomplete="off" placeholder="Optional" value={edit @reason}/>
-    </label>
-  </Form>
+  </RangeForm>
 }

@@ -65,7 +65,7 @@ pub view NightForm(
     button="Record night"
     clears_problem_on_typing={true}
     problem={edit @problem}
-    save={() => await save()}
+    save={save}
     on.close={on.close()}
   >
     if diary.next_step(register.roster, id) is some(next) {
@@ -150,7 +150,7 @@ pub view SpoilForm(id: EnrollmentId, date: Date, on.close) {
     heading="Was {wording.short_date(date)} spoiled?"
     button="Mark as spoiled"
     is_destructive={true}
-    save={() => await save()}
+    save={save}
     on.close={on.close()}
   >
     <p class="muted">
@@ -179,7 +179,7 @@ pub view DateForm(id: EnrollmentId, latest: Date, on.close) {
     heading="Correct a date for {id.code}"
     button="Correct date"
     clears_problem_on_typing={true}
-    save={() => save()}
+    save={save}
     on.close={on.close()}
   >
     <p class="muted">

@@ -31,7 +31,7 @@ pub view ReplaceForm(leaver: EnrollmentId, on.close) {
     button={if @is_new { add_button } else { "Replace" }}
     closes_on_outside_click={true}
     problem={edit @problem}
-    save={() => await save()}
+    save={save}
     on.close={on.close()}
   >
     <p class="muted">

@@ -61,7 +61,7 @@ pub view StudyForm(id: StudyId? = none, on.close) {
   <Form
     name={@heading}
     button={if id is none { "Create study" } else { "Save" }}
-    save={() => save()}
+    save={save}
     on.close={on.close()}
   >
     <label>"Title" <input autofocus placeholder="Evening light" value={edit @title}/></label>

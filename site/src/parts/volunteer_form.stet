@@ -34,7 +34,7 @@ pub view VolunteerForm(code: Code? = none, on.close) {
   <Form
     name={@heading}
     button={if code is none { "Add volunteer" } else { "Save" }}
-    save={() => save()}
+    save={save}
     on.close={on.close()}
   >
     if code is none {
