@@ -3,41 +3,21 @@ import ../commands
 import ../register
 import ../rules/roster { EnrollmentId }
 import ../rules/study { StudyId }
-import ../rules/volunteer
 import ../wording
-import ./code_field { CodeField, is_new_code }
-import ./form { Form, Mistake }
-
-const add_button = "Add and enroll"
+import ./code_field { is_new_code }
+import ./code_form { CodeForm }
 
 pub view EnrollForm(study: StudyId, on.close) {
-  var typed = ""
-  var problem: Text? = none
-
-  live code = volunteer.read_code(@typed)
-  live is_new = is_new_code(@typed)
-
-  fn save() {
-    chosen = @code else fail Mistake.wrong(wording.code_rule)
-    commands.enroll(EnrollmentId { study, code: chosen }, is_new: @is_new)
-  }
-
-  <Form
+  <CodeForm
     name="Enroll a volunteer"
     heading="Enroll in {wording.title_of(register.roster, study)}"
-    button={if @is_new { add_button } else { "Enroll" }}
-    closes_on_outside_click={true}
-    problem={edit @problem}
-    save={save}
+    study={study}
+    label="Volunteer's code"
+    button="Enroll"
+    add_button="Add and enroll"
+    save={code => commands.enroll(EnrollmentId { study, code }, is_new: is_new_code(code))}
     on.close={on.close()}
   >
     <p class="muted">"A newcomer gets one of the least filled orders. A tie is drawn at random."</p>
-    <CodeField
-      label="Volunteer's code"
-      study={study}
-      typed={@typed}
-      add_button={add_button}
-      on.input={(@typed, @problem) = (value, none)}
-    />
-  </Form>
+  </CodeForm>
 }

@@ -5,32 +5,27 @@ import ../rules/replacement { Place, Plan }
 import ../rules/roster { EnrollmentId, Refusal }
 import ../rules/volunteer { Code }
 import ../wording
-import ./code_field { CodeField, is_new_code }
+import ./code_field { is_new_code }
+import ./code_form { CodeForm }
 import ./conditions { Sequence }
-import ./form { Form, Mistake }
-
-const add_button = "Add and replace"
+import ./form { Mistake }
 
 pub view ReplaceForm(leaver: EnrollmentId, on.close) {
-  var typed = ""
-  var problem: Text? = none
-
-  live is_new = is_new_code(@typed)
   live place = place_of(leaver)
 
-  fn save() {
-    reserve = volunteer.read_code(@typed) else fail Mistake.wrong(wording.code_rule)
+  fn save(reserve: Code) {
     await commands.replace(plan_for(leaver, reserve)) catch refusal {
       fail Mistake.wrong(explain(leaver, refusal))
     }
   }
 
-  <Form
+  <CodeForm
     name="Replace a volunteer"
     heading="Replace {leaver.code} in {wording.title_of(register.roster, leaver.study)}"
-    button={if @is_new { add_button } else { "Replace" }}
-    closes_on_outside_click={true}
-    problem={edit @problem}
+    study={leaver.study}
+    label="Reserve's code"
+    button="Replace"
+    add_button="Add and replace"
     save={save}
     on.close={on.close()}
   >
@@ -38,19 +33,12 @@ pub view ReplaceForm(leaver: EnrollmentId, on.close) {
       "{leaver.code} becomes a dropout. Nights that they've slept stay on record as theirs."
     </p>
     if @place is some(place) { <Handover leaver={leaver} place={place}/> }
-    <CodeField
-      label="Reserve's code"
-      study={leaver.study}
-      typed={@typed}
-      add_button={add_button}
-      on.input={(@typed, @problem) = (value, none)}
-    />
-    view warnings() {
-      if obstacle(leaver, @typed) is some(refusal) {
+    view warnings_for(typed) {
+      if obstacle(leaver, typed) is some(refusal) {
         <p class="alert warning">{explain(leaver, refusal)}</p>
       }
     }
-  </Form>
+  </CodeForm>
 }
 
 view Handover(leaver: EnrollmentId, place: Place) {
