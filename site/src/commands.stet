@@ -9,9 +9,10 @@ import ./register
 import ./rules/enrollment { Outcome }
 import ./rules/flags
 import ./rules/recording
+import ./rules/refusal { Refusal }
 import ./rules/replacement { Plan }
 import ./rules/rest { Clash }
-import ./rules/roster { EnrollmentId, Refusal, Roster }
+import ./rules/roster { EnrollmentId, Roster }
 import ./wording
 
 // The coordinator was asked about a change, and chose not to make it.

@@ -6,7 +6,8 @@ import time { Date }
 import extra/undo
 import ./rules/example
 import ./rules/lab { Lab }
-import ./rules/roster { EnrollmentId, Refusal, Roster }
+import ./rules/refusal { Refusal }
+import ./rules/roster { EnrollmentId, Roster }
 import ./rules/tonight
 import ./rules/volunteer
 

@@ -4,8 +4,9 @@ import time { Date }
 import ./register
 import ./rules/beds
 import ./rules/diary { LabNight, NextStep, Standing }
+import ./rules/refusal { Refusal }
 import ./rules/rest { Clash }
-import ./rules/roster { Refusal, Roster }
+import ./rules/roster { Roster }
 import ./rules/span { Span }
 import ./rules/study { Rest, StudyId }
 import ./rules/volunteer { Code }
@@ -80,45 +81,43 @@ fn explain_absence(roster: Roster, code: Code, date: Date) -> Text {
 pub fn explain(roster: Roster, refusal: Refusal) -> Text {
   match refusal {
     :not_found => "That's no longer in the register."
+    :edited_meanwhile => "Another tab has edited this. Cancel, and open it again to see that edit."
     :code_taken => "Another volunteer has that code."
     :title_taken => "Another study has that title."
+    :conditions_fixed => "The conditions can't change once someone has joined."
+    :too_few_places(needed) => "One order already has {needed} volunteers."
+    :has_nights => "It has nights on record, so it has to stay in the register."
     :already_enrolled => "They're already in this study."
-    :not_enrolled => "They aren't in this study now."
     :study_full => "Every place in this study is taken. Edit the study to add more."
     :order_full => "Their order is fixed, and its places are all taken. Edit the study to add more."
     :order_fixed => "Their order is fixed, since they've slept a night."
     :order_not_emptier => "That order is no longer one of the least filled."
-    :booking_unsettled(date) => "First say what came of the night booked for {short_date(date)}."
-    :may_have_begun(id) =>
-      "Nothing was changed. Record tonight for {id.code} in {title_of(roster, id.study)} first."
-    :would_flag(ids) => "This will flag {ids.size.with_noun("booking", "bookings")}."
-    :breaks_gaps(gaps) => warn_of_gaps(roster, gaps)
+    :not_enrolled => "They aren't in this study now."
     :finished => "They've completed every night of this study."
+    :booking_unsettled(date) => "First say what came of the night booked for {short_date(date)}."
     :in_the_past => "That date has passed."
-    :in_the_future => "That night hasn't come yet."
+    :too_close(clash) => explain_clash(roster, clash)
+    :closed(date) => "The lab is closed{given(roster.lab.reasons_on(date))}."
+    :full(date) => explain_full(roster, date)
+    :cannot_come(code, date) => explain_absence(roster, code, date)
     :before_last_night => "It has to be after their last night in this study."
+    :in_the_future => "That night hasn't come yet."
+    :slept_elsewhere(study) =>
+      "They already have that night on record for {title_of(roster, study)}."
     :same_date => "That's the date that it has now."
     :not_after(date) =>
       "It has to be after their previous night in this study, on {short_date(date)}."
     :not_before(date) =>
       "It has to be before their next night in this study, on {short_date(date)}."
-    :too_close(clash) => explain_clash(roster, clash)
-    :closed(date) => "The lab is closed{given(roster.lab.reasons_on(date))}."
-    :full(date) => explain_full(roster, date)
-    :cannot_come(code, date) => explain_absence(roster, code, date)
-    :slept_elsewhere(study) =>
-      "They already have that night on record for {title_of(roster, study)}."
-    :conditions_fixed => "The conditions can't change once someone has joined."
-    :too_few_places(needed) => "One order already has {needed} volunteers."
-    :has_nights => "It has nights on record, so it has to stay in the register."
-    :edited_meanwhile => "Another tab has edited this. Cancel, and open it again to see that edit."
-    :ends_before_start => "The last night can't be before the first."
-    :range_too_long => "A range can cover up to {span.max_nights} nights."
     :plan_outdated =>
       "The register has changed, so nobody was replaced. Check what this form says now."
     :not_least_filled(order) => "A newcomer has to get one of the least filled orders, and order {order + 1} wouldn't be one. Drop out and enroll separately."
     :reserve_finished => "The reserve has already completed every night of this study."
     :date_not_allowed(date, why) => "The reserve can't take over {short_date(date)}. {explain(roster, why)} Choose another reserve, or first move or cancel that booking."
+    :may_have_begun(id) =>
+      "Nothing was changed. Record tonight for {id.code} in {title_of(roster, id.study)} first."
+    :would_flag(ids) => "This will flag {ids.size.with_noun("booking", "bookings")}."
+    :breaks_gaps(gaps) => warn_of_gaps(roster, gaps)
   }
 }
 

@@ -5,7 +5,7 @@ import time { Date }
 import ../commands
 import ../register
 import ../rules/availability { Absence, DaysOff }
-import ../rules/roster { Refusal }
+import ../rules/refusal { Refusal }
 import ../rules/span { Span }
 import ../rules/volunteer { Code }
 import ../wording

@@ -5,8 +5,9 @@ import ../commands
 import ../register
 import ../rules/beds
 import ../rules/diary { LabNight }
+import ../rules/refusal { Refusal }
 import ../rules/rest
-import ../rules/roster { EnrollmentId, Refusal }
+import ../rules/roster { EnrollmentId }
 import ../wording
 import ./conditions { Letter }
 import ./weeks { Pager, days_shown }

@@ -1,6 +1,6 @@
 // A form that gives a volunteer, old or new, a place in a study by their code.
 import ../commands { WentBack }
-import ../rules/roster { Refusal }
+import ../rules/refusal { Refusal }
 import ../rules/study { StudyId }
 import ../rules/volunteer { Code }
 import ../wording

@@ -3,7 +3,7 @@
 import widgets/dialog
 import ../commands { WentBack }
 import ../register
-import ../rules/roster { Refusal }
+import ../rules/refusal { Refusal }
 import ../wording
 
 // Why a form has nothing to save. The browser points out a field that's blank.

@@ -5,7 +5,7 @@ import time { Date }
 import ../commands
 import ../register
 import ../rules/lab { BedRange, Beds, WeekBeds }
-import ../rules/roster { Refusal }
+import ../rules/refusal { Refusal }
 import ../rules/span { Span }
 import ../wording
 import ./form { Form, Mistake }

@@ -4,8 +4,8 @@ import time { Date }
 import unicode
 import ../commands { WentBack }
 import ../register
-import ../rules/roster { Refusal }
-import ../rules/span { Span }
+import ../rules/refusal { Refusal }
+import ../rules/span { BadRange, Span }
 import ../wording
 import ./form { Form, Mistake }
 
@@ -46,7 +46,7 @@ pub view RangeForm(
   name: Str,
   heading: Str? = none,
   reason_hint: Str? = none,
-  save: later fn(Date, Date, Text) fails Mistake | Refusal | WentBack,
+  save: later fn(Date, Date, Text) fails BadRange | Mistake | Refusal | WentBack,
   children: view(),
   on.close,
 ) {
@@ -55,7 +55,10 @@ pub view RangeForm(
   var reason = ""
 
   fn submit() {
-    await save(@first else fail Mistake.blank, @last else fail Mistake.blank, unicode.trim(@reason))
+    (from, to) = (@first else fail Mistake.blank, @last else fail Mistake.blank)
+    await save(from, to, unicode.trim(@reason)) catch BadRange(why) {
+      fail Mistake.wrong(explain(why))
+    }
   }
 
   <Form
@@ -77,4 +80,11 @@ pub view RangeForm(
       if reason_hint is some(hint) { <small>{hint}</small> }
     </label>
   </Form>
+}
+
+fn explain(why: BadRange) -> Text {
+  match why {
+    :ends_before_start => "The last night can't be before the first."
+    :too_long => "A range can cover up to {span.max_nights} nights."
+  }
 }

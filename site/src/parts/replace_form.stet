@@ -1,8 +1,9 @@
 // The dialog in which a volunteer who leaves a study is replaced by a reserve.
 import ../commands
 import ../register
+import ../rules/refusal { Refusal }
 import ../rules/replacement { Place, Plan }
-import ../rules/roster { EnrollmentId, Refusal }
+import ../rules/roster { EnrollmentId }
 import ../rules/volunteer { Code }
 import ../wording
 import ./code_field { is_new_code }

@@ -1,6 +1,7 @@
 // Works out whether a night has a bed for a volunteer, and whether they can come.
 import time { Date }
-import ./roster { Refusal, Roster }
+import ./refusal { Refusal }
+import ./roster { Roster }
 import ./volunteer { Code }
 
 // A volunteer takes one bed on a date that they're booked for or have a night on, whatever the

@@ -2,8 +2,9 @@
 import time { Date }
 import ./changes
 import ./orders
+import ./refusal { Refusal }
 import ./rest
-import ./roster { EnrollmentId, Refusal, Roster }
+import ./roster { EnrollmentId, Roster }
 import ./volunteer { Code }
 
 pub table Status | label: Str {

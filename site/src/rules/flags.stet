@@ -2,8 +2,9 @@
 // told how many first.
 import time { Date }
 import ./diary
+import ./refusal { Refusal }
 import ./rest
-import ./roster { EnrollmentId, Refusal, Roster }
+import ./roster { EnrollmentId, Roster }
 
 spec fn is_flagged(roster: Roster, id: EnrollmentId, today: Date) -> Bool {
   roster.enrollments.get(id)?.booking is some(date)

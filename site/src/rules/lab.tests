@@ -22,7 +22,7 @@ test "a range covers 1 to 366 nights" {
   expect Span(march(5), march(5)).has(march(5))
   expect Span(march(1), march(366)).last == Date { year: 2028, month: 2, day: 29 }
   expect Span(march(5), march(4)) fails :ends_before_start
-  expect Span(march(1), march(367)) fails :range_too_long
+  expect Span(march(1), march(367)) fails :too_long
 }
 
 test "a range is removed by what it says, and only once" {

@@ -2,8 +2,9 @@
 import time { Date }
 import ./changes
 import ./enrollment { Outcome }
+import ./refusal { Refusal }
 import ./rest { Clash }
-import ./roster { EnrollmentId, Refusal, Roster }
+import ./roster { EnrollmentId, Roster }
 
 // Records a night, unless it would break a rest gap that isn't among those in `warned`.
 pub fn apply(

@@ -3,8 +3,9 @@
 import time { Date }
 import ./beds
 import ./changes
+import ./refusal { Refusal }
 import ./rest
-import ./roster { EnrollmentId, Refusal, Roster }
+import ./roster { EnrollmentId, Roster }
 import ./volunteer { Code }
 
 // What a leaver hands over to their reserve.

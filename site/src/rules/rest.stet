@@ -3,7 +3,8 @@
 import time { Date }
 import ./beds
 import ./changes
-import ./roster { EnrollmentId, Refusal, Roster }
+import ./refusal { Refusal }
+import ./roster { EnrollmentId, Roster }
 import ./study { Rest, StudyId }
 
 // How far past today a date to suggest is looked for.

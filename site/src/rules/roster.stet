@@ -8,49 +8,12 @@ import ./beds
 import ./changes
 import ./enrollment { Enrollment, Night, Outcome }
 import ./lab { BedRange, Lab, WeekBeds }
+import ./refusal { Refusal }
 import ./rest
 import ./study { Study, StudyId }
 import ./volunteer { Code }
 
 pub data EnrollmentId { study: StudyId, code: Code }
-
-// Why the roster turned a change down.
-pub type Refusal =
-  | not_found
-  | code_taken
-  | title_taken
-  | already_enrolled
-  | not_enrolled
-  | study_full
-  | order_full
-  | order_fixed
-  | order_not_emptier
-  | booking_unsettled(Date)
-  | may_have_begun(EnrollmentId)
-  | would_flag(List<EnrollmentId>)
-  | breaks_gaps(List<rest.Clash>)
-  | finished
-  | in_the_past
-  | in_the_future
-  | before_last_night
-  | same_date
-  | not_after(Date)
-  | not_before(Date)
-  | too_close(rest.Clash)
-  | closed(Date)
-  | full(Date)
-  | cannot_come(Code, Date)
-  | slept_elsewhere(StudyId)
-  | conditions_fixed
-  | too_few_places(needed: Size)
-  | has_nights
-  | edited_meanwhile
-  | ends_before_start
-  | range_too_long
-  | plan_outdated
-  | not_least_filled(order: Size)
-  | reserve_finished
-  | date_not_allowed(Date, why: Refusal)
 
 pub type Roster {
   // Each volunteer has a note, such as "Weekends only".

@@ -1,16 +1,17 @@
 // A booking for today may already have begun, and only the coordinator can say.
 import time { Date }
 import ./changes
-import ./roster { EnrollmentId, Refusal, Roster }
+import ./refusal { Refusal }
+import ./roster { EnrollmentId, Roster }
 
 // Makes any change to the roster, unless it would upset a night that may have begun. `not_begun`
 // has those whose night is known not to have.
-pub fn apply<R: Owned>(
+pub fn apply<R: Owned, E>(
   edit roster: Roster,
   today: Date,
   not_begun: [EnrollmentId],
-  make_change: pure fn(edit Roster, Date) -> R fails Refusal,
-) -> R fails Refusal {
+  make_change: pure fn(edit Roster, Date) -> R fails E,
+) -> R fails E | Refusal {
   claim changes.keeps_tonight(old roster, roster, today, not_begun)
   claim if fails { identical(roster, old roster) }
 
