@@ -6,8 +6,9 @@ import time { Date }
 import extra/undo
 import ./rules/example
 import ./rules/lab { Lab }
+import ./rules/question { Answers, Question }
 import ./rules/refusal { Refusal }
-import ./rules/roster { EnrollmentId, Roster }
+import ./rules/roster { Roster }
 import ./rules/tonight
 import ./rules/volunteer
 
@@ -79,21 +80,21 @@ task follow_the_date {
 }
 
 // Makes a change to the newest saved roster, and saves it. `news` is what Undo will call it. The
-// change is given the clock's date. It may upset tonight's booking only for those in `not_begun`.
+// change is given the clock's date. It may upset tonight's booking only as `answers` allow.
 pub fn change<R: Owned>(
   news: Str,
-  make_change: pure fn(edit Roster, Date) -> R fails Refusal,
-  not_begun: [EnrollmentId] = [],
-) -> R fails Refusal {
+  answers: Answers,
+  make_change: pure fn(edit Roster, Date, Answers) -> R fails Refusal | Question,
+) -> R fails Refusal | Question {
   read_clock()
   date = copy @today
-  (before, answer) = @store.change(newest => {
+  (before, made) = @store.change(newest => {
     before = copy newest
-    (before, tonight.apply(edit newest.roster, date, not_begun, make_change))
+    (before, tonight.apply(edit newest.roster, date, answers, make_change))
   })
 
   remember(before, news)
-  answer
+  made
 }
 
 pub fn replace_all(news: Str, replacement: Saved) {

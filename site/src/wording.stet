@@ -6,7 +6,7 @@ import ./rules/beds
 import ./rules/diary { LabNight, NextStep, Standing }
 import ./rules/refusal { Refusal }
 import ./rules/rest { Clash }
-import ./rules/roster { Roster }
+import ./rules/roster { EnrollmentId, Roster }
 import ./rules/span { Span }
 import ./rules/study { Rest, StudyId }
 import ./rules/volunteer { Code }
@@ -30,6 +30,11 @@ pub fn short_date(date: Date) -> Text {
 pub fn dates(range: Span) -> Text {
   first = month_and_day(range.first)
   if range.first == range.last { first } else { "{first} to {month_and_day(range.last)}" }
+}
+
+// Returns words such as "V-1's night of Jan 8".
+pub fn night_of(id: EnrollmentId, date: Date) -> Text {
+  "{id.code}'s night of {month_and_day(date)}"
 }
 
 pub fn letter(condition: Size) -> Text { "ABCDEFGH"[condition..condition + 1] }
@@ -95,6 +100,8 @@ pub fn explain(roster: Roster, refusal: Refusal) -> Text {
     :not_enrolled => "They aren't in this study now."
     :finished => "They've completed every night of this study."
     :booking_unsettled(date) => "First say what came of the night booked for {short_date(date)}."
+    :tonight_has_begun(id) =>
+      "Nothing was changed. Record tonight for {id.code} in {title_of(roster, id.study)} first."
     :in_the_past => "That date has passed."
     :too_close(clash) => explain_clash(roster, clash)
     :closed(date) => "The lab is closed{given(roster.lab.reasons_on(date))}."
@@ -114,10 +121,6 @@ pub fn explain(roster: Roster, refusal: Refusal) -> Text {
     :not_least_filled(order) => "A newcomer has to get one of the least filled orders, and order {order + 1} wouldn't be one. Drop out and enroll separately."
     :reserve_finished => "The reserve has already completed every night of this study."
     :date_not_allowed(date, why) => "The reserve can't take over {short_date(date)}. {explain(roster, why)} Choose another reserve, or first move or cancel that booking."
-    :may_have_begun(id) =>
-      "Nothing was changed. Record tonight for {id.code} in {title_of(roster, id.study)} first."
-    :would_flag(ids) => "This will flag {ids.size.with_noun("booking", "bookings")}."
-    :breaks_gaps(gaps) => warn_of_gaps(roster, gaps)
   }
 }
 

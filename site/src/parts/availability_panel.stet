@@ -5,7 +5,6 @@ import time { Date }
 import ../commands
 import ../register
 import ../rules/availability { Absence, DaysOff }
-import ../rules/refusal { Refusal }
 import ../rules/span { Span }
 import ../rules/volunteer { Code }
 import ../wording
@@ -57,9 +56,9 @@ fn describe_absence(absence: Absence) -> Text {
 
 fn remove(code: Code, absence: Absence) {
   done = "{code}'s time away for {wording.dates(absence.span)} was removed."
-  await commands.replan(done, it => it.remove_absence(code, absence)) catch failure {
-    if failure is Refusal(refusal) { commands.complain(refusal) }
-  }
+  await commands.toast_refusal(
+    () => commands.save_asking_about_flags(done, it => it.remove_absence(code, absence))
+  )
 }
 
 view DaysOffForm(code: Code, on.close) {
@@ -70,7 +69,7 @@ view DaysOffForm(code: Code, on.close) {
 
   fn save() {
     (who, before, after) = (copy code, copy @seen, copy @days_off)
-    await commands.replan(
+    await commands.save_asking_about_flags(
       "{code}'s weekdays were changed.",
       it => it.set_days_off(who, before, after),
     )
@@ -98,7 +97,7 @@ view AbsenceForm(code: Code, on.close) {
   fn save(first: Date, last: Date, reason: Text) {
     (who, absence) = (copy code, Absence { span: Span(first, last), reason })
     done = "{who} is away for {wording.dates(absence.span)}."
-    await commands.replan(done, it => it.add_absence(who, absence))
+    await commands.save_asking_about_flags(done, it => it.add_absence(who, absence))
   }
 
   <RangeForm

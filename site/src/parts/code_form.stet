@@ -1,5 +1,5 @@
 // A form that gives a volunteer, old or new, a place in a study by their code.
-import ../commands { WentBack }
+import ../asking { WentBack }
 import ../rules/refusal { Refusal }
 import ../rules/study { StudyId }
 import ../rules/volunteer { Code }

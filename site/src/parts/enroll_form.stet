@@ -15,7 +15,7 @@ pub view EnrollForm(study: StudyId, on.close) {
     label="Volunteer's code"
     button="Enroll"
     add_button="Add and enroll"
-    save={code => commands.enroll(EnrollmentId { study, code }, is_new: is_new_code(code))}
+    save={code => await commands.enroll(EnrollmentId { study, code }, is_new: is_new_code(code))}
     on.close={on.close()}
   >
     <p class="muted">"A newcomer gets one of the least filled orders. A tie is drawn at random."</p>

@@ -1,7 +1,7 @@
 // The frame that every form is drawn in: a dialog with a heading, a place for a problem, and
 // buttons.
 import widgets/dialog
-import ../commands { WentBack }
+import ../asking { WentBack }
 import ../register
 import ../rules/refusal { Refusal }
 import ../wording

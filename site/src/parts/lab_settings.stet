@@ -5,7 +5,6 @@ import time { Date }
 import ../commands
 import ../register
 import ../rules/lab { BedRange, Beds, WeekBeds }
-import ../rules/refusal { Refusal }
 import ../rules/span { Span }
 import ../wording
 import ./form { Form, Mistake }
@@ -58,7 +57,10 @@ view WeekdayForm(on.close) {
       }
     }
 
-    await commands.replan("The weekly beds were changed.", it => it.set_weekday_beds(before, after))
+    await commands.save_asking_about_flags(
+      "The weekly beds were changed.",
+      it => it.set_weekday_beds(before, after),
+    )
   }
 
   <Form
@@ -113,9 +115,9 @@ fn describe(range: BedRange) -> Text {
 
 fn remove(range: BedRange) {
   done = "The beds for {wording.dates(range.span)} were removed."
-  await commands.replan(done, it => it.remove_bed_range(range)) catch failure {
-    if failure is Refusal(refusal) { commands.complain(refusal) }
-  }
+  await commands.toast_refusal(
+    () => commands.save_asking_about_flags(done, it => it.remove_bed_range(range))
+  )
 }
 
 view BedRangeForm(on.close) {
@@ -125,7 +127,7 @@ view BedRangeForm(on.close) {
     count = read_beds(@beds) else fail Mistake.wrong(beds_rule)
     range = BedRange { span: Span(first, last), beds: count, reason }
     done = "The beds for {wording.dates(range.span)} were set."
-    await commands.replan(done, it => it.add_bed_range(range))
+    await commands.save_asking_about_flags(done, it => it.add_bed_range(range))
   }
 
   <RangeForm name="Dates with their own beds" save={save} on.close={on.close()}>

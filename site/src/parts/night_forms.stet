@@ -45,7 +45,7 @@ pub view NightForm(
 
   // The gaps that were on the screen when the button was pressed, before a problem took their
   // place.
-  var shown: List<Clash> = []
+  var accepted_gaps: List<Clash> = []
 
   live gaps = if @date is some(chosen) {
     recording.broken_gaps(register.roster, id, chosen, @outcome, register.today)
@@ -54,9 +54,9 @@ pub view NightForm(
   }
 
   fn save() {
-    if @problem is none { @shown = @gaps }
+    if @problem is none { @accepted_gaps = @gaps }
     chosen = @date else fail Mistake.blank
-    await commands.record(id, chosen, @outcome, unicode.trim(@note), shown: @shown)
+    await commands.record(id, chosen, @outcome, unicode.trim(@note), accepted_gaps: @accepted_gaps)
   }
 
   <Form
@@ -171,7 +171,7 @@ pub view DateForm(id: EnrollmentId, latest: Date, on.close) {
   live nights = diary.nights_in(register.roster, id).filter(night => night.status != :booked)
 
   fn save() {
-    commands.correct_date(id, @from, @to else fail Mistake.blank)
+    await commands.correct_date(id, @from, @to else fail Mistake.blank)
   }
 
   <Form

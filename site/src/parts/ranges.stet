@@ -2,7 +2,7 @@
 import icons { Icon }
 import time { Date }
 import unicode
-import ../commands { WentBack }
+import ../asking { WentBack }
 import ../register
 import ../rules/refusal { Refusal }
 import ../rules/span { BadRange, Span }

@@ -15,7 +15,7 @@ pub view ReplaceForm(leaver: EnrollmentId, on.close) {
   live place = place_of(leaver)
 
   fn save(reserve: Code) {
-    await commands.replace(plan_for(leaver, reserve)) catch refusal {
+    await commands.replace(plan_for(leaver, reserve)) catch Refusal(refusal) {
       fail Mistake.wrong(explain(leaver, refusal))
     }
   }

@@ -1,6 +1,7 @@
 // The dialog in which a volunteer is added, or their note is edited.
 import router
 import unicode
+import ../asking
 import ../register
 import ../rules/volunteer { Code }
 import ../wording
@@ -23,11 +24,14 @@ pub view VolunteerForm(code: Code? = none, on.close) {
     chosen = volunteer.read_code(@typed) else fail Mistake.wrong(wording.code_rule)
     words = unicode.trim(@note)
     if code is none {
-      register.change("{chosen} was added.", (it, _) => it.add_volunteer(chosen, words))
+      await asking.save("{chosen} was added.", (it, _, _) => it.add_volunteer(chosen, words))
       router.push("/volunteers/{chosen}")
     } else {
       before = copy @seen
-      register.change("{chosen}'s note was edited.", (it, _) => it.set_note(chosen, before, words))
+      await asking.save(
+        "{chosen}'s note was edited.",
+        (it, _, _) => it.set_note(chosen, before, words),
+      )
     }
   }
 

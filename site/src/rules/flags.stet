@@ -2,6 +2,7 @@
 // told how many first.
 import time { Date }
 import ./diary
+import ./question { Answers, Question }
 import ./refusal { Refusal }
 import ./rest
 import ./roster { EnrollmentId, Roster }
@@ -12,15 +13,17 @@ spec fn is_flagged(roster: Roster, id: EnrollmentId, today: Date) -> Bool {
     and not rest.is_allowed(roster, id, date, today)
 }
 
-// Makes a change to the roster, unless it would flag a booking that isn't among those in `told`.
+// Makes a change to the roster, unless it would flag a booking that hasn't been accepted.
 pub fn apply(
   edit roster: Roster,
   today: Date,
-  told: [EnrollmentId],
+  answers: Answers,
   make_change: pure fn(edit Roster) fails Refusal,
-) fails Refusal {
+) fails Refusal | Question {
   claim every id, _ in roster.enrollments {
-    if is_flagged(roster, id, today) { told.has(id) or is_flagged(old roster, id, today) }
+    if is_flagged(roster, id, today) {
+      answers.accepted_flags.has(id) or is_flagged(old roster, id, today)
+    }
   }
 
   claim if fails { identical(roster, old roster) }
@@ -28,7 +31,7 @@ pub fn apply(
   var after = copy roster
   make_change(edit after)
   ids = newly_flagged(roster, after, today)
-  if ids.any(id => not told.has(id)) { fail Refusal.would_flag(ids) }
+  if ids.any(id => not answers.accepted_flags.has(id)) { fail Question.would_flag(ids) }
   roster = after
 }
 

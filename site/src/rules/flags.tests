@@ -7,11 +7,11 @@ test "a change is made only once each booking that it flags has been told of" {
   expect apply(
     edit roster,
     march(1),
-    both[..each(0, 1)],
+    Answers { accepted_flags: both[..each(0, 1)] },
     it => it.add_bed_range(range),
   ) fails :would_flag([_, _])
   expect roster == with_pair_booked(3)
-  apply(edit roster, march(1), both, it => it.add_bed_range(range))
+  apply(edit roster, march(1), Answers { accepted_flags: both }, it => it.add_bed_range(range))
   expect roster.lab.ranges == [range]
 }
 

@@ -7,6 +7,7 @@ import ./beds
 import ./diary
 import ./helpers { absence, code_of, enrollment_id, lab_range, march, roster_with, study_of }
 import ./lab { BedRange, Beds }
+import ./question { Answers }
 import ./replacement
 import ./rest
 import ./roster { EnrollmentId, Roster }
@@ -489,8 +490,8 @@ fn take_step(edit roster: Roster, edit model: Model, step: Step) -> Bool {
         () => tonight.apply(
           edit roster,
           march(model.today),
-          not_begun,
-          (it, _) => ask(edit it, model, who, change, note),
+          Answers { not_begun },
+          (it, _, _) => ask(edit it, model, who, change, note),
         )
       )
       expect worked == model.apply(who, change, note)

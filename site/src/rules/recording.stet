@@ -2,11 +2,12 @@
 import time { Date }
 import ./changes
 import ./enrollment { Outcome }
+import ./question { Answers, Question }
 import ./refusal { Refusal }
 import ./rest { Clash }
 import ./roster { EnrollmentId, Roster }
 
-// Records a night, unless it would break a rest gap that isn't among those in `warned`.
+// Records a night, unless it would break a rest gap that the coordinator hasn't accepted.
 pub fn apply(
   edit roster: Roster,
   id: EnrollmentId,
@@ -14,22 +15,31 @@ pub fn apply(
   outcome: Outcome,
   note: Str,
   today: Date,
-  warned: [Clash],
-) fails Refusal {
+  answers: Answers,
+) fails Refusal | Question {
   // With no warning, a night keeps its rest from every other, and from each booking that stands.
-  claim if succeeds and warned.is_empty() { rest.keeps_every_gap(old roster, id, date) }
-  claim if succeeds and warned.is_empty() and roster.enrollments[id].booking is some(booked) {
+  claim if succeeds and answers.accepted_gaps.is_empty() {
+    rest.keeps_every_gap(old roster, id, date)
+  }
+
+  claim if succeeds
+      and answers.accepted_gaps.is_empty()
+      and roster.enrollments[id].booking is some(booked) {
     booked.day_number() - date.day_number() > roster.studies[id.study].rest
   }
 
   // Only a gap that it would break holds a night up, and only until that's been warned of.
   claim succeeds
     == (changes.may_record(old roster, id, date, outcome, today)
-      and broken_gaps(old roster, id, date, outcome, today).all(gap => warned.has(gap)))
+      and broken_gaps(old roster, id, date, outcome, today)
+        .all(gap => answers.accepted_gaps.has(gap)))
   claim if fails { identical(roster, old roster) }
 
   gaps = broken_gaps(roster, id, date, outcome, today)
-  if gaps.any(gap => not warned.has(gap)) { fail Refusal.breaks_gaps(gaps) }
+  if gaps.any(gap => not answers.accepted_gaps.has(gap)) {
+    fail Question.breaks_gaps(id, date, gaps)
+  }
+
   roster.record(id, date, outcome, note, today)
 }
 

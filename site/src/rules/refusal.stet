@@ -25,6 +25,7 @@ pub type Refusal =
   | not_enrolled
   | finished
   | booking_unsettled(Date)
+  | tonight_has_begun(EnrollmentId)
   // Booking a date. A flag gives one of these too.
   | in_the_past
   | too_close(Clash)
@@ -43,7 +44,3 @@ pub type Refusal =
   | not_least_filled(order: Size)
   | reserve_finished
   | date_not_allowed(Date, why: Refusal)
-  // Questions for the coordinator.
-  | may_have_begun(EnrollmentId)
-  | would_flag(List<EnrollmentId>)
-  | breaks_gaps(List<Clash>)

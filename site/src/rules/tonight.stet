@@ -1,25 +1,27 @@
 // A booking for today may already have begun, and only the coordinator can say.
 import time { Date }
 import ./changes
-import ./refusal { Refusal }
+import ./question { Answers, Question }
 import ./roster { EnrollmentId, Roster }
 
-// Makes any change to the roster, unless it would upset a night that may have begun. `not_begun`
-// has those whose night is known not to have.
+// Makes any change to the roster, unless it would upset a night that may have begun.
 pub fn apply<R: Owned, E>(
   edit roster: Roster,
   today: Date,
-  not_begun: [EnrollmentId],
-  make_change: pure fn(edit Roster, Date) -> R fails E,
-) -> R fails E | Refusal {
-  claim changes.keeps_tonight(old roster, roster, today, not_begun)
+  answers: Answers,
+  make_change: pure fn(edit Roster, Date, Answers) -> R fails E,
+) -> R fails E | Question {
+  claim changes.keeps_tonight(old roster, roster, today, answers.not_begun)
   claim if fails { identical(roster, old roster) }
 
   var after = copy roster
-  answer = make_change(edit after, today)
-  if first_upset(roster, after, today, not_begun) is some(id) { fail Refusal.may_have_begun(id) }
+  made = make_change(edit after, today, answers)
+  if first_upset(roster, after, today, answers.not_begun) is some(id) {
+    fail Question.may_have_begun(id)
+  }
+
   roster = after
-  answer
+  made
 }
 
 // Returns someone to ask about, if their booking for tonight is gone or has another condition.

@@ -84,7 +84,12 @@ action remove(id: StudyId, title: Text) {
     return
   }
 
-  if await commands.attempt("{title} was removed.", (it, today) => it.remove_study(id, today)) {
+  if await commands.toast_refusal(
+    () => commands.save_and_announce(
+      "{title} was removed.",
+      (it, today, _) => it.remove_study(id, today),
+    )
+  ) {
     router.replace("/studies")
   }
 }

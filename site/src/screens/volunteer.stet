@@ -152,9 +152,11 @@ action remove(code: Code) {
     return
   }
 
-  if await commands.attempt(
-    "{code} was removed.",
-    (it, today) => it.remove_volunteer(code, today),
+  if await commands.toast_refusal(
+    () => commands.save_and_announce(
+      "{code} was removed.",
+      (it, today, _) => it.remove_volunteer(code, today),
+    )
   ) {
     router.replace("/volunteers")
   }
