@@ -7,4 +7,8 @@ limits site
   // Any other way to record a night would skip the warning about rest gaps.
   only site/src/rules/recording, site/src/rules/example may use site/src/rules/roster.Roster.record
 
+  // Every change is a command, and asks its questions in one place.
+  only site/src/commands may use site/src/asking.save
+  only site/src/asking may use site/src/register.change
+
 ui site/

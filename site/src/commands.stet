@@ -1,4 +1,6 @@
-// The changes that the page makes. Each says what came of it, in a toast.
+// Every change to the roster is a command here, however few screens offer it. Each saves through
+// `asking.save`, which package.stet keeps for this file. Only restoring, erasing and loading the
+// example are elsewhere, since they put a whole other register in place.
 //
 // What differs is who shows a refusal. A button has nowhere to, so its command uses
 // `toast_refusal`. A form's command just fails, and parts/form.stet shows why.
@@ -10,17 +12,22 @@ import widgets/toasts
 import ./addresses
 import ./asking { WentBack }
 import ./register
+import ./rules/availability { Absence, DaysOff }
 import ./rules/enrollment { Outcome }
 import ./rules/flags
+import ./rules/lab { BedRange, WeekBeds }
 import ./rules/question { Answers, Question }
 import ./rules/recording
 import ./rules/refusal { Refusal }
 import ./rules/replacement { Plan }
 import ./rules/rest { Clash }
 import ./rules/roster { EnrollmentId, Roster }
+import ./rules/study { Study, StudyId }
+import ./rules/volunteer { Code }
 import ./wording
 
-pub fn save_and_announce(
+// Saves a change, and gives its `news` in a toast.
+fn save_and_announce(
   news: Str,
   make_change: pure fn(edit Roster, Date, Answers) fails Refusal | Question,
   given: Answers = Answers {},
@@ -29,16 +36,16 @@ pub fn save_and_announce(
   toasts.show(news, kind: :success)
 }
 
-// Does the same for a change to beds or availability, which also asks before it flags a booking.
-pub fn save_asking_about_flags(news: Str, make_change: pure fn(edit Roster) fails Refusal) {
+// Saves and announces a change to beds or availability, which asks before it flags any booking.
+fn save_asking_about_flags(news: Str, make_change: pure fn(edit Roster) fails Refusal) {
   await save_and_announce(
     news,
     (it, today, answers) => flags.apply(edit it, today, answers, make_change),
   )
 }
 
-// Says whether the change was made.
-pub fn toast_refusal(save: fn() fails Refusal | WentBack) -> ignorable Bool {
+// Runs `save`, and shows any refusal in a toast. Returns whether the change was made.
+fn toast_refusal(save: fn() fails Refusal | WentBack) -> ignorable Bool {
   await save() catch failure {
     if failure is Refusal(refusal) {
       toasts.show(wording.explain(register.roster, refusal), kind: :error)
@@ -48,6 +55,10 @@ pub fn toast_refusal(save: fn() fails Refusal | WentBack) -> ignorable Bool {
   }
 
   true
+}
+
+fn is_sure(title: Str, detail: Str, accept: Str) -> Bool {
+  await dialog.confirm(title, detail: detail, accept: accept, is_destructive: true)
 }
 
 // Commands for buttons.
@@ -75,10 +86,7 @@ pub action drop_out(id: EnrollmentId) {
   title = wording.title_of(register.roster, id.study)
   detail =
     "Their place reopens and any booking is canceled. Nights that they've slept stay on record."
-  question = "Is {id.code} dropping out of {title}?"
-  if not await dialog.confirm(question, detail: detail, accept: "Drop out", is_destructive: true) {
-    return
-  }
+  if not await is_sure("Is {id.code} dropping out of {title}?", detail, "Drop out") { return }
 
   news = "{id.code} dropped out of {title}, and their place is open again."
   await toast_refusal(() => save_and_announce(news, (it, today, _) => it.drop_out(id, today)))
@@ -109,6 +117,41 @@ pub action complete(id: EnrollmentId, date: Date) {
   await toast_refusal(() => record(id, date, :completed, ""))
 }
 
+pub action remove_study(id: StudyId, title: Text) {
+  skip if running
+
+  detail = "Its places and bookings go with it. Its volunteers stay in the register."
+  if not await is_sure("Remove {title}?", detail, "Remove") { return }
+
+  news = "{title} was removed."
+  is_removed =
+    await toast_refusal(() => save_and_announce(news, (it, today, _) => it.remove_study(id, today)))
+  if is_removed { router.replace("/studies") }
+}
+
+pub action remove_volunteer(code: Code) {
+  skip if running
+
+  detail = "Any places and bookings that they have are given up."
+  if not await is_sure("Remove {code}?", detail, "Remove") { return }
+
+  news = "{code} was removed."
+  is_removed = await toast_refusal(
+    () => save_and_announce(news, (it, today, _) => it.remove_volunteer(code, today))
+  )
+  if is_removed { router.replace("/volunteers") }
+}
+
+pub fn remove_bed_range(range: BedRange) {
+  news = "The beds for {wording.dates(range.span)} were removed."
+  await toast_refusal(() => save_asking_about_flags(news, it => it.remove_bed_range(range)))
+}
+
+pub fn remove_absence(code: Code, absence: Absence) {
+  news = "{code}'s time away for {wording.dates(absence.span)} was removed."
+  await toast_refusal(() => save_asking_about_flags(news, it => it.remove_absence(code, absence)))
+}
+
 pub fn undo() {
   if register.step_back() is some(news) { toasts.show("Undone: {news}") }
 }
@@ -117,7 +160,26 @@ pub fn redo() {
   if register.step_forward() is some(news) { toasts.show("Redone: {news}") }
 }
 
-// Commands for forms.
+// Commands for forms. `seen` is what a form started from. The first four show no toast, since the
+// screen itself shows what they did.
+
+pub fn add_study(study: Study) {
+  id = await asking.save("{study.title} was created.", (it, _, _) => it.add_study(study))
+  router.push("/studies/{Int(id)}")
+}
+
+pub fn revise_study(id: StudyId, seen: Study, study: Study) {
+  await asking.save("{study.title} was edited.", (it, _, _) => it.revise_study(id, seen, study))
+}
+
+pub fn add_volunteer(code: Code, note: Text) {
+  await asking.save("{code} was added.", (it, _, _) => it.add_volunteer(code, note))
+  router.push("/volunteers/{code}")
+}
+
+pub fn set_note(code: Code, seen: Text, note: Text) {
+  await asking.save("{code}'s note was edited.", (it, _, _) => it.set_note(code, seen, note))
+}
 
 // With `is_new`, the volunteer is added to the register first.
 pub fn enroll(id: EnrollmentId, is_new: Bool = false) {
@@ -174,4 +236,24 @@ pub fn correct_date(id: EnrollmentId, from: Date, to: Date) {
   news = "{wording.night_of(id, from)} is now dated {wording.month_and_day(to)}."
   remark = "Date corrected from {locale.date(from)}"
   await save_and_announce(news, (it, today, _) => it.correct_date(id, from, to, remark, today))
+}
+
+pub fn set_weekday_beds(seen: WeekBeds, weekdays: WeekBeds) {
+  news = "The weekly beds were changed."
+  await save_asking_about_flags(news, it => it.set_weekday_beds(seen, weekdays))
+}
+
+pub fn add_bed_range(range: BedRange) {
+  news = "The beds for {wording.dates(range.span)} were set."
+  await save_asking_about_flags(news, it => it.add_bed_range(range))
+}
+
+pub fn set_days_off(code: Code, seen: DaysOff, days_off: DaysOff) {
+  news = "{code}'s weekdays were changed."
+  await save_asking_about_flags(news, it => it.set_days_off(code, seen, days_off))
+}
+
+pub fn add_absence(code: Code, absence: Absence) {
+  news = "{code} is away for {wording.dates(absence.span)}."
+  await save_asking_about_flags(news, it => it.add_absence(code, absence))
 }

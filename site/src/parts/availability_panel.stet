@@ -7,7 +7,6 @@ import ../register
 import ../rules/availability { Absence, DaysOff }
 import ../rules/span { Span }
 import ../rules/volunteer { Code }
-import ../wording
 import ./form { Form }
 import ./ranges { RangeForm, RangeList }
 
@@ -25,7 +24,7 @@ pub view AvailabilityPanel(code: Code) {
         ranges={@availability.absences}
         span_of={absence => absence.span}
         describe={describe_absence}
-        on.remove={await remove(code, value)}
+        on.remove={await commands.remove_absence(code, value)}
       />
     }
     <div class="row">
@@ -54,26 +53,13 @@ fn describe_absence(absence: Absence) -> Text {
   if absence.reason.is_empty() { "Away" } else { "Away · {absence.reason}" }
 }
 
-fn remove(code: Code, absence: Absence) {
-  done = "{code}'s time away for {wording.dates(absence.span)} was removed."
-  await commands.toast_refusal(
-    () => commands.save_asking_about_flags(done, it => it.remove_absence(code, absence))
-  )
-}
-
 view DaysOffForm(code: Code, on.close) {
   // The days as they were when the form opened. Save is refused if another tab has edited them
   // since.
   var seen = register.roster.availability_of(code).days_off
   var days_off = @seen
 
-  fn save() {
-    (who, before, after) = (copy code, copy @seen, copy @days_off)
-    await commands.save_asking_about_flags(
-      "{code}'s weekdays were changed.",
-      it => it.set_days_off(who, before, after),
-    )
-  }
+  fn save() { await commands.set_days_off(code, @seen, @days_off) }
 
   <Form
     name="Weekdays"
@@ -95,9 +81,7 @@ view DaysOffForm(code: Code, on.close) {
 
 view AbsenceForm(code: Code, on.close) {
   fn save(first: Date, last: Date, reason: Text) {
-    (who, absence) = (copy code, Absence { span: Span(first, last), reason })
-    done = "{who} is away for {wording.dates(absence.span)}."
-    await commands.save_asking_about_flags(done, it => it.add_absence(who, absence))
+    await commands.add_absence(code, Absence { span: Span(first, last), reason })
   }
 
   <RangeForm

@@ -6,7 +6,6 @@ import ../commands
 import ../register
 import ../rules/lab { BedRange, Beds, WeekBeds }
 import ../rules/span { Span }
-import ../wording
 import ./form { Form, Mistake }
 import ./ranges { RangeForm, RangeList }
 
@@ -48,19 +47,15 @@ view WeekdayForm(on.close) {
   var typed: List<Text> = @seen.map(limit => if limit is some(count) { "{count}" } else { "" })
 
   fn save() {
-    before = copy @seen
-    var after: WeekBeds = [none; 7]
+    var weekdays: WeekBeds = [none; 7]
     for at, text in @typed {
-      after[at] = read_beds(text)
-      if after[at] is none and not text.is_blank() {
+      weekdays[at] = read_beds(text)
+      if weekdays[at] is none and not text.is_blank() {
         fail Mistake.wrong("{locale.weekday_name(at + 1)}: {beds_rule}")
       }
     }
 
-    await commands.save_asking_about_flags(
-      "The weekly beds were changed.",
-      it => it.set_weekday_beds(before, after),
-    )
+    await commands.set_weekday_beds(@seen, weekdays)
   }
 
   <Form
@@ -101,7 +96,7 @@ pub view BedRanges() {
         ranges={register.roster.lab.ranges}
         span_of={range => range.span}
         describe={describe}
-        on.remove={await remove(value)}
+        on.remove={await commands.remove_bed_range(value)}
       />
     }
   </section>
@@ -113,21 +108,12 @@ fn describe(range: BedRange) -> Text {
   if range.reason.is_empty() { count } else { "{count} · {range.reason}" }
 }
 
-fn remove(range: BedRange) {
-  done = "The beds for {wording.dates(range.span)} were removed."
-  await commands.toast_refusal(
-    () => commands.save_asking_about_flags(done, it => it.remove_bed_range(range))
-  )
-}
-
 view BedRangeForm(on.close) {
   var beds = "0"
 
   fn save(first: Date, last: Date, reason: Text) {
     count = read_beds(@beds) else fail Mistake.wrong(beds_rule)
-    range = BedRange { span: Span(first, last), beds: count, reason }
-    done = "The beds for {wording.dates(range.span)} were set."
-    await commands.save_asking_about_flags(done, it => it.add_bed_range(range))
+    await commands.add_bed_range(BedRange { span: Span(first, last), beds: count, reason })
   }
 
   <RangeForm name="Dates with their own beds" save={save} on.close={on.close()}>

@@ -1,7 +1,6 @@
 // The dialog in which a study is made or edited.
-import router
 import unicode
-import ../asking
+import ../commands
 import ../register
 import ../rules/orders
 import ../rules/study { Places, Rest, Study, StudyId }
@@ -52,13 +51,9 @@ pub view StudyForm(id: StudyId? = none, on.close) {
     study = drafted() else fail Mistake.blank
     if id is some(known) {
       before = @seen else panic("the form is only opened for a study that's there")
-      await asking.save(
-        "{study.title} was edited.",
-        (it, _, _) => it.revise_study(known, before, study),
-      )
+      await commands.revise_study(known, before, study)
     } else {
-      made = await asking.save("{study.title} was created.", (it, _, _) => it.add_study(study))
-      router.push("/studies/{Int(made)}")
+      await commands.add_study(study)
     }
   }
 

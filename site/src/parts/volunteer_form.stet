@@ -1,7 +1,6 @@
 // The dialog in which a volunteer is added, or their note is edited.
-import router
 import unicode
-import ../asking
+import ../commands
 import ../register
 import ../rules/volunteer { Code }
 import ../wording
@@ -22,16 +21,10 @@ pub view VolunteerForm(code: Code? = none, on.close) {
 
   fn save() {
     chosen = volunteer.read_code(@typed) else fail Mistake.wrong(wording.code_rule)
-    words = unicode.trim(@note)
     if code is none {
-      await asking.save("{chosen} was added.", (it, _, _) => it.add_volunteer(chosen, words))
-      router.push("/volunteers/{chosen}")
+      await commands.add_volunteer(chosen, unicode.trim(@note))
     } else {
-      before = copy @seen
-      await asking.save(
-        "{chosen}'s note was edited.",
-        (it, _, _) => it.set_note(chosen, before, words),
-      )
+      await commands.set_note(chosen, @seen, unicode.trim(@note))
     }
   }
 

@@ -1,7 +1,5 @@
 // One study: its progress, its orders and who fills them.
 import icons { Icon }
-import router
-import widgets/dialog
 import widgets/menus
 import ../addresses
 import ../commands
@@ -56,7 +54,7 @@ view Heading(id: StudyId, study: Study) {
     </hgroup>
     <menus.Menu class="ghost icon" aria-label="More for this study">
       view label() { <Icon name={icons.ellipsis}/> }
-      <menus.MenuItem disabled={@has_nights} on.click={remove(id, study.title)}>
+      <menus.MenuItem disabled={@has_nights} on.click={commands.remove_study(id, study.title)}>
         if @has_nights { "Can't be removed: it has nights on record" } else { "Remove study" }
       </menus.MenuItem>
     </menus.Menu>
@@ -68,29 +66,6 @@ view Heading(id: StudyId, study: Study) {
   if @is_editing { <StudyForm id={id} on.close={@is_editing = false}/> }
   if @is_enrolling {
     <EnrollForm study={id} on.close={@is_enrolling = false}/>
-  }
-}
-
-action remove(id: StudyId, title: Text) {
-  skip if running
-
-  detail = "Its places and bookings go with it. Its volunteers stay in the register."
-  if not await dialog.confirm(
-    "Remove {title}?",
-    detail: detail,
-    accept: "Remove",
-    is_destructive: true,
-  ) {
-    return
-  }
-
-  if await commands.toast_refusal(
-    () => commands.save_and_announce(
-      "{title} was removed.",
-      (it, today, _) => it.remove_study(id, today),
-    )
-  ) {
-    router.replace("/studies")
   }
 }
 

@@ -1,8 +1,6 @@
 // One volunteer: the studies they've joined, and the dates that their next night may have.
 import icons { Icon }
-import router
 import extra/data_table
-import widgets/dialog
 import widgets/menus
 import widgets/tabs
 import ../commands
@@ -106,7 +104,7 @@ view Heading(code: Code) {
     <menus.Menu class="ghost icon" aria-label="More for this volunteer">
       view label() { <Icon name={icons.ellipsis}/> }
       <menus.MenuItem on.click={@is_editing = true}>"Edit note"</menus.MenuItem>
-      <menus.MenuItem disabled={@has_nights} on.click={remove(code)}>
+      <menus.MenuItem disabled={@has_nights} on.click={commands.remove_volunteer(code)}>
         if @has_nights { "Can't be removed: has nights on record" } else { "Remove volunteer" }
       </menus.MenuItem>
     </menus.Menu>
@@ -137,27 +135,4 @@ view JoinMenu(code: Code) {
       <menus.MenuLink href="/studies">"There's none to join. Go to the studies."</menus.MenuLink>
     }
   </menus.Menu>
-}
-
-action remove(code: Code) {
-  skip if running
-
-  detail = "Any places and bookings that they have are given up."
-  if not await dialog.confirm(
-    "Remove {code}?",
-    detail: detail,
-    accept: "Remove",
-    is_destructive: true,
-  ) {
-    return
-  }
-
-  if await commands.toast_refusal(
-    () => commands.save_and_announce(
-      "{code} was removed.",
-      (it, today, _) => it.remove_volunteer(code, today),
-    )
-  ) {
-    router.replace("/volunteers")
-  }
 }
