@@ -3,6 +3,7 @@ import json
 import test_tabs { BrowserTab, css, open_blank_tab, open_tab, wait }
 import time { Date }
 import ./register { Saved }
+import ./rules/enrollment { Outcome }
 import ./rules/helpers { center, enrollment_id, light, march, roster_with }
 import ./rules/rest
 import ./rules/roster { Roster }
@@ -32,6 +33,11 @@ pub fn saved_roster(tab: BrowserTab) -> Roster {
   json.decode<Saved>(tab.stored(:unsent, "register") else panic("nothing is saved")).roster
 }
 
+// Returns the nights that are saved for V-1 in Light.
+pub fn light_nights(tab: BrowserTab) -> List<(Date, Outcome)> {
+  saved_roster(tab).enrollments[enrollment_id(light, 1)].nights.map(it => (it.date, it.outcome))
+}
+
 pub fn texts(tab: BrowserTab, selector: Str) -> List<Text> { tab.texts(css(selector)) }
 
 // The newest toast is drawn first.
@@ -45,6 +51,8 @@ pub fn lab_night(tab: BrowserTab, date: Date) -> List<Text> {
 }
 
 pub fn question(tab: BrowserTab) -> Text { texts(tab, "dialog.confirm h2").join("") }
+
+pub fn question_detail(tab: BrowserTab) -> Text { texts(tab, "dialog.confirm p").join("") }
 
 // Returns why the open form was refused. That's one reason at most.
 pub fn refusals(tab: BrowserTab) -> List<Text> { texts(tab, "dialog [role=alert]") }

@@ -10,8 +10,10 @@ import ../rules/roster { EnrollmentId }
 import ../rules/study { Study }
 import ../wording
 import ./conditions { Letter, OutOfOrder, Sequence }
-import ./night_forms { DateForm, NightForm, SpoilForm }
+import ./date_form { DateForm }
+import ./night_form { NightForm }
 import ./replace_form { ReplaceForm }
+import ./spoil_form { SpoilForm }
 
 pub view EnrollmentCard(id: EnrollmentId) {
   live standing = diary.standing(register.roster, id, register.today)

@@ -7,7 +7,7 @@ import ../rules/rest
 import ../rules/roster { EnrollmentId }
 import ../wording
 import ./conditions { Letter }
-import ./night_forms { OutcomeButtons }
+import ./outcome_buttons { OutcomeButtons }
 
 pub view NextNight(id: EnrollmentId) {
   live standing = diary.standing(register.roster, id, register.today)

@@ -4,6 +4,7 @@ import ../register
 import ../rules/refusal { Refusal }
 import ../rules/replacement { Place, Plan }
 import ../rules/roster { EnrollmentId }
+import ../rules/trial
 import ../rules/volunteer { Code }
 import ../wording
 import ./code_field { is_new_code }
@@ -12,10 +13,11 @@ import ./conditions { Sequence }
 import ./form { Mistake }
 
 pub view ReplaceForm(leaver: EnrollmentId, on.close) {
-  live place = place_of(leaver)
+  // If there's no place to hand over, the warning says why.
+  live place: Place? = place_of(leaver) catch _ { none }
 
   fn save(reserve: Code) {
-    await commands.replace(plan_for(leaver, reserve)) catch Refusal(refusal) {
+    await commands.replace(plan_for(leaver, place_of(leaver), reserve)) catch Refusal(refusal) {
       fail Mistake.wrong(explain(leaver, refusal))
     }
   }
@@ -59,24 +61,23 @@ view Handover(leaver: EnrollmentId, place: Place) {
   </dl>
 }
 
-fn place_of(leaver: EnrollmentId) -> Place? {
-  replacement.place_of(register.roster, leaver, register.today) catch _ { return none }
+// This reads the register that's on the screen, so a plan that has this place is what the form
+// says.
+fn place_of(leaver: EnrollmentId) -> Place fails Refusal {
+  replacement.place_of(register.roster, leaver, register.today)
 }
 
-// The plan comes from the register that's on the screen, so it's what the form says.
-fn plan_for(leaver: EnrollmentId, reserve: Code) -> Plan fails Refusal {
-  place = replacement.place_of(register.roster, leaver, register.today)
+fn plan_for(leaver: EnrollmentId, place: Place, reserve: Code) -> Plan {
   Plan { leaver, reserve, is_new: is_new_code(reserve), place }
 }
 
-// Returns why the replacement would be refused, by trying it on a copy.
+// Returns why the replacement would be refused. The place comes first, so that a leaver whom nobody
+// could replace is warned of before any code is typed.
 fn obstacle(leaver: EnrollmentId, typed: Str) -> Refusal? {
-  {
-    _ = replacement.place_of(register.roster, leaver, register.today)
-    plan = plan_for(leaver, try volunteer.read_code(typed))
-    var after = copy register.roster
-    replacement.apply(edit after, plan, register.today)
-  } catch refusal {
+  place = place_of(leaver) catch refusal { return refusal }
+  plan = plan_for(leaver, place, try volunteer.read_code(typed))
+  today = register.today
+  _ = trial.after(register.roster, it => replacement.apply(edit it, plan, today)) catch refusal {
     return refusal
   }
 

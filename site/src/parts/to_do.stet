@@ -8,7 +8,7 @@ import ../rules/roster { EnrollmentId, Roster }
 import ../wording
 import ./conditions { Letter }
 import ./next_night { BookEarliest }
-import ./night_forms { OutcomeButtons }
+import ./outcome_buttons { OutcomeButtons }
 
 data Job { key id: EnrollmentId, standing: Standing, earliest: Date? }
 

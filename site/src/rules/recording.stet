@@ -6,6 +6,7 @@ import ./question { Answers, Question }
 import ./refusal { Refusal }
 import ./rest { Clash }
 import ./roster { EnrollmentId, Roster }
+import ./trial
 
 // Records a night, unless it would break a rest gap that the coordinator hasn't accepted.
 pub fn apply(
@@ -82,7 +83,5 @@ pub fn preview(
   outcome: Outcome,
   today: Date,
 ) -> Roster? {
-  var after = copy roster
-  after.record(id, date, outcome, "", today) catch _ { return none }
-  after
+  trial.after(roster, it => it.record(id, date, outcome, "", today)) catch _ { return none }
 }
