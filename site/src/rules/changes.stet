@@ -133,6 +133,13 @@ pub spec fn is_next(enrollment: Enrollment, step: Int) -> Bool {
     and every earlier in 0..step { is_complete(enrollment, earlier) }
 }
 
+// A night finishes a study if it's completed, and every step but its own is complete already.
+pub spec fn would_finish(roster: Roster, id: EnrollmentId, outcome: Outcome) -> Bool {
+  it = roster.enrollments.get(id) else return false
+  steps = roster.studies[id.study].conditions.size
+  outcome == :completed and every step in 0..steps { is_complete(it, step) or is_next(it, step) }
+}
+
 // A night can be recorded once its date has come, if the volunteer has one left to sleep, and has
 // none on record that's later in that study or on that date in another. It can't finish the study
 // ahead of a booking that has passed.
@@ -145,11 +152,10 @@ pub spec fn may_record(
 ) -> Bool {
   it = roster.enrollments.get(id) else return false
   steps = roster.studies[id.study].conditions.size
-  is_last = every step in 0..steps { is_complete(it, step) or is_next(it, step) }
   not it.has_dropped_out
     and date <= today
     and (any step in 0..steps { not is_complete(it, step) })
-    and (if is_last and outcome == :completed and it.booking is some(booked) {
+    and (if would_finish(roster, id, outcome) and it.booking is some(booked) {
       not date < booked < today
     })
     and it.nights.all(night => night.date < date)
@@ -164,11 +170,8 @@ pub spec fn booking_after_night(
   date: Date,
   outcome: Outcome,
 ) -> Date? {
-  it = try roster.enrollments.get(id)
-  booked = try it.booking
-  steps = roster.studies[id.study].conditions.size
-  is_last = every step in 0..steps { is_complete(it, step) or is_next(it, step) }
-  if booked > date and not (is_last and outcome == :completed) { booked } else { none }
+  booked = try roster.enrollments.get(id)?.booking
+  if booked > date and not would_finish(roster, id, outcome) { booked } else { none }
 }
 
 // The volunteer hasn't slept that date in any study.

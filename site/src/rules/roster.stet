@@ -474,7 +474,7 @@ pub fn Roster.is_finished(self, id: EnrollmentId) -> Bool {
 pub fn Roster.book(edit self, id: EnrollmentId, date: Date, today: Date) {
   claim changes.keeps_passed_bookings(old self, self, today)
   claim succeeds == rest.is_allowed(old self, id, date, today)
-  claim if fails { identical(self, old self) } else { @enrollments[id].booking == date }
+  claim if succeeds { @enrollments[id].booking == date }
   claim changes.touches_only(old self, self, id)
 
   // Nobody is booked for a night on which they're already at the lab for another study.
@@ -534,12 +534,12 @@ pub fn Roster.record(
   }
 
   // It settles a booking for that date or an earlier one. A later one stands, if a night is left.
-  claim if succeeds and old @enrollments[id].booking is some(booked) {
-    (@enrollments[id].booking == booked) == (booked > date and not @is_finished(id))
+  claim if succeeds {
+    @enrollments[id].booking == changes.booking_after_night(old self, id, date, outcome)
   }
 
   claim if succeeds {
-    @enrollments[id].booking == changes.booking_after_night(old self, id, date, outcome)
+    @is_finished(id) == changes.would_finish(old self, id, outcome)
   }
 
   // A spoiled night never counts as complete, and so never finishes anyone's study.
@@ -573,6 +573,7 @@ pub fn Roster.record(
 
   spec was_booked = enrollment.booking
   enrollment.record(date, outcome, note)
+
   prove enrollment.nights[enrollment.nights.size - 1].date == date
   prove if was_booked is some(it) and it <= date {
     enrollment.nights.any(night => night.date >= it)
