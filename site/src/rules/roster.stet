@@ -566,6 +566,7 @@ pub fn Roster.record(
     check_settled(enrollment, today)
   }
 
+  // The claims have their own terms for `is_last`, which agree with the code's.
   prove every step in 0..night_count { changes.is_next(enrollment, step) == (step == next) }
   prove every step in 0..night_count {
     changes.is_complete(enrollment, step) == enrollment.has_completed(step)
@@ -574,16 +575,18 @@ pub fn Roster.record(
   spec was_booked = enrollment.booking
   enrollment.record(date, outcome, note)
 
+  // A booking that's now settled has this night in its place, as `keeps_passed_bookings` asks.
   prove enrollment.nights[enrollment.nights.size - 1].date == date
   prove if was_booked is some(it) and it <= date {
     enrollment.nights.any(night => night.date >= it)
   }
 
-  prove if is_last { enrollment.next_step() >= night_count }
-  prove if not is_last { enrollment.next_step() < night_count }
   if is_last { enrollment.cancel_booking() }
-  prove enrollment.booking is none or (not is_last and identical(enrollment.booking, was_booked))
+
+  // The volunteer has finished exactly if that was their last night. So any booking that's left is
+  // the one that they had, and has a night to be for.
   prove (enrollment.next_step() >= night_count) == is_last
+  prove enrollment.booking is none or (not is_last and identical(enrollment.booking, was_booked))
 }
 
 // Marks the completed night of `date` as spoiled, whatever has been slept since.
