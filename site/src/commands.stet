@@ -165,7 +165,7 @@ pub fn redo() {
 
 pub fn add_study(study: Study) {
   id = await asking.save("{study.title} was created.", (it, _, _) => it.add_study(study))
-  router.push("/studies/{Int(id)}")
+  router.push(addresses.of_study(id))
 }
 
 pub fn revise_study(id: StudyId, seen: Study, study: Study) {
@@ -174,7 +174,7 @@ pub fn revise_study(id: StudyId, seen: Study, study: Study) {
 
 pub fn add_volunteer(code: Code, note: Text) {
   await asking.save("{code} was added.", (it, _, _) => it.add_volunteer(code, note))
-  router.push("/volunteers/{code}")
+  router.push(addresses.of_volunteer(code))
 }
 
 pub fn set_note(code: Code, seen: Text, note: Text) {

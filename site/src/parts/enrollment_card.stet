@@ -2,6 +2,7 @@
 import icons { Icon }
 import time { Date }
 import widgets/menus
+import ../addresses
 import ../commands
 import ../register
 import ../rules/diary { LabNight, Standing }
@@ -25,7 +26,7 @@ pub view EnrollmentCard(id: EnrollmentId) {
   <article class="card enrollment" aria-label={study.title}>
     <div class="top">
       <hgroup>
-        <h3><a href="/studies/{Int(id.study)}">{study.title}</a></h3>
+        <h3><a href={addresses.of_study(id.study)}>{study.title}</a></h3>
         <p>
           "Order {enrollment.order + 1}"
           if enrollment.has_started() { ", fixed" }

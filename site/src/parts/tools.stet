@@ -3,6 +3,7 @@ import icons { Icon }
 import router
 import text_search
 import widgets/shortcuts
+import ../addresses
 import ../commands
 import ../register
 import ../rules/study { StudyId }
@@ -72,7 +73,7 @@ pub view Finder(on.close) {
 
 fn open(target: Target) {
   match target {
-    :study(id) => router.push("/studies/{Int(id)}")
-    :volunteer(code) => router.push("/volunteers/{code}")
+    :study(id) => router.push(addresses.of_study(id))
+    :volunteer(code) => router.push(addresses.of_volunteer(code))
   }
 }

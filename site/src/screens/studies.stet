@@ -1,5 +1,6 @@
 // The list of studies.
 import icons { Icon }
+import ../addresses
 import ../parts/balance_chart { EvennessBadge }
 import ../parts/conditions { Legend }
 import ../parts/layout { Layout }
@@ -36,7 +37,7 @@ view StudyCard(id: StudyId, study: Study) {
 
   <article class="card stack study-card">
     <hgroup>
-      <h2><a href="/studies/{Int(id)}">{study.title}</a></h2>
+      <h2><a href={addresses.of_study(id)}>{study.title}</a></h2>
       <p>"{study.night_count()} nights each · {wording.rest_gap(study.rest)}"</p>
     </hgroup>
     <Legend study={study}/>

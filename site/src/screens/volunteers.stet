@@ -3,6 +3,7 @@ import fields
 import icons { Icon }
 import time { Date }
 import extra/data_table { DataTable }
+import ../addresses
 import ../parts/layout { Layout }
 import ../parts/volunteer_form { VolunteerForm }
 import ../register
@@ -74,7 +75,7 @@ pub view Volunteers() at "/volunteers" in Layout {
   <DataTable table={@table} label="Volunteers" empty="There are no volunteers yet.">
     view cell(row, field) {
       match field {
-        "code" => <a class="row-link" href="/volunteers/{row.code}">{row.code}</a>
+        "code" => <a class="row-link" href={addresses.of_volunteer(row.code)}>{row.code}</a>
         "summary" => <span class="status {row.summary.tone}">{row.summary.label}</span>
         "next" => if row.next is some(date) { {wording.short_date(date)} }
         else => "{@table.cell_text(row, field)}"
